@@ -1,0 +1,106 @@
+// Recognizes the names and values that a theme may hold. They're copied into the sheet as they're
+// written, so anything that could end a declaration or hide a reference is refused.
+import colors
+
+pub type Kind = color | size
+
+const value_punctuation = ascii_set(" \t\r\n#%.,+-*/()")
+
+const length_units: List<Text> = [
+  "%", "px", "cm", "mm", "q", "in", "pt", "pc",
+  "em", "rem", "ex", "rex", "ch", "rch", "cap", "rcap", "ic", "ric", "lh", "rlh",
+  "vw", "vh", "vi", "vb", "vmin", "vmax", "svw", "svh", "svi", "svb", "svmin", "svmax",
+  "lvw", "lvh", "lvi", "lvb", "lvmin", "lvmax", "dvw", "dvh", "dvi", "dvb", "dvmin", "dvmax",
+  "cqw", "cqh", "cqi", "cqb", "cqmin", "cqmax",
+]
+
+// Whether the text lacks every character that could end a declaration, a block, a string or a
+// <style> element, or start an escape or an !important.
+spec fn is_inert(text: [u8]) -> Bool {
+  every byte in text {
+    byte is not (';' | '{' | '}' | '"' | '\'' | '<' | '\\' | '!')
+  }
+}
+
+// Whether the text can follow the `--` of a custom property with no escapes.
+pub fn is_name(text: Str) -> Bool {
+  claim if result { is_inert(text.bytes) }
+
+  not text.is_empty()
+    and text.bytes.all(
+      byte => byte.is_letter() or byte.is_digit() or byte is '-' | '_' | 0x80..=0xff
+    )
+}
+
+// Returns the name in `var(--name)`.
+pub fn alias_target(text: Str) -> Str? {
+  (function, arguments) = try split_call(text)
+  name = try arguments.trim().strip_prefix("--")
+  if function.equals_no_case_ascii("var") and is_name(name) { name } else { none }
+}
+
+// Returns the kind of a value that refers to no variable, or none if it isn't such a value.
+pub fn literal_kind(text: Str) -> Kind? {
+  claim if result is not none { is_inert(text.bytes) }
+
+  if not is_self_contained(text) { return none }
+  lower = text.lower_ascii()
+  if lower == "currentcolor" or colors.parse(lower) is not none { return :color }
+  if is_length(lower) { return :size }
+  (function, arguments) = try split_call(lower)
+  if arguments.is_blank() { none } else { calculated_kind(function) }
+}
+
+// The browser works these out, and their arguments are left for it to judge.
+table calculated_kind(function: Str) -> Kind? {
+  "calc" or "min" or "max" or "clamp" or "round" or "env" => :size
+  "color-mix" or "light-dark" => :color
+  else                        => none
+}
+
+// A comment or an open parenthesis would swallow the next declaration, and a `--` could be a
+// reference that goes stale without our knowing.
+fn is_self_contained(text: Str) -> Bool {
+  text.bytes.all(byte => byte.is_letter() or byte.is_digit() or value_punctuation.has(byte))
+    and not text.contains("/*")
+    and not text.contains("--")
+    and is_balanced(text)
+}
+
+fn is_balanced(text: Str) -> Bool {
+  var depth = 0
+  for byte in text.bytes {
+    if byte == '(' { depth += 1 }
+    if byte == ')' { depth -= 1 }
+    if depth < 0 { return false }
+  }
+
+  depth == 0
+}
+
+// Splits `function(arguments)`, if that one call is the whole text.
+fn split_call(text: Str) -> (Str, Str)? {
+  (function, rest) = text.cut('(')
+  arguments = try (try rest).strip_suffix(")")
+  if is_balanced(arguments) { (function, arguments) } else { none }
+}
+
+fn is_length(text: Str) -> Bool {
+  if is_number(text) { return text.to_float() == 0.0 }
+  length_units.any(unit => text.strip_suffix(unit) is some(number) and is_number(number))
+}
+
+// This is stricter than to_float, since CSS has no "1." or "inf".
+fn is_number(text: Str) -> Bool {
+  (mantissa, exponent) = without_sign(text).cut('e')
+  if exponent is some(power) and not is_digits(without_sign(power)) { return false }
+  (whole, fraction) = mantissa.cut('.')
+  places = fraction else return is_digits(whole)
+  is_digits(places) and (whole.is_empty() or is_digits(whole))
+}
+
+fn without_sign(text: Str) -> Str { text.strip_prefix("-") else text.trim_prefix("+") }
+
+fn is_digits(text: Str) -> Bool {
+  not text.is_empty() and text.bytes.all(byte => byte.is_digit())
+}
