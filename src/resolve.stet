@@ -1,0 +1,83 @@
+// Says what a variable is intended to be in a combination of modes.
+import ./mode_set { ModeSet }
+import ./syntax { Kind }
+
+// An alias holds its target's position among the tokens.
+pub type Value = literal(Text) | alias(Size)
+
+// A value that applies wherever all of these modes are on.
+pub data Rule { modes: ModeSet, value: Value }
+
+// A variable with every value that the theme gives it. Its base value is a rule with no modes.
+pub data Token { name: Text, kind: Kind, rules: List<Rule> }
+
+// The tokens that a lookup passes through, and the literal that the last of them holds.
+pub data Resolution { chain: List<Size>, literal: Text }
+
+// Each token is an alias of the next, and the last is the first again.
+pub data Cycle { chain: List<Size> }
+
+// Returns the strongest of the rules that apply.
+pub fn Token.rule_in(self, active: ModeSet) -> read Rule {
+  claim @rules.has(result) and active.has_all(result.modes)
+  claim every rule in @rules {
+    if active.has_all(rule.modes) { rule.modes <= result.modes }
+  }
+
+  var best =
+    @rules.find_where(rule => active.has_all(rule.modes)) else panic("a token has a base value")
+  for at, rule in @rules {
+    if active.has_all(rule.modes) and rule.modes > @rules[best].modes { best = at }
+  }
+
+  @rules[best]
+}
+
+// Whether each token in the chain is an alias of the next, when these modes are on.
+spec fn is_alias_chain(tokens: [Token], active: ModeSet, chain: [Size]) -> Bool {
+  every at in 1..chain.size {
+    chain[at - 1] < tokens.size
+      and tokens[chain[at - 1]].rule_in(active).value is :alias(target)
+      and target == chain[at]
+  }
+}
+
+// Follows a token's aliases to a literal.
+pub fn resolve(tokens: [Token], start: Size, active: ModeSet) -> Resolution fails Cycle {
+  claim if succeeds {
+    result.chain.first() == start
+      and is_alias_chain(tokens, active, result.chain)
+      and result.chain.last() is some(last)
+      and tokens[last].rule_in(active).value == :literal(result.literal)
+  }
+
+  claim if fails Cycle { chain } {
+    chain.size >= 2 and chain.first() == chain.last() and is_alias_chain(tokens, active, chain)
+  }
+
+  var chain: List<Size> = [start]
+
+  // A chain with more links than there are tokens has met one of them twice.
+  while chain.size <= tokens.size {
+    invariant chain.first() == start and is_alias_chain(tokens, active, chain)
+
+    match tokens[chain[chain.size - 1]].rule_in(active).value {
+      :literal(literal) => return Resolution { chain, literal }
+      :alias(target) => chain.push(target)
+    }
+  }
+
+  (first, second) = first_repeat(chain)
+  fail Cycle { chain: chain[first..second + 1] }
+}
+
+// Returns both positions of the first token that the chain meets twice.
+fn first_repeat(chain: [Size]) -> (Size, Size) {
+  claim result.0 < result.1 < chain.size and chain[result.0] == chain[result.1]
+
+  for second, token in chain {
+    if chain[..second].find(token) is some(first) { return (first, second) }
+  }
+
+  panic("the chain repeats a token")
+}

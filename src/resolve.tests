@@ -1,0 +1,34 @@
+fn rule(modes: [Size], take value: Value) -> Rule { Rule { modes: ModeSet.of(modes), value } }
+
+fn token(take rules: List<Rule>) -> Token { Token { name: "unused", kind: :color, rules } }
+
+test "the strongest rule that applies wins, wherever it's listed" {
+  ink = token([
+    rule([], :literal("base")),
+    rule([0, 1], :literal("both")),
+    rule([2], :literal("third")),
+    rule([0], :literal("first")),
+  ])
+
+  expect ink.rule_in(ModeSet.of([1])).value == :literal("base")
+  expect ink.rule_in(ModeSet.of([0])).value == :literal("first")
+  expect ink.rule_in(ModeSet.of([0, 2])).value == :literal("third")
+  expect ink.rule_in(ModeSet.of([0, 1, 2])).value == :literal("both")
+}
+
+test "an alias follows its target's override" {
+  tokens = [
+    token([rule([], :alias(2))]),
+    token([rule([], :literal("red")), rule([0], :literal("blue"))]),
+    token([rule([], :alias(1))]),
+  ]
+
+  expect resolve(tokens, 0, ModeSet.empty()) == Resolution { chain: [0, 2, 1], literal: "red" }
+  expect resolve(tokens, 0, ModeSet.of([0])) == Resolution { chain: [0, 2, 1], literal: "blue" }
+}
+
+test "a cycle leaves out the aliases that only lead to it" {
+  tokens = [1, 2, 1, 3].map(target => token([rule([], :alias(target))]))
+  expect resolve(tokens, 0, ModeSet.empty()) fails Cycle { chain: [1, 2, 1] }
+  expect resolve(tokens, 3, ModeSet.empty()) fails Cycle { chain: [3, 3] }
+}
