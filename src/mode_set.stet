@@ -30,3 +30,8 @@ pub fn ModeSet.union(self, other: ModeSet) -> ModeSet { ModeSet.of(@modes + othe
 pub fn ModeSet.without(self, mode: Size) -> ModeSet {
   ModeSet.of(@modes.filter(other => other != mode))
 }
+
+// Whether the set has at most one mode from each of the exclusive groups.
+pub fn ModeSet.is_declared(self, exclusive: [ModeSet]) -> Bool {
+  exclusive.all(group => @modes.count(mode => group.has(mode)) <= 1)
+}

@@ -10,3 +10,9 @@ test "more modes are stronger, and then later ones" {
     expect ModeSet.of(weakest_first[at - 1]) < ModeSet.of(weakest_first[at])
   }
 }
+
+test "a declared combination takes at most one mode from each exclusive group" {
+  exclusive = [ModeSet.of([0, 1]), ModeSet.of([1, 2])]
+  expect ModeSet.of([0, 2, 3]).is_declared(exclusive)
+  expect not ModeSet.of([1, 2, 3]).is_declared(exclusive)
+}

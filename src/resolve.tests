@@ -1,6 +1,4 @@
-fn rule(modes: [Size], take value: Value) -> Rule { Rule { modes: ModeSet.of(modes), value } }
-
-fn token(take rules: List<Rule>) -> Token { Token { name: "unused", kind: :color, rules } }
+import ./fixtures { rule, token }
 
 test "the strongest rule that applies wins, wherever it's listed" {
   ink = token([

@@ -1,0 +1,27 @@
+import ./fixtures { rule, token }
+
+test "a mode can matter only once another has redirected an alias" {
+  tokens = [
+    token([rule([], :literal("gray")), rule([0], :alias(1))]),
+    token([rule([], :literal("red")), rule([1], :literal("blue"))]),
+    token([rule([], :literal("tan")), rule([2], :literal("teal"))]),
+  ]
+
+  expect causes_of(tokens, 0, []) == Set.of([ModeSet.empty(), ModeSet.of([0]), ModeSet.of([0, 1])])
+}
+
+test "modes that replace each other's value don't multiply" {
+  var rules = List.filled_by(70, mode => rule([mode], :literal("{mode}")))
+  rules.push(rule([], :literal("base")))
+  expect causes_of([token(rules)], 0, []).size == 71
+}
+
+test "a circle that takes two modes is found, unless they're exclusive" {
+  tokens = [
+    token([rule([], :literal("red")), rule([0], :alias(1))]),
+    token([rule([], :literal("blue")), rule([1], :alias(0))]),
+  ]
+
+  expect causes_of(tokens, 0, []) fails Cycle { chain: [0, 1, 0] }
+  expect causes_of(tokens, 0, [ModeSet.of([0, 1])]).size == 2
+}
