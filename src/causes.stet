@@ -6,6 +6,10 @@
 import ./mode_set { ModeSet }
 import ./resolve { Cycle, Token, resolve }
 
+pub fn cause_of(tokens: [Token], chain: [Size], active: ModeSet) -> ModeSet {
+  ModeSet.of(chain.flat_map(link => tokens[link].rule_in(active).modes.modes))
+}
+
 // Returns the causes of the token's values in all declared combinations. It fails if its aliases
 // run in a circle in any of them.
 //
@@ -16,7 +20,7 @@ pub fn causes_of(tokens: [Token], token: Size, exclusive: [ModeSet]) -> Set<Mode
   queue.push_back(ModeSet.empty())
   while queue.pop_front() is some(active) {
     chain = resolve(tokens, token, active).chain
-    cause = ModeSet.of(chain.flat_map(link => tokens[link].rule_in(active).modes.modes))
+    cause = cause_of(tokens, chain, active)
     if not causes.add(cause) { continue }
     for link in chain {
       for rule in tokens[link].rules {

@@ -22,6 +22,6 @@ test "a circle that takes two modes is found, unless they're exclusive" {
     token([rule([], :literal("blue")), rule([1], :alias(0))]),
   ]
 
-  expect causes_of(tokens, 0, []) fails Cycle { chain: [0, 1, 0] }
+  expect causes_of(tokens, 0, []) fails Cycle { chain: [0, 1, 0], .. }
   expect causes_of(tokens, 0, [ModeSet.of([0, 1])]).size == 2
 }

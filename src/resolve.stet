@@ -14,8 +14,9 @@ pub data Token { name: Text, kind: Kind, rules: List<Rule> }
 // The tokens that a lookup passes through, and the literal that the last of them holds.
 pub data Resolution { chain: List<Size>, literal: Text }
 
-// Each token is an alias of the next, and the last is the first again.
-pub data Cycle { chain: List<Size> }
+// When the active modes are on, each token is an alias of the next, and the last is the first
+// again.
+pub data Cycle { chain: List<Size>, active: ModeSet }
 
 // Returns the strongest of the rules that apply.
 pub fn Token.rule_in(self, active: ModeSet) -> read Rule {
@@ -51,7 +52,7 @@ pub fn resolve(tokens: [Token], start: Size, active: ModeSet) -> Resolution fail
       and tokens[last].rule_in(active).value == :literal(result.literal)
   }
 
-  claim if fails Cycle { chain } {
+  claim if fails Cycle { chain, .. } {
     chain.size >= 2 and chain.first() == chain.last() and is_alias_chain(tokens, active, chain)
   }
 
@@ -68,7 +69,7 @@ pub fn resolve(tokens: [Token], start: Size, active: ModeSet) -> Resolution fail
   }
 
   (first, second) = first_repeat(chain)
-  fail Cycle { chain: chain[first..second + 1] }
+  fail Cycle { chain: chain[first..second + 1], active }
 }
 
 // Returns both positions of the first token that the chain meets twice.

@@ -27,6 +27,6 @@ test "an alias follows its target's override" {
 
 test "a cycle leaves out the aliases that only lead to it" {
   tokens = [1, 2, 1, 3].map(target => token([rule([], :alias(target))]))
-  expect resolve(tokens, 0, ModeSet.empty()) fails Cycle { chain: [1, 2, 1] }
-  expect resolve(tokens, 3, ModeSet.empty()) fails Cycle { chain: [3, 3] }
+  expect resolve(tokens, 0, ModeSet.empty()) fails Cycle { chain: [1, 2, 1], .. }
+  expect resolve(tokens, 3, ModeSet.empty()) fails Cycle { chain: [3, 3], .. }
 }

@@ -1,0 +1,46 @@
+// The reasons for refusing a theme, and their messages.
+import ./syntax { Kind }
+
+// Where a value was given: for this variable, in these modes. The base has no modes.
+pub data Place { variable: Text, modes: List<Text> }
+
+pub type Problem =
+  | invalid_name(Text)
+  | duplicate_variable(Text)
+  | duplicate_mode(Text)
+  | unknown_variable(Text)
+  | unknown_mode(Text)
+  // The theme says that some of these modes are never on together.
+  | undeclared_combination(List<Text>)
+  | duplicate_override(Place)
+  // The text is neither an alias nor a value of the variable's kind.
+  | invalid_value(Place, Kind, Text)
+  // The alias names this variable, which doesn't exist.
+  | unknown_target(Place, Text)
+  // The chain of names starts and ends with the place's variable.
+  | circular_alias(Place, List<Text>)
+
+pub Place is Shown {
+  fn text(self) -> Text {
+    if @modes.is_empty() { "--{@variable}" } else { "--{@variable} in {@modes.join(" + ")}" }
+  }
+}
+
+pub Problem is Shown {
+  fn text(self) -> Text {
+    match self {
+      :invalid_name(name) => "\"{name}\" isn't a name: use letters, digits, - and _"
+      :duplicate_variable(name) => "there are two variables named {name}"
+      :duplicate_mode(name) => "there are two modes named {name}"
+      :unknown_variable(name) => "there is no variable named {name}"
+      :unknown_mode(name) => "there is no mode named {name}"
+      :undeclared_combination(modes) => "{modes.join(" + ")} combines modes that are exclusive"
+      :duplicate_override(place) => "{place} has two values"
+      :invalid_value(place, kind, text) => "{place} needs a {kind.name} or an alias, not \"{text}\""
+      :unknown_target(place, target) => "{place} refers to --{target}, which doesn't exist"
+      :circular_alias(place, chain) => "{place} refers to itself: {arrows(chain)}"
+    }
+  }
+}
+
+fn arrows(chain: [Text]) -> Text { chain.map(name => "--{name}").join(" -> ") }

@@ -1,0 +1,64 @@
+import themesheet { Combination, Mode, Place, Theme, color, compile, size }
+
+fn refusal(theme: Theme) -> Text {
+  _ = compile(theme) catch problem { return "{problem}" }
+  "accepted"
+}
+
+fn with_modes(take modes: List<Mode>) -> Theme {
+  Theme { variables: [color("ink", "black"), color("paper", "white"), size("gap", "8px")], modes }
+}
+
+fn with_dark(take overrides: List<(Text, Text)>) -> Theme {
+  with_modes([Mode { name: "dark", overrides }])
+}
+
+test "names have to be valid and distinct" {
+  expect refusal(Theme { variables: [color("a;b", "red")] })
+    == "\"a;b\" isn't a name: use letters, digits, - and _"
+  expect compile(with_modes([Mode { name: "very dark" }])) fails :invalid_name("very dark")
+  expect refusal(Theme { variables: [color("a", "red"), size("a", "0")] })
+    == "there are two variables named a"
+  expect refusal(with_modes([Mode { name: "dark" }, Mode { name: "dark" }]))
+    == "there are two modes named dark"
+}
+
+test "an override gives one valid value to a variable that exists" {
+  expect refusal(with_dark([("inc", "red")])) == "there is no variable named inc"
+  expect refusal(with_dark([("ink", "red"), ("ink", "tan")])) == "--ink in dark has two values"
+  expect refusal(with_dark([("ink", "4px")]))
+    == "--ink in dark needs a color or an alias, not \"4px\""
+  expect refusal(with_dark([("gap", "0;top:0")]))
+    == "--gap in dark needs a size or an alias, not \"0;top:0\""
+  expect refusal(with_dark([("ink", "var(--chalk)")]))
+    == "--ink in dark refers to --chalk, which doesn't exist"
+}
+
+test "combinations and exclusive groups name modes that exist" {
+  theme = with_modes([Mode { name: "dark" }, Mode { name: "sepia" }])
+  both = Combination { modes: ["dark", "sepia"], overrides: [] }
+  expect refusal(Theme { ..theme, exclusive: [["dark", "dim"]] }) == "there is no mode named dim"
+  expect compile(Theme { ..theme, modes: [], combinations: [both] }) fails :unknown_mode("dark")
+  expect refusal(Theme { ..theme, combinations: [both], exclusive: [["sepia", "dark"]] })
+    == "dark + sepia combines modes that are exclusive"
+}
+
+test "a circle is refused with its chain" {
+  expect refusal(Theme { variables: [size("a", "var(--a)")] }) == "--a refers to itself: --a -> --a"
+  theme = Theme { variables: [size("a", "var(--b)"), size("b", "var(--c)"), size("c", "var(--b)")] }
+  expect compile(theme) fails :circular_alias(Place { variable: "b", modes: [] }, ["b", "c", "b"])
+}
+
+test "a circle that only a combination closes is refused with just the modes that close it" {
+  theme = with_modes([
+    Mode { name: "dark", overrides: [("ink", "var(--paper)")] },
+    Mode { name: "compact", overrides: [("gap", "4px")] },
+    Mode { name: "sepia", overrides: [("paper", "var(--ink)")] },
+  ])
+
+  expect refusal(theme) == "--ink in dark + sepia refers to itself: --ink -> --paper -> --ink"
+  expect refusal(Theme { ..theme, exclusive: [["dark", "sepia"]] }) == "accepted"
+
+  way_out = Combination { modes: ["dark", "sepia"], overrides: [("paper", "tan")] }
+  expect refusal(Theme { ..theme, combinations: [way_out] }) == "accepted"
+}
