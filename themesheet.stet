@@ -49,5 +49,5 @@ pub fn compile(theme: Theme) -> Sheet fails Problem { Sheet { design: Design.loa
 
 // Returns the color or length that a variable resolves to where these modes are on.
 pub fn Sheet.value(self, name: Str, modes: [Text] = []) -> Text fails Problem {
-  @design.value(@design.token_named(name), @design.combination(modes))
+  @design.resolve(@design.token_named(name), @design.combination(modes)).literal
 }

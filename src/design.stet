@@ -3,7 +3,7 @@ import ../themesheet { Theme }
 import ./causes { cause_of, causes_of }
 import ./mode_set { ModeSet }
 import ./problem { Place, Problem }
-import ./resolve { Rule, Token, Value, resolve }
+import ./resolve { Resolution, Rule, Token, Value, resolve }
 import ./syntax
 
 pub type Design {
@@ -29,6 +29,7 @@ pub fn Design.load(theme: Theme) -> Design fails Problem {
   for mode in theme.modes { design.add_overrides([mode.name], mode.overrides) }
   for combined in theme.combinations { design.add_overrides(combined.modes, combined.overrides) }
   design.causes = List.filled_by(design.tokens.size, token => design.find_causes(token))
+  design.check_kinds()
   design
 }
 
@@ -77,9 +78,23 @@ fn Design.parse_value(self, token: Size, modes: ModeSet, text: Str) -> Value {
 fn Design.find_causes(self, token: Size) -> Set<ModeSet> {
   causes_of(@tokens, token, @exclusive) catch cycle {
     place = @place(cycle.chain[0], cause_of(@tokens, cycle.chain, cycle.active))
-    fail Problem.circular_alias(place, cycle.chain.map(link => @tokens[link].name))
+    fail Problem.circular_alias(place, @chain_names(cycle.chain))
   }
 }
+
+fn Design.check_kinds(self) {
+  for at, token in @tokens {
+    for rule in token.rules {
+      if rule.value is :alias(target) and @tokens[target].kind != token.kind {
+        // A rule is the strongest that applies when just its own modes are on.
+        chain = @chain_names(@resolve(at, rule.modes).chain)
+        fail Problem.wrong_kind(@place(at, rule.modes), token.kind, chain)
+      }
+    }
+  }
+}
+
+fn Design.chain_names(self, chain: [Size]) -> List<Text> { chain.map(link => @tokens[link].name) }
 
 pub fn Design.token_named(self, name: Str) -> Size fails Problem {
   @token_positions.get(name) else fail :unknown_variable(name)
@@ -105,6 +120,6 @@ fn Design.place(self, token: Size, modes: ModeSet) -> Place {
   Place { variable: @tokens[token].name, modes: @names_of(modes) }
 }
 
-pub fn Design.value(self, token: Size, active: ModeSet) -> Text {
-  resolve(@tokens, token, active).literal catch _ { panic("a design has no cycles") }
+pub fn Design.resolve(self, token: Size, active: ModeSet) -> Resolution {
+  resolve(@tokens, token, active) catch _ { panic("no declared combination has a cycle") }
 }

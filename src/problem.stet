@@ -19,6 +19,9 @@ pub type Problem =
   | unknown_target(Place, Text)
   // The chain of names starts and ends with the place's variable.
   | circular_alias(Place, List<Text>)
+  // The place needs this kind, and is an alias of a variable of the other. The chain of names goes
+  // from the place's variable to the one that holds a value.
+  | wrong_kind(Place, Kind, List<Text>)
 
 pub Place is Shown {
   fn text(self) -> Text {
@@ -39,6 +42,9 @@ pub Problem is Shown {
       :invalid_value(place, kind, text) => "{place} needs a {kind.name} or an alias, not \"{text}\""
       :unknown_target(place, target) => "{place} refers to --{target}, which doesn't exist"
       :circular_alias(place, chain) => "{place} refers to itself: {arrows(chain)}"
+      :wrong_kind(place, :color, chain) =>
+        "{place} is a color but refers to a size: {arrows(chain)}"
+      :wrong_kind(place, :size, chain) => "{place} is a size but refers to a color: {arrows(chain)}"
     }
   }
 }

@@ -62,3 +62,14 @@ test "a circle that only a combination closes is refused with just the modes tha
   way_out = Combination { modes: ["dark", "sepia"], overrides: [("paper", "tan")] }
   expect refusal(Theme { ..theme, combinations: [way_out] }) == "accepted"
 }
+
+test "a reference of the wrong kind is refused with its chain" {
+  variables = [color("border", "var(--gap)"), size("gap", "var(--unit)"), size("unit", "4px")]
+  expect refusal(Theme { variables })
+    == "--border is a color but refers to a size: --border -> --gap -> --unit"
+}
+
+test "the chain of a wrong reference in a mode is the one that it has in that mode" {
+  expect refusal(with_dark([("gap", "var(--ink)"), ("ink", "var(--paper)")]))
+    == "--gap in dark is a size but refers to a color: --gap -> --ink -> --paper"
+}
