@@ -4,7 +4,9 @@
 
 pub module
 
+import ./src/css
 import ./src/design { Design }
+import ./src/plan
 import ./src/problem
 import ./src/syntax
 
@@ -46,6 +48,10 @@ pub type Sheet { design: Design }
 
 // Checks a theme, and fails with the first problem that it finds.
 pub fn compile(theme: Theme) -> Sheet fails Problem { Sheet { design: Design.load(theme) } }
+
+// Returns the style sheet. An element switches modes on for itself and all that's inside it by
+// listing them in an attribute, as in `<aside data-theme="dark compact">`.
+pub fn Sheet.css(self) -> Text { css.write(@design, plan.blocks(@design)) }
 
 // Returns the color or length that a variable resolves to where these modes are on.
 pub fn Sheet.value(self, name: Str, modes: [Text] = []) -> Text fails Problem {

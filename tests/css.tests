@@ -1,0 +1,87 @@
+import themesheet { Mode, Theme, Variable, color, compile, size }
+
+const combined = `[data-theme~="dark"]:is([data-theme~="bold"], [data-theme~="bold"] *), `
+  + `[data-theme~="bold"]:is([data-theme~="dark"], [data-theme~="dark"] *)`
+
+// Returns the blocks after the base, each on one line.
+fn overrides(
+  take variables: List<Variable>,
+  take dark: List<(Text, Text)>,
+  take bold: List<(Text, Text)>,
+) -> List<Text> {
+  modes: List<Mode> = [
+    Mode { name: "dark", overrides: dark },
+    Mode { name: "bold", overrides: bold },
+  ]
+  css = compile(Theme { variables, modes }).css()
+  css.split_text("\n\n").list()[1..].map(block => block.words().list().join(" "))
+}
+
+fn text_and_ink() -> List<Variable> {
+  [color("text", "var(--ink)"), color("ink", "gray"), size("gap", "8px")]
+}
+
+test "an empty theme has an empty sheet" { expect compile(Theme { variables: [] }).css() == "" }
+
+test "a mode redeclares the aliases that depend on its overrides, and nothing else" {
+  theme = Theme {
+    variables: text_and_ink(),
+    modes: [Mode { name: "dark", overrides: [("ink", "tan")] }],
+  }
+
+  expect compile(theme).css() == """
+    :root \{
+      --text: var(--ink);
+      --ink: gray;
+      --gap: 8px;
+    }
+
+    [data-theme~="dark"] \{
+      --text: var(--ink);
+      --ink: tan;
+    }
+
+    """
+}
+
+test "modes that don't interact get no combined selector" {
+  expect overrides(text_and_ink(), [("text", "tan")], [("gap", "9px")])
+    == [`[data-theme~="dark"] { --text: tan; }`, `[data-theme~="bold"] { --gap: 9px; }`]
+}
+
+test "modes that agree get no combined selector" {
+  expect overrides(text_and_ink(), [("gap", "9px")], [("gap", "9px")])
+    == [`[data-theme~="dark"] { --gap: 9px; }`, `[data-theme~="bold"] { --gap: 9px; }`]
+}
+
+test "a combined block settles a conflict, and leaves the aliases to the single blocks" {
+  expect overrides(text_and_ink(), [("ink", "tan")], [("ink", "black")])[2..]
+    == ["{combined} \{ --ink: black; }"]
+}
+
+test "a redeclared alias doesn't undo another mode's override of it" {
+  expect overrides(text_and_ink(), [("text", "tan")], [("ink", "black")])[2..]
+    == ["{combined} \{ --text: tan; }"]
+}
+
+test "an alias that only exists in one mode follows the other mode inside it" {
+  variables: List<Variable> = [color("line", "silver"), color("ink", "gray")]
+  expect overrides(variables, [("line", "var(--ink)")], [("ink", "black")]) == [
+    `[data-theme~="dark"] { --line: var(--ink); }`,
+    `[data-theme~="bold"] { --ink: black; }`,
+    "{combined} \{ --line: var(--ink); }",
+  ]
+}
+
+test "an override that repeats the base is only written where it undoes another" {
+  expect overrides(text_and_ink(), [], [("ink", "gray")]).is_empty()
+  expect overrides(text_and_ink(), [("ink", "tan")], [("ink", "gray")]) == [
+    `[data-theme~="dark"] { --text: var(--ink); --ink: tan; }`,
+    "{combined} \{ --text: var(--ink); --ink: gray; }",
+  ]
+}
+
+test "an alias that's pinned to its old value is declared, for a mode on the root element" {
+  expect overrides(text_and_ink(), [("ink", "tan"), ("text", "gray")], [])
+    == [`[data-theme~="dark"] { --text: gray; --ink: tan; }`]
+}
