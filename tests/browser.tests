@@ -1,0 +1,103 @@
+// A model of how a browser computes custom properties. It reads only the text of a sheet.
+import html/css_syntax { split_at_spaces, split_outside }
+import html/specificity
+
+pub data StyleRule { selectors: List<Text>, declarations: List<(Text, Text)> }
+
+// A variable's declaration on the nearest element that has one, and the value that it gave there.
+pub data Property { declared: Text, computed: Text }
+
+// The words of each element's data-theme attribute, from the root down.
+pub type Nesting = List<List<Text>>
+
+pub fn parse(css: Str) -> List<StyleRule> {
+  css.split('}').filter_map(block => {
+    (head, body) = block.cut('{')
+    declarations = (try body).split(';').filter_map(line => {
+      (name, value) = line.cut(':')
+      (copy name.trim().trim_prefix("--"), copy (try value).trim())
+    })
+
+    StyleRule { selectors: split_outside(head, ",").map(selector => copy selector), declarations }
+  })
+}
+
+// Returns the variables of the innermost element.
+pub fn style(rules: [StyleRule], path: [List<Text>]) -> Map<Text, Property> {
+  if path.is_empty() { return Map() }
+  inherited = style(rules, path[..path.size - 1])
+  declared = cascade(rules, path)
+  var properties = inherited
+  for name, text in declared {
+    properties[name] = Property { declared: text, computed: substitute(text, declared, inherited) }
+  }
+
+  properties
+}
+
+fn cascade(rules: [StyleRule], path: [List<Text>]) -> Map<Text, Text> {
+  var matched = List<(Int, Int)>()
+  for position, rule in rules {
+    for selector in rule.selectors {
+      if matches(split_at_spaces(selector), path) {
+        matched.push((specificity.of(selector), position))
+      }
+    }
+  }
+
+  var declared = Map<Text, Text>()
+  for (_, position) in matched.sorted() {
+    for (name, text) in rules[position].declarations { declared[name] = text }
+  }
+
+  declared
+}
+
+fn substitute(text: Str, declared: Map<Text, Text>, inherited: Map<Text, Property>) -> Text {
+  var value = text
+  for _ in 0..=declared.size {
+    name = (value.strip_prefix("var(--") else return value).trim_suffix(")")
+    value = declared.get(name) else return inherited.get(name)?.computed else "undefined"
+  }
+
+  "circular"
+}
+
+// The compounds are the parts of a selector between its descendant combinators.
+fn matches(compounds: [Str], path: [List<Text>]) -> Bool {
+  outer = compounds[..compounds.size - 1]
+  if not matches_compound(compounds[outer.size], path) { return false }
+  if outer.is_empty() { return true }
+  for depth in 1..path.size {
+    if matches(outer, path[..depth]) { return true }
+  }
+
+  false
+}
+
+fn matches_compound(compound: Str, path: [List<Text>]) -> Bool {
+  if compound is "" | "*" { return true }
+  if compound == ":root" { return path.size == 1 }
+  if compound.strip_prefix(":is(") is some(call) and call.cut(')') is (choices, some(rest)) {
+    return split_outside(choices, ",").any(choice => matches(split_at_spaces(choice), path))
+      and matches_compound(rest, path)
+  }
+
+  attribute = compound.strip_prefix("[data-theme~=\"") else panic("unknown selector")
+  (word, some(after)) = attribute.cut_text("\"]") else panic("unclosed attribute")
+  path[path.size - 1].has(word) and matches_compound(after, path)
+}
+
+test "the model shows a stale alias, as a browser does" {
+  rules = parse(`:root { --a: var(--b); --b: red; } [data-theme~="dark"] { --b: tan; }`)
+  expect style(rules, [["dark"]]).get("a")?.computed == "tan"
+  expect style(rules, [[], ["dark"]]).get("a")?.computed == "red"
+}
+
+test "the model ranks rules by specificity, and then by order" {
+  rules = parse(
+    `[data-theme~="x"] [data-theme~="y"] { --a: 1; } :root { --a: 2; } [data-theme~="y"] { --a: 3; }`
+  )
+  expect style(rules, [["x"], [], ["y"]]).get("a")?.computed == "1"
+  expect style(rules, [["x", "y"]]).get("a")?.computed == "3"
+}

@@ -1,0 +1,95 @@
+// Compares what the model browser makes of a sheet with what its theme intends.
+import random
+import themesheet { Theme, compile }
+import ./browser { Nesting, StyleRule }
+import ./intent { declared_combinations, definitions, intended, is_declared, random_theme }
+
+fn has_circle(theme: Theme) -> Bool {
+  declared_combinations(theme).any(active => intended(theme, active) is none)
+}
+
+fn valid_theme(edit rng: random.Rng) -> Theme {
+  loop {
+    theme = random_theme(edit rng)
+    if not has_circle(theme) { return theme }
+  }
+}
+
+fn modes_on(path: Nesting) -> List<Text> { path.flat_map(own => own) }
+
+// Every way to put modes on a page and on a panel inside it.
+fn pages_with_a_panel(theme: Theme) -> List<Nesting> {
+  var paths = List<Nesting>()
+  for page in declared_combinations(theme) {
+    for panel in declared_combinations(theme) {
+      if is_declared(theme, page + panel) { paths.push([page, panel]) }
+    }
+  }
+
+  paths
+}
+
+fn is_as_intended(theme: Theme, rules: [StyleRule], path: Nesting) -> Bool {
+  browser.style(rules, path) == intended(theme, modes_on(path))
+}
+
+test "every variable is as intended in any panel of any page" (seed: u64) {
+  var rng = random.new(seed)
+  theme = valid_theme(edit rng)
+  rules = browser.parse(compile(theme).css())
+  for path in pages_with_a_panel(theme) { expect is_as_intended(theme, rules, path) }
+}
+
+test "every variable is as intended at each level of a deep nesting" (seed: u64) {
+  var rng = random.new(seed)
+  theme = valid_theme(edit rng)
+  rules = browser.parse(compile(theme).css())
+  for active in declared_combinations(theme) {
+    var path: Nesting = []
+    for _ in 0..6 {
+      path.push(active.filter(_ => rng.chance(0.3)))
+      expect is_as_intended(theme, rules, path)
+    }
+  }
+}
+
+test "no declaration can be left out" (seed: u64) {
+  var rng = random.new(seed)
+  theme = valid_theme(edit rng)
+  rules = browser.parse(compile(theme).css())
+  paths = pages_with_a_panel(theme)
+  for block, rule in rules {
+    // Only an element that the block matches can be the first to miss it.
+    matched = paths.filter(path => not browser.style([rule], path).is_empty())
+    for declaration in 0..rule.declarations.size {
+      var fewer = copy rules
+      _ = fewer[block].declarations.remove(declaration)
+      expect matched.any(path => not is_as_intended(theme, fewer, path))
+    }
+  }
+}
+
+test "a lookup gives the intended value" (seed: u64) {
+  var rng = random.new(seed)
+  theme = valid_theme(edit rng)
+  sheet = compile(theme)
+  for active in declared_combinations(theme) {
+    for name, property in intended(theme, active) else panic("the theme has no circle") {
+      expect sheet.value(name, active) == property.computed
+    }
+  }
+}
+
+test "a theme is refused exactly when it has a circle, and the chain is a real one" (seed: u64) {
+  var rng = random.new(seed)
+  theme = random_theme(edit rng)
+  _ = compile(theme) catch :circular_alias(place, chain) {
+    expect is_declared(theme, place.modes)
+    expect chain.size > 1 and chain.first() == place.variable and chain.last() == place.variable
+    texts = definitions(theme, place.modes)
+    for at in 1..chain.size { expect texts.get(chain[at - 1]) == "var(--{chain[at]})" }
+    return
+  }
+
+  expect not has_circle(theme)
+}
