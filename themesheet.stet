@@ -6,6 +6,7 @@ pub module
 
 import ./src/css
 import ./src/design { Design }
+import ./src/mode_set { ModeSet }
 import ./src/plan
 import ./src/problem
 import ./src/syntax
@@ -56,4 +57,23 @@ pub fn Sheet.css(self) -> Text { css.write(@design, plan.blocks(@design)) }
 // Returns the color or length that a variable resolves to where these modes are on.
 pub fn Sheet.value(self, name: Str, modes: [Text] = []) -> Text fails Problem {
   @design.resolve(@design.token_named(name), @design.combination(modes)).literal
+}
+
+// A variable that resolves to `value`, where the base has `base`. If `is_through_alias`, its own
+// definition is the base's, and it differs only because of what it refers to.
+pub data Change { name: Text, base: Text, value: Text, is_through_alias: Bool }
+
+// Returns the variables that differ from the base where these modes are on, in the theme's order.
+pub fn Sheet.changes(self, modes: [Text]) -> List<Change> fails Problem {
+  active = @design.combination(modes)
+  var changes = List<Change>()
+  for at, token in @design.tokens {
+    base = @design.resolve(at, ModeSet.empty()).literal
+    value = @design.resolve(at, active).literal
+    if value == base { continue }
+    is_through_alias = token.rule_in(active).value == token.rule_in(ModeSet.empty()).value
+    changes.push(Change { name: token.name, base, value, is_through_alias })
+  }
+
+  changes
 }

@@ -1,4 +1,4 @@
-import themesheet { Combination, Mode, Theme, color, compile, size }
+import themesheet { Change, Combination, Mode, Theme, color, compile, size }
 
 fn sample() -> Theme {
   Theme {
@@ -34,4 +34,14 @@ test "a lookup is refused if the theme doesn't cover it" {
   expect sheet.value("txet") fails :unknown_variable("txet")
   expect sheet.value("text", ["Dark"]) fails :unknown_mode("Dark")
   expect sheet.value("text", ["sepia", "dark"]) fails :undeclared_combination(["dark", "sepia"])
+}
+
+test "a combination's changes include those that come only through an alias" {
+  sheet = compile(sample())
+  expect sheet.changes([]).is_empty()
+  expect sheet.changes(["dark", "contrast"]) == [
+    Change { name: "text", base: "#222", value: "white", is_through_alias: true },
+    Change { name: "ink", base: "#222", value: "white", is_through_alias: false },
+  ]
+  expect sheet.changes(["dark", "sepia"]) fails :undeclared_combination(["dark", "sepia"])
 }
