@@ -9,6 +9,7 @@ import ./src/design { Design }
 import ./src/mode_set { ModeSet }
 import ./src/plan
 import ./src/problem
+import ./src/resolve
 import ./src/syntax
 
 // The cases are `color` and `size`.
@@ -46,6 +47,7 @@ pub fn size(name: Str, value: Str) -> Variable { Variable { name, kind: :size, v
 
 // A theme that has been checked in every declared combination.
 pub type Sheet { design: Design }
+  claim resolve.kinds_agree(@design.tokens)
 
 // Checks a theme, and fails with the first problem that it finds.
 pub fn compile(theme: Theme) -> Sheet fails Problem { Sheet { design: Design.load(theme) } }
@@ -56,6 +58,13 @@ pub fn Sheet.css(self) -> Text { css.write(@design, plan.blocks(@design)) }
 
 // Returns the color or length that a variable resolves to where these modes are on.
 pub fn Sheet.value(self, name: Str, modes: [Text] = []) -> Text fails Problem {
+  // A color never resolves to a size, nor a size to a color.
+  claim if succeeds {
+    any token in @design.tokens {
+      token.name == name and syntax.literal_kind(result) == token.kind
+    }
+  }
+
   @design.resolve(@design.token_named(name), @design.combination(modes)).literal
 }
 

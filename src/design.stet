@@ -3,7 +3,7 @@ import ../themesheet { Theme }
 import ./causes { cause_of, causes_of }
 import ./mode_set { ModeSet }
 import ./problem { Place, Problem }
-import ./resolve { Resolution, Rule, Token, Value, resolve }
+import ./resolve { Resolution, Rule, Token, Value, kinds_agree, resolve }
 import ./syntax
 
 pub type Design {
@@ -14,8 +14,16 @@ pub type Design {
   mode_names: List<Text> = [],
   token_positions: Map<Text, Size> = Map(),
 }
+  claim every token in @tokens {
+    every rule in token.rules {
+      if rule.value is :literal(text) { syntax.literal_kind(text) == token.kind }
+    }
+  }
+  claim every name, at in @token_positions { at < @tokens.size and @tokens[at].name == name }
 
 pub fn Design.load(theme: Theme) -> Design fails Problem {
+  claim if succeeds { kinds_agree(result.tokens) }
+
   var design = Design {}
   for mode in theme.modes { design.add_mode(mode.name) }
   design.exclusive = theme.exclusive.map(group => design.mode_set(group))
@@ -83,6 +91,8 @@ fn Design.find_causes(self, token: Size) -> Set<ModeSet> {
 }
 
 fn Design.check_kinds(self) {
+  claim if succeeds { kinds_agree(@tokens) }
+
   for at, token in @tokens {
     for rule in token.rules {
       if rule.value is :alias(target) and @tokens[target].kind != token.kind {

@@ -1,6 +1,6 @@
 // Says what a variable is intended to be in a combination of modes.
 import ./mode_set { ModeSet }
-import ./syntax { Kind }
+import ./syntax { Kind, literal_kind }
 
 // An alias holds its target's position among the tokens.
 pub type Value = literal(Text) | alias(Size)
@@ -43,6 +43,20 @@ spec fn is_alias_chain(tokens: [Token], active: ModeSet, chain: [Size]) -> Bool 
   }
 }
 
+// Whether the value is a literal of this kind, or an alias of a token of this kind.
+pub spec fn has_kind(tokens: [Token], value: Value, kind: Kind) -> Bool {
+  match value {
+    :literal(text) => literal_kind(text) == kind
+    :alias(target) => target < tokens.size and tokens[target].kind == kind
+  }
+}
+
+pub spec fn kinds_agree(tokens: [Token]) -> Bool {
+  every token in tokens {
+    every rule in token.rules { has_kind(tokens, rule.value, token.kind) }
+  }
+}
+
 // Follows a token's aliases to a literal.
 pub fn resolve(tokens: [Token], start: Size, active: ModeSet) -> Resolution fails Cycle {
   claim if succeeds {
@@ -56,11 +70,16 @@ pub fn resolve(tokens: [Token], start: Size, active: ModeSet) -> Resolution fail
     chain.size >= 2 and chain.first() == chain.last() and is_alias_chain(tokens, active, chain)
   }
 
+  claim if succeeds and kinds_agree(tokens) { literal_kind(result.literal) == tokens[start].kind }
+
   var chain: List<Size> = [start]
 
   // A chain with more links than there are tokens has met one of them twice.
   while chain.size <= tokens.size {
     invariant chain.first() == start and is_alias_chain(tokens, active, chain)
+    invariant if kinds_agree(tokens) {
+      tokens.get(chain[chain.size - 1])?.kind == tokens.get(start)?.kind
+    }
 
     match tokens[chain[chain.size - 1]].rule_in(active).value {
       :literal(literal) => return Resolution { chain, literal }
