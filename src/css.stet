@@ -6,7 +6,8 @@ pub fn write(design: Design, blocks: [Block]) -> Text {
   var css = ""
   for block in blocks {
     if not css.is_empty() { css.add("\n") }
-    css.add("{selector(design.names_of(block.modes))} \{\n")
+    css.add(selector(design.names_of(block.modes), design.names_of(block.triggers)))
+    css.add(" \{\n")
     for declaration in block.declarations {
       name = design.tokens[declaration.token].name
       match declaration.value {
@@ -21,13 +22,13 @@ pub fn write(design: Design, blocks: [Block]) -> Text {
   css
 }
 
-// Matches an element that has one of the modes, and has or is inside each of the others.
+// Matches an element that has one of the triggers, and has or is inside each of the other modes.
 //
 // Each mode adds one to the specificity, so that the cascade ranks blocks as their ModeSets are
 // ranked. `:root` ties with a single mode, and loses by coming first.
-fn selector(modes: [Text]) -> Text {
+fn selector(modes: [Text], triggers: [Text]) -> Text {
   if modes.is_empty() { return ":root" }
-  modes
+  triggers
     .map(own => has_mode(own) + modes.filter(other => other != own).map(is_in_mode).join(""))
     .join(",\n")
 }

@@ -3,77 +3,93 @@
 // A browser replaces `var(--x)` on the element that declares it, and descendants inherit the
 // result. So an element that switches a mode on has to declare every alias that the mode changes.
 //
-// A block matches an element that switches on one of its modes, if the rest are on as well, there
-// or on an ancestor. Of the blocks that match, the one with the strongest ModeSet wins.
+// Each mode is planned by itself, as a *trigger* that an element switches on while others may be on
+// already. An element that switches on several gets a declaration that wins for one of them, and
+// those all agree.
 import ./design { Design }
 import ./mode_set { ModeSet }
 import ./resolve { Rule, Value }
 
 pub data Declaration { token: Size, value: Value }
 
-pub data Block { modes: ModeSet, declarations: List<Declaration> }
+// A block matches an element that switches on one of its triggers, if all of its modes are then on.
+// Of the blocks that match, the one with the strongest modes wins. The base has neither.
+//
+// The triggers are only those of the modes that need the block. On the others it could hide the
+// right declaration, and the blocks that mend that would double with each conflicting mode.
+pub data Block { modes: ModeSet, triggers: ModeSet, declarations: List<Declaration> }
 
 // Returns the sheet's blocks, weakest first.
 pub fn blocks(design: Design) -> List<Block> {
-  var by_modes = Map<ModeSet, List<Declaration>>()
-  for token in 0..design.tokens.size {
-    for rule in declarations_of(design, token) {
-      by_modes.get_or_insert(rule.modes, []).push(Declaration { token, value: rule.value })
+  var by_selector = Map<(ModeSet, ModeSet), List<Declaration>>()
+  for at, token in design.tokens {
+    for modes, triggers in selectors_of(design, at) {
+      declaration = Declaration { token: at, value: token.rule_in(modes).value }
+      by_selector.get_or_insert((modes, ModeSet.of(triggers)), []).push(declaration)
     }
   }
 
-  var blocks = by_modes.map((modes, declarations) => Block { modes, declarations })
-  blocks.sort_with((a, b) => a.modes < b.modes)
+  var blocks =
+    by_selector.map(((modes, triggers), declarations) => Block { modes, triggers, declarations })
+  blocks.sort_by(block => (block.modes, block.triggers))
   blocks
 }
 
-// Visits combinations from the weakest up, and declares the token in each that would be wrong so
-// far. That mends the combination, since its own block is the strongest that matches it, and can't
-// affect the ones before it.
+// Returns the modes of each block that declares the token, with its triggers.
+fn selectors_of(design: Design, token: Size) -> Map<ModeSet, List<Size>> {
+  var selectors = Map<ModeSet, List<Size>>()
+  selectors[ModeSet.empty()] = []
+  relevant = ModeSet.of(design.causes[token].keys().flat_map(cause => cause.modes))
+  for trigger in relevant.modes {
+    for rule in declarations_of(design, token, trigger) {
+      selectors.get_or_insert(rule.modes, []).push(trigger)
+    }
+  }
+
+  selectors
+}
+
+// Visits combinations with the trigger from the weakest up, and declares the token in each that
+// would be wrong so far. That mends the combination, since its own block is the strongest that
+// matches it, and can't affect the ones before it.
 //
 // Only a few combinations have to be visited, since any other that's wrong contains one of these
-// that's wrong in the same way.
-fn declarations_of(design: Design, token: Size) -> List<Rule> {
+// that's wrong in the same way: a declaration's modes with those of the rule that it hides, or the
+// cause of the intended value with that of the inherited one.
+fn declarations_of(design: Design, token: Size, trigger: Size) -> List<Rule> {
+  causes = design.causes[token]
   var declared = List<Rule>(), agenda = Agenda {}
-  for cause in design.causes[token] { agenda.add(cause) }
+  for cause in causes {
+    if cause.has(trigger) { agenda.add(cause) }
+  }
+
   while agenda.next() is some(active) {
     if not active.is_declared(design.exclusive) { continue }
-    value = design.tokens[token].rule_in(active).value
-    if active.is_empty() or would_be_wrong(design, token, declared, active) {
-      declared.push(Rule { modes: active, value })
-
-      // The new declaration may hide one of the token's other rules, where both apply.
-      for rule in design.tokens[token].rules {
-        if rule.value != value { agenda.add(active.union(rule.modes)) }
+    intended = design.tokens[token].rule_in(active).value
+    if declared.last_where(rule => active.has_all(rule.modes)) is some(winner) {
+      if winner.value == intended { continue }
+    } else if can_inherit(design, token, active.without(trigger), active) {
+      if causes.has(active) {
+        for cause in causes { agenda.add(active.union(cause)) }
       }
-    } else if design.causes[token].has(active)
-        and active.modes.any(mode => winner(declared, active, mode) is none) {
-      // Switching a mode on changes nothing here, but it may where another value would be
-      // inherited.
-      for cause in design.causes[token] { agenda.add(active.union(cause)) }
+
+      continue
+    }
+
+    declared.push(Rule { modes: active, value: intended })
+    for rule in design.tokens[token].rules {
+      if rule.value != intended { agenda.add(active.union(rule.modes)) }
     }
   }
 
   declared
 }
 
-// Whether some element with these modes on would get the wrong value. It's enough to try elements
-// that switch on one mode, since an element that switches on several gets the winner of one of
-// them.
-fn would_be_wrong(design: Design, token: Size, declared: [Rule], active: ModeSet) -> Bool {
-  intended = design.tokens[token].rule_in(active).value
-  active.modes.any(mode => {
-    if winner(declared, active, mode) is some(rule) { return rule.value != intended }
-    outer = active.without(mode)
-    design.tokens[token].rule_in(outer).value != intended
-      or design.resolve(token, outer).literal != design.resolve(token, active).literal
-  })
-}
-
-// Returns the declaration that an element gets by switching on one of the active modes, or none if
-// it inherits the variable.
-fn winner(declared: [Rule], active: ModeSet, switched_on: Size) -> read Rule? {
-  declared.last_where(rule => rule.modes.has(switched_on) and active.has_all(rule.modes))
+// The definitions have to agree as well as the results, since a mode on the root element has no
+// parent to inherit from, and there the base's alias would be worked out again.
+fn can_inherit(design: Design, token: Size, outer: ModeSet, inner: ModeSet) -> Bool {
+  design.tokens[token].rule_in(outer).value == design.tokens[token].rule_in(inner).value
+    and design.resolve(token, outer).literal == design.resolve(token, inner).literal
 }
 
 // The combinations that are still to be visited. Each comes up once, and the weakest is first.

@@ -1,7 +1,7 @@
 import themesheet { Mode, Theme, Variable, color, compile, size }
 
-const combined = `[data-theme~="dark"]:is([data-theme~="bold"], [data-theme~="bold"] *), `
-  + `[data-theme~="bold"]:is([data-theme~="dark"], [data-theme~="dark"] *)`
+const dark_in_bold = `[data-theme~="dark"]:is([data-theme~="bold"], [data-theme~="bold"] *)`
+const bold_in_dark = `[data-theme~="bold"]:is([data-theme~="dark"], [data-theme~="dark"] *)`
 
 // Returns the blocks after the base, each on one line.
 fn overrides(
@@ -56,12 +56,12 @@ test "modes that agree get no combined selector" {
 
 test "a combined block settles a conflict, and leaves the aliases to the single blocks" {
   expect overrides(text_and_ink(), [("ink", "tan")], [("ink", "black")])[2..]
-    == ["{combined} \{ --ink: black; }"]
+    == ["{dark_in_bold} \{ --ink: black; }"]
 }
 
 test "a redeclared alias doesn't undo another mode's override of it" {
   expect overrides(text_and_ink(), [("text", "tan")], [("ink", "black")])[2..]
-    == ["{combined} \{ --text: tan; }"]
+    == ["{bold_in_dark} \{ --text: tan; }"]
 }
 
 test "an alias that only exists in one mode follows the other mode inside it" {
@@ -69,7 +69,7 @@ test "an alias that only exists in one mode follows the other mode inside it" {
   expect overrides(variables, [("line", "var(--ink)")], [("ink", "black")]) == [
     `[data-theme~="dark"] { --line: var(--ink); }`,
     `[data-theme~="bold"] { --ink: black; }`,
-    "{combined} \{ --line: var(--ink); }",
+    "{bold_in_dark} \{ --line: var(--ink); }",
   ]
 }
 
@@ -77,11 +77,21 @@ test "an override that repeats the base is only written where it undoes another"
   expect overrides(text_and_ink(), [], [("ink", "gray")]).is_empty()
   expect overrides(text_and_ink(), [("ink", "tan")], [("ink", "gray")]) == [
     `[data-theme~="dark"] { --text: var(--ink); --ink: tan; }`,
-    "{combined} \{ --text: var(--ink); --ink: gray; }",
+    "{bold_in_dark} \{ --text: var(--ink); }",
+    "{dark_in_bold}, {bold_in_dark} \{ --ink: gray; }",
   ]
 }
 
 test "an alias that's pinned to its old value is declared, for a mode on the root element" {
   expect overrides(text_and_ink(), [("ink", "tan"), ("text", "gray")], [])
     == [`[data-theme~="dark"] { --text: gray; --ink: tan; }`]
+}
+
+test "modes that override an alias whose target another changes only interact in pairs" {
+  var modes =
+    List.filled_by(12, at => Mode { name: "brand-{at}", overrides: [("text", "rgb({at} 0 0)")] })
+  modes.push(Mode { name: "dark", overrides: [("ink", "tan")] })
+  css = compile(Theme { variables: text_and_ink(), modes }).css()
+  expect css.lines().all(line => line.count(":is(") <= 1)
+  expect css.count("}") == 1 + 13 + 13 * 12 / 2
 }
