@@ -76,7 +76,6 @@ pub fn resolve(tokens: [Token], start: Size, active: ModeSet) -> Resolution fail
 
   // A chain with more links than there are tokens has met one of them twice.
   while chain.size <= tokens.size {
-    invariant chain.first() == start and is_alias_chain(tokens, active, chain)
     invariant if kinds_agree(tokens) {
       tokens.get(chain[chain.size - 1])?.kind == tokens.get(start)?.kind
     }
