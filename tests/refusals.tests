@@ -1,6 +1,6 @@
 import themesheet { Combination, Mode, Place, Theme, color, compile, size }
 
-fn refusal(theme: Theme) -> Text {
+pub fn refusal(theme: Theme) -> Text {
   _ = compile(theme) catch problem { return "{problem}" }
   "accepted"
 }
