@@ -20,7 +20,8 @@ pub type Problem = problem.Problem
 pub type Place = problem.Place
 
 // A variable and its base value. The name has no leading `--`. The value is a CSS color or length,
-// or `var(--other)` for an alias of another variable of the same kind.
+// or `var(--other)` for an alias of another variable of the same kind. README.md lists the colors,
+// which leave out the deprecated system colors and those with a calculation inside a channel.
 pub data Variable { name: Text, kind: Kind, value: Text }
 
 // Each override is a variable's name, and the value that it has while the mode is on.

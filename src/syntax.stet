@@ -14,6 +14,15 @@ const length_units: List<Text> = [
   "cqw", "cqh", "cqi", "cqb", "cqmin", "cqmax",
 ]
 
+// The colors that depend on the page or on the reader's palette, which colors.parse refuses. CSS's
+// deprecated system colors are left out on purpose.
+const contextual_colors: List<Text> = [
+  "currentcolor",
+  "accentcolor", "accentcolortext", "activetext", "buttonborder", "buttonface", "buttontext",
+  "canvas", "canvastext", "field", "fieldtext", "graytext", "highlight", "highlighttext",
+  "linktext", "mark", "marktext", "selecteditem", "selecteditemtext", "visitedtext",
+]
+
 // Whether the text lacks every character that could end a declaration, a block, a string or a
 // <style> element, or start an escape or an !important.
 spec fn is_inert(text: [u8]) -> Bool {
@@ -45,7 +54,7 @@ pub fn literal_kind(text: Str) -> Kind? {
 
   if not is_self_contained(text) { return none }
   lower = text.lower_ascii()
-  if lower == "currentcolor" or colors.parse(lower) is not none { return :color }
+  if contextual_colors.has(lower) or colors.parse(lower) is not none { return :color }
   if is_length(lower) { return :size }
   (function, arguments) = try split_call(lower)
   if arguments.is_blank() { none } else { calculated_kind(function) }

@@ -1,4 +1,4 @@
-// Draws colors of every form that NOTES.md promises. The forms follow CSS's grammar for <color>,
+// Draws colors of every form that README.md promises. The forms follow CSS's grammar for <color>,
 // and not the code, so that one which the package overlooks is still tried.
 import random
 import themesheet { Combination, Kind, Mode, Theme, Variable, compile }
