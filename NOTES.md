@@ -1,9 +1,7 @@
 # Notes
 
 ## Open questions
-- **Which combinations count as declared?** Taken as every set of the theme's modes, apart from those that the theme says are never on together. Forgetting to list a combination then can't give wrong CSS.
-- **Who wins when two modes override one variable?** Taken as the mode that's listed later, however the two are nested, so that a dark panel can't undo a page's high contrast. A theme can give the pair a value of its own.
-- **Can a panel switch a mode off?** Taken as no: the spec only speaks of applying modes. A light panel in a dark page is a `light` mode that's listed after `dark`, and nothing inside that panel can be dark again.
+None.
 
 ## Rules that must always hold
 1. In every declared combination, each variable has the value that I intended, whether the modes are on one element or nested in any order.
@@ -13,6 +11,9 @@
 5. An override block holds only what it has to, and modes that don't interact get no combined selector.
 6. No name or value can break out of its declaration.
 7. I can use each of the nineteen system colors wherever I can use `red`, and nowhere else.
+8. Every set of modes is declared, unless the theme marks some of them exclusive.
+9. The mode that's listed later wins a conflict, however the two are nested. A theme can give the pair a value of its own.
+10. A panel can't switch a mode off.
 
 ## Other rules
 - A name is made of ASCII letters, digits, `-`, `_` and any characters outside ASCII. Case matters. Spaces around a value are dropped.
