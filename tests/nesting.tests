@@ -2,18 +2,11 @@
 import random
 import themesheet { Theme, compile }
 import ./browser { Nesting, StyleRule }
-import ./intent { declared_combinations, definitions, intended, is_declared, random_theme }
+import ./drawn { Shape, jumbled, random_theme, theme_without_circle }
+import ./intent { declared_combinations, definitions, has_circle, intended, is_declared }
 
-fn has_circle(theme: Theme) -> Bool {
-  declared_combinations(theme).any(active => intended(theme, active) is none)
-}
-
-fn valid_theme(edit rng: random.Rng) -> Theme {
-  loop {
-    theme = random_theme(edit rng)
-    if not has_circle(theme) { return theme }
-  }
-}
+// With this few modes, every page can be tried with every panel.
+const small = Shape { max_modes: 4 }
 
 fn modes_on(path: Nesting) -> List<Text> { path.flat_map(own => own) }
 
@@ -35,14 +28,14 @@ fn is_as_intended(theme: Theme, rules: [StyleRule], path: Nesting) -> Bool {
 
 test "every variable is as intended in any panel of any page" (seed: u64) {
   var rng = random.new(seed)
-  theme = valid_theme(edit rng)
+  theme = theme_without_circle(edit rng, small)
   rules = browser.parse(compile(theme).css())
   for path in pages_with_a_panel(theme) { expect is_as_intended(theme, rules, path) }
 }
 
 test "every variable is as intended at each level of a deep nesting" (seed: u64) {
   var rng = random.new(seed)
-  theme = valid_theme(edit rng)
+  theme = theme_without_circle(edit rng)
   rules = browser.parse(compile(theme).css())
   for active in declared_combinations(theme) {
     var path: Nesting = []
@@ -55,7 +48,7 @@ test "every variable is as intended at each level of a deep nesting" (seed: u64)
 
 test "no declaration can be left out" (seed: u64) {
   var rng = random.new(seed)
-  theme = valid_theme(edit rng)
+  theme = theme_without_circle(edit rng, small)
   rules = browser.parse(compile(theme).css())
   paths = pages_with_a_panel(theme)
   for block, rule in rules {
@@ -71,11 +64,11 @@ test "no declaration can be left out" (seed: u64) {
 
 test "a lookup gives the intended value" (seed: u64) {
   var rng = random.new(seed)
-  theme = valid_theme(edit rng)
+  theme = theme_without_circle(edit rng)
   sheet = compile(theme)
   for active in declared_combinations(theme) {
     for name, property in intended(theme, active) else panic("the theme has no circle") {
-      expect sheet.value(name, active) == property.computed
+      expect sheet.value(name, jumbled(edit rng, active)) == property.computed
     }
   }
 }
