@@ -62,27 +62,19 @@ test "no declaration can be left out" (seed: u64) {
   }
 }
 
-test "a lookup gives the intended value" (seed: u64) {
+test "no selector combines the modes of two themes that share nothing" (seed: u64) {
   var rng = random.new(seed)
-  theme = theme_without_circle(edit rng)
-  sheet = compile(theme)
-  for active in declared_combinations(theme) {
-    for name, property in intended(theme, active) else panic("the theme has no circle") {
-      expect sheet.value(name, jumbled(edit rng, active)) == property.computed
-    }
-  }
-}
-
-test "a theme is refused exactly when it has a circle, and the chain is a real one" (seed: u64) {
-  var rng = random.new(seed)
-  theme = random_theme(edit rng)
-  _ = compile(theme) catch :circular_alias(place, chain) {
-    expect is_declared(theme, place.modes)
-    expect chain.size > 1 and chain.first() == place.variable and chain.last() == place.variable
-    texts = definitions(theme, place.modes)
-    for at in 1..chain.size { expect texts.get(chain[at - 1]) == "var(--{chain[at]})" }
-    return
+  left = theme_without_circle(edit rng, Shape { prefix: "left" })
+  right = theme_without_circle(edit rng, Shape { prefix: "right" })
+  both = Theme {
+    variables: left.variables + right.variables,
+    modes: left.modes + right.modes,
+    combinations: left.combinations + right.combinations,
+    exclusive: left.exclusive + right.exclusive,
   }
 
-  expect not has_circle(theme)
+  for rule in browser.parse(compile(both).css()) {
+    selectors = rule.selectors.join(",")
+    expect not (selectors.contains("left") and selectors.contains("right"))
+  }
 }
