@@ -23,16 +23,36 @@ const contextual_colors: List<Text> = [
   "linktext", "mark", "marktext", "selecteditem", "selecteditemtext", "visitedtext",
 ]
 
+// Whether the text stays inside the declaration that it's written in.
+pub spec fn is_inert(text: [u8]) -> Bool {
+  has_no_delimiter(text) and not text.contains("/*") and parentheses_pair_up(text)
+}
+
 // Whether the text lacks every character that could end a declaration, a block, a string or a
-// <style> element, or start an escape or an !important.
-spec fn is_inert(text: [u8]) -> Bool {
+// <style> element, or start a bracket, an escape or an !important.
+spec fn has_no_delimiter(text: [u8]) -> Bool {
   every byte in text {
-    byte is not (';' | '{' | '}' | '"' | '\'' | '<' | '\\' | '!')
+    byte is not (';' | '{' | '}' | '[' | ']' | '"' | '\'' | '<' | '\\' | '!')
+  }
+}
+
+spec fn open_parentheses(text: [u8]) -> Int { text.count_of('(') - text.count_of(')') }
+
+spec fn parentheses_pair_up(text: [u8]) -> Bool {
+  open_parentheses(text) == 0 and every end in 0..=text.size { open_parentheses(text[..end]) >= 0 }
+}
+
+// Whether CSS reads the text as one word, after `--` or between quotes: it has no space, no control
+// character, and none of ASCII's punctuation but `-` and `_`.
+pub spec fn is_word(text: [u8]) -> Bool {
+  text.size > 0 and every byte in text {
+    byte is not (0..=',' | '.' | '/' | ':'..='@' | '['..='^' | '`' | '{'..=0x7f)
   }
 }
 
 // Whether the text can follow the `--` of a custom property with no escapes.
 pub fn is_name(text: Str) -> Bool {
+  claim result == is_word(text.bytes)
   claim if result { is_inert(text.bytes) }
 
   not text.is_empty()
@@ -51,6 +71,7 @@ pub fn alias_target(text: Str) -> Str? {
 // Returns the kind of a value that refers to no variable, or none if it isn't such a value.
 pub fn literal_kind(text: Str) -> Kind? {
   claim if result is not none { is_inert(text.bytes) }
+  claim if result is not none { not text.contains("--") }
 
   if not is_self_contained(text) { return none }
   lower = text.lower_ascii()
@@ -77,8 +98,13 @@ fn is_self_contained(text: Str) -> Bool {
 }
 
 fn is_balanced(text: Str) -> Bool {
+  claim result == parentheses_pair_up(text.bytes)
+
   var depth = 0
-  for byte in text.bytes {
+  for at, byte in text.bytes {
+    invariant depth == open_parentheses(text.bytes[..at])
+    invariant every end in 0..=at { open_parentheses(text.bytes[..end]) >= 0 }
+
     if byte == '(' { depth += 1 }
     if byte == ')' { depth -= 1 }
     if depth < 0 { return false }

@@ -70,6 +70,8 @@ test "a value can't leave its declaration or hide a reference" {
     "rgb(0 0 0",
     "calc((1px)",
     "calc(1px /* )",
+    "calc(1px))(",
+    "calc([1px)",
     "calc(</style>)",
     "calc(var(--gap) * 2)",
     `calc(v\61r(-\-gap))`,
