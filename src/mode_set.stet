@@ -1,12 +1,17 @@
 // Sets of modes. A mode is known by its position in the theme.
+part proofs/mode_set
 
 // Sets are ordered by precedence: a larger set is stronger, and then the one with the later mode.
 // That relies on the order of the fields, and on `modes` being kept with the latest first.
 pub type ModeSet { size: Size, pub readonly modes: List<Size> }
+  claim @size == @modes.size
+  claim is_descending(@modes)
 
 pub ModeSet is Ordered
 
 pub fn ModeSet.of(modes: [Size]) -> ModeSet {
+  claim is_subset(modes, result.modes) and is_subset(result.modes, modes)
+
   var sorted = modes.sorted()
   sorted.dedup()
   sorted.reverse()
@@ -20,18 +25,103 @@ pub fn ModeSet.is_empty(self) -> Bool { @modes.is_empty() }
 pub fn ModeSet.has(self, mode: Size) -> Bool { @modes.has(mode) }
 
 pub fn ModeSet.has_all(self, other: ModeSet) -> Bool {
-  claim result == every mode in other.modes { @has(mode) }
+  claim result == is_subset(other.modes, @modes)
 
   other.modes.all(mode => @has(mode))
 }
 
-pub fn ModeSet.union(self, other: ModeSet) -> ModeSet { ModeSet.of(@modes + other.modes) }
+pub fn ModeSet.union(self, other: ModeSet) -> ModeSet {
+  claim result.is_union_of(self, other)
+
+  ModeSet.of(@modes + other.modes)
+}
 
 pub fn ModeSet.without(self, mode: Size) -> ModeSet {
+  claim is_without(result.modes, @modes, mode)
+
   ModeSet.of(@modes.filter(other => other != mode))
 }
 
 // Whether the set has at most one mode from each of the exclusive groups.
 pub fn ModeSet.is_declared(self, exclusive: [ModeSet]) -> Bool {
+  claim result == are_compatible(@modes, exclusive)
+
+  prove every group in exclusive {
+    (@modes.count(mode => group.has(mode)) <= 1) == shares_at_most_one(@modes, group.modes)
+  } by {
+    count_shared(@modes, group)
+  }
+
   exclusive.all(group => @modes.count(mode => group.has(mode)) <= 1)
+}
+
+spec fn is_descending(modes: [Size]) -> Bool {
+  every second in 0..modes.size {
+    every first in 0..second { modes[first] > modes[second] }
+  }
+}
+
+// Claims take a set of modes as any list of them, in which order and repeats don't matter.
+pub spec fn is_subset(inner: [Size], outer: [Size]) -> Bool {
+  every mode in inner { outer.has(mode) }
+}
+
+pub spec fn ModeSet.is_union_of(self, a: ModeSet, b: ModeSet) -> Bool {
+  is_subset(a.modes, @modes)
+    and is_subset(b.modes, @modes)
+    and every mode in @modes { a.has(mode) or b.has(mode) }
+}
+
+pub spec fn is_without(rest: [Size], all: [Size], mode: Size) -> Bool {
+  is_subset(rest, all)
+    and not rest.has(mode)
+    and every other in all { other == mode or rest.has(other) }
+}
+
+// Whether no two of the modes are in one exclusive group.
+pub spec fn are_compatible(modes: [Size], exclusive: [ModeSet]) -> Bool {
+  every group in exclusive { shares_at_most_one(modes, group.modes) }
+}
+
+spec fn shares_at_most_one(modes: [Size], group: [Size]) -> Bool {
+  every one in modes {
+    every other in modes { one == other or not group.has(one) or not group.has(other) }
+  }
+}
+
+// The ranking that README.md promises: more modes win, and a tie goes to the later mode.
+pub spec fn ModeSet.outranks(self, other: ModeSet) -> Bool {
+  if @modes.size != other.modes.size { return @modes.size > other.modes.size }
+  any mode in @modes { breaks_tie(mode, self, other) }
+}
+
+// Whether `mode` is the latest that's in just one of the sets, and it's the winner that has it.
+spec fn breaks_tie(mode: Size, winner: ModeSet, loser: ModeSet) -> Bool {
+  winner.has(mode)
+    and not loser.has(mode)
+    and every other in loser.modes { other < mode or winner.has(other) }
+}
+
+// The order that the code uses is that ranking, and it leaves no two sets tied.
+pub proof fn order_is_the_ranking(a: ModeSet, b: ModeSet) {
+  claim (a > b) == a.outranks(b)
+  claim a == b or a.outranks(b) or b.outranks(a)
+
+  if a > b { greater_outranks(a, b) }
+  if b > a { greater_outranks(b, a) }
+}
+
+// Of two single modes, the one that's listed later wins.
+pub proof fn later_mode_wins(a: ModeSet, b: ModeSet) {
+  require a.modes.size == 1, b.modes.size == 1
+  claim (a > b) == (a.modes[0] > b.modes[0])
+}
+
+// A combination wins over each of its parts.
+pub proof fn subset_is_weaker(inner: ModeSet, outer: ModeSet) {
+  require is_subset(inner.modes, outer.modes)
+  claim inner == outer or inner.modes.size < outer.modes.size
+  claim inner <= outer
+
+  descending_subset(inner.modes, outer.modes)
 }
