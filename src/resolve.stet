@@ -1,4 +1,5 @@
 // Says what a variable is intended to be in a combination of modes.
+import ./meaning { chain_stops, definition, follow, intended, is_strongest, strongest }
 import ./mode_set { ModeSet }
 import ./syntax { Kind, literal_kind }
 
@@ -20,6 +21,7 @@ pub data Cycle { chain: List<Size>, active: ModeSet }
 
 // Returns the strongest of the rules that apply.
 pub fn Token.rule_in(self, active: ModeSet) -> read Rule {
+  claim strongest(@rules, active.modes) == result
   claim @rules.has(result) and active.has_all(result.modes)
   claim every rule in @rules {
     if active.has_all(rule.modes) { rule.modes <= result.modes }
@@ -28,19 +30,39 @@ pub fn Token.rule_in(self, active: ModeSet) -> read Rule {
   var best =
     @rules.find_where(rule => active.has_all(rule.modes)) else panic("a token has a base value")
   for at, rule in @rules {
+    invariant best < @rules.size and meaning.applies(@rules[best], active.modes)
+    invariant every other in 0..at {
+      if meaning.applies(@rules[other], active.modes) { @rules[other].modes <= @rules[best].modes }
+    }
+
+    invariant every other in 0..best {
+      if meaning.applies(@rules[other], active.modes) { @rules[other].modes < @rules[best].modes }
+    }
+
     if active.has_all(rule.modes) and rule.modes > @rules[best].modes { best = at }
   }
 
+  prove is_strongest(@rules[best], @rules, active.modes)
+  prove every other in 0..best { not is_strongest(@rules[other], @rules, active.modes) }
   @rules[best]
 }
 
 // Whether each token in the chain is an alias of the next, when these modes are on.
-spec fn is_alias_chain(tokens: [Token], active: ModeSet, chain: [Size]) -> Bool {
+pub spec fn is_alias_chain(tokens: [Token], active: [Size], chain: [Size]) -> Bool {
   every at in 1..chain.size {
-    chain[at - 1] < tokens.size
-      and tokens[chain[at - 1]].rule_in(active).value is :alias(target)
-      and target == chain[at]
+    definition(tokens, chain[at - 1], active) is some(:alias(target)) and target == chain[at]
   }
+}
+
+pub spec fn is_circle(tokens: [Token], active: [Size], chain: [Size]) -> Bool {
+  chain.size >= 2 and chain.first() == chain.last() and is_alias_chain(tokens, active, chain)
+}
+
+// Whether the chain is all of the tokens from `start` to a literal.
+pub spec fn is_whole_chain(tokens: [Token], start: Size, active: [Size], chain: [Size]) -> Bool {
+  1 <= chain.size <= tokens.size
+    and definition(tokens, chain[chain.size - 1], active) is some(:literal(_))
+    and every links, link in chain { link == follow(tokens, start, active, links) }
 }
 
 // Whether the value is a literal of this kind, or an alias of a token of this kind.
@@ -59,15 +81,15 @@ pub spec fn kinds_agree(tokens: [Token]) -> Bool {
 
 // Follows a token's aliases to a literal.
 pub fn resolve(tokens: [Token], start: Size, active: ModeSet) -> Resolution fails Cycle {
+  claim succeeds == (intended(tokens, start, active.modes) is not none)
+  claim if succeeds { intended(tokens, start, active.modes) == result.literal }
   claim if succeeds {
-    result.chain.first() == start
-      and is_alias_chain(tokens, active, result.chain)
-      and result.chain.last() is some(last)
-      and tokens[last].rule_in(active).value == :literal(result.literal)
+    is_whole_chain(tokens, start, active.modes, result.chain)
+      and is_alias_chain(tokens, active.modes, result.chain)
   }
 
-  claim if fails Cycle { chain, .. } {
-    chain.size >= 2 and chain.first() == chain.last() and is_alias_chain(tokens, active, chain)
+  claim if fails Cycle { chain, active: modes } {
+    modes == active and is_circle(tokens, active.modes, chain)
   }
 
   claim if succeeds and kinds_agree(tokens) { literal_kind(result.literal) == tokens[start].kind }
@@ -76,12 +98,18 @@ pub fn resolve(tokens: [Token], start: Size, active: ModeSet) -> Resolution fail
 
   // A chain with more links than there are tokens has met one of them twice.
   while chain.size <= tokens.size {
+    invariant 1 <= chain.size <= tokens.size + 1
+    invariant every links, link in chain { link == follow(tokens, start, active.modes, links) }
+    invariant is_alias_chain(tokens, active.modes, chain)
     invariant if kinds_agree(tokens) {
       tokens.get(chain[chain.size - 1])?.kind == tokens.get(start)?.kind
     }
 
     match tokens[chain[chain.size - 1]].rule_in(active).value {
-      :literal(literal) => return Resolution { chain, literal }
+      :literal(literal) => {
+        proof chain_stops(tokens, start, active.modes, chain.size - 1, tokens.size - 1)
+        return Resolution { chain, literal }
+      }
       :alias(target) => chain.push(target)
     }
   }
