@@ -55,6 +55,9 @@ pub fn ModeSet.is_declared(self, exclusive: [ModeSet]) -> Bool {
   exclusive.all(group => @modes.count(mode => group.has(mode)) <= 1)
 }
 
+// Lets a claim range over lists of modes of any length.
+pub spec data AnyModes { modes: List<Size> }
+
 spec fn is_descending(modes: [Size]) -> Bool {
   every second in 0..modes.size {
     every first in 0..second { modes[first] > modes[second] }

@@ -45,3 +45,8 @@ proof fn count_shared(modes: [Size], group: ModeSet) {
 
   if modes.size > 0 { count_shared(modes[..modes.size - 1], group) }
 }
+
+pub proof fn subset_is_compatible(inner: [Size], outer: [Size], exclusive: [ModeSet]) {
+  require is_subset(inner, outer)
+  claim if are_compatible(outer, exclusive) { are_compatible(inner, exclusive) }
+}
