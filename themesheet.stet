@@ -51,7 +51,13 @@ pub type Sheet { design: Design }
   claim resolve.kinds_agree(@design.tokens)
 
 // Checks a theme, and fails with the first problem that it finds.
-pub fn compile(theme: Theme) -> Sheet fails Problem { Sheet { design: Design.load(theme) } }
+pub fn compile(theme: Theme) -> Sheet fails Problem {
+  // The sheet has each of the theme's values, for just the modes that it was given for, and no
+  // others.
+  claim if succeeds { result.design.is_of(theme) }
+
+  Sheet { design: Design.load(theme) }
+}
 
 // Returns the style sheet. An element switches modes on for itself and all that's inside it by
 // listing them in an attribute, as in `<aside data-theme="dark compact">`.

@@ -27,8 +27,7 @@ pub spec fn cause_in(tokens: [Token], token: Size, active: [Size]) -> [Size] {
 }
 
 pub spec fn is_cause(tokens: [Token], token: Size, active: [Size], cause: ModeSet) -> Bool {
-  modes = cause_in(tokens, token, active)
-  is_subset(modes, cause.modes) and is_subset(cause.modes, modes)
+  cause.has_just(cause_in(tokens, token, active))
 }
 
 // Whether the token has a value where these modes are on, and its cause there is one of `causes`.

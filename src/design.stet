@@ -1,7 +1,11 @@
 // Checks a caller's Theme, and replaces its names with positions.
-import ../themesheet { Theme }
+import ../themesheet { Theme, Variable }
 import ./causes { cause_of, causes_of }
-import ./mode_set { ModeSet }
+import ./entries {
+  Entry, base_entries, combined_entries, mode_entries, entries_of, none_is_lost, none_is_made_up,
+  override_entries, positions, is_rule_for,
+}
+import ./mode_set { ModeSet, are_compatible, subset_is_compatible }
 import ./problem { Place, Problem }
 import ./resolve { Resolution, Rule, Token, Value, kinds_agree, resolve }
 import ./syntax
@@ -11,8 +15,10 @@ pub type Design {
   pub readonly exclusive: List<ModeSet> = [],
   // For each token, the combinations that its values come from.
   pub readonly causes: List<Set<ModeSet>> = [],
-  mode_names: List<Text> = [],
+  pub readonly mode_names: List<Text> = [],
   token_positions: Map<Text, Size> = Map(),
+  // The theme's values that have been added so far.
+  entries: ProofOnly<List<Entry>> = proof_only([]),
 }
   claim every token in @tokens {
     every rule in token.rules {
@@ -20,8 +26,35 @@ pub type Design {
     }
   }
   claim every name, at in @token_positions { at < @tokens.size and @tokens[at].name == name }
+  claim every at, token in @tokens { @token_positions.get(token.name) == at }
+  claim none_is_lost(@entries, @tokens, @token_positions, @mode_names)
+  claim none_is_made_up(@entries, @tokens, @token_positions, @mode_names)
+
+// Whether the design has just the theme's modes, variables, values and exclusive groups.
+pub spec fn Design.is_of(self, theme: Theme) -> Bool {
+  @mode_names == theme.modes.map(mode => mode.name)
+    and has_variables(@tokens, theme.variables)
+    and @entries == entries_of(theme)
+    and @exclusive.size == theme.exclusive.size
+    and every at, group in @exclusive {
+      group.has_just(positions(theme.exclusive[at], @mode_names))
+    }
+}
+
+spec fn has_variables(tokens: [Token], variables: [Variable]) -> Bool {
+  tokens.size == variables.size and every at, token in tokens {
+    token.name == variables[at].name and token.kind == variables[at].kind
+  }
+}
+
+spec fn have_same_variables(tokens: [Token], others: [Token]) -> Bool {
+  tokens.size == others.size and every at, token in tokens {
+    token.name == others[at].name and token.kind == others[at].kind
+  }
+}
 
 pub fn Design.load(theme: Theme) -> Design fails Problem {
+  claim if succeeds { result.is_of(theme) }
   claim if succeeds { kinds_agree(result.tokens) }
 
   var design = Design {}
@@ -29,25 +62,54 @@ pub fn Design.load(theme: Theme) -> Design fails Problem {
   design.exclusive = theme.exclusive.map(group => design.mode_set(group))
 
   // Every name is added before any value, since an alias may come before its target.
-  for variable in theme.variables { design.add_token(variable.name, variable.kind) }
-  for variable in theme.variables {
-    design.add_rule(variable.name, ModeSet.empty(), variable.value)
+  for at, variable in theme.variables {
+    invariant has_variables(design.tokens, theme.variables[..at])
+
+    design.add_token(variable.name, variable.kind)
   }
 
-  for mode in theme.modes { design.add_overrides([mode.name], mode.overrides) }
-  for combined in theme.combinations { design.add_overrides(combined.modes, combined.overrides) }
+  for at, variable in theme.variables {
+    invariant has_variables(design.tokens, theme.variables)
+    invariant design.entries == base_entries(theme.variables[..at])
+
+    design.add_rule(variable.name, ModeSet.empty(), variable.value, [])
+  }
+
+  for at, mode in theme.modes {
+    invariant has_variables(design.tokens, theme.variables)
+    invariant design.entries == base_entries(theme.variables) + mode_entries(theme.modes[..at])
+
+    design.add_overrides([mode.name], mode.overrides)
+  }
+
+  for at, combined in theme.combinations {
+    invariant has_variables(design.tokens, theme.variables)
+    invariant design.entries
+      == base_entries(theme.variables)
+        + mode_entries(theme.modes)
+        + combined_entries(theme.combinations[..at])
+
+    design.add_overrides(combined.modes, combined.overrides)
+  }
+
   design.causes = List.filled_by(design.tokens.size, token => design.find_causes(token))
   design.check_kinds()
   design
 }
 
 fn Design.add_mode(edit self, name: Str) {
+  proved require @entries.is_empty()
+  claim if succeeds { @mode_names == old @mode_names + [name] }
+
   if not syntax.is_name(name) { fail Problem.invalid_name(name) }
   if @mode_names.has(name) { fail Problem.duplicate_mode(name) }
   @mode_names.push(name)
 }
 
 fn Design.add_token(edit self, name: Str, kind: syntax.Kind) {
+  proved require @entries.is_empty()
+  claim if succeeds { @tokens == old @tokens + [Token { name, kind, rules: [] }] }
+
   if not syntax.is_name(name) { fail Problem.invalid_name(name) }
   if @token_positions.has(name) { fail Problem.duplicate_variable(name) }
   @token_positions[name] = @tokens.size
@@ -55,11 +117,22 @@ fn Design.add_token(edit self, name: Str, kind: syntax.Kind) {
 }
 
 fn Design.add_overrides(edit self, mode_names: [Text], overrides: [(Text, Text)]) {
+  claim have_same_variables(@tokens, old @tokens)
+  claim if succeeds {
+    @entries == old @entries + override_entries(mode_names, overrides)
+  }
+
   modes = @combination(mode_names)
-  for (name, text) in overrides { @add_rule(name, modes, text) }
+  for (name, text) in overrides { @add_rule(name, modes, text, mode_names) }
 }
 
-fn Design.add_rule(edit self, name: Str, modes: ModeSet, text: Str) {
+fn Design.add_rule(edit self, name: Str, modes: ModeSet, text: Str, mode_names: [Text]) {
+  proved require modes.has_just(positions(mode_names, @mode_names))
+  claim have_same_variables(@tokens, old @tokens)
+  claim if succeeds {
+    @entries == old @entries + [Entry { modes: mode_names, name, text }]
+  }
+
   token = @token_named(name)
   if @tokens[token].rules.any(rule => rule.modes == modes) {
     fail Problem.duplicate_override(@place(token, modes))
@@ -67,6 +140,7 @@ fn Design.add_rule(edit self, name: Str, modes: ModeSet, text: Str) {
 
   value = @parse_value(token, modes, text.trim())
   @tokens[token].rules.push(Rule { modes, value })
+  @entries = proof_only(@entries + [Entry { modes: mode_names, name, text }])
 }
 
 fn Design.parse_value(self, token: Size, modes: ModeSet, text: Str) -> Value {
@@ -110,14 +184,28 @@ pub fn Design.token_named(self, name: Str) -> Size fails Problem {
   @token_positions.get(name) else fail :unknown_variable(name)
 }
 
+// Whether these are all names of modes, and no two of them are exclusive.
+pub spec fn Design.declares(self, names: [Text]) -> Bool {
+  (every name in names { @mode_names.has(name) })
+    and are_compatible(positions(names, @mode_names), @exclusive)
+}
+
 // Returns the declared combination of the modes that have these names.
 pub fn Design.combination(self, names: [Text]) -> ModeSet fails Problem {
+  claim succeeds == @declares(names)
+  claim if succeeds { result.has_just(positions(names, @mode_names)) }
+
   modes = @mode_set(names)
+  proof subset_is_compatible(modes.modes, positions(names, @mode_names), @exclusive)
+  proof subset_is_compatible(positions(names, @mode_names), modes.modes, @exclusive)
   if not modes.is_declared(@exclusive) { fail :undeclared_combination(@names_of(modes)) }
   modes
 }
 
 fn Design.mode_set(self, names: [Text]) -> ModeSet {
+  claim succeeds == every name in names { @mode_names.has(name) }
+  claim if succeeds { result.has_just(positions(names, @mode_names)) }
+
   ModeSet.of(names.map(name => @mode_names.find(name) else fail Problem.unknown_mode(name)))
 }
 

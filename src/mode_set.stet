@@ -10,7 +10,7 @@ pub type ModeSet { size: Size, pub readonly modes: List<Size> }
 pub ModeSet is Ordered
 
 pub fn ModeSet.of(modes: [Size]) -> ModeSet {
-  claim is_subset(modes, result.modes) and is_subset(result.modes, modes)
+  claim result.has_just(modes)
 
   var sorted = modes.sorted()
   sorted.dedup()
@@ -67,6 +67,10 @@ spec fn is_descending(modes: [Size]) -> Bool {
 // Claims take a set of modes as any list of them, in which order and repeats don't matter.
 pub spec fn is_subset(inner: [Size], outer: [Size]) -> Bool {
   every mode in inner { outer.has(mode) }
+}
+
+pub spec fn ModeSet.has_just(self, modes: [Size]) -> Bool {
+  is_subset(modes, @modes) and is_subset(@modes, modes)
 }
 
 pub spec fn ModeSet.is_union_of(self, a: ModeSet, b: ModeSet) -> Bool {

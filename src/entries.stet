@@ -1,0 +1,82 @@
+// What it means for tokens to hold just what a theme says. Only claims use this.
+import ../themesheet { Combination, Mode, Theme, Variable }
+import ./resolve { Rule, Token, Value }
+import ./syntax
+
+// One value that a theme gives a variable, for when all of these modes are on.
+pub data Entry { modes: List<Text>, name: Text, text: Text }
+
+pub spec fn entries_of(theme: Theme) -> [Entry] {
+  base_entries(theme.variables) + mode_entries(theme.modes) + combined_entries(theme.combinations)
+}
+
+pub spec fn base_entries(variables: [Variable]) -> [Entry] {
+  variables.map(variable => Entry { modes: [], name: variable.name, text: variable.value })
+}
+
+pub spec fn mode_entries(modes: [Mode]) -> [Entry] {
+  modes.flat_map(mode => override_entries([mode.name], mode.overrides))
+}
+
+pub spec fn combined_entries(combinations: [Combination]) -> [Entry] {
+  combinations.flat_map(combined => override_entries(combined.modes, combined.overrides))
+}
+
+pub spec fn override_entries(modes: [Text], overrides: [(Text, Text)]) -> [Entry] {
+  overrides.map(((name, text)) => Entry { modes, name, text })
+}
+
+// Where the theme lists the modes that have these names.
+pub spec fn positions(names: [Text], mode_names: [Text]) -> [Size] {
+  claim every mode: Size {
+    result.has(mode) == any name in names { mode_names.find(name) == mode }
+  }
+
+  names.filter_map(name => if mode_names.find(name) is some(at) { Size.of(at) } else { none })
+}
+
+spec fn reads_as(text: Str, value: Value, token_positions: Map<Text, Size>) -> Bool {
+  match value {
+    :literal(literal) => literal == text.trim()
+    :alias(target) =>
+      syntax.alias_target(text.trim()) is some(name) and token_positions.get(name) == target
+  }
+}
+
+pub spec fn is_rule_for(
+  entry: Entry,
+  rule: Rule,
+  token_positions: Map<Text, Size>,
+  mode_names: [Text],
+) -> Bool {
+  rule.modes.has_just(positions(entry.modes, mode_names))
+    and reads_as(entry.text, rule.value, token_positions)
+}
+
+pub spec fn none_is_lost(
+  entries: [Entry],
+  tokens: [Token],
+  token_positions: Map<Text, Size>,
+  mode_names: [Text],
+) -> Bool {
+  every entry in entries {
+    token_positions.get(entry.name) is some(at)
+      and at < tokens.size
+      and any rule in tokens[at].rules { is_rule_for(entry, rule, token_positions, mode_names) }
+  }
+}
+
+pub spec fn none_is_made_up(
+  entries: [Entry],
+  tokens: [Token],
+  token_positions: Map<Text, Size>,
+  mode_names: [Text],
+) -> Bool {
+  every token in tokens {
+    every rule in token.rules {
+      any entry in entries {
+        entry.name == token.name and is_rule_for(entry, rule, token_positions, mode_names)
+      }
+    }
+  }
+}
