@@ -4,8 +4,11 @@
 
 pub module
 
+import ./src/causes { order_is_ignored }
 import ./src/css
 import ./src/design { Design }
+import ./src/entries { positions }
+import ./src/meaning { definition, intended }
 import ./src/mode_set { ModeSet }
 import ./src/plan
 import ./src/problem
@@ -65,6 +68,16 @@ pub fn Sheet.css(self) -> Text { css.write(@design, plan.blocks(@design)) }
 
 // Returns the color or length that a variable resolves to where these modes are on.
 pub fn Sheet.value(self, name: Str, modes: [Text] = []) -> Text fails Problem {
+  // It answers for every variable in every declared combination, and refuses anything else.
+  claim succeeds == (@design.tokens.any(token => token.name == name) and @design.declares(modes))
+
+  // The answer is the variable's intended value in just those modes.
+  claim every at, token in @design.tokens {
+    if succeeds and token.name == name {
+      intended(@design.tokens, at, positions(modes, @design.mode_names)) == result
+    }
+  }
+
   // A color never resolves to a size, nor a size to a color.
   claim if succeeds {
     any token in @design.tokens {
@@ -72,7 +85,10 @@ pub fn Sheet.value(self, name: Str, modes: [Text] = []) -> Text fails Problem {
     }
   }
 
-  @design.resolve(@design.token_named(name), @design.combination(modes)).literal
+  variable = @design.token_named(name)
+  active = @design.combination(modes)
+  proof order_is_ignored(@design.tokens, variable, active, positions(modes, @design.mode_names))
+  @design.resolve(variable, active).literal
 }
 
 // A variable that resolves to `value`, where the base has `base`. If `is_through_alias`, its own
@@ -81,9 +97,19 @@ pub data Change { name: Text, base: Text, value: Text, is_through_alias: Bool }
 
 // Returns the variables that differ from the base where these modes are on, in the theme's order.
 pub fn Sheet.changes(self, modes: [Text]) -> List<Change> fails Problem {
+  spec asked = positions(modes, @design.mode_names)
+
+  claim succeeds == @design.declares(modes)
+  claim if succeeds {
+    are_changes(result, @design.tokens, asked, @design.tokens.size)
+  }
+
   active = @design.combination(modes)
   var changes = List<Change>()
   for at, token in @design.tokens {
+    invariant are_changes(changes, @design.tokens, asked, at)
+
+    proof order_is_ignored(@design.tokens, at, active, asked)
     base = @design.resolve(at, ModeSet.empty()).literal
     value = @design.resolve(at, active).literal
     if value == base { continue }
@@ -92,4 +118,27 @@ pub fn Sheet.changes(self, modes: [Text]) -> List<Change> fails Problem {
   }
 
   changes
+}
+
+// Whether there's one change, in order, for each of the first `count` variables that differs.
+spec fn are_changes(
+  changes: [Change],
+  tokens: [resolve.Token],
+  active: [Size],
+  count: Size,
+) -> Bool {
+  require count <= tokens.size
+
+  if count == 0 { return changes.is_empty() }
+  at = count - 1
+  if intended(tokens, at, active) == intended(tokens, at, []) {
+    return are_changes(changes, tokens, active, at)
+  }
+
+  changes.last() is some(change)
+    and change.name == tokens[at].name
+    and intended(tokens, at, []) == change.base
+    and intended(tokens, at, active) == change.value
+    and change.is_through_alias == (definition(tokens, at, active) == definition(tokens, at, []))
+    and are_changes(changes[..changes.size - 1], tokens, active, at)
 }

@@ -1,10 +1,11 @@
 // Checks a caller's Theme, and replaces its names with positions.
 import ../themesheet { Theme, Variable }
-import ./causes { cause_of, causes_of }
+import ./causes { cause_of, causes_of, covers_all, is_covered, only_the_cause_matters }
 import ./entries {
   Entry, base_entries, combined_entries, mode_entries, entries_of, none_is_lost, none_is_made_up,
   override_entries, positions, is_rule_for,
 }
+import ./meaning { definition, intended }
 import ./mode_set { ModeSet, are_compatible, subset_is_compatible }
 import ./problem { Place, Problem }
 import ./resolve { Resolution, Rule, Token, Value, kinds_agree, resolve }
@@ -41,6 +42,12 @@ pub spec fn Design.is_of(self, theme: Theme) -> Bool {
     }
 }
 
+// Whether each token has a value in every declared combination, and `causes` says why.
+pub spec fn Design.has_every_cause(self) -> Bool {
+  @causes.size == @tokens.size
+    and every token, found in @causes { covers_all(@tokens, token, @exclusive, found) }
+}
+
 spec fn has_variables(tokens: [Token], variables: [Variable]) -> Bool {
   tokens.size == variables.size and every at, token in tokens {
     token.name == variables[at].name and token.kind == variables[at].kind
@@ -55,7 +62,7 @@ spec fn have_same_variables(tokens: [Token], others: [Token]) -> Bool {
 
 pub fn Design.load(theme: Theme) -> Design fails Problem {
   claim if succeeds { result.is_of(theme) }
-  claim if succeeds { kinds_agree(result.tokens) }
+  claim if succeeds { kinds_agree(result.tokens) and result.has_every_cause() }
 
   var design = Design {}
   for mode in theme.modes { design.add_mode(mode.name) }
@@ -158,6 +165,8 @@ fn Design.parse_value(self, token: Size, modes: ModeSet, text: Str) -> Value {
 }
 
 fn Design.find_causes(self, token: Size) -> Set<ModeSet> {
+  claim if succeeds { covers_all(@tokens, token, @exclusive, result) }
+
   causes_of(@tokens, token, @exclusive) catch cycle {
     place = @place(cycle.chain[0], cause_of(@tokens, cycle.chain, cycle.active))
     fail Problem.circular_alias(place, @chain_names(cycle.chain))
@@ -181,6 +190,9 @@ fn Design.check_kinds(self) {
 fn Design.chain_names(self, chain: [Size]) -> List<Text> { chain.map(link => @tokens[link].name) }
 
 pub fn Design.token_named(self, name: Str) -> Size fails Problem {
+  claim succeeds == @tokens.any(token => token.name == name)
+  claim if succeeds { result < @tokens.size and @tokens[result].name == name }
+
   @token_positions.get(name) else fail :unknown_variable(name)
 }
 
@@ -219,5 +231,8 @@ fn Design.place(self, token: Size, modes: ModeSet) -> Place {
 }
 
 pub fn Design.resolve(self, token: Size, active: ModeSet) -> Resolution {
+  claim intended(@tokens, token, active.modes) == result.literal
+  claim if kinds_agree(@tokens) { syntax.literal_kind(result.literal) == @tokens[token].kind }
+
   resolve(@tokens, token, active) catch _ { panic("no declared combination has a cycle") }
 }

@@ -348,3 +348,11 @@ pub proof fn is_covered(
   chosen = AnyModes { modes: active }
   prove covers(tokens, token, causes, chosen.modes)
 }
+
+pub proof fn order_is_ignored(tokens: [Token], token: Size, set: ModeSet, listed: [Size]) {
+  require set.has_just(listed)
+  claim intended(tokens, token, set.modes) == intended(tokens, token, listed)
+  claim definition(tokens, token, set.modes) == definition(tokens, token, listed)
+
+  only_the_cause_matters(tokens, token, listed, set.modes)
+}
