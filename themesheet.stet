@@ -4,12 +4,12 @@
 
 pub module
 
-import ./src/causes { order_is_ignored }
+import ./src/causes { is_covered, order_is_ignored }
 import ./src/css
 import ./src/design { Design }
 import ./src/entries { positions }
 import ./src/meaning { definition, intended }
-import ./src/mode_set { ModeSet }
+import ./src/mode_set { ModeSet, are_compatible }
 import ./src/plan
 import ./src/problem
 import ./src/resolve
@@ -52,6 +52,7 @@ pub fn size(name: Str, value: Str) -> Variable { Variable { name, kind: :size, v
 // A theme that has been checked in every declared combination.
 pub type Sheet { design: Design }
   claim resolve.kinds_agree(@design.tokens)
+  claim @design.has_every_cause()
 
 // Checks a theme, and fails with the first problem that it finds.
 pub fn compile(theme: Theme) -> Sheet fails Problem {
@@ -62,12 +63,27 @@ pub fn compile(theme: Theme) -> Sheet fails Problem {
   Sheet { design: Design.load(theme) }
 }
 
+// A theme that's accepted has no circle of aliases in any declared combination.
+pub proof fn has_no_circle(sheet: Sheet, active: [Size], chain: [Size]) {
+  claim if are_compatible(active, sheet.design.exclusive) {
+    not resolve.is_circle(sheet.design.tokens, active, chain)
+  }
+
+  loaded = sheet.design
+  if are_compatible(active, loaded.exclusive) and resolve.is_circle(loaded.tokens, active, chain) {
+    resolve.circle_has_no_value(loaded.tokens, active, chain)
+    is_covered(loaded.tokens, chain[0], loaded.exclusive, loaded.causes[chain[0]], active)
+  }
+}
+
 // Returns the style sheet. An element switches modes on for itself and all that's inside it by
 // listing them in an attribute, as in `<aside data-theme="dark compact">`.
 pub fn Sheet.css(self) -> Text { css.write(@design, plan.blocks(@design)) }
 
 // Returns the color or length that a variable resolves to where these modes are on.
 pub fn Sheet.value(self, name: Str, modes: [Text] = []) -> Text fails Problem {
+  claim never panics
+
   // It answers for every variable in every declared combination, and refuses anything else.
   claim succeeds == (@design.tokens.any(token => token.name == name) and @design.declares(modes))
 
@@ -99,6 +115,7 @@ pub data Change { name: Text, base: Text, value: Text, is_through_alias: Bool }
 pub fn Sheet.changes(self, modes: [Text]) -> List<Change> fails Problem {
   spec asked = positions(modes, @design.mode_names)
 
+  claim never panics
   claim succeeds == @design.declares(modes)
   claim if succeeds {
     are_changes(result, @design.tokens, asked, @design.tokens.size)

@@ -7,7 +7,7 @@ part proofs/causes
 
 import ./meaning { follow, intended, rule_of }
 import ./mode_set { AnyModes, ModeSet, are_compatible, is_subset, subset_is_compatible }
-import ./resolve { Cycle, Rule, Token, is_circle, is_whole_chain, resolve }
+import ./resolve { Cycle, Rule, Token, are_complete, is_circle, is_whole_chain, resolve }
 
 spec fn modes_behind(tokens: [Token], token: Size, active: [Size]) -> [Size] {
   if rule_of(tokens, token, active) is some(rule) { rule.modes.modes } else { [] }
@@ -63,6 +63,7 @@ pub fn cause_of(tokens: [Token], chain: [Size], active: ModeSet) -> ModeSet {
 // Returns the causes of the token's values in all declared combinations. It fails if its aliases
 // run in a circle in any of them.
 pub fn causes_of(tokens: [Token], token: Size, exclusive: [ModeSet]) -> Set<ModeSet> fails Cycle {
+  proved require token < tokens.size, are_complete(tokens)
   claim if succeeds { covers_all(tokens, token, exclusive, result) }
   claim if fails Cycle { chain, active } {
     are_compatible(active.modes, exclusive) and is_circle(tokens, active.modes, chain)

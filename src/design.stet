@@ -1,4 +1,6 @@
 // Checks a caller's Theme, and replaces its names with positions.
+part proofs/design
+
 import ../themesheet { Theme, Variable }
 import ./causes { cause_of, causes_of, covers_all, is_covered, only_the_cause_matters }
 import ./entries {
@@ -8,7 +10,7 @@ import ./entries {
 import ./meaning { definition, intended }
 import ./mode_set { ModeSet, are_compatible, subset_is_compatible }
 import ./problem { Place, Problem }
-import ./resolve { Resolution, Rule, Token, Value, kinds_agree, resolve }
+import ./resolve { Resolution, Rule, Token, Value, are_complete, kinds_agree, resolve }
 import ./syntax
 
 pub type Design {
@@ -25,6 +27,9 @@ pub type Design {
     every rule in token.rules {
       if rule.value is :literal(text) { syntax.literal_kind(text) == token.kind }
     }
+  }
+  claim every token in @tokens {
+    every rule in token.rules { are_compatible(rule.modes.modes, @exclusive) }
   }
   claim every name, at in @token_positions { at < @tokens.size and @tokens[at].name == name }
   claim every at, token in @tokens { @token_positions.get(token.name) == at }
@@ -44,7 +49,8 @@ pub spec fn Design.is_of(self, theme: Theme) -> Bool {
 
 // Whether each token has a value in every declared combination, and `causes` says why.
 pub spec fn Design.has_every_cause(self) -> Bool {
-  @causes.size == @tokens.size
+  are_complete(@tokens)
+    and @causes.size == @tokens.size
     and every token, found in @causes { covers_all(@tokens, token, @exclusive, found) }
 }
 
@@ -99,6 +105,7 @@ pub fn Design.load(theme: Theme) -> Design fails Problem {
     design.add_overrides(combined.modes, combined.overrides)
   }
 
+  proof bases_are_loaded(design, theme)
   design.causes = List.filled_by(design.tokens.size, token => design.find_causes(token))
   design.check_kinds()
   design
@@ -135,6 +142,7 @@ fn Design.add_overrides(edit self, mode_names: [Text], overrides: [(Text, Text)]
 
 fn Design.add_rule(edit self, name: Str, modes: ModeSet, text: Str, mode_names: [Text]) {
   proved require modes.has_just(positions(mode_names, @mode_names))
+  proved require are_compatible(modes.modes, @exclusive)
   claim have_same_variables(@tokens, old @tokens)
   claim if succeeds {
     @entries == old @entries + [Entry { modes: mode_names, name, text }]
@@ -165,6 +173,7 @@ fn Design.parse_value(self, token: Size, modes: ModeSet, text: Str) -> Value {
 }
 
 fn Design.find_causes(self, token: Size) -> Set<ModeSet> {
+  proved require token < @tokens.size, are_complete(@tokens)
   claim if succeeds { covers_all(@tokens, token, @exclusive, result) }
 
   causes_of(@tokens, token, @exclusive) catch cycle {
@@ -174,6 +183,7 @@ fn Design.find_causes(self, token: Size) -> Set<ModeSet> {
 }
 
 fn Design.check_kinds(self) {
+  proved require @has_every_cause()
   claim if succeeds { kinds_agree(@tokens) }
 
   for at, token in @tokens {
@@ -205,6 +215,7 @@ pub spec fn Design.declares(self, names: [Text]) -> Bool {
 // Returns the declared combination of the modes that have these names.
 pub fn Design.combination(self, names: [Text]) -> ModeSet fails Problem {
   claim succeeds == @declares(names)
+  claim if succeeds { are_compatible(result.modes, @exclusive) }
   claim if succeeds { result.has_just(positions(names, @mode_names)) }
 
   modes = @mode_set(names)
@@ -231,8 +242,11 @@ fn Design.place(self, token: Size, modes: ModeSet) -> Place {
 }
 
 pub fn Design.resolve(self, token: Size, active: ModeSet) -> Resolution {
+  proved require @has_every_cause(), token < @tokens.size, are_compatible(active.modes, @exclusive)
+  claim never panics
   claim intended(@tokens, token, active.modes) == result.literal
   claim if kinds_agree(@tokens) { syntax.literal_kind(result.literal) == @tokens[token].kind }
 
+  proof is_covered(@tokens, token, @exclusive, @causes[token], active.modes)
   resolve(@tokens, token, active) catch _ { panic("no declared combination has a cycle") }
 }

@@ -7,7 +7,7 @@
 // already. An element that switches on several gets a declaration that wins for one of them, and
 // those all agree.
 import ./design { Design }
-import ./mode_set { ModeSet }
+import ./mode_set { ModeSet, are_compatible }
 import ./resolve { Rule, Value }
 
 pub data Declaration { token: Size, value: Value }
@@ -21,6 +21,8 @@ pub data Block { modes: ModeSet, triggers: ModeSet, declarations: List<Declarati
 
 // Returns the sheet's blocks, weakest first.
 pub fn blocks(design: Design) -> List<Block> {
+  proved require design.has_every_cause()
+
   var by_selector = Map<(ModeSet, ModeSet), List<Declaration>>()
   for at, token in design.tokens {
     for modes, triggers in selectors_of(design, at) {
@@ -37,6 +39,8 @@ pub fn blocks(design: Design) -> List<Block> {
 
 // Returns the modes of each block that declares the token, with its triggers.
 fn selectors_of(design: Design, token: Size) -> Map<ModeSet, List<Size>> {
+  proved require design.has_every_cause(), token < design.tokens.size
+
   var selectors = Map<ModeSet, List<Size>>()
   selectors[ModeSet.empty()] = []
   relevant = ModeSet.of(design.causes[token].keys().flat_map(cause => cause.modes))
@@ -57,6 +61,8 @@ fn selectors_of(design: Design, token: Size) -> Map<ModeSet, List<Size>> {
 // that's wrong in the same way: a declaration's modes with those of the rule that it hides, or the
 // cause of the intended value with that of the inherited one.
 fn declarations_of(design: Design, token: Size, trigger: Size) -> List<Rule> {
+  proved require design.has_every_cause(), token < design.tokens.size
+
   causes = design.causes[token]
   var declared = List<Rule>(), agenda = Agenda {}
   for cause in causes {
@@ -88,6 +94,10 @@ fn declarations_of(design: Design, token: Size, trigger: Size) -> List<Rule> {
 // The definitions have to agree as well as the results, since a mode on the root element has no
 // parent to inherit from, and there the base's alias would be worked out again.
 fn can_inherit(design: Design, token: Size, outer: ModeSet, inner: ModeSet) -> Bool {
+  proved require design.has_every_cause(), token < design.tokens.size
+  proved require are_compatible(outer.modes, design.exclusive)
+  proved require are_compatible(inner.modes, design.exclusive)
+
   design.tokens[token].rule_in(outer).value == design.tokens[token].rule_in(inner).value
     and design.resolve(token, outer).literal == design.resolve(token, inner).literal
 }

@@ -1,4 +1,6 @@
 // Says what a variable is intended to be in a combination of modes.
+part proofs/resolve
+
 import ./meaning { chain_stops, definition, follow, intended, is_strongest, strongest }
 import ./mode_set { ModeSet }
 import ./syntax { Kind, literal_kind }
@@ -79,8 +81,19 @@ pub spec fn kinds_agree(tokens: [Token]) -> Bool {
   }
 }
 
+// Whether each token has a base value, and each alias has a target.
+pub spec fn are_complete(tokens: [Token]) -> Bool {
+  every token in tokens {
+    (any rule in token.rules { rule.modes.modes.size == 0 }) and every rule in token.rules {
+      if rule.value is :alias(target) { target < tokens.size }
+    }
+  }
+}
+
 // Follows a token's aliases to a literal.
 pub fn resolve(tokens: [Token], start: Size, active: ModeSet) -> Resolution fails Cycle {
+  proved require start < tokens.size, are_complete(tokens)
+  claim never panics
   claim succeeds == (intended(tokens, start, active.modes) is not none)
   claim if succeeds { intended(tokens, start, active.modes) == result.literal }
   claim if succeeds {
@@ -100,6 +113,7 @@ pub fn resolve(tokens: [Token], start: Size, active: ModeSet) -> Resolution fail
   while chain.size <= tokens.size {
     invariant 1 <= chain.size <= tokens.size + 1
     invariant every links, link in chain { link == follow(tokens, start, active.modes, links) }
+    invariant every link in chain { link < tokens.size }
     invariant is_alias_chain(tokens, active.modes, chain)
     invariant if kinds_agree(tokens) {
       tokens.get(chain[chain.size - 1])?.kind == tokens.get(start)?.kind
@@ -114,12 +128,18 @@ pub fn resolve(tokens: [Token], start: Size, active: ModeSet) -> Resolution fail
     }
   }
 
+  proof if chain.all_distinct(link => Int(link)) {
+    pigeonhole_in_range(chain, link => Int(link), 0, tokens.size)
+  }
+
   (first, second) = first_repeat(chain)
   fail Cycle { chain: chain[first..second + 1], active }
 }
 
 // Returns both positions of the first token that the chain meets twice.
 fn first_repeat(chain: [Size]) -> (Size, Size) {
+  proved require not chain.all_distinct(link => Int(link))
+  claim never panics
   claim result.0 < result.1 < chain.size and chain[result.0] == chain[result.1]
 
   for second, token in chain {
