@@ -37,7 +37,7 @@ pub fn ModeSet.union(self, other: ModeSet) -> ModeSet {
 }
 
 pub fn ModeSet.without(self, mode: Size) -> ModeSet {
-  claim is_without(result.modes, @modes, mode)
+  claim result.has_just(all_but(@modes, mode))
 
   ModeSet.of(@modes.filter(other => other != mode))
 }
@@ -79,10 +79,10 @@ pub spec fn ModeSet.is_union_of(self, a: ModeSet, b: ModeSet) -> Bool {
     and every mode in @modes { a.has(mode) or b.has(mode) }
 }
 
-pub spec fn is_without(rest: [Size], all: [Size], mode: Size) -> Bool {
-  is_subset(rest, all)
-    and not rest.has(mode)
-    and every other in all { other == mode or rest.has(other) }
+pub spec fn all_but(modes: [Size], mode: Size) -> [Size] {
+  claim every other: Size { result.has(other) == (modes.has(other) and other != mode) }
+
+  modes.filter(other => other != mode)
 }
 
 // Whether no two of the modes are in one exclusive group.

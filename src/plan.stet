@@ -8,7 +8,8 @@
 // those all agree.
 import ./design { Design }
 import ./mode_set { ModeSet, are_compatible }
-import ./resolve { Rule, Value }
+import ./resolve { Value }
+import ./trigger as one_mode { declarations_of }
 
 pub data Declaration { token: Size, value: Value }
 
@@ -52,63 +53,3 @@ fn selectors_of(design: Design, token: Size) -> Map<ModeSet, List<Size>> {
 
   selectors
 }
-
-// Visits combinations with the trigger from the weakest up, and declares the token in each that
-// would be wrong so far. That mends the combination, since its own block is the strongest that
-// matches it, and can't affect the ones before it.
-//
-// Only a few combinations have to be visited, since any other that's wrong contains one of these
-// that's wrong in the same way: a declaration's modes with those of the rule that it hides, or the
-// cause of the intended value with that of the inherited one.
-fn declarations_of(design: Design, token: Size, trigger: Size) -> List<Rule> {
-  proved require design.has_every_cause(), token < design.tokens.size
-
-  causes = design.causes[token]
-  var declared = List<Rule>(), agenda = Agenda {}
-  for cause in causes {
-    if cause.has(trigger) { agenda.add(cause) }
-  }
-
-  while agenda.next() is some(active) {
-    if not active.is_declared(design.exclusive) { continue }
-    intended = design.tokens[token].rule_in(active).value
-    if declared.last_where(rule => active.has_all(rule.modes)) is some(winner) {
-      if winner.value == intended { continue }
-    } else if can_inherit(design, token, active.without(trigger), active) {
-      if causes.has(active) {
-        for cause in causes { agenda.add(active.union(cause)) }
-      }
-
-      continue
-    }
-
-    declared.push(Rule { modes: active, value: intended })
-    for rule in design.tokens[token].rules {
-      if rule.value != intended { agenda.add(active.union(rule.modes)) }
-    }
-  }
-
-  declared
-}
-
-// The definitions have to agree as well as the results, since a mode on the root element has no
-// parent to inherit from, and there the base's alias would be worked out again.
-fn can_inherit(design: Design, token: Size, outer: ModeSet, inner: ModeSet) -> Bool {
-  proved require design.has_every_cause(), token < design.tokens.size
-  proved require are_compatible(outer.modes, design.exclusive)
-  proved require are_compatible(inner.modes, design.exclusive)
-
-  design.tokens[token].rule_in(outer).value == design.tokens[token].rule_in(inner).value
-    and design.resolve(token, outer).literal == design.resolve(token, inner).literal
-}
-
-// The combinations that are still to be visited. Each comes up once, and the weakest is first.
-type Agenda { seen: Set<ModeSet> = Set(), waiting: Heap<ModeSet> = Heap() }
-
-fn Agenda.add(edit self, take modes: ModeSet) {
-  if @seen.add(modes) { @waiting.push(modes, is_weaker) }
-}
-
-fn Agenda.next(edit self) -> ModeSet? { @waiting.pop(is_weaker) }
-
-fn is_weaker(a: ModeSet, b: ModeSet) -> Bool { a < b }
