@@ -2,14 +2,10 @@
 //
 // A browser replaces `var(--x)` on the element that declares it, and descendants inherit the
 // result. So an element that switches a mode on has to declare every alias that the mode changes.
-//
-// Each mode is planned by itself, as a *trigger* that an element switches on while others may be on
-// already. An element that switches on several gets a declaration that wins for one of them, and
-// those all agree.
 import ./design { Design }
 import ./mode_set { ModeSet, are_compatible }
 import ./resolve { Value }
-import ./trigger as one_mode { declarations_of }
+import ./selectors as by_token { selectors_of }
 
 pub data Declaration { token: Size, value: Value }
 
@@ -36,20 +32,4 @@ pub fn blocks(design: Design) -> List<Block> {
     by_selector.map(((modes, triggers), declarations) => Block { modes, triggers, declarations })
   blocks.sort_by(block => (block.modes, block.triggers))
   blocks
-}
-
-// Returns the modes of each block that declares the token, with its triggers.
-fn selectors_of(design: Design, token: Size) -> Map<ModeSet, List<Size>> {
-  proved require design.has_every_cause(), token < design.tokens.size
-
-  var selectors = Map<ModeSet, List<Size>>()
-  selectors[ModeSet.empty()] = []
-  relevant = ModeSet.of(design.causes[token].keys().flat_map(cause => cause.modes))
-  for trigger in relevant.modes {
-    for rule in declarations_of(design, token, trigger) {
-      selectors.get_or_insert(rule.modes, []).push(trigger)
-    }
-  }
-
-  selectors
 }

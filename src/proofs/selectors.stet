@@ -1,0 +1,179 @@
+part of selectors
+
+import ../causes as search { cause_in, is_cause, is_covered, only_the_cause_matters }
+
+spec fn is_extended(
+  earlier: Selectors,
+  selectors: Selectors,
+  trigger: Size,
+  declared: [Rule],
+) -> Bool {
+  (every modes, _ in earlier { selectors.has(modes) })
+    and (every modes, triggers in selectors { is_selector(modes, triggers) })
+    and every modes: ModeSet {
+      every other: Size {
+        has_trigger(selectors, modes, other)
+          == (has_trigger(earlier, modes, other)
+            or (other == trigger and has_modes(declared, modes)))
+      }
+    }
+}
+
+spec fn has_modes(declared: [Rule], modes: ModeSet) -> Bool {
+  any rule in declared { rule.modes == modes }
+}
+
+proof fn becomes_right(
+  design: Design,
+  token: Size,
+  selectors: Selectors,
+  trigger: Size,
+  declared: [Rule],
+) {
+  require one_mode.serves_all(design, token, trigger, declared)
+  require one_mode.are_definitions(design.tokens, token, trigger, declared)
+  require every modes: ModeSet {
+    has_trigger(selectors, modes, trigger) == has_modes(declared, modes)
+  }
+
+  claim is_right_for(design, token, selectors, trigger)
+
+  prove every active: AnyModes {
+    if are_compatible(active.modes, design.exclusive) {
+      is_right_in(design, token, selectors, trigger, active.modes)
+    }
+  } by {
+    served_is_right(design, token, selectors, trigger, declared, active.modes)
+  }
+}
+
+proof fn served_is_right(
+  design: Design,
+  token: Size,
+  selectors: Selectors,
+  trigger: Size,
+  declared: [Rule],
+  active: [Size],
+) {
+  require one_mode.is_served(design.tokens, token, trigger, declared, active)
+  require one_mode.are_definitions(design.tokens, token, trigger, declared)
+  require every modes: ModeSet {
+    has_trigger(selectors, modes, trigger) == has_modes(declared, modes)
+  }
+
+  claim is_right_in(design, token, selectors, trigger, active)
+
+  prove every rule in declared {
+    fires(selectors, rule.modes, trigger, active) == meaning.applies(rule, active)
+  }
+
+  prove every rule in declared {
+    if wins(selectors, rule.modes, trigger, active) { meaning.is_strongest(rule, declared, active) }
+  }
+}
+
+proof fn stays_right(
+  design: Design,
+  token: Size,
+  earlier: Selectors,
+  selectors: Selectors,
+  trigger: Size,
+) {
+  require is_right_for(design, token, earlier, trigger)
+  require every modes: ModeSet {
+    has_trigger(selectors, modes, trigger) == has_trigger(earlier, modes, trigger)
+  }
+
+  claim is_right_for(design, token, selectors, trigger)
+
+  prove every active: AnyModes {
+    if are_compatible(active.modes, design.exclusive) {
+      is_right_in(design, token, selectors, trigger, active.modes)
+    }
+  } by {
+    prove is_right_in(design, token, earlier, trigger, active.modes)
+    prove every modes: ModeSet {
+      wins(selectors, modes, trigger, active.modes) == wins(earlier, modes, trigger, active.modes)
+    }
+  }
+}
+
+// A mode that's in none of a token's causes never changes it.
+proof fn irrelevant_is_right(design: Design, token: Size, selectors: Selectors, trigger: Size) {
+  require design.has_every_cause(), token < design.tokens.size
+  require every cause in design.causes[token] { not cause.has(trigger) }
+  require every modes: ModeSet { not has_trigger(selectors, modes, trigger) }
+  claim is_right_for(design, token, selectors, trigger)
+
+  prove every active: AnyModes {
+    if are_compatible(active.modes, design.exclusive) {
+      is_right_in(design, token, selectors, trigger, active.modes)
+    }
+  } by {
+    is_covered(design.tokens, token, design.exclusive, design.causes[token], active.modes)
+    prove not cause_in(design.tokens, token, active.modes).has(trigger)
+    only_the_cause_matters(design.tokens, token, active.modes, all_but(active.modes, trigger))
+  }
+}
+
+proof fn right_anywhere(
+  design: Design,
+  token: Size,
+  selectors: Selectors,
+  trigger: Size,
+  active: [Size],
+) {
+  require are_right(design, token, selectors), are_compatible(active, design.exclusive)
+  claim is_right_in(design, token, selectors, trigger, active)
+
+  prove is_right_for(design, token, selectors, trigger)
+
+  chosen = AnyModes { modes: active }
+  prove is_right_in(design, token, selectors, trigger, chosen.modes)
+}
+
+pub proof fn winner_is_right(
+  design: Design,
+  token: Size,
+  selectors: Selectors,
+  modes: ModeSet,
+  trigger: Size,
+  active: [Size],
+) {
+  require are_right(design, token, selectors), are_compatible(active, design.exclusive)
+  require wins(selectors, modes, trigger, active)
+  claim definition(design.tokens, token, modes.modes) == definition(design.tokens, token, active)
+
+  right_anywhere(design, token, selectors, trigger, active)
+}
+
+// If none of an element's own modes fires, they can be switched off one at a time with no change.
+pub proof fn inheriting_is_right(
+  design: Design,
+  token: Size,
+  selectors: Selectors,
+  outer: [Size],
+  own: [Size],
+) {
+  require are_right(design, token, selectors), are_compatible(outer + own, design.exclusive)
+  require every trigger in own {
+    every modes: ModeSet { not fires(selectors, modes, trigger, outer + own) }
+  }
+
+  decreases own.size
+  claim is_alike(design.tokens, token, outer, outer + own)
+
+  if own.last() is some(trigger) {
+    others = own[..own.size - 1]
+    prove outer + own == outer + others + [trigger]
+    mode_set.subset_is_compatible(outer + others, outer + own, design.exclusive)
+    inheriting_is_right(design, token, selectors, outer, others)
+    right_anywhere(design, token, selectors, trigger, outer + own)
+    prove is_alike(design.tokens, token, all_but(outer + own, trigger), outer + own)
+    if (outer + others).has(trigger) {
+      only_the_cause_matters(design.tokens, token, outer + own, outer + others)
+    } else {
+      only_the_cause_matters(design.tokens, token, all_but(outer + own, trigger), outer + others)
+    }
+  }
+}
