@@ -4,6 +4,7 @@
 
 pub module
 
+import ./src/cascade
 import ./src/causes { is_covered, order_is_ignored }
 import ./src/css
 import ./src/design { Design }
@@ -78,7 +79,16 @@ pub proof fn has_no_circle(sheet: Sheet, active: [Size], chain: [Size]) {
 
 // Returns the style sheet. An element switches modes on for itself and all that's inside it by
 // listing them in an attribute, as in `<aside data-theme="dark compact">`.
-pub fn Sheet.css(self) -> Text { css.write(@design, plan.blocks(@design)) }
+pub fn Sheet.css(self) -> Text {
+  // The blocks that it writes give every variable its intended value, on every element whose modes
+  // are a declared combination.
+  // - That a browser reads their text as those blocks is only tested.
+  claim any css.write(design, blocks) returned text {
+    identical(design, @design) and cascade.gives_intended_values(design, blocks) and result == text
+  }
+
+  css.write(@design, plan.blocks(@design))
+}
 
 // Returns the color or length that a variable resolves to where these modes are on.
 pub fn Sheet.value(self, name: Str, modes: [Text] = []) -> Text fails Problem {

@@ -2,10 +2,13 @@
 //
 // A browser replaces `var(--x)` on the element that declares it, and descendants inherit the
 // result. So an element that switches a mode on has to declare every alias that the mode changes.
+part proofs/plan
+
+import ./cascade { gives_intended_values }
 import ./design { Design }
 import ./mode_set { ModeSet, are_compatible }
 import ./resolve { Value }
-import ./selectors as by_token { selectors_of }
+import ./selectors as by_token { Selectors, are_right, fires, is_selector, selectors_of }
 
 pub data Declaration { token: Size, value: Value }
 
@@ -16,20 +19,90 @@ pub data Declaration { token: Size, value: Value }
 // right declaration, and the blocks that mend that would double with each conflicting mode.
 pub data Block { modes: ModeSet, triggers: ModeSet, declarations: List<Declaration> }
 
+// The declarations for each block's modes and triggers.
+type Groups = Map<(ModeSet, ModeSet), List<Declaration>>
+
 // Returns the sheet's blocks, weakest first.
 pub fn blocks(design: Design) -> List<Block> {
   proved require design.has_every_cause()
+  claim gives_intended_values(design, result)
 
-  var by_selector = Map<(ModeSet, ModeSet), List<Declaration>>()
-  for at, token in design.tokens {
-    for modes, triggers in selectors_of(design, at) {
-      declaration = Declaration { token: at, value: token.rule_in(modes).value }
-      by_selector.get_or_insert((modes, ModeSet.of(triggers)), []).push(declaration)
+  var groups: Groups = Map()
+  spec var plans = List<Selectors>()
+  for token in 0..design.tokens.size {
+    invariant plans.size == token
+    invariant every done in 0..token { are_right(design, done, plans[done]) }
+    invariant groups_are_planned(design, plans, groups)
+    invariant all_are_grouped(plans, groups)
+
+    selectors = selectors_of(design, token)
+    spec plans = plans + [selectors]
+    add_token(edit groups, design, token, selectors, proof_only(plans))
+  }
+
+  sorted = sorted_blocks(groups)
+  proof sheet_is_right(design, plans, groups, sorted)
+  sorted
+}
+
+fn add_token(
+  edit groups: Groups,
+  design: Design,
+  token: Size,
+  selectors: Selectors,
+  plans: ProofOnly<List<Selectors>>,
+) {
+  proved require plans.size == token + 1,
+    identical(plans[token], selectors),
+    are_right(design, token, selectors)
+  proved require groups_are_planned(design, plans, groups), all_are_grouped(plans[..token], groups)
+  claim groups_are_planned(design, plans, groups), all_are_grouped(plans, groups)
+
+  for modes, triggers in selectors {
+    invariant groups_are_planned(design, plans, groups)
+    invariant all_are_grouped(plans[..token], groups)
+    invariant every done, _ in selectors { _rest.has(done) or is_grouped(groups, token, done) }
+
+    declaration = Declaration { token, value: design.tokens[token].rule_in(modes).value }
+    own = ModeSet.of(triggers)
+    prove is_selector(modes, triggers)
+    prove is_selector(modes, own.modes) and is_planned(design, plans, modes, own, declaration)
+    add_declaration(edit groups, (modes, own), declaration)
+  }
+}
+
+fn add_declaration(
+  edit groups: Groups,
+  take key: (ModeSet, ModeSet),
+  take declaration: Declaration,
+) {
+  claim groups.get(key) is some(declarations)
+    and declarations == ((old groups).get(key) else []) + [declaration]
+  claim every other: (ModeSet, ModeSet) {
+    other == key or groups.get(other) == (old groups).get(other)
+  }
+
+  claim is_grouped(groups, declaration.token, key.0)
+  claim every token: Int {
+    every modes: ModeSet {
+      if is_grouped(old groups, token, modes) { is_grouped(groups, token, modes) }
     }
   }
 
+  groups.get_or_insert(key, []).push(declaration)
+}
+
+fn sorted_blocks(groups: Groups) -> List<Block> {
+  claim are_blocks_of(groups, result), is_weakest_first(result)
+
   var blocks =
-    by_selector.map(((modes, triggers), declarations) => Block { modes, triggers, declarations })
-  blocks.sort_by(block => (block.modes, block.triggers))
+    groups.map(((modes, triggers), declarations) => Block { modes, triggers, declarations })
+  prove are_blocks_of(groups, blocks)
+  proof is_an_order(blocks)
+  blocks.sort_with(comes_first)
   blocks
+}
+
+fn comes_first(a: Block, b: Block) -> Bool {
+  if a.modes == b.modes { a.triggers < b.triggers } else { a.modes < b.modes }
 }

@@ -63,13 +63,13 @@ pub spec fn is_selector(modes: ModeSet, triggers: [Size]) -> Bool {
 pub spec fn are_right(design: Design, token: Size, selectors: Selectors) -> Bool {
   opaque
   (any modes, _ in selectors { modes.modes.size == 0 })
+    and (every modes, triggers in selectors { is_selector(modes, triggers) })
     and every trigger: Size { is_right_for(design, token, selectors, trigger) }
 }
 
 pub fn selectors_of(design: Design, token: Size) -> Selectors {
   proved require design.has_every_cause(), token < design.tokens.size
   claim are_right(design, token, result)
-  claim every modes, triggers in result { is_selector(modes, triggers) }
 
   base = ModeSet.empty()
   var selectors: Selectors = Map()

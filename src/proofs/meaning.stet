@@ -9,7 +9,7 @@ pub proof fn chain_stops(tokens: [Token], token: Size, active: [Size], end: Int,
   if links > end { chain_stops(tokens, token, active, end, links - 1) }
 }
 
-proof fn follow_from_target(
+pub proof fn follow_from_target(
   tokens: [Token],
   token: Size,
   target: Size,
