@@ -23,6 +23,9 @@ pub type Design {
   // The theme's values that have been added so far.
   entries: ProofOnly<List<Entry>> = proof_only([]),
 }
+  // Every name and literal that can reach the sheet has been checked.
+  claim every name in @mode_names { syntax.is_word(name.bytes) }
+  claim every token in @tokens { syntax.is_word(token.name.bytes) }
   claim every token in @tokens {
     every rule in token.rules {
       if rule.value is :literal(text) { syntax.literal_kind(text) == token.kind }
@@ -234,6 +237,8 @@ fn Design.mode_set(self, names: [Text]) -> ModeSet {
 
 // Returns the modes' names, in the theme's order.
 pub fn Design.names_of(self, modes: ModeSet) -> List<Text> {
+  claim every name in result { syntax.is_word(name.bytes) }
+
   modes.modes.reversed().map(mode => @mode_names[mode])
 }
 

@@ -9,6 +9,7 @@ import ./design { Design }
 import ./mode_set { ModeSet, are_compatible }
 import ./resolve { Value }
 import ./selectors as by_token { Selectors, are_right, fires, is_selector, selectors_of }
+import ./syntax
 
 pub data Declaration { token: Size, value: Value }
 
@@ -19,6 +20,16 @@ pub data Declaration { token: Size, value: Value }
 // right declaration, and the blocks that mend that would double with each conflicting mode.
 pub data Block { modes: ModeSet, triggers: ModeSet, declarations: List<Declaration> }
 
+// Whether the block has a selector, and each of its literals was checked.
+pub spec fn is_writable(block: Block) -> Bool {
+  is_selector(block.modes, block.triggers.modes)
+    and every declaration in block.declarations { is_checked(declaration.value) }
+}
+
+pub spec fn is_checked(value: Value) -> Bool {
+  if value is :literal(text) { syntax.literal_kind(text) is not none }
+}
+
 // The declarations for each block's modes and triggers.
 type Groups = Map<(ModeSet, ModeSet), List<Declaration>>
 
@@ -26,6 +37,7 @@ type Groups = Map<(ModeSet, ModeSet), List<Declaration>>
 pub fn blocks(design: Design) -> List<Block> {
   proved require design.has_every_cause()
   claim gives_intended_values(design, result)
+  claim every block in result { is_writable(block) }
 
   var groups: Groups = Map()
   spec var plans = List<Selectors>()

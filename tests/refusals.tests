@@ -23,6 +23,20 @@ test "names have to be valid and distinct" {
     == "there are two modes named dark"
 }
 
+test "text that could swallow or end a declaration is refused wherever it's given" {
+  piece = each(";", "}", "\{", "/*", "(", ")", ")(", "[", "\"", "'", "\\", "</style>", "!important")
+  name = "a{piece}b"
+  expect compile(Theme { variables: [color(name, "red")] }) fails :invalid_name(_)
+  expect compile(with_modes([Mode { name }])) fails :invalid_name(_)
+
+  text = each("1px{piece}", "calc(1px {piece})", "var(--gap{piece})")
+  two_modes = with_modes([Mode { name: "dark" }, Mode { name: "bold" }])
+  both = Combination { modes: ["dark", "bold"], overrides: [("gap", text)] }
+  expect compile(Theme { variables: [size("gap", text)] }) fails :invalid_value(_, _, _)
+  expect compile(with_dark([("gap", text)])) fails :invalid_value(_, _, _)
+  expect compile(Theme { ..two_modes, combinations: [both] }) fails :invalid_value(_, _, _)
+}
+
 test "an override gives one valid value to a variable that exists" {
   expect refusal(with_dark([("inc", "red")])) == "there is no variable named inc"
   expect refusal(with_dark([("ink", "red"), ("ink", "tan")])) == "--ink in dark has two values"

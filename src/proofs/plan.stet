@@ -256,6 +256,7 @@ proof fn sheet_is_right(design: Design, plans: [Selectors], groups: Groups, bloc
   require groups_are_planned(design, plans, groups), all_are_grouped(plans, groups)
   require are_blocks_of(groups, blocks), is_weakest_first(blocks)
   claim gives_intended_values(design, blocks)
+  claim every block in blocks { is_writable(block) }
 
   prove blocks_are_planned(design, plans, blocks)
   prove every token, selectors in plans {
