@@ -10,7 +10,10 @@ import ./entries {
 import ./meaning { definition, intended }
 import ./mode_set { ModeSet, are_compatible, subset_is_compatible }
 import ./problem { Place, Problem }
-import ./resolve { Resolution, Rule, Token, Value, are_complete, kinds_agree, resolve }
+import ./resolve {
+  Cycle, Resolution, Rule, Token, Value, are_complete, is_circle, is_whole_chain, kinds_agree,
+  resolve,
+}
 import ./syntax
 
 pub type Design {
@@ -178,6 +181,13 @@ fn Design.parse_value(self, token: Size, modes: ModeSet, text: Str) -> Value {
 fn Design.find_causes(self, token: Size) -> Set<ModeSet> {
   proved require token < @tokens.size, are_complete(@tokens)
   claim if succeeds { covers_all(@tokens, token, @exclusive, result) }
+  claim if fails problem {
+    problem is :circular_alias(_, names) and any cycle: Cycle {
+      are_compatible(cycle.active.modes, @exclusive)
+        and is_circle(@tokens, cycle.active.modes, cycle.chain)
+        and @are_names_of(names, cycle.chain)
+    }
+  }
 
   causes_of(@tokens, token, @exclusive) catch cycle {
     place = @place(cycle.chain[0], cause_of(@tokens, cycle.chain, cycle.active))
@@ -187,20 +197,37 @@ fn Design.find_causes(self, token: Size) -> Set<ModeSet> {
 
 fn Design.check_kinds(self) {
   proved require @has_every_cause()
-  claim if succeeds { kinds_agree(@tokens) }
+  claim succeeds == kinds_agree(@tokens)
 
   for at, token in @tokens {
     for rule in token.rules {
       if rule.value is :alias(target) and @tokens[target].kind != token.kind {
-        // A rule is the strongest that applies when just its own modes are on.
-        chain = @chain_names(@resolve(at, rule.modes).chain)
-        fail Problem.wrong_kind(@place(at, rule.modes), token.kind, chain)
+        fail @wrong_kind(at, rule)
       }
     }
   }
 }
 
-fn Design.chain_names(self, chain: [Size]) -> List<Text> { chain.map(link => @tokens[link].name) }
+fn Design.wrong_kind(self, token: Size, rule: Rule) -> Problem {
+  proved require @has_every_cause(), token < @tokens.size, @tokens[token].rules.has(rule)
+  claim result is :wrong_kind(_, _, names) and any chain: List<Size> {
+    is_whole_chain(@tokens, token, rule.modes.modes, chain) and @are_names_of(names, chain)
+  }
+
+  // A rule is the strongest that applies when just its own modes are on.
+  links = @resolve(token, rule.modes).chain
+  :wrong_kind(@place(token, rule.modes), @tokens[token].kind, @chain_names(links))
+}
+
+fn Design.chain_names(self, chain: [Size]) -> List<Text> {
+  claim @are_names_of(result, chain)
+
+  chain.map(link => @tokens[link].name)
+}
+
+spec fn Design.are_names_of(self, names: [Text], chain: [Size]) -> Bool {
+  names.size == chain.size and every at, link in chain { @tokens.get(link)?.name == names[at] }
+}
 
 pub fn Design.token_named(self, name: Str) -> Size fails Problem {
   claim succeeds == @tokens.any(token => token.name == name)
@@ -250,6 +277,7 @@ pub fn Design.resolve(self, token: Size, active: ModeSet) -> Resolution {
   proved require @has_every_cause(), token < @tokens.size, are_compatible(active.modes, @exclusive)
   claim never panics
   claim intended(@tokens, token, active.modes) == result.literal
+  claim is_whole_chain(@tokens, token, active.modes, result.chain)
   claim if kinds_agree(@tokens) { syntax.literal_kind(result.literal) == @tokens[token].kind }
 
   proof is_covered(@tokens, token, @exclusive, @causes[token], active.modes)
