@@ -43,10 +43,4 @@ pub fn Agenda.next(edit self) -> ModeSet? {
 
 fn is_weaker(a: ModeSet, b: ModeSet) -> Bool { a < b }
 
-proof fn is_an_order(sets: [ModeSet]) {
-  claim is_strict_weak_order(sets, is_weaker)
-
-  prove every a in sets {
-    every b in sets { is_weaker(a, b) == (a < b) }
-  }
-}
+proof fn is_an_order(sets: [ModeSet]) { claim is_strict_weak_order(sets, is_weaker) }

@@ -1,6 +1,6 @@
 // Writes planned blocks as CSS.
 import ./design { Design }
-import ./plan { Block, Declaration, is_checked, is_writable }
+import ./plan { Block, is_writable }
 import ./syntax { is_inert, is_word }
 
 pub fn write(design: Design, blocks: [Block]) -> Text {
@@ -10,9 +10,7 @@ pub fn write(design: Design, blocks: [Block]) -> Text {
   claim outline(result.bytes) == blocks.flat_map(block => outline_of(block))
 
   var css = ""
-  for at, block in blocks {
-    invariant outline(css.bytes) == blocks[..at].flat_map(done => outline_of(done))
-
+  for block in blocks {
     if not css.is_empty() { css.add("\n") }
     add_block(edit css, design, block)
   }
@@ -57,7 +55,6 @@ fn add_declaration(edit css: Text, name: Str, value: Str) {
   proved require is_word(name.bytes), is_inert(value.bytes)
   claim outline(css.bytes) == outline(old css.bytes) + ";".bytes
 
-  prove outline(name.bytes) == [] and outline(value.bytes) == []
   css.add("  --{name}: {value};\n")
 }
 

@@ -2,12 +2,12 @@
 part proofs/design
 
 import ../themesheet { Theme, Variable }
-import ./causes { cause_of, causes_of, covers_all, is_covered, only_the_cause_matters }
+import ./causes { cause_of, causes_of, covers_all, is_covered }
 import ./entries {
-  Entry, base_entries, combined_entries, mode_entries, entries_of, none_is_lost, none_is_made_up,
-  override_entries, positions, is_rule_for,
+  Entry, base_entries, combined_entries, entries_of, mode_entries, none_is_lost, none_is_made_up,
+  override_entries, positions,
 }
-import ./meaning { definition, intended }
+import ./meaning { intended }
 import ./mode_set { ModeSet, are_compatible, subset_is_compatible }
 import ./problem { Place, Problem }
 import ./resolve {
@@ -102,7 +102,6 @@ pub fn Design.load(theme: Theme) -> Design fails Problem {
   }
 
   for at, combined in theme.combinations {
-    invariant has_variables(design.tokens, theme.variables)
     invariant design.entries
       == base_entries(theme.variables)
         + mode_entries(theme.modes)
@@ -146,6 +145,7 @@ fn Design.add_overrides(edit self, mode_names: [Text], overrides: [(Text, Text)]
   for (name, text) in overrides { @add_rule(name, modes, text, mode_names) }
 }
 
+// The modes' names are only for the proof, which records the entry that the rule came from.
 fn Design.add_rule(edit self, name: Str, modes: ModeSet, text: Str, mode_names: [Text]) {
   proved require modes.has_just(positions(mode_names, @mode_names))
   proved require are_compatible(modes.modes, @exclusive)
@@ -249,7 +249,6 @@ pub fn Design.combination(self, names: [Text]) -> ModeSet fails Problem {
   claim if succeeds { result.has_just(positions(names, @mode_names)) }
 
   modes = @mode_set(names)
-  proof subset_is_compatible(modes.modes, positions(names, @mode_names), @exclusive)
   proof subset_is_compatible(positions(names, @mode_names), modes.modes, @exclusive)
   if not modes.is_declared(@exclusive) { fail :undeclared_combination(@names_of(modes)) }
   modes

@@ -50,7 +50,5 @@ pub proof fn alias_follows(tokens: [Token], token: Size, active: [Size]) {
 
   if definition(tokens, token, active) is some(:alias(target)) {
     follow_from_target(tokens, token, target, active, max(tokens.size - 1, 0))
-  } else {
-    chain_stops(tokens, token, active, 0, max(tokens.size - 1, 0))
   }
 }

@@ -46,12 +46,6 @@ pub fn ModeSet.without(self, mode: Size) -> ModeSet {
 pub fn ModeSet.is_declared(self, exclusive: [ModeSet]) -> Bool {
   claim result == are_compatible(@modes, exclusive)
 
-  prove every group in exclusive {
-    (@modes.count(mode => group.has(mode)) <= 1) == shares_at_most_one(@modes, group.modes)
-  } by {
-    count_shared(@modes, group)
-  }
-
   exclusive.all(group => @modes.count(mode => group.has(mode)) <= 1)
 }
 
@@ -113,9 +107,6 @@ spec fn breaks_tie(mode: Size, winner: ModeSet, loser: ModeSet) -> Bool {
 pub proof fn order_is_the_ranking(a: ModeSet, b: ModeSet) {
   claim (a > b) == a.outranks(b)
   claim a == b or a.outranks(b) or b.outranks(a)
-
-  if a > b { greater_outranks(a, b) }
-  if b > a { greater_outranks(b, a) }
 }
 
 // Of two single modes, the one that's listed later wins.

@@ -42,11 +42,6 @@ pub fn blocks(design: Design) -> List<Block> {
   var groups: Groups = Map()
   spec var plans = List<Selectors>()
   for token in 0..design.tokens.size {
-    invariant plans.size == token
-    invariant every done in 0..token { are_right(design, done, plans[done]) }
-    invariant groups_are_planned(design, plans, groups)
-    invariant all_are_grouped(plans, groups)
-
     selectors = selectors_of(design, token)
     spec plans = plans + [selectors]
     add_token(edit groups, design, token, selectors, proof_only(plans))
@@ -109,7 +104,6 @@ fn sorted_blocks(groups: Groups) -> List<Block> {
 
   var blocks =
     groups.map(((modes, triggers), declarations) => Block { modes, triggers, declarations })
-  prove are_blocks_of(groups, blocks)
   proof is_an_order(blocks)
   blocks.sort_with(comes_first)
   blocks

@@ -1,4 +1,4 @@
-// Says what a variable is intended to be in a combination of modes.
+// Works out what a variable is intended to be in a combination of modes.
 part proofs/resolve
 
 import ./meaning { chain_stops, definition, follow, intended, is_strongest, strongest }
@@ -111,10 +111,7 @@ pub fn resolve(tokens: [Token], start: Size, active: ModeSet) -> Resolution fail
 
   // A chain with more links than there are tokens has met one of them twice.
   while chain.size <= tokens.size {
-    invariant 1 <= chain.size <= tokens.size + 1
     invariant every links, link in chain { link == follow(tokens, start, active.modes, links) }
-    invariant every link in chain { link < tokens.size }
-    invariant is_alias_chain(tokens, active.modes, chain)
     invariant if kinds_agree(tokens) {
       tokens.get(chain[chain.size - 1])?.kind == tokens.get(start)?.kind
     }

@@ -76,8 +76,6 @@ pub fn selectors_of(design: Design, token: Size) -> Selectors {
   selectors[base] = []
   relevant = modes_in(design.causes[token])
   for at, trigger in relevant.modes {
-    invariant selectors.has(base)
-    invariant every modes, triggers in selectors { is_selector(modes, triggers) }
     invariant every modes: ModeSet {
       every other: Size {
         if has_trigger(selectors, modes, other) { relevant.modes[..at].has(other) }

@@ -129,8 +129,6 @@ fn add_with_rivals(edit agenda: Agenda, active: ModeSet, value: Value, rules: [R
   claim has_rivals(agenda.seen, active, value, rules)
 
   for at, rule in rules {
-    invariant agenda.visited == old agenda.visited
-      and only_widens(old agenda.seen, agenda.seen, active)
     invariant has_rivals(agenda.seen, active, value, rules[..at])
 
     if rule.value != value { add_union(edit agenda, active, rule.modes) }

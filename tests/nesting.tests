@@ -2,8 +2,8 @@
 import random
 import themesheet { Theme, compile }
 import ./browser { Nesting, StyleRule }
-import ./drawn { Shape, jumbled, random_theme, theme_without_circle }
-import ./intent { declared_combinations, definitions, has_circle, intended, is_declared }
+import ./drawn { Shape, theme_without_circle }
+import ./intent { declared_combinations, intended, is_declared }
 
 // With this few modes, every page can be tried with every panel.
 const small = Shape { max_modes: 4 }

@@ -28,8 +28,6 @@ pub proof fn some_rule_is_strongest(rules: [Rule], active: [Size]) {
     if strongest(others, active) is some(best) {
       prove is_strongest(best, others, active)
       prove is_strongest(best, rules, active) or is_strongest(last, rules, active)
-    } else {
-      prove if applies(last, active) { is_strongest(last, rules, active) }
     }
   }
 }
@@ -58,7 +56,6 @@ pub proof fn only_the_cause_matters(tokens: [Token], token: Size, active: [Size]
   claim cause_in(tokens, token, fewer) == cause_in(tokens, token, active)
 
   if tokens.size > 0 {
-    chain_survives(tokens, token, active, fewer, tokens.size)
     chain_survives(tokens, token, active, fewer, tokens.size - 1)
     last = follow(tokens, token, active, tokens.size - 1)
     if last < tokens.size { rule_survives(tokens[last].rules, active, fewer) }
@@ -87,8 +84,6 @@ proof fn chain_gives_cause(
   needs_are_of_links(tokens, token, active, tokens.size, mode)
   prove every at in chain.size..tokens.size {
     follow(tokens, token, active, at) == chain[chain.size - 1]
-  } by {
-    chain_stops(tokens, token, active, chain.size - 1, at)
   }
 }
 
@@ -104,10 +99,6 @@ proof fn cause_is_found(
   claim is_cause(tokens, token, active, cause)
 
   prove every mode in cause.modes { cause_in(tokens, token, active).has(mode) } by {
-    chain_gives_cause(tokens, token, active, chain, mode)
-  }
-
-  prove every mode in cause_in(tokens, token, active) { cause.has(mode) } by {
     chain_gives_cause(tokens, token, active, chain, mode)
   }
 }
@@ -174,7 +165,6 @@ proof fn becomes_explored(
     needs_grow(tokens, token, active, links, tokens.size)
     chain_survives(tokens, token, active, cause.modes, links)
     if links >= chain.size { chain_stops(tokens, token, active, chain.size - 1, links) }
-    prove chain[min(links, chain.size - 1)] == follow(tokens, token, active, links)
   }
 }
 
@@ -229,7 +219,6 @@ proof fn one_more_link(
   link = follow(tokens, token, active, links)
   if rule_of(tokens, link, active) is some(rule) {
     prove is_widened(cause, tokens[link].rules, exclusive, queued)
-    prove tokens[link].rules.has(rule) and applies(rule, active)
     prove needs(tokens, token, active, links + 1)
       == needs(tokens, token, active, links) + rule.modes.modes
     subset_is_compatible(cause.modes + rule.modes.modes, active, exclusive)
@@ -303,10 +292,6 @@ proof fn search_reaches(
     } by {
       one_more_link(tokens, token, exclusive, queued, active, cause, links - 1)
     }
-  } else {
-    prove every modes in queued {
-      if modes.modes.size == 0 { agrees_for(tokens, token, active, modes, 0) }
-    }
   }
 }
 
@@ -344,9 +329,6 @@ pub proof fn is_covered(
 ) {
   require covers_all(tokens, token, exclusive, causes), are_compatible(active, exclusive)
   claim covers(tokens, token, causes, active)
-
-  chosen = AnyModes { modes: active }
-  prove covers(tokens, token, causes, chosen.modes)
 }
 
 pub proof fn order_is_ignored(tokens: [Token], token: Size, set: ModeSet, listed: [Size]) {

@@ -1,6 +1,6 @@
 part of plan
 
-import ../cascade { computed, declared_in, declared_on, matches, modes_on, sets, winning_block }
+import ../cascade { computed, declared_in, declared_on, modes_on, sets, winning_block }
 import ../causes { is_covered }
 import ../meaning { definition, follow, intended }
 import ../trigger as one_mode { is_alike }
@@ -93,13 +93,7 @@ proof fn strongest_block_wins(blocks: [Block], path: [List<Size>], token: Size) 
     every block in blocks { not sets(block, path, token) }
   }
 
-  if blocks.last() is some(last) {
-    strongest_block_wins(blocks[..blocks.size - 1], path, token)
-    if winning_block(blocks[..blocks.size - 1], path, token) is some(rival) {
-      prove rival.modes <= last.modes
-      prove rival.modes.modes.size <= last.modes.modes.size
-    }
-  }
+  if blocks.last() is some(last) { strongest_block_wins(blocks[..blocks.size - 1], path, token) }
 }
 
 proof fn firing_has_block(
@@ -119,12 +113,6 @@ proof fn firing_has_block(
 
   prove is_in_block(blocks, token, modes) and blocks_are_planned(design, plans, blocks)
   prove are_right(design, token, plans[token])
-  prove modes.has(trigger)
-  prove every block in blocks {
-    if block.modes == modes and has_token(block.declarations, token) { sets(block, path, token) }
-  } by {
-    prove block.triggers.has(trigger)
-  }
 }
 
 proof fn unmatched_is_alike(
@@ -143,7 +131,6 @@ proof fn unmatched_is_alike(
   claim is_alike(design.tokens, token, modes_on(path[..path.size - 1]), modes_on(path))
 
   own = path[path.size - 1]
-  prove are_right(design, token, plans[token])
   prove every trigger in own {
     every modes: ModeSet { not fires(plans[token], modes, trigger, modes_on(path)) }
   } by {
@@ -182,7 +169,6 @@ proof fn element_is_right(
       prove winner.modes.modes == modes_on(path[..path.size - 1])
     } else if winner.triggers.modes.first_where(mode => path[path.size - 1].has(mode))
         is some(trigger) {
-      prove fires(plans[token], winner.modes, trigger, modes_on(path))
       prove every modes: ModeSet {
         if fires(plans[token], modes, trigger, modes_on(path)) { modes <= winner.modes }
       } by {
@@ -220,17 +206,13 @@ proof fn computes_intended(
   claim computed(blocks, path, token, design.tokens.size, left)
     == intended(design.tokens, token, active)
 
-  prove design.has_every_cause()
   element_is_right(design, plans, blocks, path, token)
   chain_ends(design, token, active)
   meaning.alias_follows(design.tokens, token, active)
   if declared_on(blocks, path, token) is none {
     parent = path[..path.size - 1]
-    mode_set.subset_is_compatible(modes_on(parent), active, design.exclusive)
-    chain_ends(design, token, modes_on(parent))
     computes_intended(design, plans, blocks, parent, token, design.tokens.size)
   } else if declared_on(blocks, path, token) is some(:alias(target)) {
-    prove left > 0
     meaning.follow_from_target(design.tokens, token, target, active, left - 1)
     computes_intended(design, plans, blocks, path, target, left - 1)
   }
@@ -247,6 +229,7 @@ proof fn chain_ends(design: Design, token: Size, active: [Size]) {
     target < design.tokens.size
   }
 
+  // The search for causes has resolved the token in every declared combination.
   is_covered(design.tokens, token, design.exclusive, design.causes[token], active)
 }
 
@@ -259,13 +242,6 @@ proof fn sheet_is_right(design: Design, plans: [Selectors], groups: Groups, bloc
   claim every block in blocks { is_writable(block) }
 
   prove blocks_are_planned(design, plans, blocks)
-  prove every token, selectors in plans {
-    every modes, _ in selectors { is_in_block(blocks, token, modes) }
-  } by {
-    prove is_grouped(groups, token, modes)
-  }
-
-  prove carries_out(design, plans, blocks)
 
   count = design.tokens.size
   prove every path: List<List<Size>> {
@@ -276,17 +252,8 @@ proof fn sheet_is_right(design: Design, plans: [Selectors], groups: Groups, bloc
       }
     }
   } by {
-    chain_ends(design, token, modes_on(path))
     computes_intended(design, plans, blocks, path, token, count)
   }
 }
 
-proof fn is_an_order(blocks: [Block]) {
-  claim is_strict_weak_order(blocks, comes_first)
-
-  prove every a in blocks {
-    every b in blocks {
-      comes_first(a, b) == (a.modes < b.modes or (a.modes == b.modes and a.triggers < b.triggers))
-    }
-  }
-}
+proof fn is_an_order(blocks: [Block]) { claim is_strict_weak_order(blocks, comes_first) }

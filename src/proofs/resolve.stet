@@ -4,8 +4,6 @@ pub proof fn circle_has_no_value(tokens: [Token], active: [Size], chain: [Size])
   require is_circle(tokens, active, chain)
   claim chain[0] < tokens.size and intended(tokens, chain[0], active) is none
 
-  prove definition(tokens, chain[0], active) is some(:alias(target)) and target == chain[1]
-
   stays_in_circle(tokens, active, chain, tokens.size - 1)
 }
 

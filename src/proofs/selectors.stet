@@ -1,6 +1,6 @@
 part of selectors
 
-import ../causes as search { cause_in, is_cause, is_covered, only_the_cause_matters }
+import ../causes as search { is_covered, only_the_cause_matters }
 
 spec fn is_extended(
   earlier: Selectors,
@@ -66,10 +66,6 @@ proof fn served_is_right(
   prove every rule in declared {
     fires(selectors, rule.modes, trigger, active) == meaning.applies(rule, active)
   }
-
-  prove every rule in declared {
-    if wins(selectors, rule.modes, trigger, active) { meaning.is_strongest(rule, declared, active) }
-  }
 }
 
 proof fn stays_right(
@@ -92,9 +88,6 @@ proof fn stays_right(
     }
   } by {
     prove is_right_in(design, token, earlier, trigger, active.modes)
-    prove every modes: ModeSet {
-      wins(selectors, modes, trigger, active.modes) == wins(earlier, modes, trigger, active.modes)
-    }
   }
 }
 
@@ -111,7 +104,6 @@ proof fn irrelevant_is_right(design: Design, token: Size, selectors: Selectors, 
     }
   } by {
     is_covered(design.tokens, token, design.exclusive, design.causes[token], active.modes)
-    prove not cause_in(design.tokens, token, active.modes).has(trigger)
     only_the_cause_matters(design.tokens, token, active.modes, all_but(active.modes, trigger))
   }
 }
@@ -125,11 +117,6 @@ proof fn right_anywhere(
 ) {
   require are_right(design, token, selectors), are_compatible(active, design.exclusive)
   claim is_right_in(design, token, selectors, trigger, active)
-
-  prove is_right_for(design, token, selectors, trigger)
-
-  chosen = AnyModes { modes: active }
-  prove is_right_in(design, token, selectors, trigger, chosen.modes)
 }
 
 pub proof fn winner_is_right(

@@ -1,7 +1,7 @@
 part of trigger
 
 import ../causes as search {
-  cause_in, covers, covers_all, is_cause, is_covered, only_the_cause_matters, order_is_ignored,
+  cause_in, covers_all, is_cause, is_covered, only_the_cause_matters, order_is_ignored,
   rule_survives,
 }
 
@@ -74,26 +74,10 @@ proof fn starts(job: Job, seen: Set<ModeSet>) {
   claim is_on_track(job, seen, [], [])
 }
 
-proof fn stays_settled(
-  job: Job,
-  earlier: Set<ModeSet>,
-  seen: Set<ModeSet>,
-  declared: [Rule],
-  active: ModeSet,
-) {
-  require is_settled(job, earlier, declared, active), every modes in earlier { seen.has(modes) }
-  claim is_settled(job, seen, declared, active)
-}
-
 proof fn stays_on_track(job: Job, earlier: Progress, seen: Set<ModeSet>) {
   require is_on_track(job, earlier.seen, earlier.visited, earlier.declared)
   require every modes in earlier.seen { seen.has(modes) }
   claim is_on_track(job, seen, earlier.visited, earlier.declared)
-
-  unfold is_on_track(job, earlier.seen, earlier.visited, earlier.declared)
-  prove every modes in earlier.visited { is_settled(job, seen, earlier.declared, modes) } by {
-    stays_settled(job, earlier.seen, seen, earlier.declared, modes)
-  }
 }
 
 proof fn passes_over(job: Job, earlier: Progress, active: ModeSet, seen: Set<ModeSet>) {
@@ -102,9 +86,6 @@ proof fn passes_over(job: Job, earlier: Progress, active: ModeSet, seen: Set<Mod
   require not are_compatible(active.modes, job.exclusive)
     or is_settled(job, seen, earlier.declared, active)
   claim is_on_track(job, seen, earlier.visited + [active], earlier.declared)
-
-  stays_on_track(job, earlier, seen)
-  prove is_settled(job, seen, earlier.declared, active)
 }
 
 proof fn last_is_strongest(job: Job, earlier: Progress, active: ModeSet) {
@@ -114,14 +95,11 @@ proof fn last_is_strongest(job: Job, earlier: Progress, active: ModeSet) {
   claim is_settled(job, earlier.seen, earlier.declared, active)
 
   declared = earlier.declared
-  prove is_ascending(declared) and are_definitions(job.tokens, job.token, job.trigger, declared)
   if declared.last_where(rule => active.has_all(rule.modes)) is some(last) {
     prove is_strongest(last, declared, active.modes)
     prove every rule in declared {
       if is_strongest(rule, declared, active.modes) { rule.modes == last.modes }
     }
-
-    prove is_served(job.tokens, job.token, job.trigger, declared, active.modes)
   }
 }
 
@@ -131,9 +109,6 @@ proof fn inherits(job: Job, earlier: Progress, active: ModeSet, seen: Set<ModeSe
   require is_alike(job.tokens, job.token, all_but(active.modes, job.trigger), active.modes)
   require is_followed_up(job, seen, earlier.declared, active)
   claim is_on_track(job, seen, earlier.visited + [active], earlier.declared)
-
-  prove is_served(job.tokens, job.token, job.trigger, earlier.declared, active.modes)
-  prove is_settled(job, seen, earlier.declared, active)
 
   passes_over(job, earlier, active, seen)
 }
@@ -152,27 +127,13 @@ proof fn declaration_settles(
 
   all = declared + [added]
   if applies(added, active.modes) {
+    // A set that contains the new modes and isn't stronger can only be those modes.
     mode_set.subset_is_weaker(added.modes, active)
-    prove active == added.modes and all[declared.size] == added
     prove every rule in all {
       if is_strongest(rule, all, active.modes) { rule.modes == active }
     } by {
       mode_set.subset_is_weaker(rule.modes, active)
     }
-
-    prove any_applies(all, active.modes)
-    prove is_served(job.tokens, job.token, job.trigger, all, active.modes)
-  } else if are_compatible(active.modes, job.exclusive) {
-    prove is_served(job.tokens, job.token, job.trigger, declared, active.modes)
-      and is_followed_up(job, seen, declared, active)
-    prove any_applies(all, active.modes) == any_applies(declared, active.modes)
-    prove every rule in all {
-      if is_strongest(rule, all, active.modes) {
-        declared.has(rule) and is_strongest(rule, declared, active.modes)
-      }
-    }
-
-    prove is_served(job.tokens, job.token, job.trigger, all, active.modes)
   }
 }
 
@@ -186,9 +147,6 @@ proof fn declares(job: Job, earlier: Progress, added: Rule, seen: Set<ModeSet>) 
   claim is_on_track(job, seen, earlier.visited + [added.modes], earlier.declared + [added])
 
   stays_on_track(job, earlier, seen)
-  unfold is_on_track(job, seen, earlier.visited, earlier.declared)
-  prove are_definitions(job.tokens, job.token, job.trigger, earlier.declared + [added])
-  prove is_ascending(earlier.declared + [added])
   prove every modes in earlier.visited + [added.modes] {
     is_settled(job, seen, earlier.declared + [added], modes)
   } by {
@@ -209,7 +167,6 @@ proof fn was_visited(job: Job, done: Progress, modes: ModeSet, active: [Size]) {
   claim is_followed_up(job, done.seen, done.declared, modes)
 
   mode_set.subset_is_compatible(modes.modes, active, job.exclusive)
-  prove is_settled(job, done.seen, done.declared, modes)
 }
 
 // A winner that hid another value would do so in the union of its modes and that value's.
@@ -250,7 +207,6 @@ proof fn union_is_alike(job: Job, done: Progress, active: [Size], modes: ModeSet
 
   was_visited(job, done, modes, active)
   prove not any_applies(done.declared, modes.modes)
-  prove is_alike(job.tokens, job.token, all_but(modes.modes, job.trigger), modes.modes)
   only_the_cause_matters(job.tokens, job.token, active, modes.modes)
   only_the_cause_matters(job.tokens, job.token, outer, all_but(modes.modes, job.trigger))
 }
@@ -268,18 +224,14 @@ proof fn inheriting_is_right(job: Job, done: Progress, active: [Size], cause: Mo
   if not cause.has(job.trigger) {
     only_the_cause_matters(job.tokens, job.token, active, outer)
   } else if not is_alike(job.tokens, job.token, outer, active) {
-    prove done.seen.has(cause)
     was_visited(job, done, cause, active)
     prove not any_applies(done.declared, cause.modes)
-    mode_set.subset_is_compatible(outer, active, job.exclusive)
     is_covered(job.tokens, job.token, job.exclusive, job.causes, outer)
     prove every other in job.causes { not is_cause(job.tokens, job.token, outer, other) } by {
-      prove has_union(done.seen, cause, other)
       prove every modes in done.seen { not modes.is_union_of(cause, other) } by {
         prove is_subset(cause.modes, active) and is_subset(other.modes, outer)
         prove is_subset(other.modes, active)
         prove is_subset(modes.modes, active)
-        prove is_subset(cause_in(job.tokens, job.token, active), modes.modes)
         prove is_subset(cause_in(job.tokens, job.token, outer), modes.modes)
         union_is_alike(job, done, active, modes)
       }
@@ -300,7 +252,6 @@ proof fn is_served_when_done(job: Job, done: Progress, active: [Size]) {
   }
 
   if not any_applies(done.declared, active) {
-    is_covered(job.tokens, job.token, job.exclusive, job.causes, active)
     prove every cause in job.causes {
       if is_cause(job.tokens, job.token, active, cause) {
         is_alike(job.tokens, job.token, all_but(active, job.trigger), active)
