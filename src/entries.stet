@@ -4,7 +4,7 @@ import ./resolve { Rule, Token, Value }
 import ./syntax
 
 // One value that a theme gives a variable, for when all of these modes are on.
-pub data Entry { modes: List<Text>, name: Text, text: Text }
+pub spec data Entry { modes: List<Text>, name: Text, text: Text }
 
 pub spec fn entries_of(theme: Theme) -> [Entry] {
   base_entries(theme.variables) + mode_entries(theme.modes) + combined_entries(theme.combinations)
@@ -38,8 +38,9 @@ pub spec fn positions(names: [Text], mode_names: [Text]) -> [Size] {
 spec fn reads_as(text: Str, value: Value, token_positions: Map<Text, Size>) -> Bool {
   match value {
     :literal(literal) => literal == text.trim()
-    :alias(target) =>
-      syntax.alias_target(text.trim()) is some(name) and token_positions.get(name) == target
+    :alias(target) => text.size <= Size.max_items()
+      and syntax.alias_target(text.trim()) is some(name)
+      and token_positions.get(name) == target
   }
 }
 
