@@ -9,7 +9,7 @@ import ./src/causes { is_covered, order_is_ignored }
 import ./src/css
 import ./src/design { Design }
 import ./src/entries { positions }
-import ./src/meaning { alias_follows, definition, intended }
+import ./src/meaning { definition, intended }
 import ./src/mode_set { ModeSet, are_compatible }
 import ./src/plan
 import ./src/problem
@@ -140,14 +140,7 @@ pub fn Sheet.changes(self, modes: [Text]) -> List<Change> fails Problem {
     base = @design.resolve(at, ModeSet.empty()).literal
     value = @design.resolve(at, active).literal
     if value == base { continue }
-
-    // The token has a value in both, so `rule_in` finds a rule.
-    proof {
-      alias_follows(@design.tokens, at, active.modes)
-      alias_follows(@design.tokens, at, [])
-    }
-
-    is_through_alias = token.rule_in(active).value == token.rule_in(ModeSet.empty()).value
+    is_through_alias = @design.keeps_definition(at, active)
     changes.push(Change { name: token.name, base, value, is_through_alias })
   }
 

@@ -7,7 +7,7 @@ import ./entries {
   Entry, base_entries, combined_entries, entries_of, mode_entries, none_is_lost, none_is_made_up,
   override_entries, positions,
 }
-import ./meaning { intended }
+import ./meaning { definition, intended }
 import ./mode_set { ModeSet, are_compatible, subset_is_compatible }
 import ./problem { Place, Problem }
 import ./resolve {
@@ -244,6 +244,7 @@ pub spec fn Design.declares(self, names: [Text]) -> Bool {
 
 // Returns the declared combination of the modes that have these names.
 pub fn Design.combination(self, names: [Text]) -> ModeSet fails Problem {
+  claim never panics
   claim succeeds == @declares(names)
   claim if succeeds { are_compatible(result.modes, @exclusive) }
   claim if succeeds { result.has_just(positions(names, @mode_names)) }
@@ -281,4 +282,13 @@ pub fn Design.resolve(self, token: Size, active: ModeSet) -> Resolution {
 
   proof is_covered(@tokens, token, @exclusive, @causes[token], active.modes)
   resolve(@tokens, token, active) catch _ { panic("no declared combination has a cycle") }
+}
+
+// Whether the token is given the same literal or alias in these modes as in the base.
+pub fn Design.keeps_definition(self, token: Size, active: ModeSet) -> Bool {
+  proved require are_complete(@tokens), token < @tokens.size
+  claim never panics
+  claim result == (definition(@tokens, token, active.modes) == definition(@tokens, token, []))
+
+  @tokens[token].rule_in(active).value == @tokens[token].rule_in(ModeSet.empty()).value
 }
