@@ -87,3 +87,9 @@ test "the chain of a wrong reference in a mode is the one that it has in that mo
   expect refusal(with_dark([("gap", "var(--ink)"), ("ink", "var(--paper)")]))
     == "--gap in dark is a size but refers to a color: --gap -> --ink -> --paper"
 }
+
+test "a value can't hold a URL, which a browser would fetch or read past a parenthesis" {
+  images = "light-dark(url(//a.example/day.png), URL(//a.example/night.png))"
+  expect compile(with_dark([("paper", images)])) fails :invalid_value(_, _, _)
+  expect compile(with_dark([("gap", "calc(url(()))")])) fails :invalid_value(_, _, _)
+}
