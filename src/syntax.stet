@@ -73,6 +73,9 @@ pub fn literal_kind(text: Str) -> Kind? {
   claim if result is not none { is_inert(text.bytes) }
   claim if result is not none { not text.contains("--") }
 
+  // Nothing is fetched, and CSS pairs the parentheses as is_inert does, which it wouldn't in a URL.
+  claim if result is not none { not text.lower_ascii().contains("url(") }
+
   if not is_self_contained(text) { return none }
   lower = text.lower_ascii()
   if contextual_colors.has(lower) or colors.parse(lower) is not none { return :color }
