@@ -91,12 +91,13 @@ table calculated_kind(function: Str) -> Kind? {
   else                        => none
 }
 
-// A comment or an open parenthesis would swallow the next declaration, and a `--` could be a
-// reference that goes stale without our knowing.
+// A comment or an open parenthesis would swallow the next declaration, a `--` could be a reference
+// that goes stale without our knowing, and a URL could be fetched.
 fn is_self_contained(text: Str) -> Bool {
   text.bytes.all(byte => byte.is_letter() or byte.is_digit() or value_punctuation.has(byte))
     and not text.contains("/*")
     and not text.contains("--")
+    and not text.lower_ascii().contains("url(")
     and is_balanced(text)
 }
 
