@@ -93,3 +93,13 @@ test "a value can't hold a URL, which a browser would fetch or read past a paren
   expect compile(with_dark([("paper", images)])) fails :invalid_value(_, _, _)
   expect compile(with_dark([("gap", "calc(url(()))")])) fails :invalid_value(_, _, _)
 }
+
+test "a call can't pass a color off as a size, or a size as a color" {
+  (name, text) = each(
+    ("gap", "env(no-such-inset, red)"),
+    ("gap", "calc(Canvas)"),
+    ("ink", "light-dark(4px, 8px)"),
+    ("ink", "color-mix(in srgb, 4px, red)"),
+  )
+  expect compile(with_dark([(name, text)])) fails :invalid_value(_, _, _)
+}
