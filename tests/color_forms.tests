@@ -62,12 +62,12 @@ fn random_color(edit rng: random.Rng, form: Form) -> Text {
       channels = List.filled_by(3, _ => pick(edit rng, amounts))
       "color({pick(edit rng, color_spaces)} {channels.join(" ")}{slash_alpha(edit rng)})"
     }
-    :mix => "color-mix(in oklab, {inner_color(edit rng)} 40%, {inner_color(edit rng)})"
-    :light_dark => "light-dark({inner_color(edit rng)}, {inner_color(edit rng)})"
+    :mix => "color-mix(in oklab, {any_color(edit rng)} 40%, {any_color(edit rng)})"
+    :light_dark => "light-dark({any_color(edit rng)}, {any_color(edit rng)})"
   }
 }
 
-fn inner_color(edit rng: random.Rng) -> Text {
+pub fn any_color(edit rng: random.Rng) -> Text {
   form = Form.all[rng.below(Form.all.size)]
   random_color(edit rng, form)
 }
@@ -95,13 +95,13 @@ fn slash_alpha(edit rng: random.Rng) -> Text {
   if rng.chance(0.5) { "" } else { pick(edit rng, ["/", " / "]) + pick(edit rng, amounts) }
 }
 
-fn in_random_case(edit rng: random.Rng, text: Str) -> Text {
+pub fn in_random_case(edit rng: random.Rng, text: Str) -> Text {
   text.char_list()
     .map(c => if rng.chance(0.5) { "{c}".upper_ascii() } else { "{c}".lower_ascii() })
     .join("")
 }
 
-fn pick(edit rng: random.Rng, choices: [Text]) -> Text { choices[rng.below(choices.size)] }
+pub fn pick(edit rng: random.Rng, choices: [Text]) -> Text { choices[rng.below(choices.size)] }
 
 const numbers: List<Text> = ["0", "255", "0.25", ".5", "-20", "+7", "1e2"]
 const percentages: List<Text> = ["0%", "12.5%", "100%", "-10%", "120%"]
