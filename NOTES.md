@@ -18,7 +18,7 @@ None.
 ## Other rules
 - A name is made of ASCII letters, digits, `-`, `_` and any characters outside ASCII. Case matters. Spaces around a value are dropped.
 - An alias is a whole value. `calc(var(--gap) * 2)` and `var(--a, red)` are refused.
-- A size is `0`, a number with a length unit or `%`, or a call of `calc`, `min`, `max`, `clamp`, `round` or `env`. README.md says what a color is.
+- A size is `0`, a number with a length unit or `%`, or a call of `calc`, `min`, `max`, `clamp`, `round` or `env`. What such an `env` falls back to can't be a keyword, such as `auto`. README.md says what a color is.
 - A mode can only override a variable that has a base value, and can't change its kind. Two values for one variable in the same set of modes are refused.
 - Values are compared as they're written, so `#fff` differs from `white`. An override that replaces an alias is written out even if it resolves to the same value.
 - A circle is refused only if a declared combination has it. Its message names just the modes that close it.

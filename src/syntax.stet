@@ -1,6 +1,7 @@
 // Recognizes the names and values that a theme may hold. They're copied into the sheet as they're
 // written, so anything that could end a declaration or hide a reference is refused.
 import colors
+import ./calls
 
 pub type Kind = color | size
 
@@ -78,13 +79,14 @@ pub fn literal_kind(text: Str) -> Kind? {
 
   if not is_self_contained(text) { return none }
   lower = text.lower_ascii()
-  if contextual_colors.has(lower) or colors.parse(lower) is not none { return :color }
+  if is_plain_color(lower) { return :color }
   if is_length(lower) { return :size }
   (function, arguments) = try split_call(lower)
-  if arguments.is_blank() { none } else { calculated_kind(function) }
+  kind = try calculated_kind(function)
+  if not arguments.is_blank() and calls.values_fit(lower, kind) { kind } else { none }
 }
 
-// The browser works these out, and their arguments are left for it to judge.
+// The browser works these out, and their grammar is left for it to judge.
 table calculated_kind(function: Str) -> Kind? {
   "calc" or "min" or "max" or "clamp" or "round" or "env" => :size
   "color-mix" or "light-dark" => :color
@@ -124,7 +126,11 @@ fn split_call(text: Str) -> (Str, Str)? {
   if is_balanced(arguments) { (function, arguments) } else { none }
 }
 
-fn is_length(text: Str) -> Bool {
+pub fn is_plain_color(text: Str) -> Bool {
+  contextual_colors.has(text) or colors.parse(text) is not none
+}
+
+pub fn is_length(text: Str) -> Bool {
   if is_number(text) { return text.to_float() == 0.0 }
   length_units.any(unit => text.strip_suffix(unit) is some(number) and is_number(number))
 }

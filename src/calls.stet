@@ -1,0 +1,61 @@
+// Finds a value of the wrong kind inside a call, such as the color in `env(inset, red)`.
+import ./syntax { Kind, is_length, is_plain_color }
+
+// What CSS expects at a place in a value. A mix has colors, their weights and keywords.
+type Slot = color | size | mix | calculation | channels | env_name
+
+const separators = ascii_set(" \t\r\n,*/()")
+
+// Whether each value in a call of this kind fits its place. The call has to be in lower case.
+pub fn values_fit(call: Str, kind: Kind) -> Bool {
+  claim never panics
+
+  var slot: Slot = if kind == :color { :color } else { :size }
+  var outer = List<Slot>(), start = 0
+  for at, byte in call.bytes {
+    if not separators.has(byte) { continue }
+    word = call[start..at]
+    start = at + 1
+    if byte == '(' {
+      inner = slot_inside(word)
+      if not can_call(slot, inner) { return false }
+      outer.push(slot)
+      slot = inner
+      continue
+    }
+
+    if not word.is_empty() and not can_hold(slot, word) { return false }
+    if byte == ')' { slot = outer.pop() else return false }
+
+    // The fallback stands where the call of `env` does.
+    if byte == ',' and slot == :env_name and outer.last() is some(around) { slot = around }
+  }
+
+  true
+}
+
+table slot_inside(function: Str) -> Slot {
+  "light-dark" or "contrast-color" => :color
+  "color-mix"                      => :mix
+  "rgb" or "rgba" or "hsl" or "hsla" or "hwb" or "color" => :channels
+  "lab" or "lch" or "oklab" or "oklch" or "device-cmyk" or "alpha" => :channels
+  "env"                            => :env_name
+  else                             => :calculation
+}
+
+// A call is known by the slot inside it.
+table can_call(slot: Slot, inner: Slot) -> Bool {
+  :color                | :calculation                => false
+  :size or :calculation | :color or :mix or :channels => false
+  _                     | _                           => true
+}
+
+fn can_hold(slot: Slot, word: Str) -> Bool {
+  match slot {
+    :color => not is_length(word)
+    :size => is_length(word)
+    :mix => not is_length(word) or word.ends_with("%")
+    :calculation => not is_plain_color(word)
+    :channels | :env_name => true
+  }
+}
