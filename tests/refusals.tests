@@ -103,3 +103,9 @@ test "a call can't pass a color off as a size, or a size as a color" {
   )
   expect compile(with_dark([(name, text)])) fails :invalid_value(_, _, _)
 }
+
+test "a color with commas is refused if it lacks a percent sign that CSS needs" {
+  text = each("hsl(210, 100, 50)", "rgb(255, 50%, 0)")
+  expect refusal(with_dark([("ink", text)]))
+    == "--ink in dark needs a color or an alias, not \"{text}\""
+}
