@@ -26,6 +26,43 @@ test "no deprecated system color is a color or a size" {
   expect compile(theme_with(text, each(Kind.all), each(Layer.all))) fails :invalid_value(_, _, _)
 }
 
+test "a color function takes just the channels that CSS allows" {
+  function = each("rgb", "rgba", "hsl", "hsla", "hwb", "lab", "lch", "oklab", "oklch", "color")
+  space = if function == "color" { "srgb " } else { "" }
+  for choice in 0..256 {
+    all = List.filled_by(4, at => channel_forms[(choice >> (2 * at)) & 3])
+    three = all[..3]
+    expect_color("{function}({space}{three.join(" ")})", fits_spaces(function, three))
+    expect_color("{function}({space}{three.join(" ")} / {all[3]})", fits_spaces(function, all))
+    expect_color("{function}({space}{three.join(",")})", fits_commas(function, three))
+    expect_color("{function}({space} {all.join(" , ")} )", fits_commas(function, all))
+  }
+}
+
+fn expect_color(text: Str, is_valid: Bool) {
+  expect (text, refusal(theme_with(text, :color, :base)) == "accepted") == (text, is_valid)
+}
+
+const channel_forms: List<Text> = ["5", "5%", "5deg", "none"]
+
+fn fits_spaces(function: Str, channels: [Text]) -> Bool {
+  for at, channel in channels {
+    is_hue = (at == 0 and function.starts_with("h")) or (at == 2 and function.ends_with("h"))
+    if channel == (if is_hue { "5%" } else { "5deg" }) { return false }
+  }
+
+  true
+}
+
+fn fits_commas(function: Str, channels: [Text]) -> Bool {
+  main = channels[..3].join(" ")
+  channels[3..].all(alpha => alpha is "5" | "5%") and match function {
+    "rgb" | "rgba" => main is "5 5 5" | "5% 5% 5%"
+    "hsl" | "hsla" => main is "5 5% 5%" | "5deg 5% 5%"
+    else => false
+  }
+}
+
 fn expect_same_as_red(text: Str) {
   for layer in Layer.all {
     expect compile(theme_with(text, :color, layer)).css()
