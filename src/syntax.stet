@@ -127,7 +127,14 @@ fn split_call(text: Str) -> (Str, Str)? {
 }
 
 pub fn is_plain_color(text: Str) -> Bool {
-  contextual_colors.has(text) or colors.parse(text) is not none
+  contextual_colors.has(text) or (colors.parse(text) is not none and not lacks_percent_sign(text))
+}
+
+// With commas, CSS needs percentages after a hue, and in all of rgb's channels or none of them.
+// colors.parse doesn't check that.
+fn lacks_percent_sign(color: Str) -> Bool {
+  [first, second, third, ..] = color.split(',').map(channel => channel.has('%')) else return false
+  if color.starts_with("hsl") { not (second and third) } else { first != second or first != third }
 }
 
 pub fn is_length(text: Str) -> Bool {
