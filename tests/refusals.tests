@@ -77,6 +77,19 @@ test "a circle that only a combination closes is refused with just the modes tha
   expect refusal(Theme { ..theme, combinations: [way_out] }) == "accepted"
 }
 
+test "a circle isn't blamed on a mode that it can do without" {
+  theme = Theme {
+    variables: [color("text", "var(--ink)"), color("ink", "black")],
+    modes: [
+      Mode { name: "dark", overrides: [("text", "white")] },
+      Mode { name: "sepia", overrides: [("ink", "var(--text)")] },
+    ],
+    combinations: [Combination { modes: ["dark", "sepia"], overrides: [("text", "var(--ink)")] }],
+  }
+
+  expect refusal(theme) == "--text in sepia refers to itself: --text -> --ink -> --text"
+}
+
 test "a reference of the wrong kind is refused with its chain" {
   variables = [color("border", "var(--gap)"), size("gap", "var(--unit)"), size("unit", "4px")]
   expect refusal(Theme { variables })
