@@ -21,8 +21,16 @@ fn mixes_kinds(theme: Theme) -> Bool {
 fn expect_real_chain(theme: Theme, place: Place, chain: [Text]) {
   expect is_declared(theme, place.modes)
   expect chain.size > 1 and chain.first() == place.variable
-  texts = definitions(theme, place.modes)
-  for at in 1..chain.size { expect texts.get(chain[at - 1]) == "var(--{chain[at]})" }
+  expect is_chain_in(theme, place.modes, chain)
+}
+
+fn is_chain_in(theme: Theme, active: [Text], chain: [Text]) -> Bool {
+  texts = definitions(theme, active)
+  for at in 1..chain.size {
+    if texts.get(chain[at - 1]) != "var(--{chain[at]})" { return false }
+  }
+
+  true
 }
 
 // Returns the modes of the overrides that define these variables, in the theme's order.
@@ -47,6 +55,21 @@ test "a theme is refused exactly when it has a circle, and the chain is a real o
   }
 
   expect not has_circle(theme)
+}
+
+test "a circle isn't closed by only some of the modes that are named for it" (seed: u64) {
+  var rng = random.new(seed)
+
+  // Few themes close one circle in two ways, so each run tries many small ones.
+  for _ in 0..30 {
+    theme = random_theme(edit rng, Shape { max_variables: 3 })
+    _ = compile(theme) catch :circular_alias(place, chain) {
+      for fewer in declared_combinations(theme) {
+        if not fewer.all(mode => place.modes.has(mode)) { continue }
+        expect is_chain_in(theme, fewer, chain) == (fewer == place.modes)
+      }
+    }
+  }
 }
 
 test "a theme is refused exactly when it mixes kinds, with the chain to a value" (seed: u64) {
