@@ -133,8 +133,11 @@ pub fn is_plain_color(text: Str) -> Bool {
 // With commas, CSS needs percentages after a hue, and in all of rgb's channels or none of them.
 // colors.parse doesn't check that.
 fn lacks_percent_sign(color: Str) -> Bool {
-  [first, second, third, ..] = color.split(',').map(channel => channel.has('%')) else return false
-  if color.starts_with("hsl") { not (second and third) } else { first != second or first != third }
+  (first, some(rest)) = color.cut(',') else return false
+  (second, some(others)) = rest.cut(',') else return false
+  third = others.cut(',').0
+  needs_signs = color.starts_with("hsl") or first.has('%')
+  second.has('%') != needs_signs or third.has('%') != needs_signs
 }
 
 pub fn is_length(text: Str) -> Bool {
