@@ -5,6 +5,7 @@
 // token resolves in a combination just as it does in that combination's cause.
 part proofs/causes
 
+import ./agenda { Agenda }
 import ./meaning { follow, intended, rule_of }
 import ./mode_set { AnyModes, ModeSet, are_compatible, is_subset, subset_is_compatible }
 import ./resolve { Cycle, Rule, Token, are_complete, is_circle, is_whole_chain, resolve }
@@ -52,7 +53,7 @@ spec fn is_behind(tokens: [Token], chain: [Size], active: [Size], mode: Size) ->
   any link in chain { modes_behind(tokens, link, active).has(mode) }
 }
 
-pub fn cause_of(tokens: [Token], chain: [Size], active: ModeSet) -> ModeSet {
+fn cause_of(tokens: [Token], chain: [Size], active: ModeSet) -> ModeSet {
   claim every mode: Size {
     result.has(mode) == is_behind(tokens, chain, active.modes, mode)
   }
@@ -126,4 +127,25 @@ pub fn causes_of(tokens: [Token], token: Size, exclusive: [ModeSet]) -> Set<Mode
 
   proof no_cause_is_missed(tokens, token, exclusive, causes, queued)
   causes
+}
+
+// Returns the fewest of the active modes that close the same circle. That can be less than its
+// cause, since a stronger rule may only repeat a weaker one.
+pub fn closing_modes(tokens: [Token], cycle: Cycle) -> ModeSet {
+  var agenda = Agenda()
+  agenda.add(ModeSet.empty())
+  while agenda.next() is some(modes) {
+    gap = cycle.chain.first_where(link => {
+      tokens[link].rule_in(modes).value != tokens[link].rule_in(cycle.active).value
+    })
+
+    for rule in tokens[gap else return modes].rules {
+      if not cycle.active.has_all(rule.modes) { continue }
+      wider = modes.union(rule.modes)
+      proof mode_set.subset_is_weaker(modes, wider)
+      agenda.add(wider)
+    }
+  }
+
+  panic("the active modes close the circle")
 }

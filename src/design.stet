@@ -2,7 +2,7 @@
 part proofs/design
 
 import ../themesheet { Theme, Variable }
-import ./causes { cause_of, causes_of, covers_all, is_covered }
+import ./causes { causes_of, closing_modes, covers_all, is_covered }
 import ./entries {
   Entry, base_entries, combined_entries, entries_of, mode_entries, none_is_lost, none_is_made_up,
   override_entries, positions,
@@ -190,7 +190,7 @@ fn Design.find_causes(self, token: Size) -> Set<ModeSet> {
   }
 
   causes_of(@tokens, token, @exclusive) catch cycle {
-    place = @place(cycle.chain[0], cause_of(@tokens, cycle.chain, cycle.active))
+    place = @place(cycle.chain[0], closing_modes(@tokens, cycle))
     fail Problem.circular_alias(place, @chain_names(cycle.chain))
   }
 }
