@@ -1,0 +1,18 @@
+import random
+import ./tests/drawn { theme_without_circle }
+import ./tests/intent { declared_combinations }
+
+// Each rule that's kept multiplies the work for every alias that leads to it.
+test "a sheet keeps no override that it could do without" (seed: u64) {
+  var rng = random.new(seed)
+  theme = theme_without_circle(edit rng)
+  loaded = compile(theme).design
+  combinations = declared_combinations(theme).map(names => loaded.combination(names))
+  for token in loaded.tokens {
+    for rule in token.rules {
+      if rule.modes.is_empty() { continue }
+      fewer = resolve.Token { ..token, rules: token.rules.filter(other => other != rule) }
+      expect combinations.any(active => fewer.rule_in(active).value != token.rule_in(active).value)
+    }
+  }
+}
