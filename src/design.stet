@@ -10,6 +10,7 @@ import ./entries {
 import ./meaning { definition, intended }
 import ./mode_set { ModeSet, are_compatible, subset_is_compatible }
 import ./problem { Place, Problem }
+import ./repeats { mean_the_same, without_repeats }
 import ./resolve {
   Cycle, Resolution, Rule, Token, Value, are_complete, is_circle, is_whole_chain, kinds_agree,
   resolve,
@@ -39,18 +40,27 @@ pub type Design {
   }
   claim every name, at in @token_positions { at < @tokens.size and @tokens[at].name == name }
   claim every at, token in @tokens { @token_positions.get(token.name) == at }
-  claim none_is_lost(@entries, @tokens, @token_positions, @mode_names)
-  claim none_is_made_up(@entries, @tokens, @token_positions, @mode_names)
 
-// Whether the design has just the theme's modes, variables, values and exclusive groups.
+// Whether the design has just the theme's modes, variables and exclusive groups, and its rules mean
+// the same as just the theme's values would.
 pub spec fn Design.is_of(self, theme: Theme) -> Bool {
   @mode_names == theme.modes.map(mode => mode.name)
     and has_variables(@tokens, theme.variables)
     and @entries == entries_of(theme)
+    and (any written: List<Token> {
+      has_variables(written, theme.variables)
+        and @entries_are_in(written)
+        and mean_the_same(written, @tokens, @exclusive)
+    })
     and @exclusive.size == theme.exclusive.size
     and every at, group in @exclusive {
       group.has_just(positions(theme.exclusive[at], @mode_names))
     }
+}
+
+spec fn Design.entries_are_in(self, tokens: [Token]) -> Bool {
+  none_is_lost(@entries, tokens, @token_positions, @mode_names)
+    and none_is_made_up(@entries, tokens, @token_positions, @mode_names)
 }
 
 // Whether each token has a value in every declared combination, and `causes` says why.
@@ -83,12 +93,14 @@ pub fn Design.load(theme: Theme) -> Design fails Problem {
   // Every name is added before any value, since an alias may come before its target.
   for at, variable in theme.variables {
     invariant has_variables(design.tokens, theme.variables[..at])
+    invariant every token in design.tokens { token.rules.is_empty() }
 
     design.add_token(variable.name, variable.kind)
   }
 
   for at, variable in theme.variables {
     invariant has_variables(design.tokens, theme.variables)
+    invariant design.entries_are_in(design.tokens)
     invariant design.entries == base_entries(theme.variables[..at])
 
     design.add_rule(variable.name, ModeSet.empty(), variable.value, [])
@@ -96,12 +108,14 @@ pub fn Design.load(theme: Theme) -> Design fails Problem {
 
   for at, mode in theme.modes {
     invariant has_variables(design.tokens, theme.variables)
+    invariant design.entries_are_in(design.tokens)
     invariant design.entries == base_entries(theme.variables) + mode_entries(theme.modes[..at])
 
     design.add_overrides([mode.name], mode.overrides)
   }
 
   for at, combined in theme.combinations {
+    invariant design.entries_are_in(design.tokens)
     invariant design.entries
       == base_entries(theme.variables)
         + mode_entries(theme.modes)
@@ -111,6 +125,7 @@ pub fn Design.load(theme: Theme) -> Design fails Problem {
   }
 
   proof bases_are_loaded(design, theme)
+  design.drop_repeats()
   design.causes = List.filled_by(design.tokens.size, token => design.find_causes(token))
   design.check_kinds()
   design
@@ -136,7 +151,8 @@ fn Design.add_token(edit self, name: Str, kind: syntax.Kind) {
 }
 
 fn Design.add_overrides(edit self, mode_names: [Text], overrides: [(Text, Text)]) {
-  claim have_same_variables(@tokens, old @tokens)
+  proved require @entries_are_in(@tokens)
+  claim have_same_variables(@tokens, old @tokens), @entries_are_in(@tokens)
   claim if succeeds {
     @entries == old @entries + override_entries(mode_names, overrides)
   }
@@ -149,7 +165,8 @@ fn Design.add_overrides(edit self, mode_names: [Text], overrides: [(Text, Text)]
 fn Design.add_rule(edit self, name: Str, modes: ModeSet, text: Str, mode_names: [Text]) {
   proved require modes.has_just(positions(mode_names, @mode_names))
   proved require are_compatible(modes.modes, @exclusive)
-  claim have_same_variables(@tokens, old @tokens)
+  proved require @entries_are_in(@tokens)
+  claim have_same_variables(@tokens, old @tokens), @entries_are_in(@tokens)
   claim if succeeds {
     @entries == old @entries + [Entry { modes: mode_names, name, text }]
   }
@@ -176,6 +193,14 @@ fn Design.parse_value(self, token: Size, modes: ModeSet, text: Str) -> Value {
   }
 
   :literal(text)
+}
+
+fn Design.drop_repeats(edit self) {
+  proved require are_complete(@tokens)
+  claim have_same_variables(@tokens, old @tokens), are_complete(@tokens)
+  claim mean_the_same(old @tokens, @tokens, @exclusive)
+
+  @tokens = @tokens.map(token => without_repeats(token, @exclusive))
 }
 
 fn Design.find_causes(self, token: Size) -> Set<ModeSet> {

@@ -2,6 +2,7 @@ part of design
 
 proof fn bases_are_loaded(design: Design, theme: Theme) {
   require has_variables(design.tokens, theme.variables), design.entries == entries_of(theme)
+  require design.entries_are_in(design.tokens)
   claim are_complete(design.tokens)
 
   prove every at, token in design.tokens {

@@ -1,0 +1,85 @@
+part of repeats
+
+import ../causes { rule_survives, some_rule_is_strongest }
+
+// Whether `rule` makes no difference where just its own modes and the other's are on.
+spec fn is_not_hidden(
+  other: Rule,
+  rule: Rule,
+  rules: [Rule],
+  fewer: [Rule],
+  exclusive: [ModeSet],
+) -> Bool {
+  other.value == rule.value
+    or not are_compatible(rule.modes.modes + other.modes.modes, exclusive)
+    or any both: ModeSet {
+      both.is_union_of(rule.modes, other.modes)
+        and strongest(rules, both.modes)?.value == strongest(fewer, both.modes)?.value
+    }
+}
+
+proof fn agrees_in(rules: [Rule], fewer: [Rule], rule: Rule, exclusive: [ModeSet], active: [Size]) {
+  require fewer == rules.filter(other => other != rule), has_base(fewer)
+  require every other in fewer { is_not_hidden(other, rule, rules, fewer, exclusive) }
+  require are_compatible(active, exclusive)
+  claim strongest(rules, active)?.value == strongest(fewer, active)?.value
+
+  some_rule_is_strongest(rules, active)
+  some_rule_is_strongest(fewer, active)
+  if strongest(rules, active) != rule {
+    prove strongest(fewer, active) == strongest(rules, active)
+  } else if strongest(fewer, active) is some(next) and next.value != rule.value {
+    prove is_not_hidden(next, rule, rules, fewer, exclusive)
+    mode_set.subset_is_compatible(rule.modes.modes + next.modes.modes, active, exclusive)
+    prove every both: ModeSet {
+      if both.is_union_of(rule.modes, next.modes) {
+        strongest(rules, both.modes) == rule and strongest(fewer, both.modes) == next
+      }
+    } by {
+      rule_survives(rules, active, both.modes)
+      rule_survives(fewer, active, both.modes)
+    }
+  }
+}
+
+proof fn repeat_can_go(
+  written: [Rule],
+  rules: [Rule],
+  fewer: [Rule],
+  rule: Rule,
+  exclusive: [ModeSet],
+) {
+  require rules_agree(written, rules, exclusive)
+  require fewer == rules.filter(other => other != rule), has_base(fewer)
+  require every other in fewer { is_not_hidden(other, rule, rules, fewer, exclusive) }
+  claim rules_agree(written, fewer, exclusive)
+
+  prove every active: AnyModes {
+    if are_compatible(active.modes, exclusive) {
+      strongest(rules, active.modes)?.value == strongest(fewer, active.modes)?.value
+    }
+  } by {
+    agrees_in(rules, fewer, rule, exclusive, active.modes)
+  }
+}
+
+proof fn chains_agree(
+  tokens: [Token],
+  others: [Token],
+  exclusive: [ModeSet],
+  token: Size,
+  active: [Size],
+  links: Int,
+) {
+  spec link = follow(tokens, token, active, links)
+
+  require mean_the_same(tokens, others, exclusive), are_compatible(active, exclusive)
+  decreases max(links, 0)
+
+  claim link == follow(others, token, active, links)
+  claim definition(tokens, link, active) == definition(others, link, active)
+
+  if links > 0 {
+    chains_agree(tokens, others, exclusive, token, active, links - 1)
+  }
+}

@@ -1,0 +1,84 @@
+// Leaves out the overrides that only repeat what a variable would be anyway. Each would count as a
+// cause, and causes multiply along a chain of aliases.
+part proofs/repeats
+
+import ./meaning { definition, follow, intended, strongest }
+import ./mode_set { AnyModes, ModeSet, are_compatible }
+import ./resolve { Rule, Token }
+
+// Whether each token has the same literal or alias in both, in every declared combination.
+pub spec fn mean_the_same(tokens: [Token], others: [Token], exclusive: [ModeSet]) -> Bool {
+  tokens.size == others.size
+    and every at, token in tokens { rules_agree(token.rules, others[at].rules, exclusive) }
+}
+
+// So leaving out repeats changes no variable's intended value.
+pub proof fn values_are_kept(
+  tokens: [Token],
+  others: [Token],
+  exclusive: [ModeSet],
+  token: Size,
+  active: [Size],
+) {
+  require mean_the_same(tokens, others, exclusive), are_compatible(active, exclusive)
+  claim intended(tokens, token, active) == intended(others, token, active)
+
+  chains_agree(tokens, others, exclusive, token, active, tokens.size - 1)
+}
+
+spec fn rules_agree(rules: [Rule], others: [Rule], exclusive: [ModeSet]) -> Bool {
+  opaque
+  every active: AnyModes {
+    if are_compatible(active.modes, exclusive) {
+      strongest(rules, active.modes)?.value == strongest(others, active.modes)?.value
+    }
+  }
+}
+
+spec fn has_base(rules: [Rule]) -> Bool {
+  any rule in rules { rule.modes.modes.size == 0 }
+}
+
+pub fn without_repeats(token: Token, exclusive: [ModeSet]) -> Token {
+  proved require has_base(token.rules)
+  claim result.name == token.name and result.kind == token.kind
+  claim has_base(result.rules) and every rule in result.rules { token.rules.has(rule) }
+  claim rules_agree(token.rules, result.rules, exclusive)
+
+  var kept = copy token
+
+  // The weakest come first, since a rule may be there just to undo one that's left out.
+  for rule in token.rules.sorted_by(each => each.modes) {
+    invariant kept.name == token.name and kept.kind == token.kind
+    invariant has_base(kept.rules) and every other in kept.rules { token.rules.has(other) }
+    invariant rules_agree(token.rules, kept.rules, exclusive)
+
+    if rule.modes.is_empty() { continue }
+    fewer = Token { ..kept, rules: kept.rules.filter(other => other != rule) }
+    if is_repeat(rule, kept, fewer, exclusive) {
+      proof repeat_can_go(token.rules, kept.rules, fewer.rules, rule, exclusive)
+      kept = fewer
+    }
+  }
+
+  kept
+}
+
+// A rule that hides another value anywhere does so where just the modes of the two are on.
+fn is_repeat(rule: Rule, with_it: Token, without_it: Token, exclusive: [ModeSet]) -> Bool {
+  claim if result {
+    every other in without_it.rules {
+      is_not_hidden(other, rule, with_it.rules, without_it.rules, exclusive)
+    }
+  }
+
+  for other in without_it.rules {
+    if other.value == rule.value { continue }
+    both = rule.modes.union(other.modes)
+    proof mode_set.subset_is_compatible(both.modes, rule.modes.modes + other.modes.modes, exclusive)
+    if not both.is_declared(exclusive) { continue }
+    if with_it.rule_in(both).value != without_it.rule_in(both).value { return false }
+  }
+
+  true
+}
