@@ -57,9 +57,12 @@ pub type Sheet { design: Design }
 
 // Checks a theme, and fails with the first problem that it finds.
 pub fn compile(theme: Theme) -> Sheet fails Problem {
-  // The sheet has each of the theme's values, for just the modes that it was given for, and no
+  // The sheet gives each of the theme's values, for just the modes that it was given for, and no
   // others.
   claim if succeeds { result.design.is_of(theme) }
+
+  // A misspelled mode is never ignored.
+  claim if succeeds { result.design.has_modes_of(theme) }
 
   Sheet { design: Design.load(theme) }
 }

@@ -38,6 +38,13 @@ pub type Design {
   claim every token in @tokens {
     every rule in token.rules { are_compatible(rule.modes.modes, @exclusive) }
   }
+  // No value is hidden by another for the same modes, and no mode by another of the same name.
+  claim every token in @tokens {
+    every rule in token.rules {
+      every other in token.rules { rule.modes != other.modes or rule == other }
+    }
+  }
+  claim every at, name in @mode_names { @mode_names.find(name) == at }
   claim every name, at in @token_positions { at < @tokens.size and @tokens[at].name == name }
   claim every at, token in @tokens { @token_positions.get(token.name) == at }
 
@@ -56,6 +63,12 @@ pub spec fn Design.is_of(self, theme: Theme) -> Bool {
     and every at, group in @exclusive {
       group.has_just(positions(theme.exclusive[at], @mode_names))
     }
+}
+
+// Whether each mode that the theme refers to exists. is_of passes over those that don't.
+pub spec fn Design.has_modes_of(self, theme: Theme) -> Bool {
+  (every combined in theme.combinations { @has_modes(combined.modes) })
+    and every group in theme.exclusive { @has_modes(group) }
 }
 
 spec fn Design.entries_are_in(self, tokens: [Token]) -> Bool {
@@ -84,10 +97,16 @@ spec fn have_same_variables(tokens: [Token], others: [Token]) -> Bool {
 
 pub fn Design.load(theme: Theme) -> Design fails Problem {
   claim if succeeds { result.is_of(theme) }
+  claim if succeeds { result.has_modes_of(theme) }
   claim if succeeds { kinds_agree(result.tokens) and result.has_every_cause() }
 
   var design = Design {}
-  for mode in theme.modes { design.add_mode(mode.name) }
+  for at, mode in theme.modes {
+    invariant design.mode_names == theme.modes[..at].map(done => done.name)
+
+    design.add_mode(mode.name)
+  }
+
   design.exclusive = theme.exclusive.map(group => design.mode_set(group))
 
   // Every name is added before any value, since an alias may come before its target.
@@ -115,6 +134,7 @@ pub fn Design.load(theme: Theme) -> Design fails Problem {
   }
 
   for at, combined in theme.combinations {
+    invariant every done in theme.combinations[..at] { design.has_modes(done.modes) }
     invariant design.entries_are_in(design.tokens)
     invariant design.entries
       == base_entries(theme.variables)
@@ -153,6 +173,7 @@ fn Design.add_token(edit self, name: Str, kind: syntax.Kind) {
 fn Design.add_overrides(edit self, mode_names: [Text], overrides: [(Text, Text)]) {
   proved require @entries_are_in(@tokens)
   claim have_same_variables(@tokens, old @tokens), @entries_are_in(@tokens)
+  claim if succeeds { @has_modes(mode_names) }
   claim if succeeds {
     @entries == old @entries + override_entries(mode_names, overrides)
   }
@@ -263,8 +284,11 @@ pub fn Design.token_named(self, name: Str) -> Size fails Problem {
 
 // Whether these are all names of modes, and no two of them are exclusive.
 pub spec fn Design.declares(self, names: [Text]) -> Bool {
-  (every name in names { @mode_names.has(name) })
-    and are_compatible(positions(names, @mode_names), @exclusive)
+  @has_modes(names) and are_compatible(positions(names, @mode_names), @exclusive)
+}
+
+spec fn Design.has_modes(self, names: [Text]) -> Bool {
+  every name in names { @mode_names.has(name) }
 }
 
 // Returns the declared combination of the modes that have these names.
@@ -281,7 +305,7 @@ pub fn Design.combination(self, names: [Text]) -> ModeSet fails Problem {
 }
 
 fn Design.mode_set(self, names: [Text]) -> ModeSet {
-  claim succeeds == every name in names { @mode_names.has(name) }
+  claim succeeds == @has_modes(names)
   claim if succeeds { result.has_just(positions(names, @mode_names)) }
 
   ModeSet.of(names.map(name => @mode_names.find(name) else fail Problem.unknown_mode(name)))
