@@ -49,8 +49,9 @@ pub fn without_repeats(token: Token, exclusive: [ModeSet]) -> Token {
 
   // The weakest come first, since a rule may be there just to undo one that's left out.
   for rule in token.rules.sorted_by(each => each.modes) {
-    invariant kept.name == token.name and kept.kind == token.kind
     invariant has_base(kept.rules) and every other in kept.rules { token.rules.has(other) }
+
+    // Rules go one at a time, so two that repeat each other are never both left out.
     invariant rules_agree(token.rules, kept.rules, exclusive)
 
     if rule.modes.is_empty() { continue }

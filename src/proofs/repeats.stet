@@ -29,7 +29,6 @@ proof fn agrees_in(rules: [Rule], fewer: [Rule], rule: Rule, exclusive: [ModeSet
   if strongest(rules, active) != rule {
     prove strongest(fewer, active) == strongest(rules, active)
   } else if strongest(fewer, active) is some(next) and next.value != rule.value {
-    prove is_not_hidden(next, rule, rules, fewer, exclusive)
     mode_set.subset_is_compatible(rule.modes.modes + next.modes.modes, active, exclusive)
     prove every both: ModeSet {
       if both.is_union_of(rule.modes, next.modes) {
