@@ -10,6 +10,21 @@ proof fn bases_are_loaded(design: Design, theme: Theme) {
   } by {
     prove design.entries[at].name == token.name and design.entries[at].modes.size == 0
     prove design.token_positions.get(token.name) == at
-    prove positions(design.entries[at].modes, design.mode_names).size == 0
+    base_is_kept(design.entries, design.tokens, design.token_positions, design.mode_names, at)
   }
+}
+
+proof fn base_is_kept(
+  entries: [Entry],
+  tokens: [Token],
+  token_positions: Map<Text, Size>,
+  mode_names: [Text],
+  at: Size,
+) {
+  require none_is_lost(entries, tokens, token_positions, mode_names)
+  require at < entries.size, at < tokens.size
+  require entries[at].modes.size == 0, token_positions.get(entries[at].name) == at
+  claim any rule in tokens[at].rules { rule.modes.modes.size == 0 }
+
+  prove positions(entries[at].modes, mode_names).size == 0
 }
