@@ -1,27 +1,31 @@
 # Notes
 
 ## Open questions
-- Should a slip inside a call be refused, as in `calc(100%-8px)`, `calc(1 + 2)` or `light-dark(redd, blue)`? Today it's accepted unless it has the other kind, and a browser can't use the value. Refusing it takes CSS's whole grammar for those calls, and would also refuse whatever CSS adds to them later.
-- Do your themes have many modes that each reroute a different link of one alias chain? Eight take 50 ms, twelve about 20 s, and each one more about four times as long. Dozens of conflicting modes that list all of their values are slow too, unless they're `exclusive`. A planner that compares routes by their values would be faster, and would need new proofs.
+- Should a formula be refused if it refers to a call that can come out as a zero without a unit, such as `env(inset, 0)` or `calc(0)`? Today only a bare number counts as such a zero, since `calc(env(inset, 0) + 1px)` is a slip inside a call, and those are accepted. A browser that lacks `inset` drops the result.
 
 ## Rules that must always hold
 1. In every declared combination, each variable has the value that I intended, whether the modes are on one element or nested in any order.
-2. When a mode overrides a variable, the aliases that depend on it follow inside that mode.
-3. Circular aliases are refused with their chain, even if only a combination of modes closes the circle.
+2. When a mode overrides a variable, the aliases and formulas that depend on it follow inside that mode.
+3. Circular aliases and formulas are refused with their chain, even if only a combination of modes closes the circle.
 4. A color never resolves to a size, nor a size to a color. Such a reference is refused with its chain.
-5. An override block holds only what it has to, and modes that don't interact get no combined selector.
+5. An override block holds only what it has to, and modes that don't interact get no combined selector. Two that only change different inputs of a formula don't interact.
 6. No name or value can break out of its declaration.
 7. I can use each of the nineteen system colors wherever I can use `red`, and nowhere else.
 8. Every set of modes is declared, unless the theme marks some of them exclusive.
 9. The mode that's listed later wins a conflict, however the two are nested. A theme can give the pair a value of its own.
 10. A panel can't switch a mode off.
+11. In every declared combination, however its modes are nested, a formula is worked out from the values that its references have on that same element.
+12. No formula in an accepted theme ever receives a value of the wrong kind or a zero without a unit.
 
 ## Other rules
 - A name is made of ASCII letters, digits, `-`, `_` and any characters outside ASCII. Case matters. Spaces around a value are dropped.
-- An alias is a whole value. `calc(var(--gap) * 2)` and `var(--a, red)` are refused.
+- An alias is a whole value, and a formula is a whole call. `var(--gap) * 2` and `var(--a, red)` are refused.
+- All that comes before the first comma of an `env` counts as its name, and all that's inside `rgb` and the like counts as its channels. No reference may stand there at any depth, so `rgb(from light-dark(var(--a), red) r g b)` is refused even inside a mix.
+- A formula that's invalid is refused as that, even if it also refers to an unknown variable.
 - A size is `0`, a number with a length unit or `%`, or a call of `calc`, `min`, `max`, `clamp`, `round` or `env`. What such an `env` falls back to can't be a keyword, such as `auto`. README.md says what a color is.
 - A mode can only override a variable that has a base value, and can't change its kind. Two values for one variable in the same set of modes are refused.
-- Values are compared as they're written, so `#fff` differs from `white`. An override that replaces an alias is written out even if it resolves to the same value.
+- Values are compared as they're written, so `#fff` differs from `white`. An override that replaces an alias is written out even if it resolves to the same value. The same goes for a formula, even if the override only spells a reference differently.
 - A circle is refused only if a declared combination has it. Its message names modes that close it, and no part of them would.
-- Only the first problem in a theme is reported.
+- Only the first problem in a theme is reported. Circles come before wrong kinds, and those before zeros without a unit.
+- Of several zeros without a unit, the one in the weakest combination is reported, then the one in the first variable, and then the leftmost.
 - Declarations keep the theme's order. A mode that changes nothing gets no block, and a theme with no variables gets an empty sheet.
