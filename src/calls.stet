@@ -1,8 +1,12 @@
-// Finds a value of the wrong kind inside a call, such as the color in `env(inset, red)`.
-import ./syntax { Kind, is_length, is_plain_color }
+// Finds a value of the wrong kind inside a call, such as the color in `env(inset, red)`, or a
+// reference where none may stand.
+import ./syntax { Kind, hole, is_length, is_plain_color }
 
 // What CSS expects at a place in a value. A mix has colors, their weights and keywords.
 type Slot = color | size | mix | calculation | channels | env_name
+
+// A call that's still open, and the slot that it stands in.
+type Open { function: Str, slot: Slot }
 
 const separators = ascii_set(" \t\r\n,*/()")
 
@@ -11,7 +15,7 @@ pub fn values_fit(call: Str, kind: Kind) -> Bool {
   claim never panics
 
   var slot: Slot = if kind == :color { :color } else { :size }
-  var outer = List<Slot>(), start = 0
+  var outer = List<Open>(), start = 0
   for at, byte in call.bytes {
     if not separators.has(byte) { continue }
     word = call[start..at]
@@ -19,16 +23,21 @@ pub fn values_fit(call: Str, kind: Kind) -> Bool {
     if byte == '(' {
       inner = slot_inside(word)
       if not can_call(slot, inner) { return false }
-      outer.push(slot)
+      outer.push(Open { function: word, slot })
       slot = inner
       continue
     }
 
-    if not word.is_empty() and not can_hold(slot, word) { return false }
-    if byte == ')' { slot = outer.pop() else return false }
+    if word.has(hole) {
+      if not can_refer(kind, outer, slot) { return false }
+    } else if not word.is_empty() and not can_hold(slot, word) {
+      return false
+    }
+
+    if byte == ')' { slot = outer.pop()?.slot else return false }
 
     // The fallback stands where the call of `env` does.
-    if byte == ',' and slot == :env_name and outer.last() is some(around) { slot = around }
+    if byte == ',' and slot == :env_name and outer.last() is some(around) { slot = around.slot }
   }
 
   true
@@ -48,6 +57,15 @@ table can_call(slot: Slot, inner: Slot) -> Bool {
   :color                | :calculation                => false
   :size or :calculation | :color or :mix or :channels => false
   _                     | _                           => true
+}
+
+// The kind of the reference's target is checked once every variable is known.
+fn can_refer(kind: Kind, outer: [Open], slot: Slot) -> Bool {
+  match kind {
+    :size => slot != :env_name and outer.all(call => call.slot != :env_name)
+    :color => outer.last()?.function is some("color-mix" | "light-dark")
+      and outer.all(call => call.slot is :color | :mix)
+  }
 }
 
 fn can_hold(slot: Slot, word: Str) -> Bool {

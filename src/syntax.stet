@@ -5,6 +5,9 @@ import ./calls
 
 pub type Kind = color | size
 
+// Stands for a reference in a formula's template. No value that a theme gives may have one.
+pub const hole = '$'
+
 const value_punctuation = ascii_set(" \t\r\n#%.,+-*/()")
 
 const length_units: List<Text> = [
@@ -56,10 +59,11 @@ pub fn is_name(text: Str) -> Bool {
   claim result == is_word(text.bytes)
   claim if result { is_inert(text.bytes) }
 
-  not text.is_empty()
-    and text.bytes.all(
-      byte => byte.is_letter() or byte.is_digit() or byte is '-' | '_' | 0x80..=0xff
-    )
+  not text.is_empty() and text.bytes.all(is_name_byte)
+}
+
+fn is_name_byte(byte: u8) -> Bool {
+  byte.is_letter() or byte.is_digit() or byte is '-' | '_' | 0x80..=0xff
 }
 
 // Returns the name in `var(--name)`.
@@ -80,7 +84,15 @@ pub fn literal_kind(text: Str) -> Kind? {
   if not is_self_contained(text) { return none }
   lower = text.lower_ascii()
   if is_plain_color(lower) { return :color }
-  if is_length(lower) { return :size }
+  if is_length(lower) { :size } else { call_kind(lower) }
+}
+
+// Returns the kind of a call that has a hole for each of its references.
+pub fn template_kind(template: Str) -> Kind? {
+  if is_self_contained(template.replace("$", "0")) { call_kind(template.lower_ascii()) } else { none }
+}
+
+fn call_kind(lower: Str) -> Kind? {
   (function, arguments) = try split_call(lower)
   kind = try calculated_kind(function)
   if not arguments.is_blank() and calls.values_fit(lower, kind) { kind } else { none }
@@ -93,12 +105,20 @@ table calculated_kind(function: Str) -> Kind? {
   else                        => none
 }
 
-// A comment or an open parenthesis would swallow the next declaration, a `--` could be a reference
-// that goes stale without our knowing, and a URL could be fetched.
+// A `--` could be a reference that goes stale without our knowing.
 fn is_self_contained(text: Str) -> Bool {
   text.bytes.all(byte => byte.is_letter() or byte.is_digit() or value_punctuation.has(byte))
-    and not text.contains("/*")
     and not text.contains("--")
+    and is_harmless(text)
+}
+
+// A comment or an open parenthesis would swallow the next declaration, and a URL could be fetched.
+// A form feed is one of the spaces that may be around the name in a reference.
+pub fn is_harmless(text: Str) -> Bool {
+  claim if result { is_inert(text.bytes) and not text.lower_ascii().contains("url(") }
+
+  text.bytes.all(byte => is_name_byte(byte) or value_punctuation.has(byte) or byte == 0x0c)
+    and not text.contains("/*")
     and not text.lower_ascii().contains("url(")
     and is_balanced(text)
 }

@@ -1,0 +1,55 @@
+// Recognizes a formula, which is a call with references in it, such as `calc(var(--gap) * 2)`.
+import ./syntax { Kind, alias_target, hole, is_inert }
+
+pub type Formula {
+  pub readonly kind: Kind,
+  pub readonly written: Text,
+  // The written text with a hole for each reference, as in `calc($ * 2)`.
+  pub readonly template: Text,
+  // The variable that fills each hole.
+  pub readonly names: List<Text>,
+}
+  // The sheet has it as it's written.
+  claim is_inert(@written.bytes) and not @written.lower_ascii().contains("url(")
+
+const before_hole = ascii_set(" \t\r\n,*/(")
+const after_hole = ascii_set(" \t\r\n,*/)")
+
+pub fn Formula.parse(text: Str) -> Formula? {
+  claim if result is some(formula) { formula.written == text }
+
+  if not syntax.is_harmless(text) { return none }
+  (template, names) = cut_out_references(text)
+  if names.is_empty() or not holes_stand_apart(template.bytes) { return none }
+  Formula { kind: try syntax.template_kind(template), written: text, template, names }
+}
+
+// A reference has no parenthesis inside it, so only the innermost calls are tried.
+fn cut_out_references(text: Str) -> (Text, List<Text>) {
+  var template = "", names = List<Text>(), copied = 0, opened: Int? = none
+  for at, byte in text.bytes {
+    if byte == '(' { opened = at }
+    if byte != ')' { continue }
+    start = (opened.take() else continue) - "var".size
+    name = alias_target(text.slice(start, at + 1) else continue) else continue
+    template.add(text[copied..start])
+    template.push(hole)
+    names.push(name)
+    copied = at + 1
+  }
+
+  template.add(text[copied..])
+  (template, names)
+}
+
+// A browser never joins a reference to its neighbor, as a lookup would in `-var(--gap)`.
+fn holes_stand_apart(template: [u8]) -> Bool {
+  for at, byte in template {
+    if byte != hole { continue }
+    before = template.get(at - 1) else return false
+    after = template.get(at + 1) else return false
+    if not before_hole.has(before) or not after_hole.has(after) { return false }
+  }
+
+  true
+}
