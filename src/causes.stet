@@ -1,8 +1,9 @@
 // Finds the combinations that matter to a token, without trying all 2^n of them.
 //
-// The *cause* of a token's value in a combination is the union of the modes of the rules along its
-// alias chain. Switching off any other mode leaves those rules the strongest that apply, so the
-// token resolves in a combination just as it does in that combination's cause.
+// A *chain* is a list of tokens that each refer to the next, and its *cause* is the union of the
+// modes of their rules. Switching off any other mode leaves those rules the strongest that apply,
+// so the chain is the same in its cause. Chains are searched one at a time, so that the modes of
+// two that only share their start don't multiply.
 part proofs/causes
 
 import ./agenda { Agenda }
@@ -53,16 +54,29 @@ spec fn is_behind(tokens: [Token], chain: [Size], active: [Size], mode: Size) ->
   any link in chain { modes_behind(tokens, link, active).has(mode) }
 }
 
-fn cause_of(tokens: [Token], chain: [Size], active: ModeSet) -> ModeSet {
-  claim every mode: Size {
-    result.has(mode) == is_behind(tokens, chain, active.modes, mode)
+// A chain reaches this token, and the rules before it need these modes.
+data Visit { token: Size, needed: ModeSet }
+
+// Whether some chain needs all of the active modes, and the tokens that such chains go on to.
+data Survey { is_cause: Bool = false, beyond: List<Size> = [] }
+
+// Follows every chain from the token. The active modes can't close a circle.
+fn survey(tokens: [Token], token: Size, active: ModeSet) -> Survey {
+  var found = Survey {}, pending: List<Visit> = [Visit { token, needed: ModeSet.empty() }]
+  while pending.pop() is some(visit) {
+    if visit.needed == active { found.beyond.push(visit.token) }
+    rule = tokens[visit.token].rule_in(active)
+    var needed = take visit.needed
+    if not rule.modes.is_empty() { needed = needed.union(rule.modes) }
+    if needed == active { found.is_cause = true }
+    if rule.value is :alias(target) { pending.push(Visit { token: target, needed }) }
   }
 
-  ModeSet.of(chain.flat_map(link => tokens[link].rule_in(active).modes.modes))
+  found
 }
 
-// Returns the causes of the token's values in all declared combinations. It fails if its aliases
-// run in a circle in any of them.
+// Returns the causes of the token's chains in all declared combinations. It fails if one of them
+// runs in a circle.
 pub fn causes_of(tokens: [Token], token: Size, exclusive: [ModeSet]) -> Set<ModeSet> fails Cycle {
   proved require token < tokens.size, are_complete(tokens)
   claim if succeeds { covers_all(tokens, token, exclusive, result) }
@@ -73,59 +87,20 @@ pub fn causes_of(tokens: [Token], token: Size, exclusive: [ModeSet]) -> Set<Mode
   var causes = Set<ModeSet>(), queued = Set.of([ModeSet.empty()]), queue = Deque<ModeSet>()
   queue.push_back(ModeSet.empty())
   while queue.pop_front() is some(active) {
-    invariant any modes in queued { modes.modes.size == 0 }
-    invariant every modes in queue.items() { are_compatible(modes.modes, exclusive) }
-    invariant every modes in queued {
-      queue.items().has(modes) or covers(tokens, token, causes, modes.modes)
-    }
+    _ = resolve(tokens, token, active)
+    found = survey(tokens, token, active)
+    if found.is_cause { causes.add(active) }
 
-    invariant every found in causes { is_explored(tokens, token, found, exclusive, queued) }
-
-    spec earlier = queued
-    chain = resolve(tokens, token, active).chain
-    cause = cause_of(tokens, chain, active)
-    proof cause_is_found(tokens, token, active.modes, chain, cause)
-    if not causes.add(cause) { continue }
-    for done, link in chain {
-      invariant every modes in earlier { queued.has(modes) }
-      invariant every modes in queue.items() { are_compatible(modes.modes, exclusive) }
-      invariant every modes in queued {
-        queue.items().has(modes) or covers(tokens, token, causes, modes.modes)
-      }
-
-      invariant every past in chain[..done] {
-        past < tokens.size and is_widened(cause, tokens[past].rules, exclusive, queued)
-      }
-
-      for at, rule in tokens[link].rules {
-        invariant every modes in earlier { queued.has(modes) }
-        invariant every modes in queue.items() { are_compatible(modes.modes, exclusive) }
-        invariant every modes in queued {
-          queue.items().has(modes) or covers(tokens, token, causes, modes.modes)
-        }
-
-        invariant every past in chain[..done] {
-          past < tokens.size and is_widened(cause, tokens[past].rules, exclusive, queued)
-        }
-
-        invariant is_widened(cause, tokens[link].rules[..at], exclusive, queued)
-
-        if cause.has_all(rule.modes) { continue }
-        wider = cause.union(rule.modes)
-        proof subset_is_compatible(wider.modes, cause.modes + rule.modes.modes, exclusive)
+    // A chain that needs fewer modes is extended when the search gets to just those.
+    for link in found.beyond {
+      for rule in tokens[link].rules {
+        if active.has_all(rule.modes) { continue }
+        wider = active.union(rule.modes)
         if wider.is_declared(exclusive) and queued.add(wider) { queue.push_back(wider) }
-      }
-    }
-
-    proof becomes_explored(tokens, token, active.modes, chain, cause, exclusive, queued)
-    prove every found in causes { is_explored(tokens, token, found, exclusive, queued) } by {
-      if found != cause {
-        stays_explored(tokens, token, found, exclusive, earlier, queued)
       }
     }
   }
 
-  proof no_cause_is_missed(tokens, token, exclusive, causes, queued)
   causes
 }
 

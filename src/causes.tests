@@ -25,3 +25,12 @@ test "a circle that takes two modes is found, unless they're exclusive" {
   expect causes_of(tokens, 0, []) fails Cycle { chain: [0, 1, 0], .. }
   expect causes_of(tokens, 0, [ModeSet.of([0, 1])]).size == 2
 }
+
+test "a mode isn't a cause together with one that hides it" {
+  tokens = [
+    token([rule([], :literal("gray")), rule([0], :alias(1)), rule([0, 1], :literal("tan"))]),
+    token([rule([], :literal("red")), rule([1, 2], :literal("blue"))]),
+  ]
+
+  expect causes_of(tokens, 0, []) == Set.of([ModeSet.empty(), ModeSet.of([0]), ModeSet.of([0, 1])])
+}

@@ -89,7 +89,11 @@ pub fn literal_kind(text: Str) -> Kind? {
 
 // Returns the kind of a call that has a hole for each of its references.
 pub fn template_kind(template: Str) -> Kind? {
-  if is_self_contained(template.replace("$", "0")) { call_kind(template.lower_ascii()) } else { none }
+  if is_self_contained(template.replace("$", "0")) {
+    call_kind(template.lower_ascii())
+  } else {
+    none
+  }
 }
 
 fn call_kind(lower: Str) -> Kind? {
@@ -115,7 +119,9 @@ fn is_self_contained(text: Str) -> Bool {
 // A comment or an open parenthesis would swallow the next declaration, and a URL could be fetched.
 // A form feed is one of the spaces that may be around the name in a reference.
 pub fn is_harmless(text: Str) -> Bool {
-  claim if result { is_inert(text.bytes) and not text.lower_ascii().contains("url(") }
+  claim if result {
+    is_inert(text.bytes) and not text.lower_ascii().contains("url(")
+  }
 
   text.bytes.all(byte => is_name_byte(byte) or value_punctuation.has(byte) or byte == 0x0c)
     and not text.contains("/*")
