@@ -24,8 +24,9 @@ pub type Problem = problem.Problem
 pub type Place = problem.Place
 
 // A variable and its base value. The name has no leading `--`. The value is a CSS color or length,
-// or `var(--other)` for an alias of another variable of the same kind. README.md lists the colors,
-// which leave out the deprecated system colors and those with a calculation inside a channel.
+// `var(--other)` for an alias of another variable of the same kind, or a formula of such variables,
+// as in `calc(var(--gap) * 2)`. README.md says where a formula may have a reference, and lists the
+// colors, which leave out the deprecated system colors and those with a calculation in a channel.
 pub data Variable { name: Text, kind: Kind, value: Text }
 
 // Each override is a variable's name, and the value that it has while the mode is on.
@@ -35,7 +36,7 @@ pub data Mode { name: Text, overrides: List<(Text, Text)> = [] }
 pub data Combination { modes: List<Text>, overrides: List<(Text, Text)> }
 
 pub data Theme {
-  // An alias may come before or after its target.
+  // A reference may come before or after its target.
   variables: List<Variable>,
   // Where two modes override one variable, the later one wins, however they're nested.
   modes: List<Mode> = [],
@@ -67,7 +68,7 @@ pub fn compile(theme: Theme) -> Sheet fails Problem {
   Sheet { design: Design.load(theme) }
 }
 
-// A theme that's accepted has no circle of aliases in any declared combination.
+// A theme that's accepted has no circle of references in any declared combination.
 pub proof fn has_no_circle(sheet: Sheet, active: [Size], chain: [Size]) {
   claim if are_compatible(active, sheet.design.exclusive) {
     not resolve.is_circle(sheet.design.tokens, active, chain)
@@ -93,7 +94,8 @@ pub fn Sheet.css(self) -> Text {
   css.write(@design, plan.blocks(@design))
 }
 
-// Returns the color or length that a variable resolves to where these modes are on.
+// Returns the color or length that a variable resolves to where these modes are on. For a formula,
+// that's its text with each reference replaced by what it resolves to. No arithmetic is done.
 pub fn Sheet.value(self, name: Str, modes: [Text] = []) -> Text fails Problem {
   claim never panics
 
@@ -103,21 +105,28 @@ pub fn Sheet.value(self, name: Str, modes: [Text] = []) -> Text fails Problem {
   // The answer is the variable's intended value in just those modes.
   claim every at, token in @design.tokens {
     if succeeds and token.name == name {
-      intended(@design.tokens, at, positions(modes, @design.mode_names)) == result
+      intended(@design.tokens, at, positions(modes, @design.mode_names)) == result.bytes
     }
   }
 
-  // A color never resolves to a size, nor a size to a color.
+  // A color never resolves to a size, nor a size to a color. It's a plain value of the variable's
+  // kind, or a formula of that kind that's filled with the values of variables of that kind.
   claim if succeeds {
     any token in @design.tokens {
-      token.name == name and syntax.literal_kind(result) == token.kind
+      token.name == name
+        and resolve.is_of_kind(
+          @design.tokens,
+          positions(modes, @design.mode_names),
+          result,
+          token.kind,
+        )
     }
   }
 
   variable = @design.token_named(name)
   active = @design.combination(modes)
   proof order_is_ignored(@design.tokens, variable, active, positions(modes, @design.mode_names))
-  @design.resolve(variable, active).literal
+  @design.resolve(variable, active)
 }
 
 // A variable that resolves to `value`, where the base has `base`. If `is_through_alias`, its own
@@ -140,8 +149,8 @@ pub fn Sheet.changes(self, modes: [Text]) -> List<Change> fails Problem {
     invariant are_changes(changes, @design.tokens, asked, at)
 
     proof order_is_ignored(@design.tokens, at, active, asked)
-    base = @design.resolve(at, ModeSet.empty()).literal
-    value = @design.resolve(at, active).literal
+    base = @design.resolve(at, ModeSet.empty())
+    value = @design.resolve(at, active)
     if value == base { continue }
     is_through_alias = @design.keeps_definition(at, active)
     changes.push(Change { name: token.name, base, value, is_through_alias })
@@ -167,8 +176,8 @@ spec fn are_changes(
 
   changes.last() is some(change)
     and change.name == tokens[at].name
-    and intended(tokens, at, []) == change.base
-    and intended(tokens, at, active) == change.value
+    and intended(tokens, at, []) == change.base.bytes
+    and intended(tokens, at, active) == change.value.bytes
     and change.is_through_alias == (definition(tokens, at, active) == definition(tokens, at, []))
     and are_changes(changes[..changes.size - 1], tokens, active, at)
 }

@@ -2,7 +2,7 @@
 //
 // An element is known by its *path*: the modes that each element switches on, from the root down.
 import ./design { Design }
-import ./meaning { intended }
+import ./meaning { filled, intended, targets_of, template_of }
 import ./mode_set { are_compatible, is_subset }
 import ./plan { Block }
 import ./resolve { Value }
@@ -27,27 +27,24 @@ pub spec fn modes_on(path: [List<Size>]) -> [Size] {
   modes_on(path[..path.size - 1]) + own
 }
 
-// An alias is replaced on the element that declares it, and the result is inherited. An element
-// may follow `limit` aliases before they count as a circle, and has `left` of those to go.
+// A reference is replaced on the element that declares it, and the result is inherited. An element
+// may follow a chain of `limit` declarations before it counts as a circle, and has `left` to go.
 pub spec fn computed(
   blocks: [Block],
   path: [List<Size>],
   token: Size,
   limit: Size,
   left: Size,
-) -> Text? {
+) -> [u8]? {
   decreases (path.size, left)
 
   if path.is_empty() { return none }
-  match declared_on(blocks, path, token) {
-    none => computed(blocks, path[..path.size - 1], token, limit, limit)
-    some(:literal(text)) => text
-    some(:alias(target)) => if left > 0 {
-      computed(blocks, path, target, limit, left - 1)
-    } else {
-      none
-    }
-  }
+  value = declared_on(blocks, path, token)
+    else return computed(blocks, path[..path.size - 1], token, limit, limit)
+  if left == 0 { return none }
+  results = targets_of(value).map(target => computed(blocks, path, target, limit, left - 1))
+  if results.any(text => text is none) { return none }
+  filled(template_of(value), results.map(text => text else []))
 }
 
 pub spec fn declared_on(blocks: [Block], path: [List<Size>], token: Size) -> Value? {

@@ -9,7 +9,7 @@ part proofs/causes
 import ./agenda { Agenda }
 import ./meaning { follow, intended, rule_of }
 import ./mode_set { AnyModes, ModeSet, are_compatible, is_subset, subset_is_compatible }
-import ./resolve { Cycle, Rule, Token, are_complete, is_circle, is_whole_chain, resolve }
+import ./resolve { Cycle, Rule, Token, are_complete, check_circles, is_circle }
 
 spec fn modes_behind(tokens: [Token], token: Size, active: [Size]) -> [Size] {
   if rule_of(tokens, token, active) is some(rule) { rule.modes.modes } else { [] }
@@ -50,10 +50,6 @@ pub spec fn covers_all(
   }
 }
 
-spec fn is_behind(tokens: [Token], chain: [Size], active: [Size], mode: Size) -> Bool {
-  any link in chain { modes_behind(tokens, link, active).has(mode) }
-}
-
 // A chain reaches this token, and the rules before it need these modes.
 data Visit { token: Size, needed: ModeSet }
 
@@ -63,13 +59,23 @@ data Survey { is_cause: Bool = false, beyond: List<Size> = [] }
 // Follows every chain from the token. The active modes can't close a circle.
 fn survey(tokens: [Token], token: Size, active: ModeSet) -> Survey {
   var found = Survey {}, pending: List<Visit> = [Visit { token, needed: ModeSet.empty() }]
+
+  // Chains only part at a formula, so only there do they have to be kept from being repeated.
+  var branches = Set<Visit>()
   while pending.pop() is some(visit) {
     if visit.needed == active { found.beyond.push(visit.token) }
     rule = tokens[visit.token].rule_in(active)
     var needed = take visit.needed
     if not rule.modes.is_empty() { needed = needed.union(rule.modes) }
     if needed == active { found.is_cause = true }
-    if rule.value is :alias(target) { pending.push(Visit { token: target, needed }) }
+    match rule.value {
+      :literal(_) => {}
+      :alias(target) => pending.push(Visit { token: target, needed })
+      :formula(_, targets) => for target in targets {
+        branch = Visit { token: target, needed }
+        if branches.add(branch) { pending.push(branch) }
+      }
+    }
   }
 
   found
@@ -87,7 +93,7 @@ pub fn causes_of(tokens: [Token], token: Size, exclusive: [ModeSet]) -> Set<Mode
   var causes = Set<ModeSet>(), queued = Set.of([ModeSet.empty()]), queue = Deque<ModeSet>()
   queue.push_back(ModeSet.empty())
   while queue.pop_front() is some(active) {
-    _ = resolve(tokens, token, active)
+    check_circles(tokens, token, active)
     found = survey(tokens, token, active)
     if found.is_cause { causes.add(active) }
 
@@ -105,16 +111,12 @@ pub fn causes_of(tokens: [Token], token: Size, exclusive: [ModeSet]) -> Set<Mode
 }
 
 // Returns the fewest of the active modes that close the same circle. That can be less than its
-// cause, since a stronger rule may only repeat a weaker one.
+// cause, since a stronger rule may refer to the same token as a weaker one.
 pub fn closing_modes(tokens: [Token], cycle: Cycle) -> ModeSet {
   var agenda = Agenda()
   agenda.add(ModeSet.empty())
   while agenda.next() is some(modes) {
-    gap = cycle.chain.first_where(link => {
-      tokens[link].rule_in(modes).value != tokens[link].rule_in(cycle.active).value
-    })
-
-    for rule in tokens[gap else return modes].rules {
+    for rule in tokens[first_gap(tokens, cycle.chain, modes) else return modes].rules {
       if not cycle.active.has_all(rule.modes) { continue }
       wider = modes.union(rule.modes)
       proof mode_set.subset_is_weaker(modes, wider)
@@ -123,4 +125,14 @@ pub fn closing_modes(tokens: [Token], cycle: Cycle) -> ModeSet {
   }
 
   panic("the active modes close the circle")
+}
+
+// Returns the first token in the chain that doesn't refer to the next where these modes are on.
+fn first_gap(tokens: [Token], chain: [Size], active: ModeSet) -> Size? {
+  for at in 1..chain.size {
+    value = tokens[chain[at - 1]].rule_in(active).value
+    if value.first_target(target => target == chain[at]) is none { return chain[at - 1] }
+  }
+
+  none
 }

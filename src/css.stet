@@ -45,6 +45,7 @@ fn add_block(edit css: Text, design: Design, block: Block) {
     match declaration.value {
       :literal(text) => add_declaration(edit css, name, text)
       :alias(target) => add_declaration(edit css, name, reference(design.tokens[target].name))
+      :formula(formula, _) => add_declaration(edit css, name, formula.written)
     }
   }
 

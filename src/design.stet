@@ -7,13 +7,14 @@ import ./entries {
   Entry, base_entries, combined_entries, entries_of, mode_entries, none_is_lost, none_is_made_up,
   override_entries, positions,
 }
-import ./meaning { definition, intended }
+import ./formula { Formula }
+import ./meaning { definition, intended, targets_of }
 import ./mode_set { ModeSet, are_compatible, subset_is_compatible }
 import ./problem { Place, Problem }
 import ./repeats { mean_the_same, without_repeats }
 import ./resolve {
-  Cycle, Resolution, Rule, Token, Value, are_complete, is_circle, is_whole_chain, kinds_agree,
-  resolve,
+  Cycle, Rule, Token, Value, are_complete, follow_aliases, is_circle, is_whole_chain, is_written_as,
+  kinds_agree, resolve,
 }
 import ./syntax
 
@@ -31,9 +32,7 @@ pub type Design {
   claim every name in @mode_names { syntax.is_word(name.bytes) }
   claim every token in @tokens { syntax.is_word(token.name.bytes) }
   claim every token in @tokens {
-    every rule in token.rules {
-      if rule.value is :literal(text) { syntax.literal_kind(text) == token.kind }
-    }
+    every rule in token.rules { is_written_as(rule.value, token.kind) }
   }
   claim every token in @tokens {
     every rule in token.rules { are_compatible(rule.modes.modes, @exclusive) }
@@ -109,7 +108,7 @@ pub fn Design.load(theme: Theme) -> Design fails Problem {
 
   design.exclusive = theme.exclusive.map(group => design.mode_set(group))
 
-  // Every name is added before any value, since an alias may come before its target.
+  // Every name is added before any value, since a reference may come before its target.
   for at, variable in theme.variables {
     invariant has_variables(design.tokens, theme.variables[..at])
     invariant every token in design.tokens { token.rules.is_empty() }
@@ -203,17 +202,19 @@ fn Design.add_rule(edit self, name: Str, modes: ModeSet, text: Str, mode_names: 
 }
 
 fn Design.parse_value(self, token: Size, modes: ModeSet, text: Str) -> Value {
-  if syntax.alias_target(text) is some(name) {
-    target = @token_positions.get(name) else fail Problem.unknown_target(@place(token, modes), name)
-    return :alias(target)
-  }
-
+  if syntax.alias_target(text) is some(name) { return :alias(@target_named(name, token, modes)) }
   kind = @tokens[token].kind
-  if syntax.literal_kind(text) != kind {
-    fail Problem.invalid_value(@place(token, modes), kind, text)
+  if syntax.literal_kind(text) == kind { return :literal(text) }
+  if Formula.parse(text) is some(formula) and formula.kind == kind {
+    targets = formula.names.map(name => @target_named(name, token, modes))
+    return :formula(Frozen.of(formula), targets)
   }
 
-  :literal(text)
+  fail Problem.invalid_value(@place(token, modes), kind, text)
+}
+
+fn Design.target_named(self, name: Str, token: Size, modes: ModeSet) -> Size {
+  @token_positions.get(name) else fail Problem.unknown_target(@place(token, modes), name)
 }
 
 fn Design.drop_repeats(edit self) {
@@ -247,21 +248,23 @@ fn Design.check_kinds(self) {
 
   for at, token in @tokens {
     for rule in token.rules {
-      if rule.value is :alias(target) and @tokens[target].kind != token.kind {
-        fail @wrong_kind(at, rule)
+      if rule.value.first_target(target => @tokens[target].kind != token.kind) is some(wrong) {
+        fail @wrong_kind(at, rule, wrong)
       }
     }
   }
 }
 
-fn Design.wrong_kind(self, token: Size, rule: Rule) -> Problem {
+fn Design.wrong_kind(self, token: Size, rule: Rule, target: Size) -> Problem {
   proved require @has_every_cause(), token < @tokens.size, @tokens[token].rules.has(rule)
+  proved require targets_of(rule.value).has(target)
   claim result is :wrong_kind(_, _, names) and any chain: List<Size> {
-    is_whole_chain(@tokens, token, rule.modes.modes, chain) and @are_names_of(names, chain)
+    is_whole_chain(@tokens, target, rule.modes.modes, chain)
+      and @are_names_of(names, [token] + chain)
   }
 
   // A rule is the strongest that applies when just its own modes are on.
-  links = @resolve(token, rule.modes).chain
+  links = [token] + follow_aliases(@tokens, target, rule.modes)
   :wrong_kind(@place(token, rule.modes), @tokens[token].kind, @chain_names(links))
 }
 
@@ -322,18 +325,16 @@ fn Design.place(self, token: Size, modes: ModeSet) -> Place {
   Place { variable: @tokens[token].name, modes: @names_of(modes) }
 }
 
-pub fn Design.resolve(self, token: Size, active: ModeSet) -> Resolution {
+pub fn Design.resolve(self, token: Size, active: ModeSet) -> Text {
   proved require @has_every_cause(), token < @tokens.size, are_compatible(active.modes, @exclusive)
   claim never panics
-  claim intended(@tokens, token, active.modes) == result.literal
-  claim is_whole_chain(@tokens, token, active.modes, result.chain)
-  claim if kinds_agree(@tokens) { syntax.literal_kind(result.literal) == @tokens[token].kind }
+  claim intended(@tokens, token, active.modes) == result.bytes
 
   proof is_covered(@tokens, token, @exclusive, @causes[token], active.modes)
-  resolve(@tokens, token, active) catch _ { panic("no declared combination has a cycle") }
+  resolve(@tokens, token, active)
 }
 
-// Whether the token is given the same literal or alias in these modes as in the base.
+// Whether the token is given the same literal, alias or formula in these modes as in the base.
 pub fn Design.keeps_definition(self, token: Size, active: ModeSet) -> Bool {
   proved require are_complete(@tokens), token < @tokens.size
   claim never panics

@@ -41,6 +41,9 @@ spec fn reads_as(text: Str, value: Value, token_positions: Map<Text, Size>) -> B
     :alias(target) => text.size <= Size.max_items()
       and syntax.alias_target(text.trim()) is some(name)
       and token_positions.get(name) == target
+    :formula(formula, targets) => formula.written == text.trim()
+      and targets.size == formula.names.size
+      and every at, name in formula.names { token_positions.get(name) == targets[at] }
   }
 }
 

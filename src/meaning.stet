@@ -3,6 +3,7 @@ part proofs/meaning
 
 import ./mode_set { is_subset }
 import ./resolve { Rule, Token, Value }
+import ./syntax { hole }
 
 pub spec fn applies(rule: Rule, active: [Size]) -> Bool { is_subset(rule.modes.modes, active) }
 
@@ -21,7 +22,7 @@ pub spec fn rule_of(tokens: [Token], token: Size, active: [Size]) -> Rule? {
   if token < tokens.size { strongest(tokens[token].rules, active) } else { none }
 }
 
-// The literal or alias that a token is given where these modes are on.
+// The literal, alias or formula that a token is given where these modes are on.
 pub spec fn definition(tokens: [Token], token: Size, active: [Size]) -> Value? {
   rule_of(tokens, token, active)?.value
 }
@@ -33,22 +34,74 @@ pub spec fn follow(tokens: [Token], token: Size, active: [Size], links: Int) -> 
   if definition(tokens, previous, active) is some(:alias(target)) { target } else { previous }
 }
 
-// A token's intended value. It has none if its aliases run in a circle, since any other chain has
-// fewer aliases than there are tokens.
-pub spec fn intended(tokens: [Token], token: Size, active: [Size]) -> Text? {
-  last = follow(tokens, token, active, tokens.size - 1)
-  if definition(tokens, last, active) is some(:literal(text)) { text } else { none }
+// The tokens that a value refers to, from left to right.
+pub spec fn targets_of(value: Value) -> [Size] {
+  match value {
+    :literal(_) => []
+    :alias(target) => [target]
+    :formula(_, targets) => targets
+  }
 }
 
-// In any combination, an alias has the value that its target has there.
-pub proof fn alias_follows(tokens: [Token], token: Size, active: [Size]) {
+pub spec fn targets_in(tokens: [Token], token: Size, active: [Size]) -> [Size] {
+  if definition(tokens, token, active) is some(value) { targets_of(value) } else { [] }
+}
+
+// A value's text, with a hole for each of its targets.
+pub spec fn template_of(value: Value) -> [u8] {
+  match value {
+    :literal(text) => text.bytes
+    :alias(_) => [hole]
+    :formula(formula, _) => formula.template.bytes
+  }
+}
+
+// The template with these texts in its holes.
+pub spec fn filled(template: [u8], texts: [List<u8>]) -> [u8] {
+  if template.is_empty() or texts.is_empty() { return template }
+  if template[0] == hole { return texts[0] + filled(template[1..], texts[1..]) }
+  [template[0]] + filled(template[1..], texts)
+}
+
+// Whether each chain of references from the token ends at a literal, within this many tokens.
+pub spec fn ends_within(tokens: [Token], token: Size, active: [Size], depth: Int) -> Bool {
+  decreases max(depth, 0)
+
+  depth > 0
+    and definition(tokens, token, active) is not none
+    and every target in targets_in(tokens, token, active) {
+      ends_within(tokens, target, active, depth - 1)
+    }
+}
+
+pub spec fn text_within(tokens: [Token], token: Size, active: [Size], depth: Int) -> [u8] {
+  decreases max(depth, 0)
+
+  if depth <= 0 { return [] }
+  value = definition(tokens, token, active) else return []
+  texts = targets_of(value).map(target => text_within(tokens, target, active, depth - 1))
+  filled(template_of(value), texts)
+}
+
+// A token's intended value. It has none if its references run in a circle, since any other chain
+// is no longer than the list of tokens.
+pub spec fn intended(tokens: [Token], token: Size, active: [Size]) -> [u8]? {
+  if not ends_within(tokens, token, active, tokens.size) { return none }
+  text_within(tokens, token, active, tokens.size)
+}
+
+// In any combination, an alias or a formula is made of the values that its targets have there.
+pub proof fn references_follow(tokens: [Token], token: Size, active: [Size]) {
   require intended(tokens, token, active) is not none
-  claim definition(tokens, token, active) is some(value) and match value {
-    :literal(text) => intended(tokens, token, active) == text
-    :alias(target) => intended(tokens, token, active) == intended(tokens, target, active)
+  claim every target in targets_in(tokens, token, active) {
+    intended(tokens, target, active) is not none
   }
 
-  if definition(tokens, token, active) is some(:alias(target)) {
-    follow_from_target(tokens, token, target, active, max(tokens.size - 1, 0))
-  }
+  claim definition(tokens, token, active) is some(value)
+    and intended(tokens, token, active)
+      == filled(template_of(value), intended_texts(tokens, targets_of(value), active))
+}
+
+pub spec fn intended_texts(tokens: [Token], targets: [Size], active: [Size]) -> [List<u8>] {
+  targets.map(target => text_within(tokens, target, active, tokens.size))
 }

@@ -1,7 +1,8 @@
 // Decides which blocks declare each variable.
 //
 // A browser replaces `var(--x)` on the element that declares it, and descendants inherit the
-// result. So an element that switches a mode on has to declare every alias that the mode changes.
+// result. So an element that switches a mode on has to declare every alias and formula that
+// the mode changes.
 part proofs/plan
 
 import ./cascade { gives_intended_values }

@@ -13,14 +13,14 @@ pub type Problem =
   // The theme says that some of these modes are never on together.
   | undeclared_combination(List<Text>)
   | duplicate_override(Place)
-  // The text is neither an alias nor a value of the variable's kind.
+  // The text is neither an alias, nor a value or a formula of the variable's kind.
   | invalid_value(Place, Kind, Text)
-  // The alias names this variable, which doesn't exist.
+  // A reference names this variable, which doesn't exist.
   | unknown_target(Place, Text)
   // The chain of names starts and ends with the place's variable.
   | circular_alias(Place, List<Text>)
-  // The place needs this kind, and is an alias of a variable of the other. The chain of names goes
-  // from the place's variable to the one that holds a value.
+  // The place needs this kind, and refers to a variable of the other. The chain of names goes from
+  // the place's variable, through that reference, to the first that holds a value or a formula.
   | wrong_kind(Place, Kind, List<Text>)
 
 pub Place is Shown {

@@ -6,7 +6,7 @@ import ./meaning { definition, follow, intended, strongest }
 import ./mode_set { AnyModes, ModeSet, are_compatible }
 import ./resolve { Rule, Token }
 
-// Whether each token has the same literal or alias in both, in every declared combination.
+// Whether each token has the same definition in both, in every declared combination.
 pub spec fn mean_the_same(tokens: [Token], others: [Token], exclusive: [ModeSet]) -> Bool {
   tokens.size == others.size
     and every at, token in tokens { rules_agree(token.rules, others[at].rules, exclusive) }

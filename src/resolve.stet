@@ -1,12 +1,22 @@
 // Works out what a variable is intended to be in a combination of modes.
 part proofs/resolve
 
-import ./meaning { chain_stops, definition, follow, intended, is_strongest, strongest }
+import ./formula { Formula }
+import ./meaning { definition, follow, intended, is_strongest, strongest, targets_in, targets_of }
 import ./mode_set { ModeSet }
-import ./syntax { Kind, literal_kind }
+import ./syntax { Kind, hole, literal_kind }
 
-// An alias holds its target's position among the tokens.
-pub type Value = literal(Text) | alias(Size)
+// An alias holds its target's position among the tokens, and a formula holds one for each hole.
+pub type Value = literal(Text) | alias(Size) | formula(Frozen<Formula>, List<Size>)
+
+// Returns the leftmost of the tokens that the value refers to which passes the test.
+pub fn Value.first_target(self, is_wanted: fn(Size) -> Bool) -> Size? {
+  match self {
+    :literal(_) => none
+    :alias(target) => if is_wanted(target) { target } else { none }
+    :formula(_, targets) => targets.first_where(is_wanted)
+  }
+}
 
 // A value that applies wherever all of these modes are on.
 pub data Rule { modes: ModeSet, value: Value }
@@ -14,11 +24,7 @@ pub data Rule { modes: ModeSet, value: Value }
 // A variable with every value that the theme gives it. Its base value is a rule with no modes.
 pub data Token { name: Text, kind: Kind, rules: List<Rule> }
 
-// The tokens that a lookup passes through, and the literal that the last of them holds.
-pub data Resolution { chain: List<Size>, literal: Text }
-
-// When the active modes are on, each token is an alias of the next, and the last is the first
-// again.
+// When the active modes are on, each token refers to the next, and the last is the first again.
 pub data Cycle { chain: List<Size>, active: ModeSet }
 
 // Returns the strongest of the rules that apply.
@@ -49,29 +55,46 @@ pub fn Token.rule_in(self, active: ModeSet) -> read Rule {
   @rules[best]
 }
 
-// Whether each token in the chain is an alias of the next, when these modes are on.
-pub spec fn is_alias_chain(tokens: [Token], active: [Size], chain: [Size]) -> Bool {
-  every at in 1..chain.size {
-    definition(tokens, chain[at - 1], active) is some(:alias(target)) and target == chain[at]
-  }
+// Whether each token in the chain refers to the next, when these modes are on.
+pub spec fn is_chain(tokens: [Token], active: [Size], chain: [Size]) -> Bool {
+  every at in 1..chain.size { targets_in(tokens, chain[at - 1], active).has(chain[at]) }
 }
 
 pub spec fn is_circle(tokens: [Token], active: [Size], chain: [Size]) -> Bool {
-  chain.size >= 2 and chain.first() == chain.last() and is_alias_chain(tokens, active, chain)
+  chain.size >= 2 and chain.first() == chain.last() and is_chain(tokens, active, chain)
 }
 
-// Whether the chain is all of the tokens from `start` to a literal.
+// Whether the chain is all of the aliases from `start`, and then the first literal or formula.
 pub spec fn is_whole_chain(tokens: [Token], start: Size, active: [Size], chain: [Size]) -> Bool {
-  1 <= chain.size <= tokens.size
-    and definition(tokens, chain[chain.size - 1], active) is some(:literal(_))
-    and every links, link in chain { link == follow(tokens, start, active, links) }
+  chain.size >= 1
+    and chain[0] == start
+    and (every at in 1..chain.size {
+      definition(tokens, chain[at - 1], active) is some(:alias(target)) and target == chain[at]
+    })
+    and definition(tokens, chain[chain.size - 1], active) is some(:literal(_) | :formula(_, _))
 }
 
-// Whether the value is a literal of this kind, or an alias of a token of this kind.
+// Whether the value is written as one of this kind, and only refers to tokens of this kind.
 pub spec fn has_kind(tokens: [Token], value: Value, kind: Kind) -> Bool {
+  is_written_as(value, kind)
+    and every target in targets_of(value) { target < tokens.size and tokens[target].kind == kind }
+}
+
+pub spec fn is_written_as(value: Value, kind: Kind) -> Bool {
   match value {
     :literal(text) => literal_kind(text) == kind
-    :alias(target) => target < tokens.size and tokens[target].kind == kind
+    :alias(_) => true
+    :formula(formula, _) => formula.kind == kind
+  }
+}
+
+// Whether the text is a literal of this kind, or is worked out from a formula that has this kind.
+pub spec fn is_of_kind(tokens: [Token], active: [Size], text: Str, kind: Kind) -> Bool {
+  literal_kind(text) == kind or any at in 0..tokens.size {
+    definition(tokens, at, active) is some(value)
+      and value is :formula(_, _)
+      and has_kind(tokens, value, kind)
+      and intended(tokens, at, active) == text.bytes
   }
 }
 
@@ -81,47 +104,80 @@ pub spec fn kinds_agree(tokens: [Token]) -> Bool {
   }
 }
 
-// Whether each token has a base value, and each alias has a target.
+// Whether each token has a base value, and each reference has a target.
 pub spec fn are_complete(tokens: [Token]) -> Bool {
   every token in tokens {
     (any rule in token.rules { rule.modes.modes.size == 0 }) and every rule in token.rules {
-      if rule.value is :alias(target) { target < tokens.size }
+      every target in targets_of(rule.value) { target < tokens.size }
     }
   }
 }
 
-// Follows a token's aliases to a literal.
-pub fn resolve(tokens: [Token], start: Size, active: ModeSet) -> Resolution fails Cycle {
+// Follows a token's aliases to the first literal or formula.
+pub fn follow_aliases(tokens: [Token], start: Size, active: ModeSet) -> List<Size> {
+  proved require intended(tokens, start, active.modes) is not none
+  claim is_whole_chain(tokens, start, active.modes, result)
+
+  var chain: List<Size> = [start]
+  while tokens[chain[chain.size - 1]].rule_in(active).value is :alias(target) { chain.push(target) }
+  chain
+}
+
+// The part of a formula that's still to be written out.
+type Rest { template: Str, targets: [Size] }
+
+// Returns a token's value, with each reference replaced by what it resolves to.
+pub fn resolve(tokens: [Token], start: Size, active: ModeSet) -> Text {
+  proved require intended(tokens, start, active.modes) is not none, are_complete(tokens)
+  claim never panics
+  claim intended(tokens, start, active.modes) == result.bytes
+
+  var text = "", next: Size? = start, pending = List<Rest>()
+  loop {
+    if next is some(token) {
+      next = none
+      match tokens[token].rule_in(active).value {
+        :literal(literal) => text.add(literal)
+        :alias(target) => next = target
+        :formula(formula, targets) => pending.push(Rest { template: formula.template, targets })
+      }
+    } else {
+      rest = pending.pop() else return text
+      if rest.template.cut(hole) is (before, some(after)) and rest.targets.size > 0 {
+        text.add(before)
+        next = rest.targets[0]
+        pending.push(Rest { template: after, targets: rest.targets[1..] })
+      } else {
+        text.add(rest.template)
+      }
+    }
+  }
+}
+
+// Fails if a token's references lead into a circle.
+pub fn check_circles(tokens: [Token], start: Size, active: ModeSet) fails Cycle {
   proved require start < tokens.size, are_complete(tokens)
   claim never panics
   claim succeeds == (intended(tokens, start, active.modes) is not none)
-  claim if succeeds { intended(tokens, start, active.modes) == result.literal }
-  claim if succeeds {
-    is_whole_chain(tokens, start, active.modes, result.chain)
-      and is_alias_chain(tokens, active.modes, result.chain)
-  }
-
   claim if fails Cycle { chain, active: modes } {
     modes == active and is_circle(tokens, active.modes, chain)
   }
 
-  claim if succeeds and kinds_agree(tokens) { literal_kind(result.literal) == tokens[start].kind }
-
-  var chain: List<Size> = [start]
+  var chain: List<Size> = [start], cleared = Set<Size>(), has_branched = false
 
   // A chain with more links than there are tokens has met one of them twice.
   while chain.size <= tokens.size {
-    invariant every links, link in chain { link == follow(tokens, start, active.modes, links) }
-    invariant if kinds_agree(tokens) {
-      tokens.get(chain[chain.size - 1])?.kind == tokens.get(start)?.kind
-    }
+    last = chain.last() else return
+    value = tokens[last].rule_in(active).value
 
-    match tokens[chain[chain.size - 1]].rule_in(active).value {
-      :literal(literal) => {
-        proof chain_stops(tokens, start, active.modes, chain.size - 1, tokens.size - 1)
-        return Resolution { chain, literal }
-      }
-      :alias(target) => chain.push(target)
+    // Most tokens have just one chain, and then there's nothing to go back for.
+    if value is :literal(_) and not has_branched { return }
+    if value is :formula(_, _) { has_branched = true }
+    if value.first_target(target => not cleared.has(target)) is some(target) {
+      chain.push(target)
+    } else {
+      cleared.add(last)
+      _ = chain.pop()
     }
   }
 

@@ -21,12 +21,13 @@ test "an alias follows its target's override" {
     token([rule([], :alias(1))]),
   ]
 
-  expect resolve(tokens, 0, ModeSet.empty()) == Resolution { chain: [0, 2, 1], literal: "red" }
-  expect resolve(tokens, 0, ModeSet.of([0])) == Resolution { chain: [0, 2, 1], literal: "blue" }
+  expect follow_aliases(tokens, 0, each(ModeSet.empty(), ModeSet.of([0]))) == [0, 2, 1]
+  expect resolve(tokens, 0, ModeSet.empty()) == "red"
+  expect resolve(tokens, 0, ModeSet.of([0])) == "blue"
 }
 
 test "a cycle leaves out the aliases that only lead to it" {
   tokens = [1, 2, 1, 3].map(target => token([rule([], :alias(target))]))
-  expect resolve(tokens, 0, ModeSet.empty()) fails Cycle { chain: [1, 2, 1], .. }
-  expect resolve(tokens, 3, ModeSet.empty()) fails Cycle { chain: [3, 3], .. }
+  expect check_circles(tokens, 0, ModeSet.empty()) fails Cycle { chain: [1, 2, 1], .. }
+  expect check_circles(tokens, 3, ModeSet.empty()) fails Cycle { chain: [3, 3], .. }
 }

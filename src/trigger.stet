@@ -146,7 +146,7 @@ fn add_union(edit agenda: Agenda, active: ModeSet, other: ModeSet) {
 }
 
 // The definitions have to agree as well as the results, since a mode on the root element has no
-// parent to inherit from, and there the base's alias would be worked out again.
+// parent to inherit from, and there the base's alias or formula would be worked out again.
 fn can_inherit(design: Design, token: Size, trigger: Size, inner: ModeSet) -> Bool {
   proved require design.has_every_cause(), token < design.tokens.size
   proved require are_compatible(inner.modes, design.exclusive)
@@ -155,5 +155,5 @@ fn can_inherit(design: Design, token: Size, trigger: Size, inner: ModeSet) -> Bo
   outer = inner.without(trigger)
   proof order_is_ignored(design.tokens, token, outer, all_but(inner.modes, trigger))
   design.tokens[token].rule_in(outer).value == design.tokens[token].rule_in(inner).value
-    and design.resolve(token, outer).literal == design.resolve(token, inner).literal
+    and design.resolve(token, outer) == design.resolve(token, inner)
 }

@@ -53,14 +53,31 @@ fn cascade(rules: [StyleRule], path: [List<Text>]) -> Map<Text, Text> {
   declared
 }
 
-fn substitute(text: Str, declared: Map<Text, Text>, inherited: Map<Text, Property>) -> Text {
-  var value = text
-  for _ in 0..=declared.size {
-    name = (value.strip_prefix("var(--") else return value).trim_suffix(")")
-    value = declared.get(name) else return inherited.get(name)?.computed else "undefined"
+// Returns the text around a value's references, with each reference's name at an odd position.
+pub fn split_references(text: Str) -> List<Text> {
+  start = text.lower_ascii().find_bytes("var(") else return [copy text]
+  (name, some(rest)) = text[start + "var(".size..].cut(')') else panic("unclosed reference")
+  [copy text[..start], copy name.trim().trim_prefix("--")] + split_references(rest)
+}
+
+// An element's own declarations are worked out on it, and the others are inherited as results.
+fn substitute(
+  text: Str,
+  declared: Map<Text, Text>,
+  inherited: Map<Text, Property>,
+  depth: Int = 0,
+) -> Text {
+  if depth > declared.size { return "circular" }
+  var parts = split_references(text)
+  for at in 1..parts.size by 2 {
+    parts[at] = if declared.get(parts[at]) is some(own) {
+      substitute(own, declared, inherited, depth + 1)
+    } else {
+      inherited.get(parts[at])?.computed else "undefined"
+    }
   }
 
-  "circular"
+  parts.join("")
 }
 
 // The compounds are the parts of a selector between its descendant combinators.
@@ -92,6 +109,13 @@ test "the model shows a stale alias, as a browser does" {
   rules = parse(`:root { --a: var(--b); --b: red; } [data-theme~="dark"] { --b: tan; }`)
   expect style(rules, [["dark"]]).get("a")?.computed == "tan"
   expect style(rules, [[], ["dark"]]).get("a")?.computed == "red"
+}
+
+test "the model shows a stale formula, as a browser does" {
+  rules =
+    parse(`:root { --a: min(VAR( --b ), var(--b)); --b: 1px; } [data-theme~="x"] { --b: 2px; }`)
+  expect style(rules, [["x"]]).get("a")?.computed == "min(2px, 2px)"
+  expect style(rules, [[], ["x"]]).get("a")?.computed == "min(1px, 1px)"
 }
 
 test "the model ranks rules by specificity, and then by order" {

@@ -208,7 +208,7 @@ proof fn computes_intended(
 
   element_is_right(design, plans, blocks, path, token)
   chain_ends(design, token, active)
-  meaning.alias_follows(design.tokens, token, active)
+  meaning.references_follow(design.tokens, token, active)
   if declared_on(blocks, path, token) is none {
     parent = path[..path.size - 1]
     computes_intended(design, plans, blocks, parent, token, design.tokens.size)

@@ -176,7 +176,7 @@ proof fn winner_is_right(job: Job, done: Progress, active: [Size], winner: Rule)
   claim definition(job.tokens, job.token, active) == winner.value
 
   is_covered(job.tokens, job.token, job.exclusive, job.causes, active)
-  meaning.alias_follows(job.tokens, job.token, active)
+  meaning.references_follow(job.tokens, job.token, active)
   if meaning.rule_of(job.tokens, job.token, active) is some(hidden)
       and hidden.value != winner.value {
     rules = job.tokens[job.token].rules
