@@ -17,6 +17,7 @@ import ./resolve {
   kinds_agree, resolve,
 }
 import ./syntax
+import ./zeros { weakest_zero }
 
 pub type Design {
   pub readonly tokens: List<Token> = [],
@@ -147,6 +148,7 @@ pub fn Design.load(theme: Theme) -> Design fails Problem {
   design.drop_repeats()
   design.causes = List.filled_by(design.tokens.size, token => design.find_causes(token))
   design.check_kinds()
+  design.check_zeros()
   design
 }
 
@@ -266,6 +268,12 @@ fn Design.wrong_kind(self, token: Size, rule: Rule, target: Size) -> Problem {
   // A rule is the strongest that applies when just its own modes are on.
   links = [token] + follow_aliases(@tokens, target, rule.modes)
   :wrong_kind(@place(token, rule.modes), @tokens[token].kind, @chain_names(links))
+}
+
+fn Design.check_zeros(self) {
+  zero = weakest_zero(@tokens, @causes) else return
+  names = @chain_names([zero.token] + zero.aliases)
+  fail Problem.unitless_zero(@place(zero.token, zero.active), names)
 }
 
 fn Design.chain_names(self, chain: [Size]) -> List<Text> {

@@ -22,6 +22,9 @@ pub type Problem =
   // The place needs this kind, and refers to a variable of the other. The chain of names goes from
   // the place's variable, through that reference, to the first that holds a value or a formula.
   | wrong_kind(Place, Kind, List<Text>)
+  // In the place's modes, its variable is a formula that would be given a zero without a unit. The
+  // chain of names goes from that variable to the one that holds the zero.
+  | unitless_zero(Place, List<Text>)
 
 pub Place is Shown {
   fn text(self) -> Text {
@@ -45,6 +48,8 @@ pub Problem is Shown {
       :wrong_kind(place, :color, chain) =>
         "{place} is a color but refers to a size: {arrows(chain)}"
       :wrong_kind(place, :size, chain) => "{place} is a size but refers to a color: {arrows(chain)}"
+      :unitless_zero(place, chain) =>
+        "{place} calculates with a zero that has no unit: {arrows(chain)}"
     }
   }
 }

@@ -171,6 +171,9 @@ pub fn is_length(text: Str) -> Bool {
   length_units.any(unit => text.strip_suffix(unit) is some(number) and is_number(number))
 }
 
+// Every size but a bare zero ends with a unit, a percent sign or a parenthesis.
+pub fn lacks_unit(size: [u8]) -> Bool { size.last() is some('0'..='9') }
+
 // This is stricter than to_float, since CSS has no "1." or "inf".
 fn is_number(text: Str) -> Bool {
   (mantissa, exponent) = without_sign(text).cut('e')

@@ -174,3 +174,43 @@ test "a color's formula is accepted, but not with a reference in a channel" {
   )
   expect compile(sample().with_base("hover", text)) fails :invalid_value(_, :color, _)
 }
+
+test "a formula can't be given a zero without a unit, however that's spelled" {
+  zero = each("0", "-0.0", "+0", "00", ".0", "0e5", "0E-5", "1e-999", " 0 ")
+  expect refusal(sample().with_override("compact", "gap", zero))
+    == "--wide in compact calculates with a zero that has no unit: --wide -> --pad -> --gap"
+  expect refusal(sample().with_base("edge", zero))
+    == "--box calculates with a zero that has no unit: --box -> --edge"
+}
+
+test "a zero is fine if it has a unit, or if no formula reaches it" {
+  zero = each("0px", "0%", "0e0Q", "calc(0px)")
+  expect refusal(sample().with_override("compact", "gap", zero)) == "accepted"
+
+  theme = sample().with_override("compact", "gap", "0").with_override("compact", "wide", "2px")
+  expect refusal(theme) == "accepted"
+  expect compile(theme).value("pad", ["compact"]) == "0"
+}
+
+test "a zero that only a combination gives is refused for that combination" {
+  both = Combination { modes: ["dark", "contrast"], overrides: [("edge", "0")] }
+  expect refusal(Theme { ..sample(), combinations: [both] })
+    == "--box in dark + contrast calculates with a zero that has no unit: --box -> --edge"
+}
+
+test "a zero and a formula from two modes meet, unless those are exclusive" {
+  theme = sample()
+    .with_override("compact", "gap", "0")
+    .with_override("compact", "wide", "2px")
+    .with_override("touch", "wide", "env(inset, var(--gap))")
+  expect refusal(theme)
+    == "--wide in compact + touch calculates with a zero that has no unit: --wide -> --gap"
+  expect refusal(Theme { ..theme, exclusive: [["compact", "touch"]] }) == "accepted"
+}
+
+test "a zero is blamed on the fewest modes, even if an earlier variable has one with more" {
+  both = Combination { modes: ["dark", "contrast"], overrides: [("gap", "0")] }
+  theme = Theme { ..sample().with_override("contrast", "edge", "0"), combinations: [both] }
+  expect refusal(theme)
+    == "--box in contrast calculates with a zero that has no unit: --box -> --edge"
+}
