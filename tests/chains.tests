@@ -2,7 +2,9 @@
 import random
 import themesheet { Kind, Place, Theme, compile }
 import ./drawn { Shape, random_theme, theme_without_circle }
-import ./intent { declared_combinations, definitions, has_circle, is_declared, layers }
+import ./intent {
+  declared_combinations, definitions, has_circle, intended, is_declared, layers, references,
+}
 
 const careless = Shape { careless_aliases: 0.3 }
 
@@ -12,9 +14,14 @@ fn kind_of(theme: Theme, name: Str) -> Kind? {
 
 fn target_of(text: Str) -> Str? { (try text.strip_prefix("var(--")).strip_suffix(")") }
 
+fn aliases_from(texts: Map<Text, Text>, name: Str) -> List<Text> {
+  target = target_of(texts[name]) else return [copy name]
+  [copy name] + aliases_from(texts, target)
+}
+
 fn mixes_kinds(theme: Theme) -> Bool {
   declared_combinations(theme).any(active => definitions(theme, active).any((name, text) => {
-    target_of(text) is some(target) and kind_of(theme, target) != kind_of(theme, name)
+    references(text).any(target => kind_of(theme, target) != kind_of(theme, name))
   }))
 }
 
@@ -27,7 +34,7 @@ fn expect_real_chain(theme: Theme, place: Place, chain: [Text]) {
 fn is_chain_in(theme: Theme, active: [Text], chain: [Text]) -> Bool {
   texts = definitions(theme, active)
   for at in 1..chain.size {
-    if texts.get(chain[at - 1]) != "var(--{chain[at]})" { return false }
+    if not references(texts[chain[at - 1]]).has(chain[at]) { return false }
   }
 
   true
@@ -77,8 +84,10 @@ test "a theme is refused exactly when it mixes kinds, with the chain to a value"
   theme = theme_without_circle(edit rng, careless)
   _ = compile(theme) catch :wrong_kind(place, kind, chain) {
     expect_real_chain(theme, place, chain)
-    expect kind_of(theme, chain[0]) == kind and kind_of(theme, chain[1]) != kind
-    expect target_of(definitions(theme, place.modes)[chain[chain.size - 1]]) is none
+    texts = definitions(theme, place.modes)
+    expect kind_of(theme, chain[0]) == kind
+    expect references(texts[chain[0]]).first_where(name => kind_of(theme, name) != kind) == chain[1]
+    expect chain[1..] == aliases_from(texts, chain[1])
     expect place.modes == modes_behind(theme, place.modes, [place.variable])
     return
   }
@@ -90,4 +99,35 @@ test "a circle is refused as one, even in a theme that mixes kinds" (seed: u64) 
   var rng = random.new(seed)
   theme = random_theme(edit rng, careless)
   if has_circle(theme) { expect compile(theme) fails :circular_alias(_, _) }
+}
+
+// Returns each variable whose formula is given a bare zero, with the reference that gives it.
+fn zeros_in(theme: Theme, active: [Text]) -> List<(Text, Text)> {
+  properties = intended(theme, active) else panic("the theme has no circle")
+  var zeros = List<(Text, Text)>()
+  for name, property in properties {
+    if target_of(property.declared) is not none { continue }
+    for target in references(property.declared) {
+      if properties[target].computed == "0" { zeros.push((name, target)) }
+    }
+  }
+
+  zeros
+}
+
+test "a theme is refused exactly when a formula gets a bare zero, for the fewest modes" (
+  seed: u64,
+) {
+  var rng = random.new(seed)
+  theme = theme_without_circle(edit rng, Shape { calls: 0.25, bare_zeros: 0.15 })
+  with_zeros = declared_combinations(theme).filter(active => not zeros_in(theme, active).is_empty())
+  _ = compile(theme) catch :unitless_zero(place, chain) {
+    expect_real_chain(theme, place, chain)
+    expect zeros_in(theme, place.modes).has((chain[0], chain[1]))
+    expect chain[1..] == aliases_from(definitions(theme, place.modes), chain[1])
+    expect with_zeros.all(active => active.size >= place.modes.size)
+    return
+  }
+
+  expect with_zeros.is_empty()
 }

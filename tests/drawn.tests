@@ -6,8 +6,12 @@ import ./intent { has_circle, is_declared }
 pub data Shape {
   max_modes: Int = 7,
   max_variables: Int = 9,
-  // The chance that an alias takes no notice of its target's kind.
+  // The chance that a reference takes no notice of its target's kind.
   careless_aliases: F64 = 0.0,
+  // The chance that a value is a call. If it's none, it's drawn for each theme.
+  calls: F64? = none,
+  // The chance that a plain size is a zero without a unit.
+  bare_zeros: F64 = 0.0,
   // Every name starts with this.
   prefix: Text = "",
 }
@@ -20,7 +24,8 @@ pub fn theme_without_circle(edit rng: Rng, shape: Shape = Shape {}) -> Theme {
   }
 }
 
-pub fn random_theme(edit rng: Rng, shape: Shape = Shape {}) -> Theme {
+pub fn random_theme(edit rng: Rng, given: Shape = Shape {}) -> Theme {
+  shape = Shape { ..given, calls: given.calls else [0.0, 0.2, 0.5][rng.below(3)] }
   color_share = [0.0, 0.5, 0.5, 1.0][rng.below(4)]
   var variables = random_names(edit rng, shape.prefix, shape.max_variables).map(name => {
     kind: Kind = if rng.chance(color_share) { :color } else { :size }
@@ -94,9 +99,25 @@ fn random_overrides(edit rng: Rng, shape: Shape, variables: [Variable]) -> List<
   overrides
 }
 
-// There are few literals, so that values often coincide. Most aliases point back, so that most
-// themes have no circle.
+// There are few calls, so that a formula often has the same result as one that's written otherwise.
 fn random_value(edit rng: Rng, shape: Shape, variables: [Variable], at: Int) -> Text {
+  if not rng.chance(shape.calls else 0.0) { return random_word(edit rng, shape, variables, at) }
+  left = random_word(edit rng, shape, variables, at)
+  right = if rng.chance(0.2) {
+    random_value(edit rng, shape, variables, at)
+  } else {
+    random_word(edit rng, shape, variables, at)
+  }
+
+  match variables[at].kind {
+    :color => "light-dark({left},{right})"
+    :size => "calc({left} + {right})"
+  }
+}
+
+// There are few literals, so that values often coincide. Most references point back, so that most
+// themes have no circle.
+fn random_word(edit rng: Rng, shape: Shape, variables: [Variable], at: Int) -> Text {
   kind = variables[at].kind
   is_careless = rng.chance(shape.careless_aliases)
   reach = if rng.chance(0.1) { variables.size } else { at }
@@ -104,8 +125,14 @@ fn random_value(edit rng: Rng, shape: Shape, variables: [Variable], at: Int) -> 
   if rng.chance(0.6) and rng.choice(targets) is some(target) { return "var(--{target.name})" }
   match kind {
     :color => "#00{rng.below(3)}"
-    :size => "{rng.below(3)}px"
+    :size => if rng.chance(shape.bare_zeros) { "0" } else { "{rng.below(3)}px" }
   }
+}
+
+fn has_formula(theme: Theme) -> Bool {
+  texts = theme.variables.map(variable => variable.value)
+    + theme.modes.flat_map(mode => mode.overrides.map(override => override.1))
+  texts.any(text => text.contains("var(") and not text.starts_with("var("))
 }
 
 test "the drawn themes are varied enough to be worth trying" {
@@ -115,6 +142,7 @@ test "the drawn themes are varied enough to be worth trying" {
   expect Set.of(themes.map(theme => theme.variables.size)).size == 10
   expect 30 <= themes.count(has_circle) <= 200
   expect themes.count(theme => theme.combinations.size >= 3) >= 60
+  expect 60 <= themes.count(has_formula) <= 200
   expect themes.count(theme => theme.exclusive.any(group => Set.of(group).size >= 3)) >= 10
   expect themes.count(theme => Set.of(theme.variables.map(variable => variable.kind)).size == 2)
     >= 60

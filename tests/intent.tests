@@ -1,6 +1,6 @@
 // A plain model of what a theme means, which tries every combination.
 import themesheet { Combination, Theme }
-import ./browser { Property }
+import ./browser { Property, split_references }
 
 pub fn declared_combinations(theme: Theme) -> List<List<Text>> {
   var all: List<List<Text>> = [[]]
@@ -42,18 +42,30 @@ pub fn definitions(theme: Theme, active: [Text]) -> Map<Text, Text> {
   texts
 }
 
-// Returns none if some aliases run in a circle.
+// Returns the names that a value refers to, from left to right.
+pub fn references(text: Str) -> List<Text> {
+  parts = split_references(text)
+  List.filled_by(parts.size / 2, at => parts[2 * at + 1])
+}
+
+// Works out each variable whose references are known, until none is left. Returns none if some
+// references run in a circle.
 pub fn intended(theme: Theme, active: [Text]) -> Map<Text, Property>? {
   texts = definitions(theme, active)
   var properties = Map<Text, Property>()
-  for name, declared in texts {
-    var computed = declared, seen = Set<Text>()
-    while texts.get(computed.trim_prefix("var(--").trim_suffix(")")) is some(next) {
-      if not seen.add(next) { return none }
-      computed = next
+  while properties.size < texts.size {
+    known = properties.size
+    for name, declared in texts {
+      if properties.has(name) or not references(declared).all(each => properties.has(each)) {
+        continue
+      }
+
+      var parts = split_references(declared)
+      for at in 1..parts.size by 2 { parts[at] = properties[parts[at]].computed }
+      properties[name] = Property { declared, computed: parts.join("") }
     }
 
-    properties[name] = Property { declared, computed }
+    if properties.size == known { return none }
   }
 
   properties

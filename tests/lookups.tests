@@ -1,7 +1,7 @@
 // Compares a sheet's lookups and changes with what its theme intends.
 import random
-import themesheet { Change, Theme, compile }
-import ./drawn { jumbled, theme_without_circle }
+import themesheet { Change, Theme, Variable, compile }
+import ./drawn { Shape, jumbled, theme_without_circle }
 import ./intent { declared_combinations, intended, is_declared }
 
 test "a lookup gives the intended value" (seed: u64) {
@@ -12,6 +12,17 @@ test "a lookup gives the intended value" (seed: u64) {
     for name, property in intended(theme, active) else panic("the theme has no circle") {
       expect sheet.value(name, jumbled(edit rng, active)) == property.computed
     }
+  }
+}
+
+test "what a variable resolves to would be accepted as a plain value of its kind" (seed: u64) {
+  var rng = random.new(seed)
+  theme = theme_without_circle(edit rng, Shape { max_modes: 3, calls: 0.5 })
+  sheet = compile(theme)
+  for active in declared_combinations(theme) {
+    variables =
+      theme.variables.map(each => Variable { ..each, value: sheet.value(each.name, active) })
+    expect not compile(Theme { variables }).css().contains("var(")
   }
 }
 

@@ -1,7 +1,7 @@
 // Draws calls nested in one another, by CSS's grammar, and puts a value of the other kind in each
 // place that takes a color or a size.
 import random { Rng }
-import themesheet { Kind, Theme, Variable, compile }
+import themesheet { Kind, Theme, Variable, color, compile, size }
 import ./color_forms { any_color, in_random_case, pick }
 
 // A drawn call has holes, written as `<size>`, `<color>` or, for a color that's mixed, `<mixed>`.
@@ -75,5 +75,37 @@ test "a valid call is accepted, until any value in it has the other kind" (seed:
     wrong[hole] = wrong_value(edit rng, parts[hole])
     theme = theme_of(edit rng, kind, wrong)
     expect compile(theme) fails :invalid_value(_, _, _)
+  }
+}
+
+// A color's reference may only stand directly inside one of these.
+fn is_inside_a_mix(before: Str) -> Bool {
+  var open = List<Str>()
+  for at, byte in before.bytes {
+    if byte == '(' { open.push(before[..at]) }
+    if byte == ')' { _ = open.pop() }
+  }
+
+  open.last() is some(text) and (text.ends_with("color-mix") or text.ends_with("light-dark"))
+}
+
+test "a reference may stand for any value in a call, if it has that kind" (seed: u64, kind: Kind) {
+  var rng = random.new(seed)
+  parts = random_call(edit rng, kind)
+  var right = copy parts
+  for hole in 1..parts.size by 2 { right[hole] = right_value(edit rng, parts[hole]) }
+  for hole in 1..parts.size by 2 {
+    (before, after) = (right[..hole].join(""), right[hole + 1..].join(""))
+    formula = Variable { name: "a", kind, value: "{before}var(--b){after}" }
+    target = Variable { name: "b", kind, value: if kind == :size { "3px" } else { "tan" } }
+    other = if kind == :size { color("b", "tan") } else { size("b", "3%") }
+    if kind == :color and not is_inside_a_mix(before) {
+      expect compile(Theme { variables: [formula, target] }) fails :invalid_value(_, _, _)
+      continue
+    }
+
+    sheet = compile(Theme { variables: [formula, target] })
+    expect sheet.value("a") == before + target.value + after
+    expect compile(Theme { variables: [formula, other] }) fails :wrong_kind(_, _, ["a", "b"])
   }
 }

@@ -29,7 +29,13 @@ test "text that could swallow or end a declaration is refused wherever it's give
   expect compile(Theme { variables: [color(name, "red")] }) fails :invalid_name(_)
   expect compile(with_modes([Mode { name }])) fails :invalid_name(_)
 
-  text = each("1px{piece}", "calc(1px {piece})", "var(--gap{piece})")
+  text = each(
+    "1px{piece}",
+    "calc(1px {piece})",
+    "var(--gap{piece})",
+    "calc(var(--gap) {piece})",
+    "calc(var(--gap{piece}))",
+  )
   two_modes = with_modes([Mode { name: "dark" }, Mode { name: "bold" }])
   both = Combination { modes: ["dark", "bold"], overrides: [("gap", text)] }
   expect compile(Theme { variables: [size("gap", text)] }) fails :invalid_value(_, _, _)
