@@ -65,8 +65,7 @@ fn survey(tokens: [Token], token: Size, active: ModeSet) -> Survey {
   while pending.pop() is some(visit) {
     if visit.needed == active { found.beyond.push(visit.token) }
     rule = tokens[visit.token].rule_in(active)
-    var needed = take visit.needed
-    if not rule.modes.is_empty() { needed = needed.union(rule.modes) }
+    needed = if rule.modes.is_empty() { take visit.needed } else { visit.needed.union(rule.modes) }
     if needed == active { found.is_cause = true }
     match rule.value {
       :literal(_) => {}

@@ -1,15 +1,18 @@
 // Compiles themes far larger than a real one, whose combinations couldn't all be tried.
-import themesheet { Mode, Theme, size }
+import themesheet { Mode, Theme, color, size }
 
 data WrongCount { theme: Text, blocks: Int, declarations: Int }
+data WrongSelectors { combined: Text }
 
-fn check(name: Str, theme: Theme, blocks: Int, declarations: Int) {
+fn check(name: Str, theme: Theme, blocks: Int, declarations: Int) -> Text {
   started = Clock.monotonic()
   css = themesheet.compile(theme).css()
   Console.print("{name}: {css.size} bytes in {Clock.monotonic() - started}")
   if css.count("}") != blocks or css.count(";") != declarations {
     fail WrongCount { theme: name, blocks: css.count("}"), declarations: css.count(";") }
   }
+
+  css
 }
 
 // Adds a variable, and a chain of aliases that leads to it.
@@ -27,7 +30,7 @@ fn independent_modes() {
     theme.modes.push(Mode { name: "m{mode}", overrides: [("v{mode}-0", "1px")] })
   }
 
-  check("100 independent modes", theme, blocks: 101, declarations: 20_000)
+  _ = check("100 independent modes", theme, blocks: 101, declarations: 20_000)
 }
 
 // Every brand overrides the same 100 variables, each of which has 9 aliases.
@@ -43,23 +46,101 @@ fn brands(value_of: fn(Int) -> Text) -> Theme {
 }
 
 fn many_brands() {
-  check("30 brands that change nothing", brands(_ => "0"), blocks: 1, declarations: 1000)
+  _ = check("30 brands that change nothing", brands(_ => "0"), blocks: 1, declarations: 1000)
 
   var theme = brands(brand => "{brand + 1}px")
   pairs = 30 * 29 / 2
-  check("30 brands that conflict", theme, blocks: 31 + pairs, declarations: 31_000 + 100 * pairs)
+  _ = check(
+    "30 brands that conflict",
+    theme,
+    blocks: 31 + pairs,
+    declarations: 31_000 + 100 * pairs,
+  )
   theme.exclusive = [theme.modes.map(mode => mode.name)]
-  check("30 exclusive brands", theme, blocks: 31, declarations: 31_000)
+  _ = check("30 exclusive brands", theme, blocks: 31, declarations: 31_000)
 }
 
 fn long_chain() {
   var theme = Theme { variables: [], modes: [Mode { name: "m", overrides: [("v-0", "1px")] }] }
   add_chain(edit theme, "v", 1999)
-  check("a chain of 2,000", theme, blocks: 2, declarations: 4000)
+  _ = check("a chain of 2,000", theme, blocks: 2, declarations: 4000)
+}
+
+// Each size after the second is the sum of the two before it.
+fn add_scale(edit theme: Theme, steps: Int) {
+  theme.variables += [size("step-0", "4px"), size("step-1", "8px")]
+  for at in 2..steps {
+    theme.variables.push(size("step-{at}", "calc(var(--step-{at - 2}) + var(--step-{at - 1}))"))
+  }
+
+  theme.modes.push(Mode { name: "compact", overrides: [("step-0", "2px"), ("step-1", "3px")] })
+}
+
+// Adds 20 colors, and modes that each override them all.
+fn add_palette(edit theme: Theme, name: Str, modes: [Text]) {
+  for at in 0..20 { theme.variables.push(color("{name}-{at}", "rgb({at} 0 0)")) }
+  for mode, mode_name in modes {
+    overrides = List.filled_by(20, at => ("{name}-{at}", "rgb({at} {mode + 1} 0)"))
+    theme.modes.push(Mode { name: mode_name, overrides })
+  }
+}
+
+fn many_mixes() {
+  names = List.filled_by(30, brand => "b{brand}")
+  var theme = Theme { variables: [], exclusive: [names] }
+  add_palette(edit theme, "accent", names)
+  add_palette(edit theme, "surface", ["dark", "contrast"])
+  for mix in 0..400 {
+    text = "color-mix(in srgb, var(--accent-{mix / 20}) 80%, var(--surface-{mix % 20}))"
+    theme.variables.push(color("mix-{mix}", text))
+    for alias in 0..3 {
+      theme.variables.push(color("mix-{mix}-{alias}", "var(--mix-{mix})"))
+    }
+  }
+
+  add_scale(edit theme, 12)
+
+  // Beyond the base and each mode's own block, there's just the one that settles the surfaces.
+  css = check("400 mixes", theme, blocks: 35, declarations: 1652 + 32 * 1620 + 12 + 20)
+  combined = css.lines().filter(line => line.contains(":is("))
+  if combined
+      != [`[data-theme~="dark"]:is([data-theme~="contrast"], [data-theme~="contrast"] *) {`] {
+    fail WrongSelectors { combined: combined.join("\n") }
+  }
+}
+
+// The inputs' modes would have 2^200 combinations, if they were tried together.
+fn wide_formula() {
+  var theme = Theme { variables: [] }
+  for at in 0..200 {
+    theme.variables.push(size("v{at}", "1px"))
+    theme.modes.push(Mode { name: "m{at}", overrides: [("v{at}", "2px")] })
+  }
+
+  inputs = theme.variables.map(variable => "var(--{variable.name})")
+  theme.variables.push(size("most", "max({inputs.join(", ")})"))
+  _ = check("a formula of 200 independent inputs", theme, blocks: 201, declarations: 601)
+}
+
+fn deep_formulas() {
+  var theme = Theme { variables: [size("v0", "1px")] }
+  theme.modes.push(Mode { name: "m", overrides: [("v0", "2px")] })
+  for at in 1..2000 {
+    theme.variables.push(size("v{at}", "calc(var(--v{at - 1}) + 1px)"))
+  }
+
+  _ = check("a chain of 2,000 formulas", theme, blocks: 2, declarations: 4000)
+
+  theme = Theme { variables: [] }
+  add_scale(edit theme, 28)
+  _ = check("a scale of 28 sums", theme, blocks: 2, declarations: 56)
 }
 
 fn main() {
   independent_modes()
   many_brands()
   long_chain()
+  many_mixes()
+  wide_formula()
+  deep_formulas()
 }
