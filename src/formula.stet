@@ -1,5 +1,6 @@
 // Recognizes a formula, which is a call with references in it, such as `calc(var(--gap) * 2)`.
-import ./syntax { Kind, alias_target, hole, is_inert }
+import ./syntax { Kind, alias_target, hole, is_inert, term_ends }
+import ./terms { holes_end_terms, is_term }
 
 pub type Formula {
   pub readonly kind: Kind,
@@ -11,9 +12,9 @@ pub type Formula {
 }
   // The sheet has it as it's written.
   claim is_inert(@written.bytes) and not @written.lower_ascii().contains("url(")
+  claim is_term(@template.bytes) and holes_end_terms(@template.bytes) and @template.ends_with(")")
 
 const before_hole = ascii_set(" \t\r\n,*/(")
-const after_hole = ascii_set(" \t\r\n,*/)")
 
 pub fn Formula.parse(text: Str) -> Formula? {
   claim if result is some(formula) { formula.written == text }
@@ -44,11 +45,13 @@ fn cut_out_references(text: Str) -> (Text, List<Text>) {
 
 // A browser never joins a reference to its neighbor, as a lookup would in `-var(--gap)`.
 fn holes_stand_apart(template: [u8]) -> Bool {
+  claim if result { holes_end_terms(template) }
+
   for at, byte in template {
     if byte != hole { continue }
     before = template.get(at - 1) else return false
     after = template.get(at + 1) else return false
-    if not before_hole.has(before) or not after_hole.has(after) { return false }
+    if not before_hole.has(before) or not term_ends.has(after) { return false }
   }
 
   true

@@ -2,6 +2,7 @@
 // written, so anything that could end a declaration or hide a reference is refused.
 import colors
 import ./calls
+import ./terms { finishes_term, is_term }
 
 pub type Kind = color | size
 
@@ -9,6 +10,7 @@ pub type Kind = color | size
 pub const hole = '$'
 
 const value_punctuation = ascii_set(" \t\r\n#%.,+-*/()")
+pub const term_ends = ascii_set(" \t\r\n,*/)")
 
 const length_units: List<Text> = [
   "%", "px", "cm", "mm", "q", "in", "pt", "pc",
@@ -81,7 +83,9 @@ pub fn literal_kind(text: Str) -> Kind? {
   // Nothing is fetched, and CSS pairs the parentheses as is_inert does, which it wouldn't in a URL.
   claim if result is not none { not text.lower_ascii().contains("url(") }
 
-  if not is_self_contained(text) { return none }
+  claim if result is not none { is_term(text.bytes) }
+
+  if not is_self_contained(text) or not is_one_term(text.bytes) { return none }
   lower = text.lower_ascii()
   if is_plain_color(lower) { return :color }
   if is_length(lower) { :size } else { call_kind(lower) }
@@ -89,11 +93,10 @@ pub fn literal_kind(text: Str) -> Kind? {
 
 // Returns the kind of a call that has a hole for each of its references.
 pub fn template_kind(template: Str) -> Kind? {
-  if is_self_contained(template.replace("$", "0")) {
-    call_kind(template.lower_ascii())
-  } else {
-    none
-  }
+  claim if result is not none { is_term(template.bytes) and template.ends_with(")") }
+
+  if not is_self_contained(template.replace("$", "0")) { return none }
+  if is_one_term(template.bytes) { call_kind(template.lower_ascii()) } else { none }
 }
 
 fn call_kind(lower: Str) -> Kind? {
@@ -143,6 +146,23 @@ fn is_balanced(text: Str) -> Bool {
   }
 
   depth == 0
+}
+
+// Whether the text is one word or one call. The planner relies on that, and colors.parse doesn't
+// claim it.
+fn is_one_term(text: [u8]) -> Bool {
+  claim result == is_term(text)
+
+  var depth = 0
+  for at, byte in text {
+    invariant finishes_term(text, 0) == finishes_term(text[at..], depth)
+
+    if depth <= 0 and term_ends.has(byte) { return false }
+    if byte == '(' { depth += 1 }
+    if byte == ')' { depth -= 1 }
+  }
+
+  depth == 0 and not text.is_empty()
 }
 
 // Splits `function(arguments)`, if that one call is the whole text.
