@@ -5,7 +5,7 @@
 pub module
 
 import ./src/cascade
-import ./src/causes { is_covered, order_is_ignored }
+import ./src/causes { has_value, same_modes_agree }
 import ./src/css
 import ./src/design { Design }
 import ./src/entries { positions }
@@ -77,7 +77,7 @@ pub proof fn has_no_circle(sheet: Sheet, active: [Size], chain: [Size]) {
   loaded = sheet.design
   if are_compatible(active, loaded.exclusive) and resolve.is_circle(loaded.tokens, active, chain) {
     resolve.circle_has_no_value(loaded.tokens, active, chain)
-    is_covered(loaded.tokens, chain[0], loaded.exclusive, loaded.causes[chain[0]], active)
+    has_value(loaded.tokens, chain[0], loaded.exclusive, loaded.causes[chain[0]], active)
   }
 }
 
@@ -97,6 +97,8 @@ pub fn Sheet.css(self) -> Text {
 // Returns the color or length that a variable resolves to where these modes are on. For a formula,
 // that's its text with each reference replaced by what it resolves to. No arithmetic is done.
 pub fn Sheet.value(self, name: Str, modes: [Text] = []) -> Text fails Problem {
+  spec asked = positions(modes, @design.mode_names)
+
   claim never panics
 
   // It answers for every variable in every declared combination, and refuses anything else.
@@ -104,29 +106,23 @@ pub fn Sheet.value(self, name: Str, modes: [Text] = []) -> Text fails Problem {
 
   // The answer is the variable's intended value in just those modes.
   claim every at, token in @design.tokens {
-    if succeeds and token.name == name {
-      intended(@design.tokens, at, positions(modes, @design.mode_names)) == result.bytes
-    }
+    if succeeds and token.name == name { intended(@design.tokens, at, asked) == result.bytes }
   }
 
   // A color never resolves to a size, nor a size to a color. It's a plain value of the variable's
   // kind, or a formula of that kind that's filled with the values of variables of that kind.
   claim if succeeds {
     any token in @design.tokens {
-      token.name == name
-        and resolve.is_of_kind(
-          @design.tokens,
-          positions(modes, @design.mode_names),
-          result,
-          token.kind,
-        )
+      token.name == name and resolve.is_of_kind(@design.tokens, asked, result, token.kind)
     }
   }
 
   variable = @design.token_named(name)
   active = @design.combination(modes)
-  proof order_is_ignored(@design.tokens, variable, active, positions(modes, @design.mode_names))
-  @design.resolve(variable, active)
+  proof same_modes_agree(@design.tokens, variable, active.modes, asked)
+  text = @design.resolve(variable, active)
+  proof resolve.kind_is_kept(@design.tokens, variable, asked, text, @design.tokens.size)
+  text
 }
 
 // A variable that resolves to `value`, where the base has `base`. If `is_through_alias`, its own
@@ -148,7 +144,7 @@ pub fn Sheet.changes(self, modes: [Text]) -> List<Change> fails Problem {
   for at, token in @design.tokens {
     invariant are_changes(changes, @design.tokens, asked, at)
 
-    proof order_is_ignored(@design.tokens, at, active, asked)
+    proof same_modes_agree(@design.tokens, at, active.modes, asked)
     base = @design.resolve(at, ModeSet.empty())
     value = @design.resolve(at, active)
     if value == base { continue }

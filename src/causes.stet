@@ -7,35 +7,36 @@
 part proofs/causes
 
 import ./agenda { Agenda }
-import ./meaning { follow, intended, rule_of }
+import ./meaning { intended, rule_of, targets_in, targets_of }
 import ./mode_set { AnyModes, ModeSet, are_compatible, is_subset, subset_is_compatible }
-import ./resolve { Cycle, Rule, Token, are_complete, check_circles, is_circle }
+import ./resolve { Cycle, Rule, Token, are_complete, check_circles, is_chain, is_circle }
 
 spec fn modes_behind(tokens: [Token], token: Size, active: [Size]) -> [Size] {
   if rule_of(tokens, token, active) is some(rule) { rule.modes.modes } else { [] }
 }
 
-// The modes of the rules along the first links of a token's chain.
-spec fn needs(tokens: [Token], token: Size, active: [Size], links: Int) -> [Size] {
+pub spec fn cause_in(tokens: [Token], chain: [Size], active: [Size]) -> [Size] {
   claim is_subset(result, active)
 
-  if links <= 0 { return [] }
-  needs(tokens, token, active, links - 1)
-    + modes_behind(tokens, follow(tokens, token, active, links - 1), active)
+  last = chain.last() else return []
+  cause_in(tokens, chain[..chain.size - 1], active) + modes_behind(tokens, last, active)
 }
 
-pub spec fn cause_in(tokens: [Token], token: Size, active: [Size]) -> [Size] {
-  needs(tokens, token, active, tokens.size)
+// Lets a claim range over chains of any length.
+spec data AnyChain { links: List<Size> }
+
+pub spec fn is_chain_from(tokens: [Token], token: Size, active: [Size], chain: [Size]) -> Bool {
+  chain.size > 0 and chain[0] == token and is_chain(tokens, active, chain)
 }
 
-pub spec fn is_cause(tokens: [Token], token: Size, active: [Size], cause: ModeSet) -> Bool {
-  cause.has_just(cause_in(tokens, token, active))
-}
-
-// Whether the token has a value where these modes are on, and its cause there is one of `causes`.
-pub spec fn covers(tokens: [Token], token: Size, causes: Set<ModeSet>, active: [Size]) -> Bool {
-  intended(tokens, token, active) is not none
-    and any cause in causes { is_cause(tokens, token, active, cause) }
+// Whether the token has a value where these modes are on, and `causes` has each of its chains'.
+spec fn covers(tokens: [Token], token: Size, causes: Set<ModeSet>, active: [Size]) -> Bool {
+  opaque
+  intended(tokens, token, active) is not none and every chain: AnyChain {
+    if is_chain_from(tokens, token, active, chain.links) {
+      any cause in causes { cause.has_just(cause_in(tokens, chain.links, active)) }
+    }
+  }
 }
 
 pub spec fn covers_all(
@@ -45,7 +46,7 @@ pub spec fn covers_all(
   causes: Set<ModeSet>,
 ) -> Bool {
   opaque
-  every active: AnyModes {
+  (every cause in causes { are_compatible(cause.modes, exclusive) }) and every active: AnyModes {
     if are_compatible(active.modes, exclusive) { covers(tokens, token, causes, active.modes) }
   }
 }
@@ -58,25 +59,57 @@ data Survey { is_cause: Bool = false, beyond: List<Size> = [] }
 
 // Follows every chain from the token. The active modes can't close a circle.
 fn survey(tokens: [Token], token: Size, active: ModeSet) -> Survey {
+  claim is_survey(tokens, token, active, result)
+
   var found = Survey {}, pending: List<Visit> = [Visit { token, needed: ModeSet.empty() }]
+  spec var visited = List<Visit>()
 
   // Chains only part at a formula, so only there do they have to be kept from being repeated.
   var branches = Set<Visit>()
   while pending.pop() is some(visit) {
+    invariant any first in visited + pending {
+      first.token == token and first.needed.modes.size == 0
+    }
+
+    invariant every met in visited + pending { is_subset(met.needed.modes, active.modes) }
+    invariant every branch in branches { visited.has(branch) or pending.has(branch) }
+    invariant every done in visited { is_followed(tokens, active, done, visited + pending) }
+    invariant every done in visited { is_noted(tokens, active, done, found) }
+
+    spec visited = visited + [visit]
+    spec earlier = visited + pending
     if visit.needed == active { found.beyond.push(visit.token) }
     rule = tokens[visit.token].rule_in(active)
     needed = if rule.modes.is_empty() { take visit.needed } else { visit.needed.union(rule.modes) }
+    spec after = needed
+    prove needed.is_union_of(visited[visited.size - 1].needed, rule.modes)
+    proof is_whole(visited[visited.size - 1].needed, active)
+    proof is_whole(needed, active)
     if needed == active { found.is_cause = true }
     match rule.value {
       :literal(_) => {}
       :alias(target) => pending.push(Visit { token: target, needed })
-      :formula(_, targets) => for target in targets {
+      :formula(_, targets) => for at, target in targets {
+        invariant every met in earlier { visited.has(met) or pending.has(met) }
+        invariant every met in pending { is_subset(met.needed.modes, active.modes) }
+        invariant every branch in branches { visited.has(branch) or pending.has(branch) }
+        invariant every done in targets[..at] { branches.has(Visit { token: done, needed }) }
+
         branch = Visit { token: target, needed }
         if branches.add(branch) { pending.push(branch) }
       }
     }
+
+    prove every target in targets_of(rule.value) {
+      (visited + pending).has(Visit { token: target, needed: after })
+    }
+
+    prove is_subset(modes_after(tokens, active, visited[visited.size - 1]), after.modes)
+    prove every met in earlier { (visited + pending).has(met) }
+    prove is_followed(tokens, active, visited[visited.size - 1], visited + pending)
   }
 
+  proof survey_is_whole(tokens, token, active, visited, found)
   found
 }
 
@@ -92,21 +125,62 @@ pub fn causes_of(tokens: [Token], token: Size, exclusive: [ModeSet]) -> Set<Mode
   var causes = Set<ModeSet>(), queued = Set.of([ModeSet.empty()]), queue = Deque<ModeSet>()
   queue.push_back(ModeSet.empty())
   while queue.pop_front() is some(active) {
+    invariant any modes in queued { modes.modes.size == 0 }
+    invariant every modes in queue.items() { are_compatible(modes.modes, exclusive) }
+    invariant every cause in causes { are_compatible(cause.modes, exclusive) }
+    invariant every modes in queued {
+      queue.items().has(modes) or is_explored(tokens, token, exclusive, modes, causes, queued)
+    }
+
     check_circles(tokens, token, active)
     found = survey(tokens, token, active)
+    spec (old_causes, old_queued, old_queue) = (causes, queued, queue.items())
     if found.is_cause { causes.add(active) }
 
     // A chain that needs fewer modes is extended when the search gets to just those.
-    for link in found.beyond {
-      for rule in tokens[link].rules {
-        if active.has_all(rule.modes) { continue }
-        wider = active.union(rule.modes)
-        if wider.is_declared(exclusive) and queued.add(wider) { queue.push_back(wider) }
+    for at, link in found.beyond {
+      invariant only_queues(exclusive, old_queued, old_queue, queued, queue.items())
+      invariant every past in found.beyond[..at] {
+        past < tokens.size and is_widened(active, tokens[past].rules, exclusive, queued)
+      }
+
+      widen(active, tokens[link].rules, exclusive, edit queued, edit queue)
+    }
+
+    proof becomes_explored(tokens, token, exclusive, active, found, causes, queued)
+    prove every modes in queued {
+      queue.items().has(modes) or is_explored(tokens, token, exclusive, modes, causes, queued)
+    } by {
+      if is_explored(tokens, token, exclusive, modes, old_causes, old_queued) {
+        stays_explored(tokens, token, exclusive, modes, old_causes, old_queued, causes, queued)
       }
     }
   }
 
+  proof no_cause_is_missed(tokens, token, exclusive, causes, queued)
   causes
+}
+
+// Queues each declared combination of the active modes with a rule's, unless it has been queued.
+fn widen(
+  active: ModeSet,
+  rules: [Rule],
+  exclusive: [ModeSet],
+  edit queued: Set<ModeSet>,
+  edit queue: Deque<ModeSet>,
+) {
+  claim is_widened(active, rules, exclusive, queued)
+  claim only_queues(exclusive, old queued, (old queue).items(), queued, queue.items())
+
+  for at, rule in rules {
+    invariant is_widened(active, rules[..at], exclusive, queued)
+    invariant only_queues(exclusive, old queued, (old queue).items(), queued, queue.items())
+
+    if active.has_all(rule.modes) { continue }
+    wider = active.union(rule.modes)
+    proof subset_is_compatible(wider.modes, active.modes + rule.modes.modes, exclusive)
+    if wider.is_declared(exclusive) and queued.add(wider) { queue.push_back(wider) }
+  }
 }
 
 // Returns the fewest of the active modes that close the same circle. That can be less than its

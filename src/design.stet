@@ -2,10 +2,10 @@
 part proofs/design
 
 import ../themesheet { Theme, Variable }
-import ./causes { causes_of, closing_modes, covers_all, is_covered }
+import ./causes { causes_of, closing_modes, covers_all, has_value }
 import ./entries {
-  Entry, base_entries, combined_entries, entries_of, mode_entries, none_is_lost, none_is_made_up,
-  override_entries, positions,
+  Entry, base_entries, combined_entries, entries_of, is_read_as, mode_entries, none_is_lost,
+  none_is_made_up, override_entries, positions,
 }
 import ./formula { Formula }
 import ./meaning { definition, intended, targets_of }
@@ -204,6 +204,10 @@ fn Design.add_rule(edit self, name: Str, modes: ModeSet, text: Str, mode_names: 
 }
 
 fn Design.parse_value(self, token: Size, modes: ModeSet, text: Str) -> Value {
+  proved require token < @tokens.size
+  claim if succeeds { is_read_as(text, result, @token_positions) }
+  claim if succeeds { is_written_as(result, @tokens[token].kind) }
+
   if syntax.alias_target(text) is some(name) { return :alias(@target_named(name, token, modes)) }
   kind = @tokens[token].kind
   if syntax.literal_kind(text) == kind { return :literal(text) }
@@ -216,6 +220,8 @@ fn Design.parse_value(self, token: Size, modes: ModeSet, text: Str) -> Value {
 }
 
 fn Design.target_named(self, name: Str, token: Size, modes: ModeSet) -> Size {
+  claim if succeeds { @token_positions.get(name) == result }
+
   @token_positions.get(name) else fail Problem.unknown_target(@place(token, modes), name)
 }
 
@@ -338,7 +344,7 @@ pub fn Design.resolve(self, token: Size, active: ModeSet) -> Text {
   claim never panics
   claim intended(@tokens, token, active.modes) == result.bytes
 
-  proof is_covered(@tokens, token, @exclusive, @causes[token], active.modes)
+  proof has_value(@tokens, token, @exclusive, @causes[token], active.modes)
   resolve(@tokens, token, active)
 }
 

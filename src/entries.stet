@@ -35,13 +35,14 @@ pub spec fn positions(names: [Text], mode_names: [Text]) -> [Size] {
   names.filter_map(name => if mode_names.find(name) is some(at) { Size.of(at) } else { none })
 }
 
-spec fn reads_as(text: Str, value: Value, token_positions: Map<Text, Size>) -> Bool {
+pub spec fn is_read_as(text: Str, value: Value, token_positions: Map<Text, Size>) -> Bool {
+  opaque
   match value {
-    :literal(literal) => literal == text.trim()
+    :literal(literal) => literal == text
     :alias(target) => text.size <= Size.max_items()
-      and syntax.alias_target(text.trim()) is some(name)
+      and syntax.alias_target(text) is some(name)
       and token_positions.get(name) == target
-    :formula(formula, targets) => formula.written == text.trim()
+    :formula(formula, targets) => formula.written == text
       and targets.size == formula.names.size
       and every at, name in formula.names { token_positions.get(name) == targets[at] }
   }
@@ -54,7 +55,7 @@ pub spec fn is_rule_for(
   mode_names: [Text],
 ) -> Bool {
   rule.modes.has_just(positions(entry.modes, mode_names))
-    and reads_as(entry.text, rule.value, token_positions)
+    and is_read_as(entry.text.trim(), rule.value, token_positions)
 }
 
 pub spec fn none_is_lost(

@@ -27,13 +27,6 @@ pub spec fn definition(tokens: [Token], token: Size, active: [Size]) -> Value? {
   rule_of(tokens, token, active)?.value
 }
 
-// The token that's reached by following this many aliases, or all of them if there are fewer.
-pub spec fn follow(tokens: [Token], token: Size, active: [Size], links: Int) -> Size {
-  if links <= 0 { return token }
-  previous = follow(tokens, token, active, links - 1)
-  if definition(tokens, previous, active) is some(:alias(target)) { target } else { previous }
-}
-
 // The tokens that a value refers to, from left to right.
 pub spec fn targets_of(value: Value) -> [Size] {
   match value {
@@ -83,6 +76,15 @@ pub spec fn text_within(tokens: [Token], token: Size, active: [Size], depth: Int
   filled(template_of(value), texts)
 }
 
+pub spec fn texts_within(
+  tokens: [Token],
+  targets: [Size],
+  active: [Size],
+  depth: Int,
+) -> [List<u8>] {
+  targets.map(target => text_within(tokens, target, active, depth))
+}
+
 // A token's intended value. It has none if its references run in a circle, since any other chain
 // is no longer than the list of tokens.
 pub spec fn intended(tokens: [Token], token: Size, active: [Size]) -> [u8]? {
@@ -100,8 +102,31 @@ pub proof fn references_follow(tokens: [Token], token: Size, active: [Size]) {
   claim definition(tokens, token, active) is some(value)
     and intended(tokens, token, active)
       == filled(template_of(value), intended_texts(tokens, targets_of(value), active))
+
+  targets = targets_in(tokens, token, active)
+  prove every target in targets {
+    ends_within(tokens, target, active, tokens.size)
+      and text_within(tokens, target, active, tokens.size)
+        == text_within(tokens, target, active, tokens.size - 1)
+  } by {
+    depth_is_ignored(tokens, target, active, tokens.size - 1, tokens.size)
+  }
+
+  prove intended_texts(tokens, targets, active)
+    == texts_within(tokens, targets, active, tokens.size - 1)
 }
 
 pub spec fn intended_texts(tokens: [Token], targets: [Size], active: [Size]) -> [List<u8>] {
-  targets.map(target => text_within(tokens, target, active, tokens.size))
+  texts_within(tokens, targets, active, tokens.size)
+}
+
+pub proof fn alias_follows(tokens: [Token], token: Size, active: [Size]) {
+  require intended(tokens, token, active) is not none
+  claim definition(tokens, token, active) is some(value) and match value {
+    :literal(text) => intended(tokens, token, active) == text.bytes
+    :alias(target) => intended(tokens, token, active) == intended(tokens, target, active)
+    :formula(_, _) => true
+  }
+
+  references_follow(tokens, token, active)
 }

@@ -2,7 +2,7 @@
 // cause, and causes multiply along a chain of aliases.
 part proofs/repeats
 
-import ./meaning { definition, follow, intended, strongest }
+import ./meaning { definition, intended, strongest }
 import ./mode_set { AnyModes, ModeSet, are_compatible }
 import ./resolve { Rule, Token }
 
@@ -23,7 +23,11 @@ pub proof fn values_are_kept(
   require mean_the_same(tokens, others, exclusive), are_compatible(active, exclusive)
   claim intended(tokens, token, active) == intended(others, token, active)
 
-  chains_agree(tokens, others, exclusive, token, active, tokens.size - 1)
+  prove every at: Size {
+    definition(tokens, at, active) == definition(others, at, active)
+  }
+
+  meaning.only_definitions_matter(tokens, active, others, active, token, tokens.size)
 }
 
 spec fn rules_agree(rules: [Rule], others: [Rule], exclusive: [ModeSet]) -> Bool {

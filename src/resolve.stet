@@ -1,10 +1,14 @@
 // Works out what a variable is intended to be in a combination of modes.
 part proofs/resolve
 
+import ./causes
 import ./formula { Formula }
-import ./meaning { definition, follow, intended, is_strongest, strongest, targets_in, targets_of }
+import ./meaning {
+  definition, intended, is_strongest, strongest, targets_in, targets_of, template_of,
+}
 import ./mode_set { ModeSet }
 import ./syntax { Kind, hole, literal_kind }
+import ./terms { holes_end_terms, is_term }
 
 // An alias holds its target's position among the tokens, and a formula holds one for each hole.
 pub type Value = literal(Text) | alias(Size) | formula(Frozen<Formula>, List<Size>)
@@ -104,18 +108,21 @@ pub spec fn kinds_agree(tokens: [Token]) -> Bool {
   }
 }
 
-// Whether each token has a base value, and each reference has a target.
+pub spec fn is_well_formed(value: Value) -> Bool {
+  is_term(template_of(value)) and (value is :literal(_) or holes_end_terms(template_of(value)))
+}
+
+// Whether each token has a base value, each value is well formed, and each reference has a target.
 pub spec fn are_complete(tokens: [Token]) -> Bool {
   every token in tokens {
     (any rule in token.rules { rule.modes.modes.size == 0 }) and every rule in token.rules {
-      every target in targets_of(rule.value) { target < tokens.size }
+      is_well_formed(rule.value) and every target in targets_of(rule.value) { target < tokens.size }
     }
   }
 }
 
 // Follows a token's aliases to the first literal or formula.
 pub fn follow_aliases(tokens: [Token], start: Size, active: ModeSet) -> List<Size> {
-  proved require intended(tokens, start, active.modes) is not none
   claim is_whole_chain(tokens, start, active.modes, result)
 
   var chain: List<Size> = [start]
@@ -134,7 +141,14 @@ pub fn resolve(tokens: [Token], start: Size, active: ModeSet) -> Text {
 
   var text = "", next: Size? = start, pending = List<Rest>()
   loop {
+    invariant if next is some(token) { intended(tokens, token, active.modes) is not none }
+    invariant every rest in pending { have_values(tokens, active.modes, rest.targets) }
+    invariant text_of(tokens, active.modes, start)
+      == text.bytes + text_of(tokens, active.modes, next) + unwritten(tokens, active.modes, pending)
+
     if next is some(token) {
+      proof references_follow(tokens, token, active.modes)
+      proof meaning.alias_follows(tokens, token, active.modes)
       next = none
       match tokens[token].rule_in(active).value {
         :literal(literal) => text.add(literal)
@@ -143,7 +157,13 @@ pub fn resolve(tokens: [Token], start: Size, active: ModeSet) -> Text {
       }
     } else {
       rest = pending.pop() else return text
+      spec texts = intended_texts(tokens, rest.targets, active.modes)
+      proof meaning.fills_to_first_hole(rest.template.bytes, texts, rest.template.cut(hole).0.size)
       if rest.template.cut(hole) is (before, some(after)) and rest.targets.size > 0 {
+        prove texts[1..] == intended_texts(tokens, rest.targets[1..], active.modes)
+        prove rest.template.bytes[before.size..][1..] == after.bytes
+        prove filled(rest.template.bytes, texts)
+          == before.bytes + texts[0] + filled(after.bytes, texts[1..])
         text.add(before)
         next = rest.targets[0]
         pending.push(Rest { template: after, targets: rest.targets[1..] })
@@ -167,6 +187,15 @@ pub fn check_circles(tokens: [Token], start: Size, active: ModeSet) fails Cycle 
 
   // A chain with more links than there are tokens has met one of them twice.
   while chain.size <= tokens.size {
+    invariant is_chain(tokens, active.modes, chain) and every link in chain { link < tokens.size }
+    invariant if chain.is_empty() { cleared.has(start) } else { chain[0] == start }
+    invariant are_cleared(tokens, active.modes, cleared, cleared.size)
+    invariant has_branched
+      or (cleared.is_empty()
+        and ends_within(tokens, start, active.modes, tokens.size)
+          == ends_within(tokens, chain[chain.size - 1], active.modes, tokens.size - chain.size + 1))
+
+    proof stay_cleared(tokens, active.modes, cleared)
     last = chain.last() else return
     value = tokens[last].rule_in(active).value
 
@@ -176,6 +205,7 @@ pub fn check_circles(tokens: [Token], start: Size, active: ModeSet) fails Cycle 
     if value.first_target(target => not cleared.has(target)) is some(target) {
       chain.push(target)
     } else {
+      prove ends_within(tokens, last, active.modes, cleared.size + 1)
       cleared.add(last)
       _ = chain.pop()
     }
@@ -183,6 +213,10 @@ pub fn check_circles(tokens: [Token], start: Size, active: ModeSet) fails Cycle 
 
   proof if chain.all_distinct(link => Int(link)) {
     pigeonhole_in_range(chain, link => Int(link), 0, tokens.size)
+  }
+
+  proof if ends_within(tokens, start, active.modes, tokens.size) {
+    chain_is_short(tokens, active.modes, chain, tokens.size)
   }
 
   (first, second) = first_repeat(chain)

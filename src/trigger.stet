@@ -52,7 +52,8 @@ pub spec fn are_definitions(tokens: [Token], token: Size, trigger: Size, declare
 //
 // Only a few combinations have to be visited, since any other that's wrong contains one of these
 // that's wrong in the same way: a declaration's modes with those of the rule that it hides, or the
-// cause of the intended value with that of the inherited one.
+// cause of a chain of the intended value with that of a chain of the inherited one. One chain of
+// each is enough, even for a formula of many variables (src/terms.stet).
 pub fn declarations_of(design: Design, token: Size, trigger: Size) -> List<Rule> {
   proved require design.has_every_cause(), token < design.tokens.size
   claim are_definitions(design.tokens, token, trigger, result)
@@ -153,7 +154,7 @@ fn can_inherit(design: Design, token: Size, trigger: Size, inner: ModeSet) -> Bo
   claim result == is_alike(design.tokens, token, all_but(inner.modes, trigger), inner.modes)
 
   outer = inner.without(trigger)
-  proof order_is_ignored(design.tokens, token, outer, all_but(inner.modes, trigger))
+  proof same_modes_agree(design.tokens, token, outer.modes, all_but(inner.modes, trigger))
   design.tokens[token].rule_in(outer).value == design.tokens[token].rule_in(inner).value
     and design.resolve(token, outer) == design.resolve(token, inner)
 }

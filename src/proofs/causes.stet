@@ -1,6 +1,6 @@
 part of causes
 
-import ../meaning { applies, definition, is_strongest, strongest }
+import ../meaning { applies, definition, ends_within, is_strongest, strongest }
 
 // The strongest rule stays the strongest when modes that it doesn't need are switched off.
 pub proof fn rule_survives(rules: [Rule], active: [Size], fewer: [Size]) {
@@ -32,34 +32,421 @@ pub proof fn some_rule_is_strongest(rules: [Rule], active: [Size]) {
   }
 }
 
-proof fn chain_survives(tokens: [Token], token: Size, active: [Size], fewer: [Size], links: Int) {
-  require is_subset(needs(tokens, token, active, links), fewer), is_subset(fewer, active)
-  decreases max(links, 0)
-  claim follow(tokens, token, fewer, links) == follow(tokens, token, active, links)
-  claim needs(tokens, token, fewer, links) == needs(tokens, token, active, links)
-  claim if links > 0 {
-    rule_of(tokens, token, fewer) == rule_of(tokens, token, active)
+// A chain keeps its rules when modes that aren't in its cause are switched off.
+pub proof fn chain_survives(tokens: [Token], chain: [Size], active: [Size], fewer: [Size]) {
+  require is_subset(cause_in(tokens, chain, active), fewer), is_subset(fewer, active)
+  decreases chain.size
+  claim every link in chain {
+    rule_of(tokens, link, fewer) == rule_of(tokens, link, active)
   }
 
-  if links > 0 {
-    chain_survives(tokens, token, active, fewer, links - 1)
-    link = follow(tokens, token, active, links - 1)
-    if link < tokens.size { rule_survives(tokens[link].rules, active, fewer) }
+  claim cause_in(tokens, chain, fewer) == cause_in(tokens, chain, active)
+
+  if chain.last() is some(last) {
+    chain_survives(tokens, chain[..chain.size - 1], active, fewer)
+    if last < tokens.size { rule_survives(tokens[last].rules, active, fewer) }
   }
 }
 
-// Switching off modes that aren't in a token's cause changes nothing about it.
-pub proof fn only_the_cause_matters(tokens: [Token], token: Size, active: [Size], fewer: [Size]) {
-  require is_subset(cause_in(tokens, token, active), fewer), is_subset(fewer, active)
-  claim intended(tokens, token, fewer) == intended(tokens, token, active)
-  claim definition(tokens, token, fewer) == definition(tokens, token, active)
-  claim cause_in(tokens, token, fewer) == cause_in(tokens, token, active)
+// The last token's rule has no part in getting to it.
+pub proof fn stays_a_chain(
+  tokens: [Token],
+  token: Size,
+  chain: [Size],
+  active: [Size],
+  fewer: [Size],
+) {
+  require is_chain_from(tokens, token, active, chain), is_subset(fewer, active)
+  require is_subset(cause_in(tokens, chain[..chain.size - 1], active), fewer)
+  claim is_chain_from(tokens, token, fewer, chain)
 
-  if tokens.size > 0 {
-    chain_survives(tokens, token, active, fewer, tokens.size - 1)
-    last = follow(tokens, token, active, tokens.size - 1)
-    if last < tokens.size { rule_survives(tokens[last].rules, active, fewer) }
+  start = chain[..chain.size - 1]
+  chain_survives(tokens, start, active, fewer)
+  prove every at in 0..start.size {
+    rule_of(tokens, start[at], fewer) == rule_of(tokens, chain[at], active)
   }
+}
+
+proof fn is_whole(inner: ModeSet, outer: ModeSet) {
+  require is_subset(inner.modes, outer.modes)
+  claim (inner == outer) == is_subset(outer.modes, inner.modes)
+
+  mode_set.subset_is_weaker(inner, outer)
+  if is_subset(outer.modes, inner.modes) { mode_set.subset_is_weaker(outer, inner) }
+}
+
+spec fn needs_all(tokens: [Token], chain: [Size], active: ModeSet) -> Bool {
+  is_subset(active.modes, cause_in(tokens, chain, active.modes))
+}
+
+spec fn has_noted(tokens: [Token], active: ModeSet, chain: [Size], found: Survey) -> Bool {
+  chain.last() is some(last)
+    and (found.is_cause or not needs_all(tokens, chain, active))
+    and (found.beyond.has(last) or not needs_all(tokens, chain[..chain.size - 1], active))
+}
+
+spec fn is_survey(tokens: [Token], token: Size, active: ModeSet, found: Survey) -> Bool {
+  opaque
+  every chain: AnyChain {
+    if is_chain_from(tokens, token, active.modes, chain.links) {
+      has_noted(tokens, active, chain.links, found)
+    }
+  }
+}
+
+spec fn modes_after(tokens: [Token], active: ModeSet, visit: Visit) -> [Size] {
+  visit.needed.modes + modes_behind(tokens, visit.token, active.modes)
+}
+
+spec fn has_visit(visits: [Visit], token: Size, needed: [Size]) -> Bool {
+  any visit in visits {
+    visit.token == token and is_subset(needed, visit.needed.modes)
+  }
+}
+
+spec fn is_followed(tokens: [Token], active: ModeSet, visit: Visit, visits: [Visit]) -> Bool {
+  every target in targets_in(tokens, visit.token, active.modes) {
+    has_visit(visits, target, modes_after(tokens, active, visit))
+  }
+}
+
+spec fn is_noted(tokens: [Token], active: ModeSet, visit: Visit, found: Survey) -> Bool {
+  (found.is_cause or not is_subset(active.modes, modes_after(tokens, active, visit)))
+    and (found.beyond.has(visit.token) or not is_subset(active.modes, visit.needed.modes))
+}
+
+proof fn chain_is_visited(
+  tokens: [Token],
+  token: Size,
+  active: ModeSet,
+  visits: [Visit],
+  chain: [Size],
+) {
+  require has_visit(visits, token, []),
+    every visit in visits { is_followed(tokens, active, visit, visits) }
+  require is_chain_from(tokens, token, active.modes, chain)
+  decreases chain.size
+  claim has_visit(
+    visits,
+    chain[chain.size - 1],
+    cause_in(tokens, chain[..chain.size - 1], active.modes),
+  )
+
+  start = chain[..chain.size - 1]
+  if start.last() is some(previous) {
+    chain_is_visited(tokens, token, active, visits, start)
+    prove targets_in(tokens, previous, active.modes).has(chain[chain.size - 1])
+    before = cause_in(tokens, start[..start.size - 1], active.modes)
+    if visits.first_where(
+      visit => visit.token == previous and is_subset(before, visit.needed.modes)
+    ) is some(visit) {
+      prove has_visit(visits, chain[chain.size - 1], modes_after(tokens, active, visit))
+      prove is_subset(cause_in(tokens, start, active.modes), modes_after(tokens, active, visit))
+    }
+  }
+}
+
+proof fn survey_is_whole(
+  tokens: [Token],
+  token: Size,
+  active: ModeSet,
+  visits: [Visit],
+  found: Survey,
+) {
+  require has_visit(visits, token, []),
+    every visit in visits { is_followed(tokens, active, visit, visits) }
+  require every visit in visits { is_noted(tokens, active, visit, found) }
+  claim is_survey(tokens, token, active, found)
+
+  prove every chain: AnyChain {
+    if is_chain_from(tokens, token, active.modes, chain.links) {
+      has_noted(tokens, active, chain.links, found)
+    }
+  } by {
+    chain_is_visited(tokens, token, active, visits, chain.links)
+  }
+}
+
+// Whether the search has queued the cause together with the modes of each of these rules.
+spec fn is_widened(
+  cause: ModeSet,
+  rules: [Rule],
+  exclusive: [ModeSet],
+  queued: Set<ModeSet>,
+) -> Bool {
+  every rule in rules {
+    applies(rule, cause.modes)
+      or not are_compatible(cause.modes + rule.modes.modes, exclusive)
+      or any wider in queued { wider.is_union_of(cause, rule.modes) }
+  }
+}
+
+// Whether nothing was dropped, and all that was added is declared and still waiting.
+spec fn only_queues(
+  exclusive: [ModeSet],
+  old_queued: Set<ModeSet>,
+  old_queue: [ModeSet],
+  queued: Set<ModeSet>,
+  queue: [ModeSet],
+) -> Bool {
+  (every modes in old_queued { queued.has(modes) })
+    and (every modes in old_queue { queue.has(modes) })
+    and (every modes in queued { old_queued.has(modes) or queue.has(modes) })
+    and every modes in queue {
+      old_queue.has(modes) or are_compatible(modes.modes, exclusive)
+    }
+}
+
+spec fn is_extended(
+  tokens: [Token],
+  exclusive: [ModeSet],
+  active: ModeSet,
+  chain: [Size],
+  causes: Set<ModeSet>,
+  queued: Set<ModeSet>,
+) -> Bool {
+  chain.last() is some(last)
+    and (causes.has(active) or not needs_all(tokens, chain, active))
+    and if needs_all(tokens, chain[..chain.size - 1], active) {
+      last < tokens.size and is_widened(active, tokens[last].rules, exclusive, queued)
+    }
+}
+
+// Whether the search has dealt with every chain that needs all of the active modes.
+spec fn is_explored(
+  tokens: [Token],
+  token: Size,
+  exclusive: [ModeSet],
+  active: ModeSet,
+  causes: Set<ModeSet>,
+  queued: Set<ModeSet>,
+) -> Bool {
+  opaque
+  intended(tokens, token, active.modes) is not none and every chain: AnyChain {
+    if is_chain_from(tokens, token, active.modes, chain.links) {
+      is_extended(tokens, exclusive, active, chain.links, causes, queued)
+    }
+  }
+}
+
+proof fn stays_explored(
+  tokens: [Token],
+  token: Size,
+  exclusive: [ModeSet],
+  active: ModeSet,
+  old_causes: Set<ModeSet>,
+  old_queued: Set<ModeSet>,
+  causes: Set<ModeSet>,
+  queued: Set<ModeSet>,
+) {
+  require is_explored(tokens, token, exclusive, active, old_causes, old_queued)
+  require every cause in old_causes { causes.has(cause) },
+    every modes in old_queued { queued.has(modes) }
+  claim is_explored(tokens, token, exclusive, active, causes, queued)
+}
+
+proof fn becomes_explored(
+  tokens: [Token],
+  token: Size,
+  exclusive: [ModeSet],
+  active: ModeSet,
+  found: Survey,
+  causes: Set<ModeSet>,
+  queued: Set<ModeSet>,
+) {
+  require intended(tokens, token, active.modes) is not none, is_survey(tokens, token, active, found)
+  require causes.has(active) or not found.is_cause
+  require every link in found.beyond {
+    link < tokens.size and is_widened(active, tokens[link].rules, exclusive, queued)
+  }
+
+  claim is_explored(tokens, token, exclusive, active, causes, queued)
+}
+
+spec fn is_finished(
+  tokens: [Token],
+  token: Size,
+  exclusive: [ModeSet],
+  causes: Set<ModeSet>,
+  queued: Set<ModeSet>,
+) -> Bool {
+  (any modes in queued { modes.modes.size == 0 })
+    and every modes in queued { is_explored(tokens, token, exclusive, modes, causes, queued) }
+}
+
+spec fn has_cause(sets: Set<ModeSet>, tokens: [Token], chain: [Size], active: [Size]) -> Bool {
+  any modes in sets { modes.has_just(cause_in(tokens, chain, active)) }
+}
+
+proof fn chain_is_extended(
+  tokens: [Token],
+  token: Size,
+  exclusive: [ModeSet],
+  active: ModeSet,
+  chain: [Size],
+  causes: Set<ModeSet>,
+  queued: Set<ModeSet>,
+) {
+  require is_explored(tokens, token, exclusive, active, causes, queued)
+  require is_chain_from(tokens, token, active.modes, chain)
+  claim is_extended(tokens, exclusive, active, chain, causes, queued)
+  claim intended(tokens, token, active.modes) is not none
+
+  prove is_chain_from(tokens, token, active.modes, AnyChain { links: chain }.links)
+}
+
+// In the cause of all but its last link, a chain is already there, and is widened by that link's
+// rules.
+proof fn one_more_link(
+  tokens: [Token],
+  token: Size,
+  exclusive: [ModeSet],
+  causes: Set<ModeSet>,
+  queued: Set<ModeSet>,
+  active: [Size],
+  chain: [Size],
+  modes: ModeSet,
+) {
+  require queued.has(modes), is_explored(tokens, token, exclusive, modes, causes, queued)
+  require are_compatible(active, exclusive), is_chain_from(tokens, token, active, chain)
+  require modes.has_just(cause_in(tokens, chain[..chain.size - 1], active))
+  claim has_cause(queued, tokens, chain, active)
+
+  (start, last) = (chain[..chain.size - 1], chain[chain.size - 1])
+  chain_survives(tokens, start, active, modes.modes)
+  stays_a_chain(tokens, token, chain, active, modes.modes)
+  chain_is_extended(tokens, token, exclusive, modes, chain, causes, queued)
+  prove needs_all(tokens, start, modes)
+  if rule_of(tokens, last, active) is some(rule) {
+    prove is_widened(modes, tokens[last].rules, exclusive, queued)
+    prove cause_in(tokens, chain, active) == cause_in(tokens, start, active) + rule.modes.modes
+    subset_is_compatible(modes.modes + rule.modes.modes, active, exclusive)
+    prove every wider in queued {
+      if wider.is_union_of(modes, rule.modes) { wider.has_just(cause_in(tokens, chain, active)) }
+    }
+
+    prove if applies(rule, modes.modes) { modes.has_just(cause_in(tokens, chain, active)) }
+  }
+}
+
+proof fn search_reaches(
+  tokens: [Token],
+  token: Size,
+  exclusive: [ModeSet],
+  causes: Set<ModeSet>,
+  queued: Set<ModeSet>,
+  active: [Size],
+  chain: [Size],
+) {
+  require is_finished(tokens, token, exclusive, causes, queued), are_compatible(active, exclusive)
+  require chain.is_empty() or is_chain_from(tokens, token, active, chain)
+  decreases chain.size
+  claim has_cause(queued, tokens, chain, active)
+
+  if chain.is_empty() { return }
+  start = chain[..chain.size - 1]
+  search_reaches(tokens, token, exclusive, causes, queued, active, start)
+  prove every modes in queued {
+    if modes.has_just(cause_in(tokens, start, active)) { has_cause(queued, tokens, chain, active) }
+  } by {
+    one_more_link(tokens, token, exclusive, causes, queued, active, chain, modes)
+  }
+}
+
+// The search has met each chain in its cause, and found no circle there.
+proof fn chain_is_found(
+  tokens: [Token],
+  token: Size,
+  exclusive: [ModeSet],
+  causes: Set<ModeSet>,
+  queued: Set<ModeSet>,
+  active: [Size],
+  chain: [Size],
+) {
+  require is_finished(tokens, token, exclusive, causes, queued), are_compatible(active, exclusive)
+  require is_chain_from(tokens, token, active, chain)
+  claim has_cause(causes, tokens, chain, active) and chain.size <= tokens.size
+
+  search_reaches(tokens, token, exclusive, causes, queued, active, chain)
+  prove every modes in queued {
+    if modes.has_just(cause_in(tokens, chain, active)) {
+      causes.has(modes) and chain.size <= tokens.size
+    }
+  } by {
+    chain_survives(tokens, chain, active, modes.modes)
+    stays_a_chain(tokens, token, chain, active, modes.modes)
+    chain_is_extended(tokens, token, exclusive, modes, chain, causes, queued)
+    resolve.chain_is_short(tokens, modes.modes, chain, tokens.size)
+  }
+}
+
+// A chain that's longer than the depth, if the token has one.
+spec fn long_chain(tokens: [Token], token: Size, active: [Size], depth: Int) -> [Size] {
+  decreases max(depth, 0)
+  claim result.size > 0 and result[0] == token
+
+  if depth <= 0 { return [token] }
+  targets = targets_in(tokens, token, active)
+  next = targets.first_where(target => not ends_within(tokens, target, active, depth - 1))
+    else return [token]
+  [token] + long_chain(tokens, next, active, depth - 1)
+}
+
+proof fn has_long_chain(tokens: [Token], token: Size, active: [Size], depth: Int) {
+  spec chain = long_chain(tokens, token, active, depth)
+
+  require are_complete(tokens), token < tokens.size, not ends_within(tokens, token, active, depth)
+  decreases max(depth, 0)
+
+  claim is_chain(tokens, active, chain) and chain.size > depth
+
+  resolve.has_definition(tokens, token, active)
+  if chain.size > 1 { has_long_chain(tokens, chain[1], active, depth - 1) }
+}
+
+proof fn no_cause_is_missed(
+  tokens: [Token],
+  token: Size,
+  exclusive: [ModeSet],
+  causes: Set<ModeSet>,
+  queued: Set<ModeSet>,
+) {
+  require is_finished(tokens, token, exclusive, causes, queued),
+    are_complete(tokens),
+    token < tokens.size
+  require every cause in causes { are_compatible(cause.modes, exclusive) }
+  claim covers_all(tokens, token, exclusive, causes)
+
+  prove every active: AnyModes {
+    if are_compatible(active.modes, exclusive) { covers(tokens, token, causes, active.modes) }
+  } by {
+    if not ends_within(tokens, token, active.modes, tokens.size) {
+      has_long_chain(tokens, token, active.modes, tokens.size)
+      chain = long_chain(tokens, token, active.modes, tokens.size)
+      chain_is_found(tokens, token, exclusive, causes, queued, active.modes, chain)
+    }
+
+    prove every chain: AnyChain {
+      if is_chain_from(tokens, token, active.modes, chain.links) {
+        has_cause(causes, tokens, chain.links, active.modes)
+      }
+    } by {
+      chain_is_found(tokens, token, exclusive, causes, queued, active.modes, chain.links)
+    }
+  }
+}
+
+pub proof fn has_value(
+  tokens: [Token],
+  token: Size,
+  exclusive: [ModeSet],
+  causes: Set<ModeSet>,
+  active: [Size],
+) {
+  require covers_all(tokens, token, exclusive, causes), are_compatible(active, exclusive)
+  claim intended(tokens, token, active) is not none
+
+  prove covers(tokens, token, causes, active)
 }
 
 pub proof fn is_covered(
@@ -68,15 +455,28 @@ pub proof fn is_covered(
   exclusive: [ModeSet],
   causes: Set<ModeSet>,
   active: [Size],
+  chain: [Size],
 ) {
   require covers_all(tokens, token, exclusive, causes), are_compatible(active, exclusive)
-  claim covers(tokens, token, causes, active)
+  require is_chain_from(tokens, token, active, chain)
+  claim any cause in causes { cause.has_just(cause_in(tokens, chain, active)) }
+
+  prove covers(tokens, token, causes, active)
+  prove is_chain_from(tokens, token, active, AnyChain { links: chain }.links)
 }
 
-pub proof fn order_is_ignored(tokens: [Token], token: Size, set: ModeSet, listed: [Size]) {
-  require set.has_just(listed)
-  claim intended(tokens, token, set.modes) == intended(tokens, token, listed)
-  claim definition(tokens, token, set.modes) == definition(tokens, token, listed)
+pub proof fn same_modes_agree(tokens: [Token], token: Size, active: [Size], same: [Size]) {
+  require is_subset(active, same), is_subset(same, active)
+  claim intended(tokens, token, same) == intended(tokens, token, active)
+  claim every at: Size {
+    definition(tokens, at, same) == definition(tokens, at, active)
+  }
 
-  only_the_cause_matters(tokens, token, listed, set.modes)
+  prove every at: Size {
+    definition(tokens, at, same) == definition(tokens, at, active)
+  } by {
+    if at < tokens.size { rule_survives(tokens[at].rules, active, same) }
+  }
+
+  meaning.only_definitions_matter(tokens, same, tokens, active, token, tokens.size)
 }

@@ -1,24 +1,59 @@
 part of meaning
 
-pub proof fn chain_stops(tokens: [Token], token: Size, active: [Size], end: Int, links: Int) {
-  require 0 <= end <= links
-  require definition(tokens, follow(tokens, token, active, end), active) is not some(:alias(_))
-  decreases links
-  claim follow(tokens, token, active, links) == follow(tokens, token, active, end)
+// A depth that's enough gives the same text as any greater one.
+pub proof fn depth_is_ignored(tokens: [Token], token: Size, active: [Size], depth: Int, more: Int) {
+  require ends_within(tokens, token, active, depth), depth <= more
+  decreases max(depth, 0)
+  claim ends_within(tokens, token, active, more)
+  claim text_within(tokens, token, active, more) == text_within(tokens, token, active, depth)
 
-  if links > end { chain_stops(tokens, token, active, end, links - 1) }
+  targets = targets_in(tokens, token, active)
+  prove every target in targets {
+    ends_within(tokens, target, active, more - 1)
+      and text_within(tokens, target, active, more - 1)
+        == text_within(tokens, target, active, depth - 1)
+  } by {
+    depth_is_ignored(tokens, target, active, depth - 1, more - 1)
+  }
+
+  prove texts_within(tokens, targets, active, more - 1)
+    == texts_within(tokens, targets, active, depth - 1)
 }
 
-pub proof fn follow_from_target(
+pub proof fn only_definitions_matter(
   tokens: [Token],
-  token: Size,
-  target: Size,
   active: [Size],
-  links: Int,
+  others: [Token],
+  modes: [Size],
+  token: Size,
+  depth: Int,
 ) {
-  require links >= 0, follow(tokens, token, active, 1) == target
-  decreases links
-  claim follow(tokens, target, active, links) == follow(tokens, token, active, links + 1)
+  require every at: Size {
+    definition(tokens, at, active) == definition(others, at, modes)
+  }
 
-  if links > 0 { follow_from_target(tokens, token, target, active, links - 1) }
+  decreases max(depth, 0)
+  claim ends_within(tokens, token, active, depth) == ends_within(others, token, modes, depth)
+  claim text_within(tokens, token, active, depth) == text_within(others, token, modes, depth)
+
+  if depth <= 0 { return }
+  targets = targets_in(tokens, token, active)
+  prove every target in targets {
+    ends_within(tokens, target, active, depth - 1) == ends_within(others, target, modes, depth - 1)
+      and text_within(tokens, target, active, depth - 1)
+        == text_within(others, target, modes, depth - 1)
+  } by {
+    only_definitions_matter(tokens, active, others, modes, target, depth - 1)
+  }
+
+  prove texts_within(tokens, targets, active, depth - 1)
+    == texts_within(others, targets, modes, depth - 1)
+}
+
+pub proof fn fills_to_first_hole(template: [u8], texts: [List<u8>], end: Int) {
+  require 0 <= end <= template.size, every at in 0..end { template[at] != hole }
+  decreases end
+  claim filled(template, texts) == template[..end] + filled(template[end..], texts)
+
+  if end > 0 { fills_to_first_hole(template[1..], texts, end - 1) }
 }

@@ -1,8 +1,8 @@
 part of plan
 
 import ../cascade { computed, declared_in, declared_on, modes_on, sets, winning_block }
-import ../causes { is_covered }
-import ../meaning { definition, follow, intended }
+import ../causes { has_value }
+import ../meaning { definition, ends_within, intended, intended_texts, targets_of }
 import ../trigger as one_mode { is_alike }
 
 // Whether the declaration is one that its token's selectors ask for.
@@ -198,39 +198,31 @@ proof fn computes_intended(
   require carries_out(design, plans, blocks),
     path.size > 0,
     are_compatible(active, design.exclusive)
-  require definition(design.tokens, follow(design.tokens, token, active, left), active)
-    is some(:literal(_))
-  require token < design.tokens.size
+  require token < design.tokens.size, ends_within(design.tokens, token, active, left)
   decreases (path.size, left)
 
   claim computed(blocks, path, token, design.tokens.size, left)
     == intended(design.tokens, token, active)
 
+  count = design.tokens.size
+  prove design.has_every_cause()
   element_is_right(design, plans, blocks, path, token)
-  chain_ends(design, token, active)
-  meaning.references_follow(design.tokens, token, active)
-  if declared_on(blocks, path, token) is none {
-    parent = path[..path.size - 1]
-    computes_intended(design, plans, blocks, parent, token, design.tokens.size)
-  } else if declared_on(blocks, path, token) is some(:alias(target)) {
-    meaning.follow_from_target(design.tokens, token, target, active, left - 1)
-    computes_intended(design, plans, blocks, path, target, left - 1)
-  }
-}
+  has_value(design.tokens, token, design.exclusive, design.causes[token], active)
+  if declared_on(blocks, path, token) is some(value) {
+    meaning.references_follow(design.tokens, token, active)
+    targets = targets_of(value)
+    prove every target in targets {
+      computed(blocks, path, target, count, left - 1) == intended(design.tokens, target, active)
+    } by {
+      computes_intended(design, plans, blocks, path, target, left - 1)
+    }
 
-proof fn chain_ends(design: Design, token: Size, active: [Size]) {
-  require design.has_every_cause(),
-    token < design.tokens.size,
-    are_compatible(active, design.exclusive)
-  claim intended(design.tokens, token, active) is not none
-  claim definition(design.tokens, follow(design.tokens, token, active, design.tokens.size), active)
-    is some(:literal(_))
-  claim if definition(design.tokens, token, active) is some(:alias(target)) {
-    target < design.tokens.size
+    results = targets.map(target => computed(blocks, path, target, count, left - 1))
+    prove not results.any(text => text is none)
+    prove results.map(text => text else []) == intended_texts(design.tokens, targets, active)
+  } else {
+    computes_intended(design, plans, blocks, path[..path.size - 1], token, count)
   }
-
-  // The search for causes has resolved the token in every declared combination.
-  is_covered(design.tokens, token, design.exclusive, design.causes[token], active)
 }
 
 proof fn sheet_is_right(design: Design, plans: [Selectors], groups: Groups, blocks: [Block]) {
@@ -252,6 +244,7 @@ proof fn sheet_is_right(design: Design, plans: [Selectors], groups: Groups, bloc
       }
     }
   } by {
+    has_value(design.tokens, token, design.exclusive, design.causes[token], modes_on(path))
     computes_intended(design, plans, blocks, path, token, count)
   }
 }

@@ -61,24 +61,3 @@ proof fn repeat_can_go(
     agrees_in(rules, fewer, rule, exclusive, active.modes)
   }
 }
-
-proof fn chains_agree(
-  tokens: [Token],
-  others: [Token],
-  exclusive: [ModeSet],
-  token: Size,
-  active: [Size],
-  links: Int,
-) {
-  spec link = follow(tokens, token, active, links)
-
-  require mean_the_same(tokens, others, exclusive), are_compatible(active, exclusive)
-  decreases max(links, 0)
-
-  claim link == follow(others, token, active, links)
-  claim definition(tokens, link, active) == definition(others, link, active)
-
-  if links > 0 {
-    chains_agree(tokens, others, exclusive, token, active, links - 1)
-  }
-}

@@ -1,16 +1,115 @@
 part of resolve
 
+import ../meaning {
+  depth_is_ignored, ends_within, filled, intended_texts, references_follow, text_within,
+}
+
 pub proof fn circle_has_no_value(tokens: [Token], active: [Size], chain: [Size]) {
   require is_circle(tokens, active, chain)
   claim chain[0] < tokens.size and intended(tokens, chain[0], active) is none
 
-  stays_in_circle(tokens, active, chain, tokens.size - 1)
+  prove targets_in(tokens, chain[0], active).has(chain[1])
+
+  circle_never_ends(tokens, active, chain, 0, tokens.size)
 }
 
-proof fn stays_in_circle(tokens: [Token], active: [Size], chain: [Size], links: Int) {
-  require is_circle(tokens, active, chain), links >= 0
-  decreases links
-  claim any at in 1..chain.size { follow(tokens, chain[0], active, links) == chain[at - 1] }
+proof fn circle_never_ends(tokens: [Token], active: [Size], chain: [Size], at: Int, depth: Int) {
+  require is_circle(tokens, active, chain), 0 <= at < chain.size - 1
+  decreases max(depth, 0)
+  claim not ends_within(tokens, chain[at], active, depth)
 
-  if links > 0 { stays_in_circle(tokens, active, chain, links - 1) }
+  prove targets_in(tokens, chain[at], active).has(chain[at + 1])
+
+  if depth > 0 {
+    circle_never_ends(
+      tokens,
+      active,
+      chain,
+      if at + 2 < chain.size { at + 1 } else { 0 },
+      depth - 1,
+    )
+  }
+}
+
+pub proof fn chain_is_short(tokens: [Token], active: [Size], chain: [Size], depth: Int) {
+  require chain.size > 0,
+    is_chain(tokens, active, chain),
+    ends_within(tokens, chain[0], active, depth)
+  decreases chain.size
+  claim chain.size <= depth
+
+  if chain.size > 1 {
+    prove targets_in(tokens, chain[0], active).has(chain[1])
+    chain_is_short(tokens, active, chain[1..], depth - 1)
+  }
+}
+
+pub proof fn has_definition(tokens: [Token], token: Size, active: [Size]) {
+  require are_complete(tokens), token < tokens.size
+  claim definition(tokens, token, active) is some(value) and is_well_formed(value)
+  claim every target in targets_in(tokens, token, active) { target < tokens.size }
+
+  causes.some_rule_is_strongest(tokens[token].rules, active)
+}
+
+// A chain from a cleared token only meets others, so it's no longer than their number.
+spec fn are_cleared(tokens: [Token], active: [Size], cleared: Set<Size>, depth: Int) -> Bool {
+  every token in cleared {
+    token < tokens.size and ends_within(tokens, token, active, depth)
+  }
+}
+
+proof fn stay_cleared(tokens: [Token], active: [Size], cleared: Set<Size>) {
+  require are_cleared(tokens, active, cleared, cleared.size)
+  claim are_cleared(tokens, active, cleared, cleared.size + 1)
+  claim are_cleared(tokens, active, cleared, tokens.size)
+
+  pigeonhole_in_range(cleared.keys(), token => Int(token), 0, tokens.size)
+  prove every token in cleared {
+    ends_within(tokens, token, active, cleared.size + 1)
+      and ends_within(tokens, token, active, tokens.size)
+  } by {
+    depth_is_ignored(tokens, token, active, cleared.size, cleared.size + 1)
+    depth_is_ignored(tokens, token, active, cleared.size, tokens.size)
+  }
+}
+
+spec fn have_values(tokens: [Token], active: [Size], targets: [Size]) -> Bool {
+  every target in targets { intended(tokens, target, active) is not none }
+}
+
+spec fn text_of(tokens: [Token], active: [Size], token: Size?) -> [u8] {
+  if token is some(at) { text_within(tokens, at, active, tokens.size) } else { [] }
+}
+
+spec fn unwritten(tokens: [Token], active: [Size], pending: [Rest]) -> [u8] {
+  rest = pending.last() else return []
+  filled(rest.template.bytes, intended_texts(tokens, rest.targets, active))
+    + unwritten(tokens, active, pending[..pending.size - 1])
+}
+
+// Each alias in a chain has the value of the literal or formula that ends it.
+pub proof fn aliases_agree(tokens: [Token], start: Size, active: [Size], chain: [Size]) {
+  require is_whole_chain(tokens, start, active, chain), intended(tokens, start, active) is not none
+  decreases chain.size
+  claim intended(tokens, start, active) == intended(tokens, chain[chain.size - 1], active)
+
+  if chain.size > 1 {
+    prove definition(tokens, start, active) == :alias(chain[1])
+    meaning.alias_follows(tokens, start, active)
+    aliases_agree(tokens, chain[1], active, chain[1..])
+  }
+}
+
+pub proof fn kind_is_kept(tokens: [Token], token: Size, active: [Size], text: Str, depth: Int) {
+  require kinds_agree(tokens), token < tokens.size, ends_within(tokens, token, active, depth)
+  require intended(tokens, token, active) == text.bytes
+  decreases max(depth, 0)
+  claim is_of_kind(tokens, active, text, tokens[token].kind)
+
+  meaning.alias_follows(tokens, token, active)
+  if definition(tokens, token, active) is some(value) {
+    prove has_kind(tokens, value, tokens[token].kind)
+    if value is :alias(target) { kind_is_kept(tokens, target, active, text, depth - 1) }
+  }
 }

@@ -1,6 +1,7 @@
 part of selectors
 
-import ../causes as search { is_covered, only_the_cause_matters }
+import ../causes as search { same_modes_agree }
+import ../probes { cause_is_known, only_the_cause_matters, probe_between }
 
 spec fn is_extended(
   earlier: Selectors,
@@ -103,8 +104,12 @@ proof fn irrelevant_is_right(design: Design, token: Size, selectors: Selectors, 
       is_right_in(design, token, selectors, trigger, active.modes)
     }
   } by {
-    is_covered(design.tokens, token, design.exclusive, design.causes[token], active.modes)
-    only_the_cause_matters(design.tokens, token, active.modes, all_but(active.modes, trigger))
+    (tokens, exclusive, causes) = (design.tokens, design.exclusive, design.causes[token])
+    outer = all_but(active.modes, trigger)
+    probe = probe_between(tokens, token, outer, active.modes)
+    cause_is_known(tokens, token, exclusive, causes, active.modes, probe)
+    only_the_cause_matters(tokens, token, exclusive, causes, active.modes, outer, probe)
+    prove is_alike(tokens, token, outer, active.modes)
   }
 }
 
@@ -158,9 +163,9 @@ pub proof fn inheriting_is_right(
     right_anywhere(design, token, selectors, trigger, outer + own)
     prove is_alike(design.tokens, token, all_but(outer + own, trigger), outer + own)
     if (outer + others).has(trigger) {
-      only_the_cause_matters(design.tokens, token, outer + own, outer + others)
+      same_modes_agree(design.tokens, token, outer + own, outer + others)
     } else {
-      only_the_cause_matters(design.tokens, token, all_but(outer + own, trigger), outer + others)
+      same_modes_agree(design.tokens, token, all_but(outer + own, trigger), outer + others)
     }
   }
 }

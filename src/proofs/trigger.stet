@@ -1,9 +1,9 @@
 part of trigger
 
-import ../causes as search {
-  cause_in, covers_all, is_cause, is_covered, only_the_cause_matters, order_is_ignored,
-  rule_survives,
-}
+import ../causes as search { covers_all, has_value, rule_survives, same_modes_agree }
+import ../probes { agree_at, cause_at, cause_is_known, only_the_cause_matters, probe_between }
+import ../resolve { are_complete }
+import ../terms { Step }
 
 // What stays the same while one token is planned for one trigger.
 spec data Job {
@@ -156,6 +156,7 @@ proof fn declares(job: Job, earlier: Progress, added: Rule, seen: Set<ModeSet>) 
 
 spec fn is_done(job: Job, done: Progress) -> Bool {
   is_on_track(job, done.seen, done.visited, done.declared)
+    and are_complete(job.tokens)
     and covers_all(job.tokens, job.token, job.exclusive, job.causes)
     and every modes in done.seen { done.visited.has(modes) }
 }
@@ -175,8 +176,7 @@ proof fn winner_is_right(job: Job, done: Progress, active: [Size], winner: Rule)
   require done.declared.has(winner), is_strongest(winner, done.declared, active)
   claim definition(job.tokens, job.token, active) == winner.value
 
-  is_covered(job.tokens, job.token, job.exclusive, job.causes, active)
-  meaning.references_follow(job.tokens, job.token, active)
+  has_value(job.tokens, job.token, job.exclusive, job.causes, active)
   if meaning.rule_of(job.tokens, job.token, active) is some(hidden)
       and hidden.value != winner.value {
     rules = job.tokens[job.token].rules
@@ -191,49 +191,63 @@ proof fn winner_is_right(job: Job, done: Progress, active: [Size], winner: Rule)
   }
 }
 
-// The token is the same in the union of the two causes as it is in all of the active modes, both
+// A probe finds the same in the union of its two causes as it does in all of the active modes, both
 // with the trigger and without it.
-proof fn union_is_alike(job: Job, done: Progress, active: [Size], modes: ModeSet) {
+proof fn union_agrees(job: Job, done: Progress, active: [Size], modes: ModeSet, probe: [Step]) {
   spec outer = all_but(active, job.trigger)
 
   require is_done(job, done),
     are_compatible(active, job.exclusive),
     not any_applies(done.declared, active)
   require done.seen.has(modes), is_subset(modes.modes, active)
-  require is_subset(cause_in(job.tokens, job.token, active), modes.modes)
-  require is_subset(cause_in(job.tokens, job.token, outer), modes.modes)
+  require is_subset(cause_at(job.tokens, job.token, active, probe), modes.modes)
+  require is_subset(cause_at(job.tokens, job.token, outer, probe), modes.modes)
 
-  claim is_alike(job.tokens, job.token, outer, active)
+  claim agree_at(job.tokens, job.token, outer, active, probe)
 
   was_visited(job, done, modes, active)
   prove not any_applies(done.declared, modes.modes)
-  only_the_cause_matters(job.tokens, job.token, active, modes.modes)
-  only_the_cause_matters(job.tokens, job.token, outer, all_but(modes.modes, job.trigger))
+  fewer = all_but(modes.modes, job.trigger)
+  prove is_alike(job.tokens, job.token, fewer, modes.modes)
+  mode_set.subset_is_compatible(outer, active, job.exclusive)
+  only_the_cause_matters(
+    job.tokens, job.token, job.exclusive, job.causes, active, modes.modes, probe,
+  )
+  only_the_cause_matters(job.tokens, job.token, job.exclusive, job.causes, outer, fewer, probe)
 }
 
-proof fn inheriting_is_right(job: Job, done: Progress, active: [Size], cause: ModeSet) {
+proof fn inheriting_is_right(
+  job: Job,
+  done: Progress,
+  active: [Size],
+  cause: ModeSet,
+  probe: [Step],
+) {
   spec outer = all_but(active, job.trigger)
 
   require is_done(job, done),
     are_compatible(active, job.exclusive),
     not any_applies(done.declared, active)
-  require job.causes.has(cause), is_cause(job.tokens, job.token, active, cause)
+  require job.causes.has(cause), cause.has_just(cause_at(job.tokens, job.token, active, probe))
 
-  claim is_alike(job.tokens, job.token, outer, active)
+  claim agree_at(job.tokens, job.token, outer, active, probe)
 
   if not cause.has(job.trigger) {
-    only_the_cause_matters(job.tokens, job.token, active, outer)
-  } else if not is_alike(job.tokens, job.token, outer, active) {
+    only_the_cause_matters(job.tokens, job.token, job.exclusive, job.causes, active, outer, probe)
+  } else if not agree_at(job.tokens, job.token, outer, active, probe) {
     was_visited(job, done, cause, active)
     prove not any_applies(done.declared, cause.modes)
-    is_covered(job.tokens, job.token, job.exclusive, job.causes, outer)
-    prove every other in job.causes { not is_cause(job.tokens, job.token, outer, other) } by {
+    mode_set.subset_is_compatible(outer, active, job.exclusive)
+    cause_is_known(job.tokens, job.token, job.exclusive, job.causes, outer, probe)
+    prove every other in job.causes {
+      not other.has_just(cause_at(job.tokens, job.token, outer, probe))
+    } by {
       prove every modes in done.seen { not modes.is_union_of(cause, other) } by {
         prove is_subset(cause.modes, active) and is_subset(other.modes, outer)
         prove is_subset(other.modes, active)
         prove is_subset(modes.modes, active)
-        prove is_subset(cause_in(job.tokens, job.token, outer), modes.modes)
-        union_is_alike(job, done, active, modes)
+        prove is_subset(cause_at(job.tokens, job.token, outer, probe), modes.modes)
+        union_agrees(job, done, active, modes, probe)
       }
     }
   }
@@ -252,13 +266,22 @@ proof fn is_served_when_done(job: Job, done: Progress, active: [Size]) {
   }
 
   if not any_applies(done.declared, active) {
+    // If the two values differed, this probe would tell them apart.
+    outer = all_but(active, job.trigger)
+    probe = probe_between(job.tokens, job.token, outer, active)
+    cause_is_known(job.tokens, job.token, job.exclusive, job.causes, active, probe)
     prove every cause in job.causes {
-      if is_cause(job.tokens, job.token, active, cause) {
-        is_alike(job.tokens, job.token, all_but(active, job.trigger), active)
+      if cause.has_just(cause_at(job.tokens, job.token, active, probe)) {
+        agree_at(job.tokens, job.token, outer, active, probe)
       }
     } by {
-      inheriting_is_right(job, done, active, cause)
+      inheriting_is_right(job, done, active, cause, probe)
     }
+
+    mode_set.subset_is_compatible(outer, active, job.exclusive)
+    has_value(job.tokens, job.token, job.exclusive, job.causes, active)
+    has_value(job.tokens, job.token, job.exclusive, job.causes, outer)
+    prove is_alike(job.tokens, job.token, outer, active)
   }
 }
 
