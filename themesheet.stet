@@ -15,6 +15,7 @@ import ./src/plan
 import ./src/problem
 import ./src/resolve
 import ./src/syntax
+import ./src/zeros
 
 // The cases are `color` and `size`.
 pub type Kind = syntax.Kind
@@ -55,6 +56,7 @@ pub fn size(name: Str, value: Str) -> Variable { Variable { name, kind: :size, v
 pub type Sheet { design: Design }
   claim resolve.kinds_agree(@design.tokens)
   claim @design.has_every_cause()
+  claim zeros.has_no_zero(@design.tokens, @design.exclusive)
 
 // Checks a theme, and fails with the first problem that it finds.
 pub fn compile(theme: Theme) -> Sheet fails Problem {

@@ -17,7 +17,7 @@ import ./resolve {
   kinds_agree, resolve,
 }
 import ./syntax
-import ./zeros { weakest_zero }
+import ./zeros { Zero, has_no_zero, weakest_zero }
 
 pub type Design {
   pub readonly tokens: List<Token> = [],
@@ -99,6 +99,7 @@ pub fn Design.load(theme: Theme) -> Design fails Problem {
   claim if succeeds { result.is_of(theme) }
   claim if succeeds { result.has_modes_of(theme) }
   claim if succeeds { kinds_agree(result.tokens) and result.has_every_cause() }
+  claim if succeeds { has_no_zero(result.tokens, result.exclusive) }
 
   var design = Design {}
   for at, mode in theme.modes {
@@ -277,7 +278,18 @@ fn Design.wrong_kind(self, token: Size, rule: Rule, target: Size) -> Problem {
 }
 
 fn Design.check_zeros(self) {
-  zero = weakest_zero(@tokens, @causes) else return
+  proved require @has_every_cause()
+  claim succeeds == has_no_zero(@tokens, @exclusive)
+  claim if fails problem {
+    problem is :unitless_zero(place, names) and any zero: Zero {
+      zeros.is_real(@tokens, zero)
+        and zeros.has_no_zero_in_part(@tokens, zero.active)
+        and zero.active.has_just(positions(place.modes, @mode_names))
+        and @are_names_of(names, [zero.token] + zero.aliases)
+    }
+  }
+
+  zero = weakest_zero(@tokens, @causes, proof_only(@exclusive)) else return
   names = @chain_names([zero.token] + zero.aliases)
   fail Problem.unitless_zero(@place(zero.token, zero.active), names)
 }
@@ -331,6 +343,7 @@ fn Design.mode_set(self, names: [Text]) -> ModeSet {
 // Returns the modes' names, in the theme's order.
 pub fn Design.names_of(self, modes: ModeSet) -> List<Text> {
   claim every name in result { syntax.is_word(name.bytes) }
+  claim modes.has_just(positions(result, @mode_names))
 
   modes.modes.reversed().map(mode => @mode_names[mode])
 }

@@ -1,31 +1,132 @@
 // Finds a formula that would be given a zero without a unit. A browser takes that for a number in a
 // calculation, and drops the result.
-import ./mode_set { ModeSet }
-import ./resolve { Token, follow_aliases }
+part proofs/zeros
+
+import ./causes { covers_all, has_value }
+import ./meaning { definition, intended, targets_in }
+import ./mode_set { AnyModes, ModeSet, are_compatible, is_subset }
+import ./resolve { Token, follow_aliases, is_whole_chain }
 import ./syntax { lacks_unit }
 
 // When the active modes are on, the token's formula refers to the first of a chain of aliases that
 // ends at a zero without a unit.
 pub data Zero { token: Size, active: ModeSet, aliases: List<Size> }
 
+// However a number is spelled, it ends with a digit unless it has a unit.
+spec fn is_bare(tokens: [Token], token: Size, active: [Size]) -> Bool {
+  intended(tokens, token, active) is some(text) and text.last() is some(byte) and '0' <= byte <= '9'
+}
+
+spec fn is_formula(tokens: [Token], token: Size, active: [Size]) -> Bool {
+  definition(tokens, token, active) is some(:formula(_, _))
+}
+
+// Whether the token is a size's formula, and one of its references resolves to a bare number.
+pub spec fn gets_zero(tokens: [Token], token: Size, active: [Size]) -> Bool {
+  token < tokens.size
+    and tokens[token].kind == :size
+    and is_formula(tokens, token, active)
+    and any target in targets_in(tokens, token, active) { is_bare(tokens, target, active) }
+}
+
+pub spec fn has_no_zero(tokens: [Token], exclusive: [ModeSet]) -> Bool {
+  opaque
+  every active: AnyModes {
+    every token in 0..tokens.size {
+      not are_compatible(active.modes, exclusive) or not gets_zero(tokens, token, active.modes)
+    }
+  }
+}
+
+// Whether the token's formula gets a zero through these aliases.
+pub spec fn is_real_in(tokens: [Token], token: Size, active: [Size], aliases: [Size]) -> Bool {
+  aliases.first() is some(target)
+    and gets_zero(tokens, token, active)
+    and targets_in(tokens, token, active).has(target)
+    and is_whole_chain(tokens, target, active, aliases)
+    and is_bare(tokens, target, active)
+}
+
+pub spec fn is_real(tokens: [Token], zero: Zero) -> Bool {
+  is_real_in(tokens, zero.token, zero.active.modes, zero.aliases)
+}
+
+// Whether it takes all of these modes for any formula to be given a zero.
+pub spec fn has_no_zero_in_part(tokens: [Token], active: ModeSet) -> Bool {
+  opaque
+  every fewer: ModeSet {
+    every token in 0..tokens.size {
+      if is_subset(fewer.modes, active.modes) and gets_zero(tokens, token, fewer.modes) {
+        fewer == active
+      }
+    }
+  }
+}
+
 // Returns the zero in the weakest combination that has one, so no part of its modes has any.
-pub fn weakest_zero(tokens: [Token], causes: [Set<ModeSet>]) -> Zero? {
+pub fn weakest_zero(
+  tokens: [Token],
+  causes: [Set<ModeSet>],
+  exclusive: ProofOnly<List<ModeSet>>,
+) -> Zero? {
+  proved require are_covered(tokens, exclusive, causes)
+  claim if result is some(zero) {
+    are_compatible(zero.active.modes, exclusive)
+      and is_real(tokens, zero)
+      and has_no_zero_in_part(tokens, zero.active)
+  } else {
+    has_no_zero(tokens, exclusive)
+  }
+
   var weakest: Zero? = none
   for at, token in tokens {
+    invariant if weakest is some(zero) {
+      are_compatible(zero.active.modes, exclusive) and is_real(tokens, zero)
+    }
+
+    invariant every done in 0..at {
+      every cause in causes[done] { is_no_weaker(tokens, done, cause, weakest) }
+    }
+
     if token.kind != :size { continue }
-    for cause in causes[at] {
+    own = causes[at]
+    for cause in own {
+      invariant if weakest is some(zero) {
+        are_compatible(zero.active.modes, exclusive) and is_real(tokens, zero)
+      }
+
+      invariant every done in 0..at {
+        every other in causes[done] { is_no_weaker(tokens, done, other, weakest) }
+      }
+
+      invariant every other in own { _rest.has(other) or is_no_weaker(tokens, at, other, weakest) }
+
       if weakest is some(found) and found.active <= cause { continue }
+      proof has_value_in_cause(tokens, at, exclusive, own, cause)
       if zero_in(tokens, at, cause) is some(zero) { weakest = zero }
     }
   }
 
+  proof no_zero_is_missed(tokens, exclusive, causes, weakest)
   weakest
 }
 
 fn zero_in(tokens: [Token], token: Size, active: ModeSet) -> Zero? {
+  proved require token < tokens.size, tokens[token].kind == :size
+  proved require intended(tokens, token, active.modes) is not none
+  claim if result is some(zero) {
+    zero.active == active and is_real(tokens, zero)
+  } else {
+    not gets_zero(tokens, token, active.modes)
+  }
+
   :formula(_, targets) = tokens[token].rule_in(active).value else return none
-  for target in targets {
+  proof meaning.references_follow(tokens, token, active.modes)
+  for at, target in targets {
+    invariant every done in targets[..at] { not is_bare(tokens, done, active.modes) }
+
     aliases = follow_aliases(tokens, target, active)
+    proof only_a_literal_is_bare(tokens, target, active.modes, aliases)
     last = tokens[aliases[aliases.size - 1]].rule_in(active).value
     if last is :literal(text) and lacks_unit(text.bytes) { return Zero { token, active, aliases } }
   }

@@ -1,0 +1,177 @@
+part of zeros
+
+import ../causes { cause_in, chain_survives, is_chain_from, is_covered }
+import ../meaning { ends_within, filled, intended_texts }
+
+pub spec fn are_covered(tokens: [Token], exclusive: [ModeSet], causes: [Set<ModeSet>]) -> Bool {
+  causes.size == tokens.size
+    and every token, found in causes { covers_all(tokens, token, exclusive, found) }
+}
+
+spec fn is_no_weaker(tokens: [Token], token: Size, cause: ModeSet, weakest: Zero?) -> Bool {
+  not gets_zero(tokens, token, cause.modes) or (weakest is some(zero) and zero.active <= cause)
+}
+
+proof fn has_value_in_cause(
+  tokens: [Token],
+  token: Size,
+  exclusive: [ModeSet],
+  causes: Set<ModeSet>,
+  cause: ModeSet,
+) {
+  require covers_all(tokens, token, exclusive, causes), causes.has(cause)
+  claim are_compatible(cause.modes, exclusive) and intended(tokens, token, cause.modes) is not none
+
+  has_value(tokens, token, exclusive, causes, cause.modes)
+}
+
+proof fn filling_keeps_the_end(template: [u8], texts: [List<u8>]) {
+  require template.last() == ')'
+  decreases template.size
+  claim filled(template, texts).last() == ')'
+
+  if template.size > 1 and texts.size > 0 {
+    filling_keeps_the_end(template[1..], texts)
+    filling_keeps_the_end(template[1..], texts[1..])
+  }
+}
+
+proof fn only_a_literal_is_bare(tokens: [Token], start: Size, active: [Size], chain: [Size]) {
+  require is_whole_chain(tokens, start, active, chain), intended(tokens, start, active) is not none
+  claim is_bare(tokens, start, active)
+    == (definition(tokens, chain[chain.size - 1], active) is some(:literal(text))
+      and lacks_unit(text.bytes))
+
+  last = chain[chain.size - 1]
+  resolve.aliases_agree(tokens, start, active, chain)
+  meaning.references_follow(tokens, last, active)
+  if definition(tokens, last, active) is some(:formula(formula, targets)) {
+    filling_keeps_the_end(formula.template.bytes, intended_texts(tokens, targets, active))
+  }
+}
+
+spec fn aliases_from(tokens: [Token], token: Size, active: [Size], depth: Int) -> [Size] {
+  decreases max(depth, 0)
+  claim if ends_within(tokens, token, active, depth) {
+    is_whole_chain(tokens, token, active, result)
+  }
+
+  if depth > 0 and definition(tokens, token, active) is some(:alias(target)) {
+    [token] + aliases_from(tokens, target, active, depth - 1)
+  } else {
+    [token]
+  }
+}
+
+// The chain to a zero is the same in its cause.
+proof fn zero_survives(
+  tokens: [Token],
+  token: Size,
+  active: [Size],
+  fewer: [Size],
+  aliases: [Size],
+) {
+  spec chain = [token] + aliases
+
+  require is_real_in(tokens, token, active, aliases), intended(tokens, token, fewer) is not none
+  require is_subset(cause_in(tokens, chain, active), fewer), is_subset(fewer, active)
+
+  claim gets_zero(tokens, token, fewer)
+
+  chain_survives(tokens, chain, active, fewer)
+  prove every at, link in aliases {
+    chain[at + 1] == link and definition(tokens, link, fewer) == definition(tokens, link, active)
+  }
+
+  prove definition(tokens, chain[0], fewer) == definition(tokens, token, active)
+  meaning.references_follow(tokens, token, fewer)
+  only_a_literal_is_bare(tokens, aliases[0], active, aliases)
+  only_a_literal_is_bare(tokens, aliases[0], fewer, aliases)
+}
+
+spec fn has_zero_in_part(
+  tokens: [Token],
+  token: Size,
+  causes: Set<ModeSet>,
+  active: [Size],
+) -> Bool {
+  any cause in causes {
+    is_subset(cause.modes, active) and gets_zero(tokens, token, cause.modes)
+  }
+}
+
+proof fn zero_has_a_cause(
+  tokens: [Token],
+  token: Size,
+  exclusive: [ModeSet],
+  causes: Set<ModeSet>,
+  active: [Size],
+) {
+  require covers_all(tokens, token, exclusive, causes), are_compatible(active, exclusive)
+  require gets_zero(tokens, token, active)
+  claim has_zero_in_part(tokens, token, causes, active)
+
+  if targets_in(tokens, token, active).first_where(each => is_bare(tokens, each, active))
+      is some(target) {
+    aliases = aliases_from(tokens, target, active, tokens.size)
+    prove is_real_in(tokens, token, active, aliases)
+    prove is_chain_from(tokens, token, active, [token] + aliases)
+    is_covered(tokens, token, exclusive, causes, active, [token] + aliases)
+    prove every cause in causes {
+      if cause.has_just(cause_in(tokens, [token] + aliases, active)) {
+        is_subset(cause.modes, active) and gets_zero(tokens, token, cause.modes)
+      }
+    } by {
+      has_value_in_cause(tokens, token, exclusive, causes, cause)
+      zero_survives(tokens, token, active, cause.modes, aliases)
+    }
+  }
+}
+
+proof fn no_zero_is_missed(
+  tokens: [Token],
+  exclusive: [ModeSet],
+  causes: [Set<ModeSet>],
+  weakest: Zero?,
+) {
+  require are_covered(tokens, exclusive, causes)
+  require if weakest is some(zero) { are_compatible(zero.active.modes, exclusive) }
+  require every token in 0..tokens.size {
+    every cause in causes[token] { is_no_weaker(tokens, token, cause, weakest) }
+  }
+
+  claim if weakest is some(zero) {
+    has_no_zero_in_part(tokens, zero.active)
+  } else {
+    has_no_zero(tokens, exclusive)
+  }
+
+  if weakest is some(zero) {
+    prove every fewer: ModeSet {
+      every token in 0..tokens.size {
+        if is_subset(fewer.modes, zero.active.modes) and gets_zero(tokens, token, fewer.modes) {
+          fewer == zero.active
+        }
+      }
+    } by {
+      mode_set.subset_is_compatible(fewer.modes, zero.active.modes, exclusive)
+      zero_has_a_cause(tokens, token, exclusive, causes[token], fewer.modes)
+      mode_set.subset_is_weaker(fewer, zero.active)
+      prove every cause in causes[token] {
+        if is_subset(cause.modes, fewer.modes) { cause <= fewer }
+      } by {
+        mode_set.subset_is_weaker(cause, fewer)
+      }
+    }
+  } else {
+    prove every active: AnyModes {
+      every token in 0..tokens.size {
+        if are_compatible(active.modes, exclusive) { not gets_zero(tokens, token, active.modes) }
+      }
+    } by {
+      if gets_zero(tokens, token, active.modes) {
+        zero_has_a_cause(tokens, token, exclusive, causes[token], active.modes)
+      }
+    }
+  }
+}
