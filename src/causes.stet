@@ -127,7 +127,6 @@ pub fn causes_of(tokens: [Token], token: Size, exclusive: [ModeSet]) -> Set<Mode
   while queue.pop_front() is some(active) {
     invariant any modes in queued { modes.modes.size == 0 }
     invariant every modes in queue.items() { are_compatible(modes.modes, exclusive) }
-    invariant every cause in causes { are_compatible(cause.modes, exclusive) }
     invariant every modes in queued {
       queue.items().has(modes) or is_explored(tokens, token, exclusive, modes, causes, queued)
     }
@@ -174,7 +173,6 @@ fn widen(
 
   for at, rule in rules {
     invariant is_widened(active, rules[..at], exclusive, queued)
-    invariant only_queues(exclusive, old queued, (old queue).items(), queued, queue.items())
 
     if active.has_all(rule.modes) { continue }
     wider = active.union(rule.modes)

@@ -111,9 +111,6 @@ pub proof fn references_follow(tokens: [Token], token: Size, active: [Size]) {
   } by {
     depth_is_ignored(tokens, target, active, tokens.size - 1, tokens.size)
   }
-
-  prove intended_texts(tokens, targets, active)
-    == texts_within(tokens, targets, active, tokens.size - 1)
 }
 
 pub spec fn intended_texts(tokens: [Token], targets: [Size], active: [Size]) -> [List<u8>] {

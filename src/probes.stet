@@ -142,7 +142,6 @@ pub proof fn only_the_cause_matters(
   claim agree_at(tokens, token, fewer, active, probe)
   claim intended(tokens, token, fewer) is not none and intended(tokens, token, active) is not none
 
-  subset_is_compatible(fewer, active, exclusive)
   has_value(tokens, token, exclusive, causes, active)
   has_value(tokens, token, exclusive, causes, fewer)
   chain_survives(tokens, chain_of(tokens, token, active, probe, tokens.size), active, fewer)

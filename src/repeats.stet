@@ -23,10 +23,6 @@ pub proof fn values_are_kept(
   require mean_the_same(tokens, others, exclusive), are_compatible(active, exclusive)
   claim intended(tokens, token, active) == intended(others, token, active)
 
-  prove every at: Size {
-    definition(tokens, at, active) == definition(others, at, active)
-  }
-
   meaning.only_definitions_matter(tokens, active, others, active, token, tokens.size)
 }
 

@@ -154,9 +154,7 @@ fn is_one_term(text: [u8]) -> Bool {
   claim result == is_term(text)
 
   var depth = 0
-  for at, byte in text {
-    invariant finishes_term(text, 0) == finishes_term(text[at..], depth)
-
+  for byte in text {
     if depth <= 0 and term_ends.has(byte) { return false }
     if byte == '(' { depth += 1 }
     if byte == ')' { depth -= 1 }

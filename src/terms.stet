@@ -108,16 +108,16 @@ pub proof fn one_hole_matters(template: [u8], texts: [List<u8>], probe: [Step]) 
     one_hole_matters(past_term(template, 0), left, probe[1..])
   } else if template[0] == hole {
     rest = filled(template[1..], texts[1..])
+
+    // So the hole's text is the whole of the first term.
     prove rest.is_empty() or ends_term(rest[0])
     term_is_passed(texts[0], 0, rest, 0)
     term_is_passed(texts[0], 0, [], 0)
-    prove into_term(texts[0] + rest) == into_term(texts[0])
   } else if probe.size > 0 {
     if not ends_term(template[0]) {
       filling_keeps_terms(template[1..], texts, depth_after(template[0], 0))
     }
 
-    prove into_term(filled(template, texts)) == filled(into_term(template), texts)
     one_hole_matters(into_term(template), texts, probe[1..])
   }
 }

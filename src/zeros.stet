@@ -91,10 +91,6 @@ pub fn weakest_zero(
     if token.kind != :size { continue }
     own = causes[at]
     for cause in own {
-      invariant if weakest is some(zero) {
-        are_compatible(zero.active.modes, exclusive) and is_real(tokens, zero)
-      }
-
       invariant every done in 0..at {
         every other in causes[done] { is_no_weaker(tokens, done, other, weakest) }
       }
@@ -102,7 +98,6 @@ pub fn weakest_zero(
       invariant every other in own { _rest.has(other) or is_no_weaker(tokens, at, other, weakest) }
 
       if weakest is some(found) and found.active <= cause { continue }
-      proof has_value_in_cause(tokens, at, exclusive, own, cause)
       if zero_in(tokens, at, cause) is some(zero) { weakest = zero }
     }
   }
@@ -122,9 +117,7 @@ fn zero_in(tokens: [Token], token: Size, active: ModeSet) -> Zero? {
 
   :formula(_, targets) = tokens[token].rule_in(active).value else return none
   proof meaning.references_follow(tokens, token, active.modes)
-  for at, target in targets {
-    invariant every done in targets[..at] { not is_bare(tokens, done, active.modes) }
-
+  for target in targets {
     aliases = follow_aliases(tokens, target, active)
     proof only_a_literal_is_bare(tokens, target, active.modes, aliases)
     last = tokens[aliases[aliases.size - 1]].rule_in(active).value

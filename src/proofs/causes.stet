@@ -62,9 +62,6 @@ pub proof fn stays_a_chain(
 
   start = chain[..chain.size - 1]
   chain_survives(tokens, start, active, fewer)
-  prove every at in 0..start.size {
-    rule_of(tokens, start[at], fewer) == rule_of(tokens, chain[at], active)
-  }
 }
 
 proof fn is_whole(inner: ModeSet, outer: ModeSet) {
@@ -291,8 +288,6 @@ proof fn chain_is_extended(
   require is_chain_from(tokens, token, active.modes, chain)
   claim is_extended(tokens, exclusive, active, chain, causes, queued)
   claim intended(tokens, token, active.modes) is not none
-
-  prove is_chain_from(tokens, token, active.modes, AnyChain { links: chain }.links)
 }
 
 // In the cause of all but its last link, a chain is already there, and is widened by that link's
@@ -315,10 +310,7 @@ proof fn one_more_link(
   (start, last) = (chain[..chain.size - 1], chain[chain.size - 1])
   chain_survives(tokens, start, active, modes.modes)
   stays_a_chain(tokens, token, chain, active, modes.modes)
-  chain_is_extended(tokens, token, exclusive, modes, chain, causes, queued)
-  prove needs_all(tokens, start, modes)
   if rule_of(tokens, last, active) is some(rule) {
-    prove is_widened(modes, tokens[last].rules, exclusive, queued)
     prove cause_in(tokens, chain, active) == cause_in(tokens, start, active) + rule.modes.modes
     subset_is_compatible(modes.modes + rule.modes.modes, active, exclusive)
     prove every wider in queued {
@@ -445,8 +437,6 @@ pub proof fn has_value(
 ) {
   require covers_all(tokens, token, exclusive, causes), are_compatible(active, exclusive)
   claim intended(tokens, token, active) is not none
-
-  prove covers(tokens, token, causes, active)
 }
 
 pub proof fn is_covered(
@@ -460,9 +450,6 @@ pub proof fn is_covered(
   require covers_all(tokens, token, exclusive, causes), are_compatible(active, exclusive)
   require is_chain_from(tokens, token, active, chain)
   claim any cause in causes { cause.has_just(cause_in(tokens, chain, active)) }
-
-  prove covers(tokens, token, causes, active)
-  prove is_chain_from(tokens, token, active, AnyChain { links: chain }.links)
 }
 
 pub proof fn same_modes_agree(tokens: [Token], token: Size, active: [Size], same: [Size]) {

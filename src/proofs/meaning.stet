@@ -15,9 +15,6 @@ pub proof fn depth_is_ignored(tokens: [Token], token: Size, active: [Size], dept
   } by {
     depth_is_ignored(tokens, target, active, depth - 1, more - 1)
   }
-
-  prove texts_within(tokens, targets, active, more - 1)
-    == texts_within(tokens, targets, active, depth - 1)
 }
 
 pub proof fn only_definitions_matter(
@@ -45,9 +42,6 @@ pub proof fn only_definitions_matter(
   } by {
     only_definitions_matter(tokens, active, others, modes, target, depth - 1)
   }
-
-  prove texts_within(tokens, targets, active, depth - 1)
-    == texts_within(others, targets, modes, depth - 1)
 }
 
 pub proof fn fills_to_first_hole(template: [u8], texts: [List<u8>], end: Int) {

@@ -8,8 +8,6 @@ pub proof fn circle_has_no_value(tokens: [Token], active: [Size], chain: [Size])
   require is_circle(tokens, active, chain)
   claim chain[0] < tokens.size and intended(tokens, chain[0], active) is none
 
-  prove targets_in(tokens, chain[0], active).has(chain[1])
-
   circle_never_ends(tokens, active, chain, 0, tokens.size)
 }
 
@@ -17,8 +15,6 @@ proof fn circle_never_ends(tokens: [Token], active: [Size], chain: [Size], at: I
   require is_circle(tokens, active, chain), 0 <= at < chain.size - 1
   decreases max(depth, 0)
   claim not ends_within(tokens, chain[at], active, depth)
-
-  prove targets_in(tokens, chain[at], active).has(chain[at + 1])
 
   if depth > 0 {
     circle_never_ends(
@@ -38,10 +34,7 @@ pub proof fn chain_is_short(tokens: [Token], active: [Size], chain: [Size], dept
   decreases chain.size
   claim chain.size <= depth
 
-  if chain.size > 1 {
-    prove targets_in(tokens, chain[0], active).has(chain[1])
-    chain_is_short(tokens, active, chain[1..], depth - 1)
-  }
+  if chain.size > 1 { chain_is_short(tokens, active, chain[1..], depth - 1) }
 }
 
 pub proof fn has_definition(tokens: [Token], token: Size, active: [Size]) {
@@ -95,7 +88,6 @@ pub proof fn aliases_agree(tokens: [Token], start: Size, active: [Size], chain: 
   claim intended(tokens, start, active) == intended(tokens, chain[chain.size - 1], active)
 
   if chain.size > 1 {
-    prove definition(tokens, start, active) == :alias(chain[1])
     meaning.alias_follows(tokens, start, active)
     aliases_agree(tokens, chain[1], active, chain[1..])
   }
@@ -109,7 +101,6 @@ pub proof fn kind_is_kept(tokens: [Token], token: Size, active: [Size], text: St
 
   meaning.alias_follows(tokens, token, active)
   if definition(tokens, token, active) is some(value) {
-    prove has_kind(tokens, value, tokens[token].kind)
     if value is :alias(target) { kind_is_kept(tokens, target, active, text, depth - 1) }
   }
 }

@@ -8,7 +8,6 @@ proof fn term_is_passed(term: [u8], open: Int, rest: [u8], depth: Int) {
   claim finishes_term(term + rest, open + depth) == finishes_term(rest, depth)
 
   if term.size > 0 {
-    prove (term + rest)[1..] == term[1..] + rest
     term_is_passed(term[1..], depth_after(term[0], open), rest, depth)
   }
 }
@@ -34,11 +33,7 @@ pub proof fn filling_keeps_terms(template: [u8], texts: [List<u8>], depth: Int) 
     filling_keeps_terms(template[1..], texts[1..], depth)
     term_is_passed(texts[0], 0, filled(template[1..], texts[1..]), depth)
     prove first[1..] == first_term(template[1..], depth)
-    prove texts_after(first, texts) == texts_after(first[1..], texts[1..])
   } else if depth > 0 or not ends_term(template[0]) {
     filling_keeps_terms(template[1..], texts, depth_after(template[0], depth))
-    prove filled(template, texts)[1..] == filled(template[1..], texts)
-    prove first[1..] == first_term(template[1..], depth_after(template[0], depth))
-    prove texts_after(first, texts) == texts_after(first[1..], texts)
   }
 }

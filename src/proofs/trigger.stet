@@ -208,6 +208,8 @@ proof fn union_agrees(job: Job, done: Progress, active: [Size], modes: ModeSet, 
   was_visited(job, done, modes, active)
   prove not any_applies(done.declared, modes.modes)
   fewer = all_but(modes.modes, job.trigger)
+
+  // The planner compared the two values there.
   prove is_alike(job.tokens, job.token, fewer, modes.modes)
   mode_set.subset_is_compatible(outer, active, job.exclusive)
   only_the_cause_matters(

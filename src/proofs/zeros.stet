@@ -21,8 +21,6 @@ proof fn has_value_in_cause(
 ) {
   require covers_all(tokens, token, exclusive, causes), causes.has(cause)
   claim are_compatible(cause.modes, exclusive) and intended(tokens, token, cause.modes) is not none
-
-  has_value(tokens, token, exclusive, causes, cause.modes)
 }
 
 proof fn filling_keeps_the_end(template: [u8], texts: [List<u8>]) {
@@ -79,13 +77,8 @@ proof fn zero_survives(
   claim gets_zero(tokens, token, fewer)
 
   chain_survives(tokens, chain, active, fewer)
-  prove every at, link in aliases {
-    chain[at + 1] == link and definition(tokens, link, fewer) == definition(tokens, link, active)
-  }
 
-  prove definition(tokens, chain[0], fewer) == definition(tokens, token, active)
   meaning.references_follow(tokens, token, fewer)
-  only_a_literal_is_bare(tokens, aliases[0], active, aliases)
   only_a_literal_is_bare(tokens, aliases[0], fewer, aliases)
 }
 
@@ -114,8 +107,6 @@ proof fn zero_has_a_cause(
   if targets_in(tokens, token, active).first_where(each => is_bare(tokens, each, active))
       is some(target) {
     aliases = aliases_from(tokens, target, active, tokens.size)
-    prove is_real_in(tokens, token, active, aliases)
-    prove is_chain_from(tokens, token, active, [token] + aliases)
     is_covered(tokens, token, exclusive, causes, active, [token] + aliases)
     prove every cause in causes {
       if cause.has_just(cause_in(tokens, [token] + aliases, active)) {
@@ -154,7 +145,6 @@ proof fn no_zero_is_missed(
         }
       }
     } by {
-      mode_set.subset_is_compatible(fewer.modes, zero.active.modes, exclusive)
       zero_has_a_cause(tokens, token, exclusive, causes[token], fewer.modes)
       mode_set.subset_is_weaker(fewer, zero.active)
       prove every cause in causes[token] {
