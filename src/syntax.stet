@@ -91,7 +91,8 @@ pub fn literal_kind(text: Str) -> Kind? {
   if is_length(lower) { :size } else { call_kind(lower) }
 }
 
-// Returns the kind of a call that has a hole for each of its references.
+// Returns the kind of a call that has a hole for each of its references. A digit takes a hole's
+// place in the checks that know nothing of holes.
 pub fn template_kind(template: Str) -> Kind? {
   claim if result is not none { is_term(template.bytes) and template.ends_with(")") }
 

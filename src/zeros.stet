@@ -32,7 +32,7 @@ pub spec fn gets_zero(tokens: [Token], token: Size, active: [Size]) -> Bool {
 pub spec fn has_no_zero(tokens: [Token], exclusive: [ModeSet]) -> Bool {
   opaque
   every active: AnyModes {
-    every token in 0..tokens.size {
+    every token: Size {
       not are_compatible(active.modes, exclusive) or not gets_zero(tokens, token, active.modes)
     }
   }
@@ -55,7 +55,7 @@ pub spec fn is_real(tokens: [Token], zero: Zero) -> Bool {
 pub spec fn has_no_zero_in_part(tokens: [Token], active: ModeSet) -> Bool {
   opaque
   every fewer: ModeSet {
-    every token in 0..tokens.size {
+    every token: Size {
       if is_subset(fewer.modes, active.modes) and gets_zero(tokens, token, fewer.modes) {
         fewer == active
       }

@@ -127,8 +127,8 @@ proof fn no_zero_is_missed(
 ) {
   require are_covered(tokens, exclusive, causes)
   require if weakest is some(zero) { are_compatible(zero.active.modes, exclusive) }
-  require every token in 0..tokens.size {
-    every cause in causes[token] { is_no_weaker(tokens, token, cause, weakest) }
+  require every token, found in causes {
+    every cause in found { is_no_weaker(tokens, token, cause, weakest) }
   }
 
   claim if weakest is some(zero) {
@@ -139,7 +139,7 @@ proof fn no_zero_is_missed(
 
   if weakest is some(zero) {
     prove every fewer: ModeSet {
-      every token in 0..tokens.size {
+      every token: Size {
         if is_subset(fewer.modes, zero.active.modes) and gets_zero(tokens, token, fewer.modes) {
           fewer == zero.active
         }
@@ -155,7 +155,7 @@ proof fn no_zero_is_missed(
     }
   } else {
     prove every active: AnyModes {
-      every token in 0..tokens.size {
+      every token: Size {
         if are_compatible(active.modes, exclusive) { not gets_zero(tokens, token, active.modes) }
       }
     } by {
