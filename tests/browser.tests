@@ -65,13 +65,13 @@ fn substitute(
   text: Str,
   declared: Map<Text, Text>,
   inherited: Map<Text, Property>,
-  depth: Int = 0,
+  around: [Text] = [],
 ) -> Text {
-  if depth > declared.size { return "circular" }
   var parts = split_references(text)
   for at in 1..parts.size by 2 {
+    if around.has(parts[at]) { return "circular" }
     parts[at] = if declared.get(parts[at]) is some(own) {
-      substitute(own, declared, inherited, depth + 1)
+      substitute(own, declared, inherited, around + [parts[at]])
     } else {
       inherited.get(parts[at])?.computed else "undefined"
     }
