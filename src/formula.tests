@@ -87,11 +87,23 @@ test "a formula's template gives back what was written" (pieces: List<u8>) {
   words: List<Text> = ["var(--a)", "var(--é)", "calc(", "(", ")", " ", ",", "é", "$", "var(", "--"]
   text = "calc({pieces.map(piece => words[piece % words.size]).join("")})"
   formula = Formula.parse(text) else return
-  var rebuilt = ""
+  var rest = text[..]
   for at, between in formula.template.split(hole).list() {
-    if at > 0 { rebuilt.add("var(--{formula.names[at - 1]})") }
-    rebuilt.add(between)
+    if at > 0 {
+      (reference, after) = rest.cut(')')
+      expect reference.starts_with("var(")
+      expect reference.trim_prefix("var(").trim() == "--{formula.names[at - 1]}"
+      rest = after else panic("a reference is closed")
+    }
+
+    expect rest.starts_with(between)
+    rest = rest[between.size..]
   }
 
-  expect rebuilt == text
+  expect rest.is_empty()
+}
+
+test "a name may be all dashes" {
+  formula = Formula.parse("calc(var(---- ))") else panic("it's a formula")
+  expect formula.template == "calc($)" and formula.names == ["--"]
 }
