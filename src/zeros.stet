@@ -84,21 +84,21 @@ pub fn weakest_zero(
       are_compatible(zero.active.modes, exclusive) and is_real(tokens, zero)
     }
 
-    invariant every done in 0..at {
-      every cause in causes[done] { is_no_weaker(tokens, done, cause, weakest) }
-    }
+    invariant none_is_weaker(tokens, causes, at, weakest)
 
     if token.kind != :size { continue }
     own = causes[at]
     for cause in own {
-      invariant every done in 0..at {
-        every other in causes[done] { is_no_weaker(tokens, done, other, weakest) }
-      }
+      invariant none_is_weaker(tokens, causes, at, weakest)
 
       invariant every other in own { _rest.has(other) or is_no_weaker(tokens, at, other, weakest) }
 
       if weakest is some(found) and found.active <= cause { continue }
-      if zero_in(tokens, at, cause) is some(zero) { weakest = zero }
+      if zero_in(tokens, at, cause) is some(zero) {
+        // The zeros that were found before are no weaker than this one.
+        proof bound_can_fall(tokens, causes, at, weakest, zero)
+        weakest = zero
+      }
     }
   }
 

@@ -12,6 +12,33 @@ spec fn is_no_weaker(tokens: [Token], token: Size, cause: ModeSet, weakest: Zero
   not gets_zero(tokens, token, cause.modes) or (weakest is some(zero) and zero.active <= cause)
 }
 
+// Whether that holds for each cause of the first `count` tokens.
+spec fn none_is_weaker(
+  tokens: [Token],
+  causes: [Set<ModeSet>],
+  count: Int,
+  weakest: Zero?,
+) -> Bool {
+  opaque
+  every token, found in causes {
+    every cause in found {
+      token >= count or is_no_weaker(tokens, token, cause, weakest)
+    }
+  }
+}
+
+proof fn bound_can_fall(
+  tokens: [Token],
+  causes: [Set<ModeSet>],
+  count: Int,
+  weakest: Zero?,
+  zero: Zero,
+) {
+  require none_is_weaker(tokens, causes, count, weakest)
+  require if weakest is some(earlier) { zero.active <= earlier.active }
+  claim none_is_weaker(tokens, causes, count, zero)
+}
+
 proof fn has_value_in_cause(
   tokens: [Token],
   token: Size,
@@ -127,9 +154,7 @@ proof fn no_zero_is_missed(
 ) {
   require are_covered(tokens, exclusive, causes)
   require if weakest is some(zero) { are_compatible(zero.active.modes, exclusive) }
-  require every token, found in causes {
-    every cause in found { is_no_weaker(tokens, token, cause, weakest) }
-  }
+  require none_is_weaker(tokens, causes, tokens.size, weakest)
 
   claim if weakest is some(zero) {
     has_no_zero_in_part(tokens, zero.active)
