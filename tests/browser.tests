@@ -55,9 +55,18 @@ fn cascade(rules: [StyleRule], path: [List<Text>]) -> Map<Text, Text> {
 
 // Returns the text around a value's references, with each reference's name at an odd position.
 pub fn split_references(text: Str) -> List<Text> {
-  start = text.lower_ascii().find_bytes("var(") else return [copy text]
-  (name, some(rest)) = text[start + "var(".size..].cut(')') else panic("unclosed reference")
-  [copy text[..start], copy name.trim().trim_prefix("--")] + split_references(rest)
+  lower = text.lower_ascii()
+  var parts = List<Text>(), done = 0
+  while lower[done..].find_bytes("var(") is some(offset) {
+    start = done + offset
+    end = start + (text[start..].find(')') else panic("unclosed reference"))
+    parts.push(text[done..start])
+    parts.push(text[start + "var(".size..end].trim().trim_prefix("--"))
+    done = end + 1
+  }
+
+  parts.push(text[done..])
+  parts
 }
 
 // An element's own declarations are worked out on it, and the others are inherited as results.
