@@ -20,9 +20,9 @@ spec fn none_is_weaker(
   weakest: Zero?,
 ) -> Bool {
   opaque
-  every token, found in causes {
-    every cause in found {
-      token >= count or is_no_weaker(tokens, token, cause, weakest)
+  every token: Size {
+    if token < count and token < causes.size {
+      every cause in causes[token] { is_no_weaker(tokens, token, cause, weakest) }
     }
   }
 }
