@@ -1,7 +1,7 @@
 # Notes
 
 ## Open questions
-- Should a formula be refused if it refers to a call that can come out as a zero without a unit, such as `env(inset, 0)` or `calc(0)`? Today only a bare number counts as such a zero, since `calc(env(inset, 0) + 1px)` is a slip inside a call, and those are accepted. A browser that lacks `inset` drops the result.
+- Should the block under a mode's query leave out the aliases and formulas that the base already declares? It's for `:root`, where a browser works those out again anyway, so rule 5 could do without them. The ticket's cases 1 and 3 ask for them by name, so I count them as what that block has to hold.
 
 ## Rules that must always hold
 1. In every declared combination, each variable has the value that I intended, whether the modes are on one element or nested in any order.
@@ -16,6 +16,9 @@
 10. A panel can't switch a mode off.
 11. In every declared combination, however its modes are nested, a formula is worked out from the values that its references have on that same element.
 12. No formula in an accepted theme ever receives a value of the wrong kind or a zero without a unit.
+13. While its query matches, a mode is on for the whole page without any attribute. The attribute switches it on either way.
+14. No query can break out of its place in the sheet.
+15. A theme with no queries gives the same sheet, values and changes as before there were queries, and needs no editing.
 
 ## Other rules
 - A name is made of ASCII letters, digits, `-`, `_` and any characters outside ASCII. Case matters. Spaces around a value are dropped.
@@ -29,3 +32,7 @@
 - Only the first problem in a theme is reported. Circles come before wrong kinds, and those before zeros without a unit.
 - Of several zeros without a unit, the one in the weakest combination is reported, then the one in the first variable, and then the leftmost.
 - Declarations keep the theme's order. A mode that changes nothing gets no block, and a theme with no variables gets an empty sheet.
+- A query is one feature, a colon and a value, in parentheses. Tabs and line breaks count as the spaces that may stand around those. Its letters keep their case, and a refusal quotes it as it was given.
+- A mode that has a query can't be named in an exclusive group, even alone. Lookups and changes take no notice of queries.
+- A mode's query is checked right after its name, and the exclusive groups next, in order. Of several modes with queries in one group, the one that the theme lists first is reported.
+- Each mode's query is taken to be able to match without the others. So modes that share one keep their own blocks, even if one hides the other. A block that needs the same query twice names it once.
