@@ -30,8 +30,14 @@ pub type Place = problem.Place
 // colors, which leave out the deprecated system colors and those with a calculation in a channel.
 pub data Variable { name: Text, kind: Kind, value: Text }
 
-// Each override is a variable's name, and the value that it has while the mode is on.
-pub data Mode { name: Text, overrides: List<(Text, Text)> = [] }
+pub data Mode {
+  name: Text,
+  // Each override is a variable's name, and the value that it has while the mode is on.
+  overrides: List<(Text, Text)> = [],
+  // One feature and its value, such as `(prefers-color-scheme: dark)`. While this media query
+  // matches, the mode is on for the whole page.
+  query: Text? = none,
+}
 
 // Overrides that apply only where all of these modes are on.
 pub data Combination { modes: List<Text>, overrides: List<(Text, Text)> }
@@ -44,7 +50,7 @@ pub data Theme {
   // An override for more modes wins over one for fewer.
   combinations: List<Combination> = [],
   // Groups of modes of which at most one is ever on, counting an element's ancestors. Every other
-  // set of modes is a declared combination.
+  // set of modes is a declared combination. A mode that has a query can't be in a group.
   exclusive: List<List<Text>> = [],
 }
 

@@ -11,6 +11,7 @@ import ./formula { Formula }
 import ./meaning { definition, intended, targets_of }
 import ./mode_set { ModeSet, are_compatible, subset_is_compatible }
 import ./problem { Place, Problem }
+import ./query
 import ./repeats { mean_the_same, without_repeats }
 import ./resolve {
   Cycle, Rule, Token, Value, are_complete, follow_aliases, is_circle, is_whole_chain, is_written_as,
@@ -25,6 +26,8 @@ pub type Design {
   // For each token, the combinations that its values come from.
   pub readonly causes: List<Set<ModeSet>> = [],
   pub readonly mode_names: List<Text> = [],
+  // The media query of each mode that has one, as the sheet writes it.
+  pub readonly queries: Map<Size, Text> = Map(),
   token_positions: Map<Text, Size> = Map(),
   // The theme's values that have been added so far.
   entries: ProofOnly<List<Entry>> = proof_only([]),
@@ -106,9 +109,12 @@ pub fn Design.load(theme: Theme) -> Design fails Problem {
     invariant design.mode_names == theme.modes[..at].map(done => done.name)
 
     design.add_mode(mode.name)
+    if mode.query is some(text) {
+      design.queries[at] = query.parse(text) else fail Problem.invalid_query(mode.name, text)
+    }
   }
 
-  design.exclusive = theme.exclusive.map(group => design.mode_set(group))
+  design.exclusive = theme.exclusive.map(group => design.exclusive_group(group))
 
   // Every name is added before any value, since a reference may come before its target.
   for at, variable in theme.variables {
@@ -160,6 +166,16 @@ fn Design.add_mode(edit self, name: Str) {
   if not syntax.is_name(name) { fail Problem.invalid_name(name) }
   if @mode_names.has(name) { fail Problem.duplicate_mode(name) }
   @mode_names.push(name)
+}
+
+// A page can keep two attributes apart, but it has no say in when a query matches.
+fn Design.exclusive_group(self, names: [Text]) -> ModeSet {
+  group = @mode_set(names)
+  if group.modes.last_where(mode => @queries.has(mode)) is some(mode) {
+    fail Problem.exclusive_query(@mode_names[mode])
+  }
+
+  group
 }
 
 fn Design.add_token(edit self, name: Str, kind: syntax.Kind) {

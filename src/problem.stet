@@ -25,6 +25,10 @@ pub type Problem =
   // In the place's modes, its variable is a formula that would be given a zero without a unit. The
   // chain of names goes from that variable to the one that holds the zero.
   | unitless_zero(Place, List<Text>)
+  // The mode with this name was given this text as its media query.
+  | invalid_query(Text, Text)
+  // The mode with this name has a media query, and is in an exclusive group.
+  | exclusive_query(Text)
 
 pub Place is Shown {
   fn text(self) -> Text {
@@ -50,6 +54,9 @@ pub Problem is Shown {
       :wrong_kind(place, :size, chain) => "{place} is a size but refers to a color: {arrows(chain)}"
       :unitless_zero(place, chain) =>
         "{place} calculates with a zero that has no unit: {arrows(chain)}"
+      :invalid_query(mode, text) =>
+        "{mode} needs a media query such as (prefers-color-scheme: dark), not \"{text}\""
+      :exclusive_query(mode) => "{mode} has a media query, so it can't be exclusive"
     }
   }
 }
