@@ -2,7 +2,8 @@
 import html/css_syntax { split_at_spaces, split_outside }
 import html/specificity
 
-pub data StyleRule { selectors: List<Text>, declarations: List<(Text, Text)> }
+// A rule inside `@media` only counts while all of its queries match.
+pub data StyleRule { queries: List<Text>, selectors: List<Text>, declarations: List<(Text, Text)> }
 
 // A variable's declaration on the nearest element that has one, and the value that it gave there.
 pub data Property { declared: Text, computed: Text }
@@ -11,22 +12,38 @@ pub data Property { declared: Text, computed: Text }
 pub type Nesting = List<List<Text>>
 
 pub fn parse(css: Str) -> List<StyleRule> {
-  css.split('}').filter_map(block => {
-    (head, body) = block.cut('{')
-    declarations = (try body).split(';').filter_map(line => {
-      (name, value) = line.cut(':')
-      (copy name.trim().trim_prefix("--"), copy (try value).trim())
-    })
+  var rules = List<StyleRule>(), queries = List<Text>()
+  for piece in css.split('}') {
+    match piece.split('{').list() {
+      [rest] if rest.is_blank() => queries = []
+      [head, body] => rules.push(parse_rule(queries, head, body))
+      [media, head, body] if queries.is_empty() => {
+        condition = media.trim().strip_prefix("@media ") else panic("unknown at-rule")
+        queries = condition.split_text(" and ").map(query => copy query)
+        rules.push(parse_rule(queries, head, body))
+      }
+      else => panic("misplaced brace")
+    }
+  }
 
-    StyleRule { selectors: split_outside(head, ",").map(selector => copy selector), declarations }
-  })
+  rules
 }
 
-// Returns the variables of the innermost element.
-pub fn style(rules: [StyleRule], path: [List<Text>]) -> Map<Text, Property> {
+fn parse_rule(queries: [Text], head: Str, body: Str) -> StyleRule {
+  selectors = split_outside(head, ",").map(selector => copy selector)
+  declarations = body.split(';').filter_map(line => {
+    (name, value) = line.cut(':')
+    (copy name.trim().trim_prefix("--"), copy (try value).trim())
+  })
+
+  StyleRule { queries, selectors, declarations }
+}
+
+// Returns the variables of the innermost element, while just these queries match.
+pub fn style(rules: [StyleRule], path: [List<Text>], matching: [Text] = []) -> Map<Text, Property> {
   if path.is_empty() { return Map() }
-  inherited = style(rules, path[..path.size - 1])
-  declared = cascade(rules, path)
+  inherited = style(rules, path[..path.size - 1], matching)
+  declared = cascade(rules, path, matching)
   var properties = inherited
   for name, text in declared {
     properties[name] = Property { declared: text, computed: substitute(text, declared, inherited) }
@@ -35,9 +52,10 @@ pub fn style(rules: [StyleRule], path: [List<Text>]) -> Map<Text, Property> {
   properties
 }
 
-fn cascade(rules: [StyleRule], path: [List<Text>]) -> Map<Text, Text> {
+fn cascade(rules: [StyleRule], path: [List<Text>], matching: [Text]) -> Map<Text, Text> {
   var matched = List<(Int, Int)>()
   for position, rule in rules {
+    if not rule.queries.all(query => matching.has(query)) { continue }
     for selector in rule.selectors {
       if matches(split_at_spaces(selector), path) {
         matched.push((specificity.of(selector), position))
@@ -103,7 +121,10 @@ fn matches(compounds: [Str], path: [List<Text>]) -> Bool {
 
 fn matches_compound(compound: Str, path: [List<Text>]) -> Bool {
   if compound is "" | "*" { return true }
-  if compound == ":root" { return path.size == 1 }
+  if compound.strip_prefix(":root") is some(rest) {
+    return path.size == 1 and matches_compound(rest, path)
+  }
+
   if compound.strip_prefix(":is(") is some(call) and call.cut(')') is (choices, some(rest)) {
     return split_outside(choices, ",").any(choice => matches(split_at_spaces(choice), path))
       and matches_compound(rest, path)
@@ -133,4 +154,11 @@ test "the model ranks rules by specificity, and then by order" {
   )
   expect style(rules, [["x"], [], ["y"]]).get("a")?.computed == "1"
   expect style(rules, [["x", "y"]]).get("a")?.computed == "3"
+}
+
+test "the model uses a rule inside @media only while all of its queries match" {
+  rules = parse(`@media (x: 1) and (y: 1) { :root:root { --a: 1; } } :root { --a: 2; --b: 2; }`)
+  expect style(rules, [[]], ["(y: 1)", "(x: 1)"]).get("a")?.computed == "1"
+  expect style(rules, [[]], [each("(x: 1)", "(y: 1)")]).get("a")?.computed == "2"
+  expect style(rules, [[]]).get("b")?.computed == "2"
 }
