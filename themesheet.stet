@@ -90,7 +90,8 @@ pub proof fn has_no_circle(sheet: Sheet, active: [Size], chain: [Size]) {
 }
 
 // Returns the style sheet. An element switches modes on for itself and all that's inside it by
-// listing them in an attribute, as in `<aside data-theme="dark compact">`.
+// listing them in an attribute, as in `<aside data-theme="dark compact">`. A mode that has a
+// media query is also on for the whole page while that matches.
 pub fn Sheet.css(self) -> Text {
   // The blocks that it writes give every variable its intended value, on every element whose modes
   // are a declared combination.

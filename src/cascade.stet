@@ -60,17 +60,17 @@ pub spec fn winning_block(blocks: [Block], path: [List<Size>], token: Size) -> B
 }
 
 // `:root` counts as much as one mode.
-spec fn specificity(block: Block) -> Int { max(block.modes.modes.size, 1) }
+spec fn specificity(block: Block) -> Int { max(block.scope.modes.modes.size, 1) }
 
 pub spec fn sets(block: Block, path: [List<Size>], token: Size) -> Bool {
   matches(block, path) and declared_in(block, token) is not none
 }
 
 pub spec fn matches(block: Block, path: [List<Size>]) -> Bool {
-  if block.modes.modes.is_empty() { return path.size == 1 }
-  is_subset(block.modes.modes, modes_on(path))
+  if block.scope.modes.modes.is_empty() { return path.size == 1 }
+  is_subset(block.scope.modes.modes, modes_on(path))
     and path.last() is some(own)
-    and any trigger in block.triggers.modes { own.has(trigger) }
+    and any trigger in block.scope.triggers.modes { own.has(trigger) }
 }
 
 pub spec fn declared_in(block: Block, token: Size) -> Value? {

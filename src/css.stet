@@ -1,6 +1,8 @@
 // Writes planned blocks as CSS.
 import ./design { Design }
+import ./mode_set { ModeSet }
 import ./plan { Block, is_writable }
+import ./scopes { Scope }
 import ./syntax { is_inert, is_word }
 
 pub fn write(design: Design, blocks: [Block]) -> Text {
@@ -32,15 +34,26 @@ spec fn outline_of(block: Block) -> [u8] {
 }
 
 fn add_block(edit css: Text, design: Design, block: Block) {
+  if block.scope.queried.is_empty() {
+    add_rule(edit css, design, block, "")
+  } else {
+    css.add("@media {joined(design.queries_of(block.scope.queried), " and ")} \{\n")
+    add_rule(edit css, design, block, "  ")
+    css.add("}\n")
+  }
+}
+
+fn add_rule(edit css: Text, design: Design, block: Block, indent: Str) {
   proved require is_writable(block)
   claim outline(css.bytes) == outline(old css.bytes) + outline_of(block)
 
-  css.add(selector(design.names_of(block.modes), design.names_of(block.triggers)))
+  css.add(indent + joined(selectors(design, block.scope), ",\n{indent}"))
   prove outline(css.bytes) == outline(old css.bytes)
   css.add(" \{\n")
   for at, declaration in block.declarations {
     invariant outline(css.bytes) == outline(old css.bytes) + "\{".bytes + repeated_byte(';', at)
 
+    css.add(indent)
     name = design.tokens[declaration.token].name
     match declaration.value {
       :literal(text) => add_declaration(edit css, name, text)
@@ -49,7 +62,7 @@ fn add_block(edit css: Text, design: Design, block: Block) {
     }
   }
 
-  css.add("}\n")
+  css.add("{indent}}\n")
 }
 
 fn add_declaration(edit css: Text, name: Str, value: Str) {
@@ -66,23 +79,30 @@ fn reference(name: Str) -> Text {
   "var(--{name})"
 }
 
-// Matches an element that has one of the triggers, and has or is inside each of the other modes.
+// These match an element that has one of the triggers, and has or is inside each of the other
+// modes. `:root` stands for the attribute of a mode that's on by its query.
 //
 // Each mode adds one to the specificity, so that the cascade ranks blocks as their ModeSets are
-// ranked. `:root` ties with a single mode, and loses by coming first.
-fn selector(modes: [Text], triggers: [Text]) -> Text {
-  proved require every name in modes + triggers { is_word(name.bytes) }
-  claim is_plain(result.bytes)
+// ranked. The base ties with a single mode, and loses by coming first.
+fn selectors(design: Design, scope: Scope) -> List<Text> {
+  claim every text in result { is_plain(text.bytes) }
 
-  if modes.is_empty() { return ":root" }
-  joined(triggers.map(own => compound(modes, own)), ",\n")
+  if scope.modes.is_empty() { return [":root"] }
+  listed = design.names_of(ModeSet.of(scope.listed()))
+  roots = scope.queried.modes.size
+  if scope.triggers.is_empty() {
+    return [":root".repeat(roots) + joined(listed.map(has_mode), "")]
+  }
+
+  design.names_of(scope.triggers).map(own => compound(listed, own) + is_in(":root").repeat(roots))
 }
 
 fn compound(modes: [Text], own: Str) -> Text {
   proved require is_word(own.bytes), every name in modes { is_word(name.bytes) }
   claim is_plain(result.bytes)
 
-  has_mode(own) + joined(modes.filter(other => other != own).map(is_in_mode), "")
+  others = modes.filter(other => other != own)
+  has_mode(own) + joined(others.map(other => is_in(has_mode(other))), "")
 }
 
 fn joined(parts: [Text], separator: Str) -> Text {
@@ -99,9 +119,9 @@ fn has_mode(mode: Str) -> Text {
   "[data-theme~=\"{mode}\"]"
 }
 
-fn is_in_mode(mode: Str) -> Text {
-  proved require is_word(mode.bytes)
+fn is_in(outer: Str) -> Text {
+  proved require is_plain(outer.bytes)
   claim is_plain(result.bytes)
 
-  ":is({has_mode(mode)}, {has_mode(mode)} *)"
+  ":is({outer}, {outer} *)"
 }

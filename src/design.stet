@@ -364,6 +364,11 @@ pub fn Design.names_of(self, modes: ModeSet) -> List<Text> {
   modes.modes.reversed().map(mode => @mode_names[mode])
 }
 
+// Returns the modes' queries, in the theme's order and without repeats.
+pub fn Design.queries_of(self, modes: ModeSet) -> List<Text> {
+  Set.of(modes.modes.reversed().map(mode => @queries[mode])).keys()
+}
+
 fn Design.place(self, token: Size, modes: ModeSet) -> Place {
   Place { variable: @tokens[token].name, modes: @names_of(modes) }
 }

@@ -9,21 +9,17 @@ import ./cascade { gives_intended_values }
 import ./design { Design }
 import ./mode_set { ModeSet, are_compatible }
 import ./resolve { Value }
+import ./scopes as by_query { Scope, scopes_of }
 import ./selectors as by_token { Selectors, are_right, fires, is_selector, selectors_of }
 import ./syntax
 
 pub data Declaration { token: Size, value: Value }
 
-// A block matches an element that switches on one of its triggers, if all of its modes are then on.
-// Of the blocks that match, the one with the strongest modes wins. The base has neither.
-//
-// The triggers are only those of the modes that need the block. On the others it could hide the
-// right declaration, and the blocks that mend that would double with each conflicting mode.
-pub data Block { modes: ModeSet, triggers: ModeSet, declarations: List<Declaration> }
+pub data Block { scope: Scope, declarations: List<Declaration> }
 
 // Whether the block has a selector, and each of its literals was checked.
 pub spec fn is_writable(block: Block) -> Bool {
-  is_selector(block.modes, block.triggers.modes)
+  is_selector(block.scope.modes, block.scope.triggers.modes)
     and every declaration in block.declarations { is_checked(declaration.value) }
 }
 
@@ -31,8 +27,8 @@ pub spec fn is_checked(value: Value) -> Bool {
   if value is :literal(text) { syntax.literal_kind(text) is not none }
 }
 
-// The declarations for each block's modes and triggers.
-type Groups = Map<(ModeSet, ModeSet), List<Declaration>>
+// The declarations for each block's scope.
+type Groups = Map<Scope, List<Declaration>>
 
 // Returns the sheet's blocks, weakest first.
 pub fn blocks(design: Design) -> List<Block> {
@@ -66,31 +62,21 @@ fn add_token(
   proved require groups_are_planned(design, plans, groups), all_are_grouped(plans[..token], groups)
   claim groups_are_planned(design, plans, groups), all_are_grouped(plans, groups)
 
-  for modes, triggers in selectors {
+  for scope in scopes_of(design, selectors) {
     invariant groups_are_planned(design, plans, groups)
     invariant all_are_grouped(plans[..token], groups)
-    invariant every done, _ in selectors { _rest.has(done) or is_grouped(groups, token, done) }
 
-    declaration = Declaration { token, value: design.tokens[token].rule_in(modes).value }
-    own = ModeSet.of(triggers)
-    prove is_selector(modes, triggers)
-    prove is_selector(modes, own.modes) and is_planned(design, plans, modes, own, declaration)
-    add_declaration(edit groups, (modes, own), declaration)
+    declaration = Declaration { token, value: design.tokens[token].rule_in(scope.modes).value }
+    add_declaration(edit groups, scope, declaration)
   }
 }
 
-fn add_declaration(
-  edit groups: Groups,
-  take key: (ModeSet, ModeSet),
-  take declaration: Declaration,
-) {
+fn add_declaration(edit groups: Groups, take key: Scope, take declaration: Declaration) {
   claim groups.get(key) is some(declarations)
     and declarations == ((old groups).get(key) else []) + [declaration]
-  claim every other: (ModeSet, ModeSet) {
-    other == key or groups.get(other) == (old groups).get(other)
-  }
+  claim every other: Scope { other == key or groups.get(other) == (old groups).get(other) }
 
-  claim is_grouped(groups, declaration.token, key.0)
+  claim is_grouped(groups, declaration.token, key.modes)
   claim every token: Int {
     every modes: ModeSet {
       if is_grouped(old groups, token, modes) { is_grouped(groups, token, modes) }
@@ -103,13 +89,10 @@ fn add_declaration(
 fn sorted_blocks(groups: Groups) -> List<Block> {
   claim are_blocks_of(groups, result), is_weakest_first(result)
 
-  var blocks =
-    groups.map(((modes, triggers), declarations) => Block { modes, triggers, declarations })
+  var blocks = groups.map((scope, declarations) => Block { scope, declarations })
   proof is_an_order(blocks)
   blocks.sort_with(comes_first)
   blocks
 }
 
-fn comes_first(a: Block, b: Block) -> Bool {
-  if a.modes == b.modes { a.triggers < b.triggers } else { a.modes < b.modes }
-}
+fn comes_first(a: Block, b: Block) -> Bool { a.scope < b.scope }

@@ -1,8 +1,11 @@
 // Modes that come on by a media query.
-import themesheet { Change, Mode, Theme, color, compile, size }
+import themesheet { Change, Combination, Mode, Theme, color, compile, size }
+import ./browser { Nesting }
 import ./refusals { refusal }
 
 const prefers_dark = "(prefers-color-scheme: dark)"
+const narrow = "(max-width: 37.5em)"
+const more_contrast = "(prefers-contrast: more)"
 
 fn sample(take dark: Text? = prefers_dark, take compact: Text? = none) -> Theme {
   Theme {
@@ -17,6 +20,102 @@ fn sample(take dark: Text? = prefers_dark, take compact: Text? = none) -> Theme 
       Mode { name: "compact", overrides: [("gap", "4px")], query: compact },
     ],
   }
+}
+
+fn blocks(theme: Theme) -> List<Text> {
+  compile(theme).css().trim_end().split_text("\n\n").map(block => copy block)
+}
+
+fn shown(theme: Theme, name: Str, path: Nesting, matching: [Text]) -> Text {
+  browser.style(browser.parse(compile(theme).css()), path, matching)[name].computed
+}
+
+const dark_block = """
+  @media (prefers-color-scheme: dark) \{
+    :root \{
+      --ink: #ddd;
+      --text: var(--ink);
+    }
+  }
+  """
+
+test "a query adds one block, after its mode's own" {
+  var expected = blocks(sample(dark: none))
+  expect expected.size == 3
+  expected.insert(2, dark_block)
+  expect blocks(sample()) == expected
+}
+
+test "a mode is on for every element while its query matches" {
+  path: Nesting = List.filled(each(1..4), [])
+  expect shown(sample(), "text", path, [prefers_dark]) == "#ddd"
+  expect shown(sample(), "text", path, []) == "#222"
+}
+
+test "the attribute switches a mode on whether or not its query matches" {
+  matching: List<Text> = each([], [prefers_dark])
+  expect shown(sample(), "text", [[], ["dark"]], matching) == "#ddd"
+}
+
+test "modes that don't interact each follow their own query, with no combined block" {
+  theme = sample(compact: narrow)
+  expect blocks(theme)
+    == blocks(sample()) + [
+      """
+        @media (max-width: 37.5em) \{
+          :root \{
+            --gap: 4px;
+            --wide: calc(var(--gap) * 2);
+          }
+        }
+        """,
+    ]
+
+  expect shown(theme, "text", [[], []], [prefers_dark, narrow]) == "#ddd"
+  expect shown(theme, "wide", [[], []], [prefers_dark, narrow]) == "calc(4px * 2)"
+  expect shown(theme, "text", [[], []], [narrow]) == "#222"
+  expect shown(theme, "wide", [[], []], [narrow]) == "calc(4px * 2)"
+}
+
+test "the sheet writes a query with just one space" {
+  expect compile(sample(compact: " ( pointer :coarse ) "))
+    .css()
+    .contains("\n@media (pointer: coarse) \{\n")
+}
+
+test "a mode that changes nothing gets no block for its query" {
+  var theme = sample()
+  theme.modes.push(Mode { name: "touch", query: "(hover: none)" })
+  expect blocks(theme) == blocks(sample())
+}
+
+fn with_contrast(take query: Text?, take both: List<(Text, Text)> = []) -> Theme {
+  var theme = sample()
+  theme.modes.push(Mode { name: "contrast", overrides: [("ink", "black")], query })
+  theme.combinations.push(Combination { modes: ["dark", "contrast"], overrides: both })
+  theme
+}
+
+test "the later mode or the pair's own value wins, however each of the two comes on" {
+  (path, matching): (Nesting, List<Text>) = each(
+    ([[]], [prefers_dark, more_contrast]),
+    ([["contrast"]], [prefers_dark]),
+    ([[], ["contrast"]], [prefers_dark]),
+    ([["dark"]], [more_contrast]),
+    ([[], ["dark"]], [more_contrast]),
+    ([[], ["dark"]], [prefers_dark, more_contrast]),
+  )
+  expect shown(with_contrast(more_contrast), "text", path, matching) == "black"
+  expect shown(with_contrast(more_contrast, [("ink", "white")]), "text", path, matching) == "white"
+}
+
+test "a block that needs two queries names both, unless they're the same" {
+  (query, condition) = each(
+    (more_contrast, "{prefers_dark} and {more_contrast}"),
+    ("(prefers-color-scheme:dark)", prefers_dark),
+  )
+  expect blocks(with_contrast(query, [("ink", "white")])).last()
+    == "@media {condition} \{\n  :root:root \{\n    --ink: white;\n  }\n}"
 }
 
 test "values and changes are for just the modes that are named" {

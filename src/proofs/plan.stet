@@ -25,13 +25,14 @@ spec fn has_token(declarations: [Declaration], token: Int) -> Bool {
 
 spec fn groups_are_planned(design: Design, plans: [Selectors], groups: Groups) -> Bool {
   every key, declarations in groups {
-    is_selector(key.0, key.1.modes)
-      and every declaration in declarations { is_planned(design, plans, key.0, key.1, declaration) }
+    is_selector(key.modes, key.triggers.modes) and every declaration in declarations {
+      is_planned(design, plans, key.modes, key.triggers, declaration)
+    }
   }
 }
 
 spec fn is_grouped(groups: Groups, token: Int, modes: ModeSet) -> Bool {
-  any key, declarations in groups { key.0 == modes and has_token(declarations, token) }
+  any key, declarations in groups { key.modes == modes and has_token(declarations, token) }
 }
 
 spec fn all_are_grouped(plans: [Selectors], groups: Groups) -> Bool {
@@ -42,30 +43,28 @@ spec fn all_are_grouped(plans: [Selectors], groups: Groups) -> Bool {
 
 spec fn is_in_block(blocks: [Block], token: Int, modes: ModeSet) -> Bool {
   any block in blocks {
-    block.modes == modes and has_token(block.declarations, token)
+    block.scope.modes == modes and has_token(block.declarations, token)
   }
 }
 
 spec fn is_weakest_first(blocks: [Block]) -> Bool {
   every second in 0..blocks.size {
-    every first in 0..second { blocks[first].modes <= blocks[second].modes }
+    every first in 0..second { blocks[first].scope.modes <= blocks[second].scope.modes }
   }
 }
 
 spec fn blocks_are_planned(design: Design, plans: [Selectors], blocks: [Block]) -> Bool {
   every block in blocks {
     every declaration in block.declarations {
-      is_planned(design, plans, block.modes, block.triggers, declaration)
+      is_planned(design, plans, block.scope.modes, block.scope.triggers, declaration)
     }
   }
 }
 
 spec fn are_blocks_of(groups: Groups, blocks: [Block]) -> Bool {
-  (every block in blocks {
-    groups.get((block.modes, block.triggers)) == block.declarations
-  })
+  (every block in blocks { groups.get(block.scope) == block.declarations })
     and every key, declarations in groups {
-      any block in blocks { block.modes == key.0 and block.declarations == declarations }
+      any block in blocks { block.scope == key and block.declarations == declarations }
     }
 }
 
@@ -87,7 +86,7 @@ proof fn strongest_block_wins(blocks: [Block], path: [List<Size>], token: Size) 
   decreases blocks.size
   claim if winning_block(blocks, path, token) is some(winner) {
     blocks.has(winner) and sets(winner, path, token) and every block in blocks {
-      if sets(block, path, token) { block.modes <= winner.modes }
+      if sets(block, path, token) { block.scope.modes <= winner.scope.modes }
     }
   } else {
     every block in blocks { not sets(block, path, token) }
@@ -109,7 +108,7 @@ proof fn firing_has_block(
   require path.size > 0,
     path[path.size - 1].has(trigger),
     fires(plans[token], modes, trigger, modes_on(path))
-  claim any block in blocks { block.modes == modes and sets(block, path, token) }
+  claim any block in blocks { block.scope.modes == modes and sets(block, path, token) }
 
   prove is_in_block(blocks, token, modes) and blocks_are_planned(design, plans, blocks)
   prove are_right(design, token, plans[token])
@@ -125,7 +124,7 @@ proof fn unmatched_is_alike(
   require carries_out(design, plans, blocks), token < plans.size
   require path.size > 0, are_compatible(modes_on(path), design.exclusive)
   require every block in blocks {
-    if sets(block, path, token) { block.modes.modes.size == 0 }
+    if sets(block, path, token) { block.scope.modes.modes.size == 0 }
   }
 
   claim is_alike(design.tokens, token, modes_on(path[..path.size - 1]), modes_on(path))
@@ -163,24 +162,31 @@ proof fn element_is_right(
 
   strongest_block_wins(blocks, path, token)
   if winning_block(blocks, path, token) is some(winner) {
-    prove declared_in(winner, token) == definition(design.tokens, token, winner.modes.modes)
-    if winner.modes.modes.size == 0 {
+    prove declared_in(winner, token) == definition(design.tokens, token, winner.scope.modes.modes)
+    if winner.scope.modes.modes.size == 0 {
       unmatched_is_alike(design, plans, blocks, path, token)
-      prove winner.modes.modes == modes_on(path[..path.size - 1])
-    } else if winner.triggers.modes.first_where(mode => path[path.size - 1].has(mode))
+      prove winner.scope.modes.modes == modes_on(path[..path.size - 1])
+    } else if winner.scope.triggers.modes.first_where(mode => path[path.size - 1].has(mode))
         is some(trigger) {
       prove every modes: ModeSet {
-        if fires(plans[token], modes, trigger, modes_on(path)) { modes <= winner.modes }
+        if fires(plans[token], modes, trigger, modes_on(path)) { modes <= winner.scope.modes }
       } by {
         firing_has_block(design, plans, blocks, path, token, modes, trigger)
       }
 
-      by_token.winner_is_right(design, token, plans[token], winner.modes, trigger, modes_on(path))
+      by_token.winner_is_right(
+        design,
+        token,
+        plans[token],
+        winner.scope.modes,
+        trigger,
+        modes_on(path),
+      )
     }
   } else {
     unmatched_is_alike(design, plans, blocks, path, token)
     prove any block in blocks {
-      block.modes.modes.size == 0 and has_token(block.declarations, token)
+      block.scope.modes.modes.size == 0 and has_token(block.declarations, token)
     }
   }
 }
