@@ -65,6 +65,19 @@ pub fn random_theme(edit rng: Rng, given: Shape = Shape {}) -> Theme {
   theme
 }
 
+// Gives a query to most of the modes that can have one. Each shares an earlier mode's by this
+// chance.
+pub fn with_queries(edit rng: Rng, take theme: Theme, sharing: F64 = 0.25) -> Theme {
+  for at in 0..theme.modes.size {
+    is_exclusive = theme.exclusive.any(group => group.has(theme.modes[at].name))
+    if is_exclusive or rng.chance(0.3) { continue }
+    width = if rng.chance(sharing) { rng.below(at + 1) } else { at }
+    theme.modes[at].query = "(max-width: {width}.5em)"
+  }
+
+  theme
+}
+
 // Returns the same names in any order, now and then with one repeated.
 pub fn jumbled(edit rng: Rng, names: [Text]) -> List<Text> {
   var all = names + names.filter(_ => rng.chance(0.1))

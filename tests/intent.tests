@@ -12,6 +12,21 @@ pub fn is_declared(theme: Theme, active: [Text]) -> Bool {
   theme.exclusive.all(group => Set.of(group).count(mode => active.has(mode)) < 2)
 }
 
+// Every set of the theme's queries that could match at once.
+pub fn query_sets(theme: Theme) -> List<List<Text>> {
+  var all: List<List<Text>> = [[]]
+  for query in Set.of(theme.modes.filter_map(mode => mode.query)) {
+    all += all.map(others => others + [query])
+  }
+
+  all
+}
+
+// The modes that are on for the whole page while these queries match.
+pub fn modes_matching(theme: Theme, matching: [Text]) -> List<Text> {
+  theme.modes.filter(mode => matching.any(query => mode.query == query)).map(mode => mode.name)
+}
+
 // More modes win, and then later ones: each mode outweighs all of those before it.
 fn strength(theme: Theme, modes: [Text]) -> (Int, Int) {
   var count = 0, weight = 0

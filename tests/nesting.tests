@@ -2,8 +2,8 @@
 import random
 import themesheet { Theme, compile }
 import ./browser { Nesting, StyleRule }
-import ./drawn { Shape, theme_without_circle }
-import ./intent { declared_combinations, intended, is_declared }
+import ./drawn { Shape, theme_without_circle, with_queries }
+import ./intent { declared_combinations, intended, is_declared, modes_matching, query_sets }
 
 // With this few modes, every page can be tried with every panel.
 const small = Shape { max_modes: 4 }
@@ -22,8 +22,9 @@ fn pages_with_a_panel(theme: Theme) -> List<Nesting> {
   paths
 }
 
-fn is_as_intended(theme: Theme, rules: [StyleRule], path: Nesting) -> Bool {
-  browser.style(rules, path) == intended(theme, modes_on(path))
+fn is_as_intended(theme: Theme, rules: [StyleRule], path: Nesting, matching: [Text] = []) -> Bool {
+  browser.style(rules, path, matching)
+    == intended(theme, modes_matching(theme, matching) + modes_on(path))
 }
 
 test "every variable is as intended in any panel of any page" (seed: u64) {
@@ -46,6 +47,48 @@ test "every variable is as intended at each level of a deep nesting" (seed: u64)
   }
 }
 
+test "every variable is as intended on any page and in any panel, whichever queries match" (
+  seed: u64,
+) {
+  var rng = random.new(seed)
+  plain = theme_without_circle(edit rng, Shape { max_modes: 3 })
+  theme = with_queries(edit rng, plain)
+  rules = browser.parse(compile(theme).css())
+  paths = pages_with_a_panel(theme)
+  for matching in query_sets(theme) {
+    for path in paths { expect is_as_intended(theme, rules, path, matching) }
+  }
+}
+
+test "every variable is as intended in a deep nesting, while some queries match" (seed: u64) {
+  var rng = random.new(seed)
+  plain = theme_without_circle(edit rng)
+  theme = with_queries(edit rng, plain)
+  rules = browser.parse(compile(theme).css())
+  for active in declared_combinations(theme) {
+    matching = theme.modes.filter_map(mode => mode.query).filter(_ => rng.chance(0.3))
+    var path: Nesting = []
+    for _ in 0..4 {
+      path.push(active.filter(_ => rng.chance(0.3)))
+      expect is_as_intended(theme, rules, path, matching)
+    }
+  }
+}
+
+test "queries only add blocks under @media, and change no lookup" (seed: u64) {
+  var rng = random.new(seed)
+  theme = theme_without_circle(edit rng)
+  (plain, queried) = (compile(theme), compile(with_queries(edit rng, theme)))
+  expect browser.parse(queried.css()).filter(rule => rule.queries.is_empty())
+    == browser.parse(plain.css())
+  for active in declared_combinations(theme) {
+    expect queried.changes(active) == plain.changes(active)
+    for variable in theme.variables {
+      expect queried.value(variable.name, active) == plain.value(variable.name, active)
+    }
+  }
+}
+
 test "no declaration can be left out" (seed: u64) {
   var rng = random.new(seed)
   theme = theme_without_circle(edit rng, small)
@@ -62,19 +105,38 @@ test "no declaration can be left out" (seed: u64) {
   }
 }
 
-test "no selector combines the modes of two themes that share nothing" (seed: u64) {
-  var rng = random.new(seed)
-  left = theme_without_circle(edit rng, Shape { prefix: "left" })
-  right = theme_without_circle(edit rng, Shape { prefix: "right" })
-  both = Theme {
+fn merged(left: Theme, right: Theme) -> Theme {
+  Theme {
     variables: left.variables + right.variables,
     modes: left.modes + right.modes,
     combinations: left.combinations + right.combinations,
     exclusive: left.exclusive + right.exclusive,
   }
+}
 
-  for rule in browser.parse(compile(both).css()) {
+test "no selector combines the modes of two themes that share nothing" (seed: u64) {
+  var rng = random.new(seed)
+  left = theme_without_circle(edit rng, Shape { prefix: "left" })
+  right = theme_without_circle(edit rng, Shape { prefix: "right" })
+  for rule in browser.parse(compile(merged(left, right)).css()) {
     selectors = rule.selectors.join(",")
     expect not (selectors.contains("left") and selectors.contains("right"))
+  }
+}
+
+test "no block combines the queries and modes of two themes that share nothing" (seed: u64) {
+  var rng = random.new(seed)
+  left = theme_without_circle(edit rng, Shape { prefix: "left" })
+  right = theme_without_circle(edit rng, Shape { prefix: "right" })
+  var both = merged(left, right)
+  for at in 0..both.modes.size {
+    if both.exclusive.any(group => group.has(both.modes[at].name)) { continue }
+    side = if at < left.modes.size { "left" } else { "right" }
+    both.modes[at].query = "({side}: {at})"
+  }
+
+  for rule in browser.parse(compile(both).css()) {
+    conditions = (rule.queries + rule.selectors).join(",")
+    expect not (conditions.contains("left") and conditions.contains("right"))
   }
 }
