@@ -90,7 +90,7 @@ fn selectors(design: Design, scope: Scope) -> List<Text> {
   if scope.modes.is_empty() { return [":root"] }
   listed = design.names_of(ModeSet.of(scope.listed()))
   roots = scope.queried.modes.size
-  if scope.triggers.is_empty() {
+  if scope.is_for_root() {
     return [":root".repeat(roots) + joined(listed.map(has_mode), "")]
   }
 

@@ -62,7 +62,7 @@ fn add_token(
   proved require groups_are_planned(design, plans, groups), all_are_grouped(plans[..token], groups)
   claim groups_are_planned(design, plans, groups), all_are_grouped(plans, groups)
 
-  for scope in scopes_of(design, selectors) {
+  for scope in scopes_of(design, token, selectors) {
     invariant groups_are_planned(design, plans, groups)
     invariant all_are_grouped(plans[..token], groups)
 

@@ -20,9 +20,17 @@ pub Scope is Ordered
 // Returns the modes that an attribute has to list.
 pub fn Scope.listed(self) -> List<Size> { @modes.modes.filter(mode => not @queried.has(mode)) }
 
-pub fn scopes_of(design: Design, selectors: Selectors) -> List<Scope> {
+pub fn Scope.is_for_root(self) -> Bool { @triggers.is_empty() }
+
+// Whether each of its modes is on in the way that it asks for.
+fn Scope.is_on(self, queried: [Size], listed: [Size]) -> Bool {
+  @modes.modes.all(mode => if @queried.has(mode) { queried.has(mode) } else { listed.has(mode) })
+}
+
+pub fn scopes_of(design: Design, token: Size, selectors: Selectors) -> List<Scope> {
   var scopes = List<Scope>()
   for modes, triggers in selectors { scopes += variants(design, modes, triggers) }
+  drop_needless(edit scopes, design, token)
   scopes
 }
 
@@ -41,4 +49,34 @@ fn variants(design: Design, modes: ModeSet, triggers: [Size]) -> List<Scope> {
 fn Scope.with_query_of(self, mode: Size) -> Scope {
   queried = ModeSet.of(@queried.modes + [mode])
   Scope { modes: @modes, queried, triggers: @triggers.without(mode) }
+}
+
+// A combined block is often there for one mode nested in another. On the root element nothing is
+// nested, so the weaker blocks may be right without it. A single mode's query always gets a block
+// like the mode's own.
+fn drop_needless(edit scopes: List<Scope>, design: Design, token: Size) {
+  // The weakest come first, since a block may be there just to undo one that's left out.
+  for scope in scopes.filter(each => each.is_for_root() and each.modes.modes.size > 1).sorted() {
+    if is_needless(scope, scopes, design, token) { scopes.retain(other => other != scope) }
+  }
+}
+
+// Whether no wrong declaration would win on the root element without this one. Only those for the
+// root can be wrong, since the strongest with a trigger is always right. And one that would win
+// anywhere does so where just what the two ask for is on.
+fn is_needless(scope: Scope, scopes: [Scope], design: Design, token: Size) -> Bool {
+  value = design.tokens[token].rule_in(scope.modes).value
+  for rival in scopes {
+    if not rival.is_for_root() or rival.modes >= scope.modes { continue }
+    if design.tokens[token].rule_in(rival.modes).value == value { continue }
+    if not scope.modes.union(rival.modes).is_declared(design.exclusive) { continue }
+    (queried, listed) = (scope.queried.modes + rival.queried.modes, scope.listed() + rival.listed())
+    is_beaten = scopes.any(other => {
+      other.is_on(queried, listed) and other.modes > rival.modes and other != scope
+    })
+
+    if not is_beaten { return false }
+  }
+
+  true
 }

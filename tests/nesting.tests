@@ -105,6 +105,42 @@ test "no declaration can be left out" (seed: u64) {
   }
 }
 
+fn queried_theme(edit rng: random.Rng) -> Theme {
+  plain = theme_without_circle(edit rng, small)
+  with_queries(edit rng, plain, sharing: 0.0)
+}
+
+test "no declaration of a combined block under a query can be left out" (seed: u64) {
+  var rng = random.new(seed)
+  theme = queried_theme(edit rng)
+  rules = browser.parse(compile(theme).css())
+  paths = pages_with_a_panel(theme)
+  for block, rule in rules {
+    if rule.queries.is_empty() or rule.selectors == [":root"] { continue }
+    matched = paths.filter(path => not browser.style([rule], path, rule.queries).is_empty())
+    devices = query_sets(theme).filter(matching => rule.queries.all(query => matching.has(query)))
+    for declaration in 0..rule.declarations.size {
+      var fewer = copy rules
+      _ = fewer[block].declarations.remove(declaration)
+      expect devices.any(matching => {
+        matched.any(path => not is_as_intended(theme, fewer, path, matching))
+      })
+    }
+  }
+}
+
+test "a single mode's query has a block with just what its attribute's has" (seed: u64) {
+  var rng = random.new(seed)
+  theme = queried_theme(edit rng)
+  rules = browser.parse(compile(theme).css())
+  for mode in theme.modes {
+    query = mode.query else continue
+    by_query = rules.filter(rule => rule.queries == [query] and rule.selectors == [":root"])
+    by_attribute = rules.filter(rule => rule.selectors == ["[data-theme~=\"{mode.name}\"]"])
+    expect by_query.map(rule => rule.declarations) == by_attribute.map(rule => rule.declarations)
+  }
+}
+
 fn merged(left: Theme, right: Theme) -> Theme {
   Theme {
     variables: left.variables + right.variables,

@@ -109,6 +109,26 @@ test "the later mode or the pair's own value wins, however each of the two comes
   expect shown(with_contrast(more_contrast, [("ink", "white")]), "text", path, matching) == "white"
 }
 
+test "a conflict only needs a combined block where the earlier mode is a panel's" {
+  combined =
+    blocks(with_contrast(more_contrast)).filter(block => block.contains("--ink: black;\n  }"))
+  expect combined == [
+    """
+      @media (prefers-contrast: more) \{
+        [data-theme~="dark"]:is(:root, :root *) \{
+          --ink: black;
+        }
+      }
+      """,
+  ]
+}
+
+test "a query's redeclared alias doesn't undo another query's override of it" {
+  var theme = with_contrast(more_contrast)
+  theme.modes[0].overrides = [("text", "tan")]
+  expect shown(theme, "text", [[]], [prefers_dark, more_contrast]) == "tan"
+}
+
 test "a block that needs two queries names both, unless they're the same" {
   (query, condition) = each(
     (more_contrast, "{prefers_dark} and {more_contrast}"),
