@@ -29,21 +29,20 @@ fn Scope.is_on(self, queried: [Size], listed: [Size]) -> Bool {
 
 pub fn scopes_of(design: Design, token: Size, selectors: Selectors) -> List<Scope> {
   var scopes = List<Scope>()
-  for modes, triggers in selectors { scopes += variants(design, modes, triggers) }
+  for modes, triggers in selectors { add_variants(edit scopes, design, modes, triggers) }
   drop_needless(edit scopes, design, token)
   scopes
 }
 
 // A query only switches its mode on at the root, which any trigger that's left already covers.
-fn variants(design: Design, modes: ModeSet, triggers: [Size]) -> List<Scope> {
-  var scopes: List<Scope> = [
-    Scope { modes, queried: ModeSet.empty(), triggers: ModeSet.of(triggers) },
-  ]
+fn add_variants(edit scopes: List<Scope>, design: Design, modes: ModeSet, triggers: [Size]) {
+  first = scopes.size
+  scopes.push(Scope { modes, queried: ModeSet.empty(), triggers: ModeSet.of(triggers) })
   for mode in modes.modes {
-    if design.queries.has(mode) { scopes += scopes.map(scope => scope.with_query_of(mode)) }
+    if design.queries.has(mode) {
+      scopes += scopes[first..].map(scope => scope.with_query_of(mode))
+    }
   }
-
-  scopes
 }
 
 fn Scope.with_query_of(self, mode: Size) -> Scope {
@@ -70,9 +69,10 @@ fn is_needless(scope: Scope, scopes: [Scope], design: Design, token: Size) -> Bo
     if not rival.is_for_root() or rival.modes >= scope.modes { continue }
     if design.tokens[token].rule_in(rival.modes).value == value { continue }
     if not scope.modes.union(rival.modes).is_declared(design.exclusive) { continue }
-    (queried, listed) = (scope.queried.modes + rival.queried.modes, scope.listed() + rival.listed())
+    queried = scope.queried.union(rival.queried)
+    listed = scope.listed() + rival.listed()
     is_beaten = scopes.any(other => {
-      other.is_on(queried, listed) and other.modes > rival.modes and other != scope
+      other.is_on(queried.modes, listed) and other.modes > rival.modes and other != scope
     })
 
     if not is_beaten { return false }

@@ -1,5 +1,5 @@
 // Compiles themes far larger than a real one, whose combinations couldn't all be tried.
-import themesheet { Mode, Theme, color, size }
+import themesheet { Combination, Mode, Theme, color, size }
 
 data WrongCount { theme: Text, blocks: Int, declarations: Int }
 data WrongSelectors { combined: Text }
@@ -23,6 +23,10 @@ fn add_chain(edit theme: Theme, name: Str, aliases: Int) {
   }
 }
 
+fn add_queries(edit theme: Theme) {
+  for at in 0..theme.modes.size { theme.modes[at].query = "(min-width: {at}em)" }
+}
+
 fn independent_modes() {
   var theme = Theme { variables: [] }
   for mode in 0..100 {
@@ -31,6 +35,10 @@ fn independent_modes() {
   }
 
   _ = check("100 independent modes", theme, blocks: 101, declarations: 20_000)
+
+  // A block under a query has two closing braces.
+  add_queries(edit theme)
+  _ = check("100 independent queries", theme, blocks: 101 + 2 * 100, declarations: 30_000)
 }
 
 // Every brand overrides the same 100 variables, each of which has 9 aliases.
@@ -58,6 +66,32 @@ fn many_brands() {
   )
   theme.exclusive = [theme.modes.map(mode => mode.name)]
   _ = check("30 exclusive brands", theme, blocks: 31, declarations: 31_000)
+}
+
+// Each pair gets one more block, for the earlier mode's attribute under the later one's query.
+fn many_breakpoints() {
+  var theme = brands(brand => "{brand + 1}px")
+  add_queries(edit theme)
+  pairs = 30 * 29 / 2
+  _ = check(
+    "30 queries that conflict",
+    theme,
+    blocks: 31 + pairs + 2 * (30 + pairs),
+    declarations: 61_000 + 200 * pairs,
+  )
+}
+
+// Each of the modes can be on in two ways.
+fn wide_combination() {
+  names = List.filled_by(12, at => "m{at}")
+  var theme = Theme {
+    variables: [size("v", "1px")],
+    modes: names.map(name => Mode { name }),
+    combinations: [Combination { modes: names, overrides: [("v", "2px")] }],
+  }
+
+  add_queries(edit theme)
+  _ = check("a combination of 12 queries", theme, blocks: 2 + 2 * 4095, declarations: 2 + 4095)
 }
 
 fn long_chain() {
@@ -139,6 +173,8 @@ fn deep_formulas() {
 fn main() {
   independent_modes()
   many_brands()
+  many_breakpoints()
+  wide_combination()
   long_chain()
   many_mixes()
   wide_formula()
