@@ -94,7 +94,7 @@ pub proof fn has_no_circle(sheet: Sheet, active: [Size], chain: [Size]) {
 // media query is also on for the whole page while that matches.
 pub fn Sheet.css(self) -> Text {
   // The blocks that it writes give every variable its intended value, on every element whose modes
-  // are a declared combination.
+  // are a declared combination, whichever queries match.
   // - That a browser reads their text as those blocks is only tested.
   claim any css.write(design, blocks) returned text {
     identical(design, @design) and cascade.gives_intended_values(design, blocks) and result == text

@@ -1,24 +1,34 @@
 // How a browser works out variables from a sheet's blocks. Only claims use this.
 //
-// An element is known by its *path*: the modes that each element switches on, from the root down.
+// An element is known by its *path*: the modes that each element's attribute lists, from the root
+// down. The *matching* modes are those whose queries match, which is the same for a whole page.
 import ./design { Design }
 import ./meaning { filled, intended, targets_of, template_of }
-import ./mode_set { are_compatible, is_subset }
+import ./mode_set { are_compatible }
 import ./plan { Block }
 import ./resolve { Value }
+import ./scopes { Scope }
 
-// Whether every variable has its intended value on every element, however its modes are nested.
+// Whether every variable has its intended value on every element, however its modes are nested and
+// whichever queries match.
 pub spec fn gives_intended_values(design: Design, blocks: [Block]) -> Bool {
   opaque
   count = design.tokens.size
-  every path: List<List<Size>> {
-    every token in 0..count {
-      if path.size > 0 and are_compatible(modes_on(path), design.exclusive) {
-        computed(blocks, path, token, count, count)
-          == intended(design.tokens, token, modes_on(path))
+  every matching: List<Size> {
+    every path: List<List<Size>> {
+      every token in 0..count {
+        if path.size > 0 and is_possible(design, matching, modes_on(path)) {
+          computed(blocks, matching, path, token, count, count)
+            == intended(design.tokens, token, matching + modes_on(path))
+        }
       }
     }
   }
+}
+
+// Any of the queries may match. A page only has to keep its attributes to a declared combination.
+pub spec fn is_possible(design: Design, matching: [Size], listed: [Size]) -> Bool {
+  (every mode in matching { design.queries.has(mode) }) and are_compatible(listed, design.exclusive)
 }
 
 // A mode is on for the element that lists it, and for all that's inside that.
@@ -31,6 +41,7 @@ pub spec fn modes_on(path: [List<Size>]) -> [Size] {
 // may follow a chain of `limit` declarations before it counts as a circle, and has `left` to go.
 pub spec fn computed(
   blocks: [Block],
+  matching: [Size],
   path: [List<Size>],
   token: Size,
   limit: Size,
@@ -39,38 +50,61 @@ pub spec fn computed(
   decreases (path.size, left)
 
   if path.is_empty() { return none }
-  value = declared_on(blocks, path, token)
-    else return computed(blocks, path[..path.size - 1], token, limit, limit)
+  value = declared_on(blocks, matching, path, token)
+    else return computed(blocks, matching, path[..path.size - 1], token, limit, limit)
   if left == 0 { return none }
-  results = targets_of(value).map(target => computed(blocks, path, target, limit, left - 1))
+  results =
+    targets_of(value).map(target => computed(blocks, matching, path, target, limit, left - 1))
   if results.any(text => text is none) { return none }
   filled(template_of(value), results.map(text => text else []))
 }
 
-pub spec fn declared_on(blocks: [Block], path: [List<Size>], token: Size) -> Value? {
-  if winning_block(blocks, path, token) is some(block) { declared_in(block, token) } else { none }
+pub spec fn declared_on(
+  blocks: [Block],
+  matching: [Size],
+  path: [List<Size>],
+  token: Size,
+) -> Value? {
+  if winning_block(blocks, matching, path, token) is some(block) {
+    declared_in(block, token)
+  } else {
+    none
+  }
 }
 
 // The most specific block wins, and then the last.
-pub spec fn winning_block(blocks: [Block], path: [List<Size>], token: Size) -> Block? {
+pub spec fn winning_block(
+  blocks: [Block],
+  matching: [Size],
+  path: [List<Size>],
+  token: Size,
+) -> Block? {
   last = blocks.last() else return none
-  earlier = winning_block(blocks[..blocks.size - 1], path, token)
-  if not sets(last, path, token) { return earlier }
+  earlier = winning_block(blocks[..blocks.size - 1], matching, path, token)
+  if not sets(last, matching, path, token) { return earlier }
   if earlier is some(rival) and specificity(rival) > specificity(last) { earlier } else { last }
 }
 
 // `:root` counts as much as one mode.
 spec fn specificity(block: Block) -> Int { max(block.scope.modes.modes.size, 1) }
 
-pub spec fn sets(block: Block, path: [List<Size>], token: Size) -> Bool {
-  matches(block, path) and declared_in(block, token) is not none
+pub spec fn sets(block: Block, matching: [Size], path: [List<Size>], token: Size) -> Bool {
+  matches(block.scope, matching, path) and declared_in(block, token) is not none
 }
 
-pub spec fn matches(block: Block, path: [List<Size>]) -> Bool {
-  if block.scope.modes.modes.is_empty() { return path.size == 1 }
-  is_subset(block.scope.modes.modes, modes_on(path))
-    and path.last() is some(own)
-    and any trigger in block.scope.triggers.modes { own.has(trigger) }
+pub spec fn matches(scope: Scope, matching: [Size], path: [List<Size>]) -> Bool {
+  has_modes_on(scope, matching, modes_on(path))
+    and if scope.triggers.modes.is_empty() {
+      path.size == 1
+    } else {
+      path.last() is some(own) and any trigger in scope.triggers.modes { own.has(trigger) }
+    }
+}
+
+pub spec fn has_modes_on(scope: Scope, matching: [Size], listed: [Size]) -> Bool {
+  every mode in scope.modes.modes {
+    if scope.queried.modes.has(mode) { matching.has(mode) } else { listed.has(mode) }
+  }
 }
 
 pub spec fn declared_in(block: Block, token: Size) -> Value? {

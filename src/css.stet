@@ -8,7 +8,7 @@ import ./syntax { is_inert, is_word }
 pub fn write(design: Design, blocks: [Block]) -> Text {
   proved require every block in blocks { is_writable(block) }
 
-  // No name or value adds a block or a declaration, ends a <style> element, or starts an escape.
+  // No name, value or query adds a block or a declaration, ends a <style>, or starts an escape.
   claim outline(result.bytes) == blocks.flat_map(block => outline_of(block))
 
   var css = ""
@@ -30,10 +30,18 @@ spec fn is_plain(text: [u8]) -> Bool {
 }
 
 spec fn outline_of(block: Block) -> [u8] {
+  if block.scope.queried.is_empty() { return rule_outline(block) }
+  "\{".bytes + rule_outline(block) + "}".bytes
+}
+
+spec fn rule_outline(block: Block) -> [u8] {
   "\{".bytes + repeated_byte(';', block.declarations.size) + "}".bytes
 }
 
 fn add_block(edit css: Text, design: Design, block: Block) {
+  proved require is_writable(block)
+  claim outline(css.bytes) == outline(old css.bytes) + outline_of(block)
+
   if block.scope.queried.is_empty() {
     add_rule(edit css, design, block, "")
   } else {
@@ -44,8 +52,8 @@ fn add_block(edit css: Text, design: Design, block: Block) {
 }
 
 fn add_rule(edit css: Text, design: Design, block: Block, indent: Str) {
-  proved require is_writable(block)
-  claim outline(css.bytes) == outline(old css.bytes) + outline_of(block)
+  proved require is_writable(block), is_plain(indent.bytes)
+  claim outline(css.bytes) == outline(old css.bytes) + rule_outline(block)
 
   css.add(indent + joined(selectors(design, block.scope), ",\n{indent}"))
   prove outline(css.bytes) == outline(old css.bytes)

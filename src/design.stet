@@ -1,7 +1,7 @@
 // Checks a caller's Theme, and replaces its names with positions.
 part proofs/design
 
-import ../themesheet { Theme, Variable }
+import ../themesheet { Mode, Theme, Variable }
 import ./causes { causes_of, closing_modes, covers_all, has_value }
 import ./entries {
   Entry, base_entries, combined_entries, entries_of, is_read_as, mode_entries, none_is_lost,
@@ -32,14 +32,19 @@ pub type Design {
   // The theme's values that have been added so far.
   entries: ProofOnly<List<Entry>> = proof_only([]),
 }
-  // Every name and literal that can reach the sheet has been checked.
+  // Every name, query and literal that can reach the sheet has been checked.
   claim every name in @mode_names { syntax.is_word(name.bytes) }
   claim every token in @tokens { syntax.is_word(token.name.bytes) }
+  claim every _, text in @queries { query.is_enclosed(text.bytes) }
   claim every token in @tokens {
     every rule in token.rules { is_written_as(rule.value, token.kind) }
   }
   claim every token in @tokens {
     every rule in token.rules { are_compatible(rule.modes.modes, @exclusive) }
+  }
+  // No query can switch on a mode that's ruled out.
+  claim every group in @exclusive {
+    every mode in group.modes { not @queries.has(mode) }
   }
   // No value is hidden by another for the same modes, and no mode by another of the same name.
   claim every token in @tokens {
@@ -51,10 +56,11 @@ pub type Design {
   claim every name, at in @token_positions { at < @tokens.size and @tokens[at].name == name }
   claim every at, token in @tokens { @token_positions.get(token.name) == at }
 
-// Whether the design has just the theme's modes, variables and exclusive groups, and its rules mean
-// the same as just the theme's values would.
+// Whether the design has just the theme's modes, queries, variables and exclusive groups, and its
+// rules mean the same as just the theme's values would.
 pub spec fn Design.is_of(self, theme: Theme) -> Bool {
   @mode_names == theme.modes.map(mode => mode.name)
+    and has_queries(@queries, theme.modes)
     and has_variables(@tokens, theme.variables)
     and @entries == entries_of(theme)
     and (any written: List<Token> {
@@ -86,6 +92,16 @@ pub spec fn Design.has_every_cause(self) -> Bool {
     and every token, found in @causes { covers_all(@tokens, token, @exclusive, found) }
 }
 
+spec fn has_queries(queries: Map<Size, Text>, modes: [Mode]) -> Bool {
+  (every at, _ in queries { at < modes.size }) and every at, mode in modes {
+    if mode.query is some(text) {
+      queries.has(at) and queries.get(at) == query.parse(text)
+    } else {
+      not queries.has(at)
+    }
+  }
+}
+
 spec fn has_variables(tokens: [Token], variables: [Variable]) -> Bool {
   tokens.size == variables.size and every at, token in tokens {
     token.name == variables[at].name and token.kind == variables[at].kind
@@ -107,6 +123,7 @@ pub fn Design.load(theme: Theme) -> Design fails Problem {
   var design = Design {}
   for at, mode in theme.modes {
     invariant design.mode_names == theme.modes[..at].map(done => done.name)
+    invariant has_queries(design.queries, theme.modes[..at])
 
     design.add_mode(mode.name)
     if mode.query is some(text) {
@@ -170,6 +187,14 @@ fn Design.add_mode(edit self, name: Str) {
 
 // A page can keep two attributes apart, but it has no say in when a query matches.
 fn Design.exclusive_group(self, names: [Text]) -> ModeSet {
+  claim if succeeds {
+    @has_modes(names) and result.has_just(positions(names, @mode_names))
+  }
+
+  claim if succeeds {
+    every mode in result.modes { not @queries.has(mode) }
+  }
+
   group = @mode_set(names)
   if group.modes.last_where(mode => @queries.has(mode)) is some(mode) {
     fail Problem.exclusive_query(@mode_names[mode])
@@ -366,6 +391,8 @@ pub fn Design.names_of(self, modes: ModeSet) -> List<Text> {
 
 // Returns the modes' queries, in the theme's order and without repeats.
 pub fn Design.queries_of(self, modes: ModeSet) -> List<Text> {
+  claim every text in result { query.is_enclosed(text.bytes) }
+
   Set.of(modes.modes.reversed().map(mode => @queries[mode])).keys()
 }
 

@@ -7,10 +7,8 @@ part proofs/plan
 
 import ./cascade { gives_intended_values }
 import ./design { Design }
-import ./mode_set { ModeSet, are_compatible }
 import ./resolve { Value }
-import ./scopes as by_query { Scope, scopes_of }
-import ./selectors as by_token { Selectors, are_right, fires, is_selector, selectors_of }
+import ./scopes as by_token { Scope, are_right, is_scope, scopes_of }
 import ./syntax
 
 pub data Declaration { token: Size, value: Value }
@@ -19,7 +17,7 @@ pub data Block { scope: Scope, declarations: List<Declaration> }
 
 // Whether the block has a selector, and each of its literals was checked.
 pub spec fn is_writable(block: Block) -> Bool {
-  is_selector(block.scope.modes, block.scope.triggers.modes)
+  is_scope(block.scope)
     and every declaration in block.declarations { is_checked(declaration.value) }
 }
 
@@ -37,11 +35,11 @@ pub fn blocks(design: Design) -> List<Block> {
   claim every block in result { is_writable(block) }
 
   var groups: Groups = Map()
-  spec var plans = List<Selectors>()
+  spec var plans = List<List<Scope>>()
   for token in 0..design.tokens.size {
-    selectors = selectors_of(design, token)
-    spec plans = plans + [selectors]
-    add_token(edit groups, design, token, selectors, proof_only(plans))
+    scopes = scopes_of(design, token)
+    spec plans = plans + [scopes]
+    add_token(edit groups, design, token, scopes, proof_only(plans))
   }
 
   sorted = sorted_blocks(groups)
@@ -53,20 +51,20 @@ fn add_token(
   edit groups: Groups,
   design: Design,
   token: Size,
-  selectors: Selectors,
-  plans: ProofOnly<List<Selectors>>,
+  scopes: [Scope],
+  plans: ProofOnly<List<List<Scope>>>,
 ) {
-  proved require plans.size == token + 1,
-    identical(plans[token], selectors),
-    are_right(design, token, selectors)
+  proved require plans.size == token + 1, plans[token] == scopes, are_right(design, token, scopes)
   proved require groups_are_planned(design, plans, groups), all_are_grouped(plans[..token], groups)
   claim groups_are_planned(design, plans, groups), all_are_grouped(plans, groups)
 
-  for scope in scopes_of(design, token, selectors) {
+  for at, scope in scopes {
     invariant groups_are_planned(design, plans, groups)
     invariant all_are_grouped(plans[..token], groups)
+    invariant every done in scopes[..at] { is_grouped(groups, token, done) }
 
     declaration = Declaration { token, value: design.tokens[token].rule_in(scope.modes).value }
+    prove is_scope(scope) and is_planned(design, plans, scope, declaration)
     add_declaration(edit groups, scope, declaration)
   }
 }
@@ -76,10 +74,10 @@ fn add_declaration(edit groups: Groups, take key: Scope, take declaration: Decla
     and declarations == ((old groups).get(key) else []) + [declaration]
   claim every other: Scope { other == key or groups.get(other) == (old groups).get(other) }
 
-  claim is_grouped(groups, declaration.token, key.modes)
+  claim is_grouped(groups, declaration.token, key)
   claim every token: Int {
-    every modes: ModeSet {
-      if is_grouped(old groups, token, modes) { is_grouped(groups, token, modes) }
+    every scope: Scope {
+      if is_grouped(old groups, token, scope) { is_grouped(groups, token, scope) }
     }
   }
 

@@ -2,9 +2,14 @@
 //
 // A query that matches is like an attribute on the root element. CSS can't ask for one or the
 // other, so each selector is repeated for each choice of which modes come from their queries.
+part proofs/scopes
+
+import ./cascade { has_modes_on, is_possible, matches, modes_on }
 import ./design { Design }
-import ./mode_set { ModeSet }
-import ./selectors as by_token { Selectors }
+import ./meaning { definition }
+import ./mode_set { AnyModes, ModeSet, are_compatible, is_subset }
+import ./selectors as by_token { Selectors, fires, is_selector }
+import ./trigger as one_mode { is_alike }
 
 // Where a block applies. All of its modes have to be on: the `queried` ones by their queries, and
 // the others by attributes. Then it matches an element whose attribute has one of the triggers, or
@@ -24,28 +29,118 @@ pub fn Scope.is_for_root(self) -> Bool { @triggers.is_empty() }
 
 // Whether each of its modes is on in the way that it asks for.
 fn Scope.is_on(self, queried: [Size], listed: [Size]) -> Bool {
+  claim result == has_modes_on(self, queried, listed)
+
   @modes.modes.all(mode => if @queried.has(mode) { queried.has(mode) } else { listed.has(mode) })
 }
 
-pub fn scopes_of(design: Design, token: Size, selectors: Selectors) -> List<Scope> {
+// Whether CSS can be written for it. Only the base has neither a trigger nor a query.
+pub spec fn is_scope(scope: Scope) -> Bool {
+  (modes, queried, triggers) = (scope.modes.modes, scope.queried.modes, scope.triggers.modes)
+  is_subset(queried, modes)
+    and (every trigger in triggers { modes.has(trigger) and not queried.has(trigger) })
+    and (modes.size == 0 or triggers.size > 0 or queried.size > 0)
+}
+
+pub spec fn wins(scope: Scope, scopes: [Scope], matching: [Size], path: [List<Size>]) -> Bool {
+  matches(scope, matching, path) and every other in scopes {
+    if matches(other, matching, path) { other.modes <= scope.modes }
+  }
+}
+
+// Whether the scope that wins has the right definition, or else the element can inherit.
+pub spec fn is_right_on(
+  design: Design,
+  token: Size,
+  scopes: [Scope],
+  matching: [Size],
+  path: [List<Size>],
+) -> Bool {
+  opaque
+  active = matching + modes_on(path)
+  (every scope in scopes {
+    if wins(scope, scopes, matching, path) {
+      definition(design.tokens, token, scope.modes.modes)
+        == definition(design.tokens, token, active)
+    }
+  })
+    and ((any scope in scopes { matches(scope, matching, path) })
+      or (path.size > 1
+        and is_alike(design.tokens, token, matching + modes_on(path[..path.size - 1]), active)))
+}
+
+pub spec fn are_right(design: Design, token: Size, scopes: [Scope]) -> Bool {
+  opaque
+  (every scope in scopes { is_scope(scope) }) and every matching: List<Size> {
+    every path: List<List<Size>> {
+      if path.size > 0 and is_possible(design, matching, modes_on(path)) {
+        is_right_on(design, token, scopes, matching, path)
+      }
+    }
+  }
+}
+
+pub fn scopes_of(design: Design, token: Size) -> List<Scope> {
+  proved require design.has_every_cause(), token < design.tokens.size
+  claim are_right(design, token, result)
+
+  selectors = by_token.selectors_of(design, token)
   var scopes = List<Scope>()
-  for modes, triggers in selectors { add_variants(edit scopes, design, modes, triggers) }
-  drop_needless(edit scopes, design, token)
+  for modes, triggers in selectors {
+    invariant are_variants(selectors, scopes)
+    invariant every done, _ in selectors { _rest.has(done) or has_variants(design, scopes, done) }
+
+    spec earlier = scopes
+    add_variants(edit scopes, design, modes, triggers)
+    prove every done, _ in selectors {
+      if has_variants(design, earlier, done) { has_variants(design, scopes, done) }
+    } by {
+      variants_stay(design, earlier, scopes, done)
+    }
+  }
+
+  proof all_variants_suffice(design, token, selectors, scopes)
+  drop_needless(edit scopes, design, token, proof_only(selectors))
+  proof scopes_are_right(design, token, selectors, scopes)
   scopes
 }
 
 // A query only switches its mode on at the root, which any trigger that's left already covers.
 fn add_variants(edit scopes: List<Scope>, design: Design, modes: ModeSet, triggers: [Size]) {
+  spec count = old scopes.size
+
+  claim scopes.size > count and scopes[..count] == old scopes
+  claim every scope in scopes[count..] { is_variant(scope, modes, triggers) }
+  claim has_variants(design, scopes, modes)
+
   first = scopes.size
   scopes.push(Scope { modes, queried: ModeSet.empty(), triggers: ModeSet.of(triggers) })
-  for mode in modes.modes {
+  for at, mode in modes.modes {
+    invariant scopes.size > first and scopes[..first] == old scopes
+    invariant every scope in scopes[first..] { is_variant(scope, modes, triggers) }
+    invariant has_choices(design, scopes[first..], modes.modes[..at])
+
+    spec earlier = scopes[first..]
     if design.queries.has(mode) {
-      scopes += scopes[first..].map(scope => scope.with_query_of(mode))
+      added = scopes[first..].map(scope => scope.with_query_of(mode))
+      prove every position, scope in added { is_variant(scope, modes, triggers) } by {
+        prove is_variant(earlier[position], modes, triggers)
+      }
+
+      scopes += added
+      prove scopes[first..] == earlier + added
     }
+
+    proof choices_grow(design, earlier, scopes[first..], modes.modes[..at], mode)
   }
+
+  proof choices_are_variants(design, scopes[first..], scopes, modes)
 }
 
 fn Scope.with_query_of(self, mode: Size) -> Scope {
+  claim result.modes == @modes and result.queried.has_just(@queried.modes + [mode])
+  claim result.triggers.has_just(mode_set.all_but(@triggers.modes, mode))
+
   queried = ModeSet.of(@queried.modes + [mode])
   Scope { modes: @modes, queried, triggers: @triggers.without(mode) }
 }
@@ -53,30 +148,40 @@ fn Scope.with_query_of(self, mode: Size) -> Scope {
 // A combined block is often there for one mode nested in another. On the root element nothing is
 // nested, so the weaker blocks may be right without it. A single mode's query always gets a block
 // like the mode's own.
-fn drop_needless(edit scopes: List<Scope>, design: Design, token: Size) {
+fn drop_needless(
+  edit scopes: List<Scope>,
+  design: Design,
+  token: Size,
+  selectors: ProofOnly<Selectors>,
+) {
+  proved require token < design.tokens.size, suffice(design, token, selectors, scopes)
+  claim suffice(design, token, selectors, scopes)
+
   // The weakest come first, since a block may be there just to undo one that's left out.
   for scope in scopes.filter(each => each.is_for_root() and each.modes.modes.size > 1).sorted() {
-    if is_needless(scope, scopes, design, token) { scopes.retain(other => other != scope) }
+    invariant suffice(design, token, selectors, scopes)
+
+    if scopes.any(rival => scope.corrects(rival, scopes, design, token)) { continue }
+    spec earlier = scopes
+    scopes.retain(other => other != scope)
+    proof needless_can_go(design, token, selectors, earlier, scopes, scope)
   }
 }
 
-// Whether no wrong declaration would win on the root element without this one. Only those for the
-// root can be wrong, since the strongest with a trigger is always right. And one that would win
-// anywhere does so where just what the two ask for is on.
-fn is_needless(scope: Scope, scopes: [Scope], design: Design, token: Size) -> Bool {
-  value = design.tokens[token].rule_in(scope.modes).value
-  for rival in scopes {
-    if not rival.is_for_root() or rival.modes >= scope.modes { continue }
-    if design.tokens[token].rule_in(rival.modes).value == value { continue }
-    if not scope.modes.union(rival.modes).is_declared(design.exclusive) { continue }
-    queried = scope.queried.union(rival.queried)
-    listed = scope.listed() + rival.listed()
-    is_beaten = scopes.any(other => {
-      other.is_on(queried.modes, listed) and other.modes > rival.modes and other != scope
-    })
+// Whether the rival would be a wrong winner on the root element, without this scope. Only one
+// that's for the root can be, since the strongest with a trigger is always right. And if it would
+// win anywhere, it does so where just what the two ask for is on.
+fn Scope.corrects(self, rival: Scope, scopes: [Scope], design: Design, token: Size) -> Bool {
+  proved require is_subset(@queried.modes, @modes.modes),
+    is_subset(rival.queried.modes, rival.modes.modes)
+  claim result or is_harmless(design, token, scopes, self, rival)
 
-    if not is_beaten { return false }
-  }
-
-  true
+  if not rival.is_for_root() or rival.modes >= @modes { return false }
+  variable = design.tokens[token]
+  if variable.rule_in(rival.modes).value == variable.rule_in(@modes).value { return false }
+  if not @modes.union(rival.modes).is_declared(design.exclusive) { return false }
+  (queried, listed) = (@queried.modes + rival.queried.modes, @listed() + rival.listed())
+  not scopes.any(
+    other => other.is_on(queried, listed) and other.modes > rival.modes and other != self
+  )
 }
