@@ -71,14 +71,15 @@ pub spec fn is_right_on(
 
 pub spec fn are_right(design: Design, token: Size, scopes: [Scope]) -> Bool {
   opaque
-  (every scope in scopes { is_scope(scope) }) and every matching: List<Size> {
-    every path: List<List<Size>> {
-      if path.size > 0 and is_possible(design, matching, modes_on(path)) {
-        is_right_on(design, token, scopes, matching, path)
-      }
+  (every scope in scopes { is_scope(scope) }) and every page: AnyPage {
+    if page.path.size > 0 and is_possible(design, page.matching, modes_on(page.path)) {
+      is_right_on(design, token, scopes, page.matching, page.path)
     }
   }
 }
+
+// Lets a claim range over paths of any length.
+spec data AnyPage { matching: List<Size>, path: List<List<Size>> }
 
 pub fn scopes_of(design: Design, token: Size) -> List<Scope> {
   proved require design.has_every_cause(), token < design.tokens.size
@@ -123,10 +124,7 @@ fn add_variants(edit scopes: List<Scope>, design: Design, modes: ModeSet, trigge
     spec earlier = scopes[first..]
     if design.queries.has(mode) {
       added = scopes[first..].map(scope => scope.with_query_of(mode))
-      prove every position, scope in added { is_variant(scope, modes, triggers) } by {
-        prove is_variant(earlier[position], modes, triggers)
-      }
-
+      proof variants_double(earlier, added, modes, triggers, mode)
       scopes += added
       prove scopes[first..] == earlier + added
     }
@@ -138,8 +136,7 @@ fn add_variants(edit scopes: List<Scope>, design: Design, modes: ModeSet, trigge
 }
 
 fn Scope.with_query_of(self, mode: Size) -> Scope {
-  claim result.modes == @modes and result.queried.has_just(@queried.modes + [mode])
-  claim result.triggers.has_just(mode_set.all_but(@triggers.modes, mode))
+  claim adds_query(result, self, mode)
 
   queried = ModeSet.of(@queried.modes + [mode])
   Scope { modes: @modes, queried, triggers: @triggers.without(mode) }

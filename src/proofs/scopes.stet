@@ -6,6 +6,13 @@ spec fn is_variant(scope: Scope, modes: ModeSet, triggers: [Size]) -> Bool {
   }
 }
 
+spec fn adds_query(scope: Scope, earlier: Scope, mode: Size) -> Bool {
+  opaque
+  scope.modes == earlier.modes
+    and scope.queried.has_just(earlier.queried.modes + [mode])
+    and scope.triggers.has_just(mode_set.all_but(earlier.triggers.modes, mode))
+}
+
 spec fn are_variants(selectors: Selectors, scopes: [Scope]) -> Bool {
   every scope in scopes {
     selectors.get(scope.modes) is some(triggers) and is_variant(scope, scope.modes, triggers)
@@ -21,6 +28,7 @@ spec fn is_choice(design: Design, scope: Scope, modes: [Size], listed: [Size]) -
 }
 
 spec fn has_choices(design: Design, scopes: [Scope], modes: [Size]) -> Bool {
+  opaque
   every listed: AnyModes {
     any scope in scopes { is_choice(design, scope, modes, listed.modes) }
   }
@@ -35,6 +43,32 @@ spec fn has_variant(design: Design, scopes: [Scope], modes: ModeSet, listed: [Si
 spec fn has_variants(design: Design, scopes: [Scope], modes: ModeSet) -> Bool {
   opaque
   every listed: AnyModes { has_variant(design, scopes, modes, listed.modes) }
+}
+
+proof fn variants_double(
+  earlier: [Scope],
+  added: [Scope],
+  modes: ModeSet,
+  triggers: [Size],
+  mode: Size,
+) {
+  require modes.has(mode), every scope in earlier { is_variant(scope, modes, triggers) }
+  require added.size == earlier.size,
+    every at, scope in added { adds_query(scope, earlier[at], mode) }
+  claim every scope in earlier + added { is_variant(scope, modes, triggers) }
+  claim every scope in earlier {
+    any other in earlier + added { other.queried.has_just(scope.queried.modes + [mode]) }
+  }
+
+  prove every at, scope in added { is_variant(scope, modes, triggers) } by {
+    prove is_variant(earlier[at], modes, triggers) and adds_query(scope, earlier[at], mode)
+  }
+
+  prove every at, scope in earlier {
+    any other in earlier + added { other.queried.has_just(scope.queried.modes + [mode]) }
+  } by {
+    prove adds_query(added[at], scope, mode) and (earlier + added).has(added[at])
+  }
 }
 
 proof fn choices_grow(
@@ -52,6 +86,20 @@ proof fn choices_grow(
   }
 
   claim has_choices(design, scopes, modes + [mode])
+
+  prove every listed: AnyModes {
+    any scope in scopes { is_choice(design, scope, modes + [mode], listed.modes) }
+  } by {
+    prove any scope in earlier { is_choice(design, scope, modes, listed.modes) }
+    if earlier.first_where(scope => is_choice(design, scope, modes, listed.modes)) is some(chosen) {
+      if not design.queries.has(mode) or listed.modes.has(mode) {
+        prove scopes.has(chosen) and is_choice(design, chosen, modes + [mode], listed.modes)
+      } else if scopes.first_where(other => other.queried.has_just(chosen.queried.modes + [mode]))
+          is some(wider) {
+        prove is_choice(design, wider, modes + [mode], listed.modes)
+      }
+    }
+  }
 }
 
 proof fn choices_are_variants(design: Design, added: [Scope], scopes: [Scope], modes: ModeSet) {
@@ -364,22 +412,30 @@ proof fn element_is_right(
   }
 }
 
+proof fn variant_is_scope(scope: Scope, triggers: [Size]) {
+  require is_variant(scope, scope.modes, triggers), is_selector(scope.modes, triggers)
+  claim is_scope(scope)
+
+  prove if triggers.first() is some(first) { scope.triggers.has(first) or scope.queried.has(first) }
+}
+
 proof fn scopes_are_right(design: Design, token: Size, selectors: Selectors, scopes: [Scope]) {
   require by_token.are_right(design, token, selectors), suffice(design, token, selectors, scopes)
   claim are_right(design, token, scopes)
 
   prove are_variants(selectors, scopes)
   prove every modes, triggers in selectors { is_selector(modes, triggers) }
-  prove every scope in scopes { is_scope(scope) }
-  prove every matching: List<Size> {
-    every path: List<List<Size>> {
-      if path.size > 0 and is_possible(design, matching, modes_on(path)) {
-        is_right_on(design, token, scopes, matching, path)
-      }
+  prove every scope in scopes { is_scope(scope) } by {
+    variant_is_scope(scope, selectors.get(scope.modes) else [])
+  }
+
+  prove every page: AnyPage {
+    if page.path.size > 0 and is_possible(design, page.matching, modes_on(page.path)) {
+      is_right_on(design, token, scopes, page.matching, page.path)
     }
   } by {
-    suffice_anywhere(design, token, selectors, scopes, matching, modes_on(path))
-    element_is_right(design, token, selectors, scopes, matching, path)
+    suffice_anywhere(design, token, selectors, scopes, page.matching, modes_on(page.path))
+    element_is_right(design, token, selectors, scopes, page.matching, page.path)
   }
 }
 
@@ -393,4 +449,7 @@ pub proof fn right_anywhere(
   require are_right(design, token, scopes)
   require path.size > 0, is_possible(design, matching, modes_on(path))
   claim is_right_on(design, token, scopes, matching, path)
+
+  page = AnyPage { matching, path }
+  prove is_right_on(design, token, scopes, page.matching, page.path)
 }
