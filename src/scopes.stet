@@ -87,18 +87,7 @@ pub fn scopes_of(design: Design, token: Size) -> List<Scope> {
 
   selectors = by_token.selectors_of(design, token)
   var scopes = List<Scope>()
-  for modes, triggers in selectors {
-    invariant are_variants(selectors, scopes)
-    invariant every done, _ in selectors { _rest.has(done) or has_variants(design, scopes, done) }
-
-    spec earlier = scopes
-    add_variants(edit scopes, design, modes, triggers)
-    prove every done, _ in selectors {
-      if has_variants(design, earlier, done) { has_variants(design, scopes, done) }
-    } by {
-      variants_stay(design, earlier, scopes, done)
-    }
-  }
+  for modes, triggers in selectors { add_variants(edit scopes, design, modes, triggers) }
 
   proof all_variants_suffice(design, token, selectors, scopes)
   drop_needless(edit scopes, design, token, proof_only(selectors))
@@ -117,8 +106,7 @@ fn add_variants(edit scopes: List<Scope>, design: Design, modes: ModeSet, trigge
   first = scopes.size
   scopes.push(Scope { modes, queried: ModeSet.empty(), triggers: ModeSet.of(triggers) })
   for at, mode in modes.modes {
-    invariant scopes.size > first and scopes[..first] == old scopes
-    invariant every scope in scopes[first..] { is_variant(scope, modes, triggers) }
+    // Whichever of the modes so far a page lists, one scope takes the rest from their queries.
     invariant has_choices(design, scopes[first..], modes.modes[..at])
 
     spec earlier = scopes[first..]
@@ -126,13 +114,10 @@ fn add_variants(edit scopes: List<Scope>, design: Design, modes: ModeSet, trigge
       added = scopes[first..].map(scope => scope.with_query_of(mode))
       proof variants_double(earlier, added, modes, triggers, mode)
       scopes += added
-      prove scopes[first..] == earlier + added
     }
 
     proof choices_grow(design, earlier, scopes[first..], modes.modes[..at], mode)
   }
-
-  proof choices_are_variants(design, scopes[first..], scopes, modes)
 }
 
 fn Scope.with_query_of(self, mode: Size) -> Scope {
@@ -156,8 +141,6 @@ fn drop_needless(
 
   // The weakest come first, since a block may be there just to undo one that's left out.
   for scope in scopes.filter(each => each.is_for_root() and each.modes.modes.size > 1).sorted() {
-    invariant suffice(design, token, selectors, scopes)
-
     if scopes.any(rival => scope.corrects(rival, scopes, design, token)) { continue }
     spec earlier = scopes
     scopes.retain(other => other != scope)

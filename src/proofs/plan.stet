@@ -115,9 +115,9 @@ proof fn element_is_right(
       and is_alike(design.tokens, token, matching + modes_on(path[..path.size - 1]), active)
   }
 
-  prove token < plans.size and are_right(design, token, plans[token])
-  prove is_weakest_first(blocks) and blocks_are_planned(design, plans, blocks)
   by_token.right_anywhere(design, token, plans[token], matching, path)
+
+  // Each of the token's scopes that matches has a block that sets it.
   prove every scope in plans[token] {
     if matches(scope, matching, path) {
       any block in blocks { block.scope == scope and sets(block, matching, path, token) }
@@ -131,8 +131,6 @@ proof fn element_is_right(
     prove declared_in(winner, token) == definition(design.tokens, token, winner.scope.modes.modes)
     prove plans[token].has(winner.scope)
     prove by_token.wins(winner.scope, plans[token], matching, path)
-  } else {
-    prove every scope in plans[token] { not matches(scope, matching, path) }
   }
 }
 
@@ -201,13 +199,6 @@ proof fn sheet_is_right(design: Design, plans: [List<Scope>], groups: Groups, bl
     }
   } by {
     by_token.possible_is_declared(design, matching, modes_on(path))
-    has_value(
-      design.tokens,
-      token,
-      design.exclusive,
-      design.causes[token],
-      matching + modes_on(path),
-    )
     computes_intended(design, plans, blocks, matching, path, token, count)
   }
 }

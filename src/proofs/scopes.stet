@@ -59,16 +59,6 @@ proof fn variants_double(
   claim every scope in earlier {
     any other in earlier + added { other.queried.has_just(scope.queried.modes + [mode]) }
   }
-
-  prove every at, scope in added { is_variant(scope, modes, triggers) } by {
-    prove is_variant(earlier[at], modes, triggers) and adds_query(scope, earlier[at], mode)
-  }
-
-  prove every at, scope in earlier {
-    any other in earlier + added { other.queried.has_just(scope.queried.modes + [mode]) }
-  } by {
-    prove adds_query(added[at], scope, mode) and (earlier + added).has(added[at])
-  }
 }
 
 proof fn choices_grow(
@@ -92,25 +82,14 @@ proof fn choices_grow(
   } by {
     prove any scope in earlier { is_choice(design, scope, modes, listed.modes) }
     if earlier.first_where(scope => is_choice(design, scope, modes, listed.modes)) is some(chosen) {
-      if not design.queries.has(mode) or listed.modes.has(mode) {
-        prove scopes.has(chosen) and is_choice(design, chosen, modes + [mode], listed.modes)
-      } else if scopes.first_where(other => other.queried.has_just(chosen.queried.modes + [mode]))
-          is some(wider) {
+      wanted = chosen.queried.modes + [mode]
+      if design.queries.has(mode)
+          and not listed.modes.has(mode)
+          and scopes.first_where(other => other.queried.has_just(wanted)) is some(wider) {
         prove is_choice(design, wider, modes + [mode], listed.modes)
       }
     }
   }
-}
-
-proof fn choices_are_variants(design: Design, added: [Scope], scopes: [Scope], modes: ModeSet) {
-  require has_choices(design, added, modes.modes)
-  require every scope in added { scope.modes == modes and scopes.has(scope) }
-  claim has_variants(design, scopes, modes)
-}
-
-proof fn variants_stay(design: Design, earlier: [Scope], scopes: [Scope], modes: ModeSet) {
-  require has_variants(design, earlier, modes), every scope in earlier { scopes.has(scope) }
-  claim has_variants(design, scopes, modes)
 }
 
 // Whether the base is there, and each variant that a listed trigger needs.
@@ -164,18 +143,6 @@ spec fn suffice(design: Design, token: Size, selectors: Selectors, scopes: [Scop
   }
 }
 
-proof fn suffice_anywhere(
-  design: Design,
-  token: Size,
-  selectors: Selectors,
-  scopes: [Scope],
-  matching: [Size],
-  listed: [Size],
-) {
-  require suffice(design, token, selectors, scopes), is_possible(design, matching, listed)
-  claim suffice_in(design, token, selectors, scopes, matching, listed)
-}
-
 // No query can make a combination undeclared.
 pub proof fn possible_is_declared(design: Design, matching: [Size], listed: [Size]) {
   require is_possible(design, matching, listed)
@@ -199,8 +166,6 @@ proof fn root_is_right(
     == definition(design.tokens, token, matching + listed)
 
   active = matching + listed
-  possible_is_declared(design, matching, listed)
-  prove every modes, triggers in selectors { is_selector(modes, triggers) }
   prove every modes, _ in selectors {
     if is_subset(modes.modes, active) { modes <= scope.modes }
   }
@@ -224,7 +189,6 @@ proof fn all_variants_suffice(design: Design, token: Size, selectors: Selectors,
       }
     }
   } by {
-    prove every modes, _ in selectors { has_variant(design, scopes, modes, listed.modes) }
     prove every scope in scopes {
       if wins_on_root(scope, scopes, matching.modes, listed.modes) {
         definition(design.tokens, token, scope.modes.modes)
@@ -281,7 +245,6 @@ proof fn needless_can_go_in(
   claim suffice_in(design, token, selectors, fewer, matching, listed)
 
   possible_is_declared(design, matching, listed)
-  prove has_triggers(design, selectors, fewer, listed)
   prove every rival in fewer {
     if wins_on_root(rival, fewer, matching, listed) {
       definition(design.tokens, token, rival.modes.modes)
@@ -318,7 +281,6 @@ proof fn needless_can_go(
   require every other: Scope { fewer.has(other) == (scopes.has(other) and other != scope) }
   claim suffice(design, token, selectors, fewer)
 
-  prove are_variants(selectors, scopes)
   prove every matching: AnyModes {
     every listed: AnyModes {
       if is_possible(design, matching.modes, listed.modes) {
@@ -326,7 +288,6 @@ proof fn needless_can_go(
       }
     }
   } by {
-    suffice_anywhere(design, token, selectors, scopes, matching.modes, listed.modes)
     needless_can_go_in(design, token, selectors, scopes, fewer, scope, matching.modes, listed.modes)
   }
 }
@@ -345,9 +306,6 @@ proof fn firing_has_scope(
   require path.size > 0, path[path.size - 1].has(trigger)
   require fires(selectors, modes, trigger, matching + modes_on(path))
   claim any scope in scopes { scope.modes == modes and matches(scope, matching, path) }
-
-  prove modes_on(path).has(trigger)
-  prove has_variant(design, scopes, modes, modes_on(path))
 }
 
 proof fn element_is_right(
@@ -366,7 +324,6 @@ proof fn element_is_right(
   (outer, own) = (matching + modes_on(path[..path.size - 1]), path[path.size - 1])
   active = matching + modes_on(path)
   possible_is_declared(design, matching, modes_on(path))
-  prove has_triggers(design, selectors, scopes, modes_on(path))
   prove every modes, triggers in selectors { is_selector(modes, triggers) }
   prove every scope in scopes {
     if wins(scope, scopes, matching, path) {
@@ -384,15 +341,12 @@ proof fn element_is_right(
       by_token.winner_is_right(design, token, selectors, scope.modes, trigger, active)
     } else {
       prove path.size == 1 and modes_on(path) == own
-      prove scope.triggers.modes.size == 0
       prove every other in scopes {
         if has_modes_on(other, matching, own) { matches(other, matching, path) }
       } by {
         prove is_scope(other)
         prove if other.triggers.modes.first() is some(first) { own.has(first) }
       }
-
-      prove wins_on_root(scope, scopes, matching, modes_on(path))
     }
   }
 
@@ -407,7 +361,6 @@ proof fn element_is_right(
       }
     }
 
-    prove outer + own == active
     by_token.inheriting_is_right(design, token, selectors, outer, own)
   }
 }
@@ -416,6 +369,7 @@ proof fn variant_is_scope(scope: Scope, triggers: [Size]) {
   require is_variant(scope, scope.modes, triggers), is_selector(scope.modes, triggers)
   claim is_scope(scope)
 
+  // A trigger is only ever given up for its query.
   prove if triggers.first() is some(first) { scope.triggers.has(first) or scope.queried.has(first) }
 }
 
@@ -423,8 +377,6 @@ proof fn scopes_are_right(design: Design, token: Size, selectors: Selectors, sco
   require by_token.are_right(design, token, selectors), suffice(design, token, selectors, scopes)
   claim are_right(design, token, scopes)
 
-  prove are_variants(selectors, scopes)
-  prove every modes, triggers in selectors { is_selector(modes, triggers) }
   prove every scope in scopes { is_scope(scope) } by {
     variant_is_scope(scope, selectors.get(scope.modes) else [])
   }
@@ -434,7 +386,6 @@ proof fn scopes_are_right(design: Design, token: Size, selectors: Selectors, sco
       is_right_on(design, token, scopes, page.matching, page.path)
     }
   } by {
-    suffice_anywhere(design, token, selectors, scopes, page.matching, modes_on(page.path))
     element_is_right(design, token, selectors, scopes, page.matching, page.path)
   }
 }
@@ -449,7 +400,4 @@ pub proof fn right_anywhere(
   require are_right(design, token, scopes)
   require path.size > 0, is_possible(design, matching, modes_on(path))
   claim is_right_on(design, token, scopes, matching, path)
-
-  page = AnyPage { matching, path }
-  prove is_right_on(design, token, scopes, page.matching, page.path)
 }
