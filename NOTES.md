@@ -2,6 +2,7 @@
 
 ## Open questions
 - Should the block under a mode's query leave out the aliases and formulas that the base already declares? It's for `:root`, where a browser works those out again anyway, so rule 5 could do without them. The ticket's cases 1 and 3 ask for them by name, so I count them as what that block has to hold.
+- Should modes that share a query lose the declarations that the other's always hide? They keep them today, since the sheet is planned without knowing how any two queries are related. Values are right either way, but by rule 5 such a sheet could be smaller.
 
 ## Rules that must always hold
 1. In every declared combination, each variable has the value that I intended, whether the modes are on one element or nested in any order.
