@@ -128,3 +128,26 @@ test "a color with commas is refused if it lacks a percent sign that CSS needs" 
   expect refusal(with_dark([("ink", text)]))
     == "--ink in dark needs a color or an alias, not \"{text}\""
 }
+
+test "a variable's name can't begin with the two hyphens that the sheet adds" {
+  expect refusal(Theme { variables: [color("--ink", "#222")] })
+    == "\"--ink\" can't begin with --, since the sheet adds that"
+  expect refusal(Theme { variables: [size("--", "4px")] })
+    == "\"--\" can't begin with --, since the sheet adds that"
+
+  // The name is the mistake, and not the reference that misses it.
+  expect refusal(Theme { variables: [color("text", "var(--ink)"), color("--ink", "#222")] })
+    == "\"--ink\" can't begin with --, since the sheet adds that"
+}
+
+test "a name that's invalid or repeated is refused as that, even if it begins with two hyphens" {
+  expect refusal(Theme { variables: [color("--a b", "red")] })
+    == "\"--a b\" isn't a name: use letters, digits, - and _"
+  expect refusal(Theme { variables: [color("--a", "red"), color("--a", "tan")] })
+    == "there are two variables named --a"
+}
+
+test "hyphens are fine elsewhere in a variable's name, and anywhere in a mode's" {
+  expect refusal(Theme { variables: [color(each("-ink", "ink--soft", "-"), "red")] }) == "accepted"
+  expect refusal(with_modes([Mode { name: "--dark", overrides: [("ink", "tan")] }])) == "accepted"
+}
