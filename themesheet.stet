@@ -73,6 +73,11 @@ pub fn compile(theme: Theme) -> Sheet fails Problem {
   // A misspelled mode is never ignored.
   claim if succeeds { result.design.has_modes_of(theme) }
 
+  // The sheet adds `--` to each name, so a page would never find one that had it already.
+  claim if succeeds {
+    every variable in theme.variables { not variable.name.starts_with("--") }
+  }
+
   Sheet { design: Design.load(theme) }
 }
 
