@@ -23,6 +23,7 @@
 
 ## Other rules
 - A name is made of ASCII letters, digits, `-`, `_` and any characters outside ASCII. Case matters. Spaces around a value are dropped.
+- A variable's name that begins with `--` is only reported if every name is otherwise valid and distinct, and before any problem with a value.
 - An alias is a whole value, and a formula is a whole call. `var(--gap) * 2` and `var(--a, red)` are refused.
 - All that comes before the first comma of an `env` counts as its name, and all that's inside `rgb` and the like counts as its channels. No reference may stand there at any depth, so `rgb(from light-dark(var(--a), red) r g b)` is refused even inside a mix.
 - A formula that's invalid is refused as that, even if it also refers to an unknown variable.

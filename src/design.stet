@@ -119,6 +119,9 @@ pub fn Design.load(theme: Theme) -> Design fails Problem {
   claim if succeeds { result.has_modes_of(theme) }
   claim if succeeds { kinds_agree(result.tokens) and result.has_every_cause() }
   claim if succeeds { has_no_zero(result.tokens, result.exclusive) }
+  claim if succeeds {
+    every variable in theme.variables { not variable.name.starts_with("--") }
+  }
 
   var design = Design {}
   for at, mode in theme.modes {
@@ -139,6 +142,10 @@ pub fn Design.load(theme: Theme) -> Design fails Problem {
     invariant every token in design.tokens { token.rules.is_empty() }
 
     design.add_token(variable.name, variable.kind)
+  }
+
+  if theme.variables.first_where(variable => variable.name.starts_with("--")) is some(prefixed) {
+    fail Problem.leading_hyphens(prefixed.name)
   }
 
   for at, variable in theme.variables {

@@ -29,6 +29,8 @@ pub type Problem =
   | invalid_query(Text, Text)
   // The mode with this name has a media query, and is in an exclusive group.
   | exclusive_query(Text)
+  // A variable has this name, which begins with `--`.
+  | leading_hyphens(Text)
 
 pub Place is Shown {
   fn text(self) -> Text {
@@ -57,6 +59,7 @@ pub Problem is Shown {
       :invalid_query(mode, text) =>
         "{mode} needs a media query such as (prefers-color-scheme: dark), not \"{text}\""
       :exclusive_query(mode) => "{mode} has a media query, so it can't be exclusive"
+      :leading_hyphens(name) => "\"{name}\" can't begin with --, since the sheet adds that"
     }
   }
 }
