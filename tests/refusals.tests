@@ -151,3 +151,24 @@ test "hyphens are fine elsewhere in a variable's name, and anywhere in a mode's"
   expect refusal(Theme { variables: [color(each("-ink", "ink--soft", "-"), "red")] }) == "accepted"
   expect refusal(with_modes([Mode { name: "--dark", overrides: [("ink", "tan")] }])) == "accepted"
 }
+
+test "none can't have a unit" {
+  text = each(
+    "hsl(nonedeg 0% 50%)",
+    "oklch(none% 0.1 200)",
+    "hwb(NONEturn 10% 20%)",
+    "rgb(0 0 0 / none%)",
+  )
+  expect refusal(Theme { variables: [color("gray", text)] })
+    == "--gray needs a color or an alias, not \"{text}\""
+}
+
+test "none is a channel by itself, and its spelling isn't checked inside a mix or light-dark" {
+  text = each(
+    "hsl(none 0% 50%)",
+    "rgb(0 0 0 / none)",
+    "light-dark(hsl(nonedeg 0% 50%), red)",
+    "color-mix(in srgb, oklch(none% 0.1 200), red)",
+  )
+  expect refusal(Theme { variables: [color("gray", text)] }) == "accepted"
+}
