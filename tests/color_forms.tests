@@ -39,6 +39,46 @@ test "a color function takes just the channels that CSS allows" {
   }
 }
 
+test "a channel is a number, a percentage, an angle or none, and no other mix of their parts" {
+  function = each("rgb", "rgba", "hsl", "hsla", "hwb", "lab", "lch", "oklab", "oklch", "color")
+  space = if function == "color" { "srgb " } else { "" }
+  at = each(0..4)
+  for sign in signs {
+    for stem in stems {
+      for unit in units {
+        var written: List<Text> = ["5", "5%", "5", "5"]
+        if function.starts_with("hsl") { written[2] = "5%" }
+        if function.starts_with("rgb") { written[1] = "5" }
+        var forms = copy written
+        written[at] = sign + stem + unit
+        form = form_of(sign, stem, unit)
+        forms[at] = form else ""
+        expect_color(
+          "{function}({space}{written[..3].join(" ")}/{written[3]})",
+          form is not none and fits_spaces(function, forms),
+        )
+        expect_color(
+          "{function}({space}{written.join(",")})",
+          form is not none and fits_commas(function, forms),
+        )
+      }
+    }
+  }
+}
+
+const signs: List<Text> = ["", "-", "+", "5"]
+const stems: List<Text> = ["5", ".5", "5e1", "none", "None", "inf", "nan"]
+const angle_units: List<Text> = ["deg", "grad", "rad", "TURN"]
+const units: List<Text> = angle_units + ["", "%", "px", "%%", "%deg", "deg%", "none", "."]
+
+// Returns the one of `channel_forms` that CSS reads these parts as, if there is one.
+fn form_of(sign: Str, stem: Str, unit: Str) -> Text? {
+  if (sign + stem + unit).equals_no_case_ascii("none") { return "none" }
+  if not stem.has('5') { return none }
+  if unit is "" | "%" { return "5{unit}" }
+  if angle_units.has(unit) { "5deg" } else { none }
+}
+
 fn expect_color(text: Str, is_valid: Bool) {
   expect (text, refusal(theme_with(text, :color, :base)) == "accepted") == (text, is_valid)
 }
