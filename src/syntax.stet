@@ -172,7 +172,13 @@ fn split_call(text: Str) -> (Str, Str)? {
 }
 
 pub fn is_plain_color(text: Str) -> Bool {
-  contextual_colors.has(text) or (colors.parse(text) is not none and not lacks_percent_sign(text))
+  if contextual_colors.has(text) { return true }
+  colors.parse(text) is not none and not lacks_percent_sign(text) and not has_unit_on_none(text)
+}
+
+// colors.parse reads `none` as a number, and so lets it have a unit.
+fn has_unit_on_none(color: Str) -> Bool {
+  color.split_in(calls.separators).any(word => word.starts_with("none") and word != "none")
 }
 
 // With commas, CSS needs percentages after a hue, and in all of rgb's channels or none of them.
