@@ -172,3 +172,32 @@ test "none is a channel by itself, and its spelling isn't checked inside a mix o
   )
   expect refusal(Theme { variables: [color("gray", text)] }) == "accepted"
 }
+
+fn with_color(text: Str) -> Theme {
+  Theme { variables: [color("brand", "#06c"), color("4px", "tan"), color("a", text)] }
+}
+
+test "a color can't have a length in it, at any depth" {
+  text = each(
+    "color-mix(in srgb, red, calc(4px))",
+    "color-mix(in srgb, var(--brand) min(4px, 1em), white)",
+    "color-mix(in srgb, red calc(4px / 1px * 1%), blue)",
+    "light-dark(rgb(4px 8px 0), red)",
+    "light-dark(hsl(1EM 2% 3%), var(--brand))",
+    "light-dark(rgb(calc(4px) 0 0), red)",
+    "light-dark(env(4px, red), red)",
+    "color-mix(in srgb, red calc(100%-8px), blue)",
+  )
+  expect refusal(with_color(text)) == "--a needs a color or an alias, not \"{text}\""
+}
+
+test "percentages, angles and names aren't lengths" {
+  text = each(
+    "color-mix(in srgb, var(--brand) calc(20% * 2), blue)",
+    "light-dark(hsl(calc(120deg + 10deg) 50% 50%), red)",
+    "light-dark(rgb(from red r g b), red)",
+    "light-dark(var(--4px), red)",
+    "light-dark(env(accent-4px, red), color(a98-rgb 1e0 0 0))",
+  )
+  expect refusal(with_color(text)) == "accepted"
+}
