@@ -49,12 +49,12 @@ fn right_value(edit rng: Rng, hole: Str) -> Text {
   if hole == "size" { pick(edit rng, sizes + ["env(inset)"]) } else { any_color(edit rng) }
 }
 
-// In a mix, a percentage or a calculation could be a weight.
+// In a mix, a percentage or a calculation of percentages could be a weight.
 fn wrong_value(edit rng: Rng, hole: Str) -> Text {
   match hole {
     "size" => any_color(edit rng)
     "color" => pick(edit rng, sizes)
-    else => pick(edit rng, lengths)
+    else => pick(edit rng, sizes.filter(text => text != "50%"))
   }
 }
 
@@ -76,6 +76,40 @@ test "a valid call is accepted, until any value in it has the other kind" (seed:
     theme = theme_of(edit rng, kind, wrong)
     expect compile(theme) fails :invalid_value(_, _, _)
   }
+}
+
+// The units of CSS Values 4 and CSS Containment 3.
+fn length_units() -> List<Text> {
+  fonts: List<Text> = ["em", "ex", "ch", "cap", "ic", "lh"]
+  axes: List<Text> = ["w", "h", "i", "b", "min", "max"]
+  boxes: List<Text> = ["v", "sv", "lv", "dv", "cq"]
+  absolute: List<Text> = ["px", "cm", "mm", "q", "in", "pt", "pc"]
+  absolute
+    + fonts
+    + fonts.map(unit => "r{unit}")
+    + boxes.flat_map(box => axes.map(axis => box + axis))
+}
+
+const numbers: List<Text> = ["0", "4", "-.5", "+1.25", "1e2", "2e-1"]
+const neighbors: List<Text> = ["<>", "calc(<>)", "calc(1%+<>)", "max(1,<>/<>)", "abs((1deg-<>)*2)"]
+
+test "a color is refused once it has a length anywhere, in any unit" (seed: u64) {
+  var rng = random.new(seed)
+  var parts = random_call(edit rng, :color)
+  for hole in 1..parts.size by 2 {
+    parts[hole] = if rng.chance(0.2) { "light-dark(var(--b), red)" } else { any_color(edit rng) }
+  }
+
+  text = parts.join("")
+  for at, byte in text.bytes {
+    if byte is not ('(' | ',' | ' ') or text[at + 1..].starts_with("--") { continue }
+    length = pick(edit rng, numbers) + pick(edit rng, length_units())
+    added = in_random_case(edit rng, pick(edit rng, neighbors).replace("<>", length))
+    wrong = color("a", "{text[..at + 1]}{added} {text[at + 1..]}")
+    expect compile(Theme { variables: [wrong, color("b", "tan")] }) fails :invalid_value(_, _, _)
+  }
+
+  _ = compile(Theme { variables: [color("a", text), color("b", "tan")] })
 }
 
 // A color's reference may only stand directly inside one of these.
