@@ -20,6 +20,7 @@
 13. While its query matches, a mode is on for the whole page without any attribute. The attribute switches it on either way.
 14. No query can break out of its place in the sheet.
 15. A theme with no queries gives the same sheet, values and changes as before there were queries, and needs no editing.
+16. No accepted color has a length in it.
 
 ## Other rules
 - A name is made of ASCII letters, digits, `-`, `_` and any characters outside ASCII. Case matters. Spaces around a value are dropped.
@@ -28,6 +29,7 @@
 - All that comes before the first comma of an `env` counts as its name, and all that's inside `rgb` and the like counts as its channels. No reference may stand there at any depth, so `rgb(from light-dark(var(--a), red) r g b)` is refused even inside a mix.
 - A formula that's invalid is refused as that, even if it also refers to an unknown variable.
 - A size is `0`, a number with a length unit or `%`, or a call of `calc`, `min`, `max`, `clamp`, `round` or `env`. What such an `env` falls back to can't be a keyword, such as `auto`. README.md says what a color is.
+- Inside a color, `4px` counts as a length even with no space around it, as in `calc(100%-4px)`, but not as the end of a name, as in `env(accent-4px, red)`.
 - A mode can only override a variable that has a base value, and can't change its kind. Two values for one variable in the same set of modes are refused.
 - Values are compared as they're written, so `#fff` differs from `white`. An override that replaces an alias is written out even if it resolves to the same value. The same goes for a formula, even if the override only spells a reference differently.
 - A circle is refused only if a declared combination has it. Its message names modes that close it, and no part of them would.

@@ -8,7 +8,7 @@ type Slot = color | size | mix | calculation | channels | env_name
 // A call that's still open, and the slot that it stands in.
 type Open { function: Str, slot: Slot }
 
-pub const separators = ascii_set(" \t\r\n,*/()")
+const separators = ascii_set(" \t\r\n,*/()")
 
 // Whether each value in a call of this kind fits its place. The call has to be in lower case.
 pub fn values_fit(call: Str, kind: Kind) -> Bool {

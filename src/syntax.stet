@@ -11,6 +11,8 @@ pub const hole = '$'
 
 const value_punctuation = ascii_set(" \t\r\n#%.,+-*/()")
 pub const term_ends = ascii_set(" \t\r\n,*/)")
+const letters = ascii_set_where(c => c is 'a'..='z')
+const word_bytes = ascii_set_where(c => c is 'a'..='z' | '0'..='9' | '-')
 
 const length_units: List<Text> = [
   "%", "px", "cm", "mm", "q", "in", "pt", "pc",
@@ -103,6 +105,7 @@ pub fn template_kind(template: Str) -> Kind? {
 fn call_kind(lower: Str) -> Kind? {
   (function, arguments) = try split_call(lower)
   kind = try calculated_kind(function)
+  if kind == :color and has_length(arguments.bytes) { return none }
   if not arguments.is_blank() and calls.values_fit(lower, kind) { kind } else { none }
 }
 
@@ -178,7 +181,11 @@ pub fn is_plain_color(text: Str) -> Bool {
 
 // colors.parse reads `none` as a number, and so lets it have a unit.
 fn has_unit_on_none(color: Str) -> Bool {
-  color.split_in(calls.separators).any(word => word.starts_with("none") and word != "none")
+  for at, byte in color.bytes {
+    if color.bytes[..at].ends_with("none") and not term_ends.has(byte) { return true }
+  }
+
+  false
 }
 
 // With commas, CSS needs percentages after a hue, and in all of rgb's channels or none of them.
@@ -194,6 +201,23 @@ fn lacks_percent_sign(color: Str) -> Bool {
 pub fn is_length(text: Str) -> Bool {
   if is_number(text) { return text.to_float() == 0.0 }
   length_units.any(unit => text.strip_suffix(unit) is some(number) and is_number(number))
+}
+
+// Whether any number in the text has a length's unit, even with no space around it, as in `1%+4px`.
+// The digits in a name or a hex color aren't a number. The text has to be in lower case.
+fn has_length(text: [u8]) -> Bool {
+  var at = 0
+  while text.get(at) is some(byte) {
+    start = at + 1
+    if byte.is_digit() {
+      at = text.skip(start, letters)
+      if length_units.any(unit => unit.bytes == text[start..at]) { return true }
+    } else {
+      at = if byte.is_letter() or byte == '#' { text.skip(start, word_bytes) } else { start }
+    }
+  }
+
+  false
 }
 
 // Every size but a bare zero ends with a unit, a percent sign or a parenthesis.
