@@ -26,7 +26,7 @@ fn blocks(theme: Theme) -> List<Text> {
   compile(theme).css().trim_end().split_text("\n\n").map(block => copy block)
 }
 
-fn shown(theme: Theme, name: Str, path: Nesting, matching: [Text]) -> Text {
+pub fn shown(theme: Theme, name: Str, path: Nesting, matching: [Text]) -> Text {
   browser.style(browser.parse(compile(theme).css()), path, matching)[name].computed
 }
 
