@@ -1,15 +1,14 @@
 # Notes
 
 ## Open questions
-- Should the block under a mode's query leave out the aliases and formulas that the base already declares? It's for `:root`, where a browser works those out again anyway, so rule 5 could do without them. The ticket's cases 1 and 3 ask for them by name, so I count them as what that block has to hold.
-- Should modes that share a query lose the declarations that the other's always hide? They keep them today, since the sheet is planned without knowing how any two queries are related. Values are right either way, but by rule 5 such a sheet could be smaller.
+None.
 
 ## Rules that must always hold
 1. In every declared combination, each variable has the value that I intended, whether the modes are on one element or nested in any order.
 2. When a mode overrides a variable, the aliases and formulas that depend on it follow inside that mode.
 3. Circular aliases and formulas are refused with their chain, even if only a combination of modes closes the circle.
 4. A color never resolves to a size, nor a size to a color. Such a reference is refused with its chain.
-5. An override block holds only what it has to, and modes that don't interact get no combined selector. Two that only change different inputs of a formula don't interact.
+5. An override block holds only what it has to, and modes that don't interact get no combined selector. Two that only change different inputs of a formula don't interact. README.md gives the two exceptions under `@media`.
 6. No name or value can break out of its declaration.
 7. I can use each of the nineteen system colors wherever I can use `red`, and nowhere else.
 8. Every set of modes is declared, unless the theme marks some of them exclusive.

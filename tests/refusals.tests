@@ -201,3 +201,7 @@ test "percentages, angles and names aren't lengths" {
   )
   expect refusal(with_color(text)) == "accepted"
 }
+
+test "a color's reference where a mix's weight belongs is a slip that isn't checked" {
+  expect refusal(with_color("color-mix(in srgb, red var(--brand), white)")) == "accepted"
+}
