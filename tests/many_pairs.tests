@@ -1,0 +1,95 @@
+// Themes with many modes that conflict, where only some pairs have a value of their own.
+import themesheet { Combination, Mode, Theme, color, compile }
+import ./browser { Nesting }
+
+// Every brand has a value with dark, and every other one has a value with contrast.
+fn brands(colors: Int = 1) -> Theme {
+  var theme = Theme { variables: [] }
+  for at in 0..colors {
+    theme.variables += [color("ink{at}", "#222"), color("text{at}", "var(--ink{at})")]
+  }
+
+  theme.modes.push(Mode { name: "dark", overrides: inks(colors, "#ddd") })
+  theme.modes.push(Mode { name: "contrast", overrides: inks(colors, "black") })
+  for brand in 0..30 {
+    name = "b{brand}"
+    theme.modes.push(Mode { name, overrides: inks(colors, "rgb({brand} 0 1)") })
+    add_pair(edit theme, name, "dark", inks(colors, "rgb({brand} 0 2)"))
+    if brand % 2 == 0 {
+      add_pair(edit theme, name, "contrast", inks(colors, "rgb({brand} 0 3)"))
+    }
+  }
+
+  theme
+}
+
+fn inks(colors: Int, value: Str) -> List<(Text, Text)> {
+  List.filled_by(colors, at => ("ink{at}", copy value))
+}
+
+fn add_pair(edit theme: Theme, one: Str, other: Str, take overrides: List<(Text, Text)>) {
+  theme.combinations.push(Combination { modes: [one, other], overrides })
+}
+
+test "thirty brands, some with their own contrast, get a small sheet" {
+  (colors, limit) = each((1, 1_000_000), (20, 2_000_000))
+  css = compile(brands(colors)).css()
+  expect css.size < limit
+
+  rules = browser.parse(css)
+  cases: List<(Nesting, Text)> = [
+    ([["b7", "contrast"]], "rgb(7 0 1)"),
+    ([["b7", "contrast"], ["b4"]], "rgb(4 0 3)"),
+    ([["b7", "contrast"], ["b4"], ["dark"]], "rgb(7 0 2)"),
+    ([["b7"], ["b4"]], "rgb(7 0 1)"),
+  ]
+
+  for (path, value) in cases {
+    style = browser.style(rules, path)
+    for at in 0..colors { expect style["text{at}"].computed == value }
+  }
+}
+
+test "so do those brands when dark and contrast have queries" {
+  queries: List<Text> = ["(prefers-color-scheme: dark)", "(prefers-contrast: more)"]
+  var theme = brands()
+  for at, query in queries { theme.modes[at].query = query }
+  css = compile(theme).css()
+  expect css.size < 1_000_000
+
+  rules = browser.parse(css)
+  expect browser.style(rules, [["b4"]], queries[..1])["text0"].computed == "rgb(4 0 2)"
+  expect browser.style(rules, [["b4"], ["contrast"]], queries[..1])["text0"].computed
+    == "rgb(4 0 3)"
+  expect browser.style(rules, [[]], queries)["text0"].computed == "black"
+}
+
+test "twenty modes with values for a third of their pairs get a small sheet" {
+  var theme = Theme { variables: [color("ink0", "#222")] }
+  for later in 0..20 {
+    theme.modes.push(Mode { name: "m{later}", overrides: inks(1, "rgb({later} 0 0)") })
+    for earlier in 0..later {
+      if (earlier + later) % 3 != 0 { continue }
+      add_pair(edit theme, "m{earlier}", "m{later}", inks(1, "rgb({earlier} {later} 1)"))
+    }
+  }
+
+  css = compile(theme).css()
+  expect css.size < 1_000_000
+
+  rules = browser.parse(css)
+  cases: List<(List<Text>, Text)> = [
+    (["m1", "m4"], "rgb(4 0 0)"),
+    (["m1", "m2", "m5"], "rgb(1 5 1)"),
+    (["m1", "m2", "m19"], "rgb(2 19 1)"),
+  ]
+
+  for (modes, value) in cases {
+    // Each of up to three modes goes on each of three levels.
+    for levels in 0..27 {
+      var path: Nesting = [[], [], []]
+      for at, mode in modes { path[levels / 3.pow(at) % 3].push(mode) }
+      expect browser.style(rules, path)["ink0"].computed == value
+    }
+  }
+}
