@@ -1,6 +1,9 @@
 // Themes with many modes that conflict, where only some pairs have a value of their own.
+import random { Rng }
 import themesheet { Combination, Mode, Theme, color, compile }
 import ./browser { Nesting }
+import ./drawn { with_queries }
+import ./nesting { is_as_intended }
 
 // Every brand has a value with dark, and every other one has a value with contrast.
 fn brands(colors: Int = 1) -> Theme {
@@ -91,5 +94,50 @@ test "twenty modes with values for a third of their pairs get a small sheet" {
       for at, mode in modes { path[levels / 3.pow(at) % 3].push(mode) }
       expect browser.style(rules, path)["ink0"].computed == value
     }
+  }
+}
+
+// Any share of the modes and of their pairs has a value, and those may all differ or often agree.
+fn random_pairs(edit rng: Rng) -> Theme {
+  var theme = Theme { variables: [color("ink0", "rgb(0 0 0)"), color("text0", "var(--ink0)")] }
+  shades = [2, 3, 1000][rng.below(3)]
+  (mode_share, pair_share) = ([0.0, 0.5, 1.0][rng.below(3)], 0.6 * rng.float())
+  for later in 0..8 + rng.below(7) {
+    count = if rng.chance(mode_share) { 1 } else { 0 }
+    overrides = inks(count, "rgb({rng.below(shades)} 0 0)")
+    theme.modes.push(Mode { name: "m{later}", overrides })
+    for earlier in 0..later {
+      if not rng.chance(pair_share) { continue }
+      add_pair(edit theme, "m{earlier}", "m{later}", inks(1, "rgb({rng.below(shades)} 0 0)"))
+    }
+  }
+
+  theme
+}
+
+test "a mode costs a variable at most one declaration for each value and each mode" (seed: u64) {
+  var rng = random.new(seed)
+  theme = random_pairs(edit rng)
+  css = compile(theme).css()
+  modes = theme.modes.size
+  values = 1 + theme.modes.sum(mode => mode.overrides.size) + theme.combinations.size
+  expect css.count("--ink0:") <= 1 + modes * (values + modes)
+  expect css.count("--text0:") <= 1 + modes * (1 + modes)
+}
+
+test "every variable is as intended in a deep nesting, whichever pairs have values" (seed: u64) {
+  var rng = random.new(seed)
+  plain = random_pairs(edit rng)
+  var theme = with_queries(edit rng, plain)
+  for edit mode in theme.modes {
+    if rng.chance(0.7) { mode.query = none }
+  }
+
+  rules = browser.parse(compile(theme).css())
+  matching = theme.modes.filter_map(mode => mode.query).filter(_ => rng.chance(0.5))
+  var path: Nesting = []
+  for _ in 0..4 {
+    path.push(theme.modes.map(mode => mode.name).filter(_ => rng.chance(0.1)))
+    expect is_as_intended(theme, rules, path, matching)
   }
 }

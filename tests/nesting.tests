@@ -22,7 +22,7 @@ fn pages_with_a_panel(theme: Theme) -> List<Nesting> {
   paths
 }
 
-fn is_as_intended(theme: Theme, rules: [StyleRule], path: Nesting, matching: [Text] = []) -> Bool {
+pub fn is_as_intended(theme: Theme, rules: [StyleRule], path: Nesting, matching: [Text] = []) -> Bool {
   browser.style(rules, path, matching)
     == intended(theme, modes_matching(theme, matching) + modes_on(path))
 }
