@@ -72,7 +72,7 @@ pub spec fn declared_on(
   }
 }
 
-// The most specific block wins, and then the last.
+// Every selector has the same specificity, so the last block wins.
 pub spec fn winning_block(
   blocks: [Block],
   matching: [Size],
@@ -80,13 +80,9 @@ pub spec fn winning_block(
   token: Size,
 ) -> Block? {
   last = blocks.last() else return none
-  earlier = winning_block(blocks[..blocks.size - 1], matching, path, token)
-  if not sets(last, matching, path, token) { return earlier }
-  if earlier is some(rival) and specificity(rival) > specificity(last) { earlier } else { last }
+  if sets(last, matching, path, token) { return last }
+  winning_block(blocks[..blocks.size - 1], matching, path, token)
 }
-
-// `:root` counts as much as one mode.
-spec fn specificity(block: Block) -> Int { max(block.scope.modes.modes.size, 1) }
 
 pub spec fn sets(block: Block, matching: [Size], path: [List<Size>], token: Size) -> Bool {
   matches(block.scope, matching, path) and declared_in(block, token) is not none

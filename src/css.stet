@@ -55,7 +55,7 @@ fn add_rule(edit css: Text, design: Design, block: Block, indent: Str) {
   proved require is_writable(block), is_plain(indent.bytes)
   claim outline(css.bytes) == outline(old css.bytes) + rule_outline(block)
 
-  css.add(indent + joined(selectors(design, block.scope), ",\n{indent}"))
+  css.add(indent + selector(design, block.scope))
   prove outline(css.bytes) == outline(old css.bytes)
   css.add(" \{\n")
   for at, declaration in block.declarations {
@@ -87,30 +87,31 @@ fn reference(name: Str) -> Text {
   "var(--{name})"
 }
 
-// These match an element that has one of the triggers, and has or is inside each of the other
-// modes. `:root` stands for the attribute of a mode that's on by its query.
-//
-// Each mode adds one to the specificity, so that the cascade ranks blocks as their ModeSets are
-// ranked. The base ties with a single mode, and loses by coming first.
-fn selectors(design: Design, scope: Scope) -> List<Text> {
-  claim every text in result { is_plain(text.bytes) }
-
-  if scope.modes.is_empty() { return [":root"] }
-  listed = design.names_of(ModeSet.of(scope.listed()))
-  roots = scope.queried.modes.size
-  if scope.is_for_root() {
-    return [":root".repeat(roots) + joined(listed.map(has_mode), "")]
-  }
-
-  design.names_of(scope.triggers).map(own => compound(listed, own) + is_in(":root").repeat(roots))
-}
-
-fn compound(modes: [Text], own: Str) -> Text {
-  proved require is_word(own.bytes), every name in modes { is_word(name.bytes) }
+// This matches an element that has one of the triggers, and has or is inside each of the listed
+// modes. `:where` adds no specificity, so every selector has the same, and the last block wins.
+fn selector(design: Design, scope: Scope) -> Text {
   claim is_plain(result.bytes)
 
-  others = modes.filter(other => other != own)
-  has_mode(own) + joined(others.map(other => is_in(has_mode(other))), "")
+  listed = ModeSet.of(scope.listed())
+  triggers = joined(attributes(design, scope.triggers), ", ")
+  match scope.triggers.modes {
+    [] if listed.is_empty() => ":root"
+    [] => ":root:where({joined(attributes(design, listed), "")})"
+    [only] => triggers + is_in_all(design, listed.without(only))
+    else => ":is({triggers})" + is_in_all(design, listed)
+  }
+}
+
+fn is_in_all(design: Design, modes: ModeSet) -> Text {
+  claim is_plain(result.bytes)
+
+  joined(attributes(design, modes).map(is_in), "")
+}
+
+fn attributes(design: Design, modes: ModeSet) -> List<Text> {
+  claim every text in result { is_plain(text.bytes) }
+
+  design.names_of(modes).map(has_mode)
 }
 
 fn joined(parts: [Text], separator: Str) -> Text {
@@ -131,5 +132,5 @@ fn is_in(outer: Str) -> Text {
   proved require is_plain(outer.bytes)
   claim is_plain(result.bytes)
 
-  ":is({outer}, {outer} *)"
+  ":where({outer}, {outer} *)"
 }

@@ -136,9 +136,9 @@ fn many_mixes() {
 
   // Beyond the base and each mode's own block, there's just the one that settles the surfaces.
   css = check("400 mixes", theme, blocks: 35, declarations: 1652 + 32 * 1620 + 12 + 20)
-  combined = css.lines().filter(line => line.contains(":is("))
+  combined = css.lines().filter(line => line.contains(":where("))
   if combined
-      != [`[data-theme~="dark"]:is([data-theme~="contrast"], [data-theme~="contrast"] *) {`] {
+      != [`[data-theme~="dark"]:where([data-theme~="contrast"], [data-theme~="contrast"] *) {`] {
     fail WrongSelectors { combined: combined.join("\n") }
   }
 }

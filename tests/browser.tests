@@ -125,7 +125,8 @@ fn matches_compound(compound: Str, path: [List<Text>]) -> Bool {
     return path.size == 1 and matches_compound(rest, path)
   }
 
-  if compound.strip_prefix(":is(") is some(call) and call.cut(')') is (choices, some(rest)) {
+  if (compound.strip_prefix(":is(") else compound.strip_prefix(":where(")) is some(call)
+      and call.cut(')') is (choices, some(rest)) {
     return split_outside(choices, ",").any(choice => matches(split_at_spaces(choice), path))
       and matches_compound(rest, path)
   }
@@ -154,6 +155,14 @@ test "the model ranks rules by specificity, and then by order" {
   )
   expect style(rules, [["x"], [], ["y"]]).get("a")?.computed == "1"
   expect style(rules, [["x", "y"]]).get("a")?.computed == "3"
+}
+
+test "the model matches :where as it does :is, and gives it no specificity" {
+  (function, winner) = each(("is", "1"), ("where", "2"))
+  (x, y) = (`[data-theme~="x"]`, `[data-theme~="y"]`)
+  rules = parse("{y}:{function}({x}, {x} *) \{ --a: 1; --b: 1; } {y} \{ --a: 2; }")
+  expect style(rules, [["x"], ["y"]]).get("a")?.computed == winner
+  expect style(rules, [["x"], ["y"]]).has("b") and not style(rules, [["y"], ["x"]]).has("b")
 }
 
 test "the model uses a rule inside @media only while all of its queries match" {

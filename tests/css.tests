@@ -1,7 +1,7 @@
 import themesheet { Mode, Theme, Variable, color, compile, size }
 
-const dark_in_bold = `[data-theme~="dark"]:is([data-theme~="bold"], [data-theme~="bold"] *)`
-const bold_in_dark = `[data-theme~="bold"]:is([data-theme~="dark"], [data-theme~="dark"] *)`
+const dark_in_bold = `[data-theme~="dark"]:where([data-theme~="bold"], [data-theme~="bold"] *)`
+const bold_in_dark = `[data-theme~="bold"]:where([data-theme~="dark"], [data-theme~="dark"] *)`
 
 // Returns the blocks after the base, each on one line.
 fn overrides(
@@ -78,7 +78,7 @@ test "an override that repeats the base is only written where it undoes another"
   expect overrides(text_and_ink(), [("ink", "tan")], [("ink", "gray")]) == [
     `[data-theme~="dark"] { --text: var(--ink); --ink: tan; }`,
     "{bold_in_dark} \{ --text: var(--ink); }",
-    "{dark_in_bold}, {bold_in_dark} \{ --ink: gray; }",
+    `:is([data-theme~="dark"], [data-theme~="bold"]):where([data-theme~="dark"], [data-theme~="dark"] *):where([data-theme~="bold"], [data-theme~="bold"] *) { --ink: gray; }`,
   ]
 }
 
@@ -92,6 +92,6 @@ test "modes that override an alias whose target another changes only interact in
     List.filled_by(12, at => Mode { name: "brand-{at}", overrides: [("text", "rgb({at} 0 0)")] })
   modes.push(Mode { name: "dark", overrides: [("ink", "tan")] })
   css = compile(Theme { variables: text_and_ink(), modes }).css()
-  expect css.lines().all(line => line.count(":is(") <= 1)
+  expect css.lines().all(line => line.count(":where(") <= 1)
   expect css.count("}") == 1 + 13 + 13 * 12 / 2
 }

@@ -1,6 +1,7 @@
 // Compares what the model browser makes of a sheet with what its theme intends.
 import random
 import themesheet { Theme, compile }
+import html/specificity
 import ./browser { Nesting, StyleRule }
 import ./drawn { Shape, theme_without_circle, with_queries }
 import ./intent { declared_combinations, intended, is_declared, modes_matching, query_sets }
@@ -22,7 +23,12 @@ fn pages_with_a_panel(theme: Theme) -> List<Nesting> {
   paths
 }
 
-pub fn is_as_intended(theme: Theme, rules: [StyleRule], path: Nesting, matching: [Text] = []) -> Bool {
+pub fn is_as_intended(
+  theme: Theme,
+  rules: [StyleRule],
+  path: Nesting,
+  matching: [Text] = [],
+) -> Bool {
   browser.style(rules, path, matching)
     == intended(theme, modes_matching(theme, matching) + modes_on(path))
 }
@@ -116,7 +122,8 @@ test "no declaration of a combined block under a query can be left out" (seed: u
   rules = browser.parse(compile(theme).css())
   paths = pages_with_a_panel(theme)
   for block, rule in rules {
-    if rule.queries.is_empty() or rule.selectors == [":root"] { continue }
+    is_single = rule.queries.size == 1 and rule.selectors == [":root"]
+    if rule.queries.is_empty() or is_single { continue }
     matched = paths.filter(path => not browser.style([rule], path, rule.queries).is_empty())
     devices = query_sets(theme).filter(matching => rule.queries.all(query => matching.has(query)))
     for declaration in 0..rule.declarations.size {
@@ -136,7 +143,10 @@ test "a single mode's query has a block with just what its attribute's has" (see
   for mode in theme.modes {
     query = mode.query else continue
     by_query = rules.filter(rule => rule.queries == [query] and rule.selectors == [":root"])
-    by_attribute = rules.filter(rule => rule.selectors == ["[data-theme~=\"{mode.name}\"]"])
+    by_attribute = rules.filter(rule => {
+      rule.queries.is_empty() and rule.selectors == ["[data-theme~=\"{mode.name}\"]"]
+    })
+
     expect by_query.map(rule => rule.declarations) == by_attribute.map(rule => rule.declarations)
   }
 }
@@ -174,5 +184,14 @@ test "no block combines the queries and modes of two themes that share nothing" 
   for rule in browser.parse(compile(both).css()) {
     conditions = (rule.queries + rule.selectors).join(",")
     expect not (conditions.contains("left") and conditions.contains("right"))
+  }
+}
+
+// The proofs' model of a browser relies on this.
+test "every selector has the specificity of :root" (seed: u64) {
+  var rng = random.new(seed)
+  plain = theme_without_circle(edit rng)
+  for rule in browser.parse(compile(with_queries(edit rng, plain)).css()) {
+    expect rule.selectors.all(selector => specificity.of(selector) == specificity.of(":root"))
   }
 }

@@ -115,7 +115,7 @@ test "a conflict only needs a combined block where the earlier mode is a panel's
   expect combined == [
     """
       @media (prefers-contrast: more) \{
-        [data-theme~="dark"]:is(:root, :root *) \{
+        [data-theme~="dark"] \{
           --ink: black;
         }
       }
@@ -135,7 +135,7 @@ test "a block that needs two queries names both, unless they're the same" {
     ("(prefers-color-scheme:dark)", prefers_dark),
   )
   expect blocks(with_contrast(query, [("ink", "white")])).last()
-    == "@media {condition} \{\n  :root:root \{\n    --ink: white;\n  }\n}"
+    == "@media {condition} \{\n  :root \{\n    --ink: white;\n  }\n}"
 }
 
 test "values and changes are for just the modes that are named" {

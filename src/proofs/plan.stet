@@ -77,7 +77,6 @@ spec fn carries_out(design: Design, plans: [List<Scope>], blocks: [Block]) -> Bo
     }
 }
 
-// Specificity never goes against the order of the blocks.
 proof fn strongest_block_wins(blocks: [Block], matching: [Size], path: [List<Size>], token: Size) {
   require is_weakest_first(blocks)
   decreases blocks.size
