@@ -4,7 +4,7 @@
 // down. The *matching* modes are those whose queries match, which is the same for a whole page.
 import ./design { Design }
 import ./meaning { filled, intended, targets_of, template_of }
-import ./mode_set { are_compatible }
+import ./mode_set { are_compatible, is_subset }
 import ./plan { Block }
 import ./resolve { Value }
 import ./scopes { Scope }
@@ -98,9 +98,8 @@ pub spec fn matches(scope: Scope, matching: [Size], path: [List<Size>]) -> Bool 
 }
 
 pub spec fn has_modes_on(scope: Scope, matching: [Size], listed: [Size]) -> Bool {
-  every mode in scope.modes.modes {
-    if scope.queried.modes.has(mode) { matching.has(mode) } else { listed.has(mode) }
-  }
+  is_subset(scope.queried.modes, matching)
+    and every mode in scope.selector.modes.modes { scope.queried.has(mode) or listed.has(mode) }
 }
 
 pub spec fn declared_in(block: Block, token: Size) -> Value? {

@@ -30,10 +30,29 @@ pub fn ModeSet.has_all(self, other: ModeSet) -> Bool {
   other.modes.all(mode => @has(mode))
 }
 
+// Whether it has all the modes of any of the sets.
+pub fn ModeSet.has_any_of(self, sets: [ModeSet]) -> Bool {
+  claim result == includes_any(@modes, sets)
+
+  sets.any(other => @has_all(other))
+}
+
 pub fn ModeSet.union(self, other: ModeSet) -> ModeSet {
   claim result.is_union_of(self, other)
 
   ModeSet.of(@modes + other.modes)
+}
+
+pub fn ModeSet.intersection(self, other: ModeSet) -> ModeSet {
+  claim every mode: Size { result.has(mode) == (@has(mode) and other.has(mode)) }
+
+  ModeSet.of(@modes.filter(mode => other.has(mode)))
+}
+
+pub fn ModeSet.plus(self, mode: Size) -> ModeSet {
+  claim every other: Size { result.has(other) == (@has(other) or other == mode) }
+
+  ModeSet.of(@modes + [mode])
 }
 
 pub fn ModeSet.without(self, mode: Size) -> ModeSet {
@@ -61,6 +80,10 @@ spec fn is_descending(modes: [Size]) -> Bool {
 // Claims take a set of modes as any list of them, in which order and repeats don't matter.
 pub spec fn is_subset(inner: [Size], outer: [Size]) -> Bool {
   every mode in inner { outer.has(mode) }
+}
+
+pub spec fn includes_any(modes: [Size], sets: [ModeSet]) -> Bool {
+  any other in sets { is_subset(other.modes, modes) }
 }
 
 pub spec fn ModeSet.has_just(self, modes: [Size]) -> Bool {

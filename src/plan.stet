@@ -8,17 +8,16 @@ part proofs/plan
 import ./cascade { gives_intended_values }
 import ./design { Design }
 import ./resolve { Value }
-import ./scopes as by_token { Scope, are_right, is_scope, scopes_of }
+import ./scopes as by_token { Scope, are_right, scopes_of }
 import ./syntax
 
 pub data Declaration { token: Size, value: Value }
 
 pub data Block { scope: Scope, declarations: List<Declaration> }
 
-// Whether the block has a selector, and each of its literals was checked.
+// Whether each of the block's literals was checked.
 pub spec fn is_writable(block: Block) -> Bool {
-  is_scope(block.scope)
-    and every declaration in block.declarations { is_checked(declaration.value) }
+  every declaration in block.declarations { is_checked(declaration.value) }
 }
 
 pub spec fn is_checked(value: Value) -> Bool {
@@ -63,8 +62,12 @@ fn add_token(
     invariant all_are_grouped(plans[..token], groups)
     invariant every done in scopes[..at] { is_grouped(groups, token, done) }
 
-    declaration = Declaration { token, value: design.tokens[token].rule_in(scope.modes).value }
-    prove is_scope(scope) and is_planned(design, plans, scope, declaration)
+    declaration = Declaration {
+      token,
+      value: design.tokens[token].rule_in(scope.selector.modes).value,
+    }
+
+    prove is_planned(design, plans, scope, declaration)
     add_declaration(edit groups, scope, declaration)
   }
 }

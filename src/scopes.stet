@@ -6,45 +6,41 @@ part proofs/scopes
 
 import ./cascade { has_modes_on, is_possible, matches, modes_on }
 import ./design { Design }
+import ./effects { is_alike }
 import ./meaning { definition }
 import ./mode_set { AnyModes, ModeSet, are_compatible, is_subset }
 import ./selectors as by_token { Selectors, fires, is_selector }
-import ./trigger as one_mode { is_alike }
+import ./trigger as one_mode { Selector, is_on }
 
-// Where a block applies. All of its modes have to be on: the `queried` ones by their queries, and
-// the others by attributes. Then it matches an element whose attribute has one of the triggers, or
-// the root element if there are none. Of the blocks that match, the strongest modes win.
-//
-// The triggers are only those of the modes that need the block. On the others it could hide the
-// right declaration, and the blocks that mend that would double with each conflicting mode.
-pub data Scope { modes: ModeSet, queried: ModeSet, triggers: ModeSet }
+// Where a block applies. The queries of the `queried` modes have to match, and the rest of the
+// selector's modes have to be on by attributes. Then it matches an element whose attribute has one
+// of the triggers, or the root element if there are none. The strongest selector that matches wins.
+pub data Scope { selector: Selector, queried: ModeSet, triggers: ModeSet }
 
-// This is the order of the blocks in the sheet, so `modes` has to be the first field.
+// This is the order of the blocks in the sheet, so `selector` has to be the first field.
 pub Scope is Ordered
 
 // Returns the modes that an attribute has to list.
-pub fn Scope.listed(self) -> List<Size> { @modes.modes.filter(mode => not @queried.has(mode)) }
+pub fn Scope.listed(self) -> List<Size> {
+  claim every mode: Size { result.has(mode) == needs_listed(self, mode) }
+
+  @selector.modes.modes.filter(mode => not @queried.has(mode))
+}
 
 pub fn Scope.is_for_root(self) -> Bool { @triggers.is_empty() }
 
-// Whether each of its modes is on in the way that it asks for.
-fn Scope.is_on(self, queried: [Size], listed: [Size]) -> Bool {
-  claim result == has_modes_on(self, queried, listed)
+// Whether it matches a root element that lists these modes, while these have matching queries.
+fn Scope.matches_root(self, matching: [Size], listed: [Size]) -> Bool {
+  claim result == is_on_root(self, matching, listed)
 
-  @modes.modes.all(mode => if @queried.has(mode) { queried.has(mode) } else { listed.has(mode) })
-}
-
-// Whether CSS can be written for it. Only the base has neither a trigger nor a query.
-pub spec fn is_scope(scope: Scope) -> Bool {
-  (modes, queried, triggers) = (scope.modes.modes, scope.queried.modes, scope.triggers.modes)
-  is_subset(queried, modes)
-    and (every trigger in triggers { modes.has(trigger) and not queried.has(trigger) })
-    and (modes.size == 0 or triggers.size > 0 or queried.size > 0)
+  @queried.modes.all(mode => matching.has(mode))
+    and @selector.modes.modes.all(mode => @queried.has(mode) or listed.has(mode))
+    and (@is_for_root() or @triggers.modes.any(mode => listed.has(mode)))
 }
 
 pub spec fn wins(scope: Scope, scopes: [Scope], matching: [Size], path: [List<Size>]) -> Bool {
   matches(scope, matching, path) and every other in scopes {
-    if matches(other, matching, path) { other.modes <= scope.modes }
+    if matches(other, matching, path) { other.selector <= scope.selector }
   }
 }
 
@@ -60,7 +56,7 @@ pub spec fn is_right_on(
   active = matching + modes_on(path)
   (every scope in scopes {
     if wins(scope, scopes, matching, path) {
-      definition(design.tokens, token, scope.modes.modes)
+      definition(design.tokens, token, scope.selector.modes.modes)
         == definition(design.tokens, token, active)
     }
   })
@@ -71,7 +67,7 @@ pub spec fn is_right_on(
 
 pub spec fn are_right(design: Design, token: Size, scopes: [Scope]) -> Bool {
   opaque
-  (every scope in scopes { is_scope(scope) }) and every page: AnyPage {
+  every page: AnyPage {
     if page.path.size > 0 and is_possible(design, page.matching, modes_on(page.path)) {
       is_right_on(design, token, scopes, page.matching, page.path)
     }
@@ -87,7 +83,22 @@ pub fn scopes_of(design: Design, token: Size) -> List<Scope> {
 
   selectors = by_token.selectors_of(design, token)
   var scopes = List<Scope>()
-  for modes, triggers in selectors { add_variants(edit scopes, design, modes, triggers) }
+  for selector, triggers in selectors {
+    invariant are_variants(selectors, scopes)
+    invariant every done, its in selectors {
+      _rest.has(done) or has_variants(design, scopes, done, its)
+    }
+
+    spec earlier = scopes
+    added = variants_of(design, selector, triggers)
+    scopes += added
+    proof variants_stay(design, added, scopes, selector, triggers)
+    prove every done, its in selectors {
+      if has_variants(design, earlier, done, its) { has_variants(design, scopes, done, its) }
+    } by {
+      variants_stay(design, earlier, scopes, done, its)
+    }
+  }
 
   proof all_variants_suffice(design, token, selectors, scopes)
   drop_needless(edit scopes, design, token, proof_only(selectors))
@@ -95,37 +106,66 @@ pub fn scopes_of(design: Design, token: Size) -> List<Scope> {
   scopes
 }
 
-// A query only switches its mode on at the root, which any trigger that's left already covers.
-fn add_variants(edit scopes: List<Scope>, design: Design, modes: ModeSet, triggers: [Size]) {
-  spec count = old scopes.size
+fn variants_of(design: Design, selector: Selector, triggers: [Size]) -> List<Scope> {
+  claim every scope in result { scope.selector == selector and is_variant(scope, triggers) }
+  claim has_variants(design, result, selector, triggers)
 
-  claim scopes.size > count and scopes[..count] == old scopes
-  claim every scope in scopes[count..] { is_variant(scope, modes, triggers) }
-  claim has_variants(design, scopes, modes)
+  choices = query_choices(design, selector.modes)
+  scopes = choices.flat_map(queried => variants_under(design, selector, triggers, queried))
+  proof choices_cover(design, selector, triggers, choices, scopes)
+  scopes
+}
 
-  first = scopes.size
-  scopes.push(Scope { modes, queried: ModeSet.empty(), triggers: ModeSet.of(triggers) })
+// Returns each set of these modes that could be on by their queries.
+fn query_choices(design: Design, modes: ModeSet) -> List<ModeSet> {
+  claim has_choices(design, result, modes.modes)
+
+  var choices: List<ModeSet> = [ModeSet.empty()]
   for at, mode in modes.modes {
-    // Whichever of the modes so far a page lists, one scope takes the rest from their queries.
-    invariant has_choices(design, scopes[first..], modes.modes[..at])
+    // Whichever of the modes so far a page lists, one choice takes the rest from their queries.
+    invariant has_choices(design, choices, modes.modes[..at])
 
-    spec earlier = scopes[first..]
-    if design.queries.has(mode) {
-      added = scopes[first..].map(scope => scope.with_query_of(mode))
-      proof variants_double(earlier, added, modes, triggers, mode)
-      scopes += added
+    spec earlier = choices
+    if design.queries.has(mode) { choices += choices.map(choice => choice.plus(mode)) }
+    proof choices_grow(design, earlier, choices, modes.modes[..at], mode)
+  }
+
+  choices
+}
+
+// A trigger's query only switches it on at the root. That needs a scope of its own, unless the root
+// would have to list another trigger anyway.
+fn variants_under(
+  design: Design,
+  selector: Selector,
+  triggers: [Size],
+  queried: ModeSet,
+) -> List<Scope> {
+  claim every scope in result { scope.selector == selector and is_variant(scope, triggers) }
+  claim has_variants_under(design, result, selector, triggers, queried)
+
+  left = ModeSet.of(triggers.filter(trigger => not queried.has(trigger)))
+  var scopes: List<Scope> = [Scope { selector, queried, triggers: left }]
+  if left.modes.any(trigger => selector.modes.has(trigger)) { return scopes }
+  for at, trigger in triggers {
+    invariant scopes.has(Scope { selector, queried, triggers: left })
+    invariant every scope in scopes { scope.selector == selector and is_variant(scope, triggers) }
+    invariant every done in triggers[..at] {
+      not design.queries.has(done) or has_root(scopes, selector, queried, done)
     }
 
-    proof choices_grow(design, earlier, scopes[first..], modes.modes[..at], mode)
+    if not design.queries.has(trigger) { continue }
+    scopes.push_unique(Scope {
+      selector,
+      queried: queried.plus(trigger),
+      triggers: ModeSet.empty(),
+    })
   }
+
+  scopes
 }
 
-fn Scope.with_query_of(self, mode: Size) -> Scope {
-  claim adds_query(result, self, mode)
-
-  queried = ModeSet.of(@queried.modes + [mode])
-  Scope { modes: @modes, queried, triggers: @triggers.without(mode) }
-}
+fn Scope.is_combined(self) -> Bool { @selector.modes.union(@queried).modes.size > 1 }
 
 // A combined block is often there for one mode nested in another. On the root element nothing is
 // nested, so the weaker blocks may be right without it. A single mode's query always gets a block
@@ -140,7 +180,7 @@ fn drop_needless(
   claim suffice(design, token, selectors, scopes)
 
   // The weakest come first, since a block may be there just to undo one that's left out.
-  for scope in scopes.filter(each => each.is_for_root() and each.modes.modes.size > 1).sorted() {
+  for scope in scopes.filter(each => each.is_for_root() and each.is_combined()).sorted() {
     if scopes.any(rival => scope.corrects(rival, scopes, design, token)) { continue }
     spec earlier = scopes
     scopes.retain(other => other != scope)
@@ -152,16 +192,16 @@ fn drop_needless(
 // that's for the root can be, since the strongest with a trigger is always right. And if it would
 // win anywhere, it does so where just what the two ask for is on.
 fn Scope.corrects(self, rival: Scope, scopes: [Scope], design: Design, token: Size) -> Bool {
-  proved require is_subset(@queried.modes, @modes.modes),
-    is_subset(rival.queried.modes, rival.modes.modes)
   claim result or is_harmless(design, token, scopes, self, rival)
 
-  if not rival.is_for_root() or rival.modes >= @modes { return false }
+  if not rival.is_for_root() or rival.selector >= @selector { return false }
   variable = design.tokens[token]
-  if variable.rule_in(rival.modes).value == variable.rule_in(@modes).value { return false }
-  if not @modes.union(rival.modes).is_declared(design.exclusive) { return false }
+  modes = @selector.modes
+  others = rival.selector.modes
+  if variable.rule_in(others).value == variable.rule_in(modes).value { return false }
+  if not modes.union(others).is_declared(design.exclusive) { return false }
   (queried, listed) = (@queried.modes + rival.queried.modes, @listed() + rival.listed())
-  not scopes.any(
-    other => other.is_on(queried, listed) and other.modes > rival.modes and other != self
-  )
+  not scopes.any(other => {
+    other.matches_root(queried, listed) and other.selector > rival.selector and other != self
+  })
 }

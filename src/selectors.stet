@@ -6,25 +6,25 @@
 part proofs/selectors
 
 import ./design { Design }
+import ./effects { is_alike }
 import ./meaning { definition }
 import ./mode_set { AnyModes, ModeSet, all_but, are_compatible, is_subset }
-import ./resolve { Rule }
-import ./trigger as one_mode { declarations_of, is_alike }
+import ./trigger as one_mode { Selector, is_on, selectors_for }
 
-// The modes of each block that declares a token, with that block's triggers.
-pub type Selectors = Map<ModeSet, List<Size>>
+// Each selector that declares a token, with its triggers.
+pub type Selectors = Map<Selector, List<Size>>
 
-pub spec fn has_trigger(selectors: Selectors, modes: ModeSet, trigger: Size) -> Bool {
-  selectors.get(modes) is some(triggers) and triggers.has(trigger)
+pub spec fn has_trigger(selectors: Selectors, selector: Selector, trigger: Size) -> Bool {
+  selectors.get(selector) is some(triggers) and triggers.has(trigger)
 }
 
-pub spec fn fires(selectors: Selectors, modes: ModeSet, trigger: Size, active: [Size]) -> Bool {
-  has_trigger(selectors, modes, trigger) and is_subset(modes.modes, active)
+pub spec fn fires(selectors: Selectors, selector: Selector, trigger: Size, active: [Size]) -> Bool {
+  has_trigger(selectors, selector, trigger) and is_on(selector, active)
 }
 
-pub spec fn wins(selectors: Selectors, modes: ModeSet, trigger: Size, active: [Size]) -> Bool {
-  fires(selectors, modes, trigger, active) and every other: ModeSet {
-    if fires(selectors, other, trigger, active) { other <= modes }
+pub spec fn wins(selectors: Selectors, selector: Selector, trigger: Size, active: [Size]) -> Bool {
+  fires(selectors, selector, trigger, active) and every other: Selector {
+    if fires(selectors, other, trigger, active) { other <= selector }
   }
 }
 
@@ -37,33 +37,38 @@ spec fn is_right_in(
   active: [Size],
 ) -> Bool {
   opaque
-  (every modes: ModeSet {
-    if wins(selectors, modes, trigger, active) {
-      definition(design.tokens, token, modes.modes) == definition(design.tokens, token, active)
+  (every selector: Selector {
+    if wins(selectors, selector, trigger, active) {
+      definition(design.tokens, token, selector.modes.modes)
+        == definition(design.tokens, token, active)
     }
   })
     and (is_alike(design.tokens, token, all_but(active, trigger), active)
-      or any modes: ModeSet { fires(selectors, modes, trigger, active) })
+      or any selector: Selector { fires(selectors, selector, trigger, active) })
 }
 
 spec fn is_right_for(design: Design, token: Size, selectors: Selectors, trigger: Size) -> Bool {
   opaque
   every active: AnyModes {
-    if are_compatible(active.modes, design.exclusive) {
+    if active.modes.has(trigger) and are_compatible(active.modes, design.exclusive) {
       is_right_in(design, token, selectors, trigger, active.modes)
     }
   }
 }
 
-// Whether CSS can be written for it. Only the base has no trigger.
-pub spec fn is_selector(modes: ModeSet, triggers: [Size]) -> Bool {
-  is_subset(triggers, modes.modes) and (modes.modes.size == 0 or triggers.size > 0)
+// Only the base has no trigger, and only it asks for no mode.
+pub spec fn is_selector(selector: Selector, triggers: [Size]) -> Bool {
+  if selector.modes.modes.size == 0 {
+    selector.rank.modes.size == 0 and triggers.size == 0
+  } else {
+    triggers.size > 0
+  }
 }
 
 pub spec fn are_right(design: Design, token: Size, selectors: Selectors) -> Bool {
   opaque
-  (any modes, _ in selectors { modes.modes.size == 0 })
-    and (every modes, triggers in selectors { is_selector(modes, triggers) })
+  (any selector, _ in selectors { selector.modes.modes.size == 0 })
+    and (every selector, triggers in selectors { is_selector(selector, triggers) })
     and every trigger: Size { is_right_for(design, token, selectors, trigger) }
 }
 
@@ -71,21 +76,21 @@ pub fn selectors_of(design: Design, token: Size) -> Selectors {
   proved require design.has_every_cause(), token < design.tokens.size
   claim are_right(design, token, result)
 
-  base = ModeSet.empty()
+  base = Selector { rank: ModeSet.empty(), modes: ModeSet.empty() }
   var selectors: Selectors = Map()
   selectors[base] = []
   relevant = modes_in(design.causes[token])
   for at, trigger in relevant.modes {
-    invariant every modes: ModeSet {
+    invariant every selector: Selector {
       every other: Size {
-        if has_trigger(selectors, modes, other) { relevant.modes[..at].has(other) }
+        if has_trigger(selectors, selector, other) { relevant.modes[..at].has(other) }
       }
     }
 
     invariant every done in relevant.modes[..at] { is_right_for(design, token, selectors, done) }
 
     spec earlier = selectors
-    declared = declarations_of(design, token, trigger)
+    declared = selectors_for(design, token, trigger)
     add_trigger(edit selectors, trigger, declared)
     prove not relevant.modes[..at].has(trigger)
     proof becomes_right(design, token, selectors, trigger, declared)
@@ -107,14 +112,14 @@ fn modes_in(causes: Set<ModeSet>) -> ModeSet {
   ModeSet.of(causes.keys().flat_map(cause => cause.modes))
 }
 
-fn add_trigger(edit selectors: Selectors, trigger: Size, declared: [Rule]) {
-  proved require every rule in declared { rule.modes.has(trigger) }
-  proved require every modes, triggers in selectors { is_selector(modes, triggers) }
+fn add_trigger(edit selectors: Selectors, trigger: Size, declared: [Selector]) {
+  proved require every selector in declared { selector.modes.modes.size > 0 }
+  proved require every selector, triggers in selectors { is_selector(selector, triggers) }
   claim is_extended(old selectors, selectors, trigger, declared)
 
-  for at, rule in declared {
+  for at, selector in declared {
     invariant is_extended(old selectors, selectors, trigger, declared[..at])
 
-    selectors.get_or_insert(rule.modes, []).push(trigger)
+    selectors.get_or_insert(selector, []).push(trigger)
   }
 }

@@ -1,160 +1,225 @@
 // Decides where one token has to be declared when an element switches on one mode, the *trigger*.
 part proofs/trigger
 
-import ./agenda { Agenda, is_after }
 import ./design { Design }
-import ./meaning { applies, definition, intended, is_strongest }
-import ./mode_set { AnyModes, ModeSet, all_but, are_compatible, is_subset }
-import ./resolve { Rule, Token, Value }
+import ./effects as by_trigger { effects_of, is_alike }
+import ./meaning { definition }
+import ./mode_set { AnyModes, ModeSet, all_but, are_compatible, includes_any, is_subset }
+import ./resolve { Token }
 
-pub spec fn is_alike(tokens: [Token], token: Size, outer: [Size], inner: [Size]) -> Bool {
-  definition(tokens, token, outer) == definition(tokens, token, inner)
-    and intended(tokens, token, outer) == intended(tokens, token, inner)
+// Declares the token where these modes are on, as it's defined there. Its rank is the modes of
+// that definition's rule, so it beats a weaker rule's selector however many modes that asks for.
+// The definition that the trigger has by itself is the weakest, and has the empty rank.
+pub data Selector { rank: ModeSet, modes: ModeSet }
+
+// This is the order of the blocks in the sheet, so `rank` has to be the first field.
+pub Selector is Ordered
+
+pub spec fn is_on(selector: Selector, active: [Size]) -> Bool {
+  is_subset(selector.modes.modes, active)
 }
 
-// Whether the strongest declaration that applies is right, or else the trigger changes nothing.
+pub spec fn any_is_on(selectors: [Selector], active: [Size]) -> Bool {
+  any selector in selectors { is_on(selector, active) }
+}
+
+pub spec fn ranks_first(selector: Selector, selectors: [Selector], active: [Size]) -> Bool {
+  is_on(selector, active) and every other in selectors {
+    if is_on(other, active) { other.rank <= selector.rank }
+  }
+}
+
+// Whether the selector that ranks first is right, or else the trigger changes nothing.
 pub spec fn is_served(
   tokens: [Token],
   token: Size,
   trigger: Size,
-  declared: [Rule],
+  selectors: [Selector],
   active: [Size],
 ) -> Bool {
   opaque
-  (every rule in declared {
-    if is_strongest(rule, declared, active) { definition(tokens, token, active) == rule.value }
-  })
-    and (any_applies(declared, active) or is_alike(tokens, token, all_but(active, trigger), active))
+  (every selector in selectors {
+    if ranks_first(selector, selectors, active) {
+      definition(tokens, token, selector.modes.modes) == definition(tokens, token, active)
+    }
+  }) and (any_is_on(selectors, active) or is_alike(tokens, token, all_but(active, trigger), active))
 }
 
-pub spec fn any_applies(declared: [Rule], active: [Size]) -> Bool {
-  any rule in declared { applies(rule, active) }
-}
-
-pub spec fn serves_all(design: Design, token: Size, trigger: Size, declared: [Rule]) -> Bool {
+pub spec fn serves_all(design: Design, token: Size, trigger: Size, selectors: [Selector]) -> Bool {
   opaque
   every active: AnyModes {
-    if are_compatible(active.modes, design.exclusive) {
-      is_served(design.tokens, token, trigger, declared, active.modes)
+    if active.modes.has(trigger) and are_compatible(active.modes, design.exclusive) {
+      is_served(design.tokens, token, trigger, selectors, active.modes)
     }
   }
 }
 
-pub spec fn are_definitions(tokens: [Token], token: Size, trigger: Size, declared: [Rule]) -> Bool {
-  every rule in declared {
-    rule.modes.has(trigger) and definition(tokens, token, rule.modes.modes) == rule.value
-  }
-}
-
-// Visits combinations with the trigger from the weakest up, and declares the token in each that
-// would be wrong so far. That mends the combination, since its own block is the strongest that
-// matches it, and can't affect the ones before it.
-//
-// Only a few combinations have to be visited, since any other that's wrong contains one of these
-// that's wrong in the same way: a declaration's modes with those of the rule that it hides, or the
-// cause of a chain of the intended value with that of a chain of the inherited one. One chain of
-// each is enough, even for a formula of many variables (src/terms.stet).
-pub fn declarations_of(design: Design, token: Size, trigger: Size) -> List<Rule> {
+// Goes through the token's rules from the weakest up, and gives one selector to each that would be
+// wrong somewhere so far. That can't affect where a weaker rule wins, since it asks for all of its
+// own rule's modes. So a trigger needs at most one selector for each rule and each other mode.
+pub fn selectors_for(design: Design, token: Size, trigger: Size) -> List<Selector> {
   proved require design.has_every_cause(), token < design.tokens.size
-  claim are_definitions(design.tokens, token, trigger, result)
+  claim every selector in result { selector.modes.modes.size > 0 }
   claim serves_all(design, token, trigger, result)
 
-  causes = design.causes[token]
-  spec job = Job { tokens: design.tokens, exclusive: design.exclusive, causes, token, trigger }
-  var declared = List<Rule>(), agenda = Agenda()
-  for cause in causes {
-    invariant agenda.visited.size == 0 and all_have(agenda.seen, trigger)
-    invariant every done in causes {
-      _rest.has(done) or not done.has(trigger) or agenda.seen.has(done)
+  variable = design.tokens[token]
+  effects = effects_of(design, token, trigger)
+  spec job = Job { rules: variable.rules, exclusive: design.exclusive, trigger, effects }
+  ranks = variable.rules.map(rule => rule.modes).sorted()
+  var selectors = own_selectors(variable, trigger, effects)
+  proof starts(job, selectors)
+  for at, rank in ranks {
+    invariant is_on_track(job, ranks[..at], selectors)
+
+    spec earlier = selectors
+    proof comes_next(job, ranks, at)
+    if where_wrong(variable, design.exclusive, trigger, rank, effects, selectors) is some(common) {
+      // Without the trigger, the others that need this rule in these modes can share the block.
+      modes = if rank.has(trigger) { copy common } else { common.without(trigger) }
+      selectors.push(Selector { rank, modes })
+      proof declares(job, ranks[..at], earlier, selectors[selectors.size - 1], common)
+    } else {
+      proof passes_over(job, ranks[..at], selectors, rank)
     }
 
-    if cause.has(trigger) { agenda.add(cause) }
+    prove ranks[..at + 1] == ranks[..at] + [rank]
   }
 
-  proof starts(job, agenda.seen)
-  while agenda.next() is some(active) {
-    invariant all_have(agenda.seen, trigger)
-    invariant is_on_track(job, agenda.seen, agenda.visited, declared)
+  proof finishes(design, token, job, ranks, selectors)
+  selectors
+}
 
-    spec earlier = Progress {
-      seen: agenda.seen,
-      visited: agenda.visited[..agenda.visited.size - 1],
-      declared,
-    }
+// Whether a rule for these modes applies wherever the trigger is on.
+fn is_own(modes: ModeSet, trigger: Size) -> Bool { modes.modes.all(mode => mode == trigger) }
 
-    if not active.is_declared(design.exclusive) {
-      proof passes_over(job, earlier, active, agenda.seen)
-      continue
-    }
+// Covers the effects in which the token has the trigger's own definition. Those that have the same
+// partner share a selector. One for them all could put the token in the trigger's own block, though
+// the trigger doesn't change it alone.
+fn own_selectors(variable: Token, trigger: Size, effects: [ModeSet]) -> List<Selector> {
+  proved require every effect in effects { effect.has(trigger) }
+  claim are_own_selectors(variable.rules, trigger, effects, result)
 
-    value = design.tokens[token].rule_in(active).value
-    if declared.last_where(rule => active.has_all(rule.modes)) is some(winner) {
-      if winner.value == value {
-        proof last_is_strongest(job, earlier, active)
-        proof passes_over(job, earlier, active, agenda.seen)
-        continue
+  own = effects
+    .filter(effect => is_own(variable.rule_in(effect).modes, trigger))
+    .sorted_by(effect => partner(effect, trigger))
+  var chosen = List<ModeSet>()
+  for at, effect in own {
+    invariant every modes in chosen { has_own_rule(variable.rules, trigger, modes.modes) }
+    invariant every done in own[..at] { includes_any(done.modes, chosen) }
+
+    prove has_own_rule(variable.rules, trigger, effect.modes)
+    if effect.has_any_of(chosen) { continue }
+    if chosen.last() is some(last) and partner(last, trigger) == partner(effect, trigger) {
+      common = last.intersection(effect)
+      proof rule_survives(variable.rules, effect.modes, common.modes)
+      spec earlier = chosen
+      chosen[chosen.size - 1] = common
+      prove every done in own[..at] { includes_any(done.modes, chosen) } by {
+        stays_included(earlier, chosen, done.modes)
       }
-    } else if can_inherit(design, token, trigger, active) {
-      if causes.has(active) { add_with_causes(edit agenda, active, causes) }
-      proof inherits(job, earlier, active, agenda.seen)
-      continue
+
+      prove is_subset(chosen[chosen.size - 1].modes, effect.modes)
+    } else {
+      chosen.push(effect)
+      prove chosen.has(effect) and is_subset(effect.modes, effect.modes)
     }
 
-    declared.push(Rule { modes: active, value })
-    add_with_rivals(edit agenda, active, value, design.tokens[token].rules)
-    proof declares(job, earlier, declared[declared.size - 1], agenda.seen)
+    prove includes_any(effect.modes, chosen)
   }
 
-  proof finishes(design, job, agenda.seen, agenda.visited, declared)
-  declared
-}
-
-fn add_with_causes(edit agenda: Agenda, active: ModeSet, causes: Set<ModeSet>) {
-  proved require is_after(active, agenda.visited)
-  claim agenda.visited == old agenda.visited and only_widens(old agenda.seen, agenda.seen, active)
-  claim every cause in causes { has_union(agenda.seen, active, cause) }
-
-  for cause in causes {
-    invariant agenda.visited == old agenda.visited
-      and only_widens(old agenda.seen, agenda.seen, active)
-    invariant every done in causes { _rest.has(done) or has_union(agenda.seen, active, done) }
-
-    add_union(edit agenda, active, cause)
+  selectors = chosen.map(modes => Selector { rank: ModeSet.empty(), modes })
+  prove every effect in effects {
+    if has_own_rule(variable.rules, trigger, effect.modes) { own.has(effect) }
   }
+
+  prove every effect in own { any_is_on(selectors, effect.modes) }
+  selectors
 }
 
-// Adds the combinations in which a declaration of this value could hide a rule that has another.
-fn add_with_rivals(edit agenda: Agenda, active: ModeSet, value: Value, rules: [Rule]) {
-  proved require is_after(active, agenda.visited)
-  claim agenda.visited == old agenda.visited and only_widens(old agenda.seen, agenda.seen, active)
-  claim has_rivals(agenda.seen, active, value, rules)
+// The latest of the other modes, if there are any. A selector for a later partner can't make an
+// earlier one needless.
+fn partner(modes: ModeSet, trigger: Size) -> List<Size> {
+  modes.without(trigger).modes.first_items(1)
+}
 
-  for at, rule in rules {
-    invariant has_rivals(agenda.seen, active, value, rules[..at])
+// Returns the modes that are common to all the combinations in which the rule of this rank wins and
+// the token would be wrong, if there are any.
+//
+// Only a few have to be tried, since any other includes one of these that's wrong in the same way:
+// an effect, or the rule's modes with those of a selector that could hide it.
+fn where_wrong(
+  variable: Token,
+  exclusive: [ModeSet],
+  trigger: Size,
+  rank: ModeSet,
+  effects: [ModeSet],
+  selectors: [Selector],
+) -> ModeSet? {
+  spec job = Job { rules: variable.rules, exclusive, trigger, effects }
 
-    if rule.value != value { add_union(edit agenda, active, rule.modes) }
+  proved require are_ranked(job.rules, trigger, selectors),
+    every effect in effects { effect.has(trigger) }
+  claim is_searched(job, selectors, rank, result)
+
+  fewest = rank.plus(trigger)
+  if is_own(rank, trigger) { return none }
+  if not fewest.is_declared(exclusive) or variable.rule_in(fewest).modes != rank {
+    proof never_wins(job, rank, fewest.modes)
+    return none
   }
+
+  var common: ModeSet? = none
+  for at, effect in effects {
+    invariant can_be_declared(job, rank, common)
+    invariant are_effects_tried(job, selectors, rank, common, effects[..at])
+
+    if effect.has_all(rank) {
+      narrow(edit common, variable, exclusive, selectors, rank, effect, proof_only(job))
+    }
+  }
+
+  for at, selector in selectors {
+    invariant can_be_declared(job, rank, common)
+    invariant are_effects_tried(job, selectors, rank, common, effects)
+    invariant every done in selectors[..at] { is_rival_tried(job, selectors, rank, common, done) }
+
+    if common == fewest { return common }
+    active = fewest.union(selector.modes)
+    narrow(edit common, variable, exclusive, selectors, rank, active, proof_only(job))
+    proof rival_is_tried(job, selectors, rank, common, selector, active)
+  }
+
+  common
 }
 
-fn add_union(edit agenda: Agenda, active: ModeSet, other: ModeSet) {
-  proved require is_after(active, agenda.visited)
-  claim agenda.visited == old agenda.visited and only_widens(old agenda.seen, agenda.seen, active)
-  claim has_union(agenda.seen, active, other)
+// Keeps just the active ones of the common modes, if the rule of this rank is missed there.
+fn narrow(
+  edit common: ModeSet?,
+  variable: Token,
+  exclusive: [ModeSet],
+  selectors: [Selector],
+  rank: ModeSet,
+  active: ModeSet,
+  job: ProofOnly<Job>,
+) {
+  proved require job.rules == variable.rules, job.exclusive == exclusive
+  proved require are_ranked(job.rules, job.trigger, selectors), can_be_declared(job, rank, common)
+  proved require active.has(job.trigger)
+  claim can_be_declared(job, rank, common)
+  claim if old common is some(earlier) { is_within(common, earlier.modes) }
+  claim is_tried(job, selectors, rank, common, active.modes)
 
-  wider = active.union(other)
-  proof mode_set.subset_is_weaker(active, wider)
-  agenda.add(wider)
-}
+  if common is some(modes) and active.has_all(modes) { return }
+  if not active.is_declared(exclusive) { return }
+  rule = variable.rule_in(active)
+  if rule.modes != rank { return }
+  if selectors.last_where(selector => active.has_all(selector.modes)) is some(winner)
+      and variable.rule_in(winner.modes).value == rule.value {
+    proof last_ranks_first(job.rules, job.trigger, selectors, active)
+    return
+  }
 
-// The definitions have to agree as well as the results, since a mode on the root element has no
-// parent to inherit from, and there the base's alias or formula would be worked out again.
-fn can_inherit(design: Design, token: Size, trigger: Size, inner: ModeSet) -> Bool {
-  proved require design.has_every_cause(), token < design.tokens.size
-  proved require are_compatible(inner.modes, design.exclusive)
-  claim result == is_alike(design.tokens, token, all_but(inner.modes, trigger), inner.modes)
-
-  outer = inner.without(trigger)
-  proof same_modes_agree(design.tokens, token, outer.modes, all_but(inner.modes, trigger))
-  design.tokens[token].rule_in(outer).value == design.tokens[token].rule_in(inner).value
-    and design.resolve(token, outer) == design.resolve(token, inner)
+  fewer = if common is some(modes) { modes.intersection(active) } else { copy active }
+  proof rule_survives(variable.rules, active.modes, fewer.modes)
+  common = fewer
 }

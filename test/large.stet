@@ -3,6 +3,7 @@ import themesheet { Combination, Mode, Theme, color, size }
 
 data WrongCount { theme: Text, blocks: Int, declarations: Int }
 data WrongSelectors { combined: Text }
+data OverBudget { theme: Text, bytes: Int, time: Duration }
 
 fn check(name: Str, theme: Theme, blocks: Int, declarations: Int) -> Text {
   started = Clock.monotonic()
@@ -57,28 +58,57 @@ fn many_brands() {
   _ = check("30 brands that change nothing", brands(_ => "0"), blocks: 1, declarations: 1000)
 
   var theme = brands(brand => "{brand + 1}px")
-  pairs = 30 * 29 / 2
-  _ = check(
-    "30 brands that conflict",
-    theme,
-    blocks: 31 + pairs,
-    declarations: 31_000 + 100 * pairs,
-  )
+
+  // Each brand but the first has one combined block, which the earlier ones share.
+  _ = check("30 brands that conflict", theme, blocks: 31 + 29, declarations: 31_000 + 100 * 29)
   theme.exclusive = [theme.modes.map(mode => mode.name)]
   _ = check("30 exclusive brands", theme, blocks: 31, declarations: 31_000)
 }
 
-// Each pair gets one more block, for the earlier mode's attribute under the later one's query.
+// Each combined block is repeated once, for the earlier modes' attributes under the later's query.
 fn many_breakpoints() {
   var theme = brands(brand => "{brand + 1}px")
   add_queries(edit theme)
-  pairs = 30 * 29 / 2
   _ = check(
     "30 queries that conflict",
     theme,
-    blocks: 31 + pairs + 2 * (30 + pairs),
-    declarations: 61_000 + 200 * pairs,
+    blocks: 31 + 29 + 2 * (30 + 29),
+    declarations: 61_000 + 200 * 29,
   )
+}
+
+fn check_budget(name: Str, theme: Theme, bytes: Int) {
+  started = Clock.monotonic()
+  css = themesheet.compile(theme).css()
+  time = Clock.monotonic() - started
+  Console.print("{name}: {css.size} bytes in {time}")
+  if css.size >= bytes or time > 10s { fail OverBudget { theme: name, bytes: css.size, time } }
+}
+
+// Each of 32 modes overrides 20 variables that have an alias each, and so do the chosen pairs.
+fn with_pairs(has_value: fn(Int, Int) -> Bool) -> Theme {
+  var theme = Theme { variables: [] }
+  for chain in 0..20 { add_chain(edit theme, "v{chain}", 1) }
+  for later in 0..32 {
+    own = List.filled_by(20, chain => ("v{chain}-0", "{later + 1}px"))
+    theme.modes.push(Mode { name: "m{later}", overrides: own })
+    for earlier in 0..later {
+      if not has_value(earlier, later) { continue }
+      overrides = List.filled_by(20, chain => ("v{chain}-0", "{earlier}.{later}em"))
+      theme.combinations.push(Combination { modes: ["m{earlier}", "m{later}"], overrides })
+    }
+  }
+
+  theme
+}
+
+fn some_pairs() {
+  var theme = with_pairs((earlier, later) => later > 1 and earlier <= (later + 1) % 2)
+  check_budget("30 brands in two schemes", theme, 100_000)
+  for at in 0..2 { theme.modes[at].query = "(min-width: {at}em)" }
+  check_budget("30 brands in two schemes with queries", theme, 200_000)
+  theme = with_pairs((earlier, later) => (earlier + later) % 3 == 0)
+  check_budget("32 modes with a third of their pairs", theme, 300_000)
 }
 
 // Each of the modes can be on in two ways.
@@ -174,6 +204,7 @@ fn main() {
   independent_modes()
   many_brands()
   many_breakpoints()
+  some_pairs()
   wide_combination()
   long_chain()
   many_mixes()

@@ -77,8 +77,8 @@ test "an override that repeats the base is only written where it undoes another"
   expect overrides(text_and_ink(), [], [("ink", "gray")]).is_empty()
   expect overrides(text_and_ink(), [("ink", "tan")], [("ink", "gray")]) == [
     `[data-theme~="dark"] { --text: var(--ink); --ink: tan; }`,
-    "{bold_in_dark} \{ --text: var(--ink); }",
-    `:is([data-theme~="dark"], [data-theme~="bold"]):where([data-theme~="dark"], [data-theme~="dark"] *):where([data-theme~="bold"], [data-theme~="bold"] *) { --ink: gray; }`,
+    "{bold_in_dark} \{ --text: var(--ink); --ink: gray; }",
+    "{dark_in_bold} \{ --ink: gray; }",
   ]
 }
 
@@ -93,5 +93,7 @@ test "modes that override an alias whose target another changes only interact in
   modes.push(Mode { name: "dark", overrides: [("ink", "tan")] })
   css = compile(Theme { variables: text_and_ink(), modes }).css()
   expect css.lines().all(line => line.count(":where(") <= 1)
-  expect css.count("}") == 1 + 13 + 13 * 12 / 2
+
+  // Each brand has one combined block, which dark and the earlier brands share.
+  expect css.count("}") == 1 + 13 + 12
 }

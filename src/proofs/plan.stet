@@ -4,8 +4,8 @@ import ../cascade {
   computed, declared_in, declared_on, is_possible, matches, modes_on, sets, winning_block,
 }
 import ../causes { has_value }
+import ../effects { is_alike }
 import ../meaning { definition, ends_within, intended, intended_texts, targets_of }
-import ../trigger as one_mode { is_alike }
 
 // Whether the declaration is one that its token's scopes ask for.
 spec fn is_planned(
@@ -16,7 +16,8 @@ spec fn is_planned(
 ) -> Bool {
   declaration.token < plans.size
     and plans[declaration.token].has(scope)
-    and definition(design.tokens, declaration.token, scope.modes.modes) == declaration.value
+    and definition(design.tokens, declaration.token, scope.selector.modes.modes)
+      == declaration.value
 }
 
 spec fn has_token(declarations: [Declaration], token: Int) -> Bool {
@@ -25,8 +26,7 @@ spec fn has_token(declarations: [Declaration], token: Int) -> Bool {
 
 spec fn groups_are_planned(design: Design, plans: [List<Scope>], groups: Groups) -> Bool {
   every scope, declarations in groups {
-    is_scope(scope)
-      and every declaration in declarations { is_planned(design, plans, scope, declaration) }
+    every declaration in declarations { is_planned(design, plans, scope, declaration) }
   }
 }
 
@@ -48,7 +48,9 @@ spec fn is_in_block(blocks: [Block], token: Int, scope: Scope) -> Bool {
 
 spec fn is_weakest_first(blocks: [Block]) -> Bool {
   every second in 0..blocks.size {
-    every first in 0..second { blocks[first].scope.modes <= blocks[second].scope.modes }
+    every first in 0..second {
+      blocks[first].scope.selector <= blocks[second].scope.selector
+    }
   }
 }
 
@@ -82,7 +84,7 @@ proof fn strongest_block_wins(blocks: [Block], matching: [Size], path: [List<Siz
   decreases blocks.size
   claim if winning_block(blocks, matching, path, token) is some(winner) {
     blocks.has(winner) and sets(winner, matching, path, token) and every block in blocks {
-      if sets(block, matching, path, token) { block.scope.modes <= winner.scope.modes }
+      if sets(block, matching, path, token) { block.scope.selector <= winner.scope.selector }
     }
   } else {
     every block in blocks { not sets(block, matching, path, token) }
@@ -127,7 +129,8 @@ proof fn element_is_right(
 
   strongest_block_wins(blocks, matching, path, token)
   if winning_block(blocks, matching, path, token) is some(winner) {
-    prove declared_in(winner, token) == definition(design.tokens, token, winner.scope.modes.modes)
+    prove declared_in(winner, token)
+      == definition(design.tokens, token, winner.scope.selector.modes.modes)
     prove plans[token].has(winner.scope)
     prove by_token.wins(winner.scope, plans[token], matching, path)
   }

@@ -1,107 +1,275 @@
 part of scopes
 
-spec fn is_variant(scope: Scope, modes: ModeSet, triggers: [Size]) -> Bool {
-  scope.modes == modes and is_subset(scope.queried.modes, modes.modes) and every mode: Size {
-    scope.triggers.has(mode) == (triggers.has(mode) and not scope.queried.has(mode))
-  }
+spec fn needs_listed(scope: Scope, mode: Size) -> Bool {
+  scope.selector.modes.has(mode) and not scope.queried.has(mode)
 }
 
-spec fn adds_query(scope: Scope, earlier: Scope, mode: Size) -> Bool {
-  opaque
-  scope.modes == earlier.modes
-    and scope.queried.has_just(earlier.queried.modes + [mode])
-    and scope.triggers.has_just(mode_set.all_but(earlier.triggers.modes, mode))
+spec fn is_on_root(scope: Scope, matching: [Size], listed: [Size]) -> Bool {
+  has_modes_on(scope, matching, listed)
+    and (scope.triggers.modes.size == 0
+      or any trigger in scope.triggers.modes { listed.has(trigger) })
+}
+
+// Whether one of the triggers is on wherever the scope matches, if there are any.
+spec fn is_variant(scope: Scope, triggers: [Size]) -> Bool {
+  is_subset(scope.triggers.modes, triggers)
+    and (scope.triggers.modes.size > 0
+      or triggers.size == 0
+      or any trigger in triggers { scope.queried.has(trigger) })
 }
 
 spec fn are_variants(selectors: Selectors, scopes: [Scope]) -> Bool {
   every scope in scopes {
-    selectors.get(scope.modes) is some(triggers) and is_variant(scope, scope.modes, triggers)
+    selectors.get(scope.selector) is some(triggers) and is_variant(scope, triggers)
   }
 }
 
-// Whether the scope asks for the query of just those of the modes that have one and aren't listed.
-spec fn is_choice(design: Design, scope: Scope, modes: [Size], listed: [Size]) -> Bool {
+// Whether it has just those of the modes that have a query and aren't listed.
+spec fn is_choice(design: Design, queried: ModeSet, modes: [Size], listed: [Size]) -> Bool {
   every mode: Size {
-    scope.queried.has(mode)
-      == (modes.has(mode) and design.queries.has(mode) and not listed.has(mode))
+    queried.has(mode) == (modes.has(mode) and design.queries.has(mode) and not listed.has(mode))
   }
 }
 
-spec fn has_choices(design: Design, scopes: [Scope], modes: [Size]) -> Bool {
+spec fn has_choices(design: Design, choices: [ModeSet], modes: [Size]) -> Bool {
   opaque
   every listed: AnyModes {
-    any scope in scopes { is_choice(design, scope, modes, listed.modes) }
-  }
-}
-
-spec fn has_variant(design: Design, scopes: [Scope], modes: ModeSet, listed: [Size]) -> Bool {
-  any scope in scopes {
-    scope.modes == modes and is_choice(design, scope, modes.modes, listed)
-  }
-}
-
-spec fn has_variants(design: Design, scopes: [Scope], modes: ModeSet) -> Bool {
-  opaque
-  every listed: AnyModes { has_variant(design, scopes, modes, listed.modes) }
-}
-
-proof fn variants_double(
-  earlier: [Scope],
-  added: [Scope],
-  modes: ModeSet,
-  triggers: [Size],
-  mode: Size,
-) {
-  require modes.has(mode), every scope in earlier { is_variant(scope, modes, triggers) }
-  require added.size == earlier.size,
-    every at, scope in added { adds_query(scope, earlier[at], mode) }
-  claim every scope in earlier + added { is_variant(scope, modes, triggers) }
-  claim every scope in earlier {
-    any other in earlier + added { other.queried.has_just(scope.queried.modes + [mode]) }
+    any queried in choices { is_choice(design, queried, modes, listed.modes) }
   }
 }
 
 proof fn choices_grow(
   design: Design,
-  earlier: [Scope],
-  scopes: [Scope],
+  earlier: [ModeSet],
+  choices: [ModeSet],
   modes: [Size],
   mode: Size,
 ) {
-  require has_choices(design, earlier, modes), every scope in earlier { scopes.has(scope) }
+  require has_choices(design, earlier, modes), every choice in earlier { choices.has(choice) }
   require if design.queries.has(mode) {
-    every scope in earlier {
-      any other in scopes { other.queried.has_just(scope.queried.modes + [mode]) }
+    every choice in earlier {
+      any other in choices { other.has_just(choice.modes + [mode]) }
     }
   }
 
-  claim has_choices(design, scopes, modes + [mode])
+  claim has_choices(design, choices, modes + [mode])
 
   prove every listed: AnyModes {
-    any scope in scopes { is_choice(design, scope, modes + [mode], listed.modes) }
+    any choice in choices { is_choice(design, choice, modes + [mode], listed.modes) }
   } by {
-    prove any scope in earlier { is_choice(design, scope, modes, listed.modes) }
-    if earlier.first_where(scope => is_choice(design, scope, modes, listed.modes)) is some(chosen) {
-      wanted = chosen.queried.modes + [mode]
+    prove any choice in earlier { is_choice(design, choice, modes, listed.modes) }
+    if earlier.first_where(choice => is_choice(design, choice, modes, listed.modes))
+        is some(chosen) {
+      wanted = chosen.modes + [mode]
       if design.queries.has(mode)
           and not listed.modes.has(mode)
-          and scopes.first_where(other => other.queried.has_just(wanted)) is some(wider) {
+          and choices.first_where(other => other.has_just(wanted)) is some(wider) {
         prove is_choice(design, wider, modes + [mode], listed.modes)
       }
     }
   }
 }
 
-// Whether the base is there, and each variant that a listed trigger needs.
-spec fn has_triggers(
+spec fn has_root(scopes: [Scope], selector: Selector, queried: ModeSet, trigger: Size) -> Bool {
+  any scope in scopes {
+    scope.selector == selector
+      and scope.triggers.modes.size == 0
+      and scope.queried.has_just(queried.modes + [trigger])
+  }
+}
+
+spec fn is_listed_variant(
+  scope: Scope,
+  selector: Selector,
+  triggers: [Size],
+  queried: ModeSet,
+) -> Bool {
+  scope.selector == selector and scope.queried == queried and every mode: Size {
+    scope.triggers.has(mode) == (triggers.has(mode) and not queried.has(mode))
+  }
+}
+
+spec fn has_variants_under(
   design: Design,
-  selectors: Selectors,
   scopes: [Scope],
+  selector: Selector,
+  triggers: [Size],
+  queried: ModeSet,
+) -> Bool {
+  opaque
+  (any scope in scopes { is_listed_variant(scope, selector, triggers, queried) })
+    and ((any trigger in triggers { selector.modes.has(trigger) and not queried.has(trigger) })
+      or every trigger in triggers {
+        not design.queries.has(trigger) or has_root(scopes, selector, queried, trigger)
+      })
+}
+
+// Whether there's a scope for each trigger that's listed, or for the base.
+spec fn has_listed(
+  scopes: [Scope],
+  selector: Selector,
+  triggers: [Size],
+  matching: [Size],
   listed: [Size],
 ) -> Bool {
-  every modes, triggers in selectors {
-    if modes.modes.size == 0 or (any trigger in triggers { listed.has(trigger) }) {
-      has_variant(design, scopes, modes, listed)
+  (every trigger in triggers {
+    if listed.has(trigger) {
+      any scope in scopes {
+        scope.selector == selector
+          and has_modes_on(scope, matching, listed)
+          and scope.triggers.has(trigger)
+      }
+    }
+  })
+    and if selector.modes.modes.size == 0 {
+      any scope in scopes { scope.selector == selector and scope.queried.modes.size == 0 }
+    }
+}
+
+// Whether a scope matches the root element, if any trigger is on.
+spec fn reaches_root(
+  scopes: [Scope],
+  selector: Selector,
+  triggers: [Size],
+  matching: [Size],
+  listed: [Size],
+) -> Bool {
+  every trigger in triggers {
+    if matching.has(trigger) or listed.has(trigger) {
+      any scope in scopes {
+        scope.selector == selector and is_on_root(scope, matching, listed)
+      }
+    }
+  }
+}
+
+spec fn has_variants_in(
+  scopes: [Scope],
+  selector: Selector,
+  triggers: [Size],
+  matching: [Size],
+  listed: [Size],
+) -> Bool {
+  opaque
+  has_listed(scopes, selector, triggers, matching, listed)
+    and reaches_root(scopes, selector, triggers, matching, listed)
+}
+
+spec fn has_variants(
+  design: Design,
+  scopes: [Scope],
+  selector: Selector,
+  triggers: [Size],
+) -> Bool {
+  opaque
+  every matching: AnyModes {
+    every listed: AnyModes {
+      if is_possible(design, matching.modes, listed.modes)
+          and is_on(selector, matching.modes + listed.modes) {
+        has_variants_in(scopes, selector, triggers, matching.modes, listed.modes)
+      }
+    }
+  }
+}
+
+proof fn choice_covers(
+  design: Design,
+  scopes: [Scope],
+  selector: Selector,
+  triggers: [Size],
+  queried: ModeSet,
+  matching: [Size],
+  listed: [Size],
+) {
+  require has_variants_under(design, scopes, selector, triggers, queried),
+    is_choice(design, queried, selector.modes.modes, listed)
+  require is_possible(design, matching, listed), is_on(selector, matching + listed)
+  claim has_variants_in(scopes, selector, triggers, matching, listed)
+
+  prove is_subset(queried.modes, matching)
+  prove every mode in selector.modes.modes { queried.has(mode) or listed.has(mode) }
+  prove if queried.modes.first() is some(first) { selector.modes.has(first) }
+  prove any scope in scopes { is_listed_variant(scope, selector, triggers, queried) }
+
+  if scopes.first_where(scope => is_listed_variant(scope, selector, triggers, queried))
+      is some(own) {
+    prove has_modes_on(own, matching, listed)
+    prove every trigger in triggers {
+      if listed.has(trigger) { own.triggers.has(trigger) }
+    }
+
+    prove has_listed(scopes, selector, triggers, matching, listed)
+    if triggers.any(trigger => listed.has(trigger)) {
+      prove is_on_root(own, matching, listed)
+    } else {
+      prove every trigger in triggers {
+        if matching.has(trigger) {
+          any scope in scopes {
+            scope.selector == selector and is_on_root(scope, matching, listed)
+          }
+        }
+      } by {
+        prove has_root(scopes, selector, queried, trigger)
+      }
+    }
+  }
+}
+
+proof fn choices_cover(
+  design: Design,
+  selector: Selector,
+  triggers: [Size],
+  choices: [ModeSet],
+  scopes: [Scope],
+) {
+  require has_choices(design, choices, selector.modes.modes)
+  require every queried in choices {
+    has_variants_under(design, scopes, selector, triggers, queried)
+  }
+
+  claim has_variants(design, scopes, selector, triggers)
+
+  prove every matching: AnyModes {
+    every listed: AnyModes {
+      if is_possible(design, matching.modes, listed.modes)
+          and is_on(selector, matching.modes + listed.modes) {
+        has_variants_in(scopes, selector, triggers, matching.modes, listed.modes)
+      }
+    }
+  } by {
+    prove any queried in choices {
+      is_choice(design, queried, selector.modes.modes, listed.modes)
+    }
+
+    if choices.first_where(
+      queried => is_choice(design, queried, selector.modes.modes, listed.modes)
+    ) is some(chosen) {
+      choice_covers(design, scopes, selector, triggers, chosen, matching.modes, listed.modes)
+    }
+  }
+}
+
+proof fn variants_stay(
+  design: Design,
+  earlier: [Scope],
+  scopes: [Scope],
+  selector: Selector,
+  triggers: [Size],
+) {
+  require has_variants(design, earlier, selector, triggers),
+    every scope in earlier { scopes.has(scope) }
+  claim has_variants(design, scopes, selector, triggers)
+}
+
+spec fn has_triggers(
+  selectors: Selectors,
+  scopes: [Scope],
+  matching: [Size],
+  listed: [Size],
+) -> Bool {
+  every selector, triggers in selectors {
+    if is_on(selector, matching + listed) {
+      has_listed(scopes, selector, triggers, matching, listed)
     }
   }
 }
@@ -110,7 +278,7 @@ spec fn wins_on_root(scope: Scope, scopes: [Scope], matching: [Size], listed: [S
   scope.triggers.modes.size == 0
     and has_modes_on(scope, matching, listed)
     and every other in scopes {
-      if has_modes_on(other, matching, listed) { other.modes <= scope.modes }
+      if is_on_root(other, matching, listed) { other.selector <= scope.selector }
     }
 }
 
@@ -123,9 +291,9 @@ spec fn suffice_in(
   listed: [Size],
 ) -> Bool {
   opaque
-  has_triggers(design, selectors, scopes, listed) and every scope in scopes {
+  has_triggers(selectors, scopes, matching, listed) and every scope in scopes {
     if wins_on_root(scope, scopes, matching, listed) {
-      definition(design.tokens, token, scope.modes.modes)
+      definition(design.tokens, token, scope.selector.modes.modes)
         == definition(design.tokens, token, matching + listed)
     }
   }
@@ -160,26 +328,41 @@ proof fn root_is_right(
   scope: Scope,
 ) {
   require by_token.are_right(design, token, selectors), is_possible(design, matching, listed)
-  require every modes, _ in selectors { has_variant(design, scopes, modes, listed) }
-  require selectors.has(scope.modes), wins_on_root(scope, scopes, matching, listed)
-  claim definition(design.tokens, token, scope.modes.modes)
+  require every selector, triggers in selectors {
+    if is_on(selector, matching + listed) {
+      has_variants_in(scopes, selector, triggers, matching, listed)
+    }
+  }
+
+  require selectors.get(scope.selector) is some(triggers) and is_variant(scope, triggers)
+  require wins_on_root(scope, scopes, matching, listed)
+  claim definition(design.tokens, token, scope.selector.modes.modes)
     == definition(design.tokens, token, matching + listed)
 
   active = matching + listed
-  prove every modes, _ in selectors {
-    if is_subset(modes.modes, active) { modes <= scope.modes }
+  possible_is_declared(design, matching, listed)
+  prove every selector: Selector {
+    every trigger in active {
+      if fires(selectors, selector, trigger, active) { selector <= scope.selector }
+    }
+  } by {
+    prove reaches_root(scopes, selector, selectors.get(selector) else [], matching, listed)
   }
 
-  if (selectors.get(scope.modes) else []).first() is some(trigger) {
-    by_token.winner_is_right(design, token, selectors, scope.modes, trigger, active)
+  prove every selector, triggers in selectors { is_selector(selector, triggers) }
+  if (selectors.get(scope.selector) else []).first_where(mode => scope.queried.has(mode))
+      is some(trigger) {
+    prove active.has(trigger) and is_on(scope.selector, active)
+    by_token.winner_is_right(design, token, selectors, scope.selector, trigger, active)
   } else {
+    prove scope.selector.modes.modes.size == 0 and scope.selector.rank.modes.size == 0
     by_token.inheriting_is_right(design, token, selectors, [], active)
   }
 }
 
 proof fn all_variants_suffice(design: Design, token: Size, selectors: Selectors, scopes: [Scope]) {
   require by_token.are_right(design, token, selectors), are_variants(selectors, scopes)
-  require every modes, _ in selectors { has_variants(design, scopes, modes) }
+  require every selector, triggers in selectors { has_variants(design, scopes, selector, triggers) }
   claim suffice(design, token, selectors, scopes)
 
   prove every matching: AnyModes {
@@ -189,9 +372,16 @@ proof fn all_variants_suffice(design: Design, token: Size, selectors: Selectors,
       }
     }
   } by {
+    prove every selector, triggers in selectors {
+      if is_on(selector, matching.modes + listed.modes) {
+        has_variants_in(scopes, selector, triggers, matching.modes, listed.modes)
+      }
+    }
+
+    prove has_triggers(selectors, scopes, matching.modes, listed.modes)
     prove every scope in scopes {
       if wins_on_root(scope, scopes, matching.modes, listed.modes) {
-        definition(design.tokens, token, scope.modes.modes)
+        definition(design.tokens, token, scope.selector.modes.modes)
           == definition(design.tokens, token, matching.modes + listed.modes)
       }
     } by {
@@ -210,21 +400,23 @@ spec fn is_harmless(
 ) -> Bool {
   opaque
   rival.triggers.modes.size > 0
-    or rival.modes >= scope.modes
-    or definition(design.tokens, token, rival.modes.modes)
-      == definition(design.tokens, token, scope.modes.modes)
-    or not are_compatible(scope.modes.modes + rival.modes.modes, design.exclusive)
+    or rival.selector >= scope.selector
+    or definition(design.tokens, token, rival.selector.modes.modes)
+      == definition(design.tokens, token, scope.selector.modes.modes)
+    or not are_compatible(scope.selector.modes.modes + rival.selector.modes.modes, design.exclusive)
     or any other in scopes {
-      other != scope and other.modes > rival.modes and follows_from(other, scope, rival)
+      other != scope and other.selector > rival.selector and follows_from(other, scope, rival)
     }
 }
 
 // Whether the first asks for nothing that the other two don't.
 spec fn follows_from(scope: Scope, one: Scope, other: Scope) -> Bool {
-  every mode in scope.modes.modes {
-    (one.modes.has(mode) and one.queried.has(mode) == scope.queried.has(mode))
-      or (other.modes.has(mode) and other.queried.has(mode) == scope.queried.has(mode))
-  }
+  (every mode in scope.queried.modes { one.queried.has(mode) or other.queried.has(mode) })
+    and (every mode in scope.selector.modes.modes {
+      scope.queried.has(mode) or needs_listed(one, mode) or needs_listed(other, mode)
+    })
+    and (scope.triggers.modes.size == 0
+      or any mode in scope.triggers.modes { needs_listed(one, mode) or needs_listed(other, mode) })
 }
 
 proof fn needless_can_go_in(
@@ -239,7 +431,8 @@ proof fn needless_can_go_in(
 ) {
   require are_variants(selectors, scopes), is_possible(design, matching, listed)
   require suffice_in(design, token, selectors, scopes, matching, listed)
-  require scope.triggers.modes.size == 0, scope.modes.modes.size > 0
+  require scope.triggers.modes.size == 0,
+    scope.selector.modes.modes.size + scope.queried.modes.size > 0
   require every rival in scopes { is_harmless(design, token, scopes, scope, rival) }
   require every other: Scope { fewer.has(other) == (scopes.has(other) and other != scope) }
   claim suffice_in(design, token, selectors, fewer, matching, listed)
@@ -247,20 +440,26 @@ proof fn needless_can_go_in(
   possible_is_declared(design, matching, listed)
   prove every rival in fewer {
     if wins_on_root(rival, fewer, matching, listed) {
-      definition(design.tokens, token, rival.modes.modes)
+      definition(design.tokens, token, rival.selector.modes.modes)
         == definition(design.tokens, token, matching + listed)
     }
   } by {
-    if scopes.has(scope) and has_modes_on(scope, matching, listed) and scope.modes > rival.modes {
+    if scopes.has(scope)
+        and has_modes_on(scope, matching, listed)
+        and scope.selector > rival.selector {
       prove wins_on_root(scope, scopes, matching, listed)
       mode_set.subset_is_compatible(
-        scope.modes.modes + rival.modes.modes,
+        scope.selector.modes.modes + rival.selector.modes.modes,
         matching + listed,
         design.exclusive,
       )
       prove is_harmless(design, token, scopes, scope, rival)
-      prove definition(design.tokens, token, rival.modes.modes)
-        == definition(design.tokens, token, scope.modes.modes)
+      prove every other in scopes {
+        if follows_from(other, scope, rival) { is_on_root(other, matching, listed) }
+      }
+
+      prove definition(design.tokens, token, rival.selector.modes.modes)
+        == definition(design.tokens, token, scope.selector.modes.modes)
     } else {
       prove wins_on_root(rival, scopes, matching, listed)
     }
@@ -276,7 +475,8 @@ proof fn needless_can_go(
   scope: Scope,
 ) {
   require suffice(design, token, selectors, scopes)
-  require scope.triggers.modes.size == 0, scope.modes.modes.size > 0
+  require scope.triggers.modes.size == 0,
+    scope.selector.modes.modes.size + scope.queried.modes.size > 0
   require every rival in scopes { is_harmless(design, token, scopes, scope, rival) }
   require every other: Scope { fewer.has(other) == (scopes.has(other) and other != scope) }
   claim suffice(design, token, selectors, fewer)
@@ -298,14 +498,16 @@ proof fn firing_has_scope(
   scopes: [Scope],
   matching: [Size],
   path: [List<Size>],
-  modes: ModeSet,
+  selector: Selector,
   trigger: Size,
 ) {
-  require are_variants(selectors, scopes), has_triggers(design, selectors, scopes, modes_on(path))
+  require are_variants(selectors, scopes), has_triggers(selectors, scopes, matching, modes_on(path))
   require is_possible(design, matching, modes_on(path))
   require path.size > 0, path[path.size - 1].has(trigger)
-  require fires(selectors, modes, trigger, matching + modes_on(path))
-  claim any scope in scopes { scope.modes == modes and matches(scope, matching, path) }
+  require fires(selectors, selector, trigger, matching + modes_on(path))
+  claim any scope in scopes {
+    scope.selector == selector and matches(scope, matching, path)
+  }
 }
 
 proof fn element_is_right(
@@ -324,40 +526,44 @@ proof fn element_is_right(
   (outer, own) = (matching + modes_on(path[..path.size - 1]), path[path.size - 1])
   active = matching + modes_on(path)
   possible_is_declared(design, matching, modes_on(path))
-  prove every modes, triggers in selectors { is_selector(modes, triggers) }
+  prove every selector, triggers in selectors { is_selector(selector, triggers) }
   prove every scope in scopes {
     if wins(scope, scopes, matching, path) {
-      definition(design.tokens, token, scope.modes.modes)
+      definition(design.tokens, token, scope.selector.modes.modes)
         == definition(design.tokens, token, active)
     }
   } by {
     if scope.triggers.modes.first_where(mode => own.has(mode)) is some(trigger) {
-      prove every modes: ModeSet {
-        if fires(selectors, modes, trigger, active) { modes <= scope.modes }
+      prove every selector: Selector {
+        if fires(selectors, selector, trigger, active) { selector <= scope.selector }
       } by {
-        firing_has_scope(design, selectors, scopes, matching, path, modes, trigger)
+        firing_has_scope(design, selectors, scopes, matching, path, selector, trigger)
       }
 
-      by_token.winner_is_right(design, token, selectors, scope.modes, trigger, active)
+      by_token.winner_is_right(design, token, selectors, scope.selector, trigger, active)
     } else {
       prove path.size == 1 and modes_on(path) == own
       prove every other in scopes {
-        if has_modes_on(other, matching, own) { matches(other, matching, path) }
-      } by {
-        prove is_scope(other)
-        prove if other.triggers.modes.first() is some(first) { own.has(first) }
+        if is_on_root(other, matching, own) { matches(other, matching, path) }
       }
+
+      prove wins_on_root(scope, scopes, matching, own)
     }
   }
 
   if not scopes.any(scope => matches(scope, matching, path)) {
-    prove any scope in scopes { scope.modes.modes.size == 0 }
+    prove any scope in scopes {
+      scope.selector.modes.modes.size == 0
+        and scope.queried.modes.size == 0
+        and scope.triggers.modes.size == 0
+    }
+
     prove path.size > 1
     prove every trigger in own {
-      every modes: ModeSet { not fires(selectors, modes, trigger, active) }
+      every selector: Selector { not fires(selectors, selector, trigger, active) }
     } by {
-      if fires(selectors, modes, trigger, active) {
-        firing_has_scope(design, selectors, scopes, matching, path, modes, trigger)
+      if fires(selectors, selector, trigger, active) {
+        firing_has_scope(design, selectors, scopes, matching, path, selector, trigger)
       }
     }
 
@@ -365,21 +571,9 @@ proof fn element_is_right(
   }
 }
 
-proof fn variant_is_scope(scope: Scope, triggers: [Size]) {
-  require is_variant(scope, scope.modes, triggers), is_selector(scope.modes, triggers)
-  claim is_scope(scope)
-
-  // A trigger is only ever given up for its query.
-  prove if triggers.first() is some(first) { scope.triggers.has(first) or scope.queried.has(first) }
-}
-
 proof fn scopes_are_right(design: Design, token: Size, selectors: Selectors, scopes: [Scope]) {
   require by_token.are_right(design, token, selectors), suffice(design, token, selectors, scopes)
   claim are_right(design, token, scopes)
-
-  prove every scope in scopes { is_scope(scope) } by {
-    variant_is_scope(scope, selectors.get(scope.modes) else [])
-  }
 
   prove every page: AnyPage {
     if page.path.size > 0 and is_possible(design, page.matching, modes_on(page.path)) {

@@ -7,21 +7,17 @@ spec fn is_extended(
   earlier: Selectors,
   selectors: Selectors,
   trigger: Size,
-  declared: [Rule],
+  declared: [Selector],
 ) -> Bool {
-  (every modes, _ in earlier { selectors.has(modes) })
-    and (every modes, triggers in selectors { is_selector(modes, triggers) })
-    and every modes: ModeSet {
+  (every selector, _ in earlier { selectors.has(selector) })
+    and (every selector, triggers in selectors { is_selector(selector, triggers) })
+    and every selector: Selector {
       every other: Size {
-        has_trigger(selectors, modes, other)
-          == (has_trigger(earlier, modes, other)
-            or (other == trigger and has_modes(declared, modes)))
+        has_trigger(selectors, selector, other)
+          == (has_trigger(earlier, selector, other)
+            or (other == trigger and declared.has(selector)))
       }
     }
-}
-
-spec fn has_modes(declared: [Rule], modes: ModeSet) -> Bool {
-  any rule in declared { rule.modes == modes }
 }
 
 proof fn becomes_right(
@@ -29,18 +25,17 @@ proof fn becomes_right(
   token: Size,
   selectors: Selectors,
   trigger: Size,
-  declared: [Rule],
+  declared: [Selector],
 ) {
   require one_mode.serves_all(design, token, trigger, declared)
-  require one_mode.are_definitions(design.tokens, token, trigger, declared)
-  require every modes: ModeSet {
-    has_trigger(selectors, modes, trigger) == has_modes(declared, modes)
+  require every selector: Selector {
+    has_trigger(selectors, selector, trigger) == declared.has(selector)
   }
 
   claim is_right_for(design, token, selectors, trigger)
 
   prove every active: AnyModes {
-    if are_compatible(active.modes, design.exclusive) {
+    if active.modes.has(trigger) and are_compatible(active.modes, design.exclusive) {
       is_right_in(design, token, selectors, trigger, active.modes)
     }
   } by {
@@ -53,19 +48,24 @@ proof fn served_is_right(
   token: Size,
   selectors: Selectors,
   trigger: Size,
-  declared: [Rule],
+  declared: [Selector],
   active: [Size],
 ) {
   require one_mode.is_served(design.tokens, token, trigger, declared, active)
-  require one_mode.are_definitions(design.tokens, token, trigger, declared)
-  require every modes: ModeSet {
-    has_trigger(selectors, modes, trigger) == has_modes(declared, modes)
+  require every selector: Selector {
+    has_trigger(selectors, selector, trigger) == declared.has(selector)
   }
 
   claim is_right_in(design, token, selectors, trigger, active)
 
-  prove every rule in declared {
-    fires(selectors, rule.modes, trigger, active) == meaning.applies(rule, active)
+  prove every selector in declared {
+    fires(selectors, selector, trigger, active) == is_on(selector, active)
+  }
+
+  prove every selector: Selector {
+    if wins(selectors, selector, trigger, active) {
+      declared.has(selector) and one_mode.ranks_first(selector, declared, active)
+    }
   }
 }
 
@@ -77,14 +77,14 @@ proof fn stays_right(
   trigger: Size,
 ) {
   require is_right_for(design, token, earlier, trigger)
-  require every modes: ModeSet {
-    has_trigger(selectors, modes, trigger) == has_trigger(earlier, modes, trigger)
+  require every selector: Selector {
+    has_trigger(selectors, selector, trigger) == has_trigger(earlier, selector, trigger)
   }
 
   claim is_right_for(design, token, selectors, trigger)
 
   prove every active: AnyModes {
-    if are_compatible(active.modes, design.exclusive) {
+    if active.modes.has(trigger) and are_compatible(active.modes, design.exclusive) {
       is_right_in(design, token, selectors, trigger, active.modes)
     }
   } by {
@@ -96,11 +96,11 @@ proof fn stays_right(
 proof fn irrelevant_is_right(design: Design, token: Size, selectors: Selectors, trigger: Size) {
   require design.has_every_cause(), token < design.tokens.size
   require every cause in design.causes[token] { not cause.has(trigger) }
-  require every modes: ModeSet { not has_trigger(selectors, modes, trigger) }
+  require every selector: Selector { not has_trigger(selectors, selector, trigger) }
   claim is_right_for(design, token, selectors, trigger)
 
   prove every active: AnyModes {
-    if are_compatible(active.modes, design.exclusive) {
+    if active.modes.has(trigger) and are_compatible(active.modes, design.exclusive) {
       is_right_in(design, token, selectors, trigger, active.modes)
     }
   } by {
@@ -120,7 +120,9 @@ proof fn right_anywhere(
   trigger: Size,
   active: [Size],
 ) {
-  require are_right(design, token, selectors), are_compatible(active, design.exclusive)
+  require are_right(design, token, selectors),
+    are_compatible(active, design.exclusive),
+    active.has(trigger)
   claim is_right_in(design, token, selectors, trigger, active)
 }
 
@@ -128,13 +130,16 @@ pub proof fn winner_is_right(
   design: Design,
   token: Size,
   selectors: Selectors,
-  modes: ModeSet,
+  selector: Selector,
   trigger: Size,
   active: [Size],
 ) {
-  require are_right(design, token, selectors), are_compatible(active, design.exclusive)
-  require wins(selectors, modes, trigger, active)
-  claim definition(design.tokens, token, modes.modes) == definition(design.tokens, token, active)
+  require are_right(design, token, selectors),
+    are_compatible(active, design.exclusive),
+    active.has(trigger)
+  require wins(selectors, selector, trigger, active)
+  claim definition(design.tokens, token, selector.modes.modes)
+    == definition(design.tokens, token, active)
 
   right_anywhere(design, token, selectors, trigger, active)
 }
@@ -149,7 +154,7 @@ pub proof fn inheriting_is_right(
 ) {
   require are_right(design, token, selectors), are_compatible(outer + own, design.exclusive)
   require every trigger in own {
-    every modes: ModeSet { not fires(selectors, modes, trigger, outer + own) }
+    every selector: Selector { not fires(selectors, selector, trigger, outer + own) }
   }
 
   decreases own.size

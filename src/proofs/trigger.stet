@@ -1,309 +1,535 @@
 part of trigger
 
-import ../causes as search { covers_all, has_value, rule_survives, same_modes_agree }
-import ../probes { agree_at, cause_at, cause_is_known, only_the_cause_matters, probe_between }
-import ../resolve { are_complete }
-import ../terms { Step }
+import ../causes as search { has_value, rule_survives }
+import ../meaning { strongest }
+import ../resolve { Rule, Value }
 
 // What stays the same while one token is planned for one trigger.
-spec data Job {
-  tokens: List<Token>,
-  exclusive: List<ModeSet>,
-  causes: Set<ModeSet>,
-  token: Size,
+spec data Job { rules: List<Rule>, exclusive: List<ModeSet>, trigger: Size, effects: List<ModeSet> }
+
+spec fn value_in(rules: [Rule], active: [Size]) -> Value? { strongest(rules, active)?.value }
+
+spec fn rank_in(rules: [Rule], active: [Size]) -> ModeSet? { strongest(rules, active)?.modes }
+
+spec fn has_own_rule(rules: [Rule], trigger: Size, active: [Size]) -> Bool {
+  active.has(trigger) and rank_in(rules, active) is some(rank) and is_own(rank, trigger)
+}
+
+spec fn are_own_selectors(
+  rules: [Rule],
   trigger: Size,
+  effects: [ModeSet],
+  selectors: [Selector],
+) -> Bool {
+  (every selector in selectors {
+    selector.rank.modes.size == 0 and has_own_rule(rules, trigger, selector.modes.modes)
+  })
+    and every effect in effects {
+      if has_own_rule(rules, trigger, effect.modes) { any_is_on(selectors, effect.modes) }
+    }
 }
 
-spec data Progress { seen: Set<ModeSet>, visited: List<ModeSet>, declared: List<Rule> }
-
-spec fn all_have(seen: Set<ModeSet>, trigger: Size) -> Bool {
-  every modes in seen { modes.has(trigger) }
-}
-
-// Whether nothing was dropped, and all that was added contains `active`.
-spec fn only_widens(earlier: Set<ModeSet>, seen: Set<ModeSet>, active: ModeSet) -> Bool {
-  (every modes in earlier { seen.has(modes) })
-    and every modes in seen { earlier.has(modes) or is_subset(active.modes, modes.modes) }
-}
-
-spec fn has_union(seen: Set<ModeSet>, a: ModeSet, b: ModeSet) -> Bool {
-  any modes in seen { modes.is_union_of(a, b) }
-}
-
-spec fn has_rivals(seen: Set<ModeSet>, active: ModeSet, value: Value, rules: [Rule]) -> Bool {
-  every rule in rules { rule.value == value or has_union(seen, active, rule.modes) }
-}
-
-// A cause that was left to inherit has to be tried with each of the others.
-spec fn is_followed_up(job: Job, seen: Set<ModeSet>, declared: [Rule], active: ModeSet) -> Bool {
-  any_applies(declared, active.modes)
-    or not job.causes.has(active)
-    or every cause in job.causes { has_union(seen, active, cause) }
-}
-
-spec fn is_settled(job: Job, seen: Set<ModeSet>, declared: [Rule], active: ModeSet) -> Bool {
+// Whether the ranks ascend, and each stands for one value.
+spec fn are_ranked(rules: [Rule], trigger: Size, selectors: [Selector]) -> Bool {
   opaque
-  if are_compatible(active.modes, job.exclusive) {
-    is_served(job.tokens, job.token, job.trigger, declared, active.modes)
-      and is_followed_up(job, seen, declared, active)
+  (every second in 0..selectors.size {
+    every first in 0..second { selectors[first].rank <= selectors[second].rank }
+  })
+    and every selector in selectors {
+      value_in(rules, selector.modes.modes) == value_in(rules, selector.rank.modes + [trigger])
+    }
+}
+
+spec fn first_is_right(rules: [Rule], selectors: [Selector], active: [Size]) -> Bool {
+  every selector in selectors {
+    if ranks_first(selector, selectors, active) {
+      value_in(rules, selector.modes.modes) == value_in(rules, active)
+    }
   }
 }
 
-spec fn is_ascending(declared: [Rule]) -> Bool {
-  every second in 0..declared.size {
-    every first in 0..second { declared[first].modes <= declared[second].modes }
+spec fn is_settled(job: Job, selectors: [Selector], active: [Size]) -> Bool {
+  opaque
+  first_is_right(job.rules, selectors, active)
+    and (any_is_on(selectors, active) or not includes_any(active, job.effects))
+}
+
+// Whether these modes are possible with the trigger, and the rule that wins there has had its turn.
+spec fn is_reached(job: Job, done: [ModeSet], active: [Size]) -> Bool {
+  active.has(job.trigger)
+    and are_compatible(active, job.exclusive)
+    and rank_in(job.rules, active) is some(rank)
+    and (is_own(rank, job.trigger) or done.has(rank))
+}
+
+spec fn all_are_settled(job: Job, done: [ModeSet], selectors: [Selector]) -> Bool {
+  opaque
+  every active: AnyModes {
+    if is_reached(job, done, active.modes) { is_settled(job, selectors, active.modes) }
   }
 }
 
-spec fn is_on_track(job: Job, seen: Set<ModeSet>, visited: [ModeSet], declared: [Rule]) -> Bool {
-  opaque
-  job.token < job.tokens.size
-    and are_definitions(job.tokens, job.token, job.trigger, declared)
-    and is_ascending(declared)
-    and (every cause in job.causes { not cause.has(job.trigger) or seen.has(cause) })
-    and (every rule in declared {
-      visited.has(rule.modes)
-        and has_rivals(seen, rule.modes, rule.value, job.tokens[job.token].rules)
+spec fn is_job(job: Job) -> Bool {
+  (any rule in job.rules { rule.modes.modes.size == 0 })
+    and every effect in job.effects { effect.has(job.trigger) }
+}
+
+spec fn is_on_track(job: Job, done: [ModeSet], selectors: [Selector]) -> Bool {
+  is_job(job)
+    and are_ranked(job.rules, job.trigger, selectors)
+    and (every selector in selectors {
+      selector.modes.modes.size > 0 and (selector.rank.modes.size == 0 or done.has(selector.rank))
     })
-    and every active in visited { is_settled(job, seen, declared, active) }
+    and all_are_settled(job, done, selectors)
 }
 
-proof fn starts(job: Job, seen: Set<ModeSet>) {
-  require job.token < job.tokens.size
-  require every cause in job.causes { not cause.has(job.trigger) or seen.has(cause) }
-  claim is_on_track(job, seen, [], [])
+spec fn is_next(job: Job, done: [ModeSet], rank: ModeSet) -> Bool {
+  (every weaker in done { weaker <= rank })
+    and every rule in job.rules { rule.modes >= rank or done.has(rule.modes) }
 }
 
-proof fn stays_on_track(job: Job, earlier: Progress, seen: Set<ModeSet>) {
-  require is_on_track(job, earlier.seen, earlier.visited, earlier.declared)
-  require every modes in earlier.seen { seen.has(modes) }
-  claim is_on_track(job, seen, earlier.visited, earlier.declared)
+proof fn comes_next(job: Job, ranks: [ModeSet], at: Size) {
+  require at < ranks.size, ranks.is_sorted(), every rule in job.rules { ranks.has(rule.modes) }
+  claim is_next(job, ranks[..at], ranks[at])
+
+  prove every later in at..ranks.size { ranks[later] >= ranks[at] }
+  prove every rank in ranks { rank >= ranks[at] or ranks[..at].has(rank) }
 }
 
-proof fn passes_over(job: Job, earlier: Progress, active: ModeSet, seen: Set<ModeSet>) {
-  require is_on_track(job, earlier.seen, earlier.visited, earlier.declared)
-  require only_widens(earlier.seen, seen, active)
-  require not are_compatible(active.modes, job.exclusive)
-    or is_settled(job, seen, earlier.declared, active)
-  claim is_on_track(job, seen, earlier.visited + [active], earlier.declared)
-}
+proof fn stays_included(sets: [ModeSet], smaller: [ModeSet], active: [Size]) {
+  require smaller.size == sets.size,
+    every at, modes in sets { is_subset(smaller[at].modes, modes.modes) }
+  require includes_any(active, sets)
+  claim includes_any(active, smaller)
 
-proof fn last_is_strongest(job: Job, earlier: Progress, active: ModeSet) {
-  require is_on_track(job, earlier.seen, earlier.visited, earlier.declared)
-  require earlier.declared.last_where(rule => active.has_all(rule.modes)) is some(winner)
-    and definition(job.tokens, job.token, active.modes) == winner.value
-  claim is_settled(job, earlier.seen, earlier.declared, active)
-
-  declared = earlier.declared
-  if declared.last_where(rule => active.has_all(rule.modes)) is some(last) {
-    prove is_strongest(last, declared, active.modes)
-    prove every rule in declared {
-      if is_strongest(rule, declared, active.modes) { rule.modes == last.modes }
-    }
+  if sets.find_where(modes => is_subset(modes.modes, active)) is some(at) {
+    prove is_subset(smaller[at].modes, active)
   }
 }
 
-proof fn inherits(job: Job, earlier: Progress, active: ModeSet, seen: Set<ModeSet>) {
-  require is_on_track(job, earlier.seen, earlier.visited, earlier.declared)
-  require only_widens(earlier.seen, seen, active), not any_applies(earlier.declared, active.modes)
-  require is_alike(job.tokens, job.token, all_but(active.modes, job.trigger), active.modes)
-  require is_followed_up(job, seen, earlier.declared, active)
-  claim is_on_track(job, seen, earlier.visited + [active], earlier.declared)
+proof fn has_rule(rules: [Rule], active: [Size]) {
+  require any rule in rules { rule.modes.modes.size == 0 }
+  claim strongest(rules, active) is some(rule)
+    and rules.has(rule)
+    and meaning.is_strongest(rule, rules, active)
 
-  passes_over(job, earlier, active, seen)
+  search.some_rule_is_strongest(rules, active)
 }
 
-// A new declaration mends its own combination, and doesn't apply in a weaker one.
-proof fn declaration_settles(
-  job: Job,
-  seen: Set<ModeSet>,
-  declared: [Rule],
-  added: Rule,
-  active: ModeSet,
-) {
-  require active <= added.modes, active == added.modes or is_settled(job, seen, declared, active)
-  require are_definitions(job.tokens, job.token, job.trigger, declared + [added])
-  claim is_settled(job, seen, declared + [added], active)
+proof fn starts_in(job: Job, selectors: [Selector], active: [Size]) {
+  require are_own_selectors(job.rules, job.trigger, job.effects, selectors), is_job(job)
+  require has_own_rule(job.rules, job.trigger, active)
+  claim is_settled(job, selectors, active)
 
-  all = declared + [added]
-  if applies(added, active.modes) {
-    // A set that contains the new modes and isn't stronger can only be those modes.
-    mode_set.subset_is_weaker(added.modes, active)
-    prove every rule in all {
-      if is_strongest(rule, all, active.modes) { rule.modes == active }
-    } by {
-      mode_set.subset_is_weaker(rule.modes, active)
+  prove every selector in selectors {
+    if is_on(selector, active) {
+      value_in(job.rules, selector.modes.modes) == value_in(job.rules, active)
     }
-  }
-}
-
-proof fn declares(job: Job, earlier: Progress, added: Rule, seen: Set<ModeSet>) {
-  require is_on_track(job, earlier.seen, earlier.visited, earlier.declared),
-    job.token < job.tokens.size
-  require only_widens(earlier.seen, seen, added.modes), is_after(added.modes, earlier.visited)
-  require added.modes.has(job.trigger),
-    definition(job.tokens, job.token, added.modes.modes) == added.value
-  require has_rivals(seen, added.modes, added.value, job.tokens[job.token].rules)
-  claim is_on_track(job, seen, earlier.visited + [added.modes], earlier.declared + [added])
-
-  stays_on_track(job, earlier, seen)
-  prove every modes in earlier.visited + [added.modes] {
-    is_settled(job, seen, earlier.declared + [added], modes)
   } by {
-    declaration_settles(job, seen, earlier.declared, added, modes)
+    rule_survives(job.rules, active, selector.modes.modes)
+  }
+
+  prove every effect in job.effects {
+    if is_subset(effect.modes, active) { any_is_on(selectors, active) }
+  } by {
+    rule_survives(job.rules, active, effect.modes)
+    prove any_is_on(selectors, effect.modes)
   }
 }
 
-spec fn is_done(job: Job, done: Progress) -> Bool {
-  is_on_track(job, done.seen, done.visited, done.declared)
-    and are_complete(job.tokens)
-    and covers_all(job.tokens, job.token, job.exclusive, job.causes)
-    and every modes in done.seen { done.visited.has(modes) }
-}
+proof fn starts(job: Job, selectors: [Selector]) {
+  require are_own_selectors(job.rules, job.trigger, job.effects, selectors), is_job(job)
+  claim is_on_track(job, [], selectors)
 
-proof fn was_visited(job: Job, done: Progress, modes: ModeSet, active: [Size]) {
-  require is_done(job, done), done.seen.has(modes)
-  require is_subset(modes.modes, active), are_compatible(active, job.exclusive)
-  claim is_served(job.tokens, job.token, job.trigger, done.declared, modes.modes)
-  claim is_followed_up(job, done.seen, done.declared, modes)
+  prove every selector in selectors {
+    value_in(job.rules, selector.modes.modes)
+      == value_in(job.rules, selector.rank.modes + [job.trigger])
+  } by {
+    rule_survives(job.rules, selector.modes.modes, selector.rank.modes + [job.trigger])
+  }
 
-  mode_set.subset_is_compatible(modes.modes, active, job.exclusive)
-}
-
-// A winner that hid another value would do so in the union of its modes and that value's.
-proof fn winner_is_right(job: Job, done: Progress, active: [Size], winner: Rule) {
-  require is_done(job, done), are_compatible(active, job.exclusive)
-  require done.declared.has(winner), is_strongest(winner, done.declared, active)
-  claim definition(job.tokens, job.token, active) == winner.value
-
-  has_value(job.tokens, job.token, job.exclusive, job.causes, active)
-  if meaning.rule_of(job.tokens, job.token, active) is some(hidden)
-      and hidden.value != winner.value {
-    rules = job.tokens[job.token].rules
-    prove has_rivals(done.seen, winner.modes, winner.value, rules)
-    prove rules.has(hidden) and applies(hidden, active)
-    prove every modes in done.seen { not modes.is_union_of(winner.modes, hidden.modes) } by {
-      was_visited(job, done, modes, active)
-      rule_survives(rules, active, modes.modes)
-      prove is_strongest(winner, done.declared, modes.modes)
-      prove definition(job.tokens, job.token, modes.modes) == winner.value
-    }
+  prove are_ranked(job.rules, job.trigger, selectors)
+  prove every active: AnyModes {
+    if is_reached(job, [], active.modes) { is_settled(job, selectors, active.modes) }
+  } by {
+    starts_in(job, selectors, active.modes)
   }
 }
 
-// A probe finds the same in the union of its two causes as it does in all of the active modes, both
-// with the trigger and without it.
-proof fn union_agrees(job: Job, done: Progress, active: [Size], modes: ModeSet, probe: [Step]) {
-  spec outer = all_but(active, job.trigger)
-
-  require is_done(job, done),
-    are_compatible(active, job.exclusive),
-    not any_applies(done.declared, active)
-  require done.seen.has(modes), is_subset(modes.modes, active)
-  require is_subset(cause_at(job.tokens, job.token, active, probe), modes.modes)
-  require is_subset(cause_at(job.tokens, job.token, outer, probe), modes.modes)
-
-  claim agree_at(job.tokens, job.token, outer, active, probe)
-
-  was_visited(job, done, modes, active)
-  prove not any_applies(done.declared, modes.modes)
-  fewer = all_but(modes.modes, job.trigger)
-
-  // The planner compared the two values there.
-  prove is_alike(job.tokens, job.token, fewer, modes.modes)
-  mode_set.subset_is_compatible(outer, active, job.exclusive)
-  only_the_cause_matters(
-    job.tokens, job.token, job.exclusive, job.causes, active, modes.modes, probe,
-  )
-  only_the_cause_matters(job.tokens, job.token, job.exclusive, job.causes, outer, fewer, probe)
+spec fn is_within(common: ModeSet?, active: [Size]) -> Bool {
+  common is some(modes) and is_subset(modes.modes, active)
 }
 
-proof fn inheriting_is_right(
+spec fn can_be_declared(job: Job, rank: ModeSet, common: ModeSet?) -> Bool {
+  if common is some(modes) {
+    modes.has(job.trigger)
+      and is_subset(rank.modes, modes.modes)
+      and rank_in(job.rules, modes.modes) == rank
+  }
+}
+
+spec fn is_missed(job: Job, selectors: [Selector], rank: ModeSet, active: [Size]) -> Bool {
+  opaque
+  are_compatible(active, job.exclusive)
+    and rank_in(job.rules, active) == rank
+    and not (any_is_on(selectors, active) and first_is_right(job.rules, selectors, active))
+}
+
+spec fn is_tried(
   job: Job,
-  done: Progress,
+  selectors: [Selector],
+  rank: ModeSet,
+  common: ModeSet?,
   active: [Size],
-  cause: ModeSet,
-  probe: [Step],
-) {
-  spec outer = all_but(active, job.trigger)
-
-  require is_done(job, done),
-    are_compatible(active, job.exclusive),
-    not any_applies(done.declared, active)
-  require job.causes.has(cause), cause.has_just(cause_at(job.tokens, job.token, active, probe))
-
-  claim agree_at(job.tokens, job.token, outer, active, probe)
-
-  if not cause.has(job.trigger) {
-    only_the_cause_matters(job.tokens, job.token, job.exclusive, job.causes, active, outer, probe)
-  } else if not agree_at(job.tokens, job.token, outer, active, probe) {
-    was_visited(job, done, cause, active)
-    prove not any_applies(done.declared, cause.modes)
-    mode_set.subset_is_compatible(outer, active, job.exclusive)
-    cause_is_known(job.tokens, job.token, job.exclusive, job.causes, outer, probe)
-    prove every other in job.causes {
-      not other.has_just(cause_at(job.tokens, job.token, outer, probe))
-    } by {
-      prove every modes in done.seen { not modes.is_union_of(cause, other) } by {
-        prove is_subset(cause.modes, active) and is_subset(other.modes, outer)
-        prove is_subset(other.modes, active)
-        prove is_subset(modes.modes, active)
-        prove is_subset(cause_at(job.tokens, job.token, outer, probe), modes.modes)
-        union_agrees(job, done, active, modes, probe)
-      }
-    }
-  }
+) -> Bool {
+  is_within(common, active) or not is_missed(job, selectors, rank, active)
 }
 
-proof fn is_served_when_done(job: Job, done: Progress, active: [Size]) {
-  require is_done(job, done), are_compatible(active, job.exclusive)
-  claim is_served(job.tokens, job.token, job.trigger, done.declared, active)
-
-  prove every rule in done.declared {
-    if is_strongest(rule, done.declared, active) {
-      definition(job.tokens, job.token, active) == rule.value
-    }
-  } by {
-    winner_is_right(job, done, active, rule)
-  }
-
-  if not any_applies(done.declared, active) {
-    // If the two values differed, this probe would tell them apart.
-    outer = all_but(active, job.trigger)
-    probe = probe_between(job.tokens, job.token, outer, active)
-    cause_is_known(job.tokens, job.token, job.exclusive, job.causes, active, probe)
-    prove every cause in job.causes {
-      if cause.has_just(cause_at(job.tokens, job.token, active, probe)) {
-        agree_at(job.tokens, job.token, outer, active, probe)
-      }
-    } by {
-      inheriting_is_right(job, done, active, cause, probe)
-    }
-
-    mode_set.subset_is_compatible(outer, active, job.exclusive)
-    has_value(job.tokens, job.token, job.exclusive, job.causes, active)
-    has_value(job.tokens, job.token, job.exclusive, job.causes, outer)
-    prove is_alike(job.tokens, job.token, outer, active)
-  }
-}
-
-proof fn finishes(
-  design: Design,
+spec fn are_effects_tried(
   job: Job,
-  seen: Set<ModeSet>,
-  visited: [ModeSet],
-  declared: [Rule],
+  selectors: [Selector],
+  rank: ModeSet,
+  common: ModeSet?,
+  effects: [ModeSet],
+) -> Bool {
+  every effect in effects {
+    if is_subset(rank.modes, effect.modes) { is_tried(job, selectors, rank, common, effect.modes) }
+  }
+}
+
+spec fn joins(both: ModeSet, rank: ModeSet, trigger: Size, rival: Selector) -> Bool {
+  opaque
+  every mode: Size {
+    both.has(mode) == (rank.has(mode) or mode == trigger or rival.modes.has(mode))
+  }
+}
+
+spec fn is_rival_tried(
+  job: Job,
+  selectors: [Selector],
+  rank: ModeSet,
+  common: ModeSet?,
+  rival: Selector,
+) -> Bool {
+  any both: ModeSet {
+    joins(both, rank, job.trigger, rival) and is_tried(job, selectors, rank, common, both.modes)
+  }
+}
+
+proof fn rival_is_tried(
+  job: Job,
+  selectors: [Selector],
+  rank: ModeSet,
+  common: ModeSet?,
+  rival: Selector,
+  both: ModeSet,
 ) {
-  require is_done(job, Progress { seen, visited, declared })
-  require job.tokens == design.tokens, job.exclusive == design.exclusive
-  claim are_definitions(design.tokens, job.token, job.trigger, declared)
-  claim serves_all(design, job.token, job.trigger, declared)
+  require joins(both, rank, job.trigger, rival), is_tried(job, selectors, rank, common, both.modes)
+  claim is_rival_tried(job, selectors, rank, common, rival)
+}
+
+spec fn is_never_reached(job: Job, rank: ModeSet) -> Bool {
+  opaque
+  every active: AnyModes {
+    if active.modes.has(job.trigger) and are_compatible(active.modes, job.exclusive) {
+      rank_in(job.rules, active.modes) != rank
+    }
+  }
+}
+
+spec fn is_searched(job: Job, selectors: [Selector], rank: ModeSet, common: ModeSet?) -> Bool {
+  if is_own(rank, job.trigger) { return common is none }
+  can_be_declared(job, rank, common)
+    and (is_never_reached(job, rank)
+      or is_within(common, rank.modes + [job.trigger])
+      or (are_effects_tried(job, selectors, rank, common, job.effects)
+        and every rival in selectors { is_rival_tried(job, selectors, rank, common, rival) }))
+}
+
+// A rule that wins anywhere with the trigger does so where just its own modes are on too.
+proof fn never_wins(job: Job, rank: ModeSet, fewest: [Size]) {
+  require every mode: Size { fewest.has(mode) == (rank.has(mode) or mode == job.trigger) }
+  require not are_compatible(fewest, job.exclusive) or rank_in(job.rules, fewest) != rank
+  claim is_never_reached(job, rank)
 
   prove every active: AnyModes {
-    if are_compatible(active.modes, design.exclusive) {
-      is_served(design.tokens, job.token, job.trigger, declared, active.modes)
+    if active.modes.has(job.trigger) and are_compatible(active.modes, job.exclusive) {
+      rank_in(job.rules, active.modes) != rank
     }
   } by {
-    is_served_when_done(job, Progress { seen, visited, declared }, active.modes)
+    if rank_in(job.rules, active.modes) == rank {
+      prove is_subset(fewest, active.modes)
+      mode_set.subset_is_compatible(fewest, active.modes, job.exclusive)
+      rule_survives(job.rules, active.modes, fewest)
+    }
+  }
+}
+
+proof fn last_ranks_first(rules: [Rule], trigger: Size, selectors: [Selector], active: ModeSet) {
+  require are_ranked(rules, trigger, selectors)
+  require selectors.last_where(selector => active.has_all(selector.modes)) is some(last)
+    and value_in(rules, last.modes.modes) == value_in(rules, active.modes)
+  claim any_is_on(selectors, active.modes) and first_is_right(rules, selectors, active.modes)
+
+  if selectors.last_where(selector => active.has_all(selector.modes)) is some(last) {
+    prove ranks_first(last, selectors, active.modes)
+    prove every selector in selectors {
+      if ranks_first(selector, selectors, active.modes) { selector.rank == last.rank }
+    }
+  }
+}
+
+// Whether the rule of this rank wins in these modes, and the search's answer doesn't cover them.
+spec fn is_left_out(job: Job, rank: ModeSet, common: ModeSet?, active: [Size]) -> Bool {
+  active.has(job.trigger)
+    and are_compatible(active, job.exclusive)
+    and rank_in(job.rules, active) == rank
+    and is_subset(rank.modes, active)
+    and not is_within(common, active)
+}
+
+proof fn part_is_right(
+  job: Job,
+  selectors: [Selector],
+  rank: ModeSet,
+  common: ModeSet?,
+  active: [Size],
+  fewer: [Size],
+) {
+  require is_left_out(job, rank, common, active), is_tried(job, selectors, rank, common, fewer)
+  require is_subset(rank.modes, fewer), is_subset(fewer, active)
+  claim any_is_on(selectors, fewer) and first_is_right(job.rules, selectors, fewer)
+  claim value_in(job.rules, fewer) == value_in(job.rules, active)
+
+  mode_set.subset_is_compatible(fewer, active, job.exclusive)
+  rule_survives(job.rules, active, fewer)
+  prove not is_within(common, fewer)
+}
+
+// A selector that hid the rule would do so in the union of its modes and the rule's.
+proof fn winner_is_right(
+  job: Job,
+  selectors: [Selector],
+  rank: ModeSet,
+  common: ModeSet?,
+  active: [Size],
+  winner: Selector,
+) {
+  require is_left_out(job, rank, common, active),
+    is_rival_tried(job, selectors, rank, common, winner)
+  require selectors.has(winner), ranks_first(winner, selectors, active)
+  claim value_in(job.rules, winner.modes.modes) == value_in(job.rules, active)
+
+  prove every both: ModeSet {
+    if joins(both, rank, job.trigger, winner)
+        and is_tried(job, selectors, rank, common, both.modes) {
+      value_in(job.rules, winner.modes.modes) == value_in(job.rules, active)
+    }
+  } by {
+    prove is_subset(rank.modes, both.modes)
+      and is_subset(both.modes, active)
+      and is_on(winner, both.modes)
+    part_is_right(job, selectors, rank, common, active, both.modes)
+    prove ranks_first(winner, selectors, both.modes)
+  }
+}
+
+proof fn settled_anywhere(job: Job, done: [ModeSet], selectors: [Selector], active: [Size]) {
+  require all_are_settled(job, done, selectors), is_reached(job, done, active)
+  claim is_settled(job, selectors, active)
+}
+
+// An effect that lacks some of the rule's modes has a weaker rule, which has had its turn.
+proof fn effect_is_covered(
+  job: Job,
+  done: [ModeSet],
+  selectors: [Selector],
+  rank: ModeSet,
+  common: ModeSet?,
+  active: [Size],
+  effect: ModeSet,
+) {
+  require is_job(job), all_are_settled(job, done, selectors), is_next(job, done, rank)
+  require is_left_out(job, rank, common, active),
+    are_effects_tried(job, selectors, rank, common, job.effects)
+  require job.effects.has(effect), is_subset(effect.modes, active)
+  claim any_is_on(selectors, active)
+
+  if is_subset(rank.modes, effect.modes) {
+    part_is_right(job, selectors, rank, common, active, effect.modes)
+  } else {
+    has_rule(job.rules, active)
+    has_rule(job.rules, effect.modes)
+    mode_set.subset_is_compatible(effect.modes, active, job.exclusive)
+    prove rank_in(job.rules, effect.modes) is some(weaker) and weaker < rank
+    settled_anywhere(job, done, selectors, effect.modes)
+    prove includes_any(effect.modes, job.effects)
+  }
+
+  prove any_is_on(selectors, effect.modes)
+}
+
+proof fn rest_is_settled(
+  job: Job,
+  done: [ModeSet],
+  selectors: [Selector],
+  rank: ModeSet,
+  common: ModeSet?,
+  active: [Size],
+) {
+  require is_job(job),
+    all_are_settled(job, done, selectors),
+    is_next(job, done, rank),
+    is_searched(job, selectors, rank, common)
+  require is_reached(job, done + [rank], active), not is_within(common, active)
+  claim is_settled(job, selectors, active)
+
+  if is_reached(job, done, active) {
+    settled_anywhere(job, done, selectors, active)
+    return
+  }
+
+  prove is_left_out(job, rank, common, active) and not is_own(rank, job.trigger)
+  prove not is_never_reached(job, rank)
+  prove not is_within(common, rank.modes + [job.trigger])
+  prove every winner in selectors {
+    if ranks_first(winner, selectors, active) {
+      value_in(job.rules, winner.modes.modes) == value_in(job.rules, active)
+    }
+  } by {
+    winner_is_right(job, selectors, rank, common, active, winner)
+  }
+
+  prove every effect in job.effects {
+    if is_subset(effect.modes, active) { any_is_on(selectors, active) }
+  } by {
+    effect_is_covered(job, done, selectors, rank, common, active, effect)
+  }
+}
+
+proof fn passes_over(job: Job, done: [ModeSet], selectors: [Selector], rank: ModeSet) {
+  require is_on_track(job, done, selectors),
+    is_next(job, done, rank),
+    is_searched(job, selectors, rank, none)
+  claim is_on_track(job, done + [rank], selectors)
+
+  prove every active: AnyModes {
+    if is_reached(job, done + [rank], active.modes) { is_settled(job, selectors, active.modes) }
+  } by {
+    rest_is_settled(job, done, selectors, rank, none, active.modes)
+  }
+}
+
+// Whether the selector asks for the common modes, with or without the trigger.
+spec fn asks_for(job: Job, added: Selector, common: ModeSet) -> Bool {
+  is_subset(added.rank.modes, added.modes.modes)
+    and is_subset(added.modes.modes, common.modes)
+    and is_subset(common.modes, added.modes.modes + [job.trigger])
+    and can_be_declared(job, added.rank, common)
+    and not is_own(added.rank, job.trigger)
+}
+
+// Where the new selector is on, no weaker rule wins, and so it's right.
+proof fn added_is_right(
+  job: Job,
+  done: [ModeSet],
+  added: Selector,
+  common: ModeSet,
+  active: [Size],
+) {
+  require is_job(job), asks_for(job, added, common), is_next(job, done, added.rank)
+  require is_reached(job, done + [added.rank], active), is_subset(common.modes, active)
+  claim value_in(job.rules, active) == value_in(job.rules, added.rank.modes + [job.trigger])
+
+  has_rule(job.rules, active)
+  has_rule(job.rules, common.modes)
+  prove rank_in(job.rules, active) is some(rank) and rank >= added.rank
+  prove rank_in(job.rules, active) is some(rank) and rank <= added.rank
+  rule_survives(job.rules, active, added.rank.modes + [job.trigger])
+}
+
+proof fn added_settles(job: Job, selectors: [Selector], added: Selector, active: [Size]) {
+  require are_ranked(job.rules, job.trigger, selectors + [added])
+  require every selector in selectors { selector.rank <= added.rank }
+  require if is_on(added, active) {
+    value_in(job.rules, active) == value_in(job.rules, added.rank.modes + [job.trigger])
+  } else {
+    is_settled(job, selectors, active)
+  }
+
+  claim is_settled(job, selectors + [added], active)
+
+  all = selectors + [added]
+  prove all.has(added)
+  prove every selector in all {
+    if ranks_first(selector, all, active) {
+      if is_on(added, active) {
+        selector.rank == added.rank
+      } else {
+        selectors.has(selector) and ranks_first(selector, selectors, active)
+      }
+    }
+  }
+}
+
+proof fn stays_ranked(rules: [Rule], trigger: Size, selectors: [Selector], added: Selector) {
+  require are_ranked(rules, trigger, selectors),
+    every selector in selectors { selector.rank <= added.rank }
+  require value_in(rules, added.modes.modes) == value_in(rules, added.rank.modes + [trigger])
+  claim are_ranked(rules, trigger, selectors + [added])
+}
+
+proof fn declares(
+  job: Job,
+  done: [ModeSet],
+  selectors: [Selector],
+  added: Selector,
+  common: ModeSet,
+) {
+  require is_on_track(job, done, selectors), is_next(job, done, added.rank)
+  require is_searched(job, selectors, added.rank, common), asks_for(job, added, common)
+  claim is_on_track(job, done + [added.rank], selectors + [added])
+
+  rule_survives(job.rules, common.modes, added.modes.modes)
+  rule_survives(job.rules, common.modes, added.rank.modes + [job.trigger])
+  prove every selector in selectors { selector.rank <= added.rank }
+  stays_ranked(job.rules, job.trigger, selectors, added)
+  prove every active: AnyModes {
+    if is_reached(job, done + [added.rank], active.modes) {
+      is_settled(job, selectors + [added], active.modes)
+    }
+  } by {
+    prove is_on(added, active.modes) == is_subset(common.modes, active.modes)
+    if is_on(added, active.modes) {
+      added_is_right(job, done, added, common, active.modes)
+    } else {
+      rest_is_settled(job, done, selectors, added.rank, common, active.modes)
+    }
+
+    added_settles(job, selectors, added, active.modes)
+  }
+
+  prove all_are_settled(job, done + [added.rank], selectors + [added])
+  prove added.modes.modes.size > 0
+}
+
+proof fn finishes(design: Design, token: Size, job: Job, done: [ModeSet], selectors: [Selector]) {
+  require token < design.tokens.size,
+    job.rules == design.tokens[token].rules,
+    job.exclusive == design.exclusive
+  require by_trigger.are_all_effects(design, token, job.trigger, job.effects)
+  require is_job(job),
+    all_are_settled(job, done, selectors),
+    every rule in job.rules { done.has(rule.modes) }
+  claim serves_all(design, token, job.trigger, selectors)
+
+  prove every active: AnyModes {
+    if active.modes.has(job.trigger) and are_compatible(active.modes, design.exclusive) {
+      is_served(design.tokens, token, job.trigger, selectors, active.modes)
+    }
+  } by {
+    has_rule(job.rules, active.modes)
+    settled_anywhere(job, done, selectors, active.modes)
+    prove by_trigger.is_noticed(design, token, job.trigger, job.effects, active.modes)
   }
 }
