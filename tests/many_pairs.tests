@@ -3,6 +3,7 @@ import random { Rng }
 import themesheet { Combination, Mode, Theme, color, compile }
 import ./browser { Nesting }
 import ./drawn { with_queries }
+import ./intent { declared_combinations }
 import ./nesting { is_as_intended }
 
 // Every brand has a value with dark, and every other one has a value with contrast.
@@ -98,11 +99,11 @@ test "twenty modes with values for a third of their pairs get a small sheet" {
 }
 
 // Any share of the modes and of their pairs has a value, and those may all differ or often agree.
-fn random_pairs(edit rng: Rng) -> Theme {
+fn random_pairs(edit rng: Rng, modes: Int) -> Theme {
   var theme = Theme { variables: [color("ink0", "rgb(0 0 0)"), color("text0", "var(--ink0)")] }
   shades = [2, 3, 1000][rng.below(3)]
   (mode_share, pair_share) = ([0.0, 0.5, 1.0][rng.below(3)], 0.6 * rng.float())
-  for later in 0..8 + rng.below(7) {
+  for later in 0..modes {
     count = if rng.chance(mode_share) { 1 } else { 0 }
     overrides = inks(count, "rgb({rng.below(shades)} 0 0)")
     theme.modes.push(Mode { name: "m{later}", overrides })
@@ -117,9 +118,9 @@ fn random_pairs(edit rng: Rng) -> Theme {
 
 test "a mode costs a variable at most one declaration for each value and each mode" (seed: u64) {
   var rng = random.new(seed)
-  theme = random_pairs(edit rng)
+  modes = 8 + rng.below(7)
+  theme = random_pairs(edit rng, modes)
   css = compile(theme).css()
-  modes = theme.modes.size
   values = 1 + theme.modes.sum(mode => mode.overrides.size) + theme.combinations.size
   expect css.count("--ink0:") <= 1 + modes * (values + modes)
   expect css.count("--text0:") <= 1 + modes * (1 + modes)
@@ -127,7 +128,8 @@ test "a mode costs a variable at most one declaration for each value and each mo
 
 test "every variable is as intended in a deep nesting, whichever pairs have values" (seed: u64) {
   var rng = random.new(seed)
-  plain = random_pairs(edit rng)
+  modes = 8 + rng.below(7)
+  plain = random_pairs(edit rng, modes)
   var theme = with_queries(edit rng, plain)
   for edit mode in theme.modes {
     if rng.chance(0.7) { mode.query = none }
@@ -139,5 +141,28 @@ test "every variable is as intended in a deep nesting, whichever pairs have valu
   for _ in 0..4 {
     path.push(theme.modes.map(mode => mode.name).filter(_ => rng.chance(0.1)))
     expect is_as_intended(theme, rules, path, matching)
+  }
+}
+
+test "no declaration can be left out, whichever pairs have values" (seed: u64) {
+  var rng = random.new(seed)
+  theme = random_pairs(edit rng, 5)
+  rules = browser.parse(compile(theme).css())
+
+  // Only a page with no modes is sure to miss a declaration of the base.
+  var paths: List<Nesting> = [[[]]]
+  for page in declared_combinations(theme) {
+    for mode in theme.modes {
+      if not page.has(mode.name) { paths.push([page, [mode.name]]) }
+    }
+  }
+
+  for block, rule in rules {
+    matched = paths.filter(path => not browser.style([rule], path).is_empty())
+    for declaration in 0..rule.declarations.size {
+      var fewer = copy rules
+      _ = fewer[block].declarations.remove(declaration)
+      expect matched.any(path => not is_as_intended(theme, fewer, path))
+    }
   }
 }

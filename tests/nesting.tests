@@ -151,6 +151,21 @@ test "a single mode's query has a block with just what its attribute's has" (see
   }
 }
 
+test "a mode's own block has just what that mode changes by itself" (seed: u64) {
+  var rng = random.new(seed)
+  theme = theme_without_circle(edit rng)
+  rules = browser.parse(compile(theme).css())
+  base = intended(theme, []) else panic("it has no circle")
+  for mode in theme.modes {
+    alone = intended(theme, [mode.name]) else panic("it has no circle")
+    changed =
+      theme.variables.map(variable => variable.name).filter(name => alone[name] != base[name])
+    own = rules.filter(rule => rule.selectors == ["[data-theme~=\"{mode.name}\"]"])
+    expect own.flat_map(rule => rule.declarations)
+      == changed.map(name => (name, alone[name].declared))
+  }
+}
+
 fn merged(left: Theme, right: Theme) -> Theme {
   Theme {
     variables: left.variables + right.variables,
