@@ -44,7 +44,8 @@ pub fn ModeSet.union(self, other: ModeSet) -> ModeSet {
 }
 
 pub fn ModeSet.intersection(self, other: ModeSet) -> ModeSet {
-  claim every mode: Size { result.has(mode) == (@has(mode) and other.has(mode)) }
+  claim is_subset(result.modes, @modes) and is_subset(result.modes, other.modes)
+  claim every mode in @modes { result.has(mode) or not other.has(mode) }
 
   ModeSet.of(@modes.filter(mode => other.has(mode)))
 }

@@ -56,7 +56,7 @@ pub spec fn serves_all(design: Design, token: Size, trigger: Size, selectors: [S
 
 // Goes through the token's rules from the weakest up, and gives one selector to each that would be
 // wrong somewhere so far. That can't affect where a weaker rule wins, since it asks for all of its
-// own rule's modes. So a trigger needs at most one selector for each rule and each other mode.
+// own rule's modes. So a trigger needs at most one selector for each rule and each anchor.
 pub fn selectors_for(design: Design, token: Size, trigger: Size) -> List<Selector> {
   proved require design.has_every_cause(), token < design.tokens.size
   claim every selector in result { selector.modes.modes.size > 0 }
@@ -66,7 +66,7 @@ pub fn selectors_for(design: Design, token: Size, trigger: Size) -> List<Selecto
   effects = effects_of(design, token, trigger)
   spec job = Job { rules: variable.rules, exclusive: design.exclusive, trigger, effects }
   ranks = variable.rules.map(rule => rule.modes).sorted()
-  var selectors = own_selectors(variable, trigger, effects)
+  var selectors = own_selectors(variable, design.exclusive, trigger, effects)
   proof starts(job, selectors)
   for at, rank in ranks {
     invariant is_on_track(job, ranks[..at], selectors)
@@ -93,15 +93,19 @@ pub fn selectors_for(design: Design, token: Size, trigger: Size) -> List<Selecto
 fn is_own(modes: ModeSet, trigger: Size) -> Bool { modes.modes.all(mode => mode == trigger) }
 
 // Covers the effects in which the token has the trigger's own definition. Those that have the same
-// partner share a selector. One for them all could put the token in the trigger's own block, though
-// the trigger doesn't change it alone.
-fn own_selectors(variable: Token, trigger: Size, effects: [ModeSet]) -> List<Selector> {
+// anchor share a selector, and one for a later anchor can't make an earlier one needless.
+fn own_selectors(
+  variable: Token,
+  exclusive: [ModeSet],
+  trigger: Size,
+  effects: [ModeSet],
+) -> List<Selector> {
   proved require every effect in effects { effect.has(trigger) }
   claim are_own_selectors(variable.rules, trigger, effects, result)
 
   own = effects
     .filter(effect => is_own(variable.rule_in(effect).modes, trigger))
-    .sorted_by(effect => partner(effect, trigger))
+    .sorted_by(effect => anchor(effect, trigger, exclusive))
   var chosen = List<ModeSet>()
   for at, effect in own {
     invariant every modes in chosen { has_own_rule(variable.rules, trigger, modes.modes) }
@@ -109,7 +113,8 @@ fn own_selectors(variable: Token, trigger: Size, effects: [ModeSet]) -> List<Sel
 
     prove has_own_rule(variable.rules, trigger, effect.modes)
     if effect.has_any_of(chosen) { continue }
-    if chosen.last() is some(last) and partner(last, trigger) == partner(effect, trigger) {
+    if chosen.last() is some(last)
+        and anchor(last, trigger, exclusive) == anchor(effect, trigger, exclusive) {
       common = last.intersection(effect)
       proof rule_survives(variable.rules, effect.modes, common.modes)
       spec earlier = chosen
@@ -136,10 +141,12 @@ fn own_selectors(variable: Token, trigger: Size, effects: [ModeSet]) -> List<Sel
   selectors
 }
 
-// The latest of the other modes, if there are any. A selector for a later partner can't make an
-// earlier one needless.
-fn partner(modes: ModeSet, trigger: Size) -> List<Size> {
-  modes.without(trigger).modes.first_items(1)
+// The modes that an effect's selector has to keep. Without the latest of the others, the token
+// could be in the trigger's own block, though the trigger doesn't change it alone. Without an
+// exclusive one, it could conflict with a mode that the effect never meets.
+fn anchor(effect: ModeSet, trigger: Size, exclusive: [ModeSet]) -> (ModeSet, List<Size>) {
+  grouped = effect.modes.filter(mode => exclusive.any(group => group.has(mode)))
+  (ModeSet.of(grouped), effect.without(trigger).modes.first_items(1))
 }
 
 // Returns the modes that are common to all the combinations in which the rule of this rank wins and

@@ -1,4 +1,4 @@
-import themesheet { Mode, Theme, Variable, color, compile, size }
+import themesheet { Combination, Mode, Theme, Variable, color, compile, size }
 
 const dark_in_bold = `[data-theme~="dark"]:where([data-theme~="bold"], [data-theme~="bold"] *)`
 const bold_in_dark = `[data-theme~="bold"]:where([data-theme~="dark"], [data-theme~="dark"] *)`
@@ -96,4 +96,20 @@ test "modes that override an alias whose target another changes only interact in
 
   // Each brand has one combined block, which dark and the earlier brands share.
   expect css.count("}") == 1 + 13 + 12
+}
+
+test "a mode gets no combined selector for a conflict that only its exclusive rivals could have" {
+  names: List<Text> = ["sea", "sky", "dark", "bold"]
+  theme = Theme {
+    variables: text_and_ink(),
+    modes: names.map(name => Mode { name })
+      + [Mode { name: "print", overrides: [("text", "black")] }],
+    combinations: names[..2].map(brand => Combination {
+      modes: [brand, "dark", "bold"],
+      overrides: [("ink", "tan")],
+    }),
+    exclusive: [["sea", "sky", "print"]],
+  }
+
+  expect compile(theme).css().count("print") == 1
 }
