@@ -46,8 +46,9 @@ pub fn effects_of(design: Design, token: Size, trigger: Size) -> List<ModeSet> {
   claim are_all_effects(design, token, trigger, result)
 
   causes = design.causes[token]
-  var effects = List<ModeSet>()
+  var effects = List<ModeSet>(), inherited = Set<ModeSet>()
   for cause in causes {
+    invariant all_inherit(design, token, trigger, inherited)
     invariant every effect in effects { effect.has(trigger) }
     invariant every done in causes {
       _rest.has(done) or not done.has(trigger) or is_tried(design, token, trigger, effects, done)
@@ -55,7 +56,7 @@ pub fn effects_of(design: Design, token: Size, trigger: Size) -> List<ModeSet> {
 
     if not cause.has(trigger) { continue }
     spec earlier = effects
-    add_effects(edit effects, design, token, trigger, cause)
+    add_effects(edit effects, edit inherited, design, token, trigger, cause)
     prove every done in causes {
       if is_tried(design, token, trigger, earlier, done) {
         is_tried(design, token, trigger, effects, done)
@@ -69,9 +70,11 @@ pub fn effects_of(design: Design, token: Size, trigger: Size) -> List<ModeSet> {
   effects
 }
 
-// Tries a cause that has the trigger with each one that doesn't.
+// Tries a cause that has the trigger with each one that doesn't. Many pairs may have the same
+// union, so those that turn out to inherit are remembered.
 fn add_effects(
   edit effects: List<ModeSet>,
+  edit inherited: Set<ModeSet>,
   design: Design,
   token: Size,
   trigger: Size,
@@ -79,6 +82,8 @@ fn add_effects(
 ) {
   proved require design.has_every_cause(), token < design.tokens.size, cause.has(trigger)
   proved require every effect in effects { effect.has(trigger) }
+  proved require all_inherit(design, token, trigger, inherited)
+  claim all_inherit(design, token, trigger, inherited)
   claim every effect in effects { effect.has(trigger) }
   claim every effect in old effects { effects.has(effect) }
   claim is_tried(design, token, trigger, effects, cause)
@@ -86,6 +91,7 @@ fn add_effects(
   if cause.has_any_of(effects) { return }
   causes = design.causes[token]
   for other in causes {
+    invariant all_inherit(design, token, trigger, inherited)
     invariant every effect in effects { effect.has(trigger) }
     invariant every effect in old effects { effects.has(effect) }
     invariant every done in causes {
@@ -95,7 +101,12 @@ fn add_effects(
     if other.has(trigger) { continue }
     active = cause.union(other)
     if not active.is_declared(design.exclusive) or active.has_any_of(effects) { continue }
-    if can_inherit(design, token, trigger, active) { continue }
+    if inherited.has(active) { continue }
+    if can_inherit(design, token, trigger, active) {
+      inherited.add(active)
+      continue
+    }
+
     effects.push(active)
     if active == cause { return }
   }

@@ -4,6 +4,12 @@ import ../causes as search { has_value, same_modes_agree }
 import ../probes { agree_at, cause_at, cause_is_known, only_the_cause_matters, probe_between }
 import ../terms { Step }
 
+spec fn all_inherit(design: Design, token: Size, trigger: Size, inherited: Set<ModeSet>) -> Bool {
+  every active in inherited {
+    is_alike(design.tokens, token, all_but(active.modes, trigger), active.modes)
+  }
+}
+
 spec fn is_tried_with(
   design: Design,
   token: Size,
