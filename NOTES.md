@@ -18,8 +18,9 @@ None.
 12. No formula in an accepted theme ever receives a value of the wrong kind or a zero without a unit.
 13. While its query matches, a mode is on for the whole page without any attribute. The attribute switches it on either way.
 14. No query can break out of its place in the sheet.
-15. A theme with no queries gives the same sheet, values and changes as before there were queries, and needs no editing.
+15. A theme with no queries gives the same values and changes as before there were queries. Its selectors and combined blocks may differ, but a mode that interacts with no other keeps its blocks.
 16. No accepted color has a length in it.
+17. A theme of many modes gets a small sheet in seconds, whichever pairs have values.
 
 ## Other rules
 - A name is made of ASCII letters, digits, `-`, `_` and any characters outside ASCII. Case matters. Spaces around a value are dropped.
@@ -35,6 +36,7 @@ None.
 - Only the first problem in a theme is reported. Circles come before wrong kinds, and those before zeros without a unit.
 - Of several zeros without a unit, the one in the weakest combination is reported, then the one in the first variable, and then the leftmost.
 - Declarations keep the theme's order. A mode that changes nothing gets no block, and a theme with no variables gets an empty sheet.
+- A combined block may also match where it changes nothing, if one selector then serves several combinations. Two blocks may have the same selector.
 - A query is one feature, a colon and a value, in parentheses. Tabs and line breaks count as the spaces that may stand around those. Its letters keep their case, and a refusal quotes it as it was given.
 - A mode that has a query can't be named in an exclusive group, even alone. Lookups and changes take no notice of queries.
 - A mode's query is checked right after its name, and the exclusive groups next, in order. Of several modes with queries in one group, the one that the theme lists first is reported.
