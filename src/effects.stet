@@ -48,22 +48,12 @@ pub fn effects_of(design: Design, token: Size, trigger: Size) -> List<ModeSet> {
   causes = design.causes[token]
   var effects = List<ModeSet>(), inherited = Set<ModeSet>()
   for cause in causes {
-    invariant all_inherit(design, token, trigger, inherited)
-    invariant every effect in effects { effect.has(trigger) }
     invariant every done in causes {
       _rest.has(done) or not done.has(trigger) or is_tried(design, token, trigger, effects, done)
     }
 
     if not cause.has(trigger) { continue }
-    spec earlier = effects
     add_effects(edit effects, edit inherited, design, token, trigger, cause)
-    prove every done in causes {
-      if is_tried(design, token, trigger, earlier, done) {
-        is_tried(design, token, trigger, effects, done)
-      }
-    } by {
-      stays_tried(design, token, trigger, earlier, effects, done)
-    }
   }
 
   proof none_is_missed(design, token, trigger, effects)

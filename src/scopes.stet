@@ -84,11 +84,6 @@ pub fn scopes_of(design: Design, token: Size) -> List<Scope> {
   selectors = by_token.selectors_of(design, token)
   var scopes = List<Scope>()
   for selector, triggers in selectors {
-    invariant are_variants(selectors, scopes)
-    invariant every done, its in selectors {
-      _rest.has(done) or has_variants(design, scopes, done, its)
-    }
-
     spec earlier = scopes
     added = variants_of(design, selector, triggers)
     scopes += added

@@ -109,7 +109,6 @@ fn own_selectors(
   var chosen = List<ModeSet>()
   for at, effect in own {
     invariant every modes in chosen { has_own_rule(variable.rules, trigger, modes.modes) }
-    invariant every done in own[..at] { includes_any(done.modes, chosen) }
 
     prove has_own_rule(variable.rules, trigger, effect.modes)
     if effect.has_any_of(chosen) { continue }
@@ -128,14 +127,9 @@ fn own_selectors(
       chosen.push(effect)
       prove chosen.has(effect) and is_subset(effect.modes, effect.modes)
     }
-
-    prove includes_any(effect.modes, chosen)
   }
 
   selectors = chosen.map(modes => Selector { rank: ModeSet.empty(), modes })
-  prove every effect in effects {
-    if has_own_rule(variable.rules, trigger, effect.modes) { own.has(effect) }
-  }
 
   prove every effect in own { any_is_on(selectors, effect.modes) }
   selectors
@@ -177,7 +171,6 @@ fn where_wrong(
 
   var common: ModeSet? = none
   for at, effect in effects {
-    invariant can_be_declared(job, rank, common)
     invariant are_effects_tried(job, selectors, rank, common, effects[..at])
 
     if effect.has_all(rank) {

@@ -37,19 +37,6 @@ spec fn is_tried(
     })
 }
 
-proof fn stays_tried(
-  design: Design,
-  token: Size,
-  trigger: Size,
-  earlier: [ModeSet],
-  effects: [ModeSet],
-  cause: ModeSet,
-) {
-  require is_tried(design, token, trigger, earlier, cause),
-    every effect in earlier { effects.has(effect) }
-  claim is_tried(design, token, trigger, effects, cause)
-}
-
 // A probe finds the same in the union of its two causes as it does in all of the active modes, both
 // with the trigger and without it.
 proof fn union_agrees(
@@ -73,12 +60,10 @@ proof fn union_agrees(
 
   (tokens, exclusive, causes) = (design.tokens, design.exclusive, design.causes[token])
   fewer = all_but(both, trigger)
-  mode_set.subset_is_compatible(both, active, exclusive)
   prove not includes_any(both, effects)
 
   // The planner compared the two values there.
   prove is_alike(tokens, token, fewer, both)
-  mode_set.subset_is_compatible(outer, active, exclusive)
   only_the_cause_matters(tokens, token, exclusive, causes, active, both, probe)
   only_the_cause_matters(tokens, token, exclusive, causes, outer, fewer, probe)
 }
@@ -105,9 +90,7 @@ proof fn probe_agrees(
   if not cause.has(trigger) {
     only_the_cause_matters(tokens, token, exclusive, causes, active, outer, probe)
   } else if not agree_at(tokens, token, outer, active, probe) {
-    prove is_subset(cause.modes, active)
     prove not includes_any(cause.modes, effects)
-    mode_set.subset_is_compatible(outer, active, exclusive)
     cause_is_known(tokens, token, exclusive, causes, outer, probe)
     prove every other in causes { not other.has_just(cause_at(tokens, token, outer, probe)) } by {
       prove is_subset(other.modes, outer)
@@ -118,7 +101,6 @@ proof fn probe_agrees(
           and is_noticed(design, token, trigger, effects, both.modes))
       } by {
         prove is_subset(both.modes, active)
-        prove is_subset(cause_at(tokens, token, active, probe), both.modes)
         prove is_subset(cause_at(tokens, token, outer, probe), both.modes)
         union_agrees(design, token, trigger, effects, active, both.modes, probe)
       }
@@ -159,7 +141,6 @@ proof fn can_inherit_elsewhere(
 
   mode_set.subset_is_compatible(outer, active, exclusive)
   has_value(tokens, token, exclusive, causes, active)
-  has_value(tokens, token, exclusive, causes, outer)
 }
 
 proof fn none_is_missed(design: Design, token: Size, trigger: Size, effects: [ModeSet]) {

@@ -57,7 +57,6 @@ proof fn choices_grow(
   prove every listed: AnyModes {
     any choice in choices { is_choice(design, choice, modes + [mode], listed.modes) }
   } by {
-    prove any choice in earlier { is_choice(design, choice, modes, listed.modes) }
     if earlier.first_where(choice => is_choice(design, choice, modes, listed.modes))
         is some(chosen) {
       wanted = chosen.modes + [mode]
@@ -189,19 +188,10 @@ proof fn choice_covers(
   prove is_subset(queried.modes, matching)
   prove every mode in selector.modes.modes { queried.has(mode) or listed.has(mode) }
   prove if queried.modes.first() is some(first) { selector.modes.has(first) }
-  prove any scope in scopes { is_listed_variant(scope, selector, triggers, queried) }
 
   if scopes.first_where(scope => is_listed_variant(scope, selector, triggers, queried))
       is some(own) {
-    prove has_modes_on(own, matching, listed)
-    prove every trigger in triggers {
-      if listed.has(trigger) { own.triggers.has(trigger) }
-    }
-
-    prove has_listed(scopes, selector, triggers, matching, listed)
-    if triggers.any(trigger => listed.has(trigger)) {
-      prove is_on_root(own, matching, listed)
-    } else {
+    if not triggers.any(trigger => listed.has(trigger)) {
       prove every trigger in triggers {
         if matching.has(trigger) {
           any scope in scopes {
@@ -237,10 +227,6 @@ proof fn choices_cover(
       }
     }
   } by {
-    prove any queried in choices {
-      is_choice(design, queried, selector.modes.modes, listed.modes)
-    }
-
     if choices.first_where(
       queried => is_choice(design, queried, selector.modes.modes, listed.modes)
     ) is some(chosen) {
@@ -340,7 +326,6 @@ proof fn root_is_right(
     == definition(design.tokens, token, matching + listed)
 
   active = matching + listed
-  possible_is_declared(design, matching, listed)
   prove every selector: Selector {
     every trigger in active {
       if fires(selectors, selector, trigger, active) { selector <= scope.selector }
@@ -349,7 +334,6 @@ proof fn root_is_right(
     prove reaches_root(scopes, selector, selectors.get(selector) else [], matching, listed)
   }
 
-  prove every selector, triggers in selectors { is_selector(selector, triggers) }
   if (selectors.get(scope.selector) else []).first_where(mode => scope.queried.has(mode))
       is some(trigger) {
     prove active.has(trigger) and is_on(scope.selector, active)
@@ -378,7 +362,6 @@ proof fn all_variants_suffice(design: Design, token: Size, selectors: Selectors,
       }
     }
 
-    prove has_triggers(selectors, scopes, matching.modes, listed.modes)
     prove every scope in scopes {
       if wins_on_root(scope, scopes, matching.modes, listed.modes) {
         definition(design.tokens, token, scope.selector.modes.modes)
@@ -419,6 +402,45 @@ spec fn follows_from(scope: Scope, one: Scope, other: Scope) -> Bool {
       or any mode in scope.triggers.modes { needs_listed(one, mode) or needs_listed(other, mode) })
 }
 
+proof fn takes_over(
+  scopes: [Scope],
+  fewer: [Scope],
+  scope: Scope,
+  rival: Scope,
+  matching: [Size],
+  listed: [Size],
+) {
+  require every other in scopes { other == scope or fewer.has(other) }
+  require wins_on_root(rival, fewer, matching, listed), scope.selector > rival.selector
+  require scope.triggers.modes.size == 0, has_modes_on(scope, matching, listed)
+  claim wins_on_root(scope, scopes, matching, listed)
+}
+
+// A harmless rival that wins without the scope has its definition.
+proof fn harmless_agrees(
+  design: Design,
+  token: Size,
+  scopes: [Scope],
+  fewer: [Scope],
+  scope: Scope,
+  rival: Scope,
+  matching: [Size],
+  listed: [Size],
+) {
+  require every other in scopes { other == scope or fewer.has(other) }
+  require wins_on_root(rival, fewer, matching, listed), scope.selector > rival.selector
+  require has_modes_on(scope, matching, listed), are_compatible(matching + listed, design.exclusive)
+  require is_harmless(design, token, scopes, scope, rival)
+  claim definition(design.tokens, token, rival.selector.modes.modes)
+    == definition(design.tokens, token, scope.selector.modes.modes)
+
+  both = scope.selector.modes.modes + rival.selector.modes.modes
+  mode_set.subset_is_compatible(both, matching + listed, design.exclusive)
+  prove every other in scopes {
+    if follows_from(other, scope, rival) { is_on_root(other, matching, listed) }
+  }
+}
+
 proof fn needless_can_go_in(
   design: Design,
   token: Size,
@@ -447,19 +469,8 @@ proof fn needless_can_go_in(
     if scopes.has(scope)
         and has_modes_on(scope, matching, listed)
         and scope.selector > rival.selector {
-      prove wins_on_root(scope, scopes, matching, listed)
-      mode_set.subset_is_compatible(
-        scope.selector.modes.modes + rival.selector.modes.modes,
-        matching + listed,
-        design.exclusive,
-      )
-      prove is_harmless(design, token, scopes, scope, rival)
-      prove every other in scopes {
-        if follows_from(other, scope, rival) { is_on_root(other, matching, listed) }
-      }
-
-      prove definition(design.tokens, token, rival.selector.modes.modes)
-        == definition(design.tokens, token, scope.selector.modes.modes)
+      takes_over(scopes, fewer, scope, rival, matching, listed)
+      harmless_agrees(design, token, scopes, fewer, scope, rival, matching, listed)
     } else {
       prove wins_on_root(rival, scopes, matching, listed)
     }
@@ -510,6 +521,22 @@ proof fn firing_has_scope(
   }
 }
 
+proof fn scope_fires(
+  selectors: Selectors,
+  scopes: [Scope],
+  matching: [Size],
+  path: [List<Size>],
+  scope: Scope,
+  trigger: Size,
+) {
+  require are_variants(selectors, scopes),
+    scopes.has(scope),
+    has_modes_on(scope, matching, modes_on(path))
+  require path.size > 0, path[path.size - 1].has(trigger), scope.triggers.has(trigger)
+  claim fires(selectors, scope.selector, trigger, matching + modes_on(path))
+  claim (matching + modes_on(path)).has(trigger)
+}
+
 proof fn element_is_right(
   design: Design,
   token: Size,
@@ -540,6 +567,8 @@ proof fn element_is_right(
         firing_has_scope(design, selectors, scopes, matching, path, selector, trigger)
       }
 
+      scope_fires(selectors, scopes, matching, path, scope, trigger)
+      prove by_token.wins(selectors, scope.selector, trigger, active)
       by_token.winner_is_right(design, token, selectors, scope.selector, trigger, active)
     } else {
       prove path.size == 1 and modes_on(path) == own

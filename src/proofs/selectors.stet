@@ -58,10 +58,6 @@ proof fn served_is_right(
 
   claim is_right_in(design, token, selectors, trigger, active)
 
-  prove every selector in declared {
-    fires(selectors, selector, trigger, active) == is_on(selector, active)
-  }
-
   prove every selector: Selector {
     if wins(selectors, selector, trigger, active) {
       declared.has(selector) and one_mode.ranks_first(selector, declared, active)
@@ -87,8 +83,6 @@ proof fn stays_right(
     if active.modes.has(trigger) and are_compatible(active.modes, design.exclusive) {
       is_right_in(design, token, selectors, trigger, active.modes)
     }
-  } by {
-    prove is_right_in(design, token, earlier, trigger, active.modes)
   }
 }
 
@@ -109,7 +103,6 @@ proof fn irrelevant_is_right(design: Design, token: Size, selectors: Selectors, 
     probe = probe_between(tokens, token, outer, active.modes)
     cause_is_known(tokens, token, exclusive, causes, active.modes, probe)
     only_the_cause_matters(tokens, token, exclusive, causes, active.modes, outer, probe)
-    prove is_alike(tokens, token, outer, active.modes)
   }
 }
 
@@ -162,11 +155,8 @@ pub proof fn inheriting_is_right(
 
   if own.last() is some(trigger) {
     others = own[..own.size - 1]
-    prove outer + own == outer + others + [trigger]
-    mode_set.subset_is_compatible(outer + others, outer + own, design.exclusive)
     inheriting_is_right(design, token, selectors, outer, others)
     right_anywhere(design, token, selectors, trigger, outer + own)
-    prove is_alike(design.tokens, token, all_but(outer + own, trigger), outer + own)
     if (outer + others).has(trigger) {
       same_modes_agree(design.tokens, token, outer + own, outer + others)
     } else {

@@ -101,10 +101,6 @@ proof fn stays_included(sets: [ModeSet], smaller: [ModeSet], active: [Size]) {
     every at, modes in sets { is_subset(smaller[at].modes, modes.modes) }
   require includes_any(active, sets)
   claim includes_any(active, smaller)
-
-  if sets.find_where(modes => is_subset(modes.modes, active)) is some(at) {
-    prove is_subset(smaller[at].modes, active)
-  }
 }
 
 proof fn has_rule(rules: [Rule], active: [Size]) {
@@ -128,13 +124,6 @@ proof fn starts_in(job: Job, selectors: [Selector], active: [Size]) {
   } by {
     rule_survives(job.rules, active, selector.modes.modes)
   }
-
-  prove every effect in job.effects {
-    if is_subset(effect.modes, active) { any_is_on(selectors, active) }
-  } by {
-    rule_survives(job.rules, active, effect.modes)
-    prove any_is_on(selectors, effect.modes)
-  }
 }
 
 proof fn starts(job: Job, selectors: [Selector]) {
@@ -148,7 +137,6 @@ proof fn starts(job: Job, selectors: [Selector]) {
     rule_survives(job.rules, selector.modes.modes, selector.rank.modes + [job.trigger])
   }
 
-  prove are_ranked(job.rules, job.trigger, selectors)
   prove every active: AnyModes {
     if is_reached(job, [], active.modes) { is_settled(job, selectors, active.modes) }
   } by {
@@ -257,11 +245,7 @@ proof fn never_wins(job: Job, rank: ModeSet, fewest: [Size]) {
       rank_in(job.rules, active.modes) != rank
     }
   } by {
-    if rank_in(job.rules, active.modes) == rank {
-      prove is_subset(fewest, active.modes)
-      mode_set.subset_is_compatible(fewest, active.modes, job.exclusive)
-      rule_survives(job.rules, active.modes, fewest)
-    }
+    if rank_in(job.rules, active.modes) == rank { rule_survives(job.rules, active.modes, fewest) }
   }
 }
 
@@ -384,14 +368,10 @@ proof fn rest_is_settled(
   require is_reached(job, done + [rank], active), not is_within(common, active)
   claim is_settled(job, selectors, active)
 
-  if is_reached(job, done, active) {
-    settled_anywhere(job, done, selectors, active)
-    return
-  }
+  // A rule that has had its turn is settled already.
+  if is_reached(job, done, active) { return }
 
   prove is_left_out(job, rank, common, active) and not is_own(rank, job.trigger)
-  prove not is_never_reached(job, rank)
-  prove not is_within(common, rank.modes + [job.trigger])
   prove every winner in selectors {
     if ranks_first(winner, selectors, active) {
       value_in(job.rules, winner.modes.modes) == value_in(job.rules, active)
@@ -460,7 +440,6 @@ proof fn added_settles(job: Job, selectors: [Selector], added: Selector, active:
   claim is_settled(job, selectors + [added], active)
 
   all = selectors + [added]
-  prove all.has(added)
   prove every selector in all {
     if ranks_first(selector, all, active) {
       if is_on(added, active) {
@@ -490,16 +469,13 @@ proof fn declares(
   require is_searched(job, selectors, added.rank, common), asks_for(job, added, common)
   claim is_on_track(job, done + [added.rank], selectors + [added])
 
-  rule_survives(job.rules, common.modes, added.modes.modes)
   rule_survives(job.rules, common.modes, added.rank.modes + [job.trigger])
-  prove every selector in selectors { selector.rank <= added.rank }
   stays_ranked(job.rules, job.trigger, selectors, added)
   prove every active: AnyModes {
     if is_reached(job, done + [added.rank], active.modes) {
       is_settled(job, selectors + [added], active.modes)
     }
   } by {
-    prove is_on(added, active.modes) == is_subset(common.modes, active.modes)
     if is_on(added, active.modes) {
       added_is_right(job, done, added, common, active.modes)
     } else {
@@ -509,7 +485,6 @@ proof fn declares(
     added_settles(job, selectors, added, active.modes)
   }
 
-  prove all_are_settled(job, done + [added.rank], selectors + [added])
   prove added.modes.modes.size > 0
 }
 
@@ -530,6 +505,5 @@ proof fn finishes(design: Design, token: Size, job: Job, done: [ModeSet], select
   } by {
     has_rule(job.rules, active.modes)
     settled_anywhere(job, done, selectors, active.modes)
-    prove by_trigger.is_noticed(design, token, job.trigger, job.effects, active.modes)
   }
 }
