@@ -130,7 +130,6 @@ fn own_selectors(
   }
 
   selectors = chosen.map(modes => Selector { rank: ModeSet.empty(), modes })
-
   prove every effect in own { any_is_on(selectors, effect.modes) }
   selectors
 }
