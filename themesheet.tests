@@ -1,6 +1,6 @@
 import random
-import ./tests/drawn { theme_without_circle }
-import ./tests/intent { declared_combinations }
+import ./tests/support/drawn { theme_without_circle }
+import ./tests/support/intent { declared_combinations }
 
 // Each rule that's kept multiplies the work for every alias that leads to it.
 test "a sheet keeps no override that it could do without" (seed: u64) {

@@ -1,8 +1,8 @@
 // Checks which drawn themes are refused, and that the chain in each refusal is the real one.
 import random
 import themesheet { Kind, Place, Theme, compile }
-import ./drawn { Shape, random_theme, theme_without_circle }
-import ./intent {
+import ./support/drawn { Shape, random_theme, theme_without_circle }
+import ./support/intent {
   declared_combinations, definitions, has_circle, intended, is_declared, layers, references,
 }
 

@@ -1,7 +1,7 @@
 // Worked examples of formulas. Each starts from one theme, and changes a little of it.
 import themesheet { Change, Combination, Mode, Theme, color, compile, size }
-import ./browser { Nesting }
-import ./refusals { refusal }
+import ./support/browser { Nesting }
+import ./support/outcomes { refusal }
 
 fn sample() -> Theme {
   Theme {

@@ -1,6 +1,6 @@
 // The two limits of README.md's advice on light panels, and the way out of each.
 import themesheet { Combination, Mode, Theme, color, compile }
-import ./queries { shown }
+import ./support/outcomes { shown }
 
 fn with_light() -> Theme {
   Theme {

@@ -1,8 +1,8 @@
 // Compares a sheet's lookups and changes with what its theme intends.
 import random
 import themesheet { Change, Theme, Variable, compile }
-import ./drawn { Shape, jumbled, theme_without_circle }
-import ./intent { declared_combinations, intended, is_declared }
+import ./support/drawn { Shape, jumbled, theme_without_circle }
+import ./support/intent { declared_combinations, intended, is_declared }
 
 test "a lookup gives the intended value" (seed: u64) {
   var rng = random.new(seed)

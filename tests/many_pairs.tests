@@ -1,10 +1,10 @@
 // Themes with many modes that conflict, where only some pairs have a value of their own.
 import random { Rng }
 import themesheet { Combination, Mode, Theme, color, compile }
-import ./browser { Nesting }
-import ./drawn { with_queries }
-import ./intent { declared_combinations }
-import ./nesting { is_as_intended }
+import ./support/browser { Nesting }
+import ./support/drawn { with_queries }
+import ./support/intent { declared_combinations }
+import ./support/outcomes { is_as_intended }
 
 // Every brand has a value with dark, and every other one has a value with contrast.
 fn brands(colors: Int = 1) -> Theme {

@@ -2,7 +2,8 @@
 // place that takes a color or a size.
 import random { Rng }
 import themesheet { Kind, Theme, Variable, color, compile, size }
-import ./color_forms { any_color, in_random_case, pick }
+import ./support/drawn { in_random_case, pick }
+import ./support/drawn_colors { any_color }
 
 // A drawn call has holes, written as `<size>`, `<color>` or, for a color that's mixed, `<mixed>`.
 const size_calls: List<Text> = [

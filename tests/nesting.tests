@@ -2,14 +2,13 @@
 import random
 import themesheet { Theme, compile }
 import html/specificity
-import ./browser { Nesting, StyleRule }
-import ./drawn { Shape, theme_without_circle, with_queries }
-import ./intent { declared_combinations, intended, is_declared, modes_matching, query_sets }
+import ./support/browser { Nesting, StyleRule }
+import ./support/drawn { Shape, theme_without_circle, with_queries }
+import ./support/intent { declared_combinations, intended, is_declared, query_sets }
+import ./support/outcomes { is_as_intended }
 
 // With this few modes, every page can be tried with every panel.
 const small = Shape { max_modes: 4 }
-
-fn modes_on(path: Nesting) -> List<Text> { path.flat_map(own => own) }
 
 // Every way to put modes on a page and on a panel inside it.
 fn pages_with_a_panel(theme: Theme) -> List<Nesting> {
@@ -21,16 +20,6 @@ fn pages_with_a_panel(theme: Theme) -> List<Nesting> {
   }
 
   paths
-}
-
-pub fn is_as_intended(
-  theme: Theme,
-  rules: [StyleRule],
-  path: Nesting,
-  matching: [Text] = [],
-) -> Bool {
-  browser.style(rules, path, matching)
-    == intended(theme, modes_matching(theme, matching) + modes_on(path))
 }
 
 test "every variable is as intended in any panel of any page" (seed: u64) {

@@ -1,7 +1,7 @@
 // Modes that come on by a media query.
 import themesheet { Change, Combination, Mode, Theme, color, compile, size }
-import ./browser { Nesting }
-import ./refusals { refusal }
+import ./support/browser { Nesting }
+import ./support/outcomes { refusal, shown }
 
 const prefers_dark = "(prefers-color-scheme: dark)"
 const narrow = "(max-width: 37.5em)"
@@ -24,10 +24,6 @@ fn sample(take dark: Text? = prefers_dark, take compact: Text? = none) -> Theme 
 
 fn blocks(theme: Theme) -> List<Text> {
   compile(theme).css().trim_end().split_text("\n\n").map(block => copy block)
-}
-
-pub fn shown(theme: Theme, name: Str, path: Nesting, matching: [Text]) -> Text {
-  browser.style(browser.parse(compile(theme).css()), path, matching)[name].computed
 }
 
 const dark_block = """

@@ -1,9 +1,5 @@
 import themesheet { Combination, Mode, Place, Theme, color, compile, size }
-
-pub fn refusal(theme: Theme) -> Text {
-  _ = compile(theme) catch problem { return "{problem}" }
-  "accepted"
-}
+import ./support/outcomes { refusal }
 
 fn with_modes(take modes: List<Mode>) -> Theme {
   Theme { variables: [color("ink", "black"), color("paper", "white"), size("gap", "8px")], modes }

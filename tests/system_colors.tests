@@ -1,12 +1,7 @@
 import themesheet { Change, Combination, Mode, Theme, color, compile, size }
-import ./browser
-import ./refusals { refusal }
-
-pub const system_colors: List<Text> = [
-  "AccentColor", "AccentColorText", "ActiveText", "ButtonBorder", "ButtonFace", "ButtonText",
-  "Canvas", "CanvasText", "Field", "FieldText", "GrayText", "Highlight", "HighlightText",
-  "LinkText", "Mark", "MarkText", "SelectedItem", "SelectedItemText", "VisitedText",
-]
+import ./support/browser
+import ./support/drawn_colors { system_colors }
+import ./support/outcomes { refusal }
 
 fn with_ink(ink: Str) -> Theme {
   Theme {

@@ -78,6 +78,14 @@ pub fn with_queries(edit rng: Rng, take theme: Theme, sharing: F64 = 0.25) -> Th
   theme
 }
 
+pub fn pick(edit rng: Rng, choices: [Text]) -> Text { choices[rng.below(choices.size)] }
+
+pub fn in_random_case(edit rng: Rng, text: Str) -> Text {
+  text.char_list()
+    .map(c => if rng.chance(0.5) { "{c}".upper_ascii() } else { "{c}".lower_ascii() })
+    .join("")
+}
+
 // Returns the same names in any order, now and then with one repeated.
 pub fn jumbled(edit rng: Rng, names: [Text]) -> List<Text> {
   var all = names + names.filter(_ => rng.chance(0.1))
