@@ -1,20 +1,19 @@
 import themesheet { Combination, Mode, Theme, Variable, color, compile, size }
+import ./support/outcomes { override_blocks }
 
 const dark_in_bold = `[data-theme~="dark"]:where([data-theme~="bold"], [data-theme~="bold"] *)`
 const bold_in_dark = `[data-theme~="bold"]:where([data-theme~="dark"], [data-theme~="dark"] *)`
 
-// Returns the blocks after the base, each on one line.
-fn overrides(
+fn with_modes(
   take variables: List<Variable>,
   take dark: List<(Text, Text)>,
   take bold: List<(Text, Text)>,
-) -> List<Text> {
+) -> Theme {
   modes: List<Mode> = [
     Mode { name: "dark", overrides: dark },
     Mode { name: "bold", overrides: bold },
   ]
-  css = compile(Theme { variables, modes }).css()
-  css.split_text("\n\n").list()[1..].map(block => block.words().list().join(" "))
+  Theme { variables, modes }
 }
 
 fn text_and_ink() -> List<Variable> {
@@ -45,28 +44,28 @@ test "a mode redeclares the aliases that depend on its overrides, and nothing el
 }
 
 test "modes that don't interact get no combined selector" {
-  expect overrides(text_and_ink(), [("text", "tan")], [("gap", "9px")])
+  expect override_blocks(with_modes(text_and_ink(), [("text", "tan")], [("gap", "9px")]))
     == [`[data-theme~="dark"] { --text: tan; }`, `[data-theme~="bold"] { --gap: 9px; }`]
 }
 
 test "modes that agree get no combined selector" {
-  expect overrides(text_and_ink(), [("gap", "9px")], [("gap", "9px")])
+  expect override_blocks(with_modes(text_and_ink(), [("gap", "9px")], [("gap", "9px")]))
     == [`[data-theme~="dark"] { --gap: 9px; }`, `[data-theme~="bold"] { --gap: 9px; }`]
 }
 
 test "a combined block settles a conflict, and leaves the aliases to the single blocks" {
-  expect overrides(text_and_ink(), [("ink", "tan")], [("ink", "black")])[2..]
+  expect override_blocks(with_modes(text_and_ink(), [("ink", "tan")], [("ink", "black")]))[2..]
     == ["{dark_in_bold} \{ --ink: black; }"]
 }
 
 test "a redeclared alias doesn't undo another mode's override of it" {
-  expect overrides(text_and_ink(), [("text", "tan")], [("ink", "black")])[2..]
+  expect override_blocks(with_modes(text_and_ink(), [("text", "tan")], [("ink", "black")]))[2..]
     == ["{bold_in_dark} \{ --text: tan; }"]
 }
 
 test "an alias that only exists in one mode follows the other mode inside it" {
   variables: List<Variable> = [color("line", "silver"), color("ink", "gray")]
-  expect overrides(variables, [("line", "var(--ink)")], [("ink", "black")]) == [
+  expect override_blocks(with_modes(variables, [("line", "var(--ink)")], [("ink", "black")])) == [
     `[data-theme~="dark"] { --line: var(--ink); }`,
     `[data-theme~="bold"] { --ink: black; }`,
     "{bold_in_dark} \{ --line: var(--ink); }",
@@ -74,8 +73,8 @@ test "an alias that only exists in one mode follows the other mode inside it" {
 }
 
 test "an override that repeats the base is only written where it undoes another" {
-  expect overrides(text_and_ink(), [], [("ink", "gray")]).is_empty()
-  expect overrides(text_and_ink(), [("ink", "tan")], [("ink", "gray")]) == [
+  expect override_blocks(with_modes(text_and_ink(), [], [("ink", "gray")])).is_empty()
+  expect override_blocks(with_modes(text_and_ink(), [("ink", "tan")], [("ink", "gray")])) == [
     `[data-theme~="dark"] { --text: var(--ink); --ink: tan; }`,
     "{bold_in_dark} \{ --text: var(--ink); --ink: gray; }",
     "{dark_in_bold} \{ --ink: gray; }",
@@ -83,7 +82,7 @@ test "an override that repeats the base is only written where it undoes another"
 }
 
 test "an alias that's pinned to its old value is declared, for a mode on the root element" {
-  expect overrides(text_and_ink(), [("ink", "tan"), ("text", "gray")], [])
+  expect override_blocks(with_modes(text_and_ink(), [("ink", "tan"), ("text", "gray")], []))
     == [`[data-theme~="dark"] { --text: gray; --ink: tan; }`]
 }
 

@@ -4,7 +4,7 @@ import themesheet { Combination, Mode, Theme, color, compile }
 import ./support/browser { Nesting }
 import ./support/drawn { with_queries }
 import ./support/intent { declared_combinations }
-import ./support/outcomes { is_as_intended }
+import ./support/outcomes { expect_declarations_are_needed, is_as_intended }
 
 // Every brand has a value with dark, and every other one has a value with contrast.
 fn brands(colors: Int = 1) -> Theme {
@@ -157,12 +157,5 @@ test "no declaration can be left out, whichever pairs have values" (seed: u64) {
     }
   }
 
-  for block, rule in rules {
-    matched = paths.filter(path => not browser.style([rule], path).is_empty())
-    for declaration in 0..rule.declarations.size {
-      var fewer = copy rules
-      _ = fewer[block].declarations.remove(declaration)
-      expect matched.any(path => not is_as_intended(theme, fewer, path))
-    }
-  }
+  for block in 0..rules.size { expect_declarations_are_needed(theme, rules, block, paths) }
 }

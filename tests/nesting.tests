@@ -2,10 +2,10 @@
 import random
 import themesheet { Theme, compile }
 import html/specificity
-import ./support/browser { Nesting, StyleRule }
+import ./support/browser { Nesting }
 import ./support/drawn { Shape, theme_without_circle, with_queries }
 import ./support/intent { declared_combinations, intended, is_declared, query_sets }
-import ./support/outcomes { is_as_intended }
+import ./support/outcomes { expect_declarations_are_needed, is_as_intended }
 
 // With this few modes, every page can be tried with every panel.
 const small = Shape { max_modes: 4 }
@@ -89,15 +89,7 @@ test "no declaration can be left out" (seed: u64) {
   theme = theme_without_circle(edit rng, small)
   rules = browser.parse(compile(theme).css())
   paths = pages_with_a_panel(theme)
-  for block, rule in rules {
-    // Only an element that the block matches can be the first to miss it.
-    matched = paths.filter(path => not browser.style([rule], path).is_empty())
-    for declaration in 0..rule.declarations.size {
-      var fewer = copy rules
-      _ = fewer[block].declarations.remove(declaration)
-      expect matched.any(path => not is_as_intended(theme, fewer, path))
-    }
-  }
+  for block in 0..rules.size { expect_declarations_are_needed(theme, rules, block, paths) }
 }
 
 fn queried_theme(edit rng: random.Rng) -> Theme {
@@ -113,15 +105,7 @@ test "no declaration of a combined block under a query can be left out" (seed: u
   for block, rule in rules {
     is_single = rule.queries.size == 1 and rule.selectors == [":root"]
     if rule.queries.is_empty() or is_single { continue }
-    matched = paths.filter(path => not browser.style([rule], path, rule.queries).is_empty())
-    devices = query_sets(theme).filter(matching => rule.queries.all(query => matching.has(query)))
-    for declaration in 0..rule.declarations.size {
-      var fewer = copy rules
-      _ = fewer[block].declarations.remove(declaration)
-      expect devices.any(matching => {
-        matched.any(path => not is_as_intended(theme, fewer, path, matching))
-      })
-    }
+    expect_declarations_are_needed(theme, rules, block, paths)
   }
 }
 

@@ -1,7 +1,7 @@
 // Modes that come on by a media query.
 import themesheet { Change, Combination, Mode, Theme, color, compile, size }
 import ./support/browser { Nesting }
-import ./support/outcomes { refusal, shown }
+import ./support/outcomes { blocks, refusal, shown }
 
 const prefers_dark = "(prefers-color-scheme: dark)"
 const narrow = "(max-width: 37.5em)"
@@ -20,10 +20,6 @@ fn sample(take dark: Text? = prefers_dark, take compact: Text? = none) -> Theme 
       Mode { name: "compact", overrides: [("gap", "4px")], query: compact },
     ],
   }
-}
-
-fn blocks(theme: Theme) -> List<Text> {
-  compile(theme).css().trim_end().split_text("\n\n").map(block => copy block)
 }
 
 const dark_block = """
