@@ -1,3 +1,5 @@
+// Worked examples of refusals: names first, and then values, circles and wrong kinds. Those that
+// are just for colors, formulas or queries are with their subjects' tests.
 import themesheet { Combination, Mode, Place, Theme, color, compile, size }
 import ./support/outcomes { refusal }
 
@@ -17,6 +19,49 @@ test "names have to be valid and distinct" {
     == "there are two variables named a"
   expect refusal(with_modes([Mode { name: "dark" }, Mode { name: "dark" }]))
     == "there are two modes named dark"
+}
+
+test "a variable's name can't begin with the two hyphens that the sheet adds" {
+  expect refusal(Theme { variables: [color("--ink", "#222")] })
+    == "\"--ink\" can't begin with --, since the sheet adds that"
+  expect refusal(Theme { variables: [size("--", "4px")] })
+    == "\"--\" can't begin with --, since the sheet adds that"
+
+  // The name is the mistake, and not the reference that misses it.
+  expect refusal(Theme { variables: [color("text", "var(--ink)"), color("--ink", "#222")] })
+    == "\"--ink\" can't begin with --, since the sheet adds that"
+}
+
+test "a name that's invalid or repeated is refused as that, even if it begins with two hyphens" {
+  expect refusal(Theme { variables: [color("--a b", "red")] })
+    == "\"--a b\" isn't a name: use letters, digits, - and _"
+  expect refusal(Theme { variables: [color("--a", "red"), color("--a", "tan")] })
+    == "there are two variables named --a"
+}
+
+test "hyphens are fine elsewhere in a variable's name, and anywhere in a mode's" {
+  expect refusal(Theme { variables: [color(each("-ink", "ink--soft", "-"), "red")] }) == "accepted"
+  expect refusal(with_modes([Mode { name: "--dark", overrides: [("ink", "tan")] }])) == "accepted"
+}
+
+test "combinations and exclusive groups name modes that exist" {
+  theme = with_modes([Mode { name: "dark" }, Mode { name: "sepia" }])
+  both = Combination { modes: ["dark", "sepia"], overrides: [] }
+  expect refusal(Theme { ..theme, exclusive: [["dark", "dim"]] }) == "there is no mode named dim"
+  expect compile(Theme { ..theme, modes: [], combinations: [both] }) fails :unknown_mode("dark")
+  expect refusal(Theme { ..theme, combinations: [both], exclusive: [["sepia", "dark"]] })
+    == "dark + sepia combines modes that are exclusive"
+}
+
+test "an override gives one valid value to a variable that exists" {
+  expect refusal(with_dark([("inc", "red")])) == "there is no variable named inc"
+  expect refusal(with_dark([("ink", "red"), ("ink", "tan")])) == "--ink in dark has two values"
+  expect refusal(with_dark([("ink", "4px")]))
+    == "--ink in dark needs a color or an alias, not \"4px\""
+  expect refusal(with_dark([("gap", "0;top:0")]))
+    == "--gap in dark needs a size or an alias, not \"0;top:0\""
+  expect refusal(with_dark([("ink", "var(--chalk)")]))
+    == "--ink in dark refers to --chalk, which doesn't exist"
 }
 
 test "text that could swallow or end a declaration is refused wherever it's given" {
@@ -39,24 +84,20 @@ test "text that could swallow or end a declaration is refused wherever it's give
   expect compile(Theme { ..two_modes, combinations: [both] }) fails :invalid_value(_, _, _)
 }
 
-test "an override gives one valid value to a variable that exists" {
-  expect refusal(with_dark([("inc", "red")])) == "there is no variable named inc"
-  expect refusal(with_dark([("ink", "red"), ("ink", "tan")])) == "--ink in dark has two values"
-  expect refusal(with_dark([("ink", "4px")]))
-    == "--ink in dark needs a color or an alias, not \"4px\""
-  expect refusal(with_dark([("gap", "0;top:0")]))
-    == "--gap in dark needs a size or an alias, not \"0;top:0\""
-  expect refusal(with_dark([("ink", "var(--chalk)")]))
-    == "--ink in dark refers to --chalk, which doesn't exist"
+test "a value can't hold a URL, which a browser would fetch or read past a parenthesis" {
+  images = "light-dark(url(//a.example/day.png), URL(//a.example/night.png))"
+  expect compile(with_dark([("paper", images)])) fails :invalid_value(_, _, _)
+  expect compile(with_dark([("gap", "calc(url(()))")])) fails :invalid_value(_, _, _)
 }
 
-test "combinations and exclusive groups name modes that exist" {
-  theme = with_modes([Mode { name: "dark" }, Mode { name: "sepia" }])
-  both = Combination { modes: ["dark", "sepia"], overrides: [] }
-  expect refusal(Theme { ..theme, exclusive: [["dark", "dim"]] }) == "there is no mode named dim"
-  expect compile(Theme { ..theme, modes: [], combinations: [both] }) fails :unknown_mode("dark")
-  expect refusal(Theme { ..theme, combinations: [both], exclusive: [["sepia", "dark"]] })
-    == "dark + sepia combines modes that are exclusive"
+test "a call can't pass a color off as a size, or a size as a color" {
+  (name, text) = each(
+    ("gap", "env(no-such-inset, red)"),
+    ("gap", "calc(Canvas)"),
+    ("ink", "light-dark(4px, 8px)"),
+    ("ink", "color-mix(in srgb, 4px, red)"),
+  )
+  expect compile(with_dark([(name, text)])) fails :invalid_value(_, _, _)
 }
 
 test "a circle is refused with its chain" {
@@ -101,103 +142,4 @@ test "a reference of the wrong kind is refused with its chain" {
 test "the chain of a wrong reference in a mode is the one that it has in that mode" {
   expect refusal(with_dark([("gap", "var(--ink)"), ("ink", "var(--paper)")]))
     == "--gap in dark is a size but refers to a color: --gap -> --ink -> --paper"
-}
-
-test "a value can't hold a URL, which a browser would fetch or read past a parenthesis" {
-  images = "light-dark(url(//a.example/day.png), URL(//a.example/night.png))"
-  expect compile(with_dark([("paper", images)])) fails :invalid_value(_, _, _)
-  expect compile(with_dark([("gap", "calc(url(()))")])) fails :invalid_value(_, _, _)
-}
-
-test "a call can't pass a color off as a size, or a size as a color" {
-  (name, text) = each(
-    ("gap", "env(no-such-inset, red)"),
-    ("gap", "calc(Canvas)"),
-    ("ink", "light-dark(4px, 8px)"),
-    ("ink", "color-mix(in srgb, 4px, red)"),
-  )
-  expect compile(with_dark([(name, text)])) fails :invalid_value(_, _, _)
-}
-
-test "a color with commas is refused if it lacks a percent sign that CSS needs" {
-  text = each("hsl(210, 100, 50)", "rgb(255, 50%, 0)")
-  expect refusal(with_dark([("ink", text)]))
-    == "--ink in dark needs a color or an alias, not \"{text}\""
-}
-
-test "a variable's name can't begin with the two hyphens that the sheet adds" {
-  expect refusal(Theme { variables: [color("--ink", "#222")] })
-    == "\"--ink\" can't begin with --, since the sheet adds that"
-  expect refusal(Theme { variables: [size("--", "4px")] })
-    == "\"--\" can't begin with --, since the sheet adds that"
-
-  // The name is the mistake, and not the reference that misses it.
-  expect refusal(Theme { variables: [color("text", "var(--ink)"), color("--ink", "#222")] })
-    == "\"--ink\" can't begin with --, since the sheet adds that"
-}
-
-test "a name that's invalid or repeated is refused as that, even if it begins with two hyphens" {
-  expect refusal(Theme { variables: [color("--a b", "red")] })
-    == "\"--a b\" isn't a name: use letters, digits, - and _"
-  expect refusal(Theme { variables: [color("--a", "red"), color("--a", "tan")] })
-    == "there are two variables named --a"
-}
-
-test "hyphens are fine elsewhere in a variable's name, and anywhere in a mode's" {
-  expect refusal(Theme { variables: [color(each("-ink", "ink--soft", "-"), "red")] }) == "accepted"
-  expect refusal(with_modes([Mode { name: "--dark", overrides: [("ink", "tan")] }])) == "accepted"
-}
-
-test "none can't have a unit" {
-  text = each(
-    "hsl(nonedeg 0% 50%)",
-    "oklch(none% 0.1 200)",
-    "hwb(NONEturn 10% 20%)",
-    "rgb(0 0 0 / none%)",
-  )
-  expect refusal(Theme { variables: [color("gray", text)] })
-    == "--gray needs a color or an alias, not \"{text}\""
-}
-
-test "none is a channel by itself, and its spelling isn't checked inside a mix or light-dark" {
-  text = each(
-    "hsl(none 0% 50%)",
-    "rgb(0 0 0 / none)",
-    "light-dark(hsl(nonedeg 0% 50%), red)",
-    "color-mix(in srgb, oklch(none% 0.1 200), red)",
-  )
-  expect refusal(Theme { variables: [color("gray", text)] }) == "accepted"
-}
-
-fn with_color(text: Str) -> Theme {
-  Theme { variables: [color("brand", "#06c"), color("4px", "tan"), color("a", text)] }
-}
-
-test "a color can't have a length in it, at any depth" {
-  text = each(
-    "color-mix(in srgb, red, calc(4px))",
-    "color-mix(in srgb, var(--brand) min(4px, 1em), white)",
-    "color-mix(in srgb, red calc(4px / 1px * 1%), blue)",
-    "light-dark(rgb(4px 8px 0), red)",
-    "light-dark(hsl(1EM 2% 3%), var(--brand))",
-    "light-dark(rgb(calc(4px) 0 0), red)",
-    "light-dark(env(4px, red), red)",
-    "color-mix(in srgb, red calc(100%-8px), blue)",
-  )
-  expect refusal(with_color(text)) == "--a needs a color or an alias, not \"{text}\""
-}
-
-test "percentages, angles and names aren't lengths" {
-  text = each(
-    "color-mix(in srgb, var(--brand) calc(20% * 2), blue)",
-    "light-dark(hsl(calc(120deg + 10deg) 50% 50%), red)",
-    "light-dark(rgb(from red r g b), red)",
-    "light-dark(var(--4px), red)",
-    "light-dark(env(accent-4px, red), color(a98-rgb 1e0 0 0))",
-  )
-  expect refusal(with_color(text)) == "accepted"
-}
-
-test "a color's reference where a mix's weight belongs is a slip that isn't checked" {
-  expect refusal(with_color("color-mix(in srgb, red var(--brand), white)")) == "accepted"
 }

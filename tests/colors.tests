@@ -1,6 +1,6 @@
 // Which texts count as colors.
 import random
-import themesheet { Combination, Kind, Mode, Theme, Variable, compile }
+import themesheet { Combination, Kind, Mode, Theme, Variable, color, compile }
 import ./support/drawn { in_random_case, pick }
 import ./support/drawn_colors { Form, random_color, system_colors }
 import ./support/outcomes { refusal }
@@ -19,6 +19,13 @@ test "any color can stand wherever red can, and nowhere else" (seed: u64) {
 test "each system color can stand wherever red can, and nowhere else" {
   expect_same_as_red(each(system_colors))
 }
+
+const deprecated_colors: List<Text> = [
+  "ActiveBorder", "ActiveCaption", "AppWorkspace", "Background", "ButtonHighlight", "ButtonShadow",
+  "CaptionText", "InactiveBorder", "InactiveCaption", "InactiveCaptionText", "InfoBackground",
+  "InfoText", "Menu", "MenuText", "Scrollbar", "ThreeDDarkShadow", "ThreeDFace", "ThreeDHighlight",
+  "ThreeDLightShadow", "ThreeDShadow", "Window", "WindowFrame", "WindowText",
+]
 
 test "no deprecated system color is a color or a size" {
   text = each(deprecated_colors)
@@ -63,6 +70,66 @@ test "a channel is a number, a percentage, an angle or none, and no other mix of
       }
     }
   }
+}
+
+test "a color with commas is refused if it lacks a percent sign that CSS needs" {
+  text = each("hsl(210, 100, 50)", "rgb(255, 50%, 0)")
+  expect refusal(theme_with(text, :color, :mode))
+    == "--a in dark needs a color or an alias, not \"{text}\""
+}
+
+test "none can't have a unit" {
+  text = each(
+    "hsl(nonedeg 0% 50%)",
+    "oklch(none% 0.1 200)",
+    "hwb(NONEturn 10% 20%)",
+    "rgb(0 0 0 / none%)",
+  )
+  expect refusal(Theme { variables: [color("gray", text)] })
+    == "--gray needs a color or an alias, not \"{text}\""
+}
+
+test "none is a channel by itself, and its spelling isn't checked inside a mix or light-dark" {
+  text = each(
+    "hsl(none 0% 50%)",
+    "rgb(0 0 0 / none)",
+    "light-dark(hsl(nonedeg 0% 50%), red)",
+    "color-mix(in srgb, oklch(none% 0.1 200), red)",
+  )
+  expect refusal(Theme { variables: [color("gray", text)] }) == "accepted"
+}
+
+fn with_color(text: Str) -> Theme {
+  Theme { variables: [color("brand", "#06c"), color("4px", "tan"), color("a", text)] }
+}
+
+test "a color can't have a length in it, at any depth" {
+  text = each(
+    "color-mix(in srgb, red, calc(4px))",
+    "color-mix(in srgb, var(--brand) min(4px, 1em), white)",
+    "color-mix(in srgb, red calc(4px / 1px * 1%), blue)",
+    "light-dark(rgb(4px 8px 0), red)",
+    "light-dark(hsl(1EM 2% 3%), var(--brand))",
+    "light-dark(rgb(calc(4px) 0 0), red)",
+    "light-dark(env(4px, red), red)",
+    "color-mix(in srgb, red calc(100%-8px), blue)",
+  )
+  expect refusal(with_color(text)) == "--a needs a color or an alias, not \"{text}\""
+}
+
+test "percentages, angles and names aren't lengths" {
+  text = each(
+    "color-mix(in srgb, var(--brand) calc(20% * 2), blue)",
+    "light-dark(hsl(calc(120deg + 10deg) 50% 50%), red)",
+    "light-dark(rgb(from red r g b), red)",
+    "light-dark(var(--4px), red)",
+    "light-dark(env(accent-4px, red), color(a98-rgb 1e0 0 0))",
+  )
+  expect refusal(with_color(text)) == "accepted"
+}
+
+test "a color's reference where a mix's weight belongs is a slip that isn't checked" {
+  expect refusal(with_color("color-mix(in srgb, red var(--brand), white)")) == "accepted"
 }
 
 const signs: List<Text> = ["", "-", "+", "5"]
@@ -125,10 +192,3 @@ fn theme_with(text: Str, kind: Kind, layer: Layer) -> Theme {
     combinations: [Combination { modes: ["dark", "bold"], overrides: [("a", values[2])] }],
   }
 }
-
-const deprecated_colors: List<Text> = [
-  "ActiveBorder", "ActiveCaption", "AppWorkspace", "Background", "ButtonHighlight", "ButtonShadow",
-  "CaptionText", "InactiveBorder", "InactiveCaption", "InactiveCaptionText", "InfoBackground",
-  "InfoText", "Menu", "MenuText", "Scrollbar", "ThreeDDarkShadow", "ThreeDFace", "ThreeDHighlight",
-  "ThreeDLightShadow", "ThreeDShadow", "Window", "WindowFrame", "WindowText",
-]
