@@ -62,7 +62,7 @@ fn expect_box(theme: Theme, one: Str, other: Str, expected: Str) {
 test "modes that change different inputs each redeclare a formula, with no combined selector" {
   css = compile(sample()).css()
   expect declared_names(sample()) == ["paper hover", "gap pad wide box", "edge box"]
-  expect not css.contains(":is(")
+  expect not css.contains(":is(") and not css.contains(":where(")
   expect css.ends_with(
     "[data-theme~=\"contrast\"] \{\n  --edge: 2px;\n  --box: calc(var(--wide) + var(--edge));\n}\n"
   )
