@@ -1,5 +1,5 @@
 import themesheet { Combination, Mode, Theme, Variable, color, compile, size }
-import ./support/outcomes { override_blocks }
+import ./support/outcomes { blocks, override_blocks }
 
 const dark_in_bold = `[data-theme~="dark"]:where([data-theme~="bold"], [data-theme~="bold"] *)`
 const bold_in_dark = `[data-theme~="bold"]:where([data-theme~="dark"], [data-theme~="dark"] *)`
@@ -58,6 +58,25 @@ test "a combined block settles a conflict, and leaves the aliases to the single 
     == ["{dark_in_bold} \{ --ink: black; }"]
 }
 
+test "the modes that lose to a later one share its combined block" {
+  theme = Theme {
+    variables: [color("ink", "#222")],
+    modes: [
+      Mode { name: "a", overrides: [("ink", "red")] },
+      Mode { name: "b", overrides: [("ink", "tan")] },
+      Mode { name: "c", overrides: [("ink", "blue")] },
+    ],
+  }
+
+  expect override_blocks(theme) == [
+    `[data-theme~="a"] { --ink: red; }`,
+    `[data-theme~="b"] { --ink: tan; }`,
+    `[data-theme~="c"] { --ink: blue; }`,
+    `[data-theme~="a"]:where([data-theme~="b"], [data-theme~="b"] *) { --ink: tan; }`,
+    `:is([data-theme~="a"], [data-theme~="b"]):where([data-theme~="c"], [data-theme~="c"] *) { --ink: blue; }`,
+  ]
+}
+
 test "a redeclared alias doesn't undo another mode's override of it" {
   expect override_blocks(with_modes(text_and_ink(), [("text", "tan")], [("ink", "black")]))[2..]
     == ["{bold_in_dark} \{ --text: tan; }"]
@@ -84,6 +103,23 @@ test "an override that repeats the base is only written where it undoes another"
 test "an alias that's pinned to its old value is declared, for a mode on the root element" {
   expect override_blocks(with_modes(text_and_ink(), [("ink", "tan"), ("text", "gray")], []))
     == [`[data-theme~="dark"] { --text: gray; --ink: tan; }`]
+}
+
+test "an alias is written in one way, and a formula as it's given" {
+  theme = Theme {
+    variables: [
+      size("gap", "8px"),
+      size("pad", "VAR( --gap )"),
+      size("wide", "calc(var(--gap) * 2)"),
+    ],
+    modes: [
+      Mode { name: "same", overrides: [("pad", "var(--gap)"), ("wide", "calc(var( --gap ) * 2)")] },
+    ],
+  }
+
+  expect blocks(theme)[0].contains("\n  --pad: var(--gap);\n")
+  expect override_blocks(theme) == [`[data-theme~="same"] { --wide: calc(var( --gap ) * 2); }`]
+  expect compile(theme).changes(["same"]).is_empty()
 }
 
 test "modes that override an alias whose target another changes only interact in pairs" {

@@ -141,6 +141,13 @@ test "a formula's references have to exist" {
     == "--wide refers to --Gap, which doesn't exist"
 }
 
+test "an invalid formula is refused as that, even if its reference doesn't exist" {
+  expect refusal(Theme { variables: [size("wide", "calc(-var(--gone))")] })
+    == "--wide needs a size or an alias, not \"calc(-var(--gone))\""
+  expect refusal(Theme { variables: [size("wide", "calc(-1 * var(--gone))")] })
+    == "--wide refers to --gone, which doesn't exist"
+}
+
 test "a size's formula is accepted, and any other use of a reference is an invalid value" {
   accepted = each(
     "env(safe-area-inset-top, var(--gap))",
@@ -213,4 +220,20 @@ test "a zero is blamed on the fewest modes, even if an earlier variable has one 
   theme = Theme { ..sample().with_override("contrast", "edge", "0"), combinations: [both] }
   expect refusal(theme)
     == "--box in contrast calculates with a zero that has no unit: --box -> --edge"
+}
+
+test "zeros are ranked by their modes, then by their variables, and then from the left" {
+  theme = Theme {
+    variables: [
+      size("x", "1px"),
+      size("y", "1px"),
+      size("sum", "calc(var(--y) + var(--x))"),
+      size("twice", "calc(var(--x) * 2)"),
+    ],
+  }
+
+  expect refusal(theme.with_override("flat", "x", "0").with_override("flat", "y", "0"))
+    == "--sum in flat calculates with a zero that has no unit: --sum -> --y"
+  expect refusal(theme.with_override("one", "x", "0").with_override("two", "y", "0"))
+    == "--sum in one calculates with a zero that has no unit: --sum -> --x"
 }

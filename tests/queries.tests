@@ -1,7 +1,7 @@
 // Modes that come on by a media query.
 import themesheet { Change, Combination, Mode, Theme, color, compile, size }
 import ./support/browser { Nesting }
-import ./support/outcomes { blocks, refusal, shown }
+import ./support/outcomes { blocks, override_blocks, refusal, shown }
 
 const prefers_dark = "(prefers-color-scheme: dark)"
 const narrow = "(max-width: 37.5em)"
@@ -119,6 +119,22 @@ test "a query's redeclared alias doesn't undo another query's override of it" {
   var theme = with_contrast(more_contrast)
   theme.modes[0].overrides = [("text", "tan")]
   expect shown(theme, "text", [[]], [prefers_dark, more_contrast]) == "tan"
+}
+
+test "a query's redeclared alias doesn't undo an override by the root's attribute" {
+  theme = Theme {
+    variables: [color("ink", "#222"), color("text", "var(--ink)")],
+    modes: [
+      Mode { name: "print", overrides: [("text", "gray")] },
+      Mode { name: "dark", overrides: [("ink", "#ddd")], query: prefers_dark },
+    ],
+  }
+
+  expect blocks(theme).size == 6
+  expect override_blocks(theme).last_items(2) == [
+    `[data-theme~="dark"]:where([data-theme~="print"], [data-theme~="print"] *) { --text: gray; }`,
+    `@media (prefers-color-scheme: dark) { :root:where([data-theme~="print"]) { --text: gray; } }`,
+  ]
 }
 
 test "a block that needs two queries names both, unless they're the same" {

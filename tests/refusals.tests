@@ -11,6 +11,38 @@ fn with_dark(take overrides: List<(Text, Text)>) -> Theme {
   with_modes([Mode { name: "dark", overrides }])
 }
 
+test "each problem is reported once those that come before it are mended" {
+  var theme = Theme {
+    variables: [
+      size("gap", "red"),
+      color("--ink", "#222"),
+      size("wide", "calc(var(--z) * 2)"),
+      size("z", "0"),
+      color("line", "var(--z)"),
+      color("loop", "var(--loop)"),
+    ],
+    modes: [Mode { name: "dark", query: "screen" }],
+    exclusive: [["dim"]],
+  }
+
+  expect refusal(theme)
+    == "dark needs a media query such as (prefers-color-scheme: dark), not \"screen\""
+  theme.modes[0].query = none
+  expect refusal(theme) == "there is no mode named dim"
+  theme.exclusive = []
+  expect refusal(theme) == "\"--ink\" can't begin with --, since the sheet adds that"
+  theme.variables[1].name = "ink"
+  expect refusal(theme) == "--gap needs a size or an alias, not \"red\""
+  theme.variables[0].value = "8px"
+  expect refusal(theme) == "--loop refers to itself: --loop -> --loop"
+  theme.variables[5].value = "red"
+  expect refusal(theme) == "--line is a color but refers to a size: --line -> --z"
+  theme.variables[4].value = "red"
+  expect refusal(theme) == "--wide calculates with a zero that has no unit: --wide -> --z"
+  theme.variables[3].value = "0px"
+  expect refusal(theme) == "accepted"
+}
+
 test "names have to be valid and distinct" {
   expect refusal(Theme { variables: [color("a;b", "red")] })
     == "\"a;b\" isn't a name: use letters, digits, - and _"
@@ -62,6 +94,20 @@ test "an override gives one valid value to a variable that exists" {
     == "--gap in dark needs a size or an alias, not \"0;top:0\""
   expect refusal(with_dark([("ink", "var(--chalk)")]))
     == "--ink in dark refers to --chalk, which doesn't exist"
+}
+
+test "a combination of no modes is the base, and one that repeats a mode is that mode" {
+  red: List<(Text, Text)> = [("ink", "red")]
+  var theme = Theme { variables: [color("ink", "#222")], modes: [Mode { name: "dark" }] }
+  theme.combinations = [Combination { modes: [], overrides: red }]
+  expect refusal(theme) == "--ink has two values"
+
+  theme.combinations = [Combination { modes: ["dark", "dark"], overrides: red }]
+  theme.exclusive = each([], [[], ["dark", "dark"]])
+  expect compile(theme).value("ink", ["dark"]) == "red"
+
+  theme.modes[0].overrides = red
+  expect refusal(theme) == "--ink in dark has two values"
 }
 
 test "text that could swallow or end a declaration is refused wherever it's given" {
