@@ -116,26 +116,27 @@ pub fn Sheet.value(self, name: Str, modes: [Text] = []) -> Text fails Problem {
   claim never panics
 
   // It answers for every variable in every declared combination, and refuses anything else.
-  claim succeeds == (@design.tokens.any(token => token.name == name) and @design.declares(modes))
+  claim succeeds
+    == (@design.tokens.any(variable => variable.name == name) and @design.declares(modes))
 
   // The answer is the variable's intended value in just those modes.
-  claim every at, token in @design.tokens {
-    if succeeds and token.name == name { intended(@design.tokens, at, asked) == result.bytes }
+  claim every id, variable in @design.tokens {
+    if succeeds and variable.name == name { intended(@design.tokens, id, asked) == result.bytes }
   }
 
   // A color never resolves to a size, nor a size to a color. It's a plain value of the variable's
   // kind, or a formula of that kind that's filled with the values of variables of that kind.
   claim if succeeds {
-    any token in @design.tokens {
-      token.name == name and resolve.is_of_kind(@design.tokens, asked, result, token.kind)
+    any variable in @design.tokens {
+      variable.name == name and resolve.is_of_kind(@design.tokens, asked, result, variable.kind)
     }
   }
 
-  variable = @design.token_named(name)
+  id = @design.id_of(name)
   active = @design.combination(modes)
-  proof same_modes_agree(@design.tokens, variable, active.modes, asked)
-  text = @design.resolve(variable, active)
-  proof resolve.kind_is_kept(@design.tokens, variable, asked, text, @design.tokens.size)
+  proof same_modes_agree(@design.tokens, id, active.modes, asked)
+  text = @design.resolve(id, active)
+  proof resolve.kind_is_kept(@design.tokens, id, asked, text, @design.tokens.size)
   text
 }
 
@@ -155,15 +156,15 @@ pub fn Sheet.changes(self, modes: [Text]) -> List<Change> fails Problem {
 
   active = @design.combination(modes)
   var changes = List<Change>()
-  for at, token in @design.tokens {
-    invariant are_changes(changes, @design.tokens, asked, at)
+  for id, variable in @design.tokens {
+    invariant are_changes(changes, @design.tokens, asked, id)
 
-    proof same_modes_agree(@design.tokens, at, active.modes, asked)
-    base = @design.resolve(at, ModeSet.empty())
-    value = @design.resolve(at, active)
+    proof same_modes_agree(@design.tokens, id, active.modes, asked)
+    base = @design.resolve(id, ModeSet.empty())
+    value = @design.resolve(id, active)
     if value == base { continue }
-    is_through_alias = @design.keeps_definition(at, active)
-    changes.push(Change { name: token.name, base, value, is_through_alias })
+    is_through_alias = @design.keeps_definition(id, active)
+    changes.push(Change { name: variable.name, base, value, is_through_alias })
   }
 
   changes
@@ -179,15 +180,15 @@ spec fn are_changes(
   require count <= tokens.size
 
   if count == 0 { return changes.is_empty() }
-  at = count - 1
-  if intended(tokens, at, active) == intended(tokens, at, []) {
-    return are_changes(changes, tokens, active, at)
+  id = count - 1
+  if intended(tokens, id, active) == intended(tokens, id, []) {
+    return are_changes(changes, tokens, active, id)
   }
 
   changes.last() is some(change)
-    and change.name == tokens[at].name
-    and intended(tokens, at, []) == change.base.bytes
-    and intended(tokens, at, active) == change.value.bytes
-    and change.is_through_alias == (definition(tokens, at, active) == definition(tokens, at, []))
-    and are_changes(changes[..changes.size - 1], tokens, active, at)
+    and change.name == tokens[id].name
+    and intended(tokens, id, []) == change.base.bytes
+    and intended(tokens, id, active) == change.value.bytes
+    and change.is_through_alias == (definition(tokens, id, active) == definition(tokens, id, []))
+    and are_changes(changes[..changes.size - 1], tokens, active, id)
 }

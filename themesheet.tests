@@ -8,11 +8,13 @@ test "a sheet keeps no override that it could do without" (seed: u64) {
   theme = theme_without_circle(edit rng)
   loaded = compile(theme).design
   combinations = declared_combinations(theme).map(names => loaded.combination(names))
-  for token in loaded.tokens {
-    for rule in token.rules {
+  for variable in loaded.tokens {
+    for rule in variable.rules {
       if rule.modes.is_empty() { continue }
-      fewer = resolve.Token { ..token, rules: token.rules.filter(other => other != rule) }
-      expect combinations.any(active => fewer.rule_in(active).value != token.rule_in(active).value)
+      fewer = resolve.Token { ..variable, rules: variable.rules.filter(other => other != rule) }
+      expect combinations.any(
+        active => fewer.rule_in(active).value != variable.rule_in(active).value
+      )
     }
   }
 }

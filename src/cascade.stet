@@ -6,7 +6,7 @@ import ./design { Design }
 import ./meaning { filled, intended, targets_of, template_of }
 import ./mode_set { are_compatible, is_subset }
 import ./plan { Block }
-import ./resolve { Value }
+import ./resolve { Value, VariableId }
 import ./scopes { Scope }
 
 // Whether every variable has its intended value on every element, however its modes are nested and
@@ -16,10 +16,10 @@ pub spec fn gives_intended_values(design: Design, blocks: [Block]) -> Bool {
   count = design.tokens.size
   every matching: List<Size> {
     every path: List<List<Size>> {
-      every token in 0..count {
+      every id in 0..count {
         if path.size > 0 and is_possible(design, matching, modes_on(path)) {
-          computed(blocks, matching, path, token, count, count)
-            == intended(design.tokens, token, matching + modes_on(path))
+          computed(blocks, matching, path, id, count, count)
+            == intended(design.tokens, id, matching + modes_on(path))
         }
       }
     }
@@ -43,15 +43,15 @@ pub spec fn computed(
   blocks: [Block],
   matching: [Size],
   path: [List<Size>],
-  token: Size,
+  id: VariableId,
   limit: Size,
   left: Size,
 ) -> [u8]? {
   decreases (path.size, left)
 
   if path.is_empty() { return none }
-  value = declared_on(blocks, matching, path, token)
-    else return computed(blocks, matching, path[..path.size - 1], token, limit, limit)
+  value = declared_on(blocks, matching, path, id)
+    else return computed(blocks, matching, path[..path.size - 1], id, limit, limit)
   if left == 0 { return none }
   results =
     targets_of(value).map(target => computed(blocks, matching, path, target, limit, left - 1))
@@ -63,10 +63,10 @@ pub spec fn declared_on(
   blocks: [Block],
   matching: [Size],
   path: [List<Size>],
-  token: Size,
+  id: VariableId,
 ) -> Value? {
-  if winning_block(blocks, matching, path, token) is some(block) {
-    declared_in(block, token)
+  if winning_block(blocks, matching, path, id) is some(block) {
+    declared_in(block, id)
   } else {
     none
   }
@@ -77,15 +77,15 @@ pub spec fn winning_block(
   blocks: [Block],
   matching: [Size],
   path: [List<Size>],
-  token: Size,
+  id: VariableId,
 ) -> Block? {
   last = blocks.last() else return none
-  if sets(last, matching, path, token) { return last }
-  winning_block(blocks[..blocks.size - 1], matching, path, token)
+  if sets(last, matching, path, id) { return last }
+  winning_block(blocks[..blocks.size - 1], matching, path, id)
 }
 
-pub spec fn sets(block: Block, matching: [Size], path: [List<Size>], token: Size) -> Bool {
-  matches(block.scope, matching, path) and declared_in(block, token) is not none
+pub spec fn sets(block: Block, matching: [Size], path: [List<Size>], id: VariableId) -> Bool {
+  matches(block.scope, matching, path) and declared_in(block, id) is not none
 }
 
 pub spec fn matches(scope: Scope, matching: [Size], path: [List<Size>]) -> Bool {
@@ -102,6 +102,6 @@ pub spec fn has_modes_on(scope: Scope, matching: [Size], listed: [Size]) -> Bool
     and every mode in scope.selector.modes.modes { scope.queried.has(mode) or listed.has(mode) }
 }
 
-pub spec fn declared_in(block: Block, token: Size) -> Value? {
-  block.declarations.last_where(declaration => declaration.token == token)?.value
+pub spec fn declared_in(block: Block, id: VariableId) -> Value? {
+  block.declarations.last_where(declaration => declaration.variable_id == id)?.value
 }

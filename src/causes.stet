@@ -9,13 +9,15 @@ part proofs/causes
 import ./agenda { Agenda }
 import ./meaning { intended, rule_of, targets_in, targets_of }
 import ./mode_set { AnyModes, ModeSet, are_compatible, is_subset, subset_is_compatible }
-import ./resolve { Cycle, Rule, Token, are_complete, check_circles, is_chain, is_circle }
-
-spec fn modes_behind(tokens: [Token], token: Size, active: [Size]) -> [Size] {
-  if rule_of(tokens, token, active) is some(rule) { rule.modes.modes } else { [] }
+import ./resolve {
+  Cycle, Rule, Token, VariableId, are_complete, check_circles, is_chain, is_circle,
 }
 
-pub spec fn cause_in(tokens: [Token], chain: [Size], active: [Size]) -> [Size] {
+spec fn modes_behind(tokens: [Token], id: VariableId, active: [Size]) -> [Size] {
+  if rule_of(tokens, id, active) is some(rule) { rule.modes.modes } else { [] }
+}
+
+pub spec fn cause_in(tokens: [Token], chain: [VariableId], active: [Size]) -> [Size] {
   claim is_subset(result, active)
 
   last = chain.last() else return []
@@ -23,17 +25,22 @@ pub spec fn cause_in(tokens: [Token], chain: [Size], active: [Size]) -> [Size] {
 }
 
 // Lets a claim range over chains of any length.
-spec data AnyChain { links: List<Size> }
+spec data AnyChain { links: List<VariableId> }
 
-pub spec fn is_chain_from(tokens: [Token], token: Size, active: [Size], chain: [Size]) -> Bool {
-  chain.size > 0 and chain[0] == token and is_chain(tokens, active, chain)
+pub spec fn is_chain_from(
+  tokens: [Token],
+  id: VariableId,
+  active: [Size],
+  chain: [VariableId],
+) -> Bool {
+  chain.size > 0 and chain[0] == id and is_chain(tokens, active, chain)
 }
 
 // Whether the token has a value where these modes are on, and `causes` has each of its chains'.
-spec fn covers(tokens: [Token], token: Size, causes: Set<ModeSet>, active: [Size]) -> Bool {
+spec fn covers(tokens: [Token], id: VariableId, causes: Set<ModeSet>, active: [Size]) -> Bool {
   opaque
-  intended(tokens, token, active) is not none and every chain: AnyChain {
-    if is_chain_from(tokens, token, active, chain.links) {
+  intended(tokens, id, active) is not none and every chain: AnyChain {
+    if is_chain_from(tokens, id, active, chain.links) {
       any cause in causes { cause.has_just(cause_in(tokens, chain.links, active)) }
     }
   }
@@ -41,34 +48,34 @@ spec fn covers(tokens: [Token], token: Size, causes: Set<ModeSet>, active: [Size
 
 pub spec fn covers_all(
   tokens: [Token],
-  token: Size,
+  id: VariableId,
   exclusive: [ModeSet],
   causes: Set<ModeSet>,
 ) -> Bool {
   opaque
   (every cause in causes { are_compatible(cause.modes, exclusive) }) and every active: AnyModes {
-    if are_compatible(active.modes, exclusive) { covers(tokens, token, causes, active.modes) }
+    if are_compatible(active.modes, exclusive) { covers(tokens, id, causes, active.modes) }
   }
 }
 
 // A chain reaches this token, and the rules before it need these modes.
-data Visit { token: Size, needed: ModeSet }
+data Visit { variable_id: VariableId, needed: ModeSet }
 
 // Whether some chain needs all of the active modes, and the tokens that such chains go on to.
-data Survey { is_cause: Bool = false, beyond: List<Size> = [] }
+data Survey { is_cause: Bool = false, beyond: List<VariableId> = [] }
 
 // Follows every chain from the token. The active modes can't close a circle.
-fn survey(tokens: [Token], token: Size, active: ModeSet) -> Survey {
-  claim is_survey(tokens, token, active, result)
+fn survey(tokens: [Token], id: VariableId, active: ModeSet) -> Survey {
+  claim is_survey(tokens, id, active, result)
 
-  var found = Survey {}, pending: List<Visit> = [Visit { token, needed: ModeSet.empty() }]
+  var found = Survey {}, pending: List<Visit> = [Visit { variable_id: id, needed: ModeSet.empty() }]
   spec var visited = List<Visit>()
 
   // Chains only part at a formula, so only there do they have to be kept from being repeated.
   var branches = Set<Visit>()
   while pending.pop() is some(visit) {
     invariant any first in visited + pending {
-      first.token == token and first.needed.modes.size == 0
+      first.variable_id == id and first.needed.modes.size == 0
     }
 
     invariant every met in visited + pending { is_subset(met.needed.modes, active.modes) }
@@ -78,8 +85,8 @@ fn survey(tokens: [Token], token: Size, active: ModeSet) -> Survey {
 
     spec visited = visited + [visit]
     spec earlier = visited + pending
-    if visit.needed == active { found.beyond.push(visit.token) }
-    rule = tokens[visit.token].rule_in(active)
+    if visit.needed == active { found.beyond.push(visit.variable_id) }
+    rule = tokens[visit.variable_id].rule_in(active)
     needed = if rule.modes.is_empty() { take visit.needed } else { visit.needed.union(rule.modes) }
     spec after = needed
     prove needed.is_union_of(visited[visited.size - 1].needed, rule.modes)
@@ -88,20 +95,20 @@ fn survey(tokens: [Token], token: Size, active: ModeSet) -> Survey {
     if needed == active { found.is_cause = true }
     match rule.value {
       :literal(_) => {}
-      :alias(target) => pending.push(Visit { token: target, needed })
+      :alias(target) => pending.push(Visit { variable_id: target, needed })
       :formula(_, targets) => for at, target in targets {
         invariant every met in earlier { visited.has(met) or pending.has(met) }
         invariant every met in pending { is_subset(met.needed.modes, active.modes) }
         invariant every branch in branches { visited.has(branch) or pending.has(branch) }
-        invariant every done in targets[..at] { branches.has(Visit { token: done, needed }) }
+        invariant every done in targets[..at] { branches.has(Visit { variable_id: done, needed }) }
 
-        branch = Visit { token: target, needed }
+        branch = Visit { variable_id: target, needed }
         if branches.add(branch) { pending.push(branch) }
       }
     }
 
     prove every target in targets_of(rule.value) {
-      (visited + pending).has(Visit { token: target, needed: after })
+      (visited + pending).has(Visit { variable_id: target, needed: after })
     }
 
     prove is_subset(modes_after(tokens, active, visited[visited.size - 1]), after.modes)
@@ -109,15 +116,16 @@ fn survey(tokens: [Token], token: Size, active: ModeSet) -> Survey {
     prove is_followed(tokens, active, visited[visited.size - 1], visited + pending)
   }
 
-  proof survey_is_whole(tokens, token, active, visited, found)
+  proof survey_is_whole(tokens, id, active, visited, found)
   found
 }
 
 // Returns the causes of the token's chains in all declared combinations. It fails if one of them
 // runs in a circle.
-pub fn causes_of(tokens: [Token], token: Size, exclusive: [ModeSet]) -> Set<ModeSet> fails Cycle {
-  proved require token < tokens.size, are_complete(tokens)
-  claim if succeeds { covers_all(tokens, token, exclusive, result) }
+pub fn causes_of(tokens: [Token], id: VariableId, exclusive: [ModeSet]) -> Set<ModeSet>
+    fails Cycle {
+  proved require id < tokens.size, are_complete(tokens)
+  claim if succeeds { covers_all(tokens, id, exclusive, result) }
   claim if fails Cycle { chain, active } {
     are_compatible(active.modes, exclusive) and is_circle(tokens, active.modes, chain)
   }
@@ -128,11 +136,11 @@ pub fn causes_of(tokens: [Token], token: Size, exclusive: [ModeSet]) -> Set<Mode
     invariant any modes in queued { modes.modes.size == 0 }
     invariant every modes in queue.items() { are_compatible(modes.modes, exclusive) }
     invariant every modes in queued {
-      queue.items().has(modes) or is_explored(tokens, token, exclusive, modes, causes, queued)
+      queue.items().has(modes) or is_explored(tokens, id, exclusive, modes, causes, queued)
     }
 
-    check_circles(tokens, token, active)
-    found = survey(tokens, token, active)
+    check_circles(tokens, id, active)
+    found = survey(tokens, id, active)
     spec (old_causes, old_queued, old_queue) = (causes, queued, queue.items())
     if found.is_cause { causes.add(active) }
 
@@ -146,17 +154,17 @@ pub fn causes_of(tokens: [Token], token: Size, exclusive: [ModeSet]) -> Set<Mode
       widen(active, tokens[link].rules, exclusive, edit queued, edit queue)
     }
 
-    proof becomes_explored(tokens, token, exclusive, active, found, causes, queued)
+    proof becomes_explored(tokens, id, exclusive, active, found, causes, queued)
     prove every modes in queued {
-      queue.items().has(modes) or is_explored(tokens, token, exclusive, modes, causes, queued)
+      queue.items().has(modes) or is_explored(tokens, id, exclusive, modes, causes, queued)
     } by {
-      if is_explored(tokens, token, exclusive, modes, old_causes, old_queued) {
-        stays_explored(tokens, token, exclusive, modes, old_causes, old_queued, causes, queued)
+      if is_explored(tokens, id, exclusive, modes, old_causes, old_queued) {
+        stays_explored(tokens, id, exclusive, modes, old_causes, old_queued, causes, queued)
       }
     }
   }
 
-  proof no_cause_is_missed(tokens, token, exclusive, causes, queued)
+  proof no_cause_is_missed(tokens, id, exclusive, causes, queued)
   causes
 }
 
@@ -199,7 +207,7 @@ pub fn closing_modes(tokens: [Token], cycle: Cycle) -> ModeSet {
 }
 
 // Returns the first token in the chain that doesn't refer to the next where these modes are on.
-fn first_gap(tokens: [Token], chain: [Size], active: ModeSet) -> Size? {
+fn first_gap(tokens: [Token], chain: [VariableId], active: ModeSet) -> VariableId? {
   for at in 1..chain.size {
     value = tokens[chain[at - 1]].rule_in(active).value
     if value.first_target(target => target == chain[at]) is none { return chain[at - 1] }

@@ -1,10 +1,10 @@
-import ./fixtures { rule, token }
+import ./fixtures { rule, variable }
 
 test "a mode can matter only once another has redirected an alias" {
   tokens = [
-    token([rule([], :literal("gray")), rule([0], :alias(1))]),
-    token([rule([], :literal("red")), rule([1], :literal("blue"))]),
-    token([rule([], :literal("tan")), rule([2], :literal("teal"))]),
+    variable([rule([], :literal("gray")), rule([0], :alias(1))]),
+    variable([rule([], :literal("red")), rule([1], :literal("blue"))]),
+    variable([rule([], :literal("tan")), rule([2], :literal("teal"))]),
   ]
 
   expect causes_of(tokens, 0, []) == Set.of([ModeSet.empty(), ModeSet.of([0]), ModeSet.of([0, 1])])
@@ -13,13 +13,13 @@ test "a mode can matter only once another has redirected an alias" {
 test "modes that replace each other's value don't multiply" {
   var rules = List.filled_by(70, mode => rule([mode], :literal("{mode}")))
   rules.push(rule([], :literal("base")))
-  expect causes_of([token(rules)], 0, []).size == 71
+  expect causes_of([variable(rules)], 0, []).size == 71
 }
 
 test "a circle that takes two modes is found, unless they're exclusive" {
   tokens = [
-    token([rule([], :literal("red")), rule([0], :alias(1))]),
-    token([rule([], :literal("blue")), rule([1], :alias(0))]),
+    variable([rule([], :literal("red")), rule([0], :alias(1))]),
+    variable([rule([], :literal("blue")), rule([1], :alias(0))]),
   ]
 
   expect causes_of(tokens, 0, []) fails Cycle { chain: [0, 1, 0], .. }
@@ -28,8 +28,8 @@ test "a circle that takes two modes is found, unless they're exclusive" {
 
 test "a mode isn't a cause together with one that hides it" {
   tokens = [
-    token([rule([], :literal("gray")), rule([0], :alias(1)), rule([0, 1], :literal("tan"))]),
-    token([rule([], :literal("red")), rule([1, 2], :literal("blue"))]),
+    variable([rule([], :literal("gray")), rule([0], :alias(1)), rule([0, 1], :literal("tan"))]),
+    variable([rule([], :literal("red")), rule([1, 2], :literal("blue"))]),
   ]
 
   expect causes_of(tokens, 0, []) == Set.of([ModeSet.empty(), ModeSet.of([0]), ModeSet.of([0, 1])])

@@ -62,7 +62,7 @@ fn add_rule(edit css: Text, design: Design, block: Block, indent: Str) {
     invariant outline(css.bytes) == outline(old css.bytes) + "\{".bytes + repeated_byte(';', at)
 
     css.add(indent)
-    name = design.tokens[declaration.token].name
+    name = design.tokens[declaration.variable_id].name
     match declaration.value {
       :literal(text) => add_declaration(edit css, name, text)
       :alias(target) => add_declaration(edit css, name, reference(design.tokens[target].name))

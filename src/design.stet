@@ -14,8 +14,8 @@ import ./problem { Place, Problem }
 import ./query
 import ./repeats { mean_the_same, without_repeats }
 import ./resolve {
-  Cycle, Rule, Token, Value, are_complete, follow_aliases, is_circle, is_whole_chain, is_written_as,
-  kinds_agree, resolve,
+  Cycle, Rule, Token, Value, VariableId, are_complete, follow_aliases, is_circle, is_whole_chain,
+  is_written_as, kinds_agree, resolve,
 }
 import ./syntax
 import ./zeros { Zero, has_no_zero, weakest_zero }
@@ -28,33 +28,33 @@ pub type Design {
   pub readonly mode_names: List<Text> = [],
   // The media query of each mode that has one, as the sheet writes it.
   pub readonly queries: Map<Size, Text> = Map(),
-  token_positions: Map<Text, Size> = Map(),
+  ids: Map<Text, VariableId> = Map(),
   // The theme's values that have been added so far.
   entries: ProofOnly<List<Entry>> = proof_only([]),
 }
   // Every name, query and literal that can reach the sheet has been checked.
   claim every name in @mode_names { syntax.is_word(name.bytes) }
-  claim every token in @tokens { syntax.is_word(token.name.bytes) }
+  claim every variable in @tokens { syntax.is_word(variable.name.bytes) }
   claim every _, text in @queries { query.is_enclosed(text.bytes) }
-  claim every token in @tokens {
-    every rule in token.rules { is_written_as(rule.value, token.kind) }
+  claim every variable in @tokens {
+    every rule in variable.rules { is_written_as(rule.value, variable.kind) }
   }
-  claim every token in @tokens {
-    every rule in token.rules { are_compatible(rule.modes.modes, @exclusive) }
+  claim every variable in @tokens {
+    every rule in variable.rules { are_compatible(rule.modes.modes, @exclusive) }
   }
   // No query can switch on a mode that's ruled out.
   claim every group in @exclusive {
     every mode in group.modes { not @queries.has(mode) }
   }
   // No value is hidden by another for the same modes, and no mode by another of the same name.
-  claim every token in @tokens {
-    every rule in token.rules {
-      every other in token.rules { rule.modes != other.modes or rule == other }
+  claim every variable in @tokens {
+    every rule in variable.rules {
+      every other in variable.rules { rule.modes != other.modes or rule == other }
     }
   }
   claim every at, name in @mode_names { @mode_names.find(name) == at }
-  claim every name, at in @token_positions { at < @tokens.size and @tokens[at].name == name }
-  claim every at, token in @tokens { @token_positions.get(token.name) == at }
+  claim every name, id in @ids { id < @tokens.size and @tokens[id].name == name }
+  claim every id, variable in @tokens { @ids.get(variable.name) == id }
 
 // Whether the design has just the theme's modes, queries, variables and exclusive groups, and its
 // rules mean the same as just the theme's values would.
@@ -81,15 +81,15 @@ pub spec fn Design.has_modes_of(self, theme: Theme) -> Bool {
 }
 
 spec fn Design.entries_are_in(self, tokens: [Token]) -> Bool {
-  none_is_lost(@entries, tokens, @token_positions, @mode_names)
-    and none_is_made_up(@entries, tokens, @token_positions, @mode_names)
+  none_is_lost(@entries, tokens, @ids, @mode_names)
+    and none_is_made_up(@entries, tokens, @ids, @mode_names)
 }
 
 // Whether each token has a value in every declared combination, and `causes` says why.
 pub spec fn Design.has_every_cause(self) -> Bool {
   are_complete(@tokens)
     and @causes.size == @tokens.size
-    and every token, found in @causes { covers_all(@tokens, token, @exclusive, found) }
+    and every id, found in @causes { covers_all(@tokens, id, @exclusive, found) }
 }
 
 spec fn has_queries(queries: Map<Size, Text>, modes: [Mode]) -> Bool {
@@ -102,15 +102,15 @@ spec fn has_queries(queries: Map<Size, Text>, modes: [Mode]) -> Bool {
   }
 }
 
-spec fn has_variables(tokens: [Token], variables: [Variable]) -> Bool {
-  tokens.size == variables.size and every at, token in tokens {
-    token.name == variables[at].name and token.kind == variables[at].kind
+spec fn has_variables(tokens: [Token], given: [Variable]) -> Bool {
+  tokens.size == given.size and every id, variable in tokens {
+    variable.name == given[id].name and variable.kind == given[id].kind
   }
 }
 
 spec fn have_same_variables(tokens: [Token], others: [Token]) -> Bool {
-  tokens.size == others.size and every at, token in tokens {
-    token.name == others[at].name and token.kind == others[at].kind
+  tokens.size == others.size and every id, variable in tokens {
+    variable.name == others[id].name and variable.kind == others[id].kind
   }
 }
 
@@ -139,7 +139,7 @@ pub fn Design.load(theme: Theme) -> Design fails Problem {
   // Every name is added before any value, since a reference may come before its target.
   for at, variable in theme.variables {
     invariant has_variables(design.tokens, theme.variables[..at])
-    invariant every token in design.tokens { token.rules.is_empty() }
+    invariant every added in design.tokens { added.rules.is_empty() }
 
     design.add_token(variable.name, variable.kind)
   }
@@ -177,7 +177,7 @@ pub fn Design.load(theme: Theme) -> Design fails Problem {
 
   proof bases_are_loaded(design, theme)
   design.drop_repeats()
-  design.causes = List.filled_by(design.tokens.size, token => design.find_causes(token))
+  design.causes = List.filled_by(design.tokens.size, id => design.find_causes(id))
   design.check_kinds()
   design.check_zeros()
   design
@@ -215,8 +215,8 @@ fn Design.add_token(edit self, name: Str, kind: syntax.Kind) {
   claim if succeeds { @tokens == old @tokens + [Token { name, kind, rules: [] }] }
 
   if not syntax.is_name(name) { fail Problem.invalid_name(name) }
-  if @token_positions.has(name) { fail Problem.duplicate_variable(name) }
-  @token_positions[name] = @tokens.size
+  if @ids.has(name) { fail Problem.duplicate_variable(name) }
+  @ids[name] = @tokens.size
   @tokens.push(Token { name, kind, rules: [] })
 }
 
@@ -242,36 +242,36 @@ fn Design.add_rule(edit self, name: Str, modes: ModeSet, text: Str, mode_names: 
     @entries == old @entries + [Entry { modes: mode_names, name, text }]
   }
 
-  token = @token_named(name)
-  if @tokens[token].rules.any(rule => rule.modes == modes) {
-    fail Problem.duplicate_override(@place(token, modes))
+  id = @id_of(name)
+  if @tokens[id].rules.any(rule => rule.modes == modes) {
+    fail Problem.duplicate_override(@place(id, modes))
   }
 
-  value = @parse_value(token, modes, text.trim())
-  @tokens[token].rules.push(Rule { modes, value })
+  value = @parse_value(id, modes, text.trim())
+  @tokens[id].rules.push(Rule { modes, value })
   @entries = proof_only(@entries + [Entry { modes: mode_names, name, text }])
 }
 
-fn Design.parse_value(self, token: Size, modes: ModeSet, text: Str) -> Value {
-  proved require token < @tokens.size
-  claim if succeeds { is_read_as(text, result, @token_positions) }
-  claim if succeeds { is_written_as(result, @tokens[token].kind) }
+fn Design.parse_value(self, id: VariableId, modes: ModeSet, text: Str) -> Value {
+  proved require id < @tokens.size
+  claim if succeeds { is_read_as(text, result, @ids) }
+  claim if succeeds { is_written_as(result, @tokens[id].kind) }
 
-  if syntax.alias_target(text) is some(name) { return :alias(@target_named(name, token, modes)) }
-  kind = @tokens[token].kind
+  if syntax.alias_target(text) is some(name) { return :alias(@target_named(name, id, modes)) }
+  kind = @tokens[id].kind
   if syntax.literal_kind(text) == kind { return :literal(text) }
   if Formula.parse(text) is some(formula) and formula.kind == kind {
-    targets = formula.names.map(name => @target_named(name, token, modes))
+    targets = formula.names.map(name => @target_named(name, id, modes))
     return :formula(Frozen.of(formula), targets)
   }
 
-  fail Problem.invalid_value(@place(token, modes), kind, text)
+  fail Problem.invalid_value(@place(id, modes), kind, text)
 }
 
-fn Design.target_named(self, name: Str, token: Size, modes: ModeSet) -> Size {
-  claim if succeeds { @token_positions.get(name) == result }
+fn Design.target_named(self, name: Str, id: VariableId, modes: ModeSet) -> VariableId {
+  claim if succeeds { @ids.get(name) == result }
 
-  @token_positions.get(name) else fail Problem.unknown_target(@place(token, modes), name)
+  @ids.get(name) else fail Problem.unknown_target(@place(id, modes), name)
 }
 
 fn Design.drop_repeats(edit self) {
@@ -279,12 +279,12 @@ fn Design.drop_repeats(edit self) {
   claim have_same_variables(@tokens, old @tokens), are_complete(@tokens)
   claim mean_the_same(old @tokens, @tokens, @exclusive)
 
-  @tokens = @tokens.map(token => without_repeats(token, @exclusive))
+  @tokens = @tokens.map(variable => without_repeats(variable, @exclusive))
 }
 
-fn Design.find_causes(self, token: Size) -> Set<ModeSet> {
-  proved require token < @tokens.size, are_complete(@tokens)
-  claim if succeeds { covers_all(@tokens, token, @exclusive, result) }
+fn Design.find_causes(self, id: VariableId) -> Set<ModeSet> {
+  proved require id < @tokens.size, are_complete(@tokens)
+  claim if succeeds { covers_all(@tokens, id, @exclusive, result) }
   claim if fails problem {
     problem is :circular_alias(_, names) and any cycle: Cycle {
       are_compatible(cycle.active.modes, @exclusive)
@@ -293,7 +293,7 @@ fn Design.find_causes(self, token: Size) -> Set<ModeSet> {
     }
   }
 
-  causes_of(@tokens, token, @exclusive) catch cycle {
+  causes_of(@tokens, id, @exclusive) catch cycle {
     place = @place(cycle.chain[0], closing_modes(@tokens, cycle))
     fail Problem.circular_alias(place, @chain_names(cycle.chain))
   }
@@ -303,26 +303,25 @@ fn Design.check_kinds(self) {
   proved require @has_every_cause()
   claim succeeds == kinds_agree(@tokens)
 
-  for at, token in @tokens {
-    for rule in token.rules {
-      if rule.value.first_target(target => @tokens[target].kind != token.kind) is some(wrong) {
-        fail @wrong_kind(at, rule, wrong)
+  for id, variable in @tokens {
+    for rule in variable.rules {
+      if rule.value.first_target(target => @tokens[target].kind != variable.kind) is some(wrong) {
+        fail @wrong_kind(id, rule, wrong)
       }
     }
   }
 }
 
-fn Design.wrong_kind(self, token: Size, rule: Rule, target: Size) -> Problem {
-  proved require @has_every_cause(), token < @tokens.size, @tokens[token].rules.has(rule)
+fn Design.wrong_kind(self, id: VariableId, rule: Rule, target: VariableId) -> Problem {
+  proved require @has_every_cause(), id < @tokens.size, @tokens[id].rules.has(rule)
   proved require targets_of(rule.value).has(target)
-  claim result is :wrong_kind(_, _, names) and any chain: List<Size> {
-    is_whole_chain(@tokens, target, rule.modes.modes, chain)
-      and @are_names_of(names, [token] + chain)
+  claim result is :wrong_kind(_, _, names) and any chain: List<VariableId> {
+    is_whole_chain(@tokens, target, rule.modes.modes, chain) and @are_names_of(names, [id] + chain)
   }
 
   // A rule is the strongest that applies when just its own modes are on.
-  links = [token] + follow_aliases(@tokens, target, rule.modes)
-  :wrong_kind(@place(token, rule.modes), @tokens[token].kind, @chain_names(links))
+  links = [id] + follow_aliases(@tokens, target, rule.modes)
+  :wrong_kind(@place(id, rule.modes), @tokens[id].kind, @chain_names(links))
 }
 
 fn Design.check_zeros(self) {
@@ -333,30 +332,30 @@ fn Design.check_zeros(self) {
       zeros.is_real(@tokens, zero)
         and zeros.has_no_zero_in_part(@tokens, zero.active)
         and zero.active.has_just(positions(place.modes, @mode_names))
-        and @are_names_of(names, [zero.token] + zero.aliases)
+        and @are_names_of(names, [zero.variable_id] + zero.aliases)
     }
   }
 
   zero = weakest_zero(@tokens, @causes, proof_only(@exclusive)) else return
-  names = @chain_names([zero.token] + zero.aliases)
-  fail Problem.unitless_zero(@place(zero.token, zero.active), names)
+  names = @chain_names([zero.variable_id] + zero.aliases)
+  fail Problem.unitless_zero(@place(zero.variable_id, zero.active), names)
 }
 
-fn Design.chain_names(self, chain: [Size]) -> List<Text> {
+fn Design.chain_names(self, chain: [VariableId]) -> List<Text> {
   claim @are_names_of(result, chain)
 
   chain.map(link => @tokens[link].name)
 }
 
-spec fn Design.are_names_of(self, names: [Text], chain: [Size]) -> Bool {
+spec fn Design.are_names_of(self, names: [Text], chain: [VariableId]) -> Bool {
   names.size == chain.size and every at, link in chain { @tokens.get(link)?.name == names[at] }
 }
 
-pub fn Design.token_named(self, name: Str) -> Size fails Problem {
-  claim succeeds == @tokens.any(token => token.name == name)
+pub fn Design.id_of(self, name: Str) -> VariableId fails Problem {
+  claim succeeds == @tokens.any(variable => variable.name == name)
   claim if succeeds { result < @tokens.size and @tokens[result].name == name }
 
-  @token_positions.get(name) else fail :unknown_variable(name)
+  @ids.get(name) else fail :unknown_variable(name)
 }
 
 // Whether these are all names of modes, and no two of them are exclusive.
@@ -403,24 +402,24 @@ pub fn Design.queries_of(self, modes: ModeSet) -> List<Text> {
   Set.of(modes.modes.reversed().map(mode => @queries[mode])).keys()
 }
 
-fn Design.place(self, token: Size, modes: ModeSet) -> Place {
-  Place { variable: @tokens[token].name, modes: @names_of(modes) }
+fn Design.place(self, id: VariableId, modes: ModeSet) -> Place {
+  Place { variable: @tokens[id].name, modes: @names_of(modes) }
 }
 
-pub fn Design.resolve(self, token: Size, active: ModeSet) -> Text {
-  proved require @has_every_cause(), token < @tokens.size, are_compatible(active.modes, @exclusive)
+pub fn Design.resolve(self, id: VariableId, active: ModeSet) -> Text {
+  proved require @has_every_cause(), id < @tokens.size, are_compatible(active.modes, @exclusive)
   claim never panics
-  claim intended(@tokens, token, active.modes) == result.bytes
+  claim intended(@tokens, id, active.modes) == result.bytes
 
-  proof has_value(@tokens, token, @exclusive, @causes[token], active.modes)
-  resolve(@tokens, token, active)
+  proof has_value(@tokens, id, @exclusive, @causes[id], active.modes)
+  resolve(@tokens, id, active)
 }
 
 // Whether the token is given the same literal, alias or formula in these modes as in the base.
-pub fn Design.keeps_definition(self, token: Size, active: ModeSet) -> Bool {
-  proved require are_complete(@tokens), token < @tokens.size
+pub fn Design.keeps_definition(self, id: VariableId, active: ModeSet) -> Bool {
+  proved require are_complete(@tokens), id < @tokens.size
   claim never panics
-  claim result == (definition(@tokens, token, active.modes) == definition(@tokens, token, []))
+  claim result == (definition(@tokens, id, active.modes) == definition(@tokens, id, []))
 
-  @tokens[token].rule_in(active).value == @tokens[token].rule_in(ModeSet.empty()).value
+  @tokens[id].rule_in(active).value == @tokens[id].rule_in(ModeSet.empty()).value
 }

@@ -4,34 +4,34 @@ part proofs/effects
 import ./design { Design }
 import ./meaning { definition, intended }
 import ./mode_set { AnyModes, ModeSet, all_but, are_compatible, includes_any, is_subset }
-import ./resolve { Token }
+import ./resolve { Token, VariableId }
 
-pub spec fn is_alike(tokens: [Token], token: Size, outer: [Size], inner: [Size]) -> Bool {
-  definition(tokens, token, outer) == definition(tokens, token, inner)
-    and intended(tokens, token, outer) == intended(tokens, token, inner)
+pub spec fn is_alike(tokens: [Token], id: VariableId, outer: [Size], inner: [Size]) -> Bool {
+  definition(tokens, id, outer) == definition(tokens, id, inner)
+    and intended(tokens, id, outer) == intended(tokens, id, inner)
 }
 
 // Whether the active modes include one of the effects, or else the trigger changes nothing there.
 pub spec fn is_noticed(
   design: Design,
-  token: Size,
+  id: VariableId,
   trigger: Size,
   effects: [ModeSet],
   active: [Size],
 ) -> Bool {
   not are_compatible(active, design.exclusive)
     or includes_any(active, effects)
-    or is_alike(design.tokens, token, all_but(active, trigger), active)
+    or is_alike(design.tokens, id, all_but(active, trigger), active)
 }
 
 pub spec fn are_all_effects(
   design: Design,
-  token: Size,
+  id: VariableId,
   trigger: Size,
   effects: [ModeSet],
 ) -> Bool {
   opaque
-  every active: AnyModes { is_noticed(design, token, trigger, effects, active.modes) }
+  every active: AnyModes { is_noticed(design, id, trigger, effects, active.modes) }
 }
 
 // Returns *effects*, which are combinations in which the trigger changes the token. Every other
@@ -40,23 +40,23 @@ pub spec fn are_all_effects(
 // Only a few have to be tried: the cause of a chain of the intended value with that of a chain of
 // the inherited one. One chain of each is enough, even for a formula of many variables
 // (src/terms.stet).
-pub fn effects_of(design: Design, token: Size, trigger: Size) -> List<ModeSet> {
-  proved require design.has_every_cause(), token < design.tokens.size
+pub fn effects_of(design: Design, id: VariableId, trigger: Size) -> List<ModeSet> {
+  proved require design.has_every_cause(), id < design.tokens.size
   claim every effect in result { effect.has(trigger) }
-  claim are_all_effects(design, token, trigger, result)
+  claim are_all_effects(design, id, trigger, result)
 
-  causes = design.causes[token]
+  causes = design.causes[id]
   var effects = List<ModeSet>(), inherited = Set<ModeSet>()
   for cause in causes {
     invariant every done in causes {
-      _rest.has(done) or not done.has(trigger) or is_tried(design, token, trigger, effects, done)
+      _rest.has(done) or not done.has(trigger) or is_tried(design, id, trigger, effects, done)
     }
 
     if not cause.has(trigger) { continue }
-    add_effects(edit effects, edit inherited, design, token, trigger, cause)
+    add_effects(edit effects, edit inherited, design, id, trigger, cause)
   }
 
-  proof none_is_missed(design, token, trigger, effects)
+  proof none_is_missed(design, id, trigger, effects)
   effects
 }
 
@@ -66,33 +66,33 @@ fn add_effects(
   edit effects: List<ModeSet>,
   edit inherited: Set<ModeSet>,
   design: Design,
-  token: Size,
+  id: VariableId,
   trigger: Size,
   cause: ModeSet,
 ) {
-  proved require design.has_every_cause(), token < design.tokens.size, cause.has(trigger)
+  proved require design.has_every_cause(), id < design.tokens.size, cause.has(trigger)
   proved require every effect in effects { effect.has(trigger) }
-  proved require all_inherit(design, token, trigger, inherited)
-  claim all_inherit(design, token, trigger, inherited)
+  proved require all_inherit(design, id, trigger, inherited)
+  claim all_inherit(design, id, trigger, inherited)
   claim every effect in effects { effect.has(trigger) }
   claim every effect in old effects { effects.has(effect) }
-  claim is_tried(design, token, trigger, effects, cause)
+  claim is_tried(design, id, trigger, effects, cause)
 
   if cause.has_any_of(effects) { return }
-  causes = design.causes[token]
+  causes = design.causes[id]
   for other in causes {
-    invariant all_inherit(design, token, trigger, inherited)
+    invariant all_inherit(design, id, trigger, inherited)
     invariant every effect in effects { effect.has(trigger) }
     invariant every effect in old effects { effects.has(effect) }
     invariant every done in causes {
-      _rest.has(done) or is_tried_with(design, token, trigger, effects, cause, done)
+      _rest.has(done) or is_tried_with(design, id, trigger, effects, cause, done)
     }
 
     if other.has(trigger) { continue }
     active = cause.union(other)
     if not active.is_declared(design.exclusive) or active.has_any_of(effects) { continue }
     if inherited.has(active) { continue }
-    if can_inherit(design, token, trigger, active) {
+    if can_inherit(design, id, trigger, active) {
       inherited.add(active)
       continue
     }
@@ -104,13 +104,13 @@ fn add_effects(
 
 // The definitions have to agree as well as the results, since a mode on the root element has no
 // parent to inherit from, and there the base's alias or formula would be worked out again.
-fn can_inherit(design: Design, token: Size, trigger: Size, inner: ModeSet) -> Bool {
-  proved require design.has_every_cause(), token < design.tokens.size
+fn can_inherit(design: Design, id: VariableId, trigger: Size, inner: ModeSet) -> Bool {
+  proved require design.has_every_cause(), id < design.tokens.size
   proved require are_compatible(inner.modes, design.exclusive)
-  claim result == is_alike(design.tokens, token, all_but(inner.modes, trigger), inner.modes)
+  claim result == is_alike(design.tokens, id, all_but(inner.modes, trigger), inner.modes)
 
   outer = inner.without(trigger)
-  proof same_modes_agree(design.tokens, token, outer.modes, all_but(inner.modes, trigger))
-  design.tokens[token].rule_in(outer).value == design.tokens[token].rule_in(inner).value
-    and design.resolve(token, outer) == design.resolve(token, inner)
+  proof same_modes_agree(design.tokens, id, outer.modes, all_but(inner.modes, trigger))
+  design.tokens[id].rule_in(outer).value == design.tokens[id].rule_in(inner).value
+    and design.resolve(id, outer) == design.resolve(id, inner)
 }

@@ -1,6 +1,6 @@
 // What it means for tokens to hold just what a theme says. Only claims use this.
 import ../themesheet { Combination, Mode, Theme, Variable }
-import ./resolve { Rule, Token, Value }
+import ./resolve { Rule, Token, Value, VariableId }
 import ./syntax
 
 // One value that a theme gives a variable, for when all of these modes are on.
@@ -35,52 +35,52 @@ pub spec fn positions(names: [Text], mode_names: [Text]) -> [Size] {
   names.filter_map(name => if mode_names.find(name) is some(at) { Size.of(at) } else { none })
 }
 
-pub spec fn is_read_as(text: Str, value: Value, token_positions: Map<Text, Size>) -> Bool {
+pub spec fn is_read_as(text: Str, value: Value, ids: Map<Text, VariableId>) -> Bool {
   opaque
   match value {
     :literal(literal) => literal == text
     :alias(target) => text.size <= Size.max_items()
       and syntax.alias_target(text) is some(name)
-      and token_positions.get(name) == target
+      and ids.get(name) == target
     :formula(formula, targets) => formula.written == text
       and targets.size == formula.names.size
-      and every at, name in formula.names { token_positions.get(name) == targets[at] }
+      and every at, name in formula.names { ids.get(name) == targets[at] }
   }
 }
 
 pub spec fn is_rule_for(
   entry: Entry,
   rule: Rule,
-  token_positions: Map<Text, Size>,
+  ids: Map<Text, VariableId>,
   mode_names: [Text],
 ) -> Bool {
   rule.modes.has_just(positions(entry.modes, mode_names))
-    and is_read_as(entry.text.trim(), rule.value, token_positions)
+    and is_read_as(entry.text.trim(), rule.value, ids)
 }
 
 pub spec fn none_is_lost(
   entries: [Entry],
   tokens: [Token],
-  token_positions: Map<Text, Size>,
+  ids: Map<Text, VariableId>,
   mode_names: [Text],
 ) -> Bool {
   every entry in entries {
-    token_positions.get(entry.name) is some(at)
-      and at < tokens.size
-      and any rule in tokens[at].rules { is_rule_for(entry, rule, token_positions, mode_names) }
+    ids.get(entry.name) is some(id)
+      and id < tokens.size
+      and any rule in tokens[id].rules { is_rule_for(entry, rule, ids, mode_names) }
   }
 }
 
 pub spec fn none_is_made_up(
   entries: [Entry],
   tokens: [Token],
-  token_positions: Map<Text, Size>,
+  ids: Map<Text, VariableId>,
   mode_names: [Text],
 ) -> Bool {
-  every token in tokens {
-    every rule in token.rules {
+  every variable in tokens {
+    every rule in variable.rules {
       any entry in entries {
-        entry.name == token.name and is_rule_for(entry, rule, token_positions, mode_names)
+        entry.name == variable.name and is_rule_for(entry, rule, ids, mode_names)
       }
     }
   }

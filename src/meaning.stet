@@ -2,7 +2,7 @@
 part proofs/meaning
 
 import ./mode_set { is_subset }
-import ./resolve { Rule, Token, Value }
+import ./resolve { Rule, Token, Value, VariableId }
 import ./syntax { hole }
 
 pub spec fn applies(rule: Rule, active: [Size]) -> Bool { is_subset(rule.modes.modes, active) }
@@ -18,17 +18,17 @@ pub spec fn is_strongest(rule: Rule, rules: [Rule], active: [Size]) -> Bool {
   }
 }
 
-pub spec fn rule_of(tokens: [Token], token: Size, active: [Size]) -> Rule? {
-  if token < tokens.size { strongest(tokens[token].rules, active) } else { none }
+pub spec fn rule_of(tokens: [Token], id: VariableId, active: [Size]) -> Rule? {
+  if id < tokens.size { strongest(tokens[id].rules, active) } else { none }
 }
 
 // The literal, alias or formula that a token is given where these modes are on.
-pub spec fn definition(tokens: [Token], token: Size, active: [Size]) -> Value? {
-  rule_of(tokens, token, active)?.value
+pub spec fn definition(tokens: [Token], id: VariableId, active: [Size]) -> Value? {
+  rule_of(tokens, id, active)?.value
 }
 
 // The tokens that a value refers to, from left to right.
-pub spec fn targets_of(value: Value) -> [Size] {
+pub spec fn targets_of(value: Value) -> [VariableId] {
   match value {
     :literal(_) => []
     :alias(target) => [target]
@@ -36,8 +36,8 @@ pub spec fn targets_of(value: Value) -> [Size] {
   }
 }
 
-pub spec fn targets_in(tokens: [Token], token: Size, active: [Size]) -> [Size] {
-  if definition(tokens, token, active) is some(value) { targets_of(value) } else { [] }
+pub spec fn targets_in(tokens: [Token], id: VariableId, active: [Size]) -> [VariableId] {
+  if definition(tokens, id, active) is some(value) { targets_of(value) } else { [] }
 }
 
 // A value's text, with a hole for each of its targets.
@@ -57,28 +57,28 @@ pub spec fn filled(template: [u8], texts: [List<u8>]) -> [u8] {
 }
 
 // Whether each chain of references from the token ends at a literal, within this many tokens.
-pub spec fn ends_within(tokens: [Token], token: Size, active: [Size], depth: Int) -> Bool {
+pub spec fn ends_within(tokens: [Token], id: VariableId, active: [Size], depth: Int) -> Bool {
   decreases max(depth, 0)
 
   depth > 0
-    and definition(tokens, token, active) is not none
-    and every target in targets_in(tokens, token, active) {
+    and definition(tokens, id, active) is not none
+    and every target in targets_in(tokens, id, active) {
       ends_within(tokens, target, active, depth - 1)
     }
 }
 
-pub spec fn text_within(tokens: [Token], token: Size, active: [Size], depth: Int) -> [u8] {
+pub spec fn text_within(tokens: [Token], id: VariableId, active: [Size], depth: Int) -> [u8] {
   decreases max(depth, 0)
 
   if depth <= 0 { return [] }
-  value = definition(tokens, token, active) else return []
+  value = definition(tokens, id, active) else return []
   texts = targets_of(value).map(target => text_within(tokens, target, active, depth - 1))
   filled(template_of(value), texts)
 }
 
 pub spec fn texts_within(
   tokens: [Token],
-  targets: [Size],
+  targets: [VariableId],
   active: [Size],
   depth: Int,
 ) -> [List<u8>] {
@@ -87,23 +87,23 @@ pub spec fn texts_within(
 
 // A token's intended value. It has none if its references run in a circle, since any other chain
 // is no longer than the list of tokens.
-pub spec fn intended(tokens: [Token], token: Size, active: [Size]) -> [u8]? {
-  if not ends_within(tokens, token, active, tokens.size) { return none }
-  text_within(tokens, token, active, tokens.size)
+pub spec fn intended(tokens: [Token], id: VariableId, active: [Size]) -> [u8]? {
+  if not ends_within(tokens, id, active, tokens.size) { return none }
+  text_within(tokens, id, active, tokens.size)
 }
 
 // In any combination, an alias or a formula is made of the values that its targets have there.
-pub proof fn references_follow(tokens: [Token], token: Size, active: [Size]) {
-  require intended(tokens, token, active) is not none
-  claim every target in targets_in(tokens, token, active) {
+pub proof fn references_follow(tokens: [Token], id: VariableId, active: [Size]) {
+  require intended(tokens, id, active) is not none
+  claim every target in targets_in(tokens, id, active) {
     intended(tokens, target, active) is not none
   }
 
-  claim definition(tokens, token, active) is some(value)
-    and intended(tokens, token, active)
+  claim definition(tokens, id, active) is some(value)
+    and intended(tokens, id, active)
       == filled(template_of(value), intended_texts(tokens, targets_of(value), active))
 
-  targets = targets_in(tokens, token, active)
+  targets = targets_in(tokens, id, active)
   prove every target in targets {
     ends_within(tokens, target, active, tokens.size)
       and text_within(tokens, target, active, tokens.size)
@@ -113,17 +113,17 @@ pub proof fn references_follow(tokens: [Token], token: Size, active: [Size]) {
   }
 }
 
-pub spec fn intended_texts(tokens: [Token], targets: [Size], active: [Size]) -> [List<u8>] {
+pub spec fn intended_texts(tokens: [Token], targets: [VariableId], active: [Size]) -> [List<u8>] {
   texts_within(tokens, targets, active, tokens.size)
 }
 
-pub proof fn alias_follows(tokens: [Token], token: Size, active: [Size]) {
-  require intended(tokens, token, active) is not none
-  claim definition(tokens, token, active) is some(value) and match value {
-    :literal(text) => intended(tokens, token, active) == text.bytes
-    :alias(target) => intended(tokens, token, active) == intended(tokens, target, active)
+pub proof fn alias_follows(tokens: [Token], id: VariableId, active: [Size]) {
+  require intended(tokens, id, active) is not none
+  claim definition(tokens, id, active) is some(value) and match value {
+    :literal(text) => intended(tokens, id, active) == text.bytes
+    :alias(target) => intended(tokens, id, active) == intended(tokens, target, active)
     :formula(_, _) => true
   }
 
-  references_follow(tokens, token, active)
+  references_follow(tokens, id, active)
 }

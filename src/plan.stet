@@ -7,11 +7,11 @@ part proofs/plan
 
 import ./cascade { gives_intended_values }
 import ./design { Design }
-import ./resolve { Value }
+import ./resolve { Value, VariableId }
 import ./scopes as by_token { Scope, are_right, scopes_of }
 import ./syntax
 
-pub data Declaration { token: Size, value: Value }
+pub data Declaration { variable_id: VariableId, value: Value }
 
 pub data Block { scope: Scope, declarations: List<Declaration> }
 
@@ -35,10 +35,10 @@ pub fn blocks(design: Design) -> List<Block> {
 
   var groups: Groups = Map()
   spec var plans = List<List<Scope>>()
-  for token in 0..design.tokens.size {
-    scopes = scopes_of(design, token)
+  for id in 0..design.tokens.size {
+    scopes = scopes_of(design, id)
     spec plans = plans + [scopes]
-    add_token(edit groups, design, token, scopes, proof_only(plans))
+    add_token(edit groups, design, id, scopes, proof_only(plans))
   }
 
   sorted = sorted_blocks(groups)
@@ -49,22 +49,22 @@ pub fn blocks(design: Design) -> List<Block> {
 fn add_token(
   edit groups: Groups,
   design: Design,
-  token: Size,
+  id: VariableId,
   scopes: [Scope],
   plans: ProofOnly<List<List<Scope>>>,
 ) {
-  proved require plans.size == token + 1, plans[token] == scopes, are_right(design, token, scopes)
-  proved require groups_are_planned(design, plans, groups), all_are_grouped(plans[..token], groups)
+  proved require plans.size == id + 1, plans[id] == scopes, are_right(design, id, scopes)
+  proved require groups_are_planned(design, plans, groups), all_are_grouped(plans[..id], groups)
   claim groups_are_planned(design, plans, groups), all_are_grouped(plans, groups)
 
   for at, scope in scopes {
     invariant groups_are_planned(design, plans, groups)
-    invariant all_are_grouped(plans[..token], groups)
-    invariant every done in scopes[..at] { is_grouped(groups, token, done) }
+    invariant all_are_grouped(plans[..id], groups)
+    invariant every done in scopes[..at] { is_grouped(groups, id, done) }
 
     declaration = Declaration {
-      token,
-      value: design.tokens[token].rule_in(scope.selector.modes).value,
+      variable_id: id,
+      value: design.tokens[id].rule_in(scope.selector.modes).value,
     }
 
     prove is_planned(design, plans, scope, declaration)
@@ -77,10 +77,10 @@ fn add_declaration(edit groups: Groups, take key: Scope, take declaration: Decla
     and declarations == ((old groups).get(key) else []) + [declaration]
   claim every other: Scope { other == key or groups.get(other) == (old groups).get(other) }
 
-  claim is_grouped(groups, declaration.token, key)
-  claim every token: Int {
+  claim is_grouped(groups, declaration.variable_id, key)
+  claim every id: Int {
     every scope: Scope {
-      if is_grouped(old groups, token, scope) { is_grouped(groups, token, scope) }
+      if is_grouped(old groups, id, scope) { is_grouped(groups, id, scope) }
     }
   }
 

@@ -4,12 +4,12 @@ part proofs/repeats
 
 import ./meaning { definition, intended, strongest }
 import ./mode_set { AnyModes, ModeSet, are_compatible }
-import ./resolve { Rule, Token }
+import ./resolve { Rule, Token, VariableId }
 
 // Whether each token has the same definition in both, in every declared combination.
 pub spec fn mean_the_same(tokens: [Token], others: [Token], exclusive: [ModeSet]) -> Bool {
   tokens.size == others.size
-    and every at, token in tokens { rules_agree(token.rules, others[at].rules, exclusive) }
+    and every id, variable in tokens { rules_agree(variable.rules, others[id].rules, exclusive) }
 }
 
 // So leaving out repeats changes no variable's intended value.
@@ -17,13 +17,13 @@ pub proof fn values_are_kept(
   tokens: [Token],
   others: [Token],
   exclusive: [ModeSet],
-  token: Size,
+  id: VariableId,
   active: [Size],
 ) {
   require mean_the_same(tokens, others, exclusive), are_compatible(active, exclusive)
-  claim intended(tokens, token, active) == intended(others, token, active)
+  claim intended(tokens, id, active) == intended(others, id, active)
 
-  meaning.only_definitions_matter(tokens, active, others, active, token, tokens.size)
+  meaning.only_definitions_matter(tokens, active, others, active, id, tokens.size)
 }
 
 spec fn rules_agree(rules: [Rule], others: [Rule], exclusive: [ModeSet]) -> Bool {
@@ -39,25 +39,25 @@ spec fn has_base(rules: [Rule]) -> Bool {
   any rule in rules { rule.modes.modes.size == 0 }
 }
 
-pub fn without_repeats(token: Token, exclusive: [ModeSet]) -> Token {
-  proved require has_base(token.rules)
-  claim result.name == token.name and result.kind == token.kind
-  claim has_base(result.rules) and every rule in result.rules { token.rules.has(rule) }
-  claim rules_agree(token.rules, result.rules, exclusive)
+pub fn without_repeats(variable: Token, exclusive: [ModeSet]) -> Token {
+  proved require has_base(variable.rules)
+  claim result.name == variable.name and result.kind == variable.kind
+  claim has_base(result.rules) and every rule in result.rules { variable.rules.has(rule) }
+  claim rules_agree(variable.rules, result.rules, exclusive)
 
-  var kept = copy token
+  var kept = copy variable
 
   // The weakest come first, since a rule may be there just to undo one that's left out.
-  for rule in token.rules.sorted_by(each => each.modes) {
-    invariant has_base(kept.rules) and every other in kept.rules { token.rules.has(other) }
+  for rule in variable.rules.sorted_by(each => each.modes) {
+    invariant has_base(kept.rules) and every other in kept.rules { variable.rules.has(other) }
 
     // Rules go one at a time, so two that repeat each other are never both left out.
-    invariant rules_agree(token.rules, kept.rules, exclusive)
+    invariant rules_agree(variable.rules, kept.rules, exclusive)
 
     if rule.modes.is_empty() { continue }
     fewer = Token { ..kept, rules: kept.rules.filter(other => other != rule) }
     if is_repeat(rule, kept, fewer, exclusive) {
-      proof repeat_can_go(token.rules, kept.rules, fewer.rules, rule, exclusive)
+      proof repeat_can_go(variable.rules, kept.rules, fewer.rules, rule, exclusive)
       kept = fewer
     }
   }

@@ -10,11 +10,14 @@ import ./mode_set { ModeSet }
 import ./syntax { Kind, hole, literal_kind }
 import ./terms { holes_end_terms, is_term }
 
-// An alias holds its target's position among the tokens, and a formula holds one for each hole.
-pub type Value = literal(Text) | alias(Size) | formula(Frozen<Formula>, List<Size>)
+// A variable's position in the theme.
+pub type VariableId = Size
+
+// An alias holds its target, and a formula holds one for each hole.
+pub type Value = literal(Text) | alias(VariableId) | formula(Frozen<Formula>, List<VariableId>)
 
 // Returns the leftmost of the tokens that the value refers to which passes the test.
-pub fn Value.first_target(self, is_wanted: fn(Size) -> Bool) -> Size? {
+pub fn Value.first_target(self, is_wanted: fn(VariableId) -> Bool) -> VariableId? {
   match self {
     :literal(_) => none
     :alias(target) => if is_wanted(target) { target } else { none }
@@ -29,7 +32,7 @@ pub data Rule { modes: ModeSet, value: Value }
 pub data Token { name: Text, kind: Kind, rules: List<Rule> }
 
 // When the active modes are on, each token refers to the next, and the last is the first again.
-pub data Cycle { chain: List<Size>, active: ModeSet }
+pub data Cycle { chain: List<VariableId>, active: ModeSet }
 
 // Returns the strongest of the rules that apply.
 pub fn Token.rule_in(self, active: ModeSet) -> read Rule {
@@ -60,16 +63,21 @@ pub fn Token.rule_in(self, active: ModeSet) -> read Rule {
 }
 
 // Whether each token in the chain refers to the next, when these modes are on.
-pub spec fn is_chain(tokens: [Token], active: [Size], chain: [Size]) -> Bool {
+pub spec fn is_chain(tokens: [Token], active: [Size], chain: [VariableId]) -> Bool {
   every at in 1..chain.size { targets_in(tokens, chain[at - 1], active).has(chain[at]) }
 }
 
-pub spec fn is_circle(tokens: [Token], active: [Size], chain: [Size]) -> Bool {
+pub spec fn is_circle(tokens: [Token], active: [Size], chain: [VariableId]) -> Bool {
   chain.size >= 2 and chain.first() == chain.last() and is_chain(tokens, active, chain)
 }
 
 // Whether the chain is all of the aliases from `start`, and then the first literal or formula.
-pub spec fn is_whole_chain(tokens: [Token], start: Size, active: [Size], chain: [Size]) -> Bool {
+pub spec fn is_whole_chain(
+  tokens: [Token],
+  start: VariableId,
+  active: [Size],
+  chain: [VariableId],
+) -> Bool {
   chain.size >= 1
     and chain[0] == start
     and (every at in 1..chain.size {
@@ -94,17 +102,17 @@ pub spec fn is_written_as(value: Value, kind: Kind) -> Bool {
 
 // Whether the text is a literal of this kind, or is worked out from a formula that has this kind.
 pub spec fn is_of_kind(tokens: [Token], active: [Size], text: Str, kind: Kind) -> Bool {
-  literal_kind(text) == kind or any at in 0..tokens.size {
-    definition(tokens, at, active) is some(value)
+  literal_kind(text) == kind or any id in 0..tokens.size {
+    definition(tokens, id, active) is some(value)
       and value is :formula(_, _)
       and has_kind(tokens, value, kind)
-      and intended(tokens, at, active) == text.bytes
+      and intended(tokens, id, active) == text.bytes
   }
 }
 
 pub spec fn kinds_agree(tokens: [Token]) -> Bool {
-  every token in tokens {
-    every rule in token.rules { has_kind(tokens, rule.value, token.kind) }
+  every variable in tokens {
+    every rule in variable.rules { has_kind(tokens, rule.value, variable.kind) }
   }
 }
 
@@ -114,43 +122,43 @@ pub spec fn is_well_formed(value: Value) -> Bool {
 
 // Whether each token has a base value, each value is well formed, and each reference has a target.
 pub spec fn are_complete(tokens: [Token]) -> Bool {
-  every token in tokens {
-    (any rule in token.rules { rule.modes.modes.size == 0 }) and every rule in token.rules {
+  every variable in tokens {
+    (any rule in variable.rules { rule.modes.modes.size == 0 }) and every rule in variable.rules {
       is_well_formed(rule.value) and every target in targets_of(rule.value) { target < tokens.size }
     }
   }
 }
 
 // Follows a token's aliases to the first literal or formula.
-pub fn follow_aliases(tokens: [Token], start: Size, active: ModeSet) -> List<Size> {
+pub fn follow_aliases(tokens: [Token], start: VariableId, active: ModeSet) -> List<VariableId> {
   claim is_whole_chain(tokens, start, active.modes, result)
 
-  var chain: List<Size> = [start]
+  var chain: List<VariableId> = [start]
   while tokens[chain[chain.size - 1]].rule_in(active).value is :alias(target) { chain.push(target) }
   chain
 }
 
 // The part of a formula that's still to be written out.
-type Rest { template: Str, targets: [Size] }
+type Rest { template: Str, targets: [VariableId] }
 
 // Returns a token's value, with each reference replaced by what it resolves to.
-pub fn resolve(tokens: [Token], start: Size, active: ModeSet) -> Text {
+pub fn resolve(tokens: [Token], start: VariableId, active: ModeSet) -> Text {
   proved require intended(tokens, start, active.modes) is not none, are_complete(tokens)
   claim never panics
   claim intended(tokens, start, active.modes) == result.bytes
 
-  var text = "", next: Size? = start, pending = List<Rest>()
+  var text = "", next: VariableId? = start, pending = List<Rest>()
   loop {
-    invariant if next is some(token) { intended(tokens, token, active.modes) is not none }
+    invariant if next is some(id) { intended(tokens, id, active.modes) is not none }
     invariant every rest in pending { have_values(tokens, active.modes, rest.targets) }
     invariant text_of(tokens, active.modes, start)
       == text.bytes + text_of(tokens, active.modes, next) + unwritten(tokens, active.modes, pending)
 
-    if next is some(token) {
-      proof references_follow(tokens, token, active.modes)
-      proof meaning.alias_follows(tokens, token, active.modes)
+    if next is some(id) {
+      proof references_follow(tokens, id, active.modes)
+      proof meaning.alias_follows(tokens, id, active.modes)
       next = none
-      match tokens[token].rule_in(active).value {
+      match tokens[id].rule_in(active).value {
         :literal(literal) => text.add(literal)
         :alias(target) => next = target
         :formula(formula, targets) => pending.push(Rest { template: formula.template, targets })
@@ -175,7 +183,7 @@ pub fn resolve(tokens: [Token], start: Size, active: ModeSet) -> Text {
 }
 
 // Fails if a token's references lead into a circle.
-pub fn check_circles(tokens: [Token], start: Size, active: ModeSet) fails Cycle {
+pub fn check_circles(tokens: [Token], start: VariableId, active: ModeSet) fails Cycle {
   proved require start < tokens.size, are_complete(tokens)
   claim never panics
   claim succeeds == (intended(tokens, start, active.modes) is not none)
@@ -183,7 +191,7 @@ pub fn check_circles(tokens: [Token], start: Size, active: ModeSet) fails Cycle 
     modes == active and is_circle(tokens, active.modes, chain)
   }
 
-  var chain: List<Size> = [start], cleared = Set<Size>(), has_branched = false
+  var chain: List<VariableId> = [start], cleared = Set<Size>(), has_branched = false
 
   // A chain with more links than there are tokens has met one of them twice.
   while chain.size <= tokens.size {
@@ -224,13 +232,13 @@ pub fn check_circles(tokens: [Token], start: Size, active: ModeSet) fails Cycle 
 }
 
 // Returns both positions of the first token that the chain meets twice.
-fn first_repeat(chain: [Size]) -> (Size, Size) {
+fn first_repeat(chain: [VariableId]) -> (Size, Size) {
   proved require not chain.all_distinct(link => Int(link))
   claim never panics
   claim result.0 < result.1 < chain.size and chain[result.0] == chain[result.1]
 
-  for second, token in chain {
-    if chain[..second].find(token) is some(first) { return (first, second) }
+  for second, link in chain {
+    if chain[..second].find(link) is some(first) { return (first, second) }
   }
 
   panic("the chain repeats a token")

@@ -1,7 +1,7 @@
-import ./fixtures { rule, token }
+import ./fixtures { rule, variable }
 
 test "the strongest rule that applies wins, wherever it's listed" {
-  ink = token([
+  ink = variable([
     rule([], :literal("base")),
     rule([0, 1], :literal("both")),
     rule([2], :literal("third")),
@@ -16,9 +16,9 @@ test "the strongest rule that applies wins, wherever it's listed" {
 
 test "an alias follows its target's override" {
   tokens = [
-    token([rule([], :alias(2))]),
-    token([rule([], :literal("red")), rule([0], :literal("blue"))]),
-    token([rule([], :alias(1))]),
+    variable([rule([], :alias(2))]),
+    variable([rule([], :literal("red")), rule([0], :literal("blue"))]),
+    variable([rule([], :alias(1))]),
   ]
 
   expect follow_aliases(tokens, 0, each(ModeSet.empty(), ModeSet.of([0]))) == [0, 2, 1]
@@ -27,7 +27,7 @@ test "an alias follows its target's override" {
 }
 
 test "a cycle leaves out the aliases that only lead to it" {
-  tokens = [1, 2, 1, 3].map(target => token([rule([], :alias(target))]))
+  tokens = [1, 2, 1, 3].map(target => variable([rule([], :alias(target))]))
   expect check_circles(tokens, 0, ModeSet.empty()) fails Cycle { chain: [1, 2, 1], .. }
   expect check_circles(tokens, 3, ModeSet.empty()) fails Cycle { chain: [3, 3], .. }
 }

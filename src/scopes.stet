@@ -9,6 +9,7 @@ import ./design { Design }
 import ./effects { is_alike }
 import ./meaning { definition }
 import ./mode_set { AnyModes, ModeSet, are_compatible, is_subset }
+import ./resolve { VariableId }
 import ./selectors as by_token { Selectors, fires, is_selector }
 import ./trigger as one_mode { Selector, is_on }
 
@@ -47,7 +48,7 @@ pub spec fn wins(scope: Scope, scopes: [Scope], matching: [Size], path: [List<Si
 // Whether the scope that wins has the right definition, or else the element can inherit.
 pub spec fn is_right_on(
   design: Design,
-  token: Size,
+  id: VariableId,
   scopes: [Scope],
   matching: [Size],
   path: [List<Size>],
@@ -56,20 +57,20 @@ pub spec fn is_right_on(
   active = matching + modes_on(path)
   (every scope in scopes {
     if wins(scope, scopes, matching, path) {
-      definition(design.tokens, token, scope.selector.modes.modes)
-        == definition(design.tokens, token, active)
+      definition(design.tokens, id, scope.selector.modes.modes)
+        == definition(design.tokens, id, active)
     }
   })
     and ((any scope in scopes { matches(scope, matching, path) })
       or (path.size > 1
-        and is_alike(design.tokens, token, matching + modes_on(path[..path.size - 1]), active)))
+        and is_alike(design.tokens, id, matching + modes_on(path[..path.size - 1]), active)))
 }
 
-pub spec fn are_right(design: Design, token: Size, scopes: [Scope]) -> Bool {
+pub spec fn are_right(design: Design, id: VariableId, scopes: [Scope]) -> Bool {
   opaque
   every page: AnyPage {
     if page.path.size > 0 and is_possible(design, page.matching, modes_on(page.path)) {
-      is_right_on(design, token, scopes, page.matching, page.path)
+      is_right_on(design, id, scopes, page.matching, page.path)
     }
   }
 }
@@ -77,11 +78,11 @@ pub spec fn are_right(design: Design, token: Size, scopes: [Scope]) -> Bool {
 // Lets a claim range over paths of any length.
 spec data AnyPage { matching: List<Size>, path: List<List<Size>> }
 
-pub fn scopes_of(design: Design, token: Size) -> List<Scope> {
-  proved require design.has_every_cause(), token < design.tokens.size
-  claim are_right(design, token, result)
+pub fn scopes_of(design: Design, id: VariableId) -> List<Scope> {
+  proved require design.has_every_cause(), id < design.tokens.size
+  claim are_right(design, id, result)
 
-  selectors = by_token.selectors_of(design, token)
+  selectors = by_token.selectors_of(design, id)
   var scopes = List<Scope>()
   for selector, triggers in selectors {
     spec earlier = scopes
@@ -95,9 +96,9 @@ pub fn scopes_of(design: Design, token: Size) -> List<Scope> {
     }
   }
 
-  proof all_variants_suffice(design, token, selectors, scopes)
-  drop_needless(edit scopes, design, token, proof_only(selectors))
-  proof scopes_are_right(design, token, selectors, scopes)
+  proof all_variants_suffice(design, id, selectors, scopes)
+  drop_needless(edit scopes, design, id, proof_only(selectors))
+  proof scopes_are_right(design, id, selectors, scopes)
   scopes
 }
 
@@ -168,29 +169,29 @@ fn Scope.is_combined(self) -> Bool { @selector.modes.union(@queried).modes.size 
 fn drop_needless(
   edit scopes: List<Scope>,
   design: Design,
-  token: Size,
+  id: VariableId,
   selectors: ProofOnly<Selectors>,
 ) {
-  proved require token < design.tokens.size, suffice(design, token, selectors, scopes)
-  claim suffice(design, token, selectors, scopes)
+  proved require id < design.tokens.size, suffice(design, id, selectors, scopes)
+  claim suffice(design, id, selectors, scopes)
 
   // The weakest come first, since a block may be there just to undo one that's left out.
   for scope in scopes.filter(each => each.is_for_root() and each.is_combined()).sorted() {
-    if scopes.any(rival => scope.corrects(rival, scopes, design, token)) { continue }
+    if scopes.any(rival => scope.corrects(rival, scopes, design, id)) { continue }
     spec earlier = scopes
     scopes.retain(other => other != scope)
-    proof needless_can_go(design, token, selectors, earlier, scopes, scope)
+    proof needless_can_go(design, id, selectors, earlier, scopes, scope)
   }
 }
 
 // Whether the rival would be a wrong winner on the root element, without this scope. Only one
 // that's for the root can be, since the strongest with a trigger is always right. And if it would
 // win anywhere, it does so where just what the two ask for is on.
-fn Scope.corrects(self, rival: Scope, scopes: [Scope], design: Design, token: Size) -> Bool {
-  claim result or is_harmless(design, token, scopes, self, rival)
+fn Scope.corrects(self, rival: Scope, scopes: [Scope], design: Design, id: VariableId) -> Bool {
+  claim result or is_harmless(design, id, scopes, self, rival)
 
   if not rival.is_for_root() or rival.selector >= @selector { return false }
-  variable = design.tokens[token]
+  variable = design.tokens[id]
   modes = @selector.modes
   others = rival.selector.modes
   if variable.rule_in(others).value == variable.rule_in(modes).value { return false }

@@ -9,6 +9,7 @@ import ./design { Design }
 import ./effects { is_alike }
 import ./meaning { definition }
 import ./mode_set { AnyModes, ModeSet, all_but, are_compatible, is_subset }
+import ./resolve { VariableId }
 import ./trigger as one_mode { Selector, is_on, selectors_for }
 
 // Each selector that declares a token, with its triggers.
@@ -31,7 +32,7 @@ pub spec fn wins(selectors: Selectors, selector: Selector, trigger: Size, active
 // Whether the selector that wins has the right definition, or else the trigger changes nothing.
 spec fn is_right_in(
   design: Design,
-  token: Size,
+  id: VariableId,
   selectors: Selectors,
   trigger: Size,
   active: [Size],
@@ -39,19 +40,18 @@ spec fn is_right_in(
   opaque
   (every selector: Selector {
     if wins(selectors, selector, trigger, active) {
-      definition(design.tokens, token, selector.modes.modes)
-        == definition(design.tokens, token, active)
+      definition(design.tokens, id, selector.modes.modes) == definition(design.tokens, id, active)
     }
   })
-    and (is_alike(design.tokens, token, all_but(active, trigger), active)
+    and (is_alike(design.tokens, id, all_but(active, trigger), active)
       or any selector: Selector { fires(selectors, selector, trigger, active) })
 }
 
-spec fn is_right_for(design: Design, token: Size, selectors: Selectors, trigger: Size) -> Bool {
+spec fn is_right_for(design: Design, id: VariableId, selectors: Selectors, trigger: Size) -> Bool {
   opaque
   every active: AnyModes {
     if active.modes.has(trigger) and are_compatible(active.modes, design.exclusive) {
-      is_right_in(design, token, selectors, trigger, active.modes)
+      is_right_in(design, id, selectors, trigger, active.modes)
     }
   }
 }
@@ -65,21 +65,21 @@ pub spec fn is_selector(selector: Selector, triggers: [Size]) -> Bool {
   }
 }
 
-pub spec fn are_right(design: Design, token: Size, selectors: Selectors) -> Bool {
+pub spec fn are_right(design: Design, id: VariableId, selectors: Selectors) -> Bool {
   opaque
   (any selector, _ in selectors { selector.modes.modes.size == 0 })
     and (every selector, triggers in selectors { is_selector(selector, triggers) })
-    and every trigger: Size { is_right_for(design, token, selectors, trigger) }
+    and every trigger: Size { is_right_for(design, id, selectors, trigger) }
 }
 
-pub fn selectors_of(design: Design, token: Size) -> Selectors {
-  proved require design.has_every_cause(), token < design.tokens.size
-  claim are_right(design, token, result)
+pub fn selectors_of(design: Design, id: VariableId) -> Selectors {
+  proved require design.has_every_cause(), id < design.tokens.size
+  claim are_right(design, id, result)
 
   base = Selector { rank: ModeSet.empty(), modes: ModeSet.empty() }
   var selectors: Selectors = Map()
   selectors[base] = []
-  relevant = modes_in(design.causes[token])
+  relevant = modes_in(design.causes[id])
   for at, trigger in relevant.modes {
     invariant every selector: Selector {
       every other: Size {
@@ -87,20 +87,20 @@ pub fn selectors_of(design: Design, token: Size) -> Selectors {
       }
     }
 
-    invariant every done in relevant.modes[..at] { is_right_for(design, token, selectors, done) }
+    invariant every done in relevant.modes[..at] { is_right_for(design, id, selectors, done) }
 
     spec earlier = selectors
-    declared = selectors_for(design, token, trigger)
+    declared = selectors_for(design, id, trigger)
     add_trigger(edit selectors, trigger, declared)
     prove not relevant.modes[..at].has(trigger)
-    proof becomes_right(design, token, selectors, trigger, declared)
-    prove every done in relevant.modes[..at] { is_right_for(design, token, selectors, done) } by {
-      stays_right(design, token, earlier, selectors, done)
+    proof becomes_right(design, id, selectors, trigger, declared)
+    prove every done in relevant.modes[..at] { is_right_for(design, id, selectors, done) } by {
+      stays_right(design, id, earlier, selectors, done)
     }
   }
 
-  prove every trigger: Size { is_right_for(design, token, selectors, trigger) } by {
-    if not relevant.has(trigger) { irrelevant_is_right(design, token, selectors, trigger) }
+  prove every trigger: Size { is_right_for(design, id, selectors, trigger) } by {
+    if not relevant.has(trigger) { irrelevant_is_right(design, id, selectors, trigger) }
   }
 
   selectors

@@ -5,7 +5,7 @@ import ./design { Design }
 import ./effects as by_trigger { effects_of, is_alike }
 import ./meaning { definition }
 import ./mode_set { AnyModes, ModeSet, all_but, are_compatible, includes_any, is_subset }
-import ./resolve { Token }
+import ./resolve { Token, VariableId }
 
 // Declares the token where these modes are on, as it's defined there. Its rank is the modes of
 // that definition's rule, so it beats a weaker rule's selector however many modes that asks for.
@@ -32,7 +32,7 @@ pub spec fn ranks_first(selector: Selector, selectors: [Selector], active: [Size
 // Whether the selector that ranks first is right, or else the trigger changes nothing.
 pub spec fn is_served(
   tokens: [Token],
-  token: Size,
+  id: VariableId,
   trigger: Size,
   selectors: [Selector],
   active: [Size],
@@ -40,16 +40,21 @@ pub spec fn is_served(
   opaque
   (every selector in selectors {
     if ranks_first(selector, selectors, active) {
-      definition(tokens, token, selector.modes.modes) == definition(tokens, token, active)
+      definition(tokens, id, selector.modes.modes) == definition(tokens, id, active)
     }
-  }) and (any_is_on(selectors, active) or is_alike(tokens, token, all_but(active, trigger), active))
+  }) and (any_is_on(selectors, active) or is_alike(tokens, id, all_but(active, trigger), active))
 }
 
-pub spec fn serves_all(design: Design, token: Size, trigger: Size, selectors: [Selector]) -> Bool {
+pub spec fn serves_all(
+  design: Design,
+  id: VariableId,
+  trigger: Size,
+  selectors: [Selector],
+) -> Bool {
   opaque
   every active: AnyModes {
     if active.modes.has(trigger) and are_compatible(active.modes, design.exclusive) {
-      is_served(design.tokens, token, trigger, selectors, active.modes)
+      is_served(design.tokens, id, trigger, selectors, active.modes)
     }
   }
 }
@@ -57,13 +62,13 @@ pub spec fn serves_all(design: Design, token: Size, trigger: Size, selectors: [S
 // Goes through the token's rules from the weakest up, and gives one selector to each that would be
 // wrong somewhere so far. That can't affect where a weaker rule wins, since it asks for all of its
 // own rule's modes. So a trigger needs at most one selector for each rule and each anchor.
-pub fn selectors_for(design: Design, token: Size, trigger: Size) -> List<Selector> {
-  proved require design.has_every_cause(), token < design.tokens.size
+pub fn selectors_for(design: Design, id: VariableId, trigger: Size) -> List<Selector> {
+  proved require design.has_every_cause(), id < design.tokens.size
   claim every selector in result { selector.modes.modes.size > 0 }
-  claim serves_all(design, token, trigger, result)
+  claim serves_all(design, id, trigger, result)
 
-  variable = design.tokens[token]
-  effects = effects_of(design, token, trigger)
+  variable = design.tokens[id]
+  effects = effects_of(design, id, trigger)
   spec job = Job { rules: variable.rules, exclusive: design.exclusive, trigger, effects }
   ranks = variable.rules.map(rule => rule.modes).sorted()
   var selectors = own_selectors(variable, design.exclusive, trigger, effects)
@@ -85,7 +90,7 @@ pub fn selectors_for(design: Design, token: Size, trigger: Size) -> List<Selecto
     prove ranks[..at + 1] == ranks[..at] + [rank]
   }
 
-  proof finishes(design, token, job, ranks, selectors)
+  proof finishes(design, id, job, ranks, selectors)
   selectors
 }
 

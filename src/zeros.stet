@@ -5,58 +5,63 @@ part proofs/zeros
 import ./causes { covers_all, has_value }
 import ./meaning { definition, intended, targets_in }
 import ./mode_set { AnyModes, ModeSet, are_compatible, is_subset }
-import ./resolve { Token, follow_aliases, is_whole_chain }
+import ./resolve { Token, VariableId, follow_aliases, is_whole_chain }
 import ./syntax { lacks_unit }
 
 // When the active modes are on, the token's formula refers to the first of a chain of aliases that
 // ends at a zero without a unit.
-pub data Zero { token: Size, active: ModeSet, aliases: List<Size> }
+pub data Zero { variable_id: VariableId, active: ModeSet, aliases: List<VariableId> }
 
 // However a number is spelled, it ends with a digit unless it has a unit.
-spec fn is_bare(tokens: [Token], token: Size, active: [Size]) -> Bool {
-  intended(tokens, token, active) is some(text) and text.last() is some(byte) and '0' <= byte <= '9'
+spec fn is_bare(tokens: [Token], id: VariableId, active: [Size]) -> Bool {
+  intended(tokens, id, active) is some(text) and text.last() is some(byte) and '0' <= byte <= '9'
 }
 
-spec fn is_formula(tokens: [Token], token: Size, active: [Size]) -> Bool {
-  definition(tokens, token, active) is some(:formula(_, _))
+spec fn is_formula(tokens: [Token], id: VariableId, active: [Size]) -> Bool {
+  definition(tokens, id, active) is some(:formula(_, _))
 }
 
 // Whether the token is a size's formula, and one of its references resolves to a bare number.
-pub spec fn gets_zero(tokens: [Token], token: Size, active: [Size]) -> Bool {
-  token < tokens.size
-    and tokens[token].kind == :size
-    and is_formula(tokens, token, active)
-    and any target in targets_in(tokens, token, active) { is_bare(tokens, target, active) }
+pub spec fn gets_zero(tokens: [Token], id: VariableId, active: [Size]) -> Bool {
+  id < tokens.size
+    and tokens[id].kind == :size
+    and is_formula(tokens, id, active)
+    and any target in targets_in(tokens, id, active) { is_bare(tokens, target, active) }
 }
 
 pub spec fn has_no_zero(tokens: [Token], exclusive: [ModeSet]) -> Bool {
   opaque
   every active: AnyModes {
-    every token: Size {
-      not are_compatible(active.modes, exclusive) or not gets_zero(tokens, token, active.modes)
+    every id: VariableId {
+      not are_compatible(active.modes, exclusive) or not gets_zero(tokens, id, active.modes)
     }
   }
 }
 
 // Whether the token's formula gets a zero through these aliases.
-pub spec fn is_real_in(tokens: [Token], token: Size, active: [Size], aliases: [Size]) -> Bool {
+pub spec fn is_real_in(
+  tokens: [Token],
+  id: VariableId,
+  active: [Size],
+  aliases: [VariableId],
+) -> Bool {
   aliases.first() is some(target)
-    and gets_zero(tokens, token, active)
-    and targets_in(tokens, token, active).has(target)
+    and gets_zero(tokens, id, active)
+    and targets_in(tokens, id, active).has(target)
     and is_whole_chain(tokens, target, active, aliases)
     and is_bare(tokens, target, active)
 }
 
 pub spec fn is_real(tokens: [Token], zero: Zero) -> Bool {
-  is_real_in(tokens, zero.token, zero.active.modes, zero.aliases)
+  is_real_in(tokens, zero.variable_id, zero.active.modes, zero.aliases)
 }
 
 // Whether it takes all of these modes for any formula to be given a zero.
 pub spec fn has_no_zero_in_part(tokens: [Token], active: ModeSet) -> Bool {
   opaque
   every fewer: ModeSet {
-    every token: Size {
-      if is_subset(fewer.modes, active.modes) and gets_zero(tokens, token, fewer.modes) {
+    every id: VariableId {
+      if is_subset(fewer.modes, active.modes) and gets_zero(tokens, id, fewer.modes) {
         fewer == active
       }
     }
@@ -79,24 +84,24 @@ pub fn weakest_zero(
   }
 
   var weakest: Zero? = none
-  for at, token in tokens {
+  for id, variable in tokens {
     invariant if weakest is some(zero) {
       are_compatible(zero.active.modes, exclusive) and is_real(tokens, zero)
     }
 
-    invariant none_is_weaker(tokens, causes, at, weakest)
+    invariant none_is_weaker(tokens, causes, id, weakest)
 
-    if token.kind != :size { continue }
-    own = causes[at]
+    if variable.kind != :size { continue }
+    own = causes[id]
     for cause in own {
-      invariant none_is_weaker(tokens, causes, at, weakest)
+      invariant none_is_weaker(tokens, causes, id, weakest)
 
-      invariant every other in own { _rest.has(other) or is_no_weaker(tokens, at, other, weakest) }
+      invariant every other in own { _rest.has(other) or is_no_weaker(tokens, id, other, weakest) }
 
       if weakest is some(found) and found.active <= cause { continue }
-      if zero_in(tokens, at, cause) is some(zero) {
+      if zero_in(tokens, id, cause) is some(zero) {
         // The zeros that were found before are no weaker than this one.
-        proof bound_can_fall(tokens, causes, at, weakest, zero)
+        proof bound_can_fall(tokens, causes, id, weakest, zero)
         weakest = zero
       }
     }
@@ -106,22 +111,24 @@ pub fn weakest_zero(
   weakest
 }
 
-fn zero_in(tokens: [Token], token: Size, active: ModeSet) -> Zero? {
-  proved require token < tokens.size, tokens[token].kind == :size
-  proved require intended(tokens, token, active.modes) is not none
+fn zero_in(tokens: [Token], id: VariableId, active: ModeSet) -> Zero? {
+  proved require id < tokens.size, tokens[id].kind == :size
+  proved require intended(tokens, id, active.modes) is not none
   claim if result is some(zero) {
     zero.active == active and is_real(tokens, zero)
   } else {
-    not gets_zero(tokens, token, active.modes)
+    not gets_zero(tokens, id, active.modes)
   }
 
-  :formula(_, targets) = tokens[token].rule_in(active).value else return none
-  proof meaning.references_follow(tokens, token, active.modes)
+  :formula(_, targets) = tokens[id].rule_in(active).value else return none
+  proof meaning.references_follow(tokens, id, active.modes)
   for target in targets {
     aliases = follow_aliases(tokens, target, active)
     proof only_a_literal_is_bare(tokens, target, active.modes, aliases)
     last = tokens[aliases[aliases.size - 1]].rule_in(active).value
-    if last is :literal(text) and lacks_unit(text.bytes) { return Zero { token, active, aliases } }
+    if last is :literal(text) and lacks_unit(text.bytes) {
+      return Zero { variable_id: id, active, aliases }
+    }
   }
 
   none

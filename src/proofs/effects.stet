@@ -4,36 +4,41 @@ import ../causes as search { has_value, same_modes_agree }
 import ../probes { agree_at, cause_at, cause_is_known, only_the_cause_matters, probe_between }
 import ../terms { Step }
 
-spec fn all_inherit(design: Design, token: Size, trigger: Size, inherited: Set<ModeSet>) -> Bool {
+spec fn all_inherit(
+  design: Design,
+  id: VariableId,
+  trigger: Size,
+  inherited: Set<ModeSet>,
+) -> Bool {
   every active in inherited {
-    is_alike(design.tokens, token, all_but(active.modes, trigger), active.modes)
+    is_alike(design.tokens, id, all_but(active.modes, trigger), active.modes)
   }
 }
 
 spec fn is_tried_with(
   design: Design,
-  token: Size,
+  id: VariableId,
   trigger: Size,
   effects: [ModeSet],
   cause: ModeSet,
   other: ModeSet,
 ) -> Bool {
   other.has(trigger) or any both: ModeSet {
-    both.is_union_of(cause, other) and is_noticed(design, token, trigger, effects, both.modes)
+    both.is_union_of(cause, other) and is_noticed(design, id, trigger, effects, both.modes)
   }
 }
 
 spec fn is_tried(
   design: Design,
-  token: Size,
+  id: VariableId,
   trigger: Size,
   effects: [ModeSet],
   cause: ModeSet,
 ) -> Bool {
   opaque
-  token < design.causes.size
-    and (includes_any(cause.modes, effects) or every other in design.causes[token] {
-      is_tried_with(design, token, trigger, effects, cause, other)
+  id < design.causes.size
+    and (includes_any(cause.modes, effects) or every other in design.causes[id] {
+      is_tried_with(design, id, trigger, effects, cause, other)
     })
 }
 
@@ -41,7 +46,7 @@ spec fn is_tried(
 // with the trigger and without it.
 proof fn union_agrees(
   design: Design,
-  token: Size,
+  id: VariableId,
   trigger: Size,
   effects: [ModeSet],
   active: [Size],
@@ -50,27 +55,27 @@ proof fn union_agrees(
 ) {
   spec outer = all_but(active, trigger)
 
-  require design.has_every_cause(), token < design.tokens.size
+  require design.has_every_cause(), id < design.tokens.size
   require are_compatible(active, design.exclusive), not includes_any(active, effects)
-  require is_noticed(design, token, trigger, effects, both), is_subset(both, active)
-  require is_subset(cause_at(design.tokens, token, active, probe), both)
-  require is_subset(cause_at(design.tokens, token, outer, probe), both)
+  require is_noticed(design, id, trigger, effects, both), is_subset(both, active)
+  require is_subset(cause_at(design.tokens, id, active, probe), both)
+  require is_subset(cause_at(design.tokens, id, outer, probe), both)
 
-  claim agree_at(design.tokens, token, outer, active, probe)
+  claim agree_at(design.tokens, id, outer, active, probe)
 
-  (tokens, exclusive, causes) = (design.tokens, design.exclusive, design.causes[token])
+  (tokens, exclusive, causes) = (design.tokens, design.exclusive, design.causes[id])
   fewer = all_but(both, trigger)
   prove not includes_any(both, effects)
 
   // The planner compared the two values there.
-  prove is_alike(tokens, token, fewer, both)
-  only_the_cause_matters(tokens, token, exclusive, causes, active, both, probe)
-  only_the_cause_matters(tokens, token, exclusive, causes, outer, fewer, probe)
+  prove is_alike(tokens, id, fewer, both)
+  only_the_cause_matters(tokens, id, exclusive, causes, active, both, probe)
+  only_the_cause_matters(tokens, id, exclusive, causes, outer, fewer, probe)
 }
 
 proof fn probe_agrees(
   design: Design,
-  token: Size,
+  id: VariableId,
   trigger: Size,
   effects: [ModeSet],
   active: [Size],
@@ -79,77 +84,77 @@ proof fn probe_agrees(
 ) {
   spec outer = all_but(active, trigger)
 
-  require design.has_every_cause(), token < design.tokens.size
+  require design.has_every_cause(), id < design.tokens.size
   require are_compatible(active, design.exclusive), not includes_any(active, effects)
-  require not cause.has(trigger) or is_tried(design, token, trigger, effects, cause)
-  require cause.has_just(cause_at(design.tokens, token, active, probe))
+  require not cause.has(trigger) or is_tried(design, id, trigger, effects, cause)
+  require cause.has_just(cause_at(design.tokens, id, active, probe))
 
-  claim agree_at(design.tokens, token, outer, active, probe)
+  claim agree_at(design.tokens, id, outer, active, probe)
 
-  (tokens, exclusive, causes) = (design.tokens, design.exclusive, design.causes[token])
+  (tokens, exclusive, causes) = (design.tokens, design.exclusive, design.causes[id])
   if not cause.has(trigger) {
-    only_the_cause_matters(tokens, token, exclusive, causes, active, outer, probe)
-  } else if not agree_at(tokens, token, outer, active, probe) {
+    only_the_cause_matters(tokens, id, exclusive, causes, active, outer, probe)
+  } else if not agree_at(tokens, id, outer, active, probe) {
     prove not includes_any(cause.modes, effects)
-    cause_is_known(tokens, token, exclusive, causes, outer, probe)
-    prove every other in causes { not other.has_just(cause_at(tokens, token, outer, probe)) } by {
+    cause_is_known(tokens, id, exclusive, causes, outer, probe)
+    prove every other in causes { not other.has_just(cause_at(tokens, id, outer, probe)) } by {
       prove is_subset(other.modes, outer)
       prove is_subset(other.modes, active) and not other.has(trigger)
-      prove is_tried_with(design, token, trigger, effects, cause, other)
+      prove is_tried_with(design, id, trigger, effects, cause, other)
       prove every both: ModeSet {
         not (both.is_union_of(cause, other)
-          and is_noticed(design, token, trigger, effects, both.modes))
+          and is_noticed(design, id, trigger, effects, both.modes))
       } by {
         prove is_subset(both.modes, active)
-        prove is_subset(cause_at(tokens, token, outer, probe), both.modes)
-        union_agrees(design, token, trigger, effects, active, both.modes, probe)
+        prove is_subset(cause_at(tokens, id, outer, probe), both.modes)
+        union_agrees(design, id, trigger, effects, active, both.modes, probe)
       }
     }
   }
 }
 
-spec fn all_are_tried(design: Design, token: Size, trigger: Size, effects: [ModeSet]) -> Bool {
-  design.has_every_cause() and token < design.tokens.size and every cause in design.causes[token] {
-    not cause.has(trigger) or is_tried(design, token, trigger, effects, cause)
+spec fn all_are_tried(design: Design, id: VariableId, trigger: Size, effects: [ModeSet]) -> Bool {
+  design.has_every_cause() and id < design.tokens.size and every cause in design.causes[id] {
+    not cause.has(trigger) or is_tried(design, id, trigger, effects, cause)
   }
 }
 
 proof fn can_inherit_elsewhere(
   design: Design,
-  token: Size,
+  id: VariableId,
   trigger: Size,
   effects: [ModeSet],
   active: [Size],
 ) {
-  require all_are_tried(design, token, trigger, effects)
+  require all_are_tried(design, id, trigger, effects)
   require are_compatible(active, design.exclusive), not includes_any(active, effects)
-  claim is_alike(design.tokens, token, all_but(active, trigger), active)
+  claim is_alike(design.tokens, id, all_but(active, trigger), active)
 
-  (tokens, exclusive, causes) = (design.tokens, design.exclusive, design.causes[token])
+  (tokens, exclusive, causes) = (design.tokens, design.exclusive, design.causes[id])
 
   // If the two values differed, this probe would tell them apart.
   outer = all_but(active, trigger)
-  probe = probe_between(tokens, token, outer, active)
-  cause_is_known(tokens, token, exclusive, causes, active, probe)
+  probe = probe_between(tokens, id, outer, active)
+  cause_is_known(tokens, id, exclusive, causes, active, probe)
   prove every cause in causes {
-    if cause.has_just(cause_at(tokens, token, active, probe)) {
-      agree_at(tokens, token, outer, active, probe)
+    if cause.has_just(cause_at(tokens, id, active, probe)) {
+      agree_at(tokens, id, outer, active, probe)
     }
   } by {
-    probe_agrees(design, token, trigger, effects, active, cause, probe)
+    probe_agrees(design, id, trigger, effects, active, cause, probe)
   }
 
   mode_set.subset_is_compatible(outer, active, exclusive)
-  has_value(tokens, token, exclusive, causes, active)
+  has_value(tokens, id, exclusive, causes, active)
 }
 
-proof fn none_is_missed(design: Design, token: Size, trigger: Size, effects: [ModeSet]) {
-  require all_are_tried(design, token, trigger, effects)
-  claim are_all_effects(design, token, trigger, effects)
+proof fn none_is_missed(design: Design, id: VariableId, trigger: Size, effects: [ModeSet]) {
+  require all_are_tried(design, id, trigger, effects)
+  claim are_all_effects(design, id, trigger, effects)
 
-  prove every active: AnyModes { is_noticed(design, token, trigger, effects, active.modes) } by {
+  prove every active: AnyModes { is_noticed(design, id, trigger, effects, active.modes) } by {
     if are_compatible(active.modes, design.exclusive) and not includes_any(active.modes, effects) {
-      can_inherit_elsewhere(design, token, trigger, effects, active.modes)
+      can_inherit_elsewhere(design, id, trigger, effects, active.modes)
     }
   }
 }

@@ -1,13 +1,19 @@
 part of meaning
 
 // A depth that's enough gives the same text as any greater one.
-pub proof fn depth_is_ignored(tokens: [Token], token: Size, active: [Size], depth: Int, more: Int) {
-  require ends_within(tokens, token, active, depth), depth <= more
+pub proof fn depth_is_ignored(
+  tokens: [Token],
+  id: VariableId,
+  active: [Size],
+  depth: Int,
+  more: Int,
+) {
+  require ends_within(tokens, id, active, depth), depth <= more
   decreases max(depth, 0)
-  claim ends_within(tokens, token, active, more)
-  claim text_within(tokens, token, active, more) == text_within(tokens, token, active, depth)
+  claim ends_within(tokens, id, active, more)
+  claim text_within(tokens, id, active, more) == text_within(tokens, id, active, depth)
 
-  targets = targets_in(tokens, token, active)
+  targets = targets_in(tokens, id, active)
   prove every target in targets {
     ends_within(tokens, target, active, more - 1)
       and text_within(tokens, target, active, more - 1)
@@ -22,19 +28,19 @@ pub proof fn only_definitions_matter(
   active: [Size],
   others: [Token],
   modes: [Size],
-  token: Size,
+  id: VariableId,
   depth: Int,
 ) {
-  require every at: Size {
-    definition(tokens, at, active) == definition(others, at, modes)
+  require every each: VariableId {
+    definition(tokens, each, active) == definition(others, each, modes)
   }
 
   decreases max(depth, 0)
-  claim ends_within(tokens, token, active, depth) == ends_within(others, token, modes, depth)
-  claim text_within(tokens, token, active, depth) == text_within(others, token, modes, depth)
+  claim ends_within(tokens, id, active, depth) == ends_within(others, id, modes, depth)
+  claim text_within(tokens, id, active, depth) == text_within(others, id, modes, depth)
 
   if depth <= 0 { return }
-  targets = targets_in(tokens, token, active)
+  targets = targets_in(tokens, id, active)
   prove every target in targets {
     ends_within(tokens, target, active, depth - 1) == ends_within(others, target, modes, depth - 1)
       and text_within(tokens, target, active, depth - 1)

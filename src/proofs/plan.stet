@@ -14,14 +14,14 @@ spec fn is_planned(
   scope: Scope,
   declaration: Declaration,
 ) -> Bool {
-  declaration.token < plans.size
-    and plans[declaration.token].has(scope)
-    and definition(design.tokens, declaration.token, scope.selector.modes.modes)
+  declaration.variable_id < plans.size
+    and plans[declaration.variable_id].has(scope)
+    and definition(design.tokens, declaration.variable_id, scope.selector.modes.modes)
       == declaration.value
 }
 
-spec fn has_token(declarations: [Declaration], token: Int) -> Bool {
-  any declaration in declarations { declaration.token == token }
+spec fn has_token(declarations: [Declaration], id: Int) -> Bool {
+  any declaration in declarations { declaration.variable_id == id }
 }
 
 spec fn groups_are_planned(design: Design, plans: [List<Scope>], groups: Groups) -> Bool {
@@ -30,20 +30,18 @@ spec fn groups_are_planned(design: Design, plans: [List<Scope>], groups: Groups)
   }
 }
 
-spec fn is_grouped(groups: Groups, token: Int, scope: Scope) -> Bool {
-  groups.get(scope) is some(declarations) and has_token(declarations, token)
+spec fn is_grouped(groups: Groups, id: Int, scope: Scope) -> Bool {
+  groups.get(scope) is some(declarations) and has_token(declarations, id)
 }
 
 spec fn all_are_grouped(plans: [List<Scope>], groups: Groups) -> Bool {
-  every token, scopes in plans {
-    every scope in scopes { is_grouped(groups, token, scope) }
+  every id, scopes in plans {
+    every scope in scopes { is_grouped(groups, id, scope) }
   }
 }
 
-spec fn is_in_block(blocks: [Block], token: Int, scope: Scope) -> Bool {
-  any block in blocks {
-    block.scope == scope and has_token(block.declarations, token)
-  }
+spec fn is_in_block(blocks: [Block], id: Int, scope: Scope) -> Bool {
+  any block in blocks { block.scope == scope and has_token(block.declarations, id) }
 }
 
 spec fn is_weakest_first(blocks: [Block]) -> Bool {
@@ -71,27 +69,32 @@ spec fn carries_out(design: Design, plans: [List<Scope>], blocks: [Block]) -> Bo
   opaque
   design.has_every_cause()
     and plans.size == design.tokens.size
-    and (every token in 0..design.tokens.size { are_right(design, token, plans[token]) })
+    and (every id in 0..design.tokens.size { are_right(design, id, plans[id]) })
     and is_weakest_first(blocks)
     and blocks_are_planned(design, plans, blocks)
-    and every token, scopes in plans {
-      every scope in scopes { is_in_block(blocks, token, scope) }
+    and every id, scopes in plans {
+      every scope in scopes { is_in_block(blocks, id, scope) }
     }
 }
 
-proof fn strongest_block_wins(blocks: [Block], matching: [Size], path: [List<Size>], token: Size) {
+proof fn strongest_block_wins(
+  blocks: [Block],
+  matching: [Size],
+  path: [List<Size>],
+  id: VariableId,
+) {
   require is_weakest_first(blocks)
   decreases blocks.size
-  claim if winning_block(blocks, matching, path, token) is some(winner) {
-    blocks.has(winner) and sets(winner, matching, path, token) and every block in blocks {
-      if sets(block, matching, path, token) { block.scope.selector <= winner.scope.selector }
+  claim if winning_block(blocks, matching, path, id) is some(winner) {
+    blocks.has(winner) and sets(winner, matching, path, id) and every block in blocks {
+      if sets(block, matching, path, id) { block.scope.selector <= winner.scope.selector }
     }
   } else {
-    every block in blocks { not sets(block, matching, path, token) }
+    every block in blocks { not sets(block, matching, path, id) }
   }
 
   if blocks.last() is some(last) {
-    strongest_block_wins(blocks[..blocks.size - 1], matching, path, token)
+    strongest_block_wins(blocks[..blocks.size - 1], matching, path, id)
   }
 }
 
@@ -102,37 +105,37 @@ proof fn element_is_right(
   blocks: [Block],
   matching: [Size],
   path: [List<Size>],
-  token: Size,
+  id: VariableId,
 ) {
   spec active = matching + modes_on(path)
 
-  require carries_out(design, plans, blocks), token < design.tokens.size
+  require carries_out(design, plans, blocks), id < design.tokens.size
   require path.size > 0, is_possible(design, matching, modes_on(path))
 
-  claim if declared_on(blocks, matching, path, token) is some(value) {
-    definition(design.tokens, token, active) == value
+  claim if declared_on(blocks, matching, path, id) is some(value) {
+    definition(design.tokens, id, active) == value
   } else {
     path.size > 1
-      and is_alike(design.tokens, token, matching + modes_on(path[..path.size - 1]), active)
+      and is_alike(design.tokens, id, matching + modes_on(path[..path.size - 1]), active)
   }
 
-  by_token.right_anywhere(design, token, plans[token], matching, path)
+  by_token.right_anywhere(design, id, plans[id], matching, path)
 
   // Each of the token's scopes that matches has a block that sets it.
-  prove every scope in plans[token] {
+  prove every scope in plans[id] {
     if matches(scope, matching, path) {
-      any block in blocks { block.scope == scope and sets(block, matching, path, token) }
+      any block in blocks { block.scope == scope and sets(block, matching, path, id) }
     }
   } by {
-    prove is_in_block(blocks, token, scope)
+    prove is_in_block(blocks, id, scope)
   }
 
-  strongest_block_wins(blocks, matching, path, token)
-  if winning_block(blocks, matching, path, token) is some(winner) {
-    prove declared_in(winner, token)
-      == definition(design.tokens, token, winner.scope.selector.modes.modes)
-    prove plans[token].has(winner.scope)
-    prove by_token.wins(winner.scope, plans[token], matching, path)
+  strongest_block_wins(blocks, matching, path, id)
+  if winning_block(blocks, matching, path, id) is some(winner) {
+    prove declared_in(winner, id)
+      == definition(design.tokens, id, winner.scope.selector.modes.modes)
+    prove plans[id].has(winner.scope)
+    prove by_token.wins(winner.scope, plans[id], matching, path)
   }
 }
 
@@ -142,7 +145,7 @@ proof fn computes_intended(
   blocks: [Block],
   matching: [Size],
   path: [List<Size>],
-  token: Size,
+  id: VariableId,
   left: Size,
 ) {
   spec active = matching + modes_on(path)
@@ -150,19 +153,19 @@ proof fn computes_intended(
   require carries_out(design, plans, blocks),
     path.size > 0,
     is_possible(design, matching, modes_on(path))
-  require token < design.tokens.size, ends_within(design.tokens, token, active, left)
+  require id < design.tokens.size, ends_within(design.tokens, id, active, left)
   decreases (path.size, left)
 
-  claim computed(blocks, matching, path, token, design.tokens.size, left)
-    == intended(design.tokens, token, active)
+  claim computed(blocks, matching, path, id, design.tokens.size, left)
+    == intended(design.tokens, id, active)
 
   count = design.tokens.size
   prove design.has_every_cause()
-  element_is_right(design, plans, blocks, matching, path, token)
+  element_is_right(design, plans, blocks, matching, path, id)
   by_token.possible_is_declared(design, matching, modes_on(path))
-  has_value(design.tokens, token, design.exclusive, design.causes[token], active)
-  if declared_on(blocks, matching, path, token) is some(value) {
-    meaning.references_follow(design.tokens, token, active)
+  has_value(design.tokens, id, design.exclusive, design.causes[id], active)
+  if declared_on(blocks, matching, path, id) is some(value) {
+    meaning.references_follow(design.tokens, id, active)
     targets = targets_of(value)
     prove every target in targets {
       computed(blocks, matching, path, target, count, left - 1)
@@ -175,13 +178,13 @@ proof fn computes_intended(
     prove not results.any(text => text is none)
     prove results.map(text => text else []) == intended_texts(design.tokens, targets, active)
   } else {
-    computes_intended(design, plans, blocks, matching, path[..path.size - 1], token, count)
+    computes_intended(design, plans, blocks, matching, path[..path.size - 1], id, count)
   }
 }
 
 proof fn sheet_is_right(design: Design, plans: [List<Scope>], groups: Groups, blocks: [Block]) {
   require design.has_every_cause(), plans.size == design.tokens.size
-  require every token in 0..design.tokens.size { are_right(design, token, plans[token]) }
+  require every id in 0..design.tokens.size { are_right(design, id, plans[id]) }
   require groups_are_planned(design, plans, groups), all_are_grouped(plans, groups)
   require are_blocks_of(groups, blocks), is_weakest_first(blocks)
   claim gives_intended_values(design, blocks)
@@ -192,16 +195,16 @@ proof fn sheet_is_right(design: Design, plans: [List<Scope>], groups: Groups, bl
   count = design.tokens.size
   prove every matching: List<Size> {
     every path: List<List<Size>> {
-      every token in 0..count {
+      every id in 0..count {
         if path.size > 0 and is_possible(design, matching, modes_on(path)) {
-          computed(blocks, matching, path, token, count, count)
-            == intended(design.tokens, token, matching + modes_on(path))
+          computed(blocks, matching, path, id, count, count)
+            == intended(design.tokens, id, matching + modes_on(path))
         }
       }
     }
   } by {
     by_token.possible_is_declared(design, matching, modes_on(path))
-    computes_intended(design, plans, blocks, matching, path, token, count)
+    computes_intended(design, plans, blocks, matching, path, id, count)
   }
 }
 

@@ -4,14 +4,20 @@ import ../meaning {
   depth_is_ignored, ends_within, filled, intended_texts, references_follow, text_within,
 }
 
-pub proof fn circle_has_no_value(tokens: [Token], active: [Size], chain: [Size]) {
+pub proof fn circle_has_no_value(tokens: [Token], active: [Size], chain: [VariableId]) {
   require is_circle(tokens, active, chain)
   claim chain[0] < tokens.size and intended(tokens, chain[0], active) is none
 
   circle_never_ends(tokens, active, chain, 0, tokens.size)
 }
 
-proof fn circle_never_ends(tokens: [Token], active: [Size], chain: [Size], at: Int, depth: Int) {
+proof fn circle_never_ends(
+  tokens: [Token],
+  active: [Size],
+  chain: [VariableId],
+  at: Int,
+  depth: Int,
+) {
   require is_circle(tokens, active, chain), 0 <= at < chain.size - 1
   decreases max(depth, 0)
   claim not ends_within(tokens, chain[at], active, depth)
@@ -27,7 +33,7 @@ proof fn circle_never_ends(tokens: [Token], active: [Size], chain: [Size], at: I
   }
 }
 
-pub proof fn chain_is_short(tokens: [Token], active: [Size], chain: [Size], depth: Int) {
+pub proof fn chain_is_short(tokens: [Token], active: [Size], chain: [VariableId], depth: Int) {
   require chain.size > 0,
     is_chain(tokens, active, chain),
     ends_within(tokens, chain[0], active, depth)
@@ -37,42 +43,40 @@ pub proof fn chain_is_short(tokens: [Token], active: [Size], chain: [Size], dept
   if chain.size > 1 { chain_is_short(tokens, active, chain[1..], depth - 1) }
 }
 
-pub proof fn has_definition(tokens: [Token], token: Size, active: [Size]) {
-  require are_complete(tokens), token < tokens.size
-  claim definition(tokens, token, active) is some(value) and is_well_formed(value)
-  claim every target in targets_in(tokens, token, active) { target < tokens.size }
+pub proof fn has_definition(tokens: [Token], id: VariableId, active: [Size]) {
+  require are_complete(tokens), id < tokens.size
+  claim definition(tokens, id, active) is some(value) and is_well_formed(value)
+  claim every target in targets_in(tokens, id, active) { target < tokens.size }
 
-  causes.some_rule_is_strongest(tokens[token].rules, active)
+  causes.some_rule_is_strongest(tokens[id].rules, active)
 }
 
 // A chain from a cleared token only meets others, so it's no longer than their number.
-spec fn are_cleared(tokens: [Token], active: [Size], cleared: Set<Size>, depth: Int) -> Bool {
-  every token in cleared {
-    token < tokens.size and ends_within(tokens, token, active, depth)
-  }
+spec fn are_cleared(tokens: [Token], active: [Size], cleared: Set<VariableId>, depth: Int) -> Bool {
+  every id in cleared { id < tokens.size and ends_within(tokens, id, active, depth) }
 }
 
-proof fn stay_cleared(tokens: [Token], active: [Size], cleared: Set<Size>) {
+proof fn stay_cleared(tokens: [Token], active: [Size], cleared: Set<VariableId>) {
   require are_cleared(tokens, active, cleared, cleared.size)
   claim are_cleared(tokens, active, cleared, cleared.size + 1)
   claim are_cleared(tokens, active, cleared, tokens.size)
 
-  pigeonhole_in_range(cleared.keys(), token => Int(token), 0, tokens.size)
-  prove every token in cleared {
-    ends_within(tokens, token, active, cleared.size + 1)
-      and ends_within(tokens, token, active, tokens.size)
+  pigeonhole_in_range(cleared.keys(), id => Int(id), 0, tokens.size)
+  prove every id in cleared {
+    ends_within(tokens, id, active, cleared.size + 1)
+      and ends_within(tokens, id, active, tokens.size)
   } by {
-    depth_is_ignored(tokens, token, active, cleared.size, cleared.size + 1)
-    depth_is_ignored(tokens, token, active, cleared.size, tokens.size)
+    depth_is_ignored(tokens, id, active, cleared.size, cleared.size + 1)
+    depth_is_ignored(tokens, id, active, cleared.size, tokens.size)
   }
 }
 
-spec fn have_values(tokens: [Token], active: [Size], targets: [Size]) -> Bool {
+spec fn have_values(tokens: [Token], active: [Size], targets: [VariableId]) -> Bool {
   every target in targets { intended(tokens, target, active) is not none }
 }
 
-spec fn text_of(tokens: [Token], active: [Size], token: Size?) -> [u8] {
-  if token is some(at) { text_within(tokens, at, active, tokens.size) } else { [] }
+spec fn text_of(tokens: [Token], active: [Size], id: VariableId?) -> [u8] {
+  if id is some(known) { text_within(tokens, known, active, tokens.size) } else { [] }
 }
 
 spec fn unwritten(tokens: [Token], active: [Size], pending: [Rest]) -> [u8] {
@@ -82,7 +86,12 @@ spec fn unwritten(tokens: [Token], active: [Size], pending: [Rest]) -> [u8] {
 }
 
 // Each alias in a chain has the value of the literal or formula that ends it.
-pub proof fn aliases_agree(tokens: [Token], start: Size, active: [Size], chain: [Size]) {
+pub proof fn aliases_agree(
+  tokens: [Token],
+  start: VariableId,
+  active: [Size],
+  chain: [VariableId],
+) {
   require is_whole_chain(tokens, start, active, chain), intended(tokens, start, active) is not none
   decreases chain.size
   claim intended(tokens, start, active) == intended(tokens, chain[chain.size - 1], active)
@@ -93,14 +102,14 @@ pub proof fn aliases_agree(tokens: [Token], start: Size, active: [Size], chain: 
   }
 }
 
-pub proof fn kind_is_kept(tokens: [Token], token: Size, active: [Size], text: Str, depth: Int) {
-  require kinds_agree(tokens), token < tokens.size, ends_within(tokens, token, active, depth)
-  require intended(tokens, token, active) == text.bytes
+pub proof fn kind_is_kept(tokens: [Token], id: VariableId, active: [Size], text: Str, depth: Int) {
+  require kinds_agree(tokens), id < tokens.size, ends_within(tokens, id, active, depth)
+  require intended(tokens, id, active) == text.bytes
   decreases max(depth, 0)
-  claim is_of_kind(tokens, active, text, tokens[token].kind)
+  claim is_of_kind(tokens, active, text, tokens[id].kind)
 
-  meaning.alias_follows(tokens, token, active)
-  if definition(tokens, token, active) is some(value) {
+  meaning.alias_follows(tokens, id, active)
+  if definition(tokens, id, active) is some(value) {
     if value is :alias(target) { kind_is_kept(tokens, target, active, text, depth - 1) }
   }
 }

@@ -270,7 +270,7 @@ spec fn wins_on_root(scope: Scope, scopes: [Scope], matching: [Size], listed: [S
 
 spec fn suffice_in(
   design: Design,
-  token: Size,
+  id: VariableId,
   selectors: Selectors,
   scopes: [Scope],
   matching: [Size],
@@ -279,19 +279,19 @@ spec fn suffice_in(
   opaque
   has_triggers(selectors, scopes, matching, listed) and every scope in scopes {
     if wins_on_root(scope, scopes, matching, listed) {
-      definition(design.tokens, token, scope.selector.modes.modes)
-        == definition(design.tokens, token, matching + listed)
+      definition(design.tokens, id, scope.selector.modes.modes)
+        == definition(design.tokens, id, matching + listed)
     }
   }
 }
 
 // What still holds when needless scopes are left out.
-spec fn suffice(design: Design, token: Size, selectors: Selectors, scopes: [Scope]) -> Bool {
+spec fn suffice(design: Design, id: VariableId, selectors: Selectors, scopes: [Scope]) -> Bool {
   opaque
   are_variants(selectors, scopes) and every matching: AnyModes {
     every listed: AnyModes {
       if is_possible(design, matching.modes, listed.modes) {
-        suffice_in(design, token, selectors, scopes, matching.modes, listed.modes)
+        suffice_in(design, id, selectors, scopes, matching.modes, listed.modes)
       }
     }
   }
@@ -306,14 +306,14 @@ pub proof fn possible_is_declared(design: Design, matching: [Size], listed: [Siz
 // With every variant there, the root element is one that lists the matching modes too.
 proof fn root_is_right(
   design: Design,
-  token: Size,
+  id: VariableId,
   selectors: Selectors,
   scopes: [Scope],
   matching: [Size],
   listed: [Size],
   scope: Scope,
 ) {
-  require by_token.are_right(design, token, selectors), is_possible(design, matching, listed)
+  require by_token.are_right(design, id, selectors), is_possible(design, matching, listed)
   require every selector, triggers in selectors {
     if is_on(selector, matching + listed) {
       has_variants_in(scopes, selector, triggers, matching, listed)
@@ -322,8 +322,8 @@ proof fn root_is_right(
 
   require selectors.get(scope.selector) is some(triggers) and is_variant(scope, triggers)
   require wins_on_root(scope, scopes, matching, listed)
-  claim definition(design.tokens, token, scope.selector.modes.modes)
-    == definition(design.tokens, token, matching + listed)
+  claim definition(design.tokens, id, scope.selector.modes.modes)
+    == definition(design.tokens, id, matching + listed)
 
   active = matching + listed
   prove every selector: Selector {
@@ -337,22 +337,27 @@ proof fn root_is_right(
   if (selectors.get(scope.selector) else []).first_where(mode => scope.queried.has(mode))
       is some(trigger) {
     prove active.has(trigger) and is_on(scope.selector, active)
-    by_token.winner_is_right(design, token, selectors, scope.selector, trigger, active)
+    by_token.winner_is_right(design, id, selectors, scope.selector, trigger, active)
   } else {
     prove scope.selector.modes.modes.size == 0 and scope.selector.rank.modes.size == 0
-    by_token.inheriting_is_right(design, token, selectors, [], active)
+    by_token.inheriting_is_right(design, id, selectors, [], active)
   }
 }
 
-proof fn all_variants_suffice(design: Design, token: Size, selectors: Selectors, scopes: [Scope]) {
-  require by_token.are_right(design, token, selectors), are_variants(selectors, scopes)
+proof fn all_variants_suffice(
+  design: Design,
+  id: VariableId,
+  selectors: Selectors,
+  scopes: [Scope],
+) {
+  require by_token.are_right(design, id, selectors), are_variants(selectors, scopes)
   require every selector, triggers in selectors { has_variants(design, scopes, selector, triggers) }
-  claim suffice(design, token, selectors, scopes)
+  claim suffice(design, id, selectors, scopes)
 
   prove every matching: AnyModes {
     every listed: AnyModes {
       if is_possible(design, matching.modes, listed.modes) {
-        suffice_in(design, token, selectors, scopes, matching.modes, listed.modes)
+        suffice_in(design, id, selectors, scopes, matching.modes, listed.modes)
       }
     }
   } by {
@@ -364,11 +369,11 @@ proof fn all_variants_suffice(design: Design, token: Size, selectors: Selectors,
 
     prove every scope in scopes {
       if wins_on_root(scope, scopes, matching.modes, listed.modes) {
-        definition(design.tokens, token, scope.selector.modes.modes)
-          == definition(design.tokens, token, matching.modes + listed.modes)
+        definition(design.tokens, id, scope.selector.modes.modes)
+          == definition(design.tokens, id, matching.modes + listed.modes)
       }
     } by {
-      root_is_right(design, token, selectors, scopes, matching.modes, listed.modes, scope)
+      root_is_right(design, id, selectors, scopes, matching.modes, listed.modes, scope)
     }
   }
 }
@@ -376,7 +381,7 @@ proof fn all_variants_suffice(design: Design, token: Size, selectors: Selectors,
 // Whether the rival doesn't become a wrong winner on the root element, once the scope is left out.
 spec fn is_harmless(
   design: Design,
-  token: Size,
+  id: VariableId,
   scopes: [Scope],
   scope: Scope,
   rival: Scope,
@@ -384,8 +389,8 @@ spec fn is_harmless(
   opaque
   rival.triggers.modes.size > 0
     or rival.selector >= scope.selector
-    or definition(design.tokens, token, rival.selector.modes.modes)
-      == definition(design.tokens, token, scope.selector.modes.modes)
+    or definition(design.tokens, id, rival.selector.modes.modes)
+      == definition(design.tokens, id, scope.selector.modes.modes)
     or not are_compatible(scope.selector.modes.modes + rival.selector.modes.modes, design.exclusive)
     or any other in scopes {
       other != scope and other.selector > rival.selector and follows_from(other, scope, rival)
@@ -419,7 +424,7 @@ proof fn takes_over(
 // A harmless rival that wins without the scope has its definition.
 proof fn harmless_agrees(
   design: Design,
-  token: Size,
+  id: VariableId,
   scopes: [Scope],
   fewer: [Scope],
   scope: Scope,
@@ -430,9 +435,9 @@ proof fn harmless_agrees(
   require every other in scopes { other == scope or fewer.has(other) }
   require wins_on_root(rival, fewer, matching, listed), scope.selector > rival.selector
   require has_modes_on(scope, matching, listed), are_compatible(matching + listed, design.exclusive)
-  require is_harmless(design, token, scopes, scope, rival)
-  claim definition(design.tokens, token, rival.selector.modes.modes)
-    == definition(design.tokens, token, scope.selector.modes.modes)
+  require is_harmless(design, id, scopes, scope, rival)
+  claim definition(design.tokens, id, rival.selector.modes.modes)
+    == definition(design.tokens, id, scope.selector.modes.modes)
 
   both = scope.selector.modes.modes + rival.selector.modes.modes
   mode_set.subset_is_compatible(both, matching + listed, design.exclusive)
@@ -443,7 +448,7 @@ proof fn harmless_agrees(
 
 proof fn needless_can_go_in(
   design: Design,
-  token: Size,
+  id: VariableId,
   selectors: Selectors,
   scopes: [Scope],
   fewer: [Scope],
@@ -452,25 +457,25 @@ proof fn needless_can_go_in(
   listed: [Size],
 ) {
   require are_variants(selectors, scopes), is_possible(design, matching, listed)
-  require suffice_in(design, token, selectors, scopes, matching, listed)
+  require suffice_in(design, id, selectors, scopes, matching, listed)
   require scope.triggers.modes.size == 0,
     scope.selector.modes.modes.size + scope.queried.modes.size > 0
-  require every rival in scopes { is_harmless(design, token, scopes, scope, rival) }
+  require every rival in scopes { is_harmless(design, id, scopes, scope, rival) }
   require every other: Scope { fewer.has(other) == (scopes.has(other) and other != scope) }
-  claim suffice_in(design, token, selectors, fewer, matching, listed)
+  claim suffice_in(design, id, selectors, fewer, matching, listed)
 
   possible_is_declared(design, matching, listed)
   prove every rival in fewer {
     if wins_on_root(rival, fewer, matching, listed) {
-      definition(design.tokens, token, rival.selector.modes.modes)
-        == definition(design.tokens, token, matching + listed)
+      definition(design.tokens, id, rival.selector.modes.modes)
+        == definition(design.tokens, id, matching + listed)
     }
   } by {
     if scopes.has(scope)
         and has_modes_on(scope, matching, listed)
         and scope.selector > rival.selector {
       takes_over(scopes, fewer, scope, rival, matching, listed)
-      harmless_agrees(design, token, scopes, fewer, scope, rival, matching, listed)
+      harmless_agrees(design, id, scopes, fewer, scope, rival, matching, listed)
     } else {
       prove wins_on_root(rival, scopes, matching, listed)
     }
@@ -479,27 +484,27 @@ proof fn needless_can_go_in(
 
 proof fn needless_can_go(
   design: Design,
-  token: Size,
+  id: VariableId,
   selectors: Selectors,
   scopes: [Scope],
   fewer: [Scope],
   scope: Scope,
 ) {
-  require suffice(design, token, selectors, scopes)
+  require suffice(design, id, selectors, scopes)
   require scope.triggers.modes.size == 0,
     scope.selector.modes.modes.size + scope.queried.modes.size > 0
-  require every rival in scopes { is_harmless(design, token, scopes, scope, rival) }
+  require every rival in scopes { is_harmless(design, id, scopes, scope, rival) }
   require every other: Scope { fewer.has(other) == (scopes.has(other) and other != scope) }
-  claim suffice(design, token, selectors, fewer)
+  claim suffice(design, id, selectors, fewer)
 
   prove every matching: AnyModes {
     every listed: AnyModes {
       if is_possible(design, matching.modes, listed.modes) {
-        suffice_in(design, token, selectors, fewer, matching.modes, listed.modes)
+        suffice_in(design, id, selectors, fewer, matching.modes, listed.modes)
       }
     }
   } by {
-    needless_can_go_in(design, token, selectors, scopes, fewer, scope, matching.modes, listed.modes)
+    needless_can_go_in(design, id, selectors, scopes, fewer, scope, matching.modes, listed.modes)
   }
 }
 
@@ -539,16 +544,16 @@ proof fn scope_fires(
 
 proof fn element_is_right(
   design: Design,
-  token: Size,
+  id: VariableId,
   selectors: Selectors,
   scopes: [Scope],
   matching: [Size],
   path: [List<Size>],
 ) {
-  require by_token.are_right(design, token, selectors), are_variants(selectors, scopes)
-  require suffice_in(design, token, selectors, scopes, matching, modes_on(path))
+  require by_token.are_right(design, id, selectors), are_variants(selectors, scopes)
+  require suffice_in(design, id, selectors, scopes, matching, modes_on(path))
   require path.size > 0, is_possible(design, matching, modes_on(path))
-  claim is_right_on(design, token, scopes, matching, path)
+  claim is_right_on(design, id, scopes, matching, path)
 
   (outer, own) = (matching + modes_on(path[..path.size - 1]), path[path.size - 1])
   active = matching + modes_on(path)
@@ -556,8 +561,8 @@ proof fn element_is_right(
   prove every selector, triggers in selectors { is_selector(selector, triggers) }
   prove every scope in scopes {
     if wins(scope, scopes, matching, path) {
-      definition(design.tokens, token, scope.selector.modes.modes)
-        == definition(design.tokens, token, active)
+      definition(design.tokens, id, scope.selector.modes.modes)
+        == definition(design.tokens, id, active)
     }
   } by {
     if scope.triggers.modes.first_where(mode => own.has(mode)) is some(trigger) {
@@ -569,7 +574,7 @@ proof fn element_is_right(
 
       scope_fires(selectors, scopes, matching, path, scope, trigger)
       prove by_token.wins(selectors, scope.selector, trigger, active)
-      by_token.winner_is_right(design, token, selectors, scope.selector, trigger, active)
+      by_token.winner_is_right(design, id, selectors, scope.selector, trigger, active)
     } else {
       prove path.size == 1 and modes_on(path) == own
       prove every other in scopes {
@@ -596,31 +601,31 @@ proof fn element_is_right(
       }
     }
 
-    by_token.inheriting_is_right(design, token, selectors, outer, own)
+    by_token.inheriting_is_right(design, id, selectors, outer, own)
   }
 }
 
-proof fn scopes_are_right(design: Design, token: Size, selectors: Selectors, scopes: [Scope]) {
-  require by_token.are_right(design, token, selectors), suffice(design, token, selectors, scopes)
-  claim are_right(design, token, scopes)
+proof fn scopes_are_right(design: Design, id: VariableId, selectors: Selectors, scopes: [Scope]) {
+  require by_token.are_right(design, id, selectors), suffice(design, id, selectors, scopes)
+  claim are_right(design, id, scopes)
 
   prove every page: AnyPage {
     if page.path.size > 0 and is_possible(design, page.matching, modes_on(page.path)) {
-      is_right_on(design, token, scopes, page.matching, page.path)
+      is_right_on(design, id, scopes, page.matching, page.path)
     }
   } by {
-    element_is_right(design, token, selectors, scopes, page.matching, page.path)
+    element_is_right(design, id, selectors, scopes, page.matching, page.path)
   }
 }
 
 pub proof fn right_anywhere(
   design: Design,
-  token: Size,
+  id: VariableId,
   scopes: [Scope],
   matching: [Size],
   path: [List<Size>],
 ) {
-  require are_right(design, token, scopes)
+  require are_right(design, id, scopes)
   require path.size > 0, is_possible(design, matching, modes_on(path))
-  claim is_right_on(design, token, scopes, matching, path)
+  claim is_right_on(design, id, scopes, matching, path)
 }

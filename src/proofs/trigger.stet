@@ -488,19 +488,25 @@ proof fn declares(
   prove added.modes.modes.size > 0
 }
 
-proof fn finishes(design: Design, token: Size, job: Job, done: [ModeSet], selectors: [Selector]) {
-  require token < design.tokens.size,
-    job.rules == design.tokens[token].rules,
+proof fn finishes(
+  design: Design,
+  id: VariableId,
+  job: Job,
+  done: [ModeSet],
+  selectors: [Selector],
+) {
+  require id < design.tokens.size,
+    job.rules == design.tokens[id].rules,
     job.exclusive == design.exclusive
-  require by_trigger.are_all_effects(design, token, job.trigger, job.effects)
+  require by_trigger.are_all_effects(design, id, job.trigger, job.effects)
   require is_job(job),
     all_are_settled(job, done, selectors),
     every rule in job.rules { done.has(rule.modes) }
-  claim serves_all(design, token, job.trigger, selectors)
+  claim serves_all(design, id, job.trigger, selectors)
 
   prove every active: AnyModes {
     if active.modes.has(job.trigger) and are_compatible(active.modes, design.exclusive) {
-      is_served(design.tokens, token, job.trigger, selectors, active.modes)
+      is_served(design.tokens, id, job.trigger, selectors, active.modes)
     }
   } by {
     has_rule(job.rules, active.modes)

@@ -5,11 +5,11 @@ import ../meaning { ends_within, filled, intended_texts }
 
 pub spec fn are_covered(tokens: [Token], exclusive: [ModeSet], causes: [Set<ModeSet>]) -> Bool {
   causes.size == tokens.size
-    and every token, found in causes { covers_all(tokens, token, exclusive, found) }
+    and every id, found in causes { covers_all(tokens, id, exclusive, found) }
 }
 
-spec fn is_no_weaker(tokens: [Token], token: Size, cause: ModeSet, weakest: Zero?) -> Bool {
-  not gets_zero(tokens, token, cause.modes) or (weakest is some(zero) and zero.active <= cause)
+spec fn is_no_weaker(tokens: [Token], id: VariableId, cause: ModeSet, weakest: Zero?) -> Bool {
+  not gets_zero(tokens, id, cause.modes) or (weakest is some(zero) and zero.active <= cause)
 }
 
 // Whether that holds for each cause of the first `count` tokens.
@@ -20,9 +20,9 @@ spec fn none_is_weaker(
   weakest: Zero?,
 ) -> Bool {
   opaque
-  every token: Size {
-    if token < count and token < causes.size {
-      every cause in causes[token] { is_no_weaker(tokens, token, cause, weakest) }
+  every id: VariableId {
+    if id < count and id < causes.size {
+      every cause in causes[id] { is_no_weaker(tokens, id, cause, weakest) }
     }
   }
 }
@@ -41,13 +41,13 @@ proof fn bound_can_fall(
 
 proof fn has_value_in_cause(
   tokens: [Token],
-  token: Size,
+  id: VariableId,
   exclusive: [ModeSet],
   causes: Set<ModeSet>,
   cause: ModeSet,
 ) {
-  require covers_all(tokens, token, exclusive, causes), causes.has(cause)
-  claim are_compatible(cause.modes, exclusive) and intended(tokens, token, cause.modes) is not none
+  require covers_all(tokens, id, exclusive, causes), causes.has(cause)
+  claim are_compatible(cause.modes, exclusive) and intended(tokens, id, cause.modes) is not none
 }
 
 proof fn filling_keeps_the_end(template: [u8], texts: [List<u8>]) {
@@ -61,7 +61,12 @@ proof fn filling_keeps_the_end(template: [u8], texts: [List<u8>]) {
   }
 }
 
-proof fn only_a_literal_is_bare(tokens: [Token], start: Size, active: [Size], chain: [Size]) {
+proof fn only_a_literal_is_bare(
+  tokens: [Token],
+  start: VariableId,
+  active: [Size],
+  chain: [VariableId],
+) {
   require is_whole_chain(tokens, start, active, chain), intended(tokens, start, active) is not none
   claim is_bare(tokens, start, active)
     == (definition(tokens, chain[chain.size - 1], active) is some(:literal(text))
@@ -75,73 +80,71 @@ proof fn only_a_literal_is_bare(tokens: [Token], start: Size, active: [Size], ch
   }
 }
 
-spec fn aliases_from(tokens: [Token], token: Size, active: [Size], depth: Int) -> [Size] {
+spec fn aliases_from(tokens: [Token], id: VariableId, active: [Size], depth: Int) -> [VariableId] {
   decreases max(depth, 0)
-  claim if ends_within(tokens, token, active, depth) {
-    is_whole_chain(tokens, token, active, result)
-  }
+  claim if ends_within(tokens, id, active, depth) { is_whole_chain(tokens, id, active, result) }
 
-  if depth > 0 and definition(tokens, token, active) is some(:alias(target)) {
-    [token] + aliases_from(tokens, target, active, depth - 1)
+  if depth > 0 and definition(tokens, id, active) is some(:alias(target)) {
+    [id] + aliases_from(tokens, target, active, depth - 1)
   } else {
-    [token]
+    [id]
   }
 }
 
 // The chain to a zero is the same in its cause.
 proof fn zero_survives(
   tokens: [Token],
-  token: Size,
+  id: VariableId,
   active: [Size],
   fewer: [Size],
-  aliases: [Size],
+  aliases: [VariableId],
 ) {
-  spec chain = [token] + aliases
+  spec chain = [id] + aliases
 
-  require is_real_in(tokens, token, active, aliases), intended(tokens, token, fewer) is not none
+  require is_real_in(tokens, id, active, aliases), intended(tokens, id, fewer) is not none
   require is_subset(cause_in(tokens, chain, active), fewer), is_subset(fewer, active)
 
-  claim gets_zero(tokens, token, fewer)
+  claim gets_zero(tokens, id, fewer)
 
   chain_survives(tokens, chain, active, fewer)
 
-  meaning.references_follow(tokens, token, fewer)
+  meaning.references_follow(tokens, id, fewer)
   only_a_literal_is_bare(tokens, aliases[0], fewer, aliases)
 }
 
 spec fn has_zero_in_part(
   tokens: [Token],
-  token: Size,
+  id: VariableId,
   causes: Set<ModeSet>,
   active: [Size],
 ) -> Bool {
   any cause in causes {
-    is_subset(cause.modes, active) and gets_zero(tokens, token, cause.modes)
+    is_subset(cause.modes, active) and gets_zero(tokens, id, cause.modes)
   }
 }
 
 proof fn zero_has_a_cause(
   tokens: [Token],
-  token: Size,
+  id: VariableId,
   exclusive: [ModeSet],
   causes: Set<ModeSet>,
   active: [Size],
 ) {
-  require covers_all(tokens, token, exclusive, causes), are_compatible(active, exclusive)
-  require gets_zero(tokens, token, active)
-  claim has_zero_in_part(tokens, token, causes, active)
+  require covers_all(tokens, id, exclusive, causes), are_compatible(active, exclusive)
+  require gets_zero(tokens, id, active)
+  claim has_zero_in_part(tokens, id, causes, active)
 
-  if targets_in(tokens, token, active).first_where(each => is_bare(tokens, each, active))
+  if targets_in(tokens, id, active).first_where(each => is_bare(tokens, each, active))
       is some(target) {
     aliases = aliases_from(tokens, target, active, tokens.size)
-    is_covered(tokens, token, exclusive, causes, active, [token] + aliases)
+    is_covered(tokens, id, exclusive, causes, active, [id] + aliases)
     prove every cause in causes {
-      if cause.has_just(cause_in(tokens, [token] + aliases, active)) {
-        is_subset(cause.modes, active) and gets_zero(tokens, token, cause.modes)
+      if cause.has_just(cause_in(tokens, [id] + aliases, active)) {
+        is_subset(cause.modes, active) and gets_zero(tokens, id, cause.modes)
       }
     } by {
-      has_value_in_cause(tokens, token, exclusive, causes, cause)
-      zero_survives(tokens, token, active, cause.modes, aliases)
+      has_value_in_cause(tokens, id, exclusive, causes, cause)
+      zero_survives(tokens, id, active, cause.modes, aliases)
     }
   }
 }
@@ -164,15 +167,15 @@ proof fn no_zero_is_missed(
 
   if weakest is some(zero) {
     prove every fewer: ModeSet {
-      every token: Size {
-        if is_subset(fewer.modes, zero.active.modes) and gets_zero(tokens, token, fewer.modes) {
+      every id: VariableId {
+        if is_subset(fewer.modes, zero.active.modes) and gets_zero(tokens, id, fewer.modes) {
           fewer == zero.active
         }
       }
     } by {
-      zero_has_a_cause(tokens, token, exclusive, causes[token], fewer.modes)
+      zero_has_a_cause(tokens, id, exclusive, causes[id], fewer.modes)
       mode_set.subset_is_weaker(fewer, zero.active)
-      prove every cause in causes[token] {
+      prove every cause in causes[id] {
         if is_subset(cause.modes, fewer.modes) { cause <= fewer }
       } by {
         mode_set.subset_is_weaker(cause, fewer)
@@ -180,12 +183,12 @@ proof fn no_zero_is_missed(
     }
   } else {
     prove every active: AnyModes {
-      every token: Size {
-        if are_compatible(active.modes, exclusive) { not gets_zero(tokens, token, active.modes) }
+      every id: VariableId {
+        if are_compatible(active.modes, exclusive) { not gets_zero(tokens, id, active.modes) }
       }
     } by {
-      if gets_zero(tokens, token, active.modes) {
-        zero_has_a_cause(tokens, token, exclusive, causes[token], active.modes)
+      if gets_zero(tokens, id, active.modes) {
+        zero_has_a_cause(tokens, id, exclusive, causes[id], active.modes)
       }
     }
   }
