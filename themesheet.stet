@@ -60,9 +60,9 @@ pub fn size(name: Str, value: Str) -> Variable { Variable { name, kind: :size, v
 
 // A theme that has been checked in every declared combination.
 pub type Sheet { design: Design }
-  claim resolve.kinds_agree(@design.tokens)
+  claim resolve.kinds_agree(@design.variables)
   claim @design.has_every_cause()
-  claim zeros.has_no_zero(@design.tokens, @design.exclusive)
+  claim zeros.has_no_zero(@design.variables, @design.exclusive)
 
 // Checks a theme, and fails with the first problem that it finds.
 pub fn compile(theme: Theme) -> Sheet fails Problem {
@@ -84,13 +84,14 @@ pub fn compile(theme: Theme) -> Sheet fails Problem {
 // A theme that's accepted has no circle of references in any declared combination.
 pub proof fn has_no_circle(sheet: Sheet, active: [Size], chain: [Size]) {
   claim if are_compatible(active, sheet.design.exclusive) {
-    not resolve.is_circle(sheet.design.tokens, active, chain)
+    not resolve.is_circle(sheet.design.variables, active, chain)
   }
 
   loaded = sheet.design
-  if are_compatible(active, loaded.exclusive) and resolve.is_circle(loaded.tokens, active, chain) {
-    resolve.circle_has_no_value(loaded.tokens, active, chain)
-    has_value(loaded.tokens, chain[0], loaded.exclusive, loaded.causes[chain[0]], active)
+  if are_compatible(active, loaded.exclusive)
+      and resolve.is_circle(loaded.variables, active, chain) {
+    resolve.circle_has_no_value(loaded.variables, active, chain)
+    has_value(loaded.variables, chain[0], loaded.exclusive, loaded.causes[chain[0]], active)
   }
 }
 
@@ -117,26 +118,26 @@ pub fn Sheet.value(self, name: Str, modes: [Text] = []) -> Text fails Problem {
 
   // It answers for every variable in every declared combination, and refuses anything else.
   claim succeeds
-    == (@design.tokens.any(variable => variable.name == name) and @design.declares(modes))
+    == (@design.variables.any(variable => variable.name == name) and @design.declares(modes))
 
   // The answer is the variable's intended value in just those modes.
-  claim every id, variable in @design.tokens {
-    if succeeds and variable.name == name { intended(@design.tokens, id, asked) == result.bytes }
+  claim every id, variable in @design.variables {
+    if succeeds and variable.name == name { intended(@design.variables, id, asked) == result.bytes }
   }
 
   // A color never resolves to a size, nor a size to a color. It's a plain value of the variable's
   // kind, or a formula of that kind that's filled with the values of variables of that kind.
   claim if succeeds {
-    any variable in @design.tokens {
-      variable.name == name and resolve.is_of_kind(@design.tokens, asked, result, variable.kind)
+    any variable in @design.variables {
+      variable.name == name and resolve.is_of_kind(@design.variables, asked, result, variable.kind)
     }
   }
 
   id = @design.id_of(name)
   active = @design.combination(modes)
-  proof same_modes_agree(@design.tokens, id, active.modes, asked)
+  proof same_modes_agree(@design.variables, id, active.modes, asked)
   text = @design.resolve(id, active)
-  proof resolve.kind_is_kept(@design.tokens, id, asked, text, @design.tokens.size)
+  proof resolve.kind_is_kept(@design.variables, id, asked, text, @design.variables.size)
   text
 }
 
@@ -151,15 +152,15 @@ pub fn Sheet.changes(self, modes: [Text]) -> List<Change> fails Problem {
   claim never panics
   claim succeeds == @design.declares(modes)
   claim if succeeds {
-    are_changes(result, @design.tokens, asked, @design.tokens.size)
+    are_changes(result, @design.variables, asked, @design.variables.size)
   }
 
   active = @design.combination(modes)
   var changes = List<Change>()
-  for id, variable in @design.tokens {
-    invariant are_changes(changes, @design.tokens, asked, id)
+  for id, variable in @design.variables {
+    invariant are_changes(changes, @design.variables, asked, id)
 
-    proof same_modes_agree(@design.tokens, id, active.modes, asked)
+    proof same_modes_agree(@design.variables, id, active.modes, asked)
     base = @design.resolve(id, ModeSet.empty())
     value = @design.resolve(id, active)
     if value == base { continue }
@@ -173,22 +174,23 @@ pub fn Sheet.changes(self, modes: [Text]) -> List<Change> fails Problem {
 // Whether there's one change, in order, for each of the first `count` variables that differs.
 spec fn are_changes(
   changes: [Change],
-  tokens: [resolve.Token],
+  variables: [resolve.LoadedVariable],
   active: [Size],
   count: Size,
 ) -> Bool {
-  require count <= tokens.size
+  require count <= variables.size
 
   if count == 0 { return changes.is_empty() }
   id = count - 1
-  if intended(tokens, id, active) == intended(tokens, id, []) {
-    return are_changes(changes, tokens, active, id)
+  if intended(variables, id, active) == intended(variables, id, []) {
+    return are_changes(changes, variables, active, id)
   }
 
   changes.last() is some(change)
-    and change.name == tokens[id].name
-    and intended(tokens, id, []) == change.base.bytes
-    and intended(tokens, id, active) == change.value.bytes
-    and change.is_through_alias == (definition(tokens, id, active) == definition(tokens, id, []))
-    and are_changes(changes[..changes.size - 1], tokens, active, id)
+    and change.name == variables[id].name
+    and intended(variables, id, []) == change.base.bytes
+    and intended(variables, id, active) == change.value.bytes
+    and change.is_through_alias
+      == (definition(variables, id, active) == definition(variables, id, []))
+    and are_changes(changes[..changes.size - 1], variables, active, id)
 }

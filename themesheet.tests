@@ -8,10 +8,14 @@ test "a sheet keeps no override that it could do without" (seed: u64) {
   theme = theme_without_circle(edit rng)
   loaded = compile(theme).design
   combinations = declared_combinations(theme).map(names => loaded.combination(names))
-  for variable in loaded.tokens {
+  for variable in loaded.variables {
     for rule in variable.rules {
       if rule.modes.is_empty() { continue }
-      fewer = resolve.Token { ..variable, rules: variable.rules.filter(other => other != rule) }
+      fewer = resolve.LoadedVariable {
+        ..variable,
+        rules: variable.rules.filter(other => other != rule),
+      }
+
       expect combinations.any(
         active => fewer.rule_in(active).value != variable.rule_in(active).value
       )

@@ -13,13 +13,13 @@ import ./scopes { Scope }
 // whichever queries match.
 pub spec fn gives_intended_values(design: Design, blocks: [Block]) -> Bool {
   opaque
-  count = design.tokens.size
+  count = design.variables.size
   every matching: List<Size> {
     every path: List<List<Size>> {
       every id in 0..count {
         if path.size > 0 and is_possible(design, matching, modes_on(path)) {
           computed(blocks, matching, path, id, count, count)
-            == intended(design.tokens, id, matching + modes_on(path))
+            == intended(design.variables, id, matching + modes_on(path))
         }
       }
     }

@@ -1,6 +1,6 @@
-// Finds the combinations that matter to a token, without trying all 2^n of them.
+// Finds the combinations that matter to a variable, without trying all 2^n of them.
 //
-// A *chain* is a list of tokens that each refer to the next, and its *cause* is the union of the
+// A *chain* is a list of variables that each refer to the next, and its *cause* is the union of the
 // modes of their rules. Switching off any other mode leaves those rules the strongest that apply,
 // so the chain is the same in its cause. Chains are searched one at a time, so that the modes of
 // two that only share their start don't multiply.
@@ -10,63 +10,68 @@ import ./agenda { Agenda }
 import ./meaning { intended, rule_of, targets_in, targets_of }
 import ./mode_set { AnyModes, ModeSet, are_compatible, is_subset, subset_is_compatible }
 import ./resolve {
-  Cycle, Rule, Token, VariableId, are_complete, check_circles, is_chain, is_circle,
+  Cycle, LoadedVariable, Rule, VariableId, are_complete, check_circles, is_chain, is_circle,
 }
 
-spec fn modes_behind(tokens: [Token], id: VariableId, active: [Size]) -> [Size] {
-  if rule_of(tokens, id, active) is some(rule) { rule.modes.modes } else { [] }
+spec fn modes_behind(variables: [LoadedVariable], id: VariableId, active: [Size]) -> [Size] {
+  if rule_of(variables, id, active) is some(rule) { rule.modes.modes } else { [] }
 }
 
-pub spec fn cause_in(tokens: [Token], chain: [VariableId], active: [Size]) -> [Size] {
+pub spec fn cause_in(variables: [LoadedVariable], chain: [VariableId], active: [Size]) -> [Size] {
   claim is_subset(result, active)
 
   last = chain.last() else return []
-  cause_in(tokens, chain[..chain.size - 1], active) + modes_behind(tokens, last, active)
+  cause_in(variables, chain[..chain.size - 1], active) + modes_behind(variables, last, active)
 }
 
 // Lets a claim range over chains of any length.
 spec data AnyChain { links: List<VariableId> }
 
 pub spec fn is_chain_from(
-  tokens: [Token],
+  variables: [LoadedVariable],
   id: VariableId,
   active: [Size],
   chain: [VariableId],
 ) -> Bool {
-  chain.size > 0 and chain[0] == id and is_chain(tokens, active, chain)
+  chain.size > 0 and chain[0] == id and is_chain(variables, active, chain)
 }
 
-// Whether the token has a value where these modes are on, and `causes` has each of its chains'.
-spec fn covers(tokens: [Token], id: VariableId, causes: Set<ModeSet>, active: [Size]) -> Bool {
+// Whether the variable has a value where these modes are on, and `causes` has each of its chains'.
+spec fn covers(
+  variables: [LoadedVariable],
+  id: VariableId,
+  causes: Set<ModeSet>,
+  active: [Size],
+) -> Bool {
   opaque
-  intended(tokens, id, active) is not none and every chain: AnyChain {
-    if is_chain_from(tokens, id, active, chain.links) {
-      any cause in causes { cause.has_just(cause_in(tokens, chain.links, active)) }
+  intended(variables, id, active) is not none and every chain: AnyChain {
+    if is_chain_from(variables, id, active, chain.links) {
+      any cause in causes { cause.has_just(cause_in(variables, chain.links, active)) }
     }
   }
 }
 
 pub spec fn covers_all(
-  tokens: [Token],
+  variables: [LoadedVariable],
   id: VariableId,
   exclusive: [ModeSet],
   causes: Set<ModeSet>,
 ) -> Bool {
   opaque
   (every cause in causes { are_compatible(cause.modes, exclusive) }) and every active: AnyModes {
-    if are_compatible(active.modes, exclusive) { covers(tokens, id, causes, active.modes) }
+    if are_compatible(active.modes, exclusive) { covers(variables, id, causes, active.modes) }
   }
 }
 
-// A chain reaches this token, and the rules before it need these modes.
+// A chain reaches this variable, and the rules before it need these modes.
 data Visit { variable_id: VariableId, needed: ModeSet }
 
-// Whether some chain needs all of the active modes, and the tokens that such chains go on to.
+// Whether some chain needs all of the active modes, and the variables that such chains go on to.
 data Survey { is_cause: Bool = false, beyond: List<VariableId> = [] }
 
-// Follows every chain from the token. The active modes can't close a circle.
-fn survey(tokens: [Token], id: VariableId, active: ModeSet) -> Survey {
-  claim is_survey(tokens, id, active, result)
+// Follows every chain from the variable. The active modes can't close a circle.
+fn survey(variables: [LoadedVariable], id: VariableId, active: ModeSet) -> Survey {
+  claim is_survey(variables, id, active, result)
 
   var found = Survey {}, pending: List<Visit> = [Visit { variable_id: id, needed: ModeSet.empty() }]
   spec var visited = List<Visit>()
@@ -80,13 +85,13 @@ fn survey(tokens: [Token], id: VariableId, active: ModeSet) -> Survey {
 
     invariant every met in visited + pending { is_subset(met.needed.modes, active.modes) }
     invariant every branch in branches { visited.has(branch) or pending.has(branch) }
-    invariant every done in visited { is_followed(tokens, active, done, visited + pending) }
-    invariant every done in visited { is_noted(tokens, active, done, found) }
+    invariant every done in visited { is_followed(variables, active, done, visited + pending) }
+    invariant every done in visited { is_noted(variables, active, done, found) }
 
     spec visited = visited + [visit]
     spec earlier = visited + pending
     if visit.needed == active { found.beyond.push(visit.variable_id) }
-    rule = tokens[visit.variable_id].rule_in(active)
+    rule = variables[visit.variable_id].rule_in(active)
     needed = if rule.modes.is_empty() { take visit.needed } else { visit.needed.union(rule.modes) }
     spec after = needed
     prove needed.is_union_of(visited[visited.size - 1].needed, rule.modes)
@@ -111,23 +116,23 @@ fn survey(tokens: [Token], id: VariableId, active: ModeSet) -> Survey {
       (visited + pending).has(Visit { variable_id: target, needed: after })
     }
 
-    prove is_subset(modes_after(tokens, active, visited[visited.size - 1]), after.modes)
+    prove is_subset(modes_after(variables, active, visited[visited.size - 1]), after.modes)
     prove every met in earlier { (visited + pending).has(met) }
-    prove is_followed(tokens, active, visited[visited.size - 1], visited + pending)
+    prove is_followed(variables, active, visited[visited.size - 1], visited + pending)
   }
 
-  proof survey_is_whole(tokens, id, active, visited, found)
+  proof survey_is_whole(variables, id, active, visited, found)
   found
 }
 
-// Returns the causes of the token's chains in all declared combinations. It fails if one of them
+// Returns the causes of the variable's chains in all declared combinations. It fails if one of them
 // runs in a circle.
-pub fn causes_of(tokens: [Token], id: VariableId, exclusive: [ModeSet]) -> Set<ModeSet>
+pub fn causes_of(variables: [LoadedVariable], id: VariableId, exclusive: [ModeSet]) -> Set<ModeSet>
     fails Cycle {
-  proved require id < tokens.size, are_complete(tokens)
-  claim if succeeds { covers_all(tokens, id, exclusive, result) }
+  proved require id < variables.size, are_complete(variables)
+  claim if succeeds { covers_all(variables, id, exclusive, result) }
   claim if fails Cycle { chain, active } {
-    are_compatible(active.modes, exclusive) and is_circle(tokens, active.modes, chain)
+    are_compatible(active.modes, exclusive) and is_circle(variables, active.modes, chain)
   }
 
   var causes = Set<ModeSet>(), queued = Set.of([ModeSet.empty()]), queue = Deque<ModeSet>()
@@ -136,11 +141,11 @@ pub fn causes_of(tokens: [Token], id: VariableId, exclusive: [ModeSet]) -> Set<M
     invariant any modes in queued { modes.modes.size == 0 }
     invariant every modes in queue.items() { are_compatible(modes.modes, exclusive) }
     invariant every modes in queued {
-      queue.items().has(modes) or is_explored(tokens, id, exclusive, modes, causes, queued)
+      queue.items().has(modes) or is_explored(variables, id, exclusive, modes, causes, queued)
     }
 
-    check_circles(tokens, id, active)
-    found = survey(tokens, id, active)
+    check_circles(variables, id, active)
+    found = survey(variables, id, active)
     spec (old_causes, old_queued, old_queue) = (causes, queued, queue.items())
     if found.is_cause { causes.add(active) }
 
@@ -148,23 +153,23 @@ pub fn causes_of(tokens: [Token], id: VariableId, exclusive: [ModeSet]) -> Set<M
     for at, link in found.beyond {
       invariant only_queues(exclusive, old_queued, old_queue, queued, queue.items())
       invariant every past in found.beyond[..at] {
-        past < tokens.size and is_widened(active, tokens[past].rules, exclusive, queued)
+        past < variables.size and is_widened(active, variables[past].rules, exclusive, queued)
       }
 
-      widen(active, tokens[link].rules, exclusive, edit queued, edit queue)
+      widen(active, variables[link].rules, exclusive, edit queued, edit queue)
     }
 
-    proof becomes_explored(tokens, id, exclusive, active, found, causes, queued)
+    proof becomes_explored(variables, id, exclusive, active, found, causes, queued)
     prove every modes in queued {
-      queue.items().has(modes) or is_explored(tokens, id, exclusive, modes, causes, queued)
+      queue.items().has(modes) or is_explored(variables, id, exclusive, modes, causes, queued)
     } by {
-      if is_explored(tokens, id, exclusive, modes, old_causes, old_queued) {
-        stays_explored(tokens, id, exclusive, modes, old_causes, old_queued, causes, queued)
+      if is_explored(variables, id, exclusive, modes, old_causes, old_queued) {
+        stays_explored(variables, id, exclusive, modes, old_causes, old_queued, causes, queued)
       }
     }
   }
 
-  proof no_cause_is_missed(tokens, id, exclusive, causes, queued)
+  proof no_cause_is_missed(variables, id, exclusive, causes, queued)
   causes
 }
 
@@ -190,12 +195,12 @@ fn widen(
 }
 
 // Returns the fewest of the active modes that close the same circle. That can be less than its
-// cause, since a stronger rule may refer to the same token as a weaker one.
-pub fn closing_modes(tokens: [Token], cycle: Cycle) -> ModeSet {
+// cause, since a stronger rule may refer to the same variable as a weaker one.
+pub fn closing_modes(variables: [LoadedVariable], cycle: Cycle) -> ModeSet {
   var agenda = Agenda()
   agenda.add(ModeSet.empty())
   while agenda.next() is some(modes) {
-    for rule in tokens[first_gap(tokens, cycle.chain, modes) else return modes].rules {
+    for rule in variables[first_gap(variables, cycle.chain, modes) else return modes].rules {
       if not cycle.active.has_all(rule.modes) { continue }
       wider = modes.union(rule.modes)
       proof mode_set.subset_is_weaker(modes, wider)
@@ -206,10 +211,10 @@ pub fn closing_modes(tokens: [Token], cycle: Cycle) -> ModeSet {
   panic("the active modes close the circle")
 }
 
-// Returns the first token in the chain that doesn't refer to the next where these modes are on.
-fn first_gap(tokens: [Token], chain: [VariableId], active: ModeSet) -> VariableId? {
+// Returns the first variable in the chain that doesn't refer to the next where these modes are on.
+fn first_gap(variables: [LoadedVariable], chain: [VariableId], active: ModeSet) -> VariableId? {
   for at in 1..chain.size {
-    value = tokens[chain[at - 1]].rule_in(active).value
+    value = variables[chain[at - 1]].rule_in(active).value
     if value.first_target(target => target == chain[at]) is none { return chain[at - 1] }
   }
 

@@ -1,13 +1,14 @@
 import ./fixtures { rule, variable }
 
 test "a mode can matter only once another has redirected an alias" {
-  tokens = [
+  variables = [
     variable([rule([], :literal("gray")), rule([0], :alias(1))]),
     variable([rule([], :literal("red")), rule([1], :literal("blue"))]),
     variable([rule([], :literal("tan")), rule([2], :literal("teal"))]),
   ]
 
-  expect causes_of(tokens, 0, []) == Set.of([ModeSet.empty(), ModeSet.of([0]), ModeSet.of([0, 1])])
+  expect causes_of(variables, 0, [])
+    == Set.of([ModeSet.empty(), ModeSet.of([0]), ModeSet.of([0, 1])])
 }
 
 test "modes that replace each other's value don't multiply" {
@@ -17,20 +18,21 @@ test "modes that replace each other's value don't multiply" {
 }
 
 test "a circle that takes two modes is found, unless they're exclusive" {
-  tokens = [
+  variables = [
     variable([rule([], :literal("red")), rule([0], :alias(1))]),
     variable([rule([], :literal("blue")), rule([1], :alias(0))]),
   ]
 
-  expect causes_of(tokens, 0, []) fails Cycle { chain: [0, 1, 0], .. }
-  expect causes_of(tokens, 0, [ModeSet.of([0, 1])]).size == 2
+  expect causes_of(variables, 0, []) fails Cycle { chain: [0, 1, 0], .. }
+  expect causes_of(variables, 0, [ModeSet.of([0, 1])]).size == 2
 }
 
 test "a mode isn't a cause together with one that hides it" {
-  tokens = [
+  variables = [
     variable([rule([], :literal("gray")), rule([0], :alias(1)), rule([0, 1], :literal("tan"))]),
     variable([rule([], :literal("red")), rule([1, 2], :literal("blue"))]),
   ]
 
-  expect causes_of(tokens, 0, []) == Set.of([ModeSet.empty(), ModeSet.of([0]), ModeSet.of([0, 1])])
+  expect causes_of(variables, 0, [])
+    == Set.of([ModeSet.empty(), ModeSet.of([0]), ModeSet.of([0, 1])])
 }

@@ -62,10 +62,10 @@ fn add_rule(edit css: Text, design: Design, block: Block, indent: Str) {
     invariant outline(css.bytes) == outline(old css.bytes) + "\{".bytes + repeated_byte(';', at)
 
     css.add(indent)
-    name = design.tokens[declaration.variable_id].name
+    name = design.variables[declaration.variable_id].name
     match declaration.value {
       :literal(text) => add_declaration(edit css, name, text)
-      :alias(target) => add_declaration(edit css, name, reference(design.tokens[target].name))
+      :alias(target) => add_declaration(edit css, name, reference(design.variables[target].name))
       :formula(formula, _) => add_declaration(edit css, name, formula.written)
     }
   }

@@ -14,16 +14,16 @@ import ./problem { Place, Problem }
 import ./query
 import ./repeats { mean_the_same, without_repeats }
 import ./resolve {
-  Cycle, Rule, Token, Value, VariableId, are_complete, follow_aliases, is_circle, is_whole_chain,
-  is_written_as, kinds_agree, resolve,
+  Cycle, LoadedVariable, Rule, Value, VariableId, are_complete, follow_aliases, is_circle,
+  is_whole_chain, is_written_as, kinds_agree, resolve,
 }
 import ./syntax
 import ./zeros { Zero, has_no_zero, weakest_zero }
 
 pub type Design {
-  pub readonly tokens: List<Token> = [],
+  pub readonly variables: List<LoadedVariable> = [],
   pub readonly exclusive: List<ModeSet> = [],
-  // For each token, the combinations that its values come from.
+  // For each variable, the combinations that its values come from.
   pub readonly causes: List<Set<ModeSet>> = [],
   pub readonly mode_names: List<Text> = [],
   // The media query of each mode that has one, as the sheet writes it.
@@ -34,12 +34,12 @@ pub type Design {
 }
   // Every name, query and literal that can reach the sheet has been checked.
   claim every name in @mode_names { syntax.is_word(name.bytes) }
-  claim every variable in @tokens { syntax.is_word(variable.name.bytes) }
+  claim every variable in @variables { syntax.is_word(variable.name.bytes) }
   claim every _, text in @queries { query.is_enclosed(text.bytes) }
-  claim every variable in @tokens {
+  claim every variable in @variables {
     every rule in variable.rules { is_written_as(rule.value, variable.kind) }
   }
-  claim every variable in @tokens {
+  claim every variable in @variables {
     every rule in variable.rules { are_compatible(rule.modes.modes, @exclusive) }
   }
   // No query can switch on a mode that's ruled out.
@@ -47,26 +47,26 @@ pub type Design {
     every mode in group.modes { not @queries.has(mode) }
   }
   // No value is hidden by another for the same modes, and no mode by another of the same name.
-  claim every variable in @tokens {
+  claim every variable in @variables {
     every rule in variable.rules {
       every other in variable.rules { rule.modes != other.modes or rule == other }
     }
   }
   claim every at, name in @mode_names { @mode_names.find(name) == at }
-  claim every name, id in @ids { id < @tokens.size and @tokens[id].name == name }
-  claim every id, variable in @tokens { @ids.get(variable.name) == id }
+  claim every name, id in @ids { id < @variables.size and @variables[id].name == name }
+  claim every id, variable in @variables { @ids.get(variable.name) == id }
 
 // Whether the design has just the theme's modes, queries, variables and exclusive groups, and its
 // rules mean the same as just the theme's values would.
 pub spec fn Design.is_of(self, theme: Theme) -> Bool {
   @mode_names == theme.modes.map(mode => mode.name)
     and has_queries(@queries, theme.modes)
-    and has_variables(@tokens, theme.variables)
+    and has_variables(@variables, theme.variables)
     and @entries == entries_of(theme)
-    and (any written: List<Token> {
+    and (any written: List<LoadedVariable> {
       has_variables(written, theme.variables)
         and @entries_are_in(written)
-        and mean_the_same(written, @tokens, @exclusive)
+        and mean_the_same(written, @variables, @exclusive)
     })
     and @exclusive.size == theme.exclusive.size
     and every at, group in @exclusive {
@@ -80,16 +80,16 @@ pub spec fn Design.has_modes_of(self, theme: Theme) -> Bool {
     and every group in theme.exclusive { @has_modes(group) }
 }
 
-spec fn Design.entries_are_in(self, tokens: [Token]) -> Bool {
-  none_is_lost(@entries, tokens, @ids, @mode_names)
-    and none_is_made_up(@entries, tokens, @ids, @mode_names)
+spec fn Design.entries_are_in(self, variables: [LoadedVariable]) -> Bool {
+  none_is_lost(@entries, variables, @ids, @mode_names)
+    and none_is_made_up(@entries, variables, @ids, @mode_names)
 }
 
-// Whether each token has a value in every declared combination, and `causes` says why.
+// Whether each variable has a value in every declared combination, and `causes` says why.
 pub spec fn Design.has_every_cause(self) -> Bool {
-  are_complete(@tokens)
-    and @causes.size == @tokens.size
-    and every id, found in @causes { covers_all(@tokens, id, @exclusive, found) }
+  are_complete(@variables)
+    and @causes.size == @variables.size
+    and every id, found in @causes { covers_all(@variables, id, @exclusive, found) }
 }
 
 spec fn has_queries(queries: Map<Size, Text>, modes: [Mode]) -> Bool {
@@ -102,14 +102,14 @@ spec fn has_queries(queries: Map<Size, Text>, modes: [Mode]) -> Bool {
   }
 }
 
-spec fn has_variables(tokens: [Token], given: [Variable]) -> Bool {
-  tokens.size == given.size and every id, variable in tokens {
+spec fn has_variables(variables: [LoadedVariable], given: [Variable]) -> Bool {
+  variables.size == given.size and every id, variable in variables {
     variable.name == given[id].name and variable.kind == given[id].kind
   }
 }
 
-spec fn have_same_variables(tokens: [Token], others: [Token]) -> Bool {
-  tokens.size == others.size and every id, variable in tokens {
+spec fn have_same_variables(variables: [LoadedVariable], others: [LoadedVariable]) -> Bool {
+  variables.size == others.size and every id, variable in variables {
     variable.name == others[id].name and variable.kind == others[id].kind
   }
 }
@@ -117,8 +117,8 @@ spec fn have_same_variables(tokens: [Token], others: [Token]) -> Bool {
 pub fn Design.load(theme: Theme) -> Design fails Problem {
   claim if succeeds { result.is_of(theme) }
   claim if succeeds { result.has_modes_of(theme) }
-  claim if succeeds { kinds_agree(result.tokens) and result.has_every_cause() }
-  claim if succeeds { has_no_zero(result.tokens, result.exclusive) }
+  claim if succeeds { kinds_agree(result.variables) and result.has_every_cause() }
+  claim if succeeds { has_no_zero(result.variables, result.exclusive) }
   claim if succeeds {
     every variable in theme.variables { not variable.name.starts_with("--") }
   }
@@ -138,10 +138,10 @@ pub fn Design.load(theme: Theme) -> Design fails Problem {
 
   // Every name is added before any value, since a reference may come before its target.
   for at, variable in theme.variables {
-    invariant has_variables(design.tokens, theme.variables[..at])
-    invariant every added in design.tokens { added.rules.is_empty() }
+    invariant has_variables(design.variables, theme.variables[..at])
+    invariant every added in design.variables { added.rules.is_empty() }
 
-    design.add_token(variable.name, variable.kind)
+    design.add_variable(variable.name, variable.kind)
   }
 
   if theme.variables.first_where(variable => variable.name.starts_with("--")) is some(prefixed) {
@@ -149,16 +149,16 @@ pub fn Design.load(theme: Theme) -> Design fails Problem {
   }
 
   for at, variable in theme.variables {
-    invariant has_variables(design.tokens, theme.variables)
-    invariant design.entries_are_in(design.tokens)
+    invariant has_variables(design.variables, theme.variables)
+    invariant design.entries_are_in(design.variables)
     invariant design.entries == base_entries(theme.variables[..at])
 
     design.add_rule(variable.name, ModeSet.empty(), variable.value, [])
   }
 
   for at, mode in theme.modes {
-    invariant has_variables(design.tokens, theme.variables)
-    invariant design.entries_are_in(design.tokens)
+    invariant has_variables(design.variables, theme.variables)
+    invariant design.entries_are_in(design.variables)
     invariant design.entries == base_entries(theme.variables) + mode_entries(theme.modes[..at])
 
     design.add_overrides([mode.name], mode.overrides)
@@ -166,7 +166,7 @@ pub fn Design.load(theme: Theme) -> Design fails Problem {
 
   for at, combined in theme.combinations {
     invariant every done in theme.combinations[..at] { design.has_modes(done.modes) }
-    invariant design.entries_are_in(design.tokens)
+    invariant design.entries_are_in(design.variables)
     invariant design.entries
       == base_entries(theme.variables)
         + mode_entries(theme.modes)
@@ -177,7 +177,7 @@ pub fn Design.load(theme: Theme) -> Design fails Problem {
 
   proof bases_are_loaded(design, theme)
   design.drop_repeats()
-  design.causes = List.filled_by(design.tokens.size, id => design.find_causes(id))
+  design.causes = List.filled_by(design.variables.size, id => design.find_causes(id))
   design.check_kinds()
   design.check_zeros()
   design
@@ -210,19 +210,21 @@ fn Design.exclusive_group(self, names: [Text]) -> ModeSet {
   group
 }
 
-fn Design.add_token(edit self, name: Str, kind: syntax.Kind) {
+fn Design.add_variable(edit self, name: Str, kind: syntax.Kind) {
   proved require @entries.is_empty()
-  claim if succeeds { @tokens == old @tokens + [Token { name, kind, rules: [] }] }
+  claim if succeeds {
+    @variables == old @variables + [LoadedVariable { name, kind, rules: [] }]
+  }
 
   if not syntax.is_name(name) { fail Problem.invalid_name(name) }
   if @ids.has(name) { fail Problem.duplicate_variable(name) }
-  @ids[name] = @tokens.size
-  @tokens.push(Token { name, kind, rules: [] })
+  @ids[name] = @variables.size
+  @variables.push(LoadedVariable { name, kind, rules: [] })
 }
 
 fn Design.add_overrides(edit self, mode_names: [Text], overrides: [(Text, Text)]) {
-  proved require @entries_are_in(@tokens)
-  claim have_same_variables(@tokens, old @tokens), @entries_are_in(@tokens)
+  proved require @entries_are_in(@variables)
+  claim have_same_variables(@variables, old @variables), @entries_are_in(@variables)
   claim if succeeds { @has_modes(mode_names) }
   claim if succeeds {
     @entries == old @entries + override_entries(mode_names, overrides)
@@ -236,29 +238,29 @@ fn Design.add_overrides(edit self, mode_names: [Text], overrides: [(Text, Text)]
 fn Design.add_rule(edit self, name: Str, modes: ModeSet, text: Str, mode_names: [Text]) {
   proved require modes.has_just(positions(mode_names, @mode_names))
   proved require are_compatible(modes.modes, @exclusive)
-  proved require @entries_are_in(@tokens)
-  claim have_same_variables(@tokens, old @tokens), @entries_are_in(@tokens)
+  proved require @entries_are_in(@variables)
+  claim have_same_variables(@variables, old @variables), @entries_are_in(@variables)
   claim if succeeds {
     @entries == old @entries + [Entry { modes: mode_names, name, text }]
   }
 
   id = @id_of(name)
-  if @tokens[id].rules.any(rule => rule.modes == modes) {
+  if @variables[id].rules.any(rule => rule.modes == modes) {
     fail Problem.duplicate_override(@place(id, modes))
   }
 
   value = @parse_value(id, modes, text.trim())
-  @tokens[id].rules.push(Rule { modes, value })
+  @variables[id].rules.push(Rule { modes, value })
   @entries = proof_only(@entries + [Entry { modes: mode_names, name, text }])
 }
 
 fn Design.parse_value(self, id: VariableId, modes: ModeSet, text: Str) -> Value {
-  proved require id < @tokens.size
+  proved require id < @variables.size
   claim if succeeds { is_read_as(text, result, @ids) }
-  claim if succeeds { is_written_as(result, @tokens[id].kind) }
+  claim if succeeds { is_written_as(result, @variables[id].kind) }
 
   if syntax.alias_target(text) is some(name) { return :alias(@target_named(name, id, modes)) }
-  kind = @tokens[id].kind
+  kind = @variables[id].kind
   if syntax.literal_kind(text) == kind { return :literal(text) }
   if Formula.parse(text) is some(formula) and formula.kind == kind {
     targets = formula.names.map(name => @target_named(name, id, modes))
@@ -275,37 +277,38 @@ fn Design.target_named(self, name: Str, id: VariableId, modes: ModeSet) -> Varia
 }
 
 fn Design.drop_repeats(edit self) {
-  proved require are_complete(@tokens)
-  claim have_same_variables(@tokens, old @tokens), are_complete(@tokens)
-  claim mean_the_same(old @tokens, @tokens, @exclusive)
+  proved require are_complete(@variables)
+  claim have_same_variables(@variables, old @variables), are_complete(@variables)
+  claim mean_the_same(old @variables, @variables, @exclusive)
 
-  @tokens = @tokens.map(variable => without_repeats(variable, @exclusive))
+  @variables = @variables.map(variable => without_repeats(variable, @exclusive))
 }
 
 fn Design.find_causes(self, id: VariableId) -> Set<ModeSet> {
-  proved require id < @tokens.size, are_complete(@tokens)
-  claim if succeeds { covers_all(@tokens, id, @exclusive, result) }
+  proved require id < @variables.size, are_complete(@variables)
+  claim if succeeds { covers_all(@variables, id, @exclusive, result) }
   claim if fails problem {
     problem is :circular_alias(_, names) and any cycle: Cycle {
       are_compatible(cycle.active.modes, @exclusive)
-        and is_circle(@tokens, cycle.active.modes, cycle.chain)
+        and is_circle(@variables, cycle.active.modes, cycle.chain)
         and @are_names_of(names, cycle.chain)
     }
   }
 
-  causes_of(@tokens, id, @exclusive) catch cycle {
-    place = @place(cycle.chain[0], closing_modes(@tokens, cycle))
+  causes_of(@variables, id, @exclusive) catch cycle {
+    place = @place(cycle.chain[0], closing_modes(@variables, cycle))
     fail Problem.circular_alias(place, @chain_names(cycle.chain))
   }
 }
 
 fn Design.check_kinds(self) {
   proved require @has_every_cause()
-  claim succeeds == kinds_agree(@tokens)
+  claim succeeds == kinds_agree(@variables)
 
-  for id, variable in @tokens {
+  for id, variable in @variables {
     for rule in variable.rules {
-      if rule.value.first_target(target => @tokens[target].kind != variable.kind) is some(wrong) {
+      if rule.value.first_target(target => @variables[target].kind != variable.kind)
+          is some(wrong) {
         fail @wrong_kind(id, rule, wrong)
       }
     }
@@ -313,30 +316,31 @@ fn Design.check_kinds(self) {
 }
 
 fn Design.wrong_kind(self, id: VariableId, rule: Rule, target: VariableId) -> Problem {
-  proved require @has_every_cause(), id < @tokens.size, @tokens[id].rules.has(rule)
+  proved require @has_every_cause(), id < @variables.size, @variables[id].rules.has(rule)
   proved require targets_of(rule.value).has(target)
   claim result is :wrong_kind(_, _, names) and any chain: List<VariableId> {
-    is_whole_chain(@tokens, target, rule.modes.modes, chain) and @are_names_of(names, [id] + chain)
+    is_whole_chain(@variables, target, rule.modes.modes, chain)
+      and @are_names_of(names, [id] + chain)
   }
 
   // A rule is the strongest that applies when just its own modes are on.
-  links = [id] + follow_aliases(@tokens, target, rule.modes)
-  :wrong_kind(@place(id, rule.modes), @tokens[id].kind, @chain_names(links))
+  links = [id] + follow_aliases(@variables, target, rule.modes)
+  :wrong_kind(@place(id, rule.modes), @variables[id].kind, @chain_names(links))
 }
 
 fn Design.check_zeros(self) {
   proved require @has_every_cause()
-  claim succeeds == has_no_zero(@tokens, @exclusive)
+  claim succeeds == has_no_zero(@variables, @exclusive)
   claim if fails problem {
     problem is :unitless_zero(place, names) and any zero: Zero {
-      zeros.is_real(@tokens, zero)
-        and zeros.has_no_zero_in_part(@tokens, zero.active)
+      zeros.is_real(@variables, zero)
+        and zeros.has_no_zero_in_part(@variables, zero.active)
         and zero.active.has_just(positions(place.modes, @mode_names))
         and @are_names_of(names, [zero.variable_id] + zero.aliases)
     }
   }
 
-  zero = weakest_zero(@tokens, @causes, proof_only(@exclusive)) else return
+  zero = weakest_zero(@variables, @causes, proof_only(@exclusive)) else return
   names = @chain_names([zero.variable_id] + zero.aliases)
   fail Problem.unitless_zero(@place(zero.variable_id, zero.active), names)
 }
@@ -344,16 +348,16 @@ fn Design.check_zeros(self) {
 fn Design.chain_names(self, chain: [VariableId]) -> List<Text> {
   claim @are_names_of(result, chain)
 
-  chain.map(link => @tokens[link].name)
+  chain.map(link => @variables[link].name)
 }
 
 spec fn Design.are_names_of(self, names: [Text], chain: [VariableId]) -> Bool {
-  names.size == chain.size and every at, link in chain { @tokens.get(link)?.name == names[at] }
+  names.size == chain.size and every at, link in chain { @variables.get(link)?.name == names[at] }
 }
 
 pub fn Design.id_of(self, name: Str) -> VariableId fails Problem {
-  claim succeeds == @tokens.any(variable => variable.name == name)
-  claim if succeeds { result < @tokens.size and @tokens[result].name == name }
+  claim succeeds == @variables.any(variable => variable.name == name)
+  claim if succeeds { result < @variables.size and @variables[result].name == name }
 
   @ids.get(name) else fail :unknown_variable(name)
 }
@@ -403,23 +407,23 @@ pub fn Design.queries_of(self, modes: ModeSet) -> List<Text> {
 }
 
 fn Design.place(self, id: VariableId, modes: ModeSet) -> Place {
-  Place { variable: @tokens[id].name, modes: @names_of(modes) }
+  Place { variable: @variables[id].name, modes: @names_of(modes) }
 }
 
 pub fn Design.resolve(self, id: VariableId, active: ModeSet) -> Text {
-  proved require @has_every_cause(), id < @tokens.size, are_compatible(active.modes, @exclusive)
+  proved require @has_every_cause(), id < @variables.size, are_compatible(active.modes, @exclusive)
   claim never panics
-  claim intended(@tokens, id, active.modes) == result.bytes
+  claim intended(@variables, id, active.modes) == result.bytes
 
-  proof has_value(@tokens, id, @exclusive, @causes[id], active.modes)
-  resolve(@tokens, id, active)
+  proof has_value(@variables, id, @exclusive, @causes[id], active.modes)
+  resolve(@variables, id, active)
 }
 
-// Whether the token is given the same literal, alias or formula in these modes as in the base.
+// Whether the variable is given the same literal, alias or formula in these modes as in the base.
 pub fn Design.keeps_definition(self, id: VariableId, active: ModeSet) -> Bool {
-  proved require are_complete(@tokens), id < @tokens.size
+  proved require are_complete(@variables), id < @variables.size
   claim never panics
-  claim result == (definition(@tokens, id, active.modes) == definition(@tokens, id, []))
+  claim result == (definition(@variables, id, active.modes) == definition(@variables, id, []))
 
-  @tokens[id].rule_in(active).value == @tokens[id].rule_in(ModeSet.empty()).value
+  @variables[id].rule_in(active).value == @variables[id].rule_in(ModeSet.empty()).value
 }

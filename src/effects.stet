@@ -1,14 +1,19 @@
-// Finds where an element that switches on one mode, the *trigger*, can't inherit a token.
+// Finds where an element that switches on one mode, the *trigger*, can't inherit a variable.
 part proofs/effects
 
 import ./design { Design }
 import ./meaning { definition, intended }
 import ./mode_set { AnyModes, ModeSet, all_but, are_compatible, includes_any, is_subset }
-import ./resolve { Token, VariableId }
+import ./resolve { LoadedVariable, VariableId }
 
-pub spec fn is_alike(tokens: [Token], id: VariableId, outer: [Size], inner: [Size]) -> Bool {
-  definition(tokens, id, outer) == definition(tokens, id, inner)
-    and intended(tokens, id, outer) == intended(tokens, id, inner)
+pub spec fn is_alike(
+  variables: [LoadedVariable],
+  id: VariableId,
+  outer: [Size],
+  inner: [Size],
+) -> Bool {
+  definition(variables, id, outer) == definition(variables, id, inner)
+    and intended(variables, id, outer) == intended(variables, id, inner)
 }
 
 // Whether the active modes include one of the effects, or else the trigger changes nothing there.
@@ -21,7 +26,7 @@ pub spec fn is_noticed(
 ) -> Bool {
   not are_compatible(active, design.exclusive)
     or includes_any(active, effects)
-    or is_alike(design.tokens, id, all_but(active, trigger), active)
+    or is_alike(design.variables, id, all_but(active, trigger), active)
 }
 
 pub spec fn are_all_effects(
@@ -34,14 +39,14 @@ pub spec fn are_all_effects(
   every active: AnyModes { is_noticed(design, id, trigger, effects, active.modes) }
 }
 
-// Returns *effects*, which are combinations in which the trigger changes the token. Every other
+// Returns *effects*, which are combinations in which the trigger changes the variable. Every other
 // such combination includes one of them.
 //
 // Only a few have to be tried: the cause of a chain of the intended value with that of a chain of
 // the inherited one. One chain of each is enough, even for a formula of many variables
 // (src/terms.stet).
 pub fn effects_of(design: Design, id: VariableId, trigger: Size) -> List<ModeSet> {
-  proved require design.has_every_cause(), id < design.tokens.size
+  proved require design.has_every_cause(), id < design.variables.size
   claim every effect in result { effect.has(trigger) }
   claim are_all_effects(design, id, trigger, result)
 
@@ -70,7 +75,7 @@ fn add_effects(
   trigger: Size,
   cause: ModeSet,
 ) {
-  proved require design.has_every_cause(), id < design.tokens.size, cause.has(trigger)
+  proved require design.has_every_cause(), id < design.variables.size, cause.has(trigger)
   proved require every effect in effects { effect.has(trigger) }
   proved require all_inherit(design, id, trigger, inherited)
   claim all_inherit(design, id, trigger, inherited)
@@ -105,12 +110,12 @@ fn add_effects(
 // The definitions have to agree as well as the results, since a mode on the root element has no
 // parent to inherit from, and there the base's alias or formula would be worked out again.
 fn can_inherit(design: Design, id: VariableId, trigger: Size, inner: ModeSet) -> Bool {
-  proved require design.has_every_cause(), id < design.tokens.size
+  proved require design.has_every_cause(), id < design.variables.size
   proved require are_compatible(inner.modes, design.exclusive)
-  claim result == is_alike(design.tokens, id, all_but(inner.modes, trigger), inner.modes)
+  claim result == is_alike(design.variables, id, all_but(inner.modes, trigger), inner.modes)
 
   outer = inner.without(trigger)
-  proof same_modes_agree(design.tokens, id, outer.modes, all_but(inner.modes, trigger))
-  design.tokens[id].rule_in(outer).value == design.tokens[id].rule_in(inner).value
+  proof same_modes_agree(design.variables, id, outer.modes, all_but(inner.modes, trigger))
+  design.variables[id].rule_in(outer).value == design.variables[id].rule_in(inner).value
     and design.resolve(id, outer) == design.resolve(id, inner)
 }

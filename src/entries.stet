@@ -1,6 +1,6 @@
-// What it means for tokens to hold just what a theme says. Only claims use this.
+// What it means for variables to hold just what a theme says. Only claims use this.
 import ../themesheet { Combination, Mode, Theme, Variable }
-import ./resolve { Rule, Token, Value, VariableId }
+import ./resolve { LoadedVariable, Rule, Value, VariableId }
 import ./syntax
 
 // One value that a theme gives a variable, for when all of these modes are on.
@@ -60,24 +60,24 @@ pub spec fn is_rule_for(
 
 pub spec fn none_is_lost(
   entries: [Entry],
-  tokens: [Token],
+  variables: [LoadedVariable],
   ids: Map<Text, VariableId>,
   mode_names: [Text],
 ) -> Bool {
   every entry in entries {
     ids.get(entry.name) is some(id)
-      and id < tokens.size
-      and any rule in tokens[id].rules { is_rule_for(entry, rule, ids, mode_names) }
+      and id < variables.size
+      and any rule in variables[id].rules { is_rule_for(entry, rule, ids, mode_names) }
   }
 }
 
 pub spec fn none_is_made_up(
   entries: [Entry],
-  tokens: [Token],
+  variables: [LoadedVariable],
   ids: Map<Text, VariableId>,
   mode_names: [Text],
 ) -> Bool {
-  every variable in tokens {
+  every variable in variables {
     every rule in variable.rules {
       any entry in entries {
         entry.name == variable.name and is_rule_for(entry, rule, ids, mode_names)

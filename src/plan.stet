@@ -35,10 +35,10 @@ pub fn blocks(design: Design) -> List<Block> {
 
   var groups: Groups = Map()
   spec var plans = List<List<Scope>>()
-  for id in 0..design.tokens.size {
+  for id in 0..design.variables.size {
     scopes = scopes_of(design, id)
     spec plans = plans + [scopes]
-    add_token(edit groups, design, id, scopes, proof_only(plans))
+    add_variable(edit groups, design, id, scopes, proof_only(plans))
   }
 
   sorted = sorted_blocks(groups)
@@ -46,7 +46,7 @@ pub fn blocks(design: Design) -> List<Block> {
   sorted
 }
 
-fn add_token(
+fn add_variable(
   edit groups: Groups,
   design: Design,
   id: VariableId,
@@ -64,7 +64,7 @@ fn add_token(
 
     declaration = Declaration {
       variable_id: id,
-      value: design.tokens[id].rule_in(scope.selector.modes).value,
+      value: design.variables[id].rule_in(scope.selector.modes).value,
     }
 
     prove is_planned(design, plans, scope, declaration)

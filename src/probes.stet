@@ -1,131 +1,144 @@
-// Ties a probe of a token's value to the one chain that decides what it finds. Only proofs use
+// Ties a probe of a variable's value to the one chain that decides what it finds. Only proofs use
 // this.
 import ./causes { cause_in, chain_survives, covers_all, has_value, is_chain_from, is_covered }
 import ./meaning {
   definition, ends_within, intended, targets_in, targets_of, template_of, text_within, texts_within,
 }
 import ./mode_set { ModeSet, are_compatible, is_subset, subset_is_compatible }
-import ./resolve { Token, VariableId, are_complete, has_definition }
+import ./resolve { LoadedVariable, VariableId, are_complete, has_definition }
 import ./terms { Step, are_terms, byte_at, difference, entry_of, is_term }
 
-// The tokens whose holes the probe enters.
+// The variables whose holes the probe enters.
 spec fn chain_of(
-  tokens: [Token],
+  variables: [LoadedVariable],
   id: VariableId,
   active: [Size],
   probe: [Step],
   depth: Int,
 ) -> [VariableId] {
   decreases max(depth, 0)
-  claim is_chain_from(tokens, id, active, result)
+  claim is_chain_from(variables, id, active, result)
 
   if depth <= 0 { return [id] }
-  value = definition(tokens, id, active) else return [id]
+  value = definition(variables, id, active) else return [id]
   entry = entry_of(template_of(value), probe) else return [id]
   target = targets_of(value).get(entry.hole) else return [id]
-  [id] + chain_of(tokens, target, active, entry.probe, depth - 1)
+  [id] + chain_of(variables, target, active, entry.probe, depth - 1)
 }
 
-proof fn text_is_a_term(tokens: [Token], id: VariableId, active: [Size], depth: Int) {
-  spec texts = texts_within(tokens, targets_in(tokens, id, active), active, depth - 1)
+proof fn text_is_a_term(variables: [LoadedVariable], id: VariableId, active: [Size], depth: Int) {
+  spec texts = texts_within(variables, targets_in(variables, id, active), active, depth - 1)
 
-  require are_complete(tokens), ends_within(tokens, id, active, depth)
+  require are_complete(variables), ends_within(variables, id, active, depth)
   decreases max(depth, 0)
 
-  claim are_terms(texts) and is_term(text_within(tokens, id, active, depth))
+  claim are_terms(texts) and is_term(text_within(variables, id, active, depth))
 
-  has_definition(tokens, id, active)
-  prove every target in targets_in(tokens, id, active) {
-    is_term(text_within(tokens, target, active, depth - 1))
+  has_definition(variables, id, active)
+  prove every target in targets_in(variables, id, active) {
+    is_term(text_within(variables, target, active, depth - 1))
   } by {
-    text_is_a_term(tokens, target, active, depth - 1)
+    text_is_a_term(variables, target, active, depth - 1)
   }
 
-  if definition(tokens, id, active) is some(value) {
+  if definition(variables, id, active) is some(value) {
     terms.filling_keeps_terms(template_of(value), texts, 0)
   }
 }
 
 proof fn only_the_chain_matters(
-  tokens: [Token],
+  variables: [LoadedVariable],
   id: VariableId,
   active: [Size],
   other: [Size],
   probe: [Step],
   depth: Int,
 ) {
-  require are_complete(tokens)
-  require ends_within(tokens, id, active, depth), ends_within(tokens, id, other, depth)
-  require every link in chain_of(tokens, id, active, probe, depth) {
-    definition(tokens, link, other) == definition(tokens, link, active)
+  require are_complete(variables)
+  require ends_within(variables, id, active, depth), ends_within(variables, id, other, depth)
+  require every link in chain_of(variables, id, active, probe, depth) {
+    definition(variables, link, other) == definition(variables, link, active)
   }
 
   decreases max(depth, 0)
-  claim byte_at(text_within(tokens, id, other, depth), probe)
-    == byte_at(text_within(tokens, id, active, depth), probe)
+  claim byte_at(text_within(variables, id, other, depth), probe)
+    == byte_at(text_within(variables, id, active, depth), probe)
 
-  has_definition(tokens, id, active)
-  text_is_a_term(tokens, id, active, depth)
-  text_is_a_term(tokens, id, other, depth)
-  prove definition(tokens, id, other) == definition(tokens, id, active)
-  if definition(tokens, id, active) is some(value) and value is not :literal(_) {
+  has_definition(variables, id, active)
+  text_is_a_term(variables, id, active, depth)
+  text_is_a_term(variables, id, other, depth)
+  prove definition(variables, id, other) == definition(variables, id, active)
+  if definition(variables, id, active) is some(value) and value is not :literal(_) {
     (template, targets) = (template_of(value), targets_of(value))
-    terms.one_hole_matters(template, texts_within(tokens, targets, active, depth - 1), probe)
-    terms.one_hole_matters(template, texts_within(tokens, targets, other, depth - 1), probe)
+    terms.one_hole_matters(template, texts_within(variables, targets, active, depth - 1), probe)
+    terms.one_hole_matters(template, texts_within(variables, targets, other, depth - 1), probe)
     if entry_of(template, probe) is some(entry) and entry.hole < targets.size {
-      only_the_chain_matters(tokens, targets[entry.hole], active, other, entry.probe, depth - 1)
+      only_the_chain_matters(variables, targets[entry.hole], active, other, entry.probe, depth - 1)
     }
   }
 }
 
-// The modes that decide what the probe finds in the token's value.
-pub spec fn cause_at(tokens: [Token], id: VariableId, active: [Size], probe: [Step]) -> [Size] {
+// The modes that decide what the probe finds in the variable's value.
+pub spec fn cause_at(
+  variables: [LoadedVariable],
+  id: VariableId,
+  active: [Size],
+  probe: [Step],
+) -> [Size] {
   claim is_subset(result, active)
 
-  cause_in(tokens, chain_of(tokens, id, active, probe, tokens.size), active)
+  cause_in(variables, chain_of(variables, id, active, probe, variables.size), active)
 }
 
-// Whether the token has the same definition in both, and the probe finds the same in its values.
+// Whether the variable has the same definition in both, and the probe finds the same in its values.
 pub spec fn agree_at(
-  tokens: [Token],
+  variables: [LoadedVariable],
   id: VariableId,
   one: [Size],
   other: [Size],
   probe: [Step],
 ) -> Bool {
-  definition(tokens, id, one) == definition(tokens, id, other)
-    and byte_at(text_within(tokens, id, one, tokens.size), probe)
-      == byte_at(text_within(tokens, id, other, tokens.size), probe)
+  definition(variables, id, one) == definition(variables, id, other)
+    and byte_at(text_within(variables, id, one, variables.size), probe)
+      == byte_at(text_within(variables, id, other, variables.size), probe)
 }
 
-pub spec fn probe_between(tokens: [Token], id: VariableId, one: [Size], other: [Size]) -> [Step] {
-  difference(text_within(tokens, id, one, tokens.size), text_within(tokens, id, other, tokens.size))
+pub spec fn probe_between(
+  variables: [LoadedVariable],
+  id: VariableId,
+  one: [Size],
+  other: [Size],
+) -> [Step] {
+  difference(
+    text_within(variables, id, one, variables.size),
+    text_within(variables, id, other, variables.size),
+  )
 }
 
 pub proof fn cause_is_known(
-  tokens: [Token],
+  variables: [LoadedVariable],
   id: VariableId,
   exclusive: [ModeSet],
   causes: Set<ModeSet>,
   active: [Size],
   probe: [Step],
 ) {
-  require covers_all(tokens, id, exclusive, causes), are_compatible(active, exclusive)
-  claim any cause in causes { cause.has_just(cause_at(tokens, id, active, probe)) }
+  require covers_all(variables, id, exclusive, causes), are_compatible(active, exclusive)
+  claim any cause in causes { cause.has_just(cause_at(variables, id, active, probe)) }
 
   is_covered(
-    tokens,
+    variables,
     id,
     exclusive,
     causes,
     active,
-    chain_of(tokens, id, active, probe, tokens.size),
+    chain_of(variables, id, active, probe, variables.size),
   )
 }
 
 // Switching off modes that aren't in a probe's cause changes nothing that it finds.
 pub proof fn only_the_cause_matters(
-  tokens: [Token],
+  variables: [LoadedVariable],
   id: VariableId,
   exclusive: [ModeSet],
   causes: Set<ModeSet>,
@@ -133,14 +146,14 @@ pub proof fn only_the_cause_matters(
   fewer: [Size],
   probe: [Step],
 ) {
-  require are_complete(tokens), covers_all(tokens, id, exclusive, causes)
+  require are_complete(variables), covers_all(variables, id, exclusive, causes)
   require are_compatible(active, exclusive)
-  require is_subset(cause_at(tokens, id, active, probe), fewer), is_subset(fewer, active)
-  claim agree_at(tokens, id, fewer, active, probe)
-  claim intended(tokens, id, fewer) is not none and intended(tokens, id, active) is not none
+  require is_subset(cause_at(variables, id, active, probe), fewer), is_subset(fewer, active)
+  claim agree_at(variables, id, fewer, active, probe)
+  claim intended(variables, id, fewer) is not none and intended(variables, id, active) is not none
 
-  has_value(tokens, id, exclusive, causes, active)
-  has_value(tokens, id, exclusive, causes, fewer)
-  chain_survives(tokens, chain_of(tokens, id, active, probe, tokens.size), active, fewer)
-  only_the_chain_matters(tokens, id, active, fewer, probe, tokens.size)
+  has_value(variables, id, exclusive, causes, active)
+  has_value(variables, id, exclusive, causes, fewer)
+  chain_survives(variables, chain_of(variables, id, active, probe, variables.size), active, fewer)
+  only_the_chain_matters(variables, id, active, fewer, probe, variables.size)
 }

@@ -4,26 +4,30 @@ part proofs/repeats
 
 import ./meaning { definition, intended, strongest }
 import ./mode_set { AnyModes, ModeSet, are_compatible }
-import ./resolve { Rule, Token, VariableId }
+import ./resolve { LoadedVariable, Rule, VariableId }
 
-// Whether each token has the same definition in both, in every declared combination.
-pub spec fn mean_the_same(tokens: [Token], others: [Token], exclusive: [ModeSet]) -> Bool {
-  tokens.size == others.size
-    and every id, variable in tokens { rules_agree(variable.rules, others[id].rules, exclusive) }
+// Whether each variable has the same definition in both, in every declared combination.
+pub spec fn mean_the_same(
+  variables: [LoadedVariable],
+  others: [LoadedVariable],
+  exclusive: [ModeSet],
+) -> Bool {
+  variables.size == others.size
+    and every id, variable in variables { rules_agree(variable.rules, others[id].rules, exclusive) }
 }
 
 // So leaving out repeats changes no variable's intended value.
 pub proof fn values_are_kept(
-  tokens: [Token],
-  others: [Token],
+  variables: [LoadedVariable],
+  others: [LoadedVariable],
   exclusive: [ModeSet],
   id: VariableId,
   active: [Size],
 ) {
-  require mean_the_same(tokens, others, exclusive), are_compatible(active, exclusive)
-  claim intended(tokens, id, active) == intended(others, id, active)
+  require mean_the_same(variables, others, exclusive), are_compatible(active, exclusive)
+  claim intended(variables, id, active) == intended(others, id, active)
 
-  meaning.only_definitions_matter(tokens, active, others, active, id, tokens.size)
+  meaning.only_definitions_matter(variables, active, others, active, id, variables.size)
 }
 
 spec fn rules_agree(rules: [Rule], others: [Rule], exclusive: [ModeSet]) -> Bool {
@@ -39,7 +43,7 @@ spec fn has_base(rules: [Rule]) -> Bool {
   any rule in rules { rule.modes.modes.size == 0 }
 }
 
-pub fn without_repeats(variable: Token, exclusive: [ModeSet]) -> Token {
+pub fn without_repeats(variable: LoadedVariable, exclusive: [ModeSet]) -> LoadedVariable {
   proved require has_base(variable.rules)
   claim result.name == variable.name and result.kind == variable.kind
   claim has_base(result.rules) and every rule in result.rules { variable.rules.has(rule) }
@@ -55,7 +59,7 @@ pub fn without_repeats(variable: Token, exclusive: [ModeSet]) -> Token {
     invariant rules_agree(variable.rules, kept.rules, exclusive)
 
     if rule.modes.is_empty() { continue }
-    fewer = Token { ..kept, rules: kept.rules.filter(other => other != rule) }
+    fewer = LoadedVariable { ..kept, rules: kept.rules.filter(other => other != rule) }
     if is_repeat(rule, kept, fewer, exclusive) {
       proof repeat_can_go(variable.rules, kept.rules, fewer.rules, rule, exclusive)
       kept = fewer
@@ -66,7 +70,12 @@ pub fn without_repeats(variable: Token, exclusive: [ModeSet]) -> Token {
 }
 
 // A rule that hides another value anywhere does so where just the modes of the two are on.
-fn is_repeat(rule: Rule, with_it: Token, without_it: Token, exclusive: [ModeSet]) -> Bool {
+fn is_repeat(
+  rule: Rule,
+  with_it: LoadedVariable,
+  without_it: LoadedVariable,
+  exclusive: [ModeSet],
+) -> Bool {
   claim if result {
     every other in without_it.rules {
       is_not_hidden(other, rule, with_it.rules, without_it.rules, exclusive)

@@ -16,7 +16,7 @@ pub type VariableId = Size
 // An alias holds its target, and a formula holds one for each hole.
 pub type Value = literal(Text) | alias(VariableId) | formula(Frozen<Formula>, List<VariableId>)
 
-// Returns the leftmost of the tokens that the value refers to which passes the test.
+// Returns the leftmost of the variables that the value refers to which passes the test.
 pub fn Value.first_target(self, is_wanted: fn(VariableId) -> Bool) -> VariableId? {
   match self {
     :literal(_) => none
@@ -28,14 +28,15 @@ pub fn Value.first_target(self, is_wanted: fn(VariableId) -> Bool) -> VariableId
 // A value that applies wherever all of these modes are on.
 pub data Rule { modes: ModeSet, value: Value }
 
-// A variable with every value that the theme gives it. Its base value is a rule with no modes.
-pub data Token { name: Text, kind: Kind, rules: List<Rule> }
+// A theme's Variable, with every value that the theme gives it. Its base value is a rule with no
+// modes.
+pub data LoadedVariable { name: Text, kind: Kind, rules: List<Rule> }
 
-// When the active modes are on, each token refers to the next, and the last is the first again.
+// When the active modes are on, each variable refers to the next, and the last is the first again.
 pub data Cycle { chain: List<VariableId>, active: ModeSet }
 
 // Returns the strongest of the rules that apply.
-pub fn Token.rule_in(self, active: ModeSet) -> read Rule {
+pub fn LoadedVariable.rule_in(self, active: ModeSet) -> read Rule {
   claim strongest(@rules, active.modes) == result
   claim @rules.has(result) and active.has_all(result.modes)
   claim every rule in @rules {
@@ -43,7 +44,7 @@ pub fn Token.rule_in(self, active: ModeSet) -> read Rule {
   }
 
   var best =
-    @rules.find_where(rule => active.has_all(rule.modes)) else panic("a token has a base value")
+    @rules.find_where(rule => active.has_all(rule.modes)) else panic("a variable has a base value")
   for at, rule in @rules {
     invariant best < @rules.size and meaning.applies(@rules[best], active.modes)
     invariant every other in 0..at {
@@ -62,18 +63,18 @@ pub fn Token.rule_in(self, active: ModeSet) -> read Rule {
   @rules[best]
 }
 
-// Whether each token in the chain refers to the next, when these modes are on.
-pub spec fn is_chain(tokens: [Token], active: [Size], chain: [VariableId]) -> Bool {
-  every at in 1..chain.size { targets_in(tokens, chain[at - 1], active).has(chain[at]) }
+// Whether each variable in the chain refers to the next, when these modes are on.
+pub spec fn is_chain(variables: [LoadedVariable], active: [Size], chain: [VariableId]) -> Bool {
+  every at in 1..chain.size { targets_in(variables, chain[at - 1], active).has(chain[at]) }
 }
 
-pub spec fn is_circle(tokens: [Token], active: [Size], chain: [VariableId]) -> Bool {
-  chain.size >= 2 and chain.first() == chain.last() and is_chain(tokens, active, chain)
+pub spec fn is_circle(variables: [LoadedVariable], active: [Size], chain: [VariableId]) -> Bool {
+  chain.size >= 2 and chain.first() == chain.last() and is_chain(variables, active, chain)
 }
 
 // Whether the chain is all of the aliases from `start`, and then the first literal or formula.
 pub spec fn is_whole_chain(
-  tokens: [Token],
+  variables: [LoadedVariable],
   start: VariableId,
   active: [Size],
   chain: [VariableId],
@@ -81,15 +82,16 @@ pub spec fn is_whole_chain(
   chain.size >= 1
     and chain[0] == start
     and (every at in 1..chain.size {
-      definition(tokens, chain[at - 1], active) is some(:alias(target)) and target == chain[at]
+      definition(variables, chain[at - 1], active) is some(:alias(target)) and target == chain[at]
     })
-    and definition(tokens, chain[chain.size - 1], active) is some(:literal(_) | :formula(_, _))
+    and definition(variables, chain[chain.size - 1], active) is some(:literal(_) | :formula(_, _))
 }
 
-// Whether the value is written as one of this kind, and only refers to tokens of this kind.
-pub spec fn has_kind(tokens: [Token], value: Value, kind: Kind) -> Bool {
-  is_written_as(value, kind)
-    and every target in targets_of(value) { target < tokens.size and tokens[target].kind == kind }
+// Whether the value is written as one of this kind, and only refers to variables of this kind.
+pub spec fn has_kind(variables: [LoadedVariable], value: Value, kind: Kind) -> Bool {
+  is_written_as(value, kind) and every target in targets_of(value) {
+    target < variables.size and variables[target].kind == kind
+  }
 }
 
 pub spec fn is_written_as(value: Value, kind: Kind) -> Bool {
@@ -101,18 +103,18 @@ pub spec fn is_written_as(value: Value, kind: Kind) -> Bool {
 }
 
 // Whether the text is a literal of this kind, or is worked out from a formula that has this kind.
-pub spec fn is_of_kind(tokens: [Token], active: [Size], text: Str, kind: Kind) -> Bool {
-  literal_kind(text) == kind or any id in 0..tokens.size {
-    definition(tokens, id, active) is some(value)
+pub spec fn is_of_kind(variables: [LoadedVariable], active: [Size], text: Str, kind: Kind) -> Bool {
+  literal_kind(text) == kind or any id in 0..variables.size {
+    definition(variables, id, active) is some(value)
       and value is :formula(_, _)
-      and has_kind(tokens, value, kind)
-      and intended(tokens, id, active) == text.bytes
+      and has_kind(variables, value, kind)
+      and intended(variables, id, active) == text.bytes
   }
 }
 
-pub spec fn kinds_agree(tokens: [Token]) -> Bool {
-  every variable in tokens {
-    every rule in variable.rules { has_kind(tokens, rule.value, variable.kind) }
+pub spec fn kinds_agree(variables: [LoadedVariable]) -> Bool {
+  every variable in variables {
+    every rule in variable.rules { has_kind(variables, rule.value, variable.kind) }
   }
 }
 
@@ -120,55 +122,66 @@ pub spec fn is_well_formed(value: Value) -> Bool {
   is_term(template_of(value)) and (value is :literal(_) or holes_end_terms(template_of(value)))
 }
 
-// Whether each token has a base value, each value is well formed, and each reference has a target.
-pub spec fn are_complete(tokens: [Token]) -> Bool {
-  every variable in tokens {
+// Whether each variable has a base value, each value is well formed, and each reference has a
+// target.
+pub spec fn are_complete(variables: [LoadedVariable]) -> Bool {
+  every variable in variables {
     (any rule in variable.rules { rule.modes.modes.size == 0 }) and every rule in variable.rules {
-      is_well_formed(rule.value) and every target in targets_of(rule.value) { target < tokens.size }
+      is_well_formed(rule.value)
+        and every target in targets_of(rule.value) { target < variables.size }
     }
   }
 }
 
-// Follows a token's aliases to the first literal or formula.
-pub fn follow_aliases(tokens: [Token], start: VariableId, active: ModeSet) -> List<VariableId> {
-  claim is_whole_chain(tokens, start, active.modes, result)
+// Follows a variable's aliases to the first literal or formula.
+pub fn follow_aliases(
+  variables: [LoadedVariable],
+  start: VariableId,
+  active: ModeSet,
+) -> List<VariableId> {
+  claim is_whole_chain(variables, start, active.modes, result)
 
   var chain: List<VariableId> = [start]
-  while tokens[chain[chain.size - 1]].rule_in(active).value is :alias(target) { chain.push(target) }
+  while variables[chain[chain.size - 1]].rule_in(active).value is :alias(target) {
+    chain.push(target)
+  }
+
   chain
 }
 
 // The part of a formula that's still to be written out.
 type Rest { template: Str, targets: [VariableId] }
 
-// Returns a token's value, with each reference replaced by what it resolves to.
-pub fn resolve(tokens: [Token], start: VariableId, active: ModeSet) -> Text {
-  proved require intended(tokens, start, active.modes) is not none, are_complete(tokens)
+// Returns a variable's value, with each reference replaced by what it resolves to.
+pub fn resolve(variables: [LoadedVariable], start: VariableId, active: ModeSet) -> Text {
+  proved require intended(variables, start, active.modes) is not none, are_complete(variables)
   claim never panics
-  claim intended(tokens, start, active.modes) == result.bytes
+  claim intended(variables, start, active.modes) == result.bytes
 
   var text = "", next: VariableId? = start, pending = List<Rest>()
   loop {
-    invariant if next is some(id) { intended(tokens, id, active.modes) is not none }
-    invariant every rest in pending { have_values(tokens, active.modes, rest.targets) }
-    invariant text_of(tokens, active.modes, start)
-      == text.bytes + text_of(tokens, active.modes, next) + unwritten(tokens, active.modes, pending)
+    invariant if next is some(id) { intended(variables, id, active.modes) is not none }
+    invariant every rest in pending { have_values(variables, active.modes, rest.targets) }
+    invariant text_of(variables, active.modes, start)
+      == text.bytes
+        + text_of(variables, active.modes, next)
+        + unwritten(variables, active.modes, pending)
 
     if next is some(id) {
-      proof references_follow(tokens, id, active.modes)
-      proof meaning.alias_follows(tokens, id, active.modes)
+      proof references_follow(variables, id, active.modes)
+      proof meaning.alias_follows(variables, id, active.modes)
       next = none
-      match tokens[id].rule_in(active).value {
+      match variables[id].rule_in(active).value {
         :literal(literal) => text.add(literal)
         :alias(target) => next = target
         :formula(formula, targets) => pending.push(Rest { template: formula.template, targets })
       }
     } else {
       rest = pending.pop() else return text
-      spec texts = intended_texts(tokens, rest.targets, active.modes)
+      spec texts = intended_texts(variables, rest.targets, active.modes)
       proof meaning.fills_to_first_hole(rest.template.bytes, texts, rest.template.cut(hole).0.size)
       if rest.template.cut(hole) is (before, some(after)) and rest.targets.size > 0 {
-        prove texts[1..] == intended_texts(tokens, rest.targets[1..], active.modes)
+        prove texts[1..] == intended_texts(variables, rest.targets[1..], active.modes)
         prove rest.template.bytes[before.size..][1..] == after.bytes
         prove filled(rest.template.bytes, texts)
           == before.bytes + texts[0] + filled(after.bytes, texts[1..])
@@ -182,56 +195,61 @@ pub fn resolve(tokens: [Token], start: VariableId, active: ModeSet) -> Text {
   }
 }
 
-// Fails if a token's references lead into a circle.
-pub fn check_circles(tokens: [Token], start: VariableId, active: ModeSet) fails Cycle {
-  proved require start < tokens.size, are_complete(tokens)
+// Fails if a variable's references lead into a circle.
+pub fn check_circles(variables: [LoadedVariable], start: VariableId, active: ModeSet) fails Cycle {
+  proved require start < variables.size, are_complete(variables)
   claim never panics
-  claim succeeds == (intended(tokens, start, active.modes) is not none)
+  claim succeeds == (intended(variables, start, active.modes) is not none)
   claim if fails Cycle { chain, active: modes } {
-    modes == active and is_circle(tokens, active.modes, chain)
+    modes == active and is_circle(variables, active.modes, chain)
   }
 
   var chain: List<VariableId> = [start], cleared = Set<Size>(), has_branched = false
 
-  // A chain with more links than there are tokens has met one of them twice.
-  while chain.size <= tokens.size {
-    invariant is_chain(tokens, active.modes, chain) and every link in chain { link < tokens.size }
+  // A chain with more links than there are variables has met one of them twice.
+  while chain.size <= variables.size {
+    invariant is_chain(variables, active.modes, chain)
+      and every link in chain { link < variables.size }
     invariant if chain.is_empty() { cleared.has(start) } else { chain[0] == start }
-    invariant are_cleared(tokens, active.modes, cleared, cleared.size)
+    invariant are_cleared(variables, active.modes, cleared, cleared.size)
     invariant has_branched
       or (cleared.is_empty()
-        and ends_within(tokens, start, active.modes, tokens.size)
-          == ends_within(tokens, chain[chain.size - 1], active.modes, tokens.size - chain.size + 1))
+        and ends_within(variables, start, active.modes, variables.size) == ends_within(
+          variables,
+          chain[chain.size - 1],
+          active.modes,
+          variables.size - chain.size + 1,
+        ))
 
-    proof stay_cleared(tokens, active.modes, cleared)
+    proof stay_cleared(variables, active.modes, cleared)
     last = chain.last() else return
-    value = tokens[last].rule_in(active).value
+    value = variables[last].rule_in(active).value
 
-    // Most tokens have just one chain, and then there's nothing to go back for.
+    // Most variables have just one chain, and then there's nothing to go back for.
     if value is :literal(_) and not has_branched { return }
     if value is :formula(_, _) { has_branched = true }
     if value.first_target(target => not cleared.has(target)) is some(target) {
       chain.push(target)
     } else {
-      prove ends_within(tokens, last, active.modes, cleared.size + 1)
+      prove ends_within(variables, last, active.modes, cleared.size + 1)
       cleared.add(last)
       _ = chain.pop()
     }
   }
 
   proof if chain.all_distinct(link => Int(link)) {
-    pigeonhole_in_range(chain, link => Int(link), 0, tokens.size)
+    pigeonhole_in_range(chain, link => Int(link), 0, variables.size)
   }
 
-  proof if ends_within(tokens, start, active.modes, tokens.size) {
-    chain_is_short(tokens, active.modes, chain, tokens.size)
+  proof if ends_within(variables, start, active.modes, variables.size) {
+    chain_is_short(variables, active.modes, chain, variables.size)
   }
 
   (first, second) = first_repeat(chain)
   fail Cycle { chain: chain[first..second + 1], active }
 }
 
-// Returns both positions of the first token that the chain meets twice.
+// Returns both positions of the first variable that the chain meets twice.
 fn first_repeat(chain: [VariableId]) -> (Size, Size) {
   proved require not chain.all_distinct(link => Int(link))
   claim never panics
@@ -241,5 +259,5 @@ fn first_repeat(chain: [VariableId]) -> (Size, Size) {
     if chain[..second].find(link) is some(first) { return (first, second) }
   }
 
-  panic("the chain repeats a token")
+  panic("the chain repeats a variable")
 }

@@ -15,19 +15,19 @@ test "the strongest rule that applies wins, wherever it's listed" {
 }
 
 test "an alias follows its target's override" {
-  tokens = [
+  variables = [
     variable([rule([], :alias(2))]),
     variable([rule([], :literal("red")), rule([0], :literal("blue"))]),
     variable([rule([], :alias(1))]),
   ]
 
-  expect follow_aliases(tokens, 0, each(ModeSet.empty(), ModeSet.of([0]))) == [0, 2, 1]
-  expect resolve(tokens, 0, ModeSet.empty()) == "red"
-  expect resolve(tokens, 0, ModeSet.of([0])) == "blue"
+  expect follow_aliases(variables, 0, each(ModeSet.empty(), ModeSet.of([0]))) == [0, 2, 1]
+  expect resolve(variables, 0, ModeSet.empty()) == "red"
+  expect resolve(variables, 0, ModeSet.of([0])) == "blue"
 }
 
 test "a cycle leaves out the aliases that only lead to it" {
-  tokens = [1, 2, 1, 3].map(target => variable([rule([], :alias(target))]))
-  expect check_circles(tokens, 0, ModeSet.empty()) fails Cycle { chain: [1, 2, 1], .. }
-  expect check_circles(tokens, 3, ModeSet.empty()) fails Cycle { chain: [3, 3], .. }
+  variables = [1, 2, 1, 3].map(target => variable([rule([], :alias(target))]))
+  expect check_circles(variables, 0, ModeSet.empty()) fails Cycle { chain: [1, 2, 1], .. }
+  expect check_circles(variables, 3, ModeSet.empty()) fails Cycle { chain: [3, 3], .. }
 }

@@ -1,4 +1,5 @@
-// Decides where one token is declared, given that a mode can be on by its attribute or its query.
+// Decides where one variable is declared, given that a mode can be on by its attribute or its
+// query.
 //
 // A query that matches is like an attribute on the root element. CSS can't ask for one or the
 // other, so each selector is repeated for each choice of which modes come from their queries.
@@ -57,13 +58,13 @@ pub spec fn is_right_on(
   active = matching + modes_on(path)
   (every scope in scopes {
     if wins(scope, scopes, matching, path) {
-      definition(design.tokens, id, scope.selector.modes.modes)
-        == definition(design.tokens, id, active)
+      definition(design.variables, id, scope.selector.modes.modes)
+        == definition(design.variables, id, active)
     }
   })
     and ((any scope in scopes { matches(scope, matching, path) })
       or (path.size > 1
-        and is_alike(design.tokens, id, matching + modes_on(path[..path.size - 1]), active)))
+        and is_alike(design.variables, id, matching + modes_on(path[..path.size - 1]), active)))
 }
 
 pub spec fn are_right(design: Design, id: VariableId, scopes: [Scope]) -> Bool {
@@ -79,7 +80,7 @@ pub spec fn are_right(design: Design, id: VariableId, scopes: [Scope]) -> Bool {
 spec data AnyPage { matching: List<Size>, path: List<List<Size>> }
 
 pub fn scopes_of(design: Design, id: VariableId) -> List<Scope> {
-  proved require design.has_every_cause(), id < design.tokens.size
+  proved require design.has_every_cause(), id < design.variables.size
   claim are_right(design, id, result)
 
   selectors = by_token.selectors_of(design, id)
@@ -172,7 +173,7 @@ fn drop_needless(
   id: VariableId,
   selectors: ProofOnly<Selectors>,
 ) {
-  proved require id < design.tokens.size, suffice(design, id, selectors, scopes)
+  proved require id < design.variables.size, suffice(design, id, selectors, scopes)
   claim suffice(design, id, selectors, scopes)
 
   // The weakest come first, since a block may be there just to undo one that's left out.
@@ -191,7 +192,7 @@ fn Scope.corrects(self, rival: Scope, scopes: [Scope], design: Design, id: Varia
   claim result or is_harmless(design, id, scopes, self, rival)
 
   if not rival.is_for_root() or rival.selector >= @selector { return false }
-  variable = design.tokens[id]
+  variable = design.variables[id]
   modes = @selector.modes
   others = rival.selector.modes
   if variable.rule_in(others).value == variable.rule_in(modes).value { return false }

@@ -1,4 +1,4 @@
-// Decides which selectors declare one token.
+// Decides which selectors declare one variable.
 //
 // Each mode is planned by itself, as a trigger that an element switches on while others may be on
 // already. An element that switches on several gets a declaration that wins for one of them, and
@@ -12,7 +12,7 @@ import ./mode_set { AnyModes, ModeSet, all_but, are_compatible, is_subset }
 import ./resolve { VariableId }
 import ./trigger as one_mode { Selector, is_on, selectors_for }
 
-// Each selector that declares a token, with its triggers.
+// Each selector that declares a variable, with its triggers.
 pub type Selectors = Map<Selector, List<Size>>
 
 pub spec fn has_trigger(selectors: Selectors, selector: Selector, trigger: Size) -> Bool {
@@ -40,10 +40,11 @@ spec fn is_right_in(
   opaque
   (every selector: Selector {
     if wins(selectors, selector, trigger, active) {
-      definition(design.tokens, id, selector.modes.modes) == definition(design.tokens, id, active)
+      definition(design.variables, id, selector.modes.modes)
+        == definition(design.variables, id, active)
     }
   })
-    and (is_alike(design.tokens, id, all_but(active, trigger), active)
+    and (is_alike(design.variables, id, all_but(active, trigger), active)
       or any selector: Selector { fires(selectors, selector, trigger, active) })
 }
 
@@ -73,7 +74,7 @@ pub spec fn are_right(design: Design, id: VariableId, selectors: Selectors) -> B
 }
 
 pub fn selectors_of(design: Design, id: VariableId) -> Selectors {
-  proved require design.has_every_cause(), id < design.tokens.size
+  proved require design.has_every_cause(), id < design.variables.size
   claim are_right(design, id, result)
 
   base = Selector { rank: ModeSet.empty(), modes: ModeSet.empty() }

@@ -1,13 +1,14 @@
-// Decides where one token has to be declared when an element switches on one mode, the *trigger*.
+// Decides where one variable has to be declared when an element switches on one mode, the
+// *trigger*.
 part proofs/trigger
 
 import ./design { Design }
 import ./effects as by_trigger { effects_of, is_alike }
 import ./meaning { definition }
 import ./mode_set { AnyModes, ModeSet, all_but, are_compatible, includes_any, is_subset }
-import ./resolve { Token, VariableId }
+import ./resolve { LoadedVariable, VariableId }
 
-// Declares the token where these modes are on, as it's defined there. Its rank is the modes of
+// Declares the variable where these modes are on, as it's defined there. Its rank is the modes of
 // that definition's rule, so it beats a weaker rule's selector however many modes that asks for.
 // The definition that the trigger has by itself is the weakest, and has the empty rank.
 pub data Selector { rank: ModeSet, modes: ModeSet }
@@ -31,7 +32,7 @@ pub spec fn ranks_first(selector: Selector, selectors: [Selector], active: [Size
 
 // Whether the selector that ranks first is right, or else the trigger changes nothing.
 pub spec fn is_served(
-  tokens: [Token],
+  variables: [LoadedVariable],
   id: VariableId,
   trigger: Size,
   selectors: [Selector],
@@ -40,9 +41,9 @@ pub spec fn is_served(
   opaque
   (every selector in selectors {
     if ranks_first(selector, selectors, active) {
-      definition(tokens, id, selector.modes.modes) == definition(tokens, id, active)
+      definition(variables, id, selector.modes.modes) == definition(variables, id, active)
     }
-  }) and (any_is_on(selectors, active) or is_alike(tokens, id, all_but(active, trigger), active))
+  }) and (any_is_on(selectors, active) or is_alike(variables, id, all_but(active, trigger), active))
 }
 
 pub spec fn serves_all(
@@ -54,20 +55,20 @@ pub spec fn serves_all(
   opaque
   every active: AnyModes {
     if active.modes.has(trigger) and are_compatible(active.modes, design.exclusive) {
-      is_served(design.tokens, id, trigger, selectors, active.modes)
+      is_served(design.variables, id, trigger, selectors, active.modes)
     }
   }
 }
 
-// Goes through the token's rules from the weakest up, and gives one selector to each that would be
-// wrong somewhere so far. That can't affect where a weaker rule wins, since it asks for all of its
-// own rule's modes. So a trigger needs at most one selector for each rule and each anchor.
+// Goes through the variable's rules from the weakest up, and gives one selector to each that would
+// be wrong somewhere so far. That can't affect where a weaker rule wins, since it asks for all of
+// its own rule's modes. So a trigger needs at most one selector for each rule and each anchor.
 pub fn selectors_for(design: Design, id: VariableId, trigger: Size) -> List<Selector> {
-  proved require design.has_every_cause(), id < design.tokens.size
+  proved require design.has_every_cause(), id < design.variables.size
   claim every selector in result { selector.modes.modes.size > 0 }
   claim serves_all(design, id, trigger, result)
 
-  variable = design.tokens[id]
+  variable = design.variables[id]
   effects = effects_of(design, id, trigger)
   spec job = Job { rules: variable.rules, exclusive: design.exclusive, trigger, effects }
   ranks = variable.rules.map(rule => rule.modes).sorted()
@@ -97,10 +98,10 @@ pub fn selectors_for(design: Design, id: VariableId, trigger: Size) -> List<Sele
 // Whether a rule for these modes applies wherever the trigger is on.
 fn is_own(modes: ModeSet, trigger: Size) -> Bool { modes.modes.all(mode => mode == trigger) }
 
-// Covers the effects in which the token has the trigger's own definition. Those that have the same
-// anchor share a selector, and one for a later anchor can't make an earlier one needless.
+// Covers the effects in which the variable has the trigger's own definition. Those that have the
+// same anchor share a selector, and one for a later anchor can't make an earlier one needless.
 fn own_selectors(
-  variable: Token,
+  variable: LoadedVariable,
   exclusive: [ModeSet],
   trigger: Size,
   effects: [ModeSet],
@@ -139,7 +140,7 @@ fn own_selectors(
   selectors
 }
 
-// The modes that an effect's selector has to keep. Without the latest of the others, the token
+// The modes that an effect's selector has to keep. Without the latest of the others, the variable
 // could be in the trigger's own block, though the trigger doesn't change it alone. Without an
 // exclusive one, it could conflict with a mode that the effect never meets.
 fn anchor(effect: ModeSet, trigger: Size, exclusive: [ModeSet]) -> (ModeSet, List<Size>) {
@@ -148,12 +149,12 @@ fn anchor(effect: ModeSet, trigger: Size, exclusive: [ModeSet]) -> (ModeSet, Lis
 }
 
 // Returns the modes that are common to all the combinations in which the rule of this rank wins and
-// the token would be wrong, if there are any.
+// the variable would be wrong, if there are any.
 //
 // Only a few have to be tried, since any other includes one of these that's wrong in the same way:
 // an effect, or the rule's modes with those of a selector that could hide it.
 fn where_wrong(
-  variable: Token,
+  variable: LoadedVariable,
   exclusive: [ModeSet],
   trigger: Size,
   rank: ModeSet,
@@ -199,7 +200,7 @@ fn where_wrong(
 // Keeps just the active ones of the common modes, if the rule of this rank is missed there.
 fn narrow(
   edit common: ModeSet?,
-  variable: Token,
+  variable: LoadedVariable,
   exclusive: [ModeSet],
   selectors: [Selector],
   rank: ModeSet,

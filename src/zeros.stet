@@ -5,63 +5,63 @@ part proofs/zeros
 import ./causes { covers_all, has_value }
 import ./meaning { definition, intended, targets_in }
 import ./mode_set { AnyModes, ModeSet, are_compatible, is_subset }
-import ./resolve { Token, VariableId, follow_aliases, is_whole_chain }
+import ./resolve { LoadedVariable, VariableId, follow_aliases, is_whole_chain }
 import ./syntax { lacks_unit }
 
-// When the active modes are on, the token's formula refers to the first of a chain of aliases that
-// ends at a zero without a unit.
+// When the active modes are on, the variable's formula refers to the first of a chain of aliases
+// that ends at a zero without a unit.
 pub data Zero { variable_id: VariableId, active: ModeSet, aliases: List<VariableId> }
 
 // However a number is spelled, it ends with a digit unless it has a unit.
-spec fn is_bare(tokens: [Token], id: VariableId, active: [Size]) -> Bool {
-  intended(tokens, id, active) is some(text) and text.last() is some(byte) and '0' <= byte <= '9'
+spec fn is_bare(variables: [LoadedVariable], id: VariableId, active: [Size]) -> Bool {
+  intended(variables, id, active) is some(text) and text.last() is some(byte) and '0' <= byte <= '9'
 }
 
-spec fn is_formula(tokens: [Token], id: VariableId, active: [Size]) -> Bool {
-  definition(tokens, id, active) is some(:formula(_, _))
+spec fn is_formula(variables: [LoadedVariable], id: VariableId, active: [Size]) -> Bool {
+  definition(variables, id, active) is some(:formula(_, _))
 }
 
-// Whether the token is a size's formula, and one of its references resolves to a bare number.
-pub spec fn gets_zero(tokens: [Token], id: VariableId, active: [Size]) -> Bool {
-  id < tokens.size
-    and tokens[id].kind == :size
-    and is_formula(tokens, id, active)
-    and any target in targets_in(tokens, id, active) { is_bare(tokens, target, active) }
+// Whether the variable is a size's formula, and one of its references resolves to a bare number.
+pub spec fn gets_zero(variables: [LoadedVariable], id: VariableId, active: [Size]) -> Bool {
+  id < variables.size
+    and variables[id].kind == :size
+    and is_formula(variables, id, active)
+    and any target in targets_in(variables, id, active) { is_bare(variables, target, active) }
 }
 
-pub spec fn has_no_zero(tokens: [Token], exclusive: [ModeSet]) -> Bool {
+pub spec fn has_no_zero(variables: [LoadedVariable], exclusive: [ModeSet]) -> Bool {
   opaque
   every active: AnyModes {
     every id: VariableId {
-      not are_compatible(active.modes, exclusive) or not gets_zero(tokens, id, active.modes)
+      not are_compatible(active.modes, exclusive) or not gets_zero(variables, id, active.modes)
     }
   }
 }
 
-// Whether the token's formula gets a zero through these aliases.
+// Whether the variable's formula gets a zero through these aliases.
 pub spec fn is_real_in(
-  tokens: [Token],
+  variables: [LoadedVariable],
   id: VariableId,
   active: [Size],
   aliases: [VariableId],
 ) -> Bool {
   aliases.first() is some(target)
-    and gets_zero(tokens, id, active)
-    and targets_in(tokens, id, active).has(target)
-    and is_whole_chain(tokens, target, active, aliases)
-    and is_bare(tokens, target, active)
+    and gets_zero(variables, id, active)
+    and targets_in(variables, id, active).has(target)
+    and is_whole_chain(variables, target, active, aliases)
+    and is_bare(variables, target, active)
 }
 
-pub spec fn is_real(tokens: [Token], zero: Zero) -> Bool {
-  is_real_in(tokens, zero.variable_id, zero.active.modes, zero.aliases)
+pub spec fn is_real(variables: [LoadedVariable], zero: Zero) -> Bool {
+  is_real_in(variables, zero.variable_id, zero.active.modes, zero.aliases)
 }
 
 // Whether it takes all of these modes for any formula to be given a zero.
-pub spec fn has_no_zero_in_part(tokens: [Token], active: ModeSet) -> Bool {
+pub spec fn has_no_zero_in_part(variables: [LoadedVariable], active: ModeSet) -> Bool {
   opaque
   every fewer: ModeSet {
     every id: VariableId {
-      if is_subset(fewer.modes, active.modes) and gets_zero(tokens, id, fewer.modes) {
+      if is_subset(fewer.modes, active.modes) and gets_zero(variables, id, fewer.modes) {
         fewer == active
       }
     }
@@ -70,62 +70,64 @@ pub spec fn has_no_zero_in_part(tokens: [Token], active: ModeSet) -> Bool {
 
 // Returns the zero in the weakest combination that has one, so no part of its modes has any.
 pub fn weakest_zero(
-  tokens: [Token],
+  variables: [LoadedVariable],
   causes: [Set<ModeSet>],
   exclusive: ProofOnly<List<ModeSet>>,
 ) -> Zero? {
-  proved require are_covered(tokens, exclusive, causes)
+  proved require are_covered(variables, exclusive, causes)
   claim if result is some(zero) {
     are_compatible(zero.active.modes, exclusive)
-      and is_real(tokens, zero)
-      and has_no_zero_in_part(tokens, zero.active)
+      and is_real(variables, zero)
+      and has_no_zero_in_part(variables, zero.active)
   } else {
-    has_no_zero(tokens, exclusive)
+    has_no_zero(variables, exclusive)
   }
 
   var weakest: Zero? = none
-  for id, variable in tokens {
+  for id, variable in variables {
     invariant if weakest is some(zero) {
-      are_compatible(zero.active.modes, exclusive) and is_real(tokens, zero)
+      are_compatible(zero.active.modes, exclusive) and is_real(variables, zero)
     }
 
-    invariant none_is_weaker(tokens, causes, id, weakest)
+    invariant none_is_weaker(variables, causes, id, weakest)
 
     if variable.kind != :size { continue }
     own = causes[id]
     for cause in own {
-      invariant none_is_weaker(tokens, causes, id, weakest)
+      invariant none_is_weaker(variables, causes, id, weakest)
 
-      invariant every other in own { _rest.has(other) or is_no_weaker(tokens, id, other, weakest) }
+      invariant every other in own {
+        _rest.has(other) or is_no_weaker(variables, id, other, weakest)
+      }
 
       if weakest is some(found) and found.active <= cause { continue }
-      if zero_in(tokens, id, cause) is some(zero) {
+      if zero_in(variables, id, cause) is some(zero) {
         // The zeros that were found before are no weaker than this one.
-        proof bound_can_fall(tokens, causes, id, weakest, zero)
+        proof bound_can_fall(variables, causes, id, weakest, zero)
         weakest = zero
       }
     }
   }
 
-  proof no_zero_is_missed(tokens, exclusive, causes, weakest)
+  proof no_zero_is_missed(variables, exclusive, causes, weakest)
   weakest
 }
 
-fn zero_in(tokens: [Token], id: VariableId, active: ModeSet) -> Zero? {
-  proved require id < tokens.size, tokens[id].kind == :size
-  proved require intended(tokens, id, active.modes) is not none
+fn zero_in(variables: [LoadedVariable], id: VariableId, active: ModeSet) -> Zero? {
+  proved require id < variables.size, variables[id].kind == :size
+  proved require intended(variables, id, active.modes) is not none
   claim if result is some(zero) {
-    zero.active == active and is_real(tokens, zero)
+    zero.active == active and is_real(variables, zero)
   } else {
-    not gets_zero(tokens, id, active.modes)
+    not gets_zero(variables, id, active.modes)
   }
 
-  :formula(_, targets) = tokens[id].rule_in(active).value else return none
-  proof meaning.references_follow(tokens, id, active.modes)
+  :formula(_, targets) = variables[id].rule_in(active).value else return none
+  proof meaning.references_follow(variables, id, active.modes)
   for target in targets {
-    aliases = follow_aliases(tokens, target, active)
-    proof only_a_literal_is_bare(tokens, target, active.modes, aliases)
-    last = tokens[aliases[aliases.size - 1]].rule_in(active).value
+    aliases = follow_aliases(variables, target, active)
+    proof only_a_literal_is_bare(variables, target, active.modes, aliases)
+    last = variables[aliases[aliases.size - 1]].rule_in(active).value
     if last is :literal(text) and lacks_unit(text.bytes) {
       return Zero { variable_id: id, active, aliases }
     }

@@ -11,7 +11,7 @@ spec fn all_inherit(
   inherited: Set<ModeSet>,
 ) -> Bool {
   every active in inherited {
-    is_alike(design.tokens, id, all_but(active.modes, trigger), active.modes)
+    is_alike(design.variables, id, all_but(active.modes, trigger), active.modes)
   }
 }
 
@@ -55,22 +55,22 @@ proof fn union_agrees(
 ) {
   spec outer = all_but(active, trigger)
 
-  require design.has_every_cause(), id < design.tokens.size
+  require design.has_every_cause(), id < design.variables.size
   require are_compatible(active, design.exclusive), not includes_any(active, effects)
   require is_noticed(design, id, trigger, effects, both), is_subset(both, active)
-  require is_subset(cause_at(design.tokens, id, active, probe), both)
-  require is_subset(cause_at(design.tokens, id, outer, probe), both)
+  require is_subset(cause_at(design.variables, id, active, probe), both)
+  require is_subset(cause_at(design.variables, id, outer, probe), both)
 
-  claim agree_at(design.tokens, id, outer, active, probe)
+  claim agree_at(design.variables, id, outer, active, probe)
 
-  (tokens, exclusive, causes) = (design.tokens, design.exclusive, design.causes[id])
+  (variables, exclusive, causes) = (design.variables, design.exclusive, design.causes[id])
   fewer = all_but(both, trigger)
   prove not includes_any(both, effects)
 
   // The planner compared the two values there.
-  prove is_alike(tokens, id, fewer, both)
-  only_the_cause_matters(tokens, id, exclusive, causes, active, both, probe)
-  only_the_cause_matters(tokens, id, exclusive, causes, outer, fewer, probe)
+  prove is_alike(variables, id, fewer, both)
+  only_the_cause_matters(variables, id, exclusive, causes, active, both, probe)
+  only_the_cause_matters(variables, id, exclusive, causes, outer, fewer, probe)
 }
 
 proof fn probe_agrees(
@@ -84,20 +84,20 @@ proof fn probe_agrees(
 ) {
   spec outer = all_but(active, trigger)
 
-  require design.has_every_cause(), id < design.tokens.size
+  require design.has_every_cause(), id < design.variables.size
   require are_compatible(active, design.exclusive), not includes_any(active, effects)
   require not cause.has(trigger) or is_tried(design, id, trigger, effects, cause)
-  require cause.has_just(cause_at(design.tokens, id, active, probe))
+  require cause.has_just(cause_at(design.variables, id, active, probe))
 
-  claim agree_at(design.tokens, id, outer, active, probe)
+  claim agree_at(design.variables, id, outer, active, probe)
 
-  (tokens, exclusive, causes) = (design.tokens, design.exclusive, design.causes[id])
+  (variables, exclusive, causes) = (design.variables, design.exclusive, design.causes[id])
   if not cause.has(trigger) {
-    only_the_cause_matters(tokens, id, exclusive, causes, active, outer, probe)
-  } else if not agree_at(tokens, id, outer, active, probe) {
+    only_the_cause_matters(variables, id, exclusive, causes, active, outer, probe)
+  } else if not agree_at(variables, id, outer, active, probe) {
     prove not includes_any(cause.modes, effects)
-    cause_is_known(tokens, id, exclusive, causes, outer, probe)
-    prove every other in causes { not other.has_just(cause_at(tokens, id, outer, probe)) } by {
+    cause_is_known(variables, id, exclusive, causes, outer, probe)
+    prove every other in causes { not other.has_just(cause_at(variables, id, outer, probe)) } by {
       prove is_subset(other.modes, outer)
       prove is_subset(other.modes, active) and not other.has(trigger)
       prove is_tried_with(design, id, trigger, effects, cause, other)
@@ -106,7 +106,7 @@ proof fn probe_agrees(
           and is_noticed(design, id, trigger, effects, both.modes))
       } by {
         prove is_subset(both.modes, active)
-        prove is_subset(cause_at(tokens, id, outer, probe), both.modes)
+        prove is_subset(cause_at(variables, id, outer, probe), both.modes)
         union_agrees(design, id, trigger, effects, active, both.modes, probe)
       }
     }
@@ -114,7 +114,7 @@ proof fn probe_agrees(
 }
 
 spec fn all_are_tried(design: Design, id: VariableId, trigger: Size, effects: [ModeSet]) -> Bool {
-  design.has_every_cause() and id < design.tokens.size and every cause in design.causes[id] {
+  design.has_every_cause() and id < design.variables.size and every cause in design.causes[id] {
     not cause.has(trigger) or is_tried(design, id, trigger, effects, cause)
   }
 }
@@ -128,24 +128,24 @@ proof fn can_inherit_elsewhere(
 ) {
   require all_are_tried(design, id, trigger, effects)
   require are_compatible(active, design.exclusive), not includes_any(active, effects)
-  claim is_alike(design.tokens, id, all_but(active, trigger), active)
+  claim is_alike(design.variables, id, all_but(active, trigger), active)
 
-  (tokens, exclusive, causes) = (design.tokens, design.exclusive, design.causes[id])
+  (variables, exclusive, causes) = (design.variables, design.exclusive, design.causes[id])
 
   // If the two values differed, this probe would tell them apart.
   outer = all_but(active, trigger)
-  probe = probe_between(tokens, id, outer, active)
-  cause_is_known(tokens, id, exclusive, causes, active, probe)
+  probe = probe_between(variables, id, outer, active)
+  cause_is_known(variables, id, exclusive, causes, active, probe)
   prove every cause in causes {
-    if cause.has_just(cause_at(tokens, id, active, probe)) {
-      agree_at(tokens, id, outer, active, probe)
+    if cause.has_just(cause_at(variables, id, active, probe)) {
+      agree_at(variables, id, outer, active, probe)
     }
   } by {
     probe_agrees(design, id, trigger, effects, active, cause, probe)
   }
 
   mode_set.subset_is_compatible(outer, active, exclusive)
-  has_value(tokens, id, exclusive, causes, active)
+  has_value(variables, id, exclusive, causes, active)
 }
 
 proof fn none_is_missed(design: Design, id: VariableId, trigger: Size, effects: [ModeSet]) {

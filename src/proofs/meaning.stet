@@ -2,51 +2,52 @@ part of meaning
 
 // A depth that's enough gives the same text as any greater one.
 pub proof fn depth_is_ignored(
-  tokens: [Token],
+  variables: [LoadedVariable],
   id: VariableId,
   active: [Size],
   depth: Int,
   more: Int,
 ) {
-  require ends_within(tokens, id, active, depth), depth <= more
+  require ends_within(variables, id, active, depth), depth <= more
   decreases max(depth, 0)
-  claim ends_within(tokens, id, active, more)
-  claim text_within(tokens, id, active, more) == text_within(tokens, id, active, depth)
+  claim ends_within(variables, id, active, more)
+  claim text_within(variables, id, active, more) == text_within(variables, id, active, depth)
 
-  targets = targets_in(tokens, id, active)
+  targets = targets_in(variables, id, active)
   prove every target in targets {
-    ends_within(tokens, target, active, more - 1)
-      and text_within(tokens, target, active, more - 1)
-        == text_within(tokens, target, active, depth - 1)
+    ends_within(variables, target, active, more - 1)
+      and text_within(variables, target, active, more - 1)
+        == text_within(variables, target, active, depth - 1)
   } by {
-    depth_is_ignored(tokens, target, active, depth - 1, more - 1)
+    depth_is_ignored(variables, target, active, depth - 1, more - 1)
   }
 }
 
 pub proof fn only_definitions_matter(
-  tokens: [Token],
+  variables: [LoadedVariable],
   active: [Size],
-  others: [Token],
+  others: [LoadedVariable],
   modes: [Size],
   id: VariableId,
   depth: Int,
 ) {
   require every each: VariableId {
-    definition(tokens, each, active) == definition(others, each, modes)
+    definition(variables, each, active) == definition(others, each, modes)
   }
 
   decreases max(depth, 0)
-  claim ends_within(tokens, id, active, depth) == ends_within(others, id, modes, depth)
-  claim text_within(tokens, id, active, depth) == text_within(others, id, modes, depth)
+  claim ends_within(variables, id, active, depth) == ends_within(others, id, modes, depth)
+  claim text_within(variables, id, active, depth) == text_within(others, id, modes, depth)
 
   if depth <= 0 { return }
-  targets = targets_in(tokens, id, active)
+  targets = targets_in(variables, id, active)
   prove every target in targets {
-    ends_within(tokens, target, active, depth - 1) == ends_within(others, target, modes, depth - 1)
-      and text_within(tokens, target, active, depth - 1)
+    ends_within(variables, target, active, depth - 1)
+        == ends_within(others, target, modes, depth - 1)
+      and text_within(variables, target, active, depth - 1)
         == text_within(others, target, modes, depth - 1)
   } by {
-    only_definitions_matter(tokens, active, others, modes, target, depth - 1)
+    only_definitions_matter(variables, active, others, modes, target, depth - 1)
   }
 }
 

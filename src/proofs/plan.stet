@@ -7,7 +7,7 @@ import ../causes { has_value }
 import ../effects { is_alike }
 import ../meaning { definition, ends_within, intended, intended_texts, targets_of }
 
-// Whether the declaration is one that its token's scopes ask for.
+// Whether the declaration is one that its variable's scopes ask for.
 spec fn is_planned(
   design: Design,
   plans: [List<Scope>],
@@ -16,11 +16,11 @@ spec fn is_planned(
 ) -> Bool {
   declaration.variable_id < plans.size
     and plans[declaration.variable_id].has(scope)
-    and definition(design.tokens, declaration.variable_id, scope.selector.modes.modes)
+    and definition(design.variables, declaration.variable_id, scope.selector.modes.modes)
       == declaration.value
 }
 
-spec fn has_token(declarations: [Declaration], id: Int) -> Bool {
+spec fn has_variable(declarations: [Declaration], id: Int) -> Bool {
   any declaration in declarations { declaration.variable_id == id }
 }
 
@@ -31,7 +31,7 @@ spec fn groups_are_planned(design: Design, plans: [List<Scope>], groups: Groups)
 }
 
 spec fn is_grouped(groups: Groups, id: Int, scope: Scope) -> Bool {
-  groups.get(scope) is some(declarations) and has_token(declarations, id)
+  groups.get(scope) is some(declarations) and has_variable(declarations, id)
 }
 
 spec fn all_are_grouped(plans: [List<Scope>], groups: Groups) -> Bool {
@@ -41,7 +41,9 @@ spec fn all_are_grouped(plans: [List<Scope>], groups: Groups) -> Bool {
 }
 
 spec fn is_in_block(blocks: [Block], id: Int, scope: Scope) -> Bool {
-  any block in blocks { block.scope == scope and has_token(block.declarations, id) }
+  any block in blocks {
+    block.scope == scope and has_variable(block.declarations, id)
+  }
 }
 
 spec fn is_weakest_first(blocks: [Block]) -> Bool {
@@ -68,8 +70,8 @@ spec fn are_blocks_of(groups: Groups, blocks: [Block]) -> Bool {
 spec fn carries_out(design: Design, plans: [List<Scope>], blocks: [Block]) -> Bool {
   opaque
   design.has_every_cause()
-    and plans.size == design.tokens.size
-    and (every id in 0..design.tokens.size { are_right(design, id, plans[id]) })
+    and plans.size == design.variables.size
+    and (every id in 0..design.variables.size { are_right(design, id, plans[id]) })
     and is_weakest_first(blocks)
     and blocks_are_planned(design, plans, blocks)
     and every id, scopes in plans {
@@ -98,7 +100,7 @@ proof fn strongest_block_wins(
   }
 }
 
-// An element either declares a token's definition there, or is inside one where it's the same.
+// An element either declares a variable's definition there, or is inside one where it's the same.
 proof fn element_is_right(
   design: Design,
   plans: [List<Scope>],
@@ -109,19 +111,19 @@ proof fn element_is_right(
 ) {
   spec active = matching + modes_on(path)
 
-  require carries_out(design, plans, blocks), id < design.tokens.size
+  require carries_out(design, plans, blocks), id < design.variables.size
   require path.size > 0, is_possible(design, matching, modes_on(path))
 
   claim if declared_on(blocks, matching, path, id) is some(value) {
-    definition(design.tokens, id, active) == value
+    definition(design.variables, id, active) == value
   } else {
     path.size > 1
-      and is_alike(design.tokens, id, matching + modes_on(path[..path.size - 1]), active)
+      and is_alike(design.variables, id, matching + modes_on(path[..path.size - 1]), active)
   }
 
   by_token.right_anywhere(design, id, plans[id], matching, path)
 
-  // Each of the token's scopes that matches has a block that sets it.
+  // Each of the variable's scopes that matches has a block that sets it.
   prove every scope in plans[id] {
     if matches(scope, matching, path) {
       any block in blocks { block.scope == scope and sets(block, matching, path, id) }
@@ -133,7 +135,7 @@ proof fn element_is_right(
   strongest_block_wins(blocks, matching, path, id)
   if winning_block(blocks, matching, path, id) is some(winner) {
     prove declared_in(winner, id)
-      == definition(design.tokens, id, winner.scope.selector.modes.modes)
+      == definition(design.variables, id, winner.scope.selector.modes.modes)
     prove plans[id].has(winner.scope)
     prove by_token.wins(winner.scope, plans[id], matching, path)
   }
@@ -153,38 +155,38 @@ proof fn computes_intended(
   require carries_out(design, plans, blocks),
     path.size > 0,
     is_possible(design, matching, modes_on(path))
-  require id < design.tokens.size, ends_within(design.tokens, id, active, left)
+  require id < design.variables.size, ends_within(design.variables, id, active, left)
   decreases (path.size, left)
 
-  claim computed(blocks, matching, path, id, design.tokens.size, left)
-    == intended(design.tokens, id, active)
+  claim computed(blocks, matching, path, id, design.variables.size, left)
+    == intended(design.variables, id, active)
 
-  count = design.tokens.size
+  count = design.variables.size
   prove design.has_every_cause()
   element_is_right(design, plans, blocks, matching, path, id)
   by_token.possible_is_declared(design, matching, modes_on(path))
-  has_value(design.tokens, id, design.exclusive, design.causes[id], active)
+  has_value(design.variables, id, design.exclusive, design.causes[id], active)
   if declared_on(blocks, matching, path, id) is some(value) {
-    meaning.references_follow(design.tokens, id, active)
+    meaning.references_follow(design.variables, id, active)
     targets = targets_of(value)
     prove every target in targets {
       computed(blocks, matching, path, target, count, left - 1)
-        == intended(design.tokens, target, active)
+        == intended(design.variables, target, active)
     } by {
       computes_intended(design, plans, blocks, matching, path, target, left - 1)
     }
 
     results = targets.map(target => computed(blocks, matching, path, target, count, left - 1))
     prove not results.any(text => text is none)
-    prove results.map(text => text else []) == intended_texts(design.tokens, targets, active)
+    prove results.map(text => text else []) == intended_texts(design.variables, targets, active)
   } else {
     computes_intended(design, plans, blocks, matching, path[..path.size - 1], id, count)
   }
 }
 
 proof fn sheet_is_right(design: Design, plans: [List<Scope>], groups: Groups, blocks: [Block]) {
-  require design.has_every_cause(), plans.size == design.tokens.size
-  require every id in 0..design.tokens.size { are_right(design, id, plans[id]) }
+  require design.has_every_cause(), plans.size == design.variables.size
+  require every id in 0..design.variables.size { are_right(design, id, plans[id]) }
   require groups_are_planned(design, plans, groups), all_are_grouped(plans, groups)
   require are_blocks_of(groups, blocks), is_weakest_first(blocks)
   claim gives_intended_values(design, blocks)
@@ -192,13 +194,13 @@ proof fn sheet_is_right(design: Design, plans: [List<Scope>], groups: Groups, bl
 
   prove blocks_are_planned(design, plans, blocks)
 
-  count = design.tokens.size
+  count = design.variables.size
   prove every matching: List<Size> {
     every path: List<List<Size>> {
       every id in 0..count {
         if path.size > 0 and is_possible(design, matching, modes_on(path)) {
           computed(blocks, matching, path, id, count, count)
-            == intended(design.tokens, id, matching + modes_on(path))
+            == intended(design.variables, id, matching + modes_on(path))
         }
       }
     }

@@ -279,8 +279,8 @@ spec fn suffice_in(
   opaque
   has_triggers(selectors, scopes, matching, listed) and every scope in scopes {
     if wins_on_root(scope, scopes, matching, listed) {
-      definition(design.tokens, id, scope.selector.modes.modes)
-        == definition(design.tokens, id, matching + listed)
+      definition(design.variables, id, scope.selector.modes.modes)
+        == definition(design.variables, id, matching + listed)
     }
   }
 }
@@ -322,8 +322,8 @@ proof fn root_is_right(
 
   require selectors.get(scope.selector) is some(triggers) and is_variant(scope, triggers)
   require wins_on_root(scope, scopes, matching, listed)
-  claim definition(design.tokens, id, scope.selector.modes.modes)
-    == definition(design.tokens, id, matching + listed)
+  claim definition(design.variables, id, scope.selector.modes.modes)
+    == definition(design.variables, id, matching + listed)
 
   active = matching + listed
   prove every selector: Selector {
@@ -369,8 +369,8 @@ proof fn all_variants_suffice(
 
     prove every scope in scopes {
       if wins_on_root(scope, scopes, matching.modes, listed.modes) {
-        definition(design.tokens, id, scope.selector.modes.modes)
-          == definition(design.tokens, id, matching.modes + listed.modes)
+        definition(design.variables, id, scope.selector.modes.modes)
+          == definition(design.variables, id, matching.modes + listed.modes)
       }
     } by {
       root_is_right(design, id, selectors, scopes, matching.modes, listed.modes, scope)
@@ -389,8 +389,8 @@ spec fn is_harmless(
   opaque
   rival.triggers.modes.size > 0
     or rival.selector >= scope.selector
-    or definition(design.tokens, id, rival.selector.modes.modes)
-      == definition(design.tokens, id, scope.selector.modes.modes)
+    or definition(design.variables, id, rival.selector.modes.modes)
+      == definition(design.variables, id, scope.selector.modes.modes)
     or not are_compatible(scope.selector.modes.modes + rival.selector.modes.modes, design.exclusive)
     or any other in scopes {
       other != scope and other.selector > rival.selector and follows_from(other, scope, rival)
@@ -436,8 +436,8 @@ proof fn harmless_agrees(
   require wins_on_root(rival, fewer, matching, listed), scope.selector > rival.selector
   require has_modes_on(scope, matching, listed), are_compatible(matching + listed, design.exclusive)
   require is_harmless(design, id, scopes, scope, rival)
-  claim definition(design.tokens, id, rival.selector.modes.modes)
-    == definition(design.tokens, id, scope.selector.modes.modes)
+  claim definition(design.variables, id, rival.selector.modes.modes)
+    == definition(design.variables, id, scope.selector.modes.modes)
 
   both = scope.selector.modes.modes + rival.selector.modes.modes
   mode_set.subset_is_compatible(both, matching + listed, design.exclusive)
@@ -467,8 +467,8 @@ proof fn needless_can_go_in(
   possible_is_declared(design, matching, listed)
   prove every rival in fewer {
     if wins_on_root(rival, fewer, matching, listed) {
-      definition(design.tokens, id, rival.selector.modes.modes)
-        == definition(design.tokens, id, matching + listed)
+      definition(design.variables, id, rival.selector.modes.modes)
+        == definition(design.variables, id, matching + listed)
     }
   } by {
     if scopes.has(scope)
@@ -561,8 +561,8 @@ proof fn element_is_right(
   prove every selector, triggers in selectors { is_selector(selector, triggers) }
   prove every scope in scopes {
     if wins(scope, scopes, matching, path) {
-      definition(design.tokens, id, scope.selector.modes.modes)
-        == definition(design.tokens, id, active)
+      definition(design.variables, id, scope.selector.modes.modes)
+        == definition(design.variables, id, active)
     }
   } by {
     if scope.triggers.modes.first_where(mode => own.has(mode)) is some(trigger) {

@@ -51,7 +51,7 @@ proof fn served_is_right(
   declared: [Selector],
   active: [Size],
 ) {
-  require one_mode.is_served(design.tokens, id, trigger, declared, active)
+  require one_mode.is_served(design.variables, id, trigger, declared, active)
   require every selector: Selector {
     has_trigger(selectors, selector, trigger) == declared.has(selector)
   }
@@ -86,9 +86,9 @@ proof fn stays_right(
   }
 }
 
-// A mode that's in none of a token's causes never changes it.
+// A mode that's in none of a variable's causes never changes it.
 proof fn irrelevant_is_right(design: Design, id: VariableId, selectors: Selectors, trigger: Size) {
-  require design.has_every_cause(), id < design.tokens.size
+  require design.has_every_cause(), id < design.variables.size
   require every cause in design.causes[id] { not cause.has(trigger) }
   require every selector: Selector { not has_trigger(selectors, selector, trigger) }
   claim is_right_for(design, id, selectors, trigger)
@@ -98,11 +98,11 @@ proof fn irrelevant_is_right(design: Design, id: VariableId, selectors: Selector
       is_right_in(design, id, selectors, trigger, active.modes)
     }
   } by {
-    (tokens, exclusive, causes) = (design.tokens, design.exclusive, design.causes[id])
+    (variables, exclusive, causes) = (design.variables, design.exclusive, design.causes[id])
     outer = all_but(active.modes, trigger)
-    probe = probe_between(tokens, id, outer, active.modes)
-    cause_is_known(tokens, id, exclusive, causes, active.modes, probe)
-    only_the_cause_matters(tokens, id, exclusive, causes, active.modes, outer, probe)
+    probe = probe_between(variables, id, outer, active.modes)
+    cause_is_known(variables, id, exclusive, causes, active.modes, probe)
+    only_the_cause_matters(variables, id, exclusive, causes, active.modes, outer, probe)
   }
 }
 
@@ -131,7 +131,8 @@ pub proof fn winner_is_right(
     are_compatible(active, design.exclusive),
     active.has(trigger)
   require wins(selectors, selector, trigger, active)
-  claim definition(design.tokens, id, selector.modes.modes) == definition(design.tokens, id, active)
+  claim definition(design.variables, id, selector.modes.modes)
+    == definition(design.variables, id, active)
 
   right_anywhere(design, id, selectors, trigger, active)
 }
@@ -150,16 +151,16 @@ pub proof fn inheriting_is_right(
   }
 
   decreases own.size
-  claim is_alike(design.tokens, id, outer, outer + own)
+  claim is_alike(design.variables, id, outer, outer + own)
 
   if own.last() is some(trigger) {
     others = own[..own.size - 1]
     inheriting_is_right(design, id, selectors, outer, others)
     right_anywhere(design, id, selectors, trigger, outer + own)
     if (outer + others).has(trigger) {
-      same_modes_agree(design.tokens, id, outer + own, outer + others)
+      same_modes_agree(design.variables, id, outer + own, outer + others)
     } else {
-      same_modes_agree(design.tokens, id, all_but(outer + own, trigger), outer + others)
+      same_modes_agree(design.variables, id, all_but(outer + own, trigger), outer + others)
     }
   }
 }

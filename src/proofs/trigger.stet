@@ -4,7 +4,7 @@ import ../causes as search { has_value, rule_survives }
 import ../meaning { strongest }
 import ../resolve { Rule, Value }
 
-// What stays the same while one token is planned for one trigger.
+// What stays the same while one variable is planned for one trigger.
 spec data Job { rules: List<Rule>, exclusive: List<ModeSet>, trigger: Size, effects: List<ModeSet> }
 
 spec fn value_in(rules: [Rule], active: [Size]) -> Value? { strongest(rules, active)?.value }
@@ -495,8 +495,8 @@ proof fn finishes(
   done: [ModeSet],
   selectors: [Selector],
 ) {
-  require id < design.tokens.size,
-    job.rules == design.tokens[id].rules,
+  require id < design.variables.size,
+    job.rules == design.variables[id].rules,
     job.exclusive == design.exclusive
   require by_trigger.are_all_effects(design, id, job.trigger, job.effects)
   require is_job(job),
@@ -506,7 +506,7 @@ proof fn finishes(
 
   prove every active: AnyModes {
     if active.modes.has(job.trigger) and are_compatible(active.modes, design.exclusive) {
-      is_served(design.tokens, id, job.trigger, selectors, active.modes)
+      is_served(design.variables, id, job.trigger, selectors, active.modes)
     }
   } by {
     has_rule(job.rules, active.modes)

@@ -3,18 +3,27 @@ part of zeros
 import ../causes { cause_in, chain_survives, is_chain_from, is_covered }
 import ../meaning { ends_within, filled, intended_texts }
 
-pub spec fn are_covered(tokens: [Token], exclusive: [ModeSet], causes: [Set<ModeSet>]) -> Bool {
-  causes.size == tokens.size
-    and every id, found in causes { covers_all(tokens, id, exclusive, found) }
+pub spec fn are_covered(
+  variables: [LoadedVariable],
+  exclusive: [ModeSet],
+  causes: [Set<ModeSet>],
+) -> Bool {
+  causes.size == variables.size
+    and every id, found in causes { covers_all(variables, id, exclusive, found) }
 }
 
-spec fn is_no_weaker(tokens: [Token], id: VariableId, cause: ModeSet, weakest: Zero?) -> Bool {
-  not gets_zero(tokens, id, cause.modes) or (weakest is some(zero) and zero.active <= cause)
+spec fn is_no_weaker(
+  variables: [LoadedVariable],
+  id: VariableId,
+  cause: ModeSet,
+  weakest: Zero?,
+) -> Bool {
+  not gets_zero(variables, id, cause.modes) or (weakest is some(zero) and zero.active <= cause)
 }
 
-// Whether that holds for each cause of the first `count` tokens.
+// Whether that holds for each cause of the first `count` variables.
 spec fn none_is_weaker(
-  tokens: [Token],
+  variables: [LoadedVariable],
   causes: [Set<ModeSet>],
   count: Int,
   weakest: Zero?,
@@ -22,32 +31,32 @@ spec fn none_is_weaker(
   opaque
   every id: VariableId {
     if id < count and id < causes.size {
-      every cause in causes[id] { is_no_weaker(tokens, id, cause, weakest) }
+      every cause in causes[id] { is_no_weaker(variables, id, cause, weakest) }
     }
   }
 }
 
 proof fn bound_can_fall(
-  tokens: [Token],
+  variables: [LoadedVariable],
   causes: [Set<ModeSet>],
   count: Int,
   weakest: Zero?,
   zero: Zero,
 ) {
-  require none_is_weaker(tokens, causes, count, weakest)
+  require none_is_weaker(variables, causes, count, weakest)
   require if weakest is some(earlier) { zero.active <= earlier.active }
-  claim none_is_weaker(tokens, causes, count, zero)
+  claim none_is_weaker(variables, causes, count, zero)
 }
 
 proof fn has_value_in_cause(
-  tokens: [Token],
+  variables: [LoadedVariable],
   id: VariableId,
   exclusive: [ModeSet],
   causes: Set<ModeSet>,
   cause: ModeSet,
 ) {
-  require covers_all(tokens, id, exclusive, causes), causes.has(cause)
-  claim are_compatible(cause.modes, exclusive) and intended(tokens, id, cause.modes) is not none
+  require covers_all(variables, id, exclusive, causes), causes.has(cause)
+  claim are_compatible(cause.modes, exclusive) and intended(variables, id, cause.modes) is not none
 }
 
 proof fn filling_keeps_the_end(template: [u8], texts: [List<u8>]) {
@@ -62,30 +71,38 @@ proof fn filling_keeps_the_end(template: [u8], texts: [List<u8>]) {
 }
 
 proof fn only_a_literal_is_bare(
-  tokens: [Token],
+  variables: [LoadedVariable],
   start: VariableId,
   active: [Size],
   chain: [VariableId],
 ) {
-  require is_whole_chain(tokens, start, active, chain), intended(tokens, start, active) is not none
-  claim is_bare(tokens, start, active)
-    == (definition(tokens, chain[chain.size - 1], active) is some(:literal(text))
+  require is_whole_chain(variables, start, active, chain),
+    intended(variables, start, active) is not none
+  claim is_bare(variables, start, active)
+    == (definition(variables, chain[chain.size - 1], active) is some(:literal(text))
       and lacks_unit(text.bytes))
 
   last = chain[chain.size - 1]
-  resolve.aliases_agree(tokens, start, active, chain)
-  meaning.references_follow(tokens, last, active)
-  if definition(tokens, last, active) is some(:formula(formula, targets)) {
-    filling_keeps_the_end(formula.template.bytes, intended_texts(tokens, targets, active))
+  resolve.aliases_agree(variables, start, active, chain)
+  meaning.references_follow(variables, last, active)
+  if definition(variables, last, active) is some(:formula(formula, targets)) {
+    filling_keeps_the_end(formula.template.bytes, intended_texts(variables, targets, active))
   }
 }
 
-spec fn aliases_from(tokens: [Token], id: VariableId, active: [Size], depth: Int) -> [VariableId] {
+spec fn aliases_from(
+  variables: [LoadedVariable],
+  id: VariableId,
+  active: [Size],
+  depth: Int,
+) -> [VariableId] {
   decreases max(depth, 0)
-  claim if ends_within(tokens, id, active, depth) { is_whole_chain(tokens, id, active, result) }
+  claim if ends_within(variables, id, active, depth) {
+    is_whole_chain(variables, id, active, result)
+  }
 
-  if depth > 0 and definition(tokens, id, active) is some(:alias(target)) {
-    [id] + aliases_from(tokens, target, active, depth - 1)
+  if depth > 0 and definition(variables, id, active) is some(:alias(target)) {
+    [id] + aliases_from(variables, target, active, depth - 1)
   } else {
     [id]
   }
@@ -93,7 +110,7 @@ spec fn aliases_from(tokens: [Token], id: VariableId, active: [Size], depth: Int
 
 // The chain to a zero is the same in its cause.
 proof fn zero_survives(
-  tokens: [Token],
+  variables: [LoadedVariable],
   id: VariableId,
   active: [Size],
   fewer: [Size],
@@ -101,79 +118,79 @@ proof fn zero_survives(
 ) {
   spec chain = [id] + aliases
 
-  require is_real_in(tokens, id, active, aliases), intended(tokens, id, fewer) is not none
-  require is_subset(cause_in(tokens, chain, active), fewer), is_subset(fewer, active)
+  require is_real_in(variables, id, active, aliases), intended(variables, id, fewer) is not none
+  require is_subset(cause_in(variables, chain, active), fewer), is_subset(fewer, active)
 
-  claim gets_zero(tokens, id, fewer)
+  claim gets_zero(variables, id, fewer)
 
-  chain_survives(tokens, chain, active, fewer)
+  chain_survives(variables, chain, active, fewer)
 
-  meaning.references_follow(tokens, id, fewer)
-  only_a_literal_is_bare(tokens, aliases[0], fewer, aliases)
+  meaning.references_follow(variables, id, fewer)
+  only_a_literal_is_bare(variables, aliases[0], fewer, aliases)
 }
 
 spec fn has_zero_in_part(
-  tokens: [Token],
+  variables: [LoadedVariable],
   id: VariableId,
   causes: Set<ModeSet>,
   active: [Size],
 ) -> Bool {
   any cause in causes {
-    is_subset(cause.modes, active) and gets_zero(tokens, id, cause.modes)
+    is_subset(cause.modes, active) and gets_zero(variables, id, cause.modes)
   }
 }
 
 proof fn zero_has_a_cause(
-  tokens: [Token],
+  variables: [LoadedVariable],
   id: VariableId,
   exclusive: [ModeSet],
   causes: Set<ModeSet>,
   active: [Size],
 ) {
-  require covers_all(tokens, id, exclusive, causes), are_compatible(active, exclusive)
-  require gets_zero(tokens, id, active)
-  claim has_zero_in_part(tokens, id, causes, active)
+  require covers_all(variables, id, exclusive, causes), are_compatible(active, exclusive)
+  require gets_zero(variables, id, active)
+  claim has_zero_in_part(variables, id, causes, active)
 
-  if targets_in(tokens, id, active).first_where(each => is_bare(tokens, each, active))
+  if targets_in(variables, id, active).first_where(each => is_bare(variables, each, active))
       is some(target) {
-    aliases = aliases_from(tokens, target, active, tokens.size)
-    is_covered(tokens, id, exclusive, causes, active, [id] + aliases)
+    aliases = aliases_from(variables, target, active, variables.size)
+    is_covered(variables, id, exclusive, causes, active, [id] + aliases)
     prove every cause in causes {
-      if cause.has_just(cause_in(tokens, [id] + aliases, active)) {
-        is_subset(cause.modes, active) and gets_zero(tokens, id, cause.modes)
+      if cause.has_just(cause_in(variables, [id] + aliases, active)) {
+        is_subset(cause.modes, active) and gets_zero(variables, id, cause.modes)
       }
     } by {
-      has_value_in_cause(tokens, id, exclusive, causes, cause)
-      zero_survives(tokens, id, active, cause.modes, aliases)
+      has_value_in_cause(variables, id, exclusive, causes, cause)
+      zero_survives(variables, id, active, cause.modes, aliases)
     }
   }
 }
 
 proof fn no_zero_is_missed(
-  tokens: [Token],
+  variables: [LoadedVariable],
   exclusive: [ModeSet],
   causes: [Set<ModeSet>],
   weakest: Zero?,
 ) {
-  require are_covered(tokens, exclusive, causes)
+  require are_covered(variables, exclusive, causes)
   require if weakest is some(zero) { are_compatible(zero.active.modes, exclusive) }
-  require none_is_weaker(tokens, causes, tokens.size, weakest)
+  require none_is_weaker(variables, causes, variables.size, weakest)
 
   claim if weakest is some(zero) {
-    has_no_zero_in_part(tokens, zero.active)
+    has_no_zero_in_part(variables, zero.active)
   } else {
-    has_no_zero(tokens, exclusive)
+    has_no_zero(variables, exclusive)
   }
 
   if weakest is some(zero) {
     prove every fewer: ModeSet {
       every id: VariableId {
-        if is_subset(fewer.modes, zero.active.modes) and gets_zero(tokens, id, fewer.modes) {
+        if is_subset(fewer.modes, zero.active.modes) and gets_zero(variables, id, fewer.modes) {
           fewer == zero.active
         }
       }
     } by {
-      zero_has_a_cause(tokens, id, exclusive, causes[id], fewer.modes)
+      zero_has_a_cause(variables, id, exclusive, causes[id], fewer.modes)
       mode_set.subset_is_weaker(fewer, zero.active)
       prove every cause in causes[id] {
         if is_subset(cause.modes, fewer.modes) { cause <= fewer }
@@ -184,11 +201,11 @@ proof fn no_zero_is_missed(
   } else {
     prove every active: AnyModes {
       every id: VariableId {
-        if are_compatible(active.modes, exclusive) { not gets_zero(tokens, id, active.modes) }
+        if are_compatible(active.modes, exclusive) { not gets_zero(variables, id, active.modes) }
       }
     } by {
-      if gets_zero(tokens, id, active.modes) {
-        zero_has_a_cause(tokens, id, exclusive, causes[id], active.modes)
+      if gets_zero(variables, id, active.modes) {
+        zero_has_a_cause(variables, id, exclusive, causes[id], active.modes)
       }
     }
   }
