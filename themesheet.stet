@@ -135,7 +135,7 @@ pub fn Sheet.value(self, name: Str, modes: [Text] = []) -> Text fails Problem {
 
   id = @design.id_of(name)
   active = @design.combination(modes)
-  proof same_modes_agree(@design.variables, id, active.modes, asked)
+  proof same_modes_agree(@design.variables, id, active.members, asked)
   text = @design.resolve(id, active)
   proof resolve.kind_is_kept(@design.variables, id, asked, text, @design.variables.size)
   text
@@ -160,7 +160,7 @@ pub fn Sheet.changes(self, modes: [Text]) -> List<Change> fails Problem {
   for id, variable in @design.variables {
     invariant are_changes(changes, @design.variables, asked, id)
 
-    proof same_modes_agree(@design.variables, id, active.modes, asked)
+    proof same_modes_agree(@design.variables, id, active.members, asked)
     base = @design.resolve(id, ModeSet.empty())
     value = @design.resolve(id, active)
     if value == base { continue }

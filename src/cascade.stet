@@ -90,16 +90,16 @@ pub spec fn sets(block: Block, matching: [Size], path: [List<Size>], id: Variabl
 
 pub spec fn matches(scope: Scope, matching: [Size], path: [List<Size>]) -> Bool {
   has_modes_on(scope, matching, modes_on(path))
-    and if scope.triggers.modes.is_empty() {
+    and if scope.triggers.is_empty() {
       path.size == 1
     } else {
-      path.last() is some(own) and any trigger in scope.triggers.modes { own.has(trigger) }
+      path.last() is some(own) and any trigger in scope.triggers.members { own.has(trigger) }
     }
 }
 
 pub spec fn has_modes_on(scope: Scope, matching: [Size], listed: [Size]) -> Bool {
-  is_subset(scope.queried.modes, matching)
-    and every mode in scope.selector.modes.modes { scope.queried.has(mode) or listed.has(mode) }
+  is_subset(scope.queried.members, matching)
+    and every mode in scope.selector.modes.members { scope.queried.has(mode) or listed.has(mode) }
 }
 
 pub spec fn declared_in(block: Block, id: VariableId) -> Value? {

@@ -14,7 +14,7 @@ import ./resolve {
 }
 
 spec fn modes_behind(variables: [LoadedVariable], id: VariableId, active: [Size]) -> [Size] {
-  if rule_of(variables, id, active) is some(rule) { rule.modes.modes } else { [] }
+  if rule_of(variables, id, active) is some(rule) { rule.modes.members } else { [] }
 }
 
 pub spec fn cause_in(variables: [LoadedVariable], chain: [VariableId], active: [Size]) -> [Size] {
@@ -58,7 +58,7 @@ pub spec fn covers_all(
   causes: Set<ModeSet>,
 ) -> Bool {
   opaque
-  (every cause in causes { are_compatible(cause.modes, exclusive) }) and every active: AnyModes {
+  (every cause in causes { are_compatible(cause.members, exclusive) }) and every active: AnyModes {
     if are_compatible(active.modes, exclusive) { covers(variables, id, causes, active.modes) }
   }
 }
@@ -79,11 +79,9 @@ fn survey(variables: [LoadedVariable], id: VariableId, active: ModeSet) -> Surve
   // Chains only part at a formula, so only there do they have to be kept from being repeated.
   var branches = Set<Visit>()
   while pending.pop() is some(visit) {
-    invariant any first in visited + pending {
-      first.variable_id == id and first.needed.modes.size == 0
-    }
+    invariant any first in visited + pending { first.variable_id == id and first.needed.is_empty() }
 
-    invariant every met in visited + pending { is_subset(met.needed.modes, active.modes) }
+    invariant every met in visited + pending { is_subset(met.needed.members, active.members) }
     invariant every branch in branches { visited.has(branch) or pending.has(branch) }
     invariant every done in visited { is_followed(variables, active, done, visited + pending) }
     invariant every done in visited { is_noted(variables, active, done, found) }
@@ -103,7 +101,7 @@ fn survey(variables: [LoadedVariable], id: VariableId, active: ModeSet) -> Surve
       :alias(target) => pending.push(Visit { variable_id: target, needed })
       :formula(_, targets) => for at, target in targets {
         invariant every met in earlier { visited.has(met) or pending.has(met) }
-        invariant every met in pending { is_subset(met.needed.modes, active.modes) }
+        invariant every met in pending { is_subset(met.needed.members, active.members) }
         invariant every branch in branches { visited.has(branch) or pending.has(branch) }
         invariant every done in targets[..at] { branches.has(Visit { variable_id: done, needed }) }
 
@@ -116,7 +114,7 @@ fn survey(variables: [LoadedVariable], id: VariableId, active: ModeSet) -> Surve
       (visited + pending).has(Visit { variable_id: target, needed: after })
     }
 
-    prove is_subset(modes_after(variables, active, visited[visited.size - 1]), after.modes)
+    prove is_subset(modes_after(variables, active, visited[visited.size - 1]), after.members)
     prove every met in earlier { (visited + pending).has(met) }
     prove is_followed(variables, active, visited[visited.size - 1], visited + pending)
   }
@@ -132,14 +130,14 @@ pub fn causes_of(variables: [LoadedVariable], id: VariableId, exclusive: [ModeSe
   proved require id < variables.size, are_complete(variables)
   claim if succeeds { covers_all(variables, id, exclusive, result) }
   claim if fails Cycle { chain, active } {
-    are_compatible(active.modes, exclusive) and is_circle(variables, active.modes, chain)
+    are_compatible(active.members, exclusive) and is_circle(variables, active.members, chain)
   }
 
   var causes = Set<ModeSet>(), queued = Set.of([ModeSet.empty()]), queue = Deque<ModeSet>()
   queue.push_back(ModeSet.empty())
   while queue.pop_front() is some(active) {
-    invariant any modes in queued { modes.modes.size == 0 }
-    invariant every modes in queue.items() { are_compatible(modes.modes, exclusive) }
+    invariant any modes in queued { modes.is_empty() }
+    invariant every modes in queue.items() { are_compatible(modes.members, exclusive) }
     invariant every modes in queued {
       queue.items().has(modes) or is_explored(variables, id, exclusive, modes, causes, queued)
     }
@@ -189,7 +187,7 @@ fn widen(
 
     if active.has_all(rule.modes) { continue }
     wider = active.union(rule.modes)
-    proof subset_is_compatible(wider.modes, active.modes + rule.modes.modes, exclusive)
+    proof subset_is_compatible(wider.members, active.members + rule.modes.members, exclusive)
     if wider.is_declared(exclusive) and queued.add(wider) { queue.push_back(wider) }
   }
 }

@@ -94,7 +94,7 @@ fn selector(design: Design, scope: Scope) -> Text {
 
   listed = ModeSet.of(scope.listed())
   triggers = joined(attributes(design, scope.triggers), ", ")
-  match scope.triggers.modes {
+  match scope.triggers.members {
     [] if listed.is_empty() => ":root"
     [] => ":root:where({joined(attributes(design, listed), "")})"
     [only] => triggers + is_in_all(design, listed.without(only))

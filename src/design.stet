@@ -40,11 +40,11 @@ pub type Design {
     every rule in variable.rules { is_written_as(rule.value, variable.kind) }
   }
   claim every variable in @variables {
-    every rule in variable.rules { are_compatible(rule.modes.modes, @exclusive) }
+    every rule in variable.rules { are_compatible(rule.modes.members, @exclusive) }
   }
   // No query can switch on a mode that's ruled out.
   claim every group in @exclusive {
-    every mode in group.modes { not @queries.has(mode) }
+    every mode in group.members { not @queries.has(mode) }
   }
   // No value is hidden by another for the same modes, and no mode by another of the same name.
   claim every variable in @variables {
@@ -199,11 +199,11 @@ fn Design.exclusive_group(self, names: [Text]) -> ModeSet {
   }
 
   claim if succeeds {
-    every mode in result.modes { not @queries.has(mode) }
+    every mode in result.members { not @queries.has(mode) }
   }
 
   group = @mode_set(names)
-  if group.modes.last_where(mode => @queries.has(mode)) is some(mode) {
+  if group.members.last_where(mode => @queries.has(mode)) is some(mode) {
     fail Problem.exclusive_query(@mode_names[mode])
   }
 
@@ -237,7 +237,7 @@ fn Design.add_overrides(edit self, mode_names: [Text], overrides: [(Text, Text)]
 // The modes' names are only for the proof, which records the entry that the rule came from.
 fn Design.add_rule(edit self, name: Str, modes: ModeSet, text: Str, mode_names: [Text]) {
   proved require modes.has_just(positions(mode_names, @mode_names))
-  proved require are_compatible(modes.modes, @exclusive)
+  proved require are_compatible(modes.members, @exclusive)
   proved require @entries_are_in(@variables)
   claim have_same_variables(@variables, old @variables), @entries_are_in(@variables)
   claim if succeeds {
@@ -289,8 +289,8 @@ fn Design.find_causes(self, id: VariableId) -> Set<ModeSet> {
   claim if succeeds { covers_all(@variables, id, @exclusive, result) }
   claim if fails problem {
     problem is :circular_alias(_, names) and any cycle: Cycle {
-      are_compatible(cycle.active.modes, @exclusive)
-        and is_circle(@variables, cycle.active.modes, cycle.chain)
+      are_compatible(cycle.active.members, @exclusive)
+        and is_circle(@variables, cycle.active.members, cycle.chain)
         and @are_names_of(names, cycle.chain)
     }
   }
@@ -319,7 +319,7 @@ fn Design.wrong_kind(self, id: VariableId, rule: Rule, target: VariableId) -> Pr
   proved require @has_every_cause(), id < @variables.size, @variables[id].rules.has(rule)
   proved require targets_of(rule.value).has(target)
   claim result is :wrong_kind(_, _, names) and any chain: List<VariableId> {
-    is_whole_chain(@variables, target, rule.modes.modes, chain)
+    is_whole_chain(@variables, target, rule.modes.members, chain)
       and @are_names_of(names, [id] + chain)
   }
 
@@ -375,11 +375,11 @@ spec fn Design.has_modes(self, names: [Text]) -> Bool {
 pub fn Design.combination(self, names: [Text]) -> ModeSet fails Problem {
   claim never panics
   claim succeeds == @declares(names)
-  claim if succeeds { are_compatible(result.modes, @exclusive) }
+  claim if succeeds { are_compatible(result.members, @exclusive) }
   claim if succeeds { result.has_just(positions(names, @mode_names)) }
 
   modes = @mode_set(names)
-  proof subset_is_compatible(positions(names, @mode_names), modes.modes, @exclusive)
+  proof subset_is_compatible(positions(names, @mode_names), modes.members, @exclusive)
   if not modes.is_declared(@exclusive) { fail :undeclared_combination(@names_of(modes)) }
   modes
 }
@@ -396,14 +396,14 @@ pub fn Design.names_of(self, modes: ModeSet) -> List<Text> {
   claim every name in result { syntax.is_word(name.bytes) }
   claim modes.has_just(positions(result, @mode_names))
 
-  modes.modes.reversed().map(mode => @mode_names[mode])
+  modes.members.reversed().map(mode => @mode_names[mode])
 }
 
 // Returns the modes' queries, in the theme's order and without repeats.
 pub fn Design.queries_of(self, modes: ModeSet) -> List<Text> {
   claim every text in result { query.is_enclosed(text.bytes) }
 
-  Set.of(modes.modes.reversed().map(mode => @queries[mode])).keys()
+  Set.of(modes.members.reversed().map(mode => @queries[mode])).keys()
 }
 
 fn Design.place(self, id: VariableId, modes: ModeSet) -> Place {
@@ -411,11 +411,13 @@ fn Design.place(self, id: VariableId, modes: ModeSet) -> Place {
 }
 
 pub fn Design.resolve(self, id: VariableId, active: ModeSet) -> Text {
-  proved require @has_every_cause(), id < @variables.size, are_compatible(active.modes, @exclusive)
+  proved require @has_every_cause(),
+    id < @variables.size,
+    are_compatible(active.members, @exclusive)
   claim never panics
-  claim intended(@variables, id, active.modes) == result.bytes
+  claim intended(@variables, id, active.members) == result.bytes
 
-  proof has_value(@variables, id, @exclusive, @causes[id], active.modes)
+  proof has_value(@variables, id, @exclusive, @causes[id], active.members)
   resolve(@variables, id, active)
 }
 
@@ -423,7 +425,7 @@ pub fn Design.resolve(self, id: VariableId, active: ModeSet) -> Text {
 pub fn Design.keeps_definition(self, id: VariableId, active: ModeSet) -> Bool {
   proved require are_complete(@variables), id < @variables.size
   claim never panics
-  claim result == (definition(@variables, id, active.modes) == definition(@variables, id, []))
+  claim result == (definition(@variables, id, active.members) == definition(@variables, id, []))
 
   @variables[id].rule_in(active).value == @variables[id].rule_in(ModeSet.empty()).value
 }

@@ -111,11 +111,11 @@ fn add_effects(
 // parent to inherit from, and there the base's alias or formula would be worked out again.
 fn can_inherit(design: Design, id: VariableId, trigger: Size, inner: ModeSet) -> Bool {
   proved require design.has_every_cause(), id < design.variables.size
-  proved require are_compatible(inner.modes, design.exclusive)
-  claim result == is_alike(design.variables, id, all_but(inner.modes, trigger), inner.modes)
+  proved require are_compatible(inner.members, design.exclusive)
+  claim result == is_alike(design.variables, id, all_but(inner.members, trigger), inner.members)
 
   outer = inner.without(trigger)
-  proof same_modes_agree(design.variables, id, outer.modes, all_but(inner.modes, trigger))
+  proof same_modes_agree(design.variables, id, outer.members, all_but(inner.members, trigger))
   design.variables[id].rule_in(outer).value == design.variables[id].rule_in(inner).value
     and design.resolve(id, outer) == design.resolve(id, inner)
 }

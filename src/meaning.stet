@@ -5,7 +5,7 @@ import ./mode_set { is_subset }
 import ./resolve { LoadedVariable, Rule, Value, VariableId }
 import ./syntax { hole }
 
-pub spec fn applies(rule: Rule, active: [Size]) -> Bool { is_subset(rule.modes.modes, active) }
+pub spec fn applies(rule: Rule, active: [Size]) -> Bool { is_subset(rule.modes.members, active) }
 
 // The strongest of the rules that apply.
 pub spec fn strongest(rules: [Rule], active: [Size]) -> Rule? {

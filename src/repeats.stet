@@ -40,7 +40,7 @@ spec fn rules_agree(rules: [Rule], others: [Rule], exclusive: [ModeSet]) -> Bool
 }
 
 spec fn has_base(rules: [Rule]) -> Bool {
-  any rule in rules { rule.modes.modes.size == 0 }
+  any rule in rules { rule.modes.is_empty() }
 }
 
 pub fn without_repeats(variable: LoadedVariable, exclusive: [ModeSet]) -> LoadedVariable {
@@ -85,7 +85,11 @@ fn is_repeat(
   for other in without_it.rules {
     if other.value == rule.value { continue }
     both = rule.modes.union(other.modes)
-    proof mode_set.subset_is_compatible(both.modes, rule.modes.modes + other.modes.modes, exclusive)
+    proof mode_set.subset_is_compatible(
+      both.members,
+      rule.modes.members + other.modes.members,
+      exclusive,
+    )
     if not both.is_declared(exclusive) { continue }
     if with_it.rule_in(both).value != without_it.rule_in(both).value { return false }
   }

@@ -37,7 +37,7 @@ pub data Cycle { chain: List<VariableId>, active: ModeSet }
 
 // Returns the strongest of the rules that apply.
 pub fn LoadedVariable.rule_in(self, active: ModeSet) -> read Rule {
-  claim strongest(@rules, active.modes) == result
+  claim strongest(@rules, active.members) == result
   claim @rules.has(result) and active.has_all(result.modes)
   claim every rule in @rules {
     if active.has_all(rule.modes) { rule.modes <= result.modes }
@@ -46,20 +46,22 @@ pub fn LoadedVariable.rule_in(self, active: ModeSet) -> read Rule {
   var best =
     @rules.find_where(rule => active.has_all(rule.modes)) else panic("a variable has a base value")
   for at, rule in @rules {
-    invariant best < @rules.size and meaning.applies(@rules[best], active.modes)
+    invariant best < @rules.size and meaning.applies(@rules[best], active.members)
     invariant every other in 0..at {
-      if meaning.applies(@rules[other], active.modes) { @rules[other].modes <= @rules[best].modes }
+      if meaning.applies(@rules[other], active.members) {
+        @rules[other].modes <= @rules[best].modes
+      }
     }
 
     invariant every other in 0..best {
-      if meaning.applies(@rules[other], active.modes) { @rules[other].modes < @rules[best].modes }
+      if meaning.applies(@rules[other], active.members) { @rules[other].modes < @rules[best].modes }
     }
 
     if active.has_all(rule.modes) and rule.modes > @rules[best].modes { best = at }
   }
 
-  prove is_strongest(@rules[best], @rules, active.modes)
-  prove every other in 0..best { not is_strongest(@rules[other], @rules, active.modes) }
+  prove is_strongest(@rules[best], @rules, active.members)
+  prove every other in 0..best { not is_strongest(@rules[other], @rules, active.members) }
   @rules[best]
 }
 
@@ -126,7 +128,7 @@ pub spec fn is_well_formed(value: Value) -> Bool {
 // target.
 pub spec fn are_complete(variables: [LoadedVariable]) -> Bool {
   every variable in variables {
-    (any rule in variable.rules { rule.modes.modes.size == 0 }) and every rule in variable.rules {
+    (any rule in variable.rules { rule.modes.is_empty() }) and every rule in variable.rules {
       is_well_formed(rule.value)
         and every target in targets_of(rule.value) { target < variables.size }
     }
@@ -139,7 +141,7 @@ pub fn follow_aliases(
   start: VariableId,
   active: ModeSet,
 ) -> List<VariableId> {
-  claim is_whole_chain(variables, start, active.modes, result)
+  claim is_whole_chain(variables, start, active.members, result)
 
   var chain: List<VariableId> = [start]
   while variables[chain[chain.size - 1]].rule_in(active).value is :alias(target) {
@@ -154,22 +156,22 @@ type Rest { template: Str, targets: [VariableId] }
 
 // Returns a variable's value, with each reference replaced by what it resolves to.
 pub fn resolve(variables: [LoadedVariable], start: VariableId, active: ModeSet) -> Text {
-  proved require intended(variables, start, active.modes) is not none, are_complete(variables)
+  proved require intended(variables, start, active.members) is not none, are_complete(variables)
   claim never panics
-  claim intended(variables, start, active.modes) == result.bytes
+  claim intended(variables, start, active.members) == result.bytes
 
   var text = "", next: VariableId? = start, pending = List<Rest>()
   loop {
-    invariant if next is some(id) { intended(variables, id, active.modes) is not none }
-    invariant every rest in pending { have_values(variables, active.modes, rest.targets) }
-    invariant text_of(variables, active.modes, start)
+    invariant if next is some(id) { intended(variables, id, active.members) is not none }
+    invariant every rest in pending { have_values(variables, active.members, rest.targets) }
+    invariant text_of(variables, active.members, start)
       == text.bytes
-        + text_of(variables, active.modes, next)
-        + unwritten(variables, active.modes, pending)
+        + text_of(variables, active.members, next)
+        + unwritten(variables, active.members, pending)
 
     if next is some(id) {
-      proof references_follow(variables, id, active.modes)
-      proof meaning.alias_follows(variables, id, active.modes)
+      proof references_follow(variables, id, active.members)
+      proof meaning.alias_follows(variables, id, active.members)
       next = none
       match variables[id].rule_in(active).value {
         :literal(literal) => text.add(literal)
@@ -178,10 +180,10 @@ pub fn resolve(variables: [LoadedVariable], start: VariableId, active: ModeSet) 
       }
     } else {
       rest = pending.pop() else return text
-      spec texts = intended_texts(variables, rest.targets, active.modes)
+      spec texts = intended_texts(variables, rest.targets, active.members)
       proof meaning.fills_to_first_hole(rest.template.bytes, texts, rest.template.cut(hole).0.size)
       if rest.template.cut(hole) is (before, some(after)) and rest.targets.size > 0 {
-        prove texts[1..] == intended_texts(variables, rest.targets[1..], active.modes)
+        prove texts[1..] == intended_texts(variables, rest.targets[1..], active.members)
         prove rest.template.bytes[before.size..][1..] == after.bytes
         prove filled(rest.template.bytes, texts)
           == before.bytes + texts[0] + filled(after.bytes, texts[1..])
@@ -199,29 +201,29 @@ pub fn resolve(variables: [LoadedVariable], start: VariableId, active: ModeSet) 
 pub fn check_circles(variables: [LoadedVariable], start: VariableId, active: ModeSet) fails Cycle {
   proved require start < variables.size, are_complete(variables)
   claim never panics
-  claim succeeds == (intended(variables, start, active.modes) is not none)
+  claim succeeds == (intended(variables, start, active.members) is not none)
   claim if fails Cycle { chain, active: modes } {
-    modes == active and is_circle(variables, active.modes, chain)
+    modes == active and is_circle(variables, active.members, chain)
   }
 
   var chain: List<VariableId> = [start], cleared = Set<Size>(), has_branched = false
 
   // A chain with more links than there are variables has met one of them twice.
   while chain.size <= variables.size {
-    invariant is_chain(variables, active.modes, chain)
+    invariant is_chain(variables, active.members, chain)
       and every link in chain { link < variables.size }
     invariant if chain.is_empty() { cleared.has(start) } else { chain[0] == start }
-    invariant are_cleared(variables, active.modes, cleared, cleared.size)
+    invariant are_cleared(variables, active.members, cleared, cleared.size)
     invariant has_branched
       or (cleared.is_empty()
-        and ends_within(variables, start, active.modes, variables.size) == ends_within(
+        and ends_within(variables, start, active.members, variables.size) == ends_within(
           variables,
           chain[chain.size - 1],
-          active.modes,
+          active.members,
           variables.size - chain.size + 1,
         ))
 
-    proof stay_cleared(variables, active.modes, cleared)
+    proof stay_cleared(variables, active.members, cleared)
     last = chain.last() else return
     value = variables[last].rule_in(active).value
 
@@ -231,7 +233,7 @@ pub fn check_circles(variables: [LoadedVariable], start: VariableId, active: Mod
     if value.first_target(target => not cleared.has(target)) is some(target) {
       chain.push(target)
     } else {
-      prove ends_within(variables, last, active.modes, cleared.size + 1)
+      prove ends_within(variables, last, active.members, cleared.size + 1)
       cleared.add(last)
       _ = chain.pop()
     }
@@ -241,8 +243,8 @@ pub fn check_circles(variables: [LoadedVariable], start: VariableId, active: Mod
     pigeonhole_in_range(chain, link => Int(link), 0, variables.size)
   }
 
-  proof if ends_within(variables, start, active.modes, variables.size) {
-    chain_is_short(variables, active.modes, chain, variables.size)
+  proof if ends_within(variables, start, active.members, variables.size) {
+    chain_is_short(variables, active.members, chain, variables.size)
   }
 
   (first, second) = first_repeat(chain)

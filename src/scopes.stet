@@ -26,7 +26,7 @@ pub Scope is Ordered
 pub fn Scope.listed(self) -> List<Size> {
   claim every mode: Size { result.has(mode) == needs_listed(self, mode) }
 
-  @selector.modes.modes.filter(mode => not @queried.has(mode))
+  @selector.modes.members.filter(mode => not @queried.has(mode))
 }
 
 pub fn Scope.is_for_root(self) -> Bool { @triggers.is_empty() }
@@ -35,9 +35,9 @@ pub fn Scope.is_for_root(self) -> Bool { @triggers.is_empty() }
 fn Scope.matches_root(self, matching: [Size], listed: [Size]) -> Bool {
   claim result == is_on_root(self, matching, listed)
 
-  @queried.modes.all(mode => matching.has(mode))
-    and @selector.modes.modes.all(mode => @queried.has(mode) or listed.has(mode))
-    and (@is_for_root() or @triggers.modes.any(mode => listed.has(mode)))
+  @queried.members.all(mode => matching.has(mode))
+    and @selector.modes.members.all(mode => @queried.has(mode) or listed.has(mode))
+    and (@is_for_root() or @triggers.members.any(mode => listed.has(mode)))
 }
 
 pub spec fn wins(scope: Scope, scopes: [Scope], matching: [Size], path: [List<Size>]) -> Bool {
@@ -58,7 +58,7 @@ pub spec fn is_right_on(
   active = matching + modes_on(path)
   (every scope in scopes {
     if wins(scope, scopes, matching, path) {
-      definition(design.variables, id, scope.selector.modes.modes)
+      definition(design.variables, id, scope.selector.modes.members)
         == definition(design.variables, id, active)
     }
   })
@@ -115,16 +115,16 @@ fn variants_of(design: Design, selector: Selector, triggers: [Size]) -> List<Sco
 
 // Returns each set of these modes that could be on by their queries.
 fn query_choices(design: Design, modes: ModeSet) -> List<ModeSet> {
-  claim has_choices(design, result, modes.modes)
+  claim has_choices(design, result, modes.members)
 
   var choices: List<ModeSet> = [ModeSet.empty()]
-  for at, mode in modes.modes {
+  for at, mode in modes.members {
     // Whichever of the modes so far a page lists, one choice takes the rest from their queries.
-    invariant has_choices(design, choices, modes.modes[..at])
+    invariant has_choices(design, choices, modes.members[..at])
 
     spec earlier = choices
     if design.queries.has(mode) { choices += choices.map(choice => choice.plus(mode)) }
-    proof choices_grow(design, earlier, choices, modes.modes[..at], mode)
+    proof choices_grow(design, earlier, choices, modes.members[..at], mode)
   }
 
   choices
@@ -143,7 +143,7 @@ fn variants_under(
 
   left = ModeSet.of(triggers.filter(trigger => not queried.has(trigger)))
   var scopes: List<Scope> = [Scope { selector, queried, triggers: left }]
-  if left.modes.any(trigger => selector.modes.has(trigger)) { return scopes }
+  if left.members.any(trigger => selector.modes.has(trigger)) { return scopes }
   for at, trigger in triggers {
     invariant scopes.has(Scope { selector, queried, triggers: left })
     invariant every scope in scopes { scope.selector == selector and is_variant(scope, triggers) }
@@ -162,7 +162,7 @@ fn variants_under(
   scopes
 }
 
-fn Scope.is_combined(self) -> Bool { @selector.modes.union(@queried).modes.size > 1 }
+fn Scope.is_combined(self) -> Bool { @selector.modes.union(@queried).members.size > 1 }
 
 // A combined block is often there for one mode nested in another. On the root element nothing is
 // nested, so the weaker blocks may be right without it. A single mode's query always gets a block
@@ -197,7 +197,7 @@ fn Scope.corrects(self, rival: Scope, scopes: [Scope], design: Design, id: Varia
   others = rival.selector.modes
   if variable.rule_in(others).value == variable.rule_in(modes).value { return false }
   if not modes.union(others).is_declared(design.exclusive) { return false }
-  (queried, listed) = (@queried.modes + rival.queried.modes, @listed() + rival.listed())
+  (queried, listed) = (@queried.members + rival.queried.members, @listed() + rival.listed())
   not scopes.any(other => {
     other.matches_root(queried, listed) and other.selector > rival.selector and other != self
   })

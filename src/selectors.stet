@@ -40,7 +40,7 @@ spec fn is_right_in(
   opaque
   (every selector: Selector {
     if wins(selectors, selector, trigger, active) {
-      definition(design.variables, id, selector.modes.modes)
+      definition(design.variables, id, selector.modes.members)
         == definition(design.variables, id, active)
     }
   })
@@ -59,8 +59,8 @@ spec fn is_right_for(design: Design, id: VariableId, selectors: Selectors, trigg
 
 // Only the base has no trigger, and only it asks for no mode.
 pub spec fn is_selector(selector: Selector, triggers: [Size]) -> Bool {
-  if selector.modes.modes.size == 0 {
-    selector.rank.modes.size == 0 and triggers.size == 0
+  if selector.modes.is_empty() {
+    selector.rank.is_empty() and triggers.size == 0
   } else {
     triggers.size > 0
   }
@@ -68,7 +68,7 @@ pub spec fn is_selector(selector: Selector, triggers: [Size]) -> Bool {
 
 pub spec fn are_right(design: Design, id: VariableId, selectors: Selectors) -> Bool {
   opaque
-  (any selector, _ in selectors { selector.modes.modes.size == 0 })
+  (any selector, _ in selectors { selector.modes.is_empty() })
     and (every selector, triggers in selectors { is_selector(selector, triggers) })
     and every trigger: Size { is_right_for(design, id, selectors, trigger) }
 }
@@ -81,21 +81,21 @@ pub fn selectors_of(design: Design, id: VariableId) -> Selectors {
   var selectors: Selectors = Map()
   selectors[base] = []
   relevant = modes_in(design.causes[id])
-  for at, trigger in relevant.modes {
+  for at, trigger in relevant.members {
     invariant every selector: Selector {
       every other: Size {
-        if has_trigger(selectors, selector, other) { relevant.modes[..at].has(other) }
+        if has_trigger(selectors, selector, other) { relevant.members[..at].has(other) }
       }
     }
 
-    invariant every done in relevant.modes[..at] { is_right_for(design, id, selectors, done) }
+    invariant every done in relevant.members[..at] { is_right_for(design, id, selectors, done) }
 
     spec earlier = selectors
     declared = selectors_for(design, id, trigger)
     add_trigger(edit selectors, trigger, declared)
-    prove not relevant.modes[..at].has(trigger)
+    prove not relevant.members[..at].has(trigger)
     proof becomes_right(design, id, selectors, trigger, declared)
-    prove every done in relevant.modes[..at] { is_right_for(design, id, selectors, done) } by {
+    prove every done in relevant.members[..at] { is_right_for(design, id, selectors, done) } by {
       stays_right(design, id, earlier, selectors, done)
     }
   }
@@ -108,13 +108,13 @@ pub fn selectors_of(design: Design, id: VariableId) -> Selectors {
 }
 
 fn modes_in(causes: Set<ModeSet>) -> ModeSet {
-  claim every cause in causes { is_subset(cause.modes, result.modes) }
+  claim every cause in causes { is_subset(cause.members, result.members) }
 
-  ModeSet.of(causes.keys().flat_map(cause => cause.modes))
+  ModeSet.of(causes.keys().flat_map(cause => cause.members))
 }
 
 fn add_trigger(edit selectors: Selectors, trigger: Size, declared: [Selector]) {
-  proved require every selector in declared { selector.modes.modes.size > 0 }
+  proved require every selector in declared { not selector.modes.is_empty() }
   proved require every selector, triggers in selectors { is_selector(selector, triggers) }
   claim is_extended(old selectors, selectors, trigger, declared)
 

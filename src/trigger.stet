@@ -17,7 +17,7 @@ pub data Selector { rank: ModeSet, modes: ModeSet }
 pub Selector is Ordered
 
 pub spec fn is_on(selector: Selector, active: [Size]) -> Bool {
-  is_subset(selector.modes.modes, active)
+  is_subset(selector.modes.members, active)
 }
 
 pub spec fn any_is_on(selectors: [Selector], active: [Size]) -> Bool {
@@ -41,7 +41,7 @@ pub spec fn is_served(
   opaque
   (every selector in selectors {
     if ranks_first(selector, selectors, active) {
-      definition(variables, id, selector.modes.modes) == definition(variables, id, active)
+      definition(variables, id, selector.modes.members) == definition(variables, id, active)
     }
   }) and (any_is_on(selectors, active) or is_alike(variables, id, all_but(active, trigger), active))
 }
@@ -65,7 +65,7 @@ pub spec fn serves_all(
 // its own rule's modes. So a trigger needs at most one selector for each rule and each anchor.
 pub fn selectors_for(design: Design, id: VariableId, trigger: Size) -> List<Selector> {
   proved require design.has_every_cause(), id < design.variables.size
-  claim every selector in result { selector.modes.modes.size > 0 }
+  claim every selector in result { not selector.modes.is_empty() }
   claim serves_all(design, id, trigger, result)
 
   variable = design.variables[id]
@@ -96,7 +96,7 @@ pub fn selectors_for(design: Design, id: VariableId, trigger: Size) -> List<Sele
 }
 
 // Whether a rule for these modes applies wherever the trigger is on.
-fn is_own(modes: ModeSet, trigger: Size) -> Bool { modes.modes.all(mode => mode == trigger) }
+fn is_own(modes: ModeSet, trigger: Size) -> Bool { modes.members.all(mode => mode == trigger) }
 
 // Covers the effects in which the variable has the trigger's own definition. Those that have the
 // same anchor share a selector, and one for a later anchor can't make an earlier one needless.
@@ -114,29 +114,29 @@ fn own_selectors(
     .sorted_by(effect => anchor(effect, trigger, exclusive))
   var chosen = List<ModeSet>()
   for at, effect in own {
-    invariant every modes in chosen { has_own_rule(variable.rules, trigger, modes.modes) }
+    invariant every modes in chosen { has_own_rule(variable.rules, trigger, modes.members) }
 
-    prove has_own_rule(variable.rules, trigger, effect.modes)
+    prove has_own_rule(variable.rules, trigger, effect.members)
     if effect.has_any_of(chosen) { continue }
     if chosen.last() is some(last)
         and anchor(last, trigger, exclusive) == anchor(effect, trigger, exclusive) {
       common = last.intersection(effect)
-      proof rule_survives(variable.rules, effect.modes, common.modes)
+      proof rule_survives(variable.rules, effect.members, common.members)
       spec earlier = chosen
       chosen[chosen.size - 1] = common
-      prove every done in own[..at] { includes_any(done.modes, chosen) } by {
-        stays_included(earlier, chosen, done.modes)
+      prove every done in own[..at] { includes_any(done.members, chosen) } by {
+        stays_included(earlier, chosen, done.members)
       }
 
-      prove is_subset(chosen[chosen.size - 1].modes, effect.modes)
+      prove is_subset(chosen[chosen.size - 1].members, effect.members)
     } else {
       chosen.push(effect)
-      prove chosen.has(effect) and is_subset(effect.modes, effect.modes)
+      prove chosen.has(effect) and is_subset(effect.members, effect.members)
     }
   }
 
   selectors = chosen.map(modes => Selector { rank: ModeSet.empty(), modes })
-  prove every effect in own { any_is_on(selectors, effect.modes) }
+  prove every effect in own { any_is_on(selectors, effect.members) }
   selectors
 }
 
@@ -144,8 +144,8 @@ fn own_selectors(
 // could be in the trigger's own block, though the trigger doesn't change it alone. Without an
 // exclusive one, it could conflict with a mode that the effect never meets.
 fn anchor(effect: ModeSet, trigger: Size, exclusive: [ModeSet]) -> (ModeSet, List<Size>) {
-  grouped = effect.modes.filter(mode => exclusive.any(group => group.has(mode)))
-  (ModeSet.of(grouped), effect.without(trigger).modes.first_items(1))
+  grouped = effect.members.filter(mode => exclusive.any(group => group.has(mode)))
+  (ModeSet.of(grouped), effect.without(trigger).members.first_items(1))
 }
 
 // Returns the modes that are common to all the combinations in which the rule of this rank wins and
@@ -170,7 +170,7 @@ fn where_wrong(
   fewest = rank.plus(trigger)
   if is_own(rank, trigger) { return none }
   if not fewest.is_declared(exclusive) or variable.rule_in(fewest).modes != rank {
-    proof never_wins(job, rank, fewest.modes)
+    proof never_wins(job, rank, fewest.members)
     return none
   }
 
@@ -211,8 +211,8 @@ fn narrow(
   proved require are_ranked(job.rules, job.trigger, selectors), can_be_declared(job, rank, common)
   proved require active.has(job.trigger)
   claim can_be_declared(job, rank, common)
-  claim if old common is some(earlier) { is_within(common, earlier.modes) }
-  claim is_tried(job, selectors, rank, common, active.modes)
+  claim if old common is some(earlier) { is_within(common, earlier.members) }
+  claim is_tried(job, selectors, rank, common, active.members)
 
   if common is some(modes) and active.has_all(modes) { return }
   if not active.is_declared(exclusive) { return }
@@ -225,6 +225,6 @@ fn narrow(
   }
 
   fewer = if common is some(modes) { modes.intersection(active) } else { copy active }
-  proof rule_survives(variable.rules, active.modes, fewer.modes)
+  proof rule_survives(variable.rules, active.members, fewer.members)
   common = fewer
 }

@@ -53,7 +53,7 @@ pub spec fn is_real_in(
 }
 
 pub spec fn is_real(variables: [LoadedVariable], zero: Zero) -> Bool {
-  is_real_in(variables, zero.variable_id, zero.active.modes, zero.aliases)
+  is_real_in(variables, zero.variable_id, zero.active.members, zero.aliases)
 }
 
 // Whether it takes all of these modes for any formula to be given a zero.
@@ -61,7 +61,7 @@ pub spec fn has_no_zero_in_part(variables: [LoadedVariable], active: ModeSet) ->
   opaque
   every fewer: ModeSet {
     every id: VariableId {
-      if is_subset(fewer.modes, active.modes) and gets_zero(variables, id, fewer.modes) {
+      if is_subset(fewer.members, active.members) and gets_zero(variables, id, fewer.members) {
         fewer == active
       }
     }
@@ -76,7 +76,7 @@ pub fn weakest_zero(
 ) -> Zero? {
   proved require are_covered(variables, exclusive, causes)
   claim if result is some(zero) {
-    are_compatible(zero.active.modes, exclusive)
+    are_compatible(zero.active.members, exclusive)
       and is_real(variables, zero)
       and has_no_zero_in_part(variables, zero.active)
   } else {
@@ -86,7 +86,7 @@ pub fn weakest_zero(
   var weakest: Zero? = none
   for id, variable in variables {
     invariant if weakest is some(zero) {
-      are_compatible(zero.active.modes, exclusive) and is_real(variables, zero)
+      are_compatible(zero.active.members, exclusive) and is_real(variables, zero)
     }
 
     invariant none_is_weaker(variables, causes, id, weakest)
@@ -115,18 +115,18 @@ pub fn weakest_zero(
 
 fn zero_in(variables: [LoadedVariable], id: VariableId, active: ModeSet) -> Zero? {
   proved require id < variables.size, variables[id].kind == :size
-  proved require intended(variables, id, active.modes) is not none
+  proved require intended(variables, id, active.members) is not none
   claim if result is some(zero) {
     zero.active == active and is_real(variables, zero)
   } else {
-    not gets_zero(variables, id, active.modes)
+    not gets_zero(variables, id, active.members)
   }
 
   :formula(_, targets) = variables[id].rule_in(active).value else return none
-  proof meaning.references_follow(variables, id, active.modes)
+  proof meaning.references_follow(variables, id, active.members)
   for target in targets {
     aliases = follow_aliases(variables, target, active)
-    proof only_a_literal_is_bare(variables, target, active.modes, aliases)
+    proof only_a_literal_is_bare(variables, target, active.members, aliases)
     last = variables[aliases[aliases.size - 1]].rule_in(active).value
     if last is :literal(text) and lacks_unit(text.bytes) {
       return Zero { variable_id: id, active, aliases }

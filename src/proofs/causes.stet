@@ -70,15 +70,15 @@ pub proof fn stays_a_chain(
 }
 
 proof fn is_whole(inner: ModeSet, outer: ModeSet) {
-  require is_subset(inner.modes, outer.modes)
-  claim (inner == outer) == is_subset(outer.modes, inner.modes)
+  require is_subset(inner.members, outer.members)
+  claim (inner == outer) == is_subset(outer.members, inner.members)
 
   mode_set.subset_is_weaker(inner, outer)
-  if is_subset(outer.modes, inner.modes) { mode_set.subset_is_weaker(outer, inner) }
+  if is_subset(outer.members, inner.members) { mode_set.subset_is_weaker(outer, inner) }
 }
 
 spec fn needs_all(variables: [LoadedVariable], chain: [VariableId], active: ModeSet) -> Bool {
-  is_subset(active.modes, cause_in(variables, chain, active.modes))
+  is_subset(active.members, cause_in(variables, chain, active.members))
 }
 
 spec fn has_noted(
@@ -100,19 +100,19 @@ spec fn is_survey(
 ) -> Bool {
   opaque
   every chain: AnyChain {
-    if is_chain_from(variables, id, active.modes, chain.links) {
+    if is_chain_from(variables, id, active.members, chain.links) {
       has_noted(variables, active, chain.links, found)
     }
   }
 }
 
 spec fn modes_after(variables: [LoadedVariable], active: ModeSet, visit: Visit) -> [Size] {
-  visit.needed.modes + modes_behind(variables, visit.variable_id, active.modes)
+  visit.needed.members + modes_behind(variables, visit.variable_id, active.members)
 }
 
 spec fn has_visit(visits: [Visit], id: VariableId, needed: [Size]) -> Bool {
   any visit in visits {
-    visit.variable_id == id and is_subset(needed, visit.needed.modes)
+    visit.variable_id == id and is_subset(needed, visit.needed.members)
   }
 }
 
@@ -122,7 +122,7 @@ spec fn is_followed(
   visit: Visit,
   visits: [Visit],
 ) -> Bool {
-  every target in targets_in(variables, visit.variable_id, active.modes) {
+  every target in targets_in(variables, visit.variable_id, active.members) {
     has_visit(visits, target, modes_after(variables, active, visit))
   }
 }
@@ -133,8 +133,8 @@ spec fn is_noted(
   visit: Visit,
   found: Survey,
 ) -> Bool {
-  (found.is_cause or not is_subset(active.modes, modes_after(variables, active, visit)))
-    and (found.beyond.has(visit.variable_id) or not is_subset(active.modes, visit.needed.modes))
+  (found.is_cause or not is_subset(active.members, modes_after(variables, active, visit)))
+    and (found.beyond.has(visit.variable_id) or not is_subset(active.members, visit.needed.members))
 }
 
 proof fn chain_is_visited(
@@ -146,25 +146,25 @@ proof fn chain_is_visited(
 ) {
   require has_visit(visits, id, []),
     every visit in visits { is_followed(variables, active, visit, visits) }
-  require is_chain_from(variables, id, active.modes, chain)
+  require is_chain_from(variables, id, active.members, chain)
   decreases chain.size
   claim has_visit(
     visits,
     chain[chain.size - 1],
-    cause_in(variables, chain[..chain.size - 1], active.modes),
+    cause_in(variables, chain[..chain.size - 1], active.members),
   )
 
   start = chain[..chain.size - 1]
   if start.last() is some(previous) {
     chain_is_visited(variables, id, active, visits, start)
-    prove targets_in(variables, previous, active.modes).has(chain[chain.size - 1])
-    before = cause_in(variables, start[..start.size - 1], active.modes)
+    prove targets_in(variables, previous, active.members).has(chain[chain.size - 1])
+    before = cause_in(variables, start[..start.size - 1], active.members)
     if visits.first_where(
-      visit => visit.variable_id == previous and is_subset(before, visit.needed.modes)
+      visit => visit.variable_id == previous and is_subset(before, visit.needed.members)
     ) is some(visit) {
       prove has_visit(visits, chain[chain.size - 1], modes_after(variables, active, visit))
       prove is_subset(
-        cause_in(variables, start, active.modes),
+        cause_in(variables, start, active.members),
         modes_after(variables, active, visit),
       )
     }
@@ -184,7 +184,7 @@ proof fn survey_is_whole(
   claim is_survey(variables, id, active, found)
 
   prove every chain: AnyChain {
-    if is_chain_from(variables, id, active.modes, chain.links) {
+    if is_chain_from(variables, id, active.members, chain.links) {
       has_noted(variables, active, chain.links, found)
     }
   } by {
@@ -200,8 +200,8 @@ spec fn is_widened(
   queued: Set<ModeSet>,
 ) -> Bool {
   every rule in rules {
-    applies(rule, cause.modes)
-      or not are_compatible(cause.modes + rule.modes.modes, exclusive)
+    applies(rule, cause.members)
+      or not are_compatible(cause.members + rule.modes.members, exclusive)
       or any wider in queued { wider.is_union_of(cause, rule.modes) }
   }
 }
@@ -218,7 +218,7 @@ spec fn only_queues(
     and (every modes in old_queue { queue.has(modes) })
     and (every modes in queued { old_queued.has(modes) or queue.has(modes) })
     and every modes in queue {
-      old_queue.has(modes) or are_compatible(modes.modes, exclusive)
+      old_queue.has(modes) or are_compatible(modes.members, exclusive)
     }
 }
 
@@ -247,8 +247,8 @@ spec fn is_explored(
   queued: Set<ModeSet>,
 ) -> Bool {
   opaque
-  intended(variables, id, active.modes) is not none and every chain: AnyChain {
-    if is_chain_from(variables, id, active.modes, chain.links) {
+  intended(variables, id, active.members) is not none and every chain: AnyChain {
+    if is_chain_from(variables, id, active.members, chain.links) {
       is_extended(variables, exclusive, active, chain.links, causes, queued)
     }
   }
@@ -279,7 +279,8 @@ proof fn becomes_explored(
   causes: Set<ModeSet>,
   queued: Set<ModeSet>,
 ) {
-  require intended(variables, id, active.modes) is not none, is_survey(variables, id, active, found)
+  require intended(variables, id, active.members) is not none,
+    is_survey(variables, id, active, found)
   require causes.has(active) or not found.is_cause
   require every link in found.beyond {
     link < variables.size and is_widened(active, variables[link].rules, exclusive, queued)
@@ -295,7 +296,7 @@ spec fn is_finished(
   causes: Set<ModeSet>,
   queued: Set<ModeSet>,
 ) -> Bool {
-  (any modes in queued { modes.modes.size == 0 })
+  (any modes in queued { modes.is_empty() })
     and every modes in queued { is_explored(variables, id, exclusive, modes, causes, queued) }
 }
 
@@ -318,9 +319,9 @@ proof fn chain_is_extended(
   queued: Set<ModeSet>,
 ) {
   require is_explored(variables, id, exclusive, active, causes, queued)
-  require is_chain_from(variables, id, active.modes, chain)
+  require is_chain_from(variables, id, active.members, chain)
   claim is_extended(variables, exclusive, active, chain, causes, queued)
-  claim intended(variables, id, active.modes) is not none
+  claim intended(variables, id, active.members) is not none
 }
 
 // In the cause of all but its last link, a chain is already there, and is widened by that link's
@@ -341,17 +342,17 @@ proof fn one_more_link(
   claim has_cause(queued, variables, chain, active)
 
   (start, last) = (chain[..chain.size - 1], chain[chain.size - 1])
-  chain_survives(variables, start, active, modes.modes)
-  stays_a_chain(variables, id, chain, active, modes.modes)
+  chain_survives(variables, start, active, modes.members)
+  stays_a_chain(variables, id, chain, active, modes.members)
   if rule_of(variables, last, active) is some(rule) {
     prove cause_in(variables, chain, active)
-      == cause_in(variables, start, active) + rule.modes.modes
-    subset_is_compatible(modes.modes + rule.modes.modes, active, exclusive)
+      == cause_in(variables, start, active) + rule.modes.members
+    subset_is_compatible(modes.members + rule.modes.members, active, exclusive)
     prove every wider in queued {
       if wider.is_union_of(modes, rule.modes) { wider.has_just(cause_in(variables, chain, active)) }
     }
 
-    prove if applies(rule, modes.modes) { modes.has_just(cause_in(variables, chain, active)) }
+    prove if applies(rule, modes.members) { modes.has_just(cause_in(variables, chain, active)) }
   }
 }
 
@@ -401,10 +402,10 @@ proof fn chain_is_found(
       causes.has(modes) and chain.size <= variables.size
     }
   } by {
-    chain_survives(variables, chain, active, modes.modes)
-    stays_a_chain(variables, id, chain, active, modes.modes)
+    chain_survives(variables, chain, active, modes.members)
+    stays_a_chain(variables, id, chain, active, modes.members)
     chain_is_extended(variables, id, exclusive, modes, chain, causes, queued)
-    resolve.chain_is_short(variables, modes.modes, chain, variables.size)
+    resolve.chain_is_short(variables, modes.members, chain, variables.size)
   }
 }
 
@@ -449,7 +450,7 @@ proof fn no_cause_is_missed(
   require is_finished(variables, id, exclusive, causes, queued),
     are_complete(variables),
     id < variables.size
-  require every cause in causes { are_compatible(cause.modes, exclusive) }
+  require every cause in causes { are_compatible(cause.members, exclusive) }
   claim covers_all(variables, id, exclusive, causes)
 
   prove every active: AnyModes {

@@ -6,7 +6,7 @@ proof fn bases_are_loaded(design: Design, theme: Theme) {
   claim are_complete(design.variables)
 
   prove every id, variable in design.variables {
-    any rule in variable.rules { rule.modes.modes.size == 0 }
+    any rule in variable.rules { rule.modes.is_empty() }
   } by {
     prove design.entries[id].name == variable.name and design.entries[id].modes.size == 0
     prove design.ids.get(variable.name) == id
@@ -24,7 +24,7 @@ proof fn base_is_kept(
   require none_is_lost(entries, variables, ids, mode_names)
   require id < entries.size, id < variables.size
   require entries[id].modes.size == 0, ids.get(entries[id].name) == id
-  claim any rule in variables[id].rules { rule.modes.modes.size == 0 }
+  claim any rule in variables[id].rules { rule.modes.is_empty() }
 
   prove positions(entries[id].modes, mode_names).size == 0
 }

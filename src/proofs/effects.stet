@@ -11,7 +11,7 @@ spec fn all_inherit(
   inherited: Set<ModeSet>,
 ) -> Bool {
   every active in inherited {
-    is_alike(design.variables, id, all_but(active.modes, trigger), active.modes)
+    is_alike(design.variables, id, all_but(active.members, trigger), active.members)
   }
 }
 
@@ -24,7 +24,7 @@ spec fn is_tried_with(
   other: ModeSet,
 ) -> Bool {
   other.has(trigger) or any both: ModeSet {
-    both.is_union_of(cause, other) and is_noticed(design, id, trigger, effects, both.modes)
+    both.is_union_of(cause, other) and is_noticed(design, id, trigger, effects, both.members)
   }
 }
 
@@ -37,7 +37,7 @@ spec fn is_tried(
 ) -> Bool {
   opaque
   id < design.causes.size
-    and (includes_any(cause.modes, effects) or every other in design.causes[id] {
+    and (includes_any(cause.members, effects) or every other in design.causes[id] {
       is_tried_with(design, id, trigger, effects, cause, other)
     })
 }
@@ -95,19 +95,19 @@ proof fn probe_agrees(
   if not cause.has(trigger) {
     only_the_cause_matters(variables, id, exclusive, causes, active, outer, probe)
   } else if not agree_at(variables, id, outer, active, probe) {
-    prove not includes_any(cause.modes, effects)
+    prove not includes_any(cause.members, effects)
     cause_is_known(variables, id, exclusive, causes, outer, probe)
     prove every other in causes { not other.has_just(cause_at(variables, id, outer, probe)) } by {
-      prove is_subset(other.modes, outer)
-      prove is_subset(other.modes, active) and not other.has(trigger)
+      prove is_subset(other.members, outer)
+      prove is_subset(other.members, active) and not other.has(trigger)
       prove is_tried_with(design, id, trigger, effects, cause, other)
       prove every both: ModeSet {
         not (both.is_union_of(cause, other)
-          and is_noticed(design, id, trigger, effects, both.modes))
+          and is_noticed(design, id, trigger, effects, both.members))
       } by {
-        prove is_subset(both.modes, active)
-        prove is_subset(cause_at(variables, id, outer, probe), both.modes)
-        union_agrees(design, id, trigger, effects, active, both.modes, probe)
+        prove is_subset(both.members, active)
+        prove is_subset(cause_at(variables, id, outer, probe), both.members)
+        union_agrees(design, id, trigger, effects, active, both.members, probe)
       }
     }
   }

@@ -16,7 +16,7 @@ spec fn is_planned(
 ) -> Bool {
   declaration.variable_id < plans.size
     and plans[declaration.variable_id].has(scope)
-    and definition(design.variables, declaration.variable_id, scope.selector.modes.modes)
+    and definition(design.variables, declaration.variable_id, scope.selector.modes.members)
       == declaration.value
 }
 
@@ -135,7 +135,7 @@ proof fn element_is_right(
   strongest_block_wins(blocks, matching, path, id)
   if winning_block(blocks, matching, path, id) is some(winner) {
     prove declared_in(winner, id)
-      == definition(design.variables, id, winner.scope.selector.modes.modes)
+      == definition(design.variables, id, winner.scope.selector.modes.members)
     prove plans[id].has(winner.scope)
     prove by_token.wins(winner.scope, plans[id], matching, path)
   }

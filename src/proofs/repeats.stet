@@ -11,10 +11,10 @@ spec fn is_not_hidden(
   exclusive: [ModeSet],
 ) -> Bool {
   other.value == rule.value
-    or not are_compatible(rule.modes.modes + other.modes.modes, exclusive)
+    or not are_compatible(rule.modes.members + other.modes.members, exclusive)
     or any both: ModeSet {
       both.is_union_of(rule.modes, other.modes)
-        and strongest(rules, both.modes)?.value == strongest(fewer, both.modes)?.value
+        and strongest(rules, both.members)?.value == strongest(fewer, both.members)?.value
     }
 }
 
@@ -29,14 +29,14 @@ proof fn agrees_in(rules: [Rule], fewer: [Rule], rule: Rule, exclusive: [ModeSet
   if strongest(rules, active) != rule {
     prove strongest(fewer, active) == strongest(rules, active)
   } else if strongest(fewer, active) is some(next) and next.value != rule.value {
-    mode_set.subset_is_compatible(rule.modes.modes + next.modes.modes, active, exclusive)
+    mode_set.subset_is_compatible(rule.modes.members + next.modes.members, active, exclusive)
     prove every both: ModeSet {
       if both.is_union_of(rule.modes, next.modes) {
-        strongest(rules, both.modes) == rule and strongest(fewer, both.modes) == next
+        strongest(rules, both.members) == rule and strongest(fewer, both.members) == next
       }
     } by {
-      rule_survives(rules, active, both.modes)
-      rule_survives(fewer, active, both.modes)
+      rule_survives(rules, active, both.members)
+      rule_survives(fewer, active, both.members)
     }
   }
 }

@@ -6,14 +6,13 @@ spec fn needs_listed(scope: Scope, mode: Size) -> Bool {
 
 spec fn is_on_root(scope: Scope, matching: [Size], listed: [Size]) -> Bool {
   has_modes_on(scope, matching, listed)
-    and (scope.triggers.modes.size == 0
-      or any trigger in scope.triggers.modes { listed.has(trigger) })
+    and (scope.triggers.is_empty() or any trigger in scope.triggers.members { listed.has(trigger) })
 }
 
 // Whether one of the triggers is on wherever the scope matches, if there are any.
 spec fn is_variant(scope: Scope, triggers: [Size]) -> Bool {
-  is_subset(scope.triggers.modes, triggers)
-    and (scope.triggers.modes.size > 0
+  is_subset(scope.triggers.members, triggers)
+    and (not scope.triggers.is_empty()
       or triggers.size == 0
       or any trigger in triggers { scope.queried.has(trigger) })
 }
@@ -48,7 +47,7 @@ proof fn choices_grow(
   require has_choices(design, earlier, modes), every choice in earlier { choices.has(choice) }
   require if design.queries.has(mode) {
     every choice in earlier {
-      any other in choices { other.has_just(choice.modes + [mode]) }
+      any other in choices { other.has_just(choice.members + [mode]) }
     }
   }
 
@@ -59,7 +58,7 @@ proof fn choices_grow(
   } by {
     if earlier.first_where(choice => is_choice(design, choice, modes, listed.modes))
         is some(chosen) {
-      wanted = chosen.modes + [mode]
+      wanted = chosen.members + [mode]
       if design.queries.has(mode)
           and not listed.modes.has(mode)
           and choices.first_where(other => other.has_just(wanted)) is some(wider) {
@@ -72,8 +71,8 @@ proof fn choices_grow(
 spec fn has_root(scopes: [Scope], selector: Selector, queried: ModeSet, trigger: Size) -> Bool {
   any scope in scopes {
     scope.selector == selector
-      and scope.triggers.modes.size == 0
-      and scope.queried.has_just(queried.modes + [trigger])
+      and scope.triggers.is_empty()
+      and scope.queried.has_just(queried.members + [trigger])
   }
 }
 
@@ -120,8 +119,8 @@ spec fn has_listed(
       }
     }
   })
-    and if selector.modes.modes.size == 0 {
-      any scope in scopes { scope.selector == selector and scope.queried.modes.size == 0 }
+    and if selector.modes.is_empty() {
+      any scope in scopes { scope.selector == selector and scope.queried.is_empty() }
     }
 }
 
@@ -181,13 +180,13 @@ proof fn choice_covers(
   listed: [Size],
 ) {
   require has_variants_under(design, scopes, selector, triggers, queried),
-    is_choice(design, queried, selector.modes.modes, listed)
+    is_choice(design, queried, selector.modes.members, listed)
   require is_possible(design, matching, listed), is_on(selector, matching + listed)
   claim has_variants_in(scopes, selector, triggers, matching, listed)
 
-  prove is_subset(queried.modes, matching)
-  prove every mode in selector.modes.modes { queried.has(mode) or listed.has(mode) }
-  prove if queried.modes.first() is some(first) { selector.modes.has(first) }
+  prove is_subset(queried.members, matching)
+  prove every mode in selector.modes.members { queried.has(mode) or listed.has(mode) }
+  prove if queried.members.first() is some(first) { selector.modes.has(first) }
 
   if scopes.first_where(scope => is_listed_variant(scope, selector, triggers, queried))
       is some(own) {
@@ -212,7 +211,7 @@ proof fn choices_cover(
   choices: [ModeSet],
   scopes: [Scope],
 ) {
-  require has_choices(design, choices, selector.modes.modes)
+  require has_choices(design, choices, selector.modes.members)
   require every queried in choices {
     has_variants_under(design, scopes, selector, triggers, queried)
   }
@@ -228,7 +227,7 @@ proof fn choices_cover(
     }
   } by {
     if choices.first_where(
-      queried => is_choice(design, queried, selector.modes.modes, listed.modes)
+      queried => is_choice(design, queried, selector.modes.members, listed.modes)
     ) is some(chosen) {
       choice_covers(design, scopes, selector, triggers, chosen, matching.modes, listed.modes)
     }
@@ -261,11 +260,9 @@ spec fn has_triggers(
 }
 
 spec fn wins_on_root(scope: Scope, scopes: [Scope], matching: [Size], listed: [Size]) -> Bool {
-  scope.triggers.modes.size == 0
-    and has_modes_on(scope, matching, listed)
-    and every other in scopes {
-      if is_on_root(other, matching, listed) { other.selector <= scope.selector }
-    }
+  scope.triggers.is_empty() and has_modes_on(scope, matching, listed) and every other in scopes {
+    if is_on_root(other, matching, listed) { other.selector <= scope.selector }
+  }
 }
 
 spec fn suffice_in(
@@ -279,7 +276,7 @@ spec fn suffice_in(
   opaque
   has_triggers(selectors, scopes, matching, listed) and every scope in scopes {
     if wins_on_root(scope, scopes, matching, listed) {
-      definition(design.variables, id, scope.selector.modes.modes)
+      definition(design.variables, id, scope.selector.modes.members)
         == definition(design.variables, id, matching + listed)
     }
   }
@@ -322,7 +319,7 @@ proof fn root_is_right(
 
   require selectors.get(scope.selector) is some(triggers) and is_variant(scope, triggers)
   require wins_on_root(scope, scopes, matching, listed)
-  claim definition(design.variables, id, scope.selector.modes.modes)
+  claim definition(design.variables, id, scope.selector.modes.members)
     == definition(design.variables, id, matching + listed)
 
   active = matching + listed
@@ -339,7 +336,7 @@ proof fn root_is_right(
     prove active.has(trigger) and is_on(scope.selector, active)
     by_token.winner_is_right(design, id, selectors, scope.selector, trigger, active)
   } else {
-    prove scope.selector.modes.modes.size == 0 and scope.selector.rank.modes.size == 0
+    prove scope.selector.modes.is_empty() and scope.selector.rank.is_empty()
     by_token.inheriting_is_right(design, id, selectors, [], active)
   }
 }
@@ -369,7 +366,7 @@ proof fn all_variants_suffice(
 
     prove every scope in scopes {
       if wins_on_root(scope, scopes, matching.modes, listed.modes) {
-        definition(design.variables, id, scope.selector.modes.modes)
+        definition(design.variables, id, scope.selector.modes.members)
           == definition(design.variables, id, matching.modes + listed.modes)
       }
     } by {
@@ -387,11 +384,14 @@ spec fn is_harmless(
   rival: Scope,
 ) -> Bool {
   opaque
-  rival.triggers.modes.size > 0
+  not rival.triggers.is_empty()
     or rival.selector >= scope.selector
-    or definition(design.variables, id, rival.selector.modes.modes)
-      == definition(design.variables, id, scope.selector.modes.modes)
-    or not are_compatible(scope.selector.modes.modes + rival.selector.modes.modes, design.exclusive)
+    or definition(design.variables, id, rival.selector.modes.members)
+      == definition(design.variables, id, scope.selector.modes.members)
+    or not are_compatible(
+      scope.selector.modes.members + rival.selector.modes.members,
+      design.exclusive,
+    )
     or any other in scopes {
       other != scope and other.selector > rival.selector and follows_from(other, scope, rival)
     }
@@ -399,12 +399,13 @@ spec fn is_harmless(
 
 // Whether the first asks for nothing that the other two don't.
 spec fn follows_from(scope: Scope, one: Scope, other: Scope) -> Bool {
-  (every mode in scope.queried.modes { one.queried.has(mode) or other.queried.has(mode) })
-    and (every mode in scope.selector.modes.modes {
+  (every mode in scope.queried.members { one.queried.has(mode) or other.queried.has(mode) })
+    and (every mode in scope.selector.modes.members {
       scope.queried.has(mode) or needs_listed(one, mode) or needs_listed(other, mode)
     })
-    and (scope.triggers.modes.size == 0
-      or any mode in scope.triggers.modes { needs_listed(one, mode) or needs_listed(other, mode) })
+    and (scope.triggers.is_empty() or any mode in scope.triggers.members {
+      needs_listed(one, mode) or needs_listed(other, mode)
+    })
 }
 
 proof fn takes_over(
@@ -417,7 +418,7 @@ proof fn takes_over(
 ) {
   require every other in scopes { other == scope or fewer.has(other) }
   require wins_on_root(rival, fewer, matching, listed), scope.selector > rival.selector
-  require scope.triggers.modes.size == 0, has_modes_on(scope, matching, listed)
+  require scope.triggers.is_empty(), has_modes_on(scope, matching, listed)
   claim wins_on_root(scope, scopes, matching, listed)
 }
 
@@ -436,10 +437,10 @@ proof fn harmless_agrees(
   require wins_on_root(rival, fewer, matching, listed), scope.selector > rival.selector
   require has_modes_on(scope, matching, listed), are_compatible(matching + listed, design.exclusive)
   require is_harmless(design, id, scopes, scope, rival)
-  claim definition(design.variables, id, rival.selector.modes.modes)
-    == definition(design.variables, id, scope.selector.modes.modes)
+  claim definition(design.variables, id, rival.selector.modes.members)
+    == definition(design.variables, id, scope.selector.modes.members)
 
-  both = scope.selector.modes.modes + rival.selector.modes.modes
+  both = scope.selector.modes.members + rival.selector.modes.members
   mode_set.subset_is_compatible(both, matching + listed, design.exclusive)
   prove every other in scopes {
     if follows_from(other, scope, rival) { is_on_root(other, matching, listed) }
@@ -458,8 +459,8 @@ proof fn needless_can_go_in(
 ) {
   require are_variants(selectors, scopes), is_possible(design, matching, listed)
   require suffice_in(design, id, selectors, scopes, matching, listed)
-  require scope.triggers.modes.size == 0,
-    scope.selector.modes.modes.size + scope.queried.modes.size > 0
+  require scope.triggers.is_empty(),
+    scope.selector.modes.members.size + scope.queried.members.size > 0
   require every rival in scopes { is_harmless(design, id, scopes, scope, rival) }
   require every other: Scope { fewer.has(other) == (scopes.has(other) and other != scope) }
   claim suffice_in(design, id, selectors, fewer, matching, listed)
@@ -467,7 +468,7 @@ proof fn needless_can_go_in(
   possible_is_declared(design, matching, listed)
   prove every rival in fewer {
     if wins_on_root(rival, fewer, matching, listed) {
-      definition(design.variables, id, rival.selector.modes.modes)
+      definition(design.variables, id, rival.selector.modes.members)
         == definition(design.variables, id, matching + listed)
     }
   } by {
@@ -491,8 +492,8 @@ proof fn needless_can_go(
   scope: Scope,
 ) {
   require suffice(design, id, selectors, scopes)
-  require scope.triggers.modes.size == 0,
-    scope.selector.modes.modes.size + scope.queried.modes.size > 0
+  require scope.triggers.is_empty(),
+    scope.selector.modes.members.size + scope.queried.members.size > 0
   require every rival in scopes { is_harmless(design, id, scopes, scope, rival) }
   require every other: Scope { fewer.has(other) == (scopes.has(other) and other != scope) }
   claim suffice(design, id, selectors, fewer)
@@ -561,11 +562,11 @@ proof fn element_is_right(
   prove every selector, triggers in selectors { is_selector(selector, triggers) }
   prove every scope in scopes {
     if wins(scope, scopes, matching, path) {
-      definition(design.variables, id, scope.selector.modes.modes)
+      definition(design.variables, id, scope.selector.modes.members)
         == definition(design.variables, id, active)
     }
   } by {
-    if scope.triggers.modes.first_where(mode => own.has(mode)) is some(trigger) {
+    if scope.triggers.members.first_where(mode => own.has(mode)) is some(trigger) {
       prove every selector: Selector {
         if fires(selectors, selector, trigger, active) { selector <= scope.selector }
       } by {
@@ -587,9 +588,7 @@ proof fn element_is_right(
 
   if not scopes.any(scope => matches(scope, matching, path)) {
     prove any scope in scopes {
-      scope.selector.modes.modes.size == 0
-        and scope.queried.modes.size == 0
-        and scope.triggers.modes.size == 0
+      scope.selector.modes.is_empty() and scope.queried.is_empty() and scope.triggers.is_empty()
     }
 
     prove path.size > 1

@@ -131,7 +131,7 @@ pub proof fn winner_is_right(
     are_compatible(active, design.exclusive),
     active.has(trigger)
   require wins(selectors, selector, trigger, active)
-  claim definition(design.variables, id, selector.modes.modes)
+  claim definition(design.variables, id, selector.modes.members)
     == definition(design.variables, id, active)
 
   right_anywhere(design, id, selectors, trigger, active)

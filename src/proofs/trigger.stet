@@ -22,10 +22,10 @@ spec fn are_own_selectors(
   selectors: [Selector],
 ) -> Bool {
   (every selector in selectors {
-    selector.rank.modes.size == 0 and has_own_rule(rules, trigger, selector.modes.modes)
+    selector.rank.is_empty() and has_own_rule(rules, trigger, selector.modes.members)
   })
     and every effect in effects {
-      if has_own_rule(rules, trigger, effect.modes) { any_is_on(selectors, effect.modes) }
+      if has_own_rule(rules, trigger, effect.members) { any_is_on(selectors, effect.members) }
     }
 }
 
@@ -36,14 +36,14 @@ spec fn are_ranked(rules: [Rule], trigger: Size, selectors: [Selector]) -> Bool 
     every first in 0..second { selectors[first].rank <= selectors[second].rank }
   })
     and every selector in selectors {
-      value_in(rules, selector.modes.modes) == value_in(rules, selector.rank.modes + [trigger])
+      value_in(rules, selector.modes.members) == value_in(rules, selector.rank.members + [trigger])
     }
 }
 
 spec fn first_is_right(rules: [Rule], selectors: [Selector], active: [Size]) -> Bool {
   every selector in selectors {
     if ranks_first(selector, selectors, active) {
-      value_in(rules, selector.modes.modes) == value_in(rules, active)
+      value_in(rules, selector.modes.members) == value_in(rules, active)
     }
   }
 }
@@ -70,7 +70,7 @@ spec fn all_are_settled(job: Job, done: [ModeSet], selectors: [Selector]) -> Boo
 }
 
 spec fn is_job(job: Job) -> Bool {
-  (any rule in job.rules { rule.modes.modes.size == 0 })
+  (any rule in job.rules { rule.modes.is_empty() })
     and every effect in job.effects { effect.has(job.trigger) }
 }
 
@@ -78,7 +78,7 @@ spec fn is_on_track(job: Job, done: [ModeSet], selectors: [Selector]) -> Bool {
   is_job(job)
     and are_ranked(job.rules, job.trigger, selectors)
     and (every selector in selectors {
-      selector.modes.modes.size > 0 and (selector.rank.modes.size == 0 or done.has(selector.rank))
+      not selector.modes.is_empty() and (selector.rank.is_empty() or done.has(selector.rank))
     })
     and all_are_settled(job, done, selectors)
 }
@@ -98,13 +98,13 @@ proof fn comes_next(job: Job, ranks: [ModeSet], at: Size) {
 
 proof fn stays_included(sets: [ModeSet], smaller: [ModeSet], active: [Size]) {
   require smaller.size == sets.size,
-    every at, modes in sets { is_subset(smaller[at].modes, modes.modes) }
+    every at, modes in sets { is_subset(smaller[at].members, modes.members) }
   require includes_any(active, sets)
   claim includes_any(active, smaller)
 }
 
 proof fn has_rule(rules: [Rule], active: [Size]) {
-  require any rule in rules { rule.modes.modes.size == 0 }
+  require any rule in rules { rule.modes.is_empty() }
   claim strongest(rules, active) is some(rule)
     and rules.has(rule)
     and meaning.is_strongest(rule, rules, active)
@@ -119,10 +119,10 @@ proof fn starts_in(job: Job, selectors: [Selector], active: [Size]) {
 
   prove every selector in selectors {
     if is_on(selector, active) {
-      value_in(job.rules, selector.modes.modes) == value_in(job.rules, active)
+      value_in(job.rules, selector.modes.members) == value_in(job.rules, active)
     }
   } by {
-    rule_survives(job.rules, active, selector.modes.modes)
+    rule_survives(job.rules, active, selector.modes.members)
   }
 }
 
@@ -131,10 +131,10 @@ proof fn starts(job: Job, selectors: [Selector]) {
   claim is_on_track(job, [], selectors)
 
   prove every selector in selectors {
-    value_in(job.rules, selector.modes.modes)
-      == value_in(job.rules, selector.rank.modes + [job.trigger])
+    value_in(job.rules, selector.modes.members)
+      == value_in(job.rules, selector.rank.members + [job.trigger])
   } by {
-    rule_survives(job.rules, selector.modes.modes, selector.rank.modes + [job.trigger])
+    rule_survives(job.rules, selector.modes.members, selector.rank.members + [job.trigger])
   }
 
   prove every active: AnyModes {
@@ -145,14 +145,14 @@ proof fn starts(job: Job, selectors: [Selector]) {
 }
 
 spec fn is_within(common: ModeSet?, active: [Size]) -> Bool {
-  common is some(modes) and is_subset(modes.modes, active)
+  common is some(modes) and is_subset(modes.members, active)
 }
 
 spec fn can_be_declared(job: Job, rank: ModeSet, common: ModeSet?) -> Bool {
   if common is some(modes) {
     modes.has(job.trigger)
-      and is_subset(rank.modes, modes.modes)
-      and rank_in(job.rules, modes.modes) == rank
+      and is_subset(rank.members, modes.members)
+      and rank_in(job.rules, modes.members) == rank
   }
 }
 
@@ -181,7 +181,9 @@ spec fn are_effects_tried(
   effects: [ModeSet],
 ) -> Bool {
   every effect in effects {
-    if is_subset(rank.modes, effect.modes) { is_tried(job, selectors, rank, common, effect.modes) }
+    if is_subset(rank.members, effect.members) {
+      is_tried(job, selectors, rank, common, effect.members)
+    }
   }
 }
 
@@ -200,7 +202,7 @@ spec fn is_rival_tried(
   rival: Selector,
 ) -> Bool {
   any both: ModeSet {
-    joins(both, rank, job.trigger, rival) and is_tried(job, selectors, rank, common, both.modes)
+    joins(both, rank, job.trigger, rival) and is_tried(job, selectors, rank, common, both.members)
   }
 }
 
@@ -212,7 +214,8 @@ proof fn rival_is_tried(
   rival: Selector,
   both: ModeSet,
 ) {
-  require joins(both, rank, job.trigger, rival), is_tried(job, selectors, rank, common, both.modes)
+  require joins(both, rank, job.trigger, rival),
+    is_tried(job, selectors, rank, common, both.members)
   claim is_rival_tried(job, selectors, rank, common, rival)
 }
 
@@ -229,7 +232,7 @@ spec fn is_searched(job: Job, selectors: [Selector], rank: ModeSet, common: Mode
   if is_own(rank, job.trigger) { return common is none }
   can_be_declared(job, rank, common)
     and (is_never_reached(job, rank)
-      or is_within(common, rank.modes + [job.trigger])
+      or is_within(common, rank.members + [job.trigger])
       or (are_effects_tried(job, selectors, rank, common, job.effects)
         and every rival in selectors { is_rival_tried(job, selectors, rank, common, rival) }))
 }
@@ -252,13 +255,13 @@ proof fn never_wins(job: Job, rank: ModeSet, fewest: [Size]) {
 proof fn last_ranks_first(rules: [Rule], trigger: Size, selectors: [Selector], active: ModeSet) {
   require are_ranked(rules, trigger, selectors)
   require selectors.last_where(selector => active.has_all(selector.modes)) is some(last)
-    and value_in(rules, last.modes.modes) == value_in(rules, active.modes)
-  claim any_is_on(selectors, active.modes) and first_is_right(rules, selectors, active.modes)
+    and value_in(rules, last.modes.members) == value_in(rules, active.members)
+  claim any_is_on(selectors, active.members) and first_is_right(rules, selectors, active.members)
 
   if selectors.last_where(selector => active.has_all(selector.modes)) is some(last) {
-    prove ranks_first(last, selectors, active.modes)
+    prove ranks_first(last, selectors, active.members)
     prove every selector in selectors {
-      if ranks_first(selector, selectors, active.modes) { selector.rank == last.rank }
+      if ranks_first(selector, selectors, active.members) { selector.rank == last.rank }
     }
   }
 }
@@ -268,7 +271,7 @@ spec fn is_left_out(job: Job, rank: ModeSet, common: ModeSet?, active: [Size]) -
   active.has(job.trigger)
     and are_compatible(active, job.exclusive)
     and rank_in(job.rules, active) == rank
-    and is_subset(rank.modes, active)
+    and is_subset(rank.members, active)
     and not is_within(common, active)
 }
 
@@ -281,7 +284,7 @@ proof fn part_is_right(
   fewer: [Size],
 ) {
   require is_left_out(job, rank, common, active), is_tried(job, selectors, rank, common, fewer)
-  require is_subset(rank.modes, fewer), is_subset(fewer, active)
+  require is_subset(rank.members, fewer), is_subset(fewer, active)
   claim any_is_on(selectors, fewer) and first_is_right(job.rules, selectors, fewer)
   claim value_in(job.rules, fewer) == value_in(job.rules, active)
 
@@ -302,19 +305,19 @@ proof fn winner_is_right(
   require is_left_out(job, rank, common, active),
     is_rival_tried(job, selectors, rank, common, winner)
   require selectors.has(winner), ranks_first(winner, selectors, active)
-  claim value_in(job.rules, winner.modes.modes) == value_in(job.rules, active)
+  claim value_in(job.rules, winner.modes.members) == value_in(job.rules, active)
 
   prove every both: ModeSet {
     if joins(both, rank, job.trigger, winner)
-        and is_tried(job, selectors, rank, common, both.modes) {
-      value_in(job.rules, winner.modes.modes) == value_in(job.rules, active)
+        and is_tried(job, selectors, rank, common, both.members) {
+      value_in(job.rules, winner.modes.members) == value_in(job.rules, active)
     }
   } by {
-    prove is_subset(rank.modes, both.modes)
-      and is_subset(both.modes, active)
-      and is_on(winner, both.modes)
-    part_is_right(job, selectors, rank, common, active, both.modes)
-    prove ranks_first(winner, selectors, both.modes)
+    prove is_subset(rank.members, both.members)
+      and is_subset(both.members, active)
+      and is_on(winner, both.members)
+    part_is_right(job, selectors, rank, common, active, both.members)
+    prove ranks_first(winner, selectors, both.members)
   }
 }
 
@@ -336,21 +339,21 @@ proof fn effect_is_covered(
   require is_job(job), all_are_settled(job, done, selectors), is_next(job, done, rank)
   require is_left_out(job, rank, common, active),
     are_effects_tried(job, selectors, rank, common, job.effects)
-  require job.effects.has(effect), is_subset(effect.modes, active)
+  require job.effects.has(effect), is_subset(effect.members, active)
   claim any_is_on(selectors, active)
 
-  if is_subset(rank.modes, effect.modes) {
-    part_is_right(job, selectors, rank, common, active, effect.modes)
+  if is_subset(rank.members, effect.members) {
+    part_is_right(job, selectors, rank, common, active, effect.members)
   } else {
     has_rule(job.rules, active)
-    has_rule(job.rules, effect.modes)
-    mode_set.subset_is_compatible(effect.modes, active, job.exclusive)
-    prove rank_in(job.rules, effect.modes) is some(weaker) and weaker < rank
-    settled_anywhere(job, done, selectors, effect.modes)
-    prove includes_any(effect.modes, job.effects)
+    has_rule(job.rules, effect.members)
+    mode_set.subset_is_compatible(effect.members, active, job.exclusive)
+    prove rank_in(job.rules, effect.members) is some(weaker) and weaker < rank
+    settled_anywhere(job, done, selectors, effect.members)
+    prove includes_any(effect.members, job.effects)
   }
 
-  prove any_is_on(selectors, effect.modes)
+  prove any_is_on(selectors, effect.members)
 }
 
 proof fn rest_is_settled(
@@ -374,14 +377,14 @@ proof fn rest_is_settled(
   prove is_left_out(job, rank, common, active) and not is_own(rank, job.trigger)
   prove every winner in selectors {
     if ranks_first(winner, selectors, active) {
-      value_in(job.rules, winner.modes.modes) == value_in(job.rules, active)
+      value_in(job.rules, winner.modes.members) == value_in(job.rules, active)
     }
   } by {
     winner_is_right(job, selectors, rank, common, active, winner)
   }
 
   prove every effect in job.effects {
-    if is_subset(effect.modes, active) { any_is_on(selectors, active) }
+    if is_subset(effect.members, active) { any_is_on(selectors, active) }
   } by {
     effect_is_covered(job, done, selectors, rank, common, active, effect)
   }
@@ -402,9 +405,9 @@ proof fn passes_over(job: Job, done: [ModeSet], selectors: [Selector], rank: Mod
 
 // Whether the selector asks for the common modes, with or without the trigger.
 spec fn asks_for(job: Job, added: Selector, common: ModeSet) -> Bool {
-  is_subset(added.rank.modes, added.modes.modes)
-    and is_subset(added.modes.modes, common.modes)
-    and is_subset(common.modes, added.modes.modes + [job.trigger])
+  is_subset(added.rank.members, added.modes.members)
+    and is_subset(added.modes.members, common.members)
+    and is_subset(common.members, added.modes.members + [job.trigger])
     and can_be_declared(job, added.rank, common)
     and not is_own(added.rank, job.trigger)
 }
@@ -418,21 +421,21 @@ proof fn added_is_right(
   active: [Size],
 ) {
   require is_job(job), asks_for(job, added, common), is_next(job, done, added.rank)
-  require is_reached(job, done + [added.rank], active), is_subset(common.modes, active)
-  claim value_in(job.rules, active) == value_in(job.rules, added.rank.modes + [job.trigger])
+  require is_reached(job, done + [added.rank], active), is_subset(common.members, active)
+  claim value_in(job.rules, active) == value_in(job.rules, added.rank.members + [job.trigger])
 
   has_rule(job.rules, active)
-  has_rule(job.rules, common.modes)
+  has_rule(job.rules, common.members)
   prove rank_in(job.rules, active) is some(rank) and rank >= added.rank
   prove rank_in(job.rules, active) is some(rank) and rank <= added.rank
-  rule_survives(job.rules, active, added.rank.modes + [job.trigger])
+  rule_survives(job.rules, active, added.rank.members + [job.trigger])
 }
 
 proof fn added_settles(job: Job, selectors: [Selector], added: Selector, active: [Size]) {
   require are_ranked(job.rules, job.trigger, selectors + [added])
   require every selector in selectors { selector.rank <= added.rank }
   require if is_on(added, active) {
-    value_in(job.rules, active) == value_in(job.rules, added.rank.modes + [job.trigger])
+    value_in(job.rules, active) == value_in(job.rules, added.rank.members + [job.trigger])
   } else {
     is_settled(job, selectors, active)
   }
@@ -454,7 +457,7 @@ proof fn added_settles(job: Job, selectors: [Selector], added: Selector, active:
 proof fn stays_ranked(rules: [Rule], trigger: Size, selectors: [Selector], added: Selector) {
   require are_ranked(rules, trigger, selectors),
     every selector in selectors { selector.rank <= added.rank }
-  require value_in(rules, added.modes.modes) == value_in(rules, added.rank.modes + [trigger])
+  require value_in(rules, added.modes.members) == value_in(rules, added.rank.members + [trigger])
   claim are_ranked(rules, trigger, selectors + [added])
 }
 
@@ -469,7 +472,7 @@ proof fn declares(
   require is_searched(job, selectors, added.rank, common), asks_for(job, added, common)
   claim is_on_track(job, done + [added.rank], selectors + [added])
 
-  rule_survives(job.rules, common.modes, added.rank.modes + [job.trigger])
+  rule_survives(job.rules, common.members, added.rank.members + [job.trigger])
   stays_ranked(job.rules, job.trigger, selectors, added)
   prove every active: AnyModes {
     if is_reached(job, done + [added.rank], active.modes) {
@@ -485,7 +488,7 @@ proof fn declares(
     added_settles(job, selectors, added, active.modes)
   }
 
-  prove added.modes.modes.size > 0
+  prove not added.modes.is_empty()
 }
 
 proof fn finishes(

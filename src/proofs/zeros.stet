@@ -18,7 +18,7 @@ spec fn is_no_weaker(
   cause: ModeSet,
   weakest: Zero?,
 ) -> Bool {
-  not gets_zero(variables, id, cause.modes) or (weakest is some(zero) and zero.active <= cause)
+  not gets_zero(variables, id, cause.members) or (weakest is some(zero) and zero.active <= cause)
 }
 
 // Whether that holds for each cause of the first `count` variables.
@@ -56,7 +56,8 @@ proof fn has_value_in_cause(
   cause: ModeSet,
 ) {
   require covers_all(variables, id, exclusive, causes), causes.has(cause)
-  claim are_compatible(cause.modes, exclusive) and intended(variables, id, cause.modes) is not none
+  claim are_compatible(cause.members, exclusive)
+    and intended(variables, id, cause.members) is not none
 }
 
 proof fn filling_keeps_the_end(template: [u8], texts: [List<u8>]) {
@@ -136,7 +137,7 @@ spec fn has_zero_in_part(
   active: [Size],
 ) -> Bool {
   any cause in causes {
-    is_subset(cause.modes, active) and gets_zero(variables, id, cause.modes)
+    is_subset(cause.members, active) and gets_zero(variables, id, cause.members)
   }
 }
 
@@ -157,11 +158,11 @@ proof fn zero_has_a_cause(
     is_covered(variables, id, exclusive, causes, active, [id] + aliases)
     prove every cause in causes {
       if cause.has_just(cause_in(variables, [id] + aliases, active)) {
-        is_subset(cause.modes, active) and gets_zero(variables, id, cause.modes)
+        is_subset(cause.members, active) and gets_zero(variables, id, cause.members)
       }
     } by {
       has_value_in_cause(variables, id, exclusive, causes, cause)
-      zero_survives(variables, id, active, cause.modes, aliases)
+      zero_survives(variables, id, active, cause.members, aliases)
     }
   }
 }
@@ -173,7 +174,7 @@ proof fn no_zero_is_missed(
   weakest: Zero?,
 ) {
   require are_covered(variables, exclusive, causes)
-  require if weakest is some(zero) { are_compatible(zero.active.modes, exclusive) }
+  require if weakest is some(zero) { are_compatible(zero.active.members, exclusive) }
   require none_is_weaker(variables, causes, variables.size, weakest)
 
   claim if weakest is some(zero) {
@@ -185,15 +186,16 @@ proof fn no_zero_is_missed(
   if weakest is some(zero) {
     prove every fewer: ModeSet {
       every id: VariableId {
-        if is_subset(fewer.modes, zero.active.modes) and gets_zero(variables, id, fewer.modes) {
+        if is_subset(fewer.members, zero.active.members)
+            and gets_zero(variables, id, fewer.members) {
           fewer == zero.active
         }
       }
     } by {
-      zero_has_a_cause(variables, id, exclusive, causes[id], fewer.modes)
+      zero_has_a_cause(variables, id, exclusive, causes[id], fewer.members)
       mode_set.subset_is_weaker(fewer, zero.active)
       prove every cause in causes[id] {
-        if is_subset(cause.modes, fewer.modes) { cause <= fewer }
+        if is_subset(cause.members, fewer.members) { cause <= fewer }
       } by {
         mode_set.subset_is_weaker(cause, fewer)
       }
