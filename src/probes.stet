@@ -6,7 +6,7 @@ import ./meaning {
 }
 import ./mode_set { ModeSet, are_compatible, is_subset, subset_is_compatible }
 import ./resolve { LoadedVariable, VariableId, are_complete, has_definition }
-import ./terms { Step, are_terms, byte_at, difference, entry_of, is_term }
+import ./terms { Step, are_terms, byte_at, difference, is_term, probe_in_hole }
 
 // The variables whose holes the probe enters.
 spec fn chain_of(
@@ -21,9 +21,9 @@ spec fn chain_of(
 
   if depth <= 0 { return [id] }
   value = definition(variables, id, active) else return [id]
-  entry = entry_of(template_of(value), probe) else return [id]
-  target = targets_of(value).get(entry.hole) else return [id]
-  [id] + chain_of(variables, target, active, entry.probe, depth - 1)
+  inside = probe_in_hole(template_of(value), probe) else return [id]
+  target = targets_of(value).get(inside.hole) else return [id]
+  [id] + chain_of(variables, target, active, inside.probe, depth - 1)
 }
 
 proof fn text_is_a_term(variables: [LoadedVariable], id: VariableId, active: [Size], depth: Int) {
@@ -72,8 +72,15 @@ proof fn only_the_chain_matters(
     (template, targets) = (template_of(value), targets_of(value))
     terms.one_hole_matters(template, texts_within(variables, targets, active, depth - 1), probe)
     terms.one_hole_matters(template, texts_within(variables, targets, other, depth - 1), probe)
-    if entry_of(template, probe) is some(entry) and entry.hole < targets.size {
-      only_the_chain_matters(variables, targets[entry.hole], active, other, entry.probe, depth - 1)
+    if probe_in_hole(template, probe) is some(inside) and inside.hole < targets.size {
+      only_the_chain_matters(
+        variables,
+        targets[inside.hole],
+        active,
+        other,
+        inside.probe,
+        depth - 1,
+      )
     }
   }
 }

@@ -71,19 +71,22 @@ pub spec fn difference(a: [u8], b: [u8]) -> [Step] {
 }
 
 // Which of a template's holes a probe enters, and what's left of the probe there.
-pub spec data Entry { hole: Int, probe: List<Step> }
+pub spec data HoleProbe { hole: Int, probe: List<Step> }
 
-pub spec fn entry_of(template: [u8], probe: [Step]) -> Entry? {
+pub spec fn probe_in_hole(template: [u8], probe: [Step]) -> HoleProbe? {
   decreases probe.size
-  claim if result is some(entry) { entry.hole >= 0 }
+  claim if result is some(inside) { inside.hole >= 0 }
 
   if probe.first() == :past {
-    later = try entry_of(past_term(template, 0), probe[1..])
-    return Entry { hole: first_term(template, 0).count_of(hole) + later.hole, probe: later.probe }
+    later = try probe_in_hole(past_term(template, 0), probe[1..])
+    return HoleProbe {
+      hole: first_term(template, 0).count_of(hole) + later.hole,
+      probe: later.probe,
+    }
   }
 
-  if template.first() == hole { return Entry { hole: 0, probe } }
-  if probe.is_empty() { none } else { entry_of(into_term(template), probe[1..]) }
+  if template.first() == hole { return HoleProbe { hole: 0, probe } }
+  if probe.is_empty() { none } else { probe_in_hole(into_term(template), probe[1..]) }
 }
 
 pub spec fn are_terms(texts: [List<u8>]) -> Bool {
@@ -95,8 +98,8 @@ pub proof fn one_hole_matters(template: [u8], texts: [List<u8>], probe: [Step]) 
   require holes_end_terms(template), are_terms(texts)
   decreases probe.size
   claim byte_at(filled(template, texts), probe)
-    == if entry_of(template, probe) is some(entry) and entry.hole < texts.size {
-      byte_at(texts[entry.hole], entry.probe)
+    == if probe_in_hole(template, probe) is some(inside) and inside.hole < texts.size {
+      byte_at(texts[inside.hole], inside.probe)
     } else {
       byte_at(template, probe)
     }
