@@ -11,7 +11,7 @@ import ./src/design { Design }
 import ./src/entries { positions }
 import ./src/meaning { definition, intended }
 import ./src/mode_set { ModeSet, are_compatible }
-import ./src/plan
+import ./src/planner/plan
 import ./src/problem
 import ./src/resolve
 import ./src/syntax

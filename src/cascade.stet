@@ -5,9 +5,9 @@
 import ./design { Design }
 import ./meaning { filled, intended, targets_of, template_of }
 import ./mode_set { are_compatible, is_subset }
-import ./plan { Block }
+import ./planner/plan { Block }
+import ./planner/scopes { Scope }
 import ./resolve { Value, VariableId }
-import ./scopes { Scope }
 
 // Whether every variable has its intended value on every element, however its modes are nested and
 // whichever queries match.

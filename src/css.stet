@@ -1,8 +1,8 @@
 // Writes planned blocks as CSS.
 import ./design { Design }
 import ./mode_set { ModeSet }
-import ./plan { Block, is_writable }
-import ./scopes { Scope }
+import ./planner/plan { Block, is_writable }
+import ./planner/scopes { Scope }
 import ./syntax { is_inert, is_word }
 
 pub fn write(design: Design, blocks: [Block]) -> Text {

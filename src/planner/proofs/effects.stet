@@ -1,8 +1,8 @@
 part of effects
 
-import ../causes as search { has_value, same_modes_agree }
-import ../probes { agree_at, cause_at, cause_is_known, only_the_cause_matters, probe_between }
-import ../terms { Step }
+import ../../causes { has_value, same_modes_agree }
+import ../../probes { agree_at, cause_at, cause_is_known, only_the_cause_matters, probe_between }
+import ../../terms { Step }
 
 spec fn all_inherit(
   design: Design,
@@ -28,7 +28,7 @@ spec fn is_tried_with(
   }
 }
 
-spec fn is_tried(
+spec fn is_cause_tried(
   design: Design,
   id: VariableId,
   trigger: Size,
@@ -86,7 +86,7 @@ proof fn probe_agrees(
 
   require design.has_every_cause(), id < design.variables.size
   require are_compatible(active, design.exclusive), not includes_any(active, effects)
-  require not cause.has(trigger) or is_tried(design, id, trigger, effects, cause)
+  require not cause.has(trigger) or is_cause_tried(design, id, trigger, effects, cause)
   require cause.has_just(cause_at(design.variables, id, active, probe))
 
   claim agree_at(design.variables, id, outer, active, probe)
@@ -115,7 +115,7 @@ proof fn probe_agrees(
 
 spec fn all_are_tried(design: Design, id: VariableId, trigger: Size, effects: [ModeSet]) -> Bool {
   design.has_every_cause() and id < design.variables.size and every cause in design.causes[id] {
-    not cause.has(trigger) or is_tried(design, id, trigger, effects, cause)
+    not cause.has(trigger) or is_cause_tried(design, id, trigger, effects, cause)
   }
 }
 

@@ -1,12 +1,12 @@
 // Decides where one variable has to be declared when an element switches on one mode, the
 // *trigger*.
-part proofs/trigger
+part proofs/conditions
 
-import ./design { Design }
-import ./effects as by_trigger { effects_of, is_alike }
-import ./meaning { definition }
-import ./mode_set { AnyModes, ModeSet, all_but, are_compatible, includes_any, is_subset }
-import ./resolve { LoadedVariable, VariableId }
+import ../design { Design }
+import ../meaning { definition }
+import ../mode_set { AnyModes, ModeSet, all_but, are_compatible, includes_any, is_subset }
+import ../resolve { LoadedVariable, VariableId }
+import ./effects { are_all_effects, effects_of, is_alike }
 
 // Declares the variable where these modes are on, as it's defined there. Its rank is the modes of
 // that definition's rule, so it beats a weaker rule's selector however many modes that asks for.

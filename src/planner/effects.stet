@@ -1,10 +1,10 @@
 // Finds where an element that switches on one mode, the *trigger*, can't inherit a variable.
 part proofs/effects
 
-import ./design { Design }
-import ./meaning { definition, intended }
-import ./mode_set { AnyModes, ModeSet, all_but, are_compatible, includes_any, is_subset }
-import ./resolve { LoadedVariable, VariableId }
+import ../design { Design }
+import ../meaning { definition, intended }
+import ../mode_set { AnyModes, ModeSet, all_but, are_compatible, includes_any, is_subset }
+import ../resolve { LoadedVariable, VariableId }
 
 pub spec fn is_alike(
   variables: [LoadedVariable],
@@ -54,7 +54,7 @@ pub fn effects_of(design: Design, id: VariableId, trigger: Size) -> List<ModeSet
   var effects = List<ModeSet>(), inherited = Set<ModeSet>()
   for cause in causes {
     invariant every done in causes {
-      _rest.has(done) or not done.has(trigger) or is_tried(design, id, trigger, effects, done)
+      _rest.has(done) or not done.has(trigger) or is_cause_tried(design, id, trigger, effects, done)
     }
 
     if not cause.has(trigger) { continue }
@@ -81,7 +81,7 @@ fn add_effects(
   claim all_inherit(design, id, trigger, inherited)
   claim every effect in effects { effect.has(trigger) }
   claim every effect in old effects { effects.has(effect) }
-  claim is_tried(design, id, trigger, effects, cause)
+  claim is_cause_tried(design, id, trigger, effects, cause)
 
   if cause.has_any_of(effects) { return }
   causes = design.causes[id]

@@ -1,5 +1,9 @@
 part of scopes
 
+import ../merge {
+  conditions_are_right, inheriting_is_right, winning_condition_is_right, wins_for_trigger,
+}
+
 spec fn needs_listed(scope: Scope, mode: Size) -> Bool {
   scope.selector.modes.has(mode) and not scope.queried.has(mode)
 }
@@ -310,7 +314,7 @@ proof fn root_is_right(
   listed: [Size],
   scope: Scope,
 ) {
-  require by_token.are_right(design, id, selectors), is_possible(design, matching, listed)
+  require conditions_are_right(design, id, selectors), is_possible(design, matching, listed)
   require every selector, triggers in selectors {
     if is_on(selector, matching + listed) {
       has_variants_in(scopes, selector, triggers, matching, listed)
@@ -334,10 +338,10 @@ proof fn root_is_right(
   if (selectors.get(scope.selector) else []).first_where(mode => scope.queried.has(mode))
       is some(trigger) {
     prove active.has(trigger) and is_on(scope.selector, active)
-    by_token.winner_is_right(design, id, selectors, scope.selector, trigger, active)
+    winning_condition_is_right(design, id, selectors, scope.selector, trigger, active)
   } else {
     prove scope.selector.modes.is_empty() and scope.selector.rank.is_empty()
-    by_token.inheriting_is_right(design, id, selectors, [], active)
+    inheriting_is_right(design, id, selectors, [], active)
   }
 }
 
@@ -347,7 +351,7 @@ proof fn all_variants_suffice(
   selectors: Selectors,
   scopes: [Scope],
 ) {
-  require by_token.are_right(design, id, selectors), are_variants(selectors, scopes)
+  require conditions_are_right(design, id, selectors), are_variants(selectors, scopes)
   require every selector, triggers in selectors { has_variants(design, scopes, selector, triggers) }
   claim suffice(design, id, selectors, scopes)
 
@@ -543,7 +547,7 @@ proof fn scope_fires(
   claim (matching + modes_on(path)).has(trigger)
 }
 
-proof fn element_is_right(
+proof fn scopes_serve_element(
   design: Design,
   id: VariableId,
   selectors: Selectors,
@@ -551,7 +555,7 @@ proof fn element_is_right(
   matching: [Size],
   path: [List<Size>],
 ) {
-  require by_token.are_right(design, id, selectors), are_variants(selectors, scopes)
+  require conditions_are_right(design, id, selectors), are_variants(selectors, scopes)
   require suffice_in(design, id, selectors, scopes, matching, modes_on(path))
   require path.size > 0, is_possible(design, matching, modes_on(path))
   claim is_right_on(design, id, scopes, matching, path)
@@ -561,7 +565,7 @@ proof fn element_is_right(
   possible_is_declared(design, matching, modes_on(path))
   prove every selector, triggers in selectors { is_selector(selector, triggers) }
   prove every scope in scopes {
-    if wins(scope, scopes, matching, path) {
+    if wins_on_element(scope, scopes, matching, path) {
       definition(design.variables, id, scope.selector.modes.members)
         == definition(design.variables, id, active)
     }
@@ -574,8 +578,8 @@ proof fn element_is_right(
       }
 
       scope_fires(selectors, scopes, matching, path, scope, trigger)
-      prove by_token.wins(selectors, scope.selector, trigger, active)
-      by_token.winner_is_right(design, id, selectors, scope.selector, trigger, active)
+      prove wins_for_trigger(selectors, scope.selector, trigger, active)
+      winning_condition_is_right(design, id, selectors, scope.selector, trigger, active)
     } else {
       prove path.size == 1 and modes_on(path) == own
       prove every other in scopes {
@@ -600,31 +604,36 @@ proof fn element_is_right(
       }
     }
 
-    by_token.inheriting_is_right(design, id, selectors, outer, own)
+    inheriting_is_right(design, id, selectors, outer, own)
   }
 }
 
-proof fn scopes_are_right(design: Design, id: VariableId, selectors: Selectors, scopes: [Scope]) {
-  require by_token.are_right(design, id, selectors), suffice(design, id, selectors, scopes)
-  claim are_right(design, id, scopes)
+proof fn sufficient_scopes_are_right(
+  design: Design,
+  id: VariableId,
+  selectors: Selectors,
+  scopes: [Scope],
+) {
+  require conditions_are_right(design, id, selectors), suffice(design, id, selectors, scopes)
+  claim scopes_are_right(design, id, scopes)
 
   prove every page: AnyPage {
     if page.path.size > 0 and is_possible(design, page.matching, modes_on(page.path)) {
       is_right_on(design, id, scopes, page.matching, page.path)
     }
   } by {
-    element_is_right(design, id, selectors, scopes, page.matching, page.path)
+    scopes_serve_element(design, id, selectors, scopes, page.matching, page.path)
   }
 }
 
-pub proof fn right_anywhere(
+pub proof fn right_on_any_element(
   design: Design,
   id: VariableId,
   scopes: [Scope],
   matching: [Size],
   path: [List<Size>],
 ) {
-  require are_right(design, id, scopes)
+  require scopes_are_right(design, id, scopes)
   require path.size > 0, is_possible(design, matching, modes_on(path))
   claim is_right_on(design, id, scopes, matching, path)
 }

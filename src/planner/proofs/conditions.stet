@@ -1,8 +1,8 @@
-part of trigger
+part of conditions
 
-import ../causes as search { has_value, rule_survives }
-import ../meaning { strongest }
-import ../resolve { Rule, Value }
+import ../../causes { has_value, rule_survives, some_rule_is_strongest }
+import ../../meaning { strongest }
+import ../../resolve { Rule, Value }
 
 // What stays the same while one variable is planned for one trigger.
 spec data Job { rules: List<Rule>, exclusive: List<ModeSet>, trigger: Size, effects: List<ModeSet> }
@@ -109,7 +109,7 @@ proof fn has_rule(rules: [Rule], active: [Size]) {
     and rules.has(rule)
     and meaning.is_strongest(rule, rules, active)
 
-  search.some_rule_is_strongest(rules, active)
+  some_rule_is_strongest(rules, active)
 }
 
 proof fn starts_in(job: Job, selectors: [Selector], active: [Size]) {
@@ -294,7 +294,7 @@ proof fn part_is_right(
 }
 
 // A selector that hid the rule would do so in the union of its modes and the rule's.
-proof fn winner_is_right(
+proof fn no_rival_hides_rule(
   job: Job,
   selectors: [Selector],
   rank: ModeSet,
@@ -380,7 +380,7 @@ proof fn rest_is_settled(
       value_in(job.rules, winner.modes.members) == value_in(job.rules, active)
     }
   } by {
-    winner_is_right(job, selectors, rank, common, active, winner)
+    no_rival_hides_rule(job, selectors, rank, common, active, winner)
   }
 
   prove every effect in job.effects {
@@ -501,7 +501,7 @@ proof fn finishes(
   require id < design.variables.size,
     job.rules == design.variables[id].rules,
     job.exclusive == design.exclusive
-  require by_trigger.are_all_effects(design, id, job.trigger, job.effects)
+  require are_all_effects(design, id, job.trigger, job.effects)
   require is_job(job),
     all_are_settled(job, done, selectors),
     every rule in job.rules { done.has(rule.modes) }

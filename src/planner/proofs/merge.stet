@@ -1,9 +1,10 @@
-part of selectors
+part of merge
 
-import ../causes as search { same_modes_agree }
-import ../probes { cause_is_known, only_the_cause_matters, probe_between }
+import ../../causes { same_modes_agree }
+import ../../probes { cause_is_known, only_the_cause_matters, probe_between }
+import ../conditions { is_served, ranks_first }
 
-spec fn is_extended(
+spec fn is_merged_in(
   earlier: Selectors,
   selectors: Selectors,
   trigger: Size,
@@ -27,7 +28,7 @@ proof fn becomes_right(
   trigger: Size,
   declared: [Selector],
 ) {
-  require one_mode.serves_all(design, id, trigger, declared)
+  require serves_all(design, id, trigger, declared)
   require every selector: Selector {
     has_trigger(selectors, selector, trigger) == declared.has(selector)
   }
@@ -51,7 +52,7 @@ proof fn served_is_right(
   declared: [Selector],
   active: [Size],
 ) {
-  require one_mode.is_served(design.variables, id, trigger, declared, active)
+  require is_served(design.variables, id, trigger, declared, active)
   require every selector: Selector {
     has_trigger(selectors, selector, trigger) == declared.has(selector)
   }
@@ -59,8 +60,8 @@ proof fn served_is_right(
   claim is_right_in(design, id, selectors, trigger, active)
 
   prove every selector: Selector {
-    if wins(selectors, selector, trigger, active) {
-      declared.has(selector) and one_mode.ranks_first(selector, declared, active)
+    if wins_for_trigger(selectors, selector, trigger, active) {
+      declared.has(selector) and ranks_first(selector, declared, active)
     }
   }
 }
@@ -106,20 +107,20 @@ proof fn irrelevant_is_right(design: Design, id: VariableId, selectors: Selector
   }
 }
 
-proof fn right_anywhere(
+proof fn right_for_any_trigger(
   design: Design,
   id: VariableId,
   selectors: Selectors,
   trigger: Size,
   active: [Size],
 ) {
-  require are_right(design, id, selectors),
+  require conditions_are_right(design, id, selectors),
     are_compatible(active, design.exclusive),
     active.has(trigger)
   claim is_right_in(design, id, selectors, trigger, active)
 }
 
-pub proof fn winner_is_right(
+pub proof fn winning_condition_is_right(
   design: Design,
   id: VariableId,
   selectors: Selectors,
@@ -127,14 +128,14 @@ pub proof fn winner_is_right(
   trigger: Size,
   active: [Size],
 ) {
-  require are_right(design, id, selectors),
+  require conditions_are_right(design, id, selectors),
     are_compatible(active, design.exclusive),
     active.has(trigger)
-  require wins(selectors, selector, trigger, active)
+  require wins_for_trigger(selectors, selector, trigger, active)
   claim definition(design.variables, id, selector.modes.members)
     == definition(design.variables, id, active)
 
-  right_anywhere(design, id, selectors, trigger, active)
+  right_for_any_trigger(design, id, selectors, trigger, active)
 }
 
 // If none of an element's own modes fires, they can be switched off one at a time with no change.
@@ -145,7 +146,7 @@ pub proof fn inheriting_is_right(
   outer: [Size],
   own: [Size],
 ) {
-  require are_right(design, id, selectors), are_compatible(outer + own, design.exclusive)
+  require conditions_are_right(design, id, selectors), are_compatible(outer + own, design.exclusive)
   require every trigger in own {
     every selector: Selector { not fires(selectors, selector, trigger, outer + own) }
   }
@@ -156,7 +157,7 @@ pub proof fn inheriting_is_right(
   if own.last() is some(trigger) {
     others = own[..own.size - 1]
     inheriting_is_right(design, id, selectors, outer, others)
-    right_anywhere(design, id, selectors, trigger, outer + own)
+    right_for_any_trigger(design, id, selectors, trigger, outer + own)
     if (outer + others).has(trigger) {
       same_modes_agree(design.variables, id, outer + own, outer + others)
     } else {

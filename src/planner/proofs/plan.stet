@@ -1,11 +1,12 @@
 part of plan
 
-import ../cascade {
+import ../../cascade {
   computed, declared_in, declared_on, is_possible, matches, modes_on, sets, winning_block,
 }
-import ../causes { has_value }
+import ../../causes { has_value }
+import ../../meaning { definition, ends_within, intended, intended_texts, targets_of }
 import ../effects { is_alike }
-import ../meaning { definition, ends_within, intended, intended_texts, targets_of }
+import ../scopes { possible_is_declared, right_on_any_element, wins_on_element }
 
 // Whether the declaration is one that its variable's scopes ask for.
 spec fn is_planned(
@@ -71,7 +72,7 @@ spec fn carries_out(design: Design, plans: [List<Scope>], blocks: [Block]) -> Bo
   opaque
   design.has_every_cause()
     and plans.size == design.variables.size
-    and (every id in 0..design.variables.size { are_right(design, id, plans[id]) })
+    and (every id in 0..design.variables.size { scopes_are_right(design, id, plans[id]) })
     and is_weakest_first(blocks)
     and blocks_are_planned(design, plans, blocks)
     and every id, scopes in plans {
@@ -101,7 +102,7 @@ proof fn strongest_block_wins(
 }
 
 // An element either declares a variable's definition there, or is inside one where it's the same.
-proof fn element_is_right(
+proof fn blocks_serve_element(
   design: Design,
   plans: [List<Scope>],
   blocks: [Block],
@@ -121,7 +122,7 @@ proof fn element_is_right(
       and is_alike(design.variables, id, matching + modes_on(path[..path.size - 1]), active)
   }
 
-  by_token.right_anywhere(design, id, plans[id], matching, path)
+  right_on_any_element(design, id, plans[id], matching, path)
 
   // Each of the variable's scopes that matches has a block that sets it.
   prove every scope in plans[id] {
@@ -137,7 +138,7 @@ proof fn element_is_right(
     prove declared_in(winner, id)
       == definition(design.variables, id, winner.scope.selector.modes.members)
     prove plans[id].has(winner.scope)
-    prove by_token.wins(winner.scope, plans[id], matching, path)
+    prove wins_on_element(winner.scope, plans[id], matching, path)
   }
 }
 
@@ -163,8 +164,8 @@ proof fn computes_intended(
 
   count = design.variables.size
   prove design.has_every_cause()
-  element_is_right(design, plans, blocks, matching, path, id)
-  by_token.possible_is_declared(design, matching, modes_on(path))
+  blocks_serve_element(design, plans, blocks, matching, path, id)
+  possible_is_declared(design, matching, modes_on(path))
   has_value(design.variables, id, design.exclusive, design.causes[id], active)
   if declared_on(blocks, matching, path, id) is some(value) {
     meaning.references_follow(design.variables, id, active)
@@ -186,7 +187,7 @@ proof fn computes_intended(
 
 proof fn sheet_is_right(design: Design, plans: [List<Scope>], groups: Groups, blocks: [Block]) {
   require design.has_every_cause(), plans.size == design.variables.size
-  require every id in 0..design.variables.size { are_right(design, id, plans[id]) }
+  require every id in 0..design.variables.size { scopes_are_right(design, id, plans[id]) }
   require groups_are_planned(design, plans, groups), all_are_grouped(plans, groups)
   require are_blocks_of(groups, blocks), is_weakest_first(blocks)
   claim gives_intended_values(design, blocks)
@@ -205,7 +206,7 @@ proof fn sheet_is_right(design: Design, plans: [List<Scope>], groups: Groups, bl
       }
     }
   } by {
-    by_token.possible_is_declared(design, matching, modes_on(path))
+    possible_is_declared(design, matching, modes_on(path))
     computes_intended(design, plans, blocks, matching, path, id, count)
   }
 }

@@ -5,11 +5,11 @@
 // the mode changes.
 part proofs/plan
 
-import ./cascade { gives_intended_values }
-import ./design { Design }
-import ./resolve { Value, VariableId }
-import ./scopes as by_token { Scope, are_right, scopes_of }
-import ./syntax
+import ../cascade { gives_intended_values }
+import ../design { Design }
+import ../resolve { Value, VariableId }
+import ../syntax
+import ./scopes { Scope, scopes_are_right, scopes_of }
 
 pub data Declaration { variable_id: VariableId, value: Value }
 
@@ -38,7 +38,7 @@ pub fn blocks(design: Design) -> List<Block> {
   for id in 0..design.variables.size {
     scopes = scopes_of(design, id)
     spec plans = plans + [scopes]
-    add_variable(edit groups, design, id, scopes, proof_only(plans))
+    group_declarations(edit groups, design, id, scopes, proof_only(plans))
   }
 
   sorted = sorted_blocks(groups)
@@ -46,14 +46,14 @@ pub fn blocks(design: Design) -> List<Block> {
   sorted
 }
 
-fn add_variable(
+fn group_declarations(
   edit groups: Groups,
   design: Design,
   id: VariableId,
   scopes: [Scope],
   plans: ProofOnly<List<List<Scope>>>,
 ) {
-  proved require plans.size == id + 1, plans[id] == scopes, are_right(design, id, scopes)
+  proved require plans.size == id + 1, plans[id] == scopes, scopes_are_right(design, id, scopes)
   proved require groups_are_planned(design, plans, groups), all_are_grouped(plans[..id], groups)
   claim groups_are_planned(design, plans, groups), all_are_grouped(plans, groups)
 
@@ -68,11 +68,11 @@ fn add_variable(
     }
 
     prove is_planned(design, plans, scope, declaration)
-    add_declaration(edit groups, scope, declaration)
+    add_to_group(edit groups, scope, declaration)
   }
 }
 
-fn add_declaration(edit groups: Groups, take key: Scope, take declaration: Declaration) {
+fn add_to_group(edit groups: Groups, take key: Scope, take declaration: Declaration) {
   claim groups.get(key) is some(declarations)
     and declarations == ((old groups).get(key) else []) + [declaration]
   claim every other: Scope { other == key or groups.get(other) == (old groups).get(other) }

@@ -3,14 +3,14 @@
 // Each mode is planned by itself, as a trigger that an element switches on while others may be on
 // already. An element that switches on several gets a declaration that wins for one of them, and
 // those all agree.
-part proofs/selectors
+part proofs/merge
 
-import ./design { Design }
+import ../design { Design }
+import ../meaning { definition }
+import ../mode_set { AnyModes, ModeSet, all_but, are_compatible, is_subset }
+import ../resolve { VariableId }
+import ./conditions { Selector, is_on, selectors_for, serves_all }
 import ./effects { is_alike }
-import ./meaning { definition }
-import ./mode_set { AnyModes, ModeSet, all_but, are_compatible, is_subset }
-import ./resolve { VariableId }
-import ./trigger as one_mode { Selector, is_on, selectors_for }
 
 // Each selector that declares a variable, with its triggers.
 pub type Selectors = Map<Selector, List<Size>>
@@ -23,7 +23,12 @@ pub spec fn fires(selectors: Selectors, selector: Selector, trigger: Size, activ
   has_trigger(selectors, selector, trigger) and is_on(selector, active)
 }
 
-pub spec fn wins(selectors: Selectors, selector: Selector, trigger: Size, active: [Size]) -> Bool {
+pub spec fn wins_for_trigger(
+  selectors: Selectors,
+  selector: Selector,
+  trigger: Size,
+  active: [Size],
+) -> Bool {
   fires(selectors, selector, trigger, active) and every other: Selector {
     if fires(selectors, other, trigger, active) { other <= selector }
   }
@@ -39,7 +44,7 @@ spec fn is_right_in(
 ) -> Bool {
   opaque
   (every selector: Selector {
-    if wins(selectors, selector, trigger, active) {
+    if wins_for_trigger(selectors, selector, trigger, active) {
       definition(design.variables, id, selector.modes.members)
         == definition(design.variables, id, active)
     }
@@ -66,7 +71,7 @@ pub spec fn is_selector(selector: Selector, triggers: [Size]) -> Bool {
   }
 }
 
-pub spec fn are_right(design: Design, id: VariableId, selectors: Selectors) -> Bool {
+pub spec fn conditions_are_right(design: Design, id: VariableId, selectors: Selectors) -> Bool {
   opaque
   (any selector, _ in selectors { selector.modes.is_empty() })
     and (every selector, triggers in selectors { is_selector(selector, triggers) })
@@ -75,7 +80,7 @@ pub spec fn are_right(design: Design, id: VariableId, selectors: Selectors) -> B
 
 pub fn selectors_of(design: Design, id: VariableId) -> Selectors {
   proved require design.has_every_cause(), id < design.variables.size
-  claim are_right(design, id, result)
+  claim conditions_are_right(design, id, result)
 
   base = Selector { rank: ModeSet.empty(), modes: ModeSet.empty() }
   var selectors: Selectors = Map()
@@ -116,10 +121,10 @@ fn modes_in(causes: Set<ModeSet>) -> ModeSet {
 fn add_trigger(edit selectors: Selectors, trigger: Size, declared: [Selector]) {
   proved require every selector in declared { not selector.modes.is_empty() }
   proved require every selector, triggers in selectors { is_selector(selector, triggers) }
-  claim is_extended(old selectors, selectors, trigger, declared)
+  claim is_merged_in(old selectors, selectors, trigger, declared)
 
   for at, selector in declared {
-    invariant is_extended(old selectors, selectors, trigger, declared[..at])
+    invariant is_merged_in(old selectors, selectors, trigger, declared[..at])
 
     selectors.get_or_insert(selector, []).push(trigger)
   }

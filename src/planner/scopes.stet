@@ -5,14 +5,14 @@
 // other, so each selector is repeated for each choice of which modes come from their queries.
 part proofs/scopes
 
-import ./cascade { has_modes_on, is_possible, matches, modes_on }
-import ./design { Design }
+import ../cascade { has_modes_on, is_possible, matches, modes_on }
+import ../design { Design }
+import ../meaning { definition }
+import ../mode_set { AnyModes, ModeSet, are_compatible, is_subset }
+import ../resolve { VariableId }
+import ./conditions { Selector, is_on }
 import ./effects { is_alike }
-import ./meaning { definition }
-import ./mode_set { AnyModes, ModeSet, are_compatible, is_subset }
-import ./resolve { VariableId }
-import ./selectors as by_token { Selectors, fires, is_selector }
-import ./trigger as one_mode { Selector, is_on }
+import ./merge { Selectors, fires, is_selector, selectors_of }
 
 // Where a block applies. The queries of the `queried` modes have to match, and the rest of the
 // selector's modes have to be on by attributes. Then it matches an element whose attribute has one
@@ -40,7 +40,12 @@ fn Scope.matches_root(self, matching: [Size], listed: [Size]) -> Bool {
     and (@is_for_root() or @triggers.members.any(mode => listed.has(mode)))
 }
 
-pub spec fn wins(scope: Scope, scopes: [Scope], matching: [Size], path: [List<Size>]) -> Bool {
+pub spec fn wins_on_element(
+  scope: Scope,
+  scopes: [Scope],
+  matching: [Size],
+  path: [List<Size>],
+) -> Bool {
   matches(scope, matching, path) and every other in scopes {
     if matches(other, matching, path) { other.selector <= scope.selector }
   }
@@ -57,7 +62,7 @@ pub spec fn is_right_on(
   opaque
   active = matching + modes_on(path)
   (every scope in scopes {
-    if wins(scope, scopes, matching, path) {
+    if wins_on_element(scope, scopes, matching, path) {
       definition(design.variables, id, scope.selector.modes.members)
         == definition(design.variables, id, active)
     }
@@ -67,7 +72,7 @@ pub spec fn is_right_on(
         and is_alike(design.variables, id, matching + modes_on(path[..path.size - 1]), active)))
 }
 
-pub spec fn are_right(design: Design, id: VariableId, scopes: [Scope]) -> Bool {
+pub spec fn scopes_are_right(design: Design, id: VariableId, scopes: [Scope]) -> Bool {
   opaque
   every page: AnyPage {
     if page.path.size > 0 and is_possible(design, page.matching, modes_on(page.path)) {
@@ -81,9 +86,9 @@ spec data AnyPage { matching: List<Size>, path: List<List<Size>> }
 
 pub fn scopes_of(design: Design, id: VariableId) -> List<Scope> {
   proved require design.has_every_cause(), id < design.variables.size
-  claim are_right(design, id, result)
+  claim scopes_are_right(design, id, result)
 
-  selectors = by_token.selectors_of(design, id)
+  selectors = selectors_of(design, id)
   var scopes = List<Scope>()
   for selector, triggers in selectors {
     spec earlier = scopes
@@ -99,7 +104,7 @@ pub fn scopes_of(design: Design, id: VariableId) -> List<Scope> {
 
   proof all_variants_suffice(design, id, selectors, scopes)
   drop_needless(edit scopes, design, id, proof_only(selectors))
-  proof scopes_are_right(design, id, selectors, scopes)
+  proof sufficient_scopes_are_right(design, id, selectors, scopes)
   scopes
 }
 
