@@ -99,7 +99,7 @@ pub spec fn matches(scope: Scope, matching: [Size], path: [List<Size>]) -> Bool 
 
 pub spec fn has_modes_on(scope: Scope, matching: [Size], listed: [Size]) -> Bool {
   is_subset(scope.queried.members, matching)
-    and every mode in scope.selector.modes.members { scope.queried.has(mode) or listed.has(mode) }
+    and every mode in scope.condition.modes.members { scope.queried.has(mode) or listed.has(mode) }
 }
 
 pub spec fn declared_in(block: Block, id: VariableId) -> Value? {

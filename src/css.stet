@@ -87,8 +87,9 @@ fn reference(name: Str) -> Text {
   "var(--{name})"
 }
 
-// This matches an element that has one of the triggers, and has or is inside each of the listed
-// modes. `:where` adds no specificity, so every selector has the same, and the last block wins.
+// A scope's selector matches an element that has one of the triggers, and has or is inside each of
+// the listed modes. `:where` adds no specificity, so every selector has the same, and the last
+// block wins.
 fn selector(design: Design, scope: Scope) -> Text {
   claim is_plain(result.bytes)
 

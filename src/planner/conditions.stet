@@ -1,5 +1,5 @@
-// Decides where one variable has to be declared when an element switches on one mode, the
-// *trigger*.
+// Stage 2 of the planner (plan.stet). Decides under which conditions one variable has to be
+// declared, when an element switches on one trigger.
 part proofs/conditions
 
 import ../design { Design }
@@ -9,105 +9,106 @@ import ../resolve { LoadedVariable, VariableId }
 import ./effects { are_all_effects, effects_of, is_alike }
 
 // Declares the variable where these modes are on, as it's defined there. Its rank is the modes of
-// that definition's rule, so it beats a weaker rule's selector however many modes that asks for.
+// that definition's rule, so it beats a weaker rule's condition however many modes that asks for.
 // The definition that the trigger has by itself is the weakest, and has the empty rank.
-pub data Selector { rank: ModeSet, modes: ModeSet }
+pub data Condition { rank: ModeSet, modes: ModeSet }
 
 // This is the order of the blocks in the sheet, so `rank` has to be the first field.
-pub Selector is Ordered
+pub Condition is Ordered
 
-pub spec fn is_on(selector: Selector, active: [Size]) -> Bool {
-  is_subset(selector.modes.members, active)
+pub spec fn is_on(condition: Condition, active: [Size]) -> Bool {
+  is_subset(condition.modes.members, active)
 }
 
-pub spec fn any_is_on(selectors: [Selector], active: [Size]) -> Bool {
-  any selector in selectors { is_on(selector, active) }
+pub spec fn any_is_on(conditions: [Condition], active: [Size]) -> Bool {
+  any condition in conditions { is_on(condition, active) }
 }
 
-pub spec fn ranks_first(selector: Selector, selectors: [Selector], active: [Size]) -> Bool {
-  is_on(selector, active) and every other in selectors {
-    if is_on(other, active) { other.rank <= selector.rank }
+pub spec fn ranks_first(condition: Condition, conditions: [Condition], active: [Size]) -> Bool {
+  is_on(condition, active) and every other in conditions {
+    if is_on(other, active) { other.rank <= condition.rank }
   }
 }
 
-// Whether the selector that ranks first is right, or else the trigger changes nothing.
+// Whether the condition that ranks first is right, or else the trigger changes nothing.
 pub spec fn is_served(
   variables: [LoadedVariable],
   id: VariableId,
   trigger: Size,
-  selectors: [Selector],
+  conditions: [Condition],
   active: [Size],
 ) -> Bool {
   opaque
-  (every selector in selectors {
-    if ranks_first(selector, selectors, active) {
-      definition(variables, id, selector.modes.members) == definition(variables, id, active)
+  (every condition in conditions {
+    if ranks_first(condition, conditions, active) {
+      definition(variables, id, condition.modes.members) == definition(variables, id, active)
     }
-  }) and (any_is_on(selectors, active) or is_alike(variables, id, all_but(active, trigger), active))
+  })
+    and (any_is_on(conditions, active) or is_alike(variables, id, all_but(active, trigger), active))
 }
 
 pub spec fn serves_all(
   design: Design,
   id: VariableId,
   trigger: Size,
-  selectors: [Selector],
+  conditions: [Condition],
 ) -> Bool {
   opaque
   every active: AnyModes {
     if active.modes.has(trigger) and are_compatible(active.modes, design.exclusive) {
-      is_served(design.variables, id, trigger, selectors, active.modes)
+      is_served(design.variables, id, trigger, conditions, active.modes)
     }
   }
 }
 
-// Goes through the variable's rules from the weakest up, and gives one selector to each that would
+// Goes through the variable's rules from the weakest up, and gives one condition to each that would
 // be wrong somewhere so far. That can't affect where a weaker rule wins, since it asks for all of
-// its own rule's modes. So a trigger needs at most one selector for each rule and each anchor.
-pub fn selectors_for(design: Design, id: VariableId, trigger: Size) -> List<Selector> {
+// its own rule's modes. So a trigger needs at most one condition for each rule and each anchor.
+pub fn conditions_for(design: Design, id: VariableId, trigger: Size) -> List<Condition> {
   proved require design.has_every_cause(), id < design.variables.size
-  claim every selector in result { not selector.modes.is_empty() }
+  claim every condition in result { not condition.modes.is_empty() }
   claim serves_all(design, id, trigger, result)
 
   variable = design.variables[id]
   effects = effects_of(design, id, trigger)
   spec job = Job { rules: variable.rules, exclusive: design.exclusive, trigger, effects }
   ranks = variable.rules.map(rule => rule.modes).sorted()
-  var selectors = own_selectors(variable, design.exclusive, trigger, effects)
-  proof starts(job, selectors)
+  var conditions = own_conditions(variable, design.exclusive, trigger, effects)
+  proof starts(job, conditions)
   for at, rank in ranks {
-    invariant is_on_track(job, ranks[..at], selectors)
+    invariant is_on_track(job, ranks[..at], conditions)
 
-    spec earlier = selectors
+    spec earlier = conditions
     proof comes_next(job, ranks, at)
-    if where_wrong(variable, design.exclusive, trigger, rank, effects, selectors) is some(common) {
+    if where_wrong(variable, design.exclusive, trigger, rank, effects, conditions) is some(common) {
       // Without the trigger, the others that need this rule in these modes can share the block.
       modes = if rank.has(trigger) { copy common } else { common.without(trigger) }
-      selectors.push(Selector { rank, modes })
-      proof declares(job, ranks[..at], earlier, selectors[selectors.size - 1], common)
+      conditions.push(Condition { rank, modes })
+      proof declares(job, ranks[..at], earlier, conditions[conditions.size - 1], common)
     } else {
-      proof passes_over(job, ranks[..at], selectors, rank)
+      proof passes_over(job, ranks[..at], conditions, rank)
     }
 
     prove ranks[..at + 1] == ranks[..at] + [rank]
   }
 
-  proof finishes(design, id, job, ranks, selectors)
-  selectors
+  proof finishes(design, id, job, ranks, conditions)
+  conditions
 }
 
 // Whether a rule for these modes applies wherever the trigger is on.
 fn is_own(modes: ModeSet, trigger: Size) -> Bool { modes.members.all(mode => mode == trigger) }
 
 // Covers the effects in which the variable has the trigger's own definition. Those that have the
-// same anchor share a selector, and one for a later anchor can't make an earlier one needless.
-fn own_selectors(
+// same anchor share a condition, and one for a later anchor can't make an earlier one needless.
+fn own_conditions(
   variable: LoadedVariable,
   exclusive: [ModeSet],
   trigger: Size,
   effects: [ModeSet],
-) -> List<Selector> {
+) -> List<Condition> {
   proved require every effect in effects { effect.has(trigger) }
-  claim are_own_selectors(variable.rules, trigger, effects, result)
+  claim are_own_conditions(variable.rules, trigger, effects, result)
 
   own = effects
     .filter(effect => is_own(variable.rule_in(effect).modes, trigger))
@@ -135,12 +136,12 @@ fn own_selectors(
     }
   }
 
-  selectors = chosen.map(modes => Selector { rank: ModeSet.empty(), modes })
-  prove every effect in own { any_is_on(selectors, effect.members) }
-  selectors
+  conditions = chosen.map(modes => Condition { rank: ModeSet.empty(), modes })
+  prove every effect in own { any_is_on(conditions, effect.members) }
+  conditions
 }
 
-// The modes that an effect's selector has to keep. Without the latest of the others, the variable
+// The modes that an effect's condition has to keep. Without the latest of the others, the variable
 // could be in the trigger's own block, though the trigger doesn't change it alone. Without an
 // exclusive one, it could conflict with a mode that the effect never meets.
 fn anchor(effect: ModeSet, trigger: Size, exclusive: [ModeSet]) -> (ModeSet, List<Size>) {
@@ -152,20 +153,20 @@ fn anchor(effect: ModeSet, trigger: Size, exclusive: [ModeSet]) -> (ModeSet, Lis
 // the variable would be wrong, if there are any.
 //
 // Only a few have to be tried, since any other includes one of these that's wrong in the same way:
-// an effect, or the rule's modes with those of a selector that could hide it.
+// an effect, or the rule's modes with those of a condition that could hide it.
 fn where_wrong(
   variable: LoadedVariable,
   exclusive: [ModeSet],
   trigger: Size,
   rank: ModeSet,
   effects: [ModeSet],
-  selectors: [Selector],
+  conditions: [Condition],
 ) -> ModeSet? {
   spec job = Job { rules: variable.rules, exclusive, trigger, effects }
 
-  proved require are_ranked(job.rules, trigger, selectors),
+  proved require are_ranked(job.rules, trigger, conditions),
     every effect in effects { effect.has(trigger) }
-  claim is_searched(job, selectors, rank, result)
+  claim is_searched(job, conditions, rank, result)
 
   fewest = rank.plus(trigger)
   if is_own(rank, trigger) { return none }
@@ -176,22 +177,22 @@ fn where_wrong(
 
   var common: ModeSet? = none
   for at, effect in effects {
-    invariant are_effects_tried(job, selectors, rank, common, effects[..at])
+    invariant are_effects_tried(job, conditions, rank, common, effects[..at])
 
     if effect.has_all(rank) {
-      narrow(edit common, variable, exclusive, selectors, rank, effect, proof_only(job))
+      narrow(edit common, variable, exclusive, conditions, rank, effect, proof_only(job))
     }
   }
 
-  for at, selector in selectors {
+  for at, condition in conditions {
     invariant can_be_declared(job, rank, common)
-    invariant are_effects_tried(job, selectors, rank, common, effects)
-    invariant every done in selectors[..at] { is_rival_tried(job, selectors, rank, common, done) }
+    invariant are_effects_tried(job, conditions, rank, common, effects)
+    invariant every done in conditions[..at] { is_rival_tried(job, conditions, rank, common, done) }
 
     if common == fewest { return common }
-    active = fewest.union(selector.modes)
-    narrow(edit common, variable, exclusive, selectors, rank, active, proof_only(job))
-    proof rival_is_tried(job, selectors, rank, common, selector, active)
+    active = fewest.union(condition.modes)
+    narrow(edit common, variable, exclusive, conditions, rank, active, proof_only(job))
+    proof rival_is_tried(job, conditions, rank, common, condition, active)
   }
 
   common
@@ -202,25 +203,25 @@ fn narrow(
   edit common: ModeSet?,
   variable: LoadedVariable,
   exclusive: [ModeSet],
-  selectors: [Selector],
+  conditions: [Condition],
   rank: ModeSet,
   active: ModeSet,
   job: ProofOnly<Job>,
 ) {
   proved require job.rules == variable.rules, job.exclusive == exclusive
-  proved require are_ranked(job.rules, job.trigger, selectors), can_be_declared(job, rank, common)
+  proved require are_ranked(job.rules, job.trigger, conditions), can_be_declared(job, rank, common)
   proved require active.has(job.trigger)
   claim can_be_declared(job, rank, common)
   claim if old common is some(earlier) { is_within(common, earlier.members) }
-  claim is_tried(job, selectors, rank, common, active.members)
+  claim is_tried(job, conditions, rank, common, active.members)
 
   if common is some(modes) and active.has_all(modes) { return }
   if not active.is_declared(exclusive) { return }
   rule = variable.rule_in(active)
   if rule.modes != rank { return }
-  if selectors.last_where(selector => active.has_all(selector.modes)) is some(winner)
+  if conditions.last_where(condition => active.has_all(condition.modes)) is some(winner)
       and variable.rule_in(winner.modes).value == rule.value {
-    proof last_ranks_first(job.rules, job.trigger, selectors, active)
+    proof last_ranks_first(job.rules, job.trigger, conditions, active)
     return
   }
 

@@ -1,4 +1,5 @@
-// Finds where an element that switches on one mode, the *trigger*, can't inherit a variable.
+// Stage 1 of the planner (plan.stet). Finds where an element that switches on one mode, the
+// trigger, can't inherit a variable.
 part proofs/effects
 
 import ../design { Design }

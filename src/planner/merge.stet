@@ -1,115 +1,114 @@
-// Decides which selectors declare one variable.
+// Stage 3 of the planner (plan.stet). Merges one variable's conditions for all of its triggers.
 //
-// Each mode is planned by itself, as a trigger that an element switches on while others may be on
-// already. An element that switches on several gets a declaration that wins for one of them, and
-// those all agree.
+// Each trigger was planned by itself. An element that switches on several gets a declaration that
+// wins for one of them, and those all agree.
 part proofs/merge
 
 import ../design { Design }
 import ../meaning { definition }
 import ../mode_set { AnyModes, ModeSet, all_but, are_compatible, is_subset }
 import ../resolve { VariableId }
-import ./conditions { Selector, is_on, selectors_for, serves_all }
+import ./conditions { Condition, conditions_for, is_on, serves_all }
 import ./effects { is_alike }
 
-// Each selector that declares a variable, with its triggers.
-pub type Selectors = Map<Selector, List<Size>>
+// Each condition that declares a variable, with its triggers.
+pub type Merged = Map<Condition, List<Size>>
 
-pub spec fn has_trigger(selectors: Selectors, selector: Selector, trigger: Size) -> Bool {
-  selectors.get(selector) is some(triggers) and triggers.has(trigger)
+pub spec fn has_trigger(merged: Merged, condition: Condition, trigger: Size) -> Bool {
+  merged.get(condition) is some(triggers) and triggers.has(trigger)
 }
 
-pub spec fn fires(selectors: Selectors, selector: Selector, trigger: Size, active: [Size]) -> Bool {
-  has_trigger(selectors, selector, trigger) and is_on(selector, active)
+pub spec fn fires(merged: Merged, condition: Condition, trigger: Size, active: [Size]) -> Bool {
+  has_trigger(merged, condition, trigger) and is_on(condition, active)
 }
 
 pub spec fn wins_for_trigger(
-  selectors: Selectors,
-  selector: Selector,
+  merged: Merged,
+  condition: Condition,
   trigger: Size,
   active: [Size],
 ) -> Bool {
-  fires(selectors, selector, trigger, active) and every other: Selector {
-    if fires(selectors, other, trigger, active) { other <= selector }
+  fires(merged, condition, trigger, active) and every other: Condition {
+    if fires(merged, other, trigger, active) { other <= condition }
   }
 }
 
-// Whether the selector that wins has the right definition, or else the trigger changes nothing.
+// Whether the condition that wins has the right definition, or else the trigger changes nothing.
 spec fn is_right_in(
   design: Design,
   id: VariableId,
-  selectors: Selectors,
+  merged: Merged,
   trigger: Size,
   active: [Size],
 ) -> Bool {
   opaque
-  (every selector: Selector {
-    if wins_for_trigger(selectors, selector, trigger, active) {
-      definition(design.variables, id, selector.modes.members)
+  (every condition: Condition {
+    if wins_for_trigger(merged, condition, trigger, active) {
+      definition(design.variables, id, condition.modes.members)
         == definition(design.variables, id, active)
     }
   })
     and (is_alike(design.variables, id, all_but(active, trigger), active)
-      or any selector: Selector { fires(selectors, selector, trigger, active) })
+      or any condition: Condition { fires(merged, condition, trigger, active) })
 }
 
-spec fn is_right_for(design: Design, id: VariableId, selectors: Selectors, trigger: Size) -> Bool {
+spec fn is_right_for(design: Design, id: VariableId, merged: Merged, trigger: Size) -> Bool {
   opaque
   every active: AnyModes {
     if active.modes.has(trigger) and are_compatible(active.modes, design.exclusive) {
-      is_right_in(design, id, selectors, trigger, active.modes)
+      is_right_in(design, id, merged, trigger, active.modes)
     }
   }
 }
 
 // Only the base has no trigger, and only it asks for no mode.
-pub spec fn is_selector(selector: Selector, triggers: [Size]) -> Bool {
-  if selector.modes.is_empty() {
-    selector.rank.is_empty() and triggers.size == 0
+pub spec fn triggers_fit(condition: Condition, triggers: [Size]) -> Bool {
+  if condition.modes.is_empty() {
+    condition.rank.is_empty() and triggers.size == 0
   } else {
     triggers.size > 0
   }
 }
 
-pub spec fn conditions_are_right(design: Design, id: VariableId, selectors: Selectors) -> Bool {
+pub spec fn conditions_are_right(design: Design, id: VariableId, merged: Merged) -> Bool {
   opaque
-  (any selector, _ in selectors { selector.modes.is_empty() })
-    and (every selector, triggers in selectors { is_selector(selector, triggers) })
-    and every trigger: Size { is_right_for(design, id, selectors, trigger) }
+  (any condition, _ in merged { condition.modes.is_empty() })
+    and (every condition, triggers in merged { triggers_fit(condition, triggers) })
+    and every trigger: Size { is_right_for(design, id, merged, trigger) }
 }
 
-pub fn selectors_of(design: Design, id: VariableId) -> Selectors {
+pub fn merge_conditions(design: Design, id: VariableId) -> Merged {
   proved require design.has_every_cause(), id < design.variables.size
   claim conditions_are_right(design, id, result)
 
-  base = Selector { rank: ModeSet.empty(), modes: ModeSet.empty() }
-  var selectors: Selectors = Map()
-  selectors[base] = []
+  base = Condition { rank: ModeSet.empty(), modes: ModeSet.empty() }
+  var merged: Merged = Map()
+  merged[base] = []
   relevant = modes_in(design.causes[id])
   for at, trigger in relevant.members {
-    invariant every selector: Selector {
+    invariant every condition: Condition {
       every other: Size {
-        if has_trigger(selectors, selector, other) { relevant.members[..at].has(other) }
+        if has_trigger(merged, condition, other) { relevant.members[..at].has(other) }
       }
     }
 
-    invariant every done in relevant.members[..at] { is_right_for(design, id, selectors, done) }
+    invariant every done in relevant.members[..at] { is_right_for(design, id, merged, done) }
 
-    spec earlier = selectors
-    declared = selectors_for(design, id, trigger)
-    add_trigger(edit selectors, trigger, declared)
+    spec earlier = merged
+    declared = conditions_for(design, id, trigger)
+    add_trigger(edit merged, trigger, declared)
     prove not relevant.members[..at].has(trigger)
-    proof becomes_right(design, id, selectors, trigger, declared)
-    prove every done in relevant.members[..at] { is_right_for(design, id, selectors, done) } by {
-      stays_right(design, id, earlier, selectors, done)
+    proof becomes_right(design, id, merged, trigger, declared)
+    prove every done in relevant.members[..at] { is_right_for(design, id, merged, done) } by {
+      stays_right(design, id, earlier, merged, done)
     }
   }
 
-  prove every trigger: Size { is_right_for(design, id, selectors, trigger) } by {
-    if not relevant.has(trigger) { irrelevant_is_right(design, id, selectors, trigger) }
+  prove every trigger: Size { is_right_for(design, id, merged, trigger) } by {
+    if not relevant.has(trigger) { irrelevant_is_right(design, id, merged, trigger) }
   }
 
-  selectors
+  merged
 }
 
 fn modes_in(causes: Set<ModeSet>) -> ModeSet {
@@ -118,14 +117,14 @@ fn modes_in(causes: Set<ModeSet>) -> ModeSet {
   ModeSet.of(causes.keys().flat_map(cause => cause.members))
 }
 
-fn add_trigger(edit selectors: Selectors, trigger: Size, declared: [Selector]) {
-  proved require every selector in declared { not selector.modes.is_empty() }
-  proved require every selector, triggers in selectors { is_selector(selector, triggers) }
-  claim is_merged_in(old selectors, selectors, trigger, declared)
+fn add_trigger(edit merged: Merged, trigger: Size, declared: [Condition]) {
+  proved require every condition in declared { not condition.modes.is_empty() }
+  proved require every condition, triggers in merged { triggers_fit(condition, triggers) }
+  claim is_merged_in(old merged, merged, trigger, declared)
 
-  for at, selector in declared {
-    invariant is_merged_in(old selectors, selectors, trigger, declared[..at])
+  for at, condition in declared {
+    invariant is_merged_in(old merged, merged, trigger, declared[..at])
 
-    selectors.get_or_insert(selector, []).push(trigger)
+    merged.get_or_insert(condition, []).push(trigger)
   }
 }

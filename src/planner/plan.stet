@@ -1,8 +1,23 @@
-// Decides which blocks declare each variable.
+// Decides which blocks declare each variable. This is the planner's entry, and its last stage.
 //
 // A browser replaces `var(--x)` on the element that declares it, and descendants inherit the
-// result. So an element that switches a mode on has to declare every alias and formula that
-// the mode changes.
+// result. So an element that switches a mode on has to declare every alias and formula that the
+// mode changes. That mode is called the *trigger*, and others may be on already.
+//
+// Each stage calls the one before it, and its claim is all that the next relies on.
+//
+//   Stage          For each               It finds
+//   1. effects     variable and trigger   the sets of modes in which the variable can't be inherited
+//   2. conditions  variable and trigger   the Conditions under which the variable is declared
+//   3. merge       variable               the triggers that share each Condition
+//   4. scopes      variable               each way to meet a Condition, by attributes or queries
+//   5. plan        sheet                  a Block for each Scope, with its declarations
+//
+// Say that the modes a, b and c each override `ink`, and c is listed last. With a as the trigger,
+// {a} is an effect. Stage 2 declares a's value where a is on, and then b's where b is and c's where
+// c is, since those would otherwise be hidden. The trigger b needs c's value under the same
+// condition, so stage 3 gives that one both triggers. With no queries, that's one scope and one
+// block, and css.stet writes its selector as "has a or b, and has or is inside c".
 part proofs/plan
 
 import ../cascade { gives_intended_values }
@@ -64,7 +79,7 @@ fn group_declarations(
 
     declaration = Declaration {
       variable_id: id,
-      value: design.variables[id].rule_in(scope.selector.modes).value,
+      value: design.variables[id].rule_in(scope.condition.modes).value,
     }
 
     prove is_planned(design, plans, scope, declaration)

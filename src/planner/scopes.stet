@@ -1,8 +1,8 @@
-// Decides where one variable is declared, given that a mode can be on by its attribute or its
-// query.
+// Stage 4 of the planner (plan.stet). Decides where one variable is declared, given that a mode can
+// be on by its attribute or its query.
 //
 // A query that matches is like an attribute on the root element. CSS can't ask for one or the
-// other, so each selector is repeated for each choice of which modes come from their queries.
+// other, so each condition is repeated for each choice of which modes come from their queries.
 part proofs/scopes
 
 import ../cascade { has_modes_on, is_possible, matches, modes_on }
@@ -10,23 +10,24 @@ import ../design { Design }
 import ../meaning { definition }
 import ../mode_set { AnyModes, ModeSet, are_compatible, is_subset }
 import ../resolve { VariableId }
-import ./conditions { Selector, is_on }
+import ./conditions { Condition, is_on }
 import ./effects { is_alike }
-import ./merge { Selectors, fires, is_selector, selectors_of }
+import ./merge { Merged, fires, merge_conditions, triggers_fit }
 
 // Where a block applies. The queries of the `queried` modes have to match, and the rest of the
-// selector's modes have to be on by attributes. Then it matches an element whose attribute has one
-// of the triggers, or the root element if there are none. The strongest selector that matches wins.
-pub data Scope { selector: Selector, queried: ModeSet, triggers: ModeSet }
+// condition's modes have to be on by attributes. Then it matches an element whose attribute has one
+// of the triggers, or the root element if there are none. The strongest condition that matches
+// wins.
+pub data Scope { condition: Condition, queried: ModeSet, triggers: ModeSet }
 
-// This is the order of the blocks in the sheet, so `selector` has to be the first field.
+// This is the order of the blocks in the sheet, so `condition` has to be the first field.
 pub Scope is Ordered
 
 // Returns the modes that an attribute has to list.
 pub fn Scope.listed(self) -> List<Size> {
   claim every mode: Size { result.has(mode) == needs_listed(self, mode) }
 
-  @selector.modes.members.filter(mode => not @queried.has(mode))
+  @condition.modes.members.filter(mode => not @queried.has(mode))
 }
 
 pub fn Scope.is_for_root(self) -> Bool { @triggers.is_empty() }
@@ -36,7 +37,7 @@ fn Scope.matches_root(self, matching: [Size], listed: [Size]) -> Bool {
   claim result == is_on_root(self, matching, listed)
 
   @queried.members.all(mode => matching.has(mode))
-    and @selector.modes.members.all(mode => @queried.has(mode) or listed.has(mode))
+    and @condition.modes.members.all(mode => @queried.has(mode) or listed.has(mode))
     and (@is_for_root() or @triggers.members.any(mode => listed.has(mode)))
 }
 
@@ -47,7 +48,7 @@ pub spec fn wins_on_element(
   path: [List<Size>],
 ) -> Bool {
   matches(scope, matching, path) and every other in scopes {
-    if matches(other, matching, path) { other.selector <= scope.selector }
+    if matches(other, matching, path) { other.condition <= scope.condition }
   }
 }
 
@@ -63,7 +64,7 @@ pub spec fn is_right_on(
   active = matching + modes_on(path)
   (every scope in scopes {
     if wins_on_element(scope, scopes, matching, path) {
-      definition(design.variables, id, scope.selector.modes.members)
+      definition(design.variables, id, scope.condition.modes.members)
         == definition(design.variables, id, active)
     }
   })
@@ -88,33 +89,33 @@ pub fn scopes_of(design: Design, id: VariableId) -> List<Scope> {
   proved require design.has_every_cause(), id < design.variables.size
   claim scopes_are_right(design, id, result)
 
-  selectors = selectors_of(design, id)
+  merged = merge_conditions(design, id)
   var scopes = List<Scope>()
-  for selector, triggers in selectors {
+  for condition, triggers in merged {
     spec earlier = scopes
-    added = variants_of(design, selector, triggers)
+    added = variants_of(design, condition, triggers)
     scopes += added
-    proof variants_stay(design, added, scopes, selector, triggers)
-    prove every done, its in selectors {
+    proof variants_stay(design, added, scopes, condition, triggers)
+    prove every done, its in merged {
       if has_variants(design, earlier, done, its) { has_variants(design, scopes, done, its) }
     } by {
       variants_stay(design, earlier, scopes, done, its)
     }
   }
 
-  proof all_variants_suffice(design, id, selectors, scopes)
-  drop_needless(edit scopes, design, id, proof_only(selectors))
-  proof sufficient_scopes_are_right(design, id, selectors, scopes)
+  proof all_variants_suffice(design, id, merged, scopes)
+  drop_needless(edit scopes, design, id, proof_only(merged))
+  proof sufficient_scopes_are_right(design, id, merged, scopes)
   scopes
 }
 
-fn variants_of(design: Design, selector: Selector, triggers: [Size]) -> List<Scope> {
-  claim every scope in result { scope.selector == selector and is_variant(scope, triggers) }
-  claim has_variants(design, result, selector, triggers)
+fn variants_of(design: Design, condition: Condition, triggers: [Size]) -> List<Scope> {
+  claim every scope in result { scope.condition == condition and is_variant(scope, triggers) }
+  claim has_variants(design, result, condition, triggers)
 
-  choices = query_choices(design, selector.modes)
-  scopes = choices.flat_map(queried => variants_under(design, selector, triggers, queried))
-  proof choices_cover(design, selector, triggers, choices, scopes)
+  choices = query_choices(design, condition.modes)
+  scopes = choices.flat_map(queried => variants_under(design, condition, triggers, queried))
+  proof choices_cover(design, condition, triggers, choices, scopes)
   scopes
 }
 
@@ -139,26 +140,26 @@ fn query_choices(design: Design, modes: ModeSet) -> List<ModeSet> {
 // would have to list another trigger anyway.
 fn variants_under(
   design: Design,
-  selector: Selector,
+  condition: Condition,
   triggers: [Size],
   queried: ModeSet,
 ) -> List<Scope> {
-  claim every scope in result { scope.selector == selector and is_variant(scope, triggers) }
-  claim has_variants_under(design, result, selector, triggers, queried)
+  claim every scope in result { scope.condition == condition and is_variant(scope, triggers) }
+  claim has_variants_under(design, result, condition, triggers, queried)
 
   left = ModeSet.of(triggers.filter(trigger => not queried.has(trigger)))
-  var scopes: List<Scope> = [Scope { selector, queried, triggers: left }]
-  if left.members.any(trigger => selector.modes.has(trigger)) { return scopes }
+  var scopes: List<Scope> = [Scope { condition, queried, triggers: left }]
+  if left.members.any(trigger => condition.modes.has(trigger)) { return scopes }
   for at, trigger in triggers {
-    invariant scopes.has(Scope { selector, queried, triggers: left })
-    invariant every scope in scopes { scope.selector == selector and is_variant(scope, triggers) }
+    invariant scopes.has(Scope { condition, queried, triggers: left })
+    invariant every scope in scopes { scope.condition == condition and is_variant(scope, triggers) }
     invariant every done in triggers[..at] {
-      not design.queries.has(done) or has_root(scopes, selector, queried, done)
+      not design.queries.has(done) or has_root(scopes, condition, queried, done)
     }
 
     if not design.queries.has(trigger) { continue }
     scopes.push_unique(Scope {
-      selector,
+      condition,
       queried: queried.plus(trigger),
       triggers: ModeSet.empty(),
     })
@@ -167,7 +168,7 @@ fn variants_under(
   scopes
 }
 
-fn Scope.is_combined(self) -> Bool { @selector.modes.union(@queried).members.size > 1 }
+fn Scope.is_combined(self) -> Bool { @condition.modes.union(@queried).members.size > 1 }
 
 // A combined block is often there for one mode nested in another. On the root element nothing is
 // nested, so the weaker blocks may be right without it. A single mode's query always gets a block
@@ -176,17 +177,17 @@ fn drop_needless(
   edit scopes: List<Scope>,
   design: Design,
   id: VariableId,
-  selectors: ProofOnly<Selectors>,
+  merged: ProofOnly<Merged>,
 ) {
-  proved require id < design.variables.size, suffice(design, id, selectors, scopes)
-  claim suffice(design, id, selectors, scopes)
+  proved require id < design.variables.size, suffice(design, id, merged, scopes)
+  claim suffice(design, id, merged, scopes)
 
   // The weakest come first, since a block may be there just to undo one that's left out.
   for scope in scopes.filter(each => each.is_for_root() and each.is_combined()).sorted() {
     if scopes.any(rival => scope.corrects(rival, scopes, design, id)) { continue }
     spec earlier = scopes
     scopes.retain(other => other != scope)
-    proof needless_can_go(design, id, selectors, earlier, scopes, scope)
+    proof needless_can_go(design, id, merged, earlier, scopes, scope)
   }
 }
 
@@ -196,14 +197,14 @@ fn drop_needless(
 fn Scope.corrects(self, rival: Scope, scopes: [Scope], design: Design, id: VariableId) -> Bool {
   claim result or is_harmless(design, id, scopes, self, rival)
 
-  if not rival.is_for_root() or rival.selector >= @selector { return false }
+  if not rival.is_for_root() or rival.condition >= @condition { return false }
   variable = design.variables[id]
-  modes = @selector.modes
-  others = rival.selector.modes
+  modes = @condition.modes
+  others = rival.condition.modes
   if variable.rule_in(others).value == variable.rule_in(modes).value { return false }
   if not modes.union(others).is_declared(design.exclusive) { return false }
   (queried, listed) = (@queried.members + rival.queried.members, @listed() + rival.listed())
   not scopes.any(other => {
-    other.matches_root(queried, listed) and other.selector > rival.selector and other != self
+    other.matches_root(queried, listed) and other.condition > rival.condition and other != self
   })
 }

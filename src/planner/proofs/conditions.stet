@@ -15,43 +15,44 @@ spec fn has_own_rule(rules: [Rule], trigger: Size, active: [Size]) -> Bool {
   active.has(trigger) and rank_in(rules, active) is some(rank) and is_own(rank, trigger)
 }
 
-spec fn are_own_selectors(
+spec fn are_own_conditions(
   rules: [Rule],
   trigger: Size,
   effects: [ModeSet],
-  selectors: [Selector],
+  conditions: [Condition],
 ) -> Bool {
-  (every selector in selectors {
-    selector.rank.is_empty() and has_own_rule(rules, trigger, selector.modes.members)
+  (every condition in conditions {
+    condition.rank.is_empty() and has_own_rule(rules, trigger, condition.modes.members)
   })
     and every effect in effects {
-      if has_own_rule(rules, trigger, effect.members) { any_is_on(selectors, effect.members) }
+      if has_own_rule(rules, trigger, effect.members) { any_is_on(conditions, effect.members) }
     }
 }
 
 // Whether the ranks ascend, and each stands for one value.
-spec fn are_ranked(rules: [Rule], trigger: Size, selectors: [Selector]) -> Bool {
+spec fn are_ranked(rules: [Rule], trigger: Size, conditions: [Condition]) -> Bool {
   opaque
-  (every second in 0..selectors.size {
-    every first in 0..second { selectors[first].rank <= selectors[second].rank }
+  (every second in 0..conditions.size {
+    every first in 0..second { conditions[first].rank <= conditions[second].rank }
   })
-    and every selector in selectors {
-      value_in(rules, selector.modes.members) == value_in(rules, selector.rank.members + [trigger])
+    and every condition in conditions {
+      value_in(rules, condition.modes.members)
+        == value_in(rules, condition.rank.members + [trigger])
     }
 }
 
-spec fn first_is_right(rules: [Rule], selectors: [Selector], active: [Size]) -> Bool {
-  every selector in selectors {
-    if ranks_first(selector, selectors, active) {
-      value_in(rules, selector.modes.members) == value_in(rules, active)
+spec fn first_is_right(rules: [Rule], conditions: [Condition], active: [Size]) -> Bool {
+  every condition in conditions {
+    if ranks_first(condition, conditions, active) {
+      value_in(rules, condition.modes.members) == value_in(rules, active)
     }
   }
 }
 
-spec fn is_settled(job: Job, selectors: [Selector], active: [Size]) -> Bool {
+spec fn is_settled(job: Job, conditions: [Condition], active: [Size]) -> Bool {
   opaque
-  first_is_right(job.rules, selectors, active)
-    and (any_is_on(selectors, active) or not includes_any(active, job.effects))
+  first_is_right(job.rules, conditions, active)
+    and (any_is_on(conditions, active) or not includes_any(active, job.effects))
 }
 
 // Whether these modes are possible with the trigger, and the rule that wins there has had its turn.
@@ -62,10 +63,10 @@ spec fn is_reached(job: Job, done: [ModeSet], active: [Size]) -> Bool {
     and (is_own(rank, job.trigger) or done.has(rank))
 }
 
-spec fn all_are_settled(job: Job, done: [ModeSet], selectors: [Selector]) -> Bool {
+spec fn all_are_settled(job: Job, done: [ModeSet], conditions: [Condition]) -> Bool {
   opaque
   every active: AnyModes {
-    if is_reached(job, done, active.modes) { is_settled(job, selectors, active.modes) }
+    if is_reached(job, done, active.modes) { is_settled(job, conditions, active.modes) }
   }
 }
 
@@ -74,13 +75,13 @@ spec fn is_job(job: Job) -> Bool {
     and every effect in job.effects { effect.has(job.trigger) }
 }
 
-spec fn is_on_track(job: Job, done: [ModeSet], selectors: [Selector]) -> Bool {
+spec fn is_on_track(job: Job, done: [ModeSet], conditions: [Condition]) -> Bool {
   is_job(job)
-    and are_ranked(job.rules, job.trigger, selectors)
-    and (every selector in selectors {
-      not selector.modes.is_empty() and (selector.rank.is_empty() or done.has(selector.rank))
+    and are_ranked(job.rules, job.trigger, conditions)
+    and (every condition in conditions {
+      not condition.modes.is_empty() and (condition.rank.is_empty() or done.has(condition.rank))
     })
-    and all_are_settled(job, done, selectors)
+    and all_are_settled(job, done, conditions)
 }
 
 spec fn is_next(job: Job, done: [ModeSet], rank: ModeSet) -> Bool {
@@ -112,35 +113,35 @@ proof fn has_rule(rules: [Rule], active: [Size]) {
   some_rule_is_strongest(rules, active)
 }
 
-proof fn starts_in(job: Job, selectors: [Selector], active: [Size]) {
-  require are_own_selectors(job.rules, job.trigger, job.effects, selectors), is_job(job)
+proof fn starts_in(job: Job, conditions: [Condition], active: [Size]) {
+  require are_own_conditions(job.rules, job.trigger, job.effects, conditions), is_job(job)
   require has_own_rule(job.rules, job.trigger, active)
-  claim is_settled(job, selectors, active)
+  claim is_settled(job, conditions, active)
 
-  prove every selector in selectors {
-    if is_on(selector, active) {
-      value_in(job.rules, selector.modes.members) == value_in(job.rules, active)
+  prove every condition in conditions {
+    if is_on(condition, active) {
+      value_in(job.rules, condition.modes.members) == value_in(job.rules, active)
     }
   } by {
-    rule_survives(job.rules, active, selector.modes.members)
+    rule_survives(job.rules, active, condition.modes.members)
   }
 }
 
-proof fn starts(job: Job, selectors: [Selector]) {
-  require are_own_selectors(job.rules, job.trigger, job.effects, selectors), is_job(job)
-  claim is_on_track(job, [], selectors)
+proof fn starts(job: Job, conditions: [Condition]) {
+  require are_own_conditions(job.rules, job.trigger, job.effects, conditions), is_job(job)
+  claim is_on_track(job, [], conditions)
 
-  prove every selector in selectors {
-    value_in(job.rules, selector.modes.members)
-      == value_in(job.rules, selector.rank.members + [job.trigger])
+  prove every condition in conditions {
+    value_in(job.rules, condition.modes.members)
+      == value_in(job.rules, condition.rank.members + [job.trigger])
   } by {
-    rule_survives(job.rules, selector.modes.members, selector.rank.members + [job.trigger])
+    rule_survives(job.rules, condition.modes.members, condition.rank.members + [job.trigger])
   }
 
   prove every active: AnyModes {
-    if is_reached(job, [], active.modes) { is_settled(job, selectors, active.modes) }
+    if is_reached(job, [], active.modes) { is_settled(job, conditions, active.modes) }
   } by {
-    starts_in(job, selectors, active.modes)
+    starts_in(job, conditions, active.modes)
   }
 }
 
@@ -156,38 +157,38 @@ spec fn can_be_declared(job: Job, rank: ModeSet, common: ModeSet?) -> Bool {
   }
 }
 
-spec fn is_missed(job: Job, selectors: [Selector], rank: ModeSet, active: [Size]) -> Bool {
+spec fn is_missed(job: Job, conditions: [Condition], rank: ModeSet, active: [Size]) -> Bool {
   opaque
   are_compatible(active, job.exclusive)
     and rank_in(job.rules, active) == rank
-    and not (any_is_on(selectors, active) and first_is_right(job.rules, selectors, active))
+    and not (any_is_on(conditions, active) and first_is_right(job.rules, conditions, active))
 }
 
 spec fn is_tried(
   job: Job,
-  selectors: [Selector],
+  conditions: [Condition],
   rank: ModeSet,
   common: ModeSet?,
   active: [Size],
 ) -> Bool {
-  is_within(common, active) or not is_missed(job, selectors, rank, active)
+  is_within(common, active) or not is_missed(job, conditions, rank, active)
 }
 
 spec fn are_effects_tried(
   job: Job,
-  selectors: [Selector],
+  conditions: [Condition],
   rank: ModeSet,
   common: ModeSet?,
   effects: [ModeSet],
 ) -> Bool {
   every effect in effects {
     if is_subset(rank.members, effect.members) {
-      is_tried(job, selectors, rank, common, effect.members)
+      is_tried(job, conditions, rank, common, effect.members)
     }
   }
 }
 
-spec fn joins(both: ModeSet, rank: ModeSet, trigger: Size, rival: Selector) -> Bool {
+spec fn joins(both: ModeSet, rank: ModeSet, trigger: Size, rival: Condition) -> Bool {
   opaque
   every mode: Size {
     both.has(mode) == (rank.has(mode) or mode == trigger or rival.modes.has(mode))
@@ -196,27 +197,27 @@ spec fn joins(both: ModeSet, rank: ModeSet, trigger: Size, rival: Selector) -> B
 
 spec fn is_rival_tried(
   job: Job,
-  selectors: [Selector],
+  conditions: [Condition],
   rank: ModeSet,
   common: ModeSet?,
-  rival: Selector,
+  rival: Condition,
 ) -> Bool {
   any both: ModeSet {
-    joins(both, rank, job.trigger, rival) and is_tried(job, selectors, rank, common, both.members)
+    joins(both, rank, job.trigger, rival) and is_tried(job, conditions, rank, common, both.members)
   }
 }
 
 proof fn rival_is_tried(
   job: Job,
-  selectors: [Selector],
+  conditions: [Condition],
   rank: ModeSet,
   common: ModeSet?,
-  rival: Selector,
+  rival: Condition,
   both: ModeSet,
 ) {
   require joins(both, rank, job.trigger, rival),
-    is_tried(job, selectors, rank, common, both.members)
-  claim is_rival_tried(job, selectors, rank, common, rival)
+    is_tried(job, conditions, rank, common, both.members)
+  claim is_rival_tried(job, conditions, rank, common, rival)
 }
 
 spec fn is_never_reached(job: Job, rank: ModeSet) -> Bool {
@@ -228,13 +229,13 @@ spec fn is_never_reached(job: Job, rank: ModeSet) -> Bool {
   }
 }
 
-spec fn is_searched(job: Job, selectors: [Selector], rank: ModeSet, common: ModeSet?) -> Bool {
+spec fn is_searched(job: Job, conditions: [Condition], rank: ModeSet, common: ModeSet?) -> Bool {
   if is_own(rank, job.trigger) { return common is none }
   can_be_declared(job, rank, common)
     and (is_never_reached(job, rank)
       or is_within(common, rank.members + [job.trigger])
-      or (are_effects_tried(job, selectors, rank, common, job.effects)
-        and every rival in selectors { is_rival_tried(job, selectors, rank, common, rival) }))
+      or (are_effects_tried(job, conditions, rank, common, job.effects)
+        and every rival in conditions { is_rival_tried(job, conditions, rank, common, rival) }))
 }
 
 // A rule that wins anywhere with the trigger does so where just its own modes are on too.
@@ -252,16 +253,16 @@ proof fn never_wins(job: Job, rank: ModeSet, fewest: [Size]) {
   }
 }
 
-proof fn last_ranks_first(rules: [Rule], trigger: Size, selectors: [Selector], active: ModeSet) {
-  require are_ranked(rules, trigger, selectors)
-  require selectors.last_where(selector => active.has_all(selector.modes)) is some(last)
+proof fn last_ranks_first(rules: [Rule], trigger: Size, conditions: [Condition], active: ModeSet) {
+  require are_ranked(rules, trigger, conditions)
+  require conditions.last_where(condition => active.has_all(condition.modes)) is some(last)
     and value_in(rules, last.modes.members) == value_in(rules, active.members)
-  claim any_is_on(selectors, active.members) and first_is_right(rules, selectors, active.members)
+  claim any_is_on(conditions, active.members) and first_is_right(rules, conditions, active.members)
 
-  if selectors.last_where(selector => active.has_all(selector.modes)) is some(last) {
-    prove ranks_first(last, selectors, active.members)
-    prove every selector in selectors {
-      if ranks_first(selector, selectors, active.members) { selector.rank == last.rank }
+  if conditions.last_where(condition => active.has_all(condition.modes)) is some(last) {
+    prove ranks_first(last, conditions, active.members)
+    prove every condition in conditions {
+      if ranks_first(condition, conditions, active.members) { condition.rank == last.rank }
     }
   }
 }
@@ -277,15 +278,15 @@ spec fn is_left_out(job: Job, rank: ModeSet, common: ModeSet?, active: [Size]) -
 
 proof fn part_is_right(
   job: Job,
-  selectors: [Selector],
+  conditions: [Condition],
   rank: ModeSet,
   common: ModeSet?,
   active: [Size],
   fewer: [Size],
 ) {
-  require is_left_out(job, rank, common, active), is_tried(job, selectors, rank, common, fewer)
+  require is_left_out(job, rank, common, active), is_tried(job, conditions, rank, common, fewer)
   require is_subset(rank.members, fewer), is_subset(fewer, active)
-  claim any_is_on(selectors, fewer) and first_is_right(job.rules, selectors, fewer)
+  claim any_is_on(conditions, fewer) and first_is_right(job.rules, conditions, fewer)
   claim value_in(job.rules, fewer) == value_in(job.rules, active)
 
   mode_set.subset_is_compatible(fewer, active, job.exclusive)
@@ -293,118 +294,118 @@ proof fn part_is_right(
   prove not is_within(common, fewer)
 }
 
-// A selector that hid the rule would do so in the union of its modes and the rule's.
+// A condition that hid the rule would do so in the union of its modes and the rule's.
 proof fn no_rival_hides_rule(
   job: Job,
-  selectors: [Selector],
+  conditions: [Condition],
   rank: ModeSet,
   common: ModeSet?,
   active: [Size],
-  winner: Selector,
+  winner: Condition,
 ) {
   require is_left_out(job, rank, common, active),
-    is_rival_tried(job, selectors, rank, common, winner)
-  require selectors.has(winner), ranks_first(winner, selectors, active)
+    is_rival_tried(job, conditions, rank, common, winner)
+  require conditions.has(winner), ranks_first(winner, conditions, active)
   claim value_in(job.rules, winner.modes.members) == value_in(job.rules, active)
 
   prove every both: ModeSet {
     if joins(both, rank, job.trigger, winner)
-        and is_tried(job, selectors, rank, common, both.members) {
+        and is_tried(job, conditions, rank, common, both.members) {
       value_in(job.rules, winner.modes.members) == value_in(job.rules, active)
     }
   } by {
     prove is_subset(rank.members, both.members)
       and is_subset(both.members, active)
       and is_on(winner, both.members)
-    part_is_right(job, selectors, rank, common, active, both.members)
-    prove ranks_first(winner, selectors, both.members)
+    part_is_right(job, conditions, rank, common, active, both.members)
+    prove ranks_first(winner, conditions, both.members)
   }
 }
 
-proof fn settled_anywhere(job: Job, done: [ModeSet], selectors: [Selector], active: [Size]) {
-  require all_are_settled(job, done, selectors), is_reached(job, done, active)
-  claim is_settled(job, selectors, active)
+proof fn settled_anywhere(job: Job, done: [ModeSet], conditions: [Condition], active: [Size]) {
+  require all_are_settled(job, done, conditions), is_reached(job, done, active)
+  claim is_settled(job, conditions, active)
 }
 
 // An effect that lacks some of the rule's modes has a weaker rule, which has had its turn.
 proof fn effect_is_covered(
   job: Job,
   done: [ModeSet],
-  selectors: [Selector],
+  conditions: [Condition],
   rank: ModeSet,
   common: ModeSet?,
   active: [Size],
   effect: ModeSet,
 ) {
-  require is_job(job), all_are_settled(job, done, selectors), is_next(job, done, rank)
+  require is_job(job), all_are_settled(job, done, conditions), is_next(job, done, rank)
   require is_left_out(job, rank, common, active),
-    are_effects_tried(job, selectors, rank, common, job.effects)
+    are_effects_tried(job, conditions, rank, common, job.effects)
   require job.effects.has(effect), is_subset(effect.members, active)
-  claim any_is_on(selectors, active)
+  claim any_is_on(conditions, active)
 
   if is_subset(rank.members, effect.members) {
-    part_is_right(job, selectors, rank, common, active, effect.members)
+    part_is_right(job, conditions, rank, common, active, effect.members)
   } else {
     has_rule(job.rules, active)
     has_rule(job.rules, effect.members)
     mode_set.subset_is_compatible(effect.members, active, job.exclusive)
     prove rank_in(job.rules, effect.members) is some(weaker) and weaker < rank
-    settled_anywhere(job, done, selectors, effect.members)
+    settled_anywhere(job, done, conditions, effect.members)
     prove includes_any(effect.members, job.effects)
   }
 
-  prove any_is_on(selectors, effect.members)
+  prove any_is_on(conditions, effect.members)
 }
 
 proof fn rest_is_settled(
   job: Job,
   done: [ModeSet],
-  selectors: [Selector],
+  conditions: [Condition],
   rank: ModeSet,
   common: ModeSet?,
   active: [Size],
 ) {
   require is_job(job),
-    all_are_settled(job, done, selectors),
+    all_are_settled(job, done, conditions),
     is_next(job, done, rank),
-    is_searched(job, selectors, rank, common)
+    is_searched(job, conditions, rank, common)
   require is_reached(job, done + [rank], active), not is_within(common, active)
-  claim is_settled(job, selectors, active)
+  claim is_settled(job, conditions, active)
 
   // A rule that has had its turn is settled already.
   if is_reached(job, done, active) { return }
 
   prove is_left_out(job, rank, common, active) and not is_own(rank, job.trigger)
-  prove every winner in selectors {
-    if ranks_first(winner, selectors, active) {
+  prove every winner in conditions {
+    if ranks_first(winner, conditions, active) {
       value_in(job.rules, winner.modes.members) == value_in(job.rules, active)
     }
   } by {
-    no_rival_hides_rule(job, selectors, rank, common, active, winner)
+    no_rival_hides_rule(job, conditions, rank, common, active, winner)
   }
 
   prove every effect in job.effects {
-    if is_subset(effect.members, active) { any_is_on(selectors, active) }
+    if is_subset(effect.members, active) { any_is_on(conditions, active) }
   } by {
-    effect_is_covered(job, done, selectors, rank, common, active, effect)
+    effect_is_covered(job, done, conditions, rank, common, active, effect)
   }
 }
 
-proof fn passes_over(job: Job, done: [ModeSet], selectors: [Selector], rank: ModeSet) {
-  require is_on_track(job, done, selectors),
+proof fn passes_over(job: Job, done: [ModeSet], conditions: [Condition], rank: ModeSet) {
+  require is_on_track(job, done, conditions),
     is_next(job, done, rank),
-    is_searched(job, selectors, rank, none)
-  claim is_on_track(job, done + [rank], selectors)
+    is_searched(job, conditions, rank, none)
+  claim is_on_track(job, done + [rank], conditions)
 
   prove every active: AnyModes {
-    if is_reached(job, done + [rank], active.modes) { is_settled(job, selectors, active.modes) }
+    if is_reached(job, done + [rank], active.modes) { is_settled(job, conditions, active.modes) }
   } by {
-    rest_is_settled(job, done, selectors, rank, none, active.modes)
+    rest_is_settled(job, done, conditions, rank, none, active.modes)
   }
 }
 
-// Whether the selector asks for the common modes, with or without the trigger.
-spec fn asks_for(job: Job, added: Selector, common: ModeSet) -> Bool {
+// Whether the condition asks for the common modes, with or without the trigger.
+spec fn asks_for(job: Job, added: Condition, common: ModeSet) -> Bool {
   is_subset(added.rank.members, added.modes.members)
     and is_subset(added.modes.members, common.members)
     and is_subset(common.members, added.modes.members + [job.trigger])
@@ -412,11 +413,11 @@ spec fn asks_for(job: Job, added: Selector, common: ModeSet) -> Bool {
     and not is_own(added.rank, job.trigger)
 }
 
-// Where the new selector is on, no weaker rule wins, and so it's right.
+// Where the new condition is on, no weaker rule wins, and so it's right.
 proof fn added_is_right(
   job: Job,
   done: [ModeSet],
-  added: Selector,
+  added: Condition,
   common: ModeSet,
   active: [Size],
 ) {
@@ -431,61 +432,61 @@ proof fn added_is_right(
   rule_survives(job.rules, active, added.rank.members + [job.trigger])
 }
 
-proof fn added_settles(job: Job, selectors: [Selector], added: Selector, active: [Size]) {
-  require are_ranked(job.rules, job.trigger, selectors + [added])
-  require every selector in selectors { selector.rank <= added.rank }
+proof fn added_settles(job: Job, conditions: [Condition], added: Condition, active: [Size]) {
+  require are_ranked(job.rules, job.trigger, conditions + [added])
+  require every condition in conditions { condition.rank <= added.rank }
   require if is_on(added, active) {
     value_in(job.rules, active) == value_in(job.rules, added.rank.members + [job.trigger])
   } else {
-    is_settled(job, selectors, active)
+    is_settled(job, conditions, active)
   }
 
-  claim is_settled(job, selectors + [added], active)
+  claim is_settled(job, conditions + [added], active)
 
-  all = selectors + [added]
-  prove every selector in all {
-    if ranks_first(selector, all, active) {
+  all = conditions + [added]
+  prove every condition in all {
+    if ranks_first(condition, all, active) {
       if is_on(added, active) {
-        selector.rank == added.rank
+        condition.rank == added.rank
       } else {
-        selectors.has(selector) and ranks_first(selector, selectors, active)
+        conditions.has(condition) and ranks_first(condition, conditions, active)
       }
     }
   }
 }
 
-proof fn stays_ranked(rules: [Rule], trigger: Size, selectors: [Selector], added: Selector) {
-  require are_ranked(rules, trigger, selectors),
-    every selector in selectors { selector.rank <= added.rank }
+proof fn stays_ranked(rules: [Rule], trigger: Size, conditions: [Condition], added: Condition) {
+  require are_ranked(rules, trigger, conditions),
+    every condition in conditions { condition.rank <= added.rank }
   require value_in(rules, added.modes.members) == value_in(rules, added.rank.members + [trigger])
-  claim are_ranked(rules, trigger, selectors + [added])
+  claim are_ranked(rules, trigger, conditions + [added])
 }
 
 proof fn declares(
   job: Job,
   done: [ModeSet],
-  selectors: [Selector],
-  added: Selector,
+  conditions: [Condition],
+  added: Condition,
   common: ModeSet,
 ) {
-  require is_on_track(job, done, selectors), is_next(job, done, added.rank)
-  require is_searched(job, selectors, added.rank, common), asks_for(job, added, common)
-  claim is_on_track(job, done + [added.rank], selectors + [added])
+  require is_on_track(job, done, conditions), is_next(job, done, added.rank)
+  require is_searched(job, conditions, added.rank, common), asks_for(job, added, common)
+  claim is_on_track(job, done + [added.rank], conditions + [added])
 
   rule_survives(job.rules, common.members, added.rank.members + [job.trigger])
-  stays_ranked(job.rules, job.trigger, selectors, added)
+  stays_ranked(job.rules, job.trigger, conditions, added)
   prove every active: AnyModes {
     if is_reached(job, done + [added.rank], active.modes) {
-      is_settled(job, selectors + [added], active.modes)
+      is_settled(job, conditions + [added], active.modes)
     }
   } by {
     if is_on(added, active.modes) {
       added_is_right(job, done, added, common, active.modes)
     } else {
-      rest_is_settled(job, done, selectors, added.rank, common, active.modes)
+      rest_is_settled(job, done, conditions, added.rank, common, active.modes)
     }
 
-    added_settles(job, selectors, added, active.modes)
+    added_settles(job, conditions, added, active.modes)
   }
 
   prove not added.modes.is_empty()
@@ -496,23 +497,23 @@ proof fn finishes(
   id: VariableId,
   job: Job,
   done: [ModeSet],
-  selectors: [Selector],
+  conditions: [Condition],
 ) {
   require id < design.variables.size,
     job.rules == design.variables[id].rules,
     job.exclusive == design.exclusive
   require are_all_effects(design, id, job.trigger, job.effects)
   require is_job(job),
-    all_are_settled(job, done, selectors),
+    all_are_settled(job, done, conditions),
     every rule in job.rules { done.has(rule.modes) }
-  claim serves_all(design, id, job.trigger, selectors)
+  claim serves_all(design, id, job.trigger, conditions)
 
   prove every active: AnyModes {
     if active.modes.has(job.trigger) and are_compatible(active.modes, design.exclusive) {
-      is_served(design.variables, id, job.trigger, selectors, active.modes)
+      is_served(design.variables, id, job.trigger, conditions, active.modes)
     }
   } by {
     has_rule(job.rules, active.modes)
-    settled_anywhere(job, done, selectors, active.modes)
+    settled_anywhere(job, done, conditions, active.modes)
   }
 }

@@ -5,18 +5,18 @@ import ../../probes { cause_is_known, only_the_cause_matters, probe_between }
 import ../conditions { is_served, ranks_first }
 
 spec fn is_merged_in(
-  earlier: Selectors,
-  selectors: Selectors,
+  earlier: Merged,
+  merged: Merged,
   trigger: Size,
-  declared: [Selector],
+  declared: [Condition],
 ) -> Bool {
-  (every selector, _ in earlier { selectors.has(selector) })
-    and (every selector, triggers in selectors { is_selector(selector, triggers) })
-    and every selector: Selector {
+  (every condition, _ in earlier { merged.has(condition) })
+    and (every condition, triggers in merged { triggers_fit(condition, triggers) })
+    and every condition: Condition {
       every other: Size {
-        has_trigger(selectors, selector, other)
-          == (has_trigger(earlier, selector, other)
-            or (other == trigger and declared.has(selector)))
+        has_trigger(merged, condition, other)
+          == (has_trigger(earlier, condition, other)
+            or (other == trigger and declared.has(condition)))
       }
     }
 }
@@ -24,44 +24,44 @@ spec fn is_merged_in(
 proof fn becomes_right(
   design: Design,
   id: VariableId,
-  selectors: Selectors,
+  merged: Merged,
   trigger: Size,
-  declared: [Selector],
+  declared: [Condition],
 ) {
   require serves_all(design, id, trigger, declared)
-  require every selector: Selector {
-    has_trigger(selectors, selector, trigger) == declared.has(selector)
+  require every condition: Condition {
+    has_trigger(merged, condition, trigger) == declared.has(condition)
   }
 
-  claim is_right_for(design, id, selectors, trigger)
+  claim is_right_for(design, id, merged, trigger)
 
   prove every active: AnyModes {
     if active.modes.has(trigger) and are_compatible(active.modes, design.exclusive) {
-      is_right_in(design, id, selectors, trigger, active.modes)
+      is_right_in(design, id, merged, trigger, active.modes)
     }
   } by {
-    served_is_right(design, id, selectors, trigger, declared, active.modes)
+    served_is_right(design, id, merged, trigger, declared, active.modes)
   }
 }
 
 proof fn served_is_right(
   design: Design,
   id: VariableId,
-  selectors: Selectors,
+  merged: Merged,
   trigger: Size,
-  declared: [Selector],
+  declared: [Condition],
   active: [Size],
 ) {
   require is_served(design.variables, id, trigger, declared, active)
-  require every selector: Selector {
-    has_trigger(selectors, selector, trigger) == declared.has(selector)
+  require every condition: Condition {
+    has_trigger(merged, condition, trigger) == declared.has(condition)
   }
 
-  claim is_right_in(design, id, selectors, trigger, active)
+  claim is_right_in(design, id, merged, trigger, active)
 
-  prove every selector: Selector {
-    if wins_for_trigger(selectors, selector, trigger, active) {
-      declared.has(selector) and ranks_first(selector, declared, active)
+  prove every condition: Condition {
+    if wins_for_trigger(merged, condition, trigger, active) {
+      declared.has(condition) and ranks_first(condition, declared, active)
     }
   }
 }
@@ -69,34 +69,34 @@ proof fn served_is_right(
 proof fn stays_right(
   design: Design,
   id: VariableId,
-  earlier: Selectors,
-  selectors: Selectors,
+  earlier: Merged,
+  merged: Merged,
   trigger: Size,
 ) {
   require is_right_for(design, id, earlier, trigger)
-  require every selector: Selector {
-    has_trigger(selectors, selector, trigger) == has_trigger(earlier, selector, trigger)
+  require every condition: Condition {
+    has_trigger(merged, condition, trigger) == has_trigger(earlier, condition, trigger)
   }
 
-  claim is_right_for(design, id, selectors, trigger)
+  claim is_right_for(design, id, merged, trigger)
 
   prove every active: AnyModes {
     if active.modes.has(trigger) and are_compatible(active.modes, design.exclusive) {
-      is_right_in(design, id, selectors, trigger, active.modes)
+      is_right_in(design, id, merged, trigger, active.modes)
     }
   }
 }
 
 // A mode that's in none of a variable's causes never changes it.
-proof fn irrelevant_is_right(design: Design, id: VariableId, selectors: Selectors, trigger: Size) {
+proof fn irrelevant_is_right(design: Design, id: VariableId, merged: Merged, trigger: Size) {
   require design.has_every_cause(), id < design.variables.size
   require every cause in design.causes[id] { not cause.has(trigger) }
-  require every selector: Selector { not has_trigger(selectors, selector, trigger) }
-  claim is_right_for(design, id, selectors, trigger)
+  require every condition: Condition { not has_trigger(merged, condition, trigger) }
+  claim is_right_for(design, id, merged, trigger)
 
   prove every active: AnyModes {
     if active.modes.has(trigger) and are_compatible(active.modes, design.exclusive) {
-      is_right_in(design, id, selectors, trigger, active.modes)
+      is_right_in(design, id, merged, trigger, active.modes)
     }
   } by {
     (variables, exclusive, causes) = (design.variables, design.exclusive, design.causes[id])
@@ -110,45 +110,45 @@ proof fn irrelevant_is_right(design: Design, id: VariableId, selectors: Selector
 proof fn right_for_any_trigger(
   design: Design,
   id: VariableId,
-  selectors: Selectors,
+  merged: Merged,
   trigger: Size,
   active: [Size],
 ) {
-  require conditions_are_right(design, id, selectors),
+  require conditions_are_right(design, id, merged),
     are_compatible(active, design.exclusive),
     active.has(trigger)
-  claim is_right_in(design, id, selectors, trigger, active)
+  claim is_right_in(design, id, merged, trigger, active)
 }
 
 pub proof fn winning_condition_is_right(
   design: Design,
   id: VariableId,
-  selectors: Selectors,
-  selector: Selector,
+  merged: Merged,
+  condition: Condition,
   trigger: Size,
   active: [Size],
 ) {
-  require conditions_are_right(design, id, selectors),
+  require conditions_are_right(design, id, merged),
     are_compatible(active, design.exclusive),
     active.has(trigger)
-  require wins_for_trigger(selectors, selector, trigger, active)
-  claim definition(design.variables, id, selector.modes.members)
+  require wins_for_trigger(merged, condition, trigger, active)
+  claim definition(design.variables, id, condition.modes.members)
     == definition(design.variables, id, active)
 
-  right_for_any_trigger(design, id, selectors, trigger, active)
+  right_for_any_trigger(design, id, merged, trigger, active)
 }
 
 // If none of an element's own modes fires, they can be switched off one at a time with no change.
 pub proof fn inheriting_is_right(
   design: Design,
   id: VariableId,
-  selectors: Selectors,
+  merged: Merged,
   outer: [Size],
   own: [Size],
 ) {
-  require conditions_are_right(design, id, selectors), are_compatible(outer + own, design.exclusive)
+  require conditions_are_right(design, id, merged), are_compatible(outer + own, design.exclusive)
   require every trigger in own {
-    every selector: Selector { not fires(selectors, selector, trigger, outer + own) }
+    every condition: Condition { not fires(merged, condition, trigger, outer + own) }
   }
 
   decreases own.size
@@ -156,8 +156,8 @@ pub proof fn inheriting_is_right(
 
   if own.last() is some(trigger) {
     others = own[..own.size - 1]
-    inheriting_is_right(design, id, selectors, outer, others)
-    right_for_any_trigger(design, id, selectors, trigger, outer + own)
+    inheriting_is_right(design, id, merged, outer, others)
+    right_for_any_trigger(design, id, merged, trigger, outer + own)
     if (outer + others).has(trigger) {
       same_modes_agree(design.variables, id, outer + own, outer + others)
     } else {

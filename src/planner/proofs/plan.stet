@@ -17,7 +17,7 @@ spec fn is_planned(
 ) -> Bool {
   declaration.variable_id < plans.size
     and plans[declaration.variable_id].has(scope)
-    and definition(design.variables, declaration.variable_id, scope.selector.modes.members)
+    and definition(design.variables, declaration.variable_id, scope.condition.modes.members)
       == declaration.value
 }
 
@@ -50,7 +50,7 @@ spec fn is_in_block(blocks: [Block], id: Int, scope: Scope) -> Bool {
 spec fn is_weakest_first(blocks: [Block]) -> Bool {
   every second in 0..blocks.size {
     every first in 0..second {
-      blocks[first].scope.selector <= blocks[second].scope.selector
+      blocks[first].scope.condition <= blocks[second].scope.condition
     }
   }
 }
@@ -90,7 +90,7 @@ proof fn strongest_block_wins(
   decreases blocks.size
   claim if winning_block(blocks, matching, path, id) is some(winner) {
     blocks.has(winner) and sets(winner, matching, path, id) and every block in blocks {
-      if sets(block, matching, path, id) { block.scope.selector <= winner.scope.selector }
+      if sets(block, matching, path, id) { block.scope.condition <= winner.scope.condition }
     }
   } else {
     every block in blocks { not sets(block, matching, path, id) }
@@ -136,7 +136,7 @@ proof fn blocks_serve_element(
   strongest_block_wins(blocks, matching, path, id)
   if winning_block(blocks, matching, path, id) is some(winner) {
     prove declared_in(winner, id)
-      == definition(design.variables, id, winner.scope.selector.modes.members)
+      == definition(design.variables, id, winner.scope.condition.modes.members)
     prove plans[id].has(winner.scope)
     prove wins_on_element(winner.scope, plans[id], matching, path)
   }

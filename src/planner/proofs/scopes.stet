@@ -5,7 +5,7 @@ import ../merge {
 }
 
 spec fn needs_listed(scope: Scope, mode: Size) -> Bool {
-  scope.selector.modes.has(mode) and not scope.queried.has(mode)
+  scope.condition.modes.has(mode) and not scope.queried.has(mode)
 }
 
 spec fn is_on_root(scope: Scope, matching: [Size], listed: [Size]) -> Bool {
@@ -21,9 +21,9 @@ spec fn is_variant(scope: Scope, triggers: [Size]) -> Bool {
       or any trigger in triggers { scope.queried.has(trigger) })
 }
 
-spec fn are_variants(selectors: Selectors, scopes: [Scope]) -> Bool {
+spec fn are_variants(merged: Merged, scopes: [Scope]) -> Bool {
   every scope in scopes {
-    selectors.get(scope.selector) is some(triggers) and is_variant(scope, triggers)
+    merged.get(scope.condition) is some(triggers) and is_variant(scope, triggers)
   }
 }
 
@@ -72,9 +72,9 @@ proof fn choices_grow(
   }
 }
 
-spec fn has_root(scopes: [Scope], selector: Selector, queried: ModeSet, trigger: Size) -> Bool {
+spec fn has_root(scopes: [Scope], condition: Condition, queried: ModeSet, trigger: Size) -> Bool {
   any scope in scopes {
-    scope.selector == selector
+    scope.condition == condition
       and scope.triggers.is_empty()
       and scope.queried.has_just(queried.members + [trigger])
   }
@@ -82,11 +82,11 @@ spec fn has_root(scopes: [Scope], selector: Selector, queried: ModeSet, trigger:
 
 spec fn is_listed_variant(
   scope: Scope,
-  selector: Selector,
+  condition: Condition,
   triggers: [Size],
   queried: ModeSet,
 ) -> Bool {
-  scope.selector == selector and scope.queried == queried and every mode: Size {
+  scope.condition == condition and scope.queried == queried and every mode: Size {
     scope.triggers.has(mode) == (triggers.has(mode) and not queried.has(mode))
   }
 }
@@ -94,22 +94,22 @@ spec fn is_listed_variant(
 spec fn has_variants_under(
   design: Design,
   scopes: [Scope],
-  selector: Selector,
+  condition: Condition,
   triggers: [Size],
   queried: ModeSet,
 ) -> Bool {
   opaque
-  (any scope in scopes { is_listed_variant(scope, selector, triggers, queried) })
-    and ((any trigger in triggers { selector.modes.has(trigger) and not queried.has(trigger) })
+  (any scope in scopes { is_listed_variant(scope, condition, triggers, queried) })
+    and ((any trigger in triggers { condition.modes.has(trigger) and not queried.has(trigger) })
       or every trigger in triggers {
-        not design.queries.has(trigger) or has_root(scopes, selector, queried, trigger)
+        not design.queries.has(trigger) or has_root(scopes, condition, queried, trigger)
       })
 }
 
 // Whether there's a scope for each trigger that's listed, or for the base.
 spec fn has_listed(
   scopes: [Scope],
-  selector: Selector,
+  condition: Condition,
   triggers: [Size],
   matching: [Size],
   listed: [Size],
@@ -117,21 +117,21 @@ spec fn has_listed(
   (every trigger in triggers {
     if listed.has(trigger) {
       any scope in scopes {
-        scope.selector == selector
+        scope.condition == condition
           and has_modes_on(scope, matching, listed)
           and scope.triggers.has(trigger)
       }
     }
   })
-    and if selector.modes.is_empty() {
-      any scope in scopes { scope.selector == selector and scope.queried.is_empty() }
+    and if condition.modes.is_empty() {
+      any scope in scopes { scope.condition == condition and scope.queried.is_empty() }
     }
 }
 
 // Whether a scope matches the root element, if any trigger is on.
 spec fn reaches_root(
   scopes: [Scope],
-  selector: Selector,
+  condition: Condition,
   triggers: [Size],
   matching: [Size],
   listed: [Size],
@@ -139,7 +139,7 @@ spec fn reaches_root(
   every trigger in triggers {
     if matching.has(trigger) or listed.has(trigger) {
       any scope in scopes {
-        scope.selector == selector and is_on_root(scope, matching, listed)
+        scope.condition == condition and is_on_root(scope, matching, listed)
       }
     }
   }
@@ -147,28 +147,28 @@ spec fn reaches_root(
 
 spec fn has_variants_in(
   scopes: [Scope],
-  selector: Selector,
+  condition: Condition,
   triggers: [Size],
   matching: [Size],
   listed: [Size],
 ) -> Bool {
   opaque
-  has_listed(scopes, selector, triggers, matching, listed)
-    and reaches_root(scopes, selector, triggers, matching, listed)
+  has_listed(scopes, condition, triggers, matching, listed)
+    and reaches_root(scopes, condition, triggers, matching, listed)
 }
 
 spec fn has_variants(
   design: Design,
   scopes: [Scope],
-  selector: Selector,
+  condition: Condition,
   triggers: [Size],
 ) -> Bool {
   opaque
   every matching: AnyModes {
     every listed: AnyModes {
       if is_possible(design, matching.modes, listed.modes)
-          and is_on(selector, matching.modes + listed.modes) {
-        has_variants_in(scopes, selector, triggers, matching.modes, listed.modes)
+          and is_on(condition, matching.modes + listed.modes) {
+        has_variants_in(scopes, condition, triggers, matching.modes, listed.modes)
       }
     }
   }
@@ -177,32 +177,32 @@ spec fn has_variants(
 proof fn choice_covers(
   design: Design,
   scopes: [Scope],
-  selector: Selector,
+  condition: Condition,
   triggers: [Size],
   queried: ModeSet,
   matching: [Size],
   listed: [Size],
 ) {
-  require has_variants_under(design, scopes, selector, triggers, queried),
-    is_choice(design, queried, selector.modes.members, listed)
-  require is_possible(design, matching, listed), is_on(selector, matching + listed)
-  claim has_variants_in(scopes, selector, triggers, matching, listed)
+  require has_variants_under(design, scopes, condition, triggers, queried),
+    is_choice(design, queried, condition.modes.members, listed)
+  require is_possible(design, matching, listed), is_on(condition, matching + listed)
+  claim has_variants_in(scopes, condition, triggers, matching, listed)
 
   prove is_subset(queried.members, matching)
-  prove every mode in selector.modes.members { queried.has(mode) or listed.has(mode) }
-  prove if queried.members.first() is some(first) { selector.modes.has(first) }
+  prove every mode in condition.modes.members { queried.has(mode) or listed.has(mode) }
+  prove if queried.members.first() is some(first) { condition.modes.has(first) }
 
-  if scopes.first_where(scope => is_listed_variant(scope, selector, triggers, queried))
+  if scopes.first_where(scope => is_listed_variant(scope, condition, triggers, queried))
       is some(own) {
     if not triggers.any(trigger => listed.has(trigger)) {
       prove every trigger in triggers {
         if matching.has(trigger) {
           any scope in scopes {
-            scope.selector == selector and is_on_root(scope, matching, listed)
+            scope.condition == condition and is_on_root(scope, matching, listed)
           }
         }
       } by {
-        prove has_root(scopes, selector, queried, trigger)
+        prove has_root(scopes, condition, queried, trigger)
       }
     }
   }
@@ -210,30 +210,30 @@ proof fn choice_covers(
 
 proof fn choices_cover(
   design: Design,
-  selector: Selector,
+  condition: Condition,
   triggers: [Size],
   choices: [ModeSet],
   scopes: [Scope],
 ) {
-  require has_choices(design, choices, selector.modes.members)
+  require has_choices(design, choices, condition.modes.members)
   require every queried in choices {
-    has_variants_under(design, scopes, selector, triggers, queried)
+    has_variants_under(design, scopes, condition, triggers, queried)
   }
 
-  claim has_variants(design, scopes, selector, triggers)
+  claim has_variants(design, scopes, condition, triggers)
 
   prove every matching: AnyModes {
     every listed: AnyModes {
       if is_possible(design, matching.modes, listed.modes)
-          and is_on(selector, matching.modes + listed.modes) {
-        has_variants_in(scopes, selector, triggers, matching.modes, listed.modes)
+          and is_on(condition, matching.modes + listed.modes) {
+        has_variants_in(scopes, condition, triggers, matching.modes, listed.modes)
       }
     }
   } by {
     if choices.first_where(
-      queried => is_choice(design, queried, selector.modes.members, listed.modes)
+      queried => is_choice(design, queried, condition.modes.members, listed.modes)
     ) is some(chosen) {
-      choice_covers(design, scopes, selector, triggers, chosen, matching.modes, listed.modes)
+      choice_covers(design, scopes, condition, triggers, chosen, matching.modes, listed.modes)
     }
   }
 }
@@ -242,57 +242,52 @@ proof fn variants_stay(
   design: Design,
   earlier: [Scope],
   scopes: [Scope],
-  selector: Selector,
+  condition: Condition,
   triggers: [Size],
 ) {
-  require has_variants(design, earlier, selector, triggers),
+  require has_variants(design, earlier, condition, triggers),
     every scope in earlier { scopes.has(scope) }
-  claim has_variants(design, scopes, selector, triggers)
+  claim has_variants(design, scopes, condition, triggers)
 }
 
-spec fn has_triggers(
-  selectors: Selectors,
-  scopes: [Scope],
-  matching: [Size],
-  listed: [Size],
-) -> Bool {
-  every selector, triggers in selectors {
-    if is_on(selector, matching + listed) {
-      has_listed(scopes, selector, triggers, matching, listed)
+spec fn has_triggers(merged: Merged, scopes: [Scope], matching: [Size], listed: [Size]) -> Bool {
+  every condition, triggers in merged {
+    if is_on(condition, matching + listed) {
+      has_listed(scopes, condition, triggers, matching, listed)
     }
   }
 }
 
 spec fn wins_on_root(scope: Scope, scopes: [Scope], matching: [Size], listed: [Size]) -> Bool {
   scope.triggers.is_empty() and has_modes_on(scope, matching, listed) and every other in scopes {
-    if is_on_root(other, matching, listed) { other.selector <= scope.selector }
+    if is_on_root(other, matching, listed) { other.condition <= scope.condition }
   }
 }
 
 spec fn suffice_in(
   design: Design,
   id: VariableId,
-  selectors: Selectors,
+  merged: Merged,
   scopes: [Scope],
   matching: [Size],
   listed: [Size],
 ) -> Bool {
   opaque
-  has_triggers(selectors, scopes, matching, listed) and every scope in scopes {
+  has_triggers(merged, scopes, matching, listed) and every scope in scopes {
     if wins_on_root(scope, scopes, matching, listed) {
-      definition(design.variables, id, scope.selector.modes.members)
+      definition(design.variables, id, scope.condition.modes.members)
         == definition(design.variables, id, matching + listed)
     }
   }
 }
 
 // What still holds when needless scopes are left out.
-spec fn suffice(design: Design, id: VariableId, selectors: Selectors, scopes: [Scope]) -> Bool {
+spec fn suffice(design: Design, id: VariableId, merged: Merged, scopes: [Scope]) -> Bool {
   opaque
-  are_variants(selectors, scopes) and every matching: AnyModes {
+  are_variants(merged, scopes) and every matching: AnyModes {
     every listed: AnyModes {
       if is_possible(design, matching.modes, listed.modes) {
-        suffice_in(design, id, selectors, scopes, matching.modes, listed.modes)
+        suffice_in(design, id, merged, scopes, matching.modes, listed.modes)
       }
     }
   }
@@ -308,73 +303,68 @@ pub proof fn possible_is_declared(design: Design, matching: [Size], listed: [Siz
 proof fn root_is_right(
   design: Design,
   id: VariableId,
-  selectors: Selectors,
+  merged: Merged,
   scopes: [Scope],
   matching: [Size],
   listed: [Size],
   scope: Scope,
 ) {
-  require conditions_are_right(design, id, selectors), is_possible(design, matching, listed)
-  require every selector, triggers in selectors {
-    if is_on(selector, matching + listed) {
-      has_variants_in(scopes, selector, triggers, matching, listed)
+  require conditions_are_right(design, id, merged), is_possible(design, matching, listed)
+  require every condition, triggers in merged {
+    if is_on(condition, matching + listed) {
+      has_variants_in(scopes, condition, triggers, matching, listed)
     }
   }
 
-  require selectors.get(scope.selector) is some(triggers) and is_variant(scope, triggers)
+  require merged.get(scope.condition) is some(triggers) and is_variant(scope, triggers)
   require wins_on_root(scope, scopes, matching, listed)
-  claim definition(design.variables, id, scope.selector.modes.members)
+  claim definition(design.variables, id, scope.condition.modes.members)
     == definition(design.variables, id, matching + listed)
 
   active = matching + listed
-  prove every selector: Selector {
+  prove every condition: Condition {
     every trigger in active {
-      if fires(selectors, selector, trigger, active) { selector <= scope.selector }
+      if fires(merged, condition, trigger, active) { condition <= scope.condition }
     }
   } by {
-    prove reaches_root(scopes, selector, selectors.get(selector) else [], matching, listed)
+    prove reaches_root(scopes, condition, merged.get(condition) else [], matching, listed)
   }
 
-  if (selectors.get(scope.selector) else []).first_where(mode => scope.queried.has(mode))
+  if (merged.get(scope.condition) else []).first_where(mode => scope.queried.has(mode))
       is some(trigger) {
-    prove active.has(trigger) and is_on(scope.selector, active)
-    winning_condition_is_right(design, id, selectors, scope.selector, trigger, active)
+    prove active.has(trigger) and is_on(scope.condition, active)
+    winning_condition_is_right(design, id, merged, scope.condition, trigger, active)
   } else {
-    prove scope.selector.modes.is_empty() and scope.selector.rank.is_empty()
-    inheriting_is_right(design, id, selectors, [], active)
+    prove scope.condition.modes.is_empty() and scope.condition.rank.is_empty()
+    inheriting_is_right(design, id, merged, [], active)
   }
 }
 
-proof fn all_variants_suffice(
-  design: Design,
-  id: VariableId,
-  selectors: Selectors,
-  scopes: [Scope],
-) {
-  require conditions_are_right(design, id, selectors), are_variants(selectors, scopes)
-  require every selector, triggers in selectors { has_variants(design, scopes, selector, triggers) }
-  claim suffice(design, id, selectors, scopes)
+proof fn all_variants_suffice(design: Design, id: VariableId, merged: Merged, scopes: [Scope]) {
+  require conditions_are_right(design, id, merged), are_variants(merged, scopes)
+  require every condition, triggers in merged { has_variants(design, scopes, condition, triggers) }
+  claim suffice(design, id, merged, scopes)
 
   prove every matching: AnyModes {
     every listed: AnyModes {
       if is_possible(design, matching.modes, listed.modes) {
-        suffice_in(design, id, selectors, scopes, matching.modes, listed.modes)
+        suffice_in(design, id, merged, scopes, matching.modes, listed.modes)
       }
     }
   } by {
-    prove every selector, triggers in selectors {
-      if is_on(selector, matching.modes + listed.modes) {
-        has_variants_in(scopes, selector, triggers, matching.modes, listed.modes)
+    prove every condition, triggers in merged {
+      if is_on(condition, matching.modes + listed.modes) {
+        has_variants_in(scopes, condition, triggers, matching.modes, listed.modes)
       }
     }
 
     prove every scope in scopes {
       if wins_on_root(scope, scopes, matching.modes, listed.modes) {
-        definition(design.variables, id, scope.selector.modes.members)
+        definition(design.variables, id, scope.condition.modes.members)
           == definition(design.variables, id, matching.modes + listed.modes)
       }
     } by {
-      root_is_right(design, id, selectors, scopes, matching.modes, listed.modes, scope)
+      root_is_right(design, id, merged, scopes, matching.modes, listed.modes, scope)
     }
   }
 }
@@ -389,22 +379,22 @@ spec fn is_harmless(
 ) -> Bool {
   opaque
   not rival.triggers.is_empty()
-    or rival.selector >= scope.selector
-    or definition(design.variables, id, rival.selector.modes.members)
-      == definition(design.variables, id, scope.selector.modes.members)
+    or rival.condition >= scope.condition
+    or definition(design.variables, id, rival.condition.modes.members)
+      == definition(design.variables, id, scope.condition.modes.members)
     or not are_compatible(
-      scope.selector.modes.members + rival.selector.modes.members,
+      scope.condition.modes.members + rival.condition.modes.members,
       design.exclusive,
     )
     or any other in scopes {
-      other != scope and other.selector > rival.selector and follows_from(other, scope, rival)
+      other != scope and other.condition > rival.condition and follows_from(other, scope, rival)
     }
 }
 
 // Whether the first asks for nothing that the other two don't.
 spec fn follows_from(scope: Scope, one: Scope, other: Scope) -> Bool {
   (every mode in scope.queried.members { one.queried.has(mode) or other.queried.has(mode) })
-    and (every mode in scope.selector.modes.members {
+    and (every mode in scope.condition.modes.members {
       scope.queried.has(mode) or needs_listed(one, mode) or needs_listed(other, mode)
     })
     and (scope.triggers.is_empty() or any mode in scope.triggers.members {
@@ -421,7 +411,7 @@ proof fn takes_over(
   listed: [Size],
 ) {
   require every other in scopes { other == scope or fewer.has(other) }
-  require wins_on_root(rival, fewer, matching, listed), scope.selector > rival.selector
+  require wins_on_root(rival, fewer, matching, listed), scope.condition > rival.condition
   require scope.triggers.is_empty(), has_modes_on(scope, matching, listed)
   claim wins_on_root(scope, scopes, matching, listed)
 }
@@ -438,13 +428,13 @@ proof fn harmless_agrees(
   listed: [Size],
 ) {
   require every other in scopes { other == scope or fewer.has(other) }
-  require wins_on_root(rival, fewer, matching, listed), scope.selector > rival.selector
+  require wins_on_root(rival, fewer, matching, listed), scope.condition > rival.condition
   require has_modes_on(scope, matching, listed), are_compatible(matching + listed, design.exclusive)
   require is_harmless(design, id, scopes, scope, rival)
-  claim definition(design.variables, id, rival.selector.modes.members)
-    == definition(design.variables, id, scope.selector.modes.members)
+  claim definition(design.variables, id, rival.condition.modes.members)
+    == definition(design.variables, id, scope.condition.modes.members)
 
-  both = scope.selector.modes.members + rival.selector.modes.members
+  both = scope.condition.modes.members + rival.condition.modes.members
   mode_set.subset_is_compatible(both, matching + listed, design.exclusive)
   prove every other in scopes {
     if follows_from(other, scope, rival) { is_on_root(other, matching, listed) }
@@ -454,31 +444,31 @@ proof fn harmless_agrees(
 proof fn needless_can_go_in(
   design: Design,
   id: VariableId,
-  selectors: Selectors,
+  merged: Merged,
   scopes: [Scope],
   fewer: [Scope],
   scope: Scope,
   matching: [Size],
   listed: [Size],
 ) {
-  require are_variants(selectors, scopes), is_possible(design, matching, listed)
-  require suffice_in(design, id, selectors, scopes, matching, listed)
+  require are_variants(merged, scopes), is_possible(design, matching, listed)
+  require suffice_in(design, id, merged, scopes, matching, listed)
   require scope.triggers.is_empty(),
-    scope.selector.modes.members.size + scope.queried.members.size > 0
+    scope.condition.modes.members.size + scope.queried.members.size > 0
   require every rival in scopes { is_harmless(design, id, scopes, scope, rival) }
   require every other: Scope { fewer.has(other) == (scopes.has(other) and other != scope) }
-  claim suffice_in(design, id, selectors, fewer, matching, listed)
+  claim suffice_in(design, id, merged, fewer, matching, listed)
 
   possible_is_declared(design, matching, listed)
   prove every rival in fewer {
     if wins_on_root(rival, fewer, matching, listed) {
-      definition(design.variables, id, rival.selector.modes.members)
+      definition(design.variables, id, rival.condition.modes.members)
         == definition(design.variables, id, matching + listed)
     }
   } by {
     if scopes.has(scope)
         and has_modes_on(scope, matching, listed)
-        and scope.selector > rival.selector {
+        and scope.condition > rival.condition {
       takes_over(scopes, fewer, scope, rival, matching, listed)
       harmless_agrees(design, id, scopes, fewer, scope, rival, matching, listed)
     } else {
@@ -490,96 +480,96 @@ proof fn needless_can_go_in(
 proof fn needless_can_go(
   design: Design,
   id: VariableId,
-  selectors: Selectors,
+  merged: Merged,
   scopes: [Scope],
   fewer: [Scope],
   scope: Scope,
 ) {
-  require suffice(design, id, selectors, scopes)
+  require suffice(design, id, merged, scopes)
   require scope.triggers.is_empty(),
-    scope.selector.modes.members.size + scope.queried.members.size > 0
+    scope.condition.modes.members.size + scope.queried.members.size > 0
   require every rival in scopes { is_harmless(design, id, scopes, scope, rival) }
   require every other: Scope { fewer.has(other) == (scopes.has(other) and other != scope) }
-  claim suffice(design, id, selectors, fewer)
+  claim suffice(design, id, merged, fewer)
 
   prove every matching: AnyModes {
     every listed: AnyModes {
       if is_possible(design, matching.modes, listed.modes) {
-        suffice_in(design, id, selectors, fewer, matching.modes, listed.modes)
+        suffice_in(design, id, merged, fewer, matching.modes, listed.modes)
       }
     }
   } by {
-    needless_can_go_in(design, id, selectors, scopes, fewer, scope, matching.modes, listed.modes)
+    needless_can_go_in(design, id, merged, scopes, fewer, scope, matching.modes, listed.modes)
   }
 }
 
 proof fn firing_has_scope(
   design: Design,
-  selectors: Selectors,
+  merged: Merged,
   scopes: [Scope],
   matching: [Size],
   path: [List<Size>],
-  selector: Selector,
+  condition: Condition,
   trigger: Size,
 ) {
-  require are_variants(selectors, scopes), has_triggers(selectors, scopes, matching, modes_on(path))
+  require are_variants(merged, scopes), has_triggers(merged, scopes, matching, modes_on(path))
   require is_possible(design, matching, modes_on(path))
   require path.size > 0, path[path.size - 1].has(trigger)
-  require fires(selectors, selector, trigger, matching + modes_on(path))
+  require fires(merged, condition, trigger, matching + modes_on(path))
   claim any scope in scopes {
-    scope.selector == selector and matches(scope, matching, path)
+    scope.condition == condition and matches(scope, matching, path)
   }
 }
 
 proof fn scope_fires(
-  selectors: Selectors,
+  merged: Merged,
   scopes: [Scope],
   matching: [Size],
   path: [List<Size>],
   scope: Scope,
   trigger: Size,
 ) {
-  require are_variants(selectors, scopes),
+  require are_variants(merged, scopes),
     scopes.has(scope),
     has_modes_on(scope, matching, modes_on(path))
   require path.size > 0, path[path.size - 1].has(trigger), scope.triggers.has(trigger)
-  claim fires(selectors, scope.selector, trigger, matching + modes_on(path))
+  claim fires(merged, scope.condition, trigger, matching + modes_on(path))
   claim (matching + modes_on(path)).has(trigger)
 }
 
 proof fn scopes_serve_element(
   design: Design,
   id: VariableId,
-  selectors: Selectors,
+  merged: Merged,
   scopes: [Scope],
   matching: [Size],
   path: [List<Size>],
 ) {
-  require conditions_are_right(design, id, selectors), are_variants(selectors, scopes)
-  require suffice_in(design, id, selectors, scopes, matching, modes_on(path))
+  require conditions_are_right(design, id, merged), are_variants(merged, scopes)
+  require suffice_in(design, id, merged, scopes, matching, modes_on(path))
   require path.size > 0, is_possible(design, matching, modes_on(path))
   claim is_right_on(design, id, scopes, matching, path)
 
   (outer, own) = (matching + modes_on(path[..path.size - 1]), path[path.size - 1])
   active = matching + modes_on(path)
   possible_is_declared(design, matching, modes_on(path))
-  prove every selector, triggers in selectors { is_selector(selector, triggers) }
+  prove every condition, triggers in merged { triggers_fit(condition, triggers) }
   prove every scope in scopes {
     if wins_on_element(scope, scopes, matching, path) {
-      definition(design.variables, id, scope.selector.modes.members)
+      definition(design.variables, id, scope.condition.modes.members)
         == definition(design.variables, id, active)
     }
   } by {
     if scope.triggers.members.first_where(mode => own.has(mode)) is some(trigger) {
-      prove every selector: Selector {
-        if fires(selectors, selector, trigger, active) { selector <= scope.selector }
+      prove every condition: Condition {
+        if fires(merged, condition, trigger, active) { condition <= scope.condition }
       } by {
-        firing_has_scope(design, selectors, scopes, matching, path, selector, trigger)
+        firing_has_scope(design, merged, scopes, matching, path, condition, trigger)
       }
 
-      scope_fires(selectors, scopes, matching, path, scope, trigger)
-      prove wins_for_trigger(selectors, scope.selector, trigger, active)
-      winning_condition_is_right(design, id, selectors, scope.selector, trigger, active)
+      scope_fires(merged, scopes, matching, path, scope, trigger)
+      prove wins_for_trigger(merged, scope.condition, trigger, active)
+      winning_condition_is_right(design, id, merged, scope.condition, trigger, active)
     } else {
       prove path.size == 1 and modes_on(path) == own
       prove every other in scopes {
@@ -592,29 +582,29 @@ proof fn scopes_serve_element(
 
   if not scopes.any(scope => matches(scope, matching, path)) {
     prove any scope in scopes {
-      scope.selector.modes.is_empty() and scope.queried.is_empty() and scope.triggers.is_empty()
+      scope.condition.modes.is_empty() and scope.queried.is_empty() and scope.triggers.is_empty()
     }
 
     prove path.size > 1
     prove every trigger in own {
-      every selector: Selector { not fires(selectors, selector, trigger, active) }
+      every condition: Condition { not fires(merged, condition, trigger, active) }
     } by {
-      if fires(selectors, selector, trigger, active) {
-        firing_has_scope(design, selectors, scopes, matching, path, selector, trigger)
+      if fires(merged, condition, trigger, active) {
+        firing_has_scope(design, merged, scopes, matching, path, condition, trigger)
       }
     }
 
-    inheriting_is_right(design, id, selectors, outer, own)
+    inheriting_is_right(design, id, merged, outer, own)
   }
 }
 
 proof fn sufficient_scopes_are_right(
   design: Design,
   id: VariableId,
-  selectors: Selectors,
+  merged: Merged,
   scopes: [Scope],
 ) {
-  require conditions_are_right(design, id, selectors), suffice(design, id, selectors, scopes)
+  require conditions_are_right(design, id, merged), suffice(design, id, merged, scopes)
   claim scopes_are_right(design, id, scopes)
 
   prove every page: AnyPage {
@@ -622,7 +612,7 @@ proof fn sufficient_scopes_are_right(
       is_right_on(design, id, scopes, page.matching, page.path)
     }
   } by {
-    scopes_serve_element(design, id, selectors, scopes, page.matching, page.path)
+    scopes_serve_element(design, id, merged, scopes, page.matching, page.path)
   }
 }
 
