@@ -61,6 +61,9 @@ pub spec fn serves_all(
   }
 }
 
+// What stays the same while one variable is planned for one trigger.
+type Job { variable: read LoadedVariable, exclusive: [ModeSet], trigger: Size, effects: [ModeSet] }
+
 // Goes through the variable's rules from the weakest up, and gives one condition to each that would
 // be wrong somewhere so far. That can't affect where a weaker rule wins, since it asks for all of
 // its own rule's modes. So a trigger needs at most one condition for each rule and each anchor.
@@ -69,18 +72,17 @@ pub fn conditions_for(design: Design, id: VariableId, trigger: Size) -> List<Con
   claim every condition in result { not condition.modes.is_empty() }
   claim serves_all(design, id, trigger, result)
 
-  variable = design.variables[id]
   effects = effects_of(design, id, trigger)
-  spec job = Job { rules: variable.rules, exclusive: design.exclusive, trigger, effects }
-  ranks = variable.rules.map(rule => rule.modes).sorted()
-  var conditions = own_conditions(variable, design.exclusive, trigger, effects)
+  job = Job { variable: design.variables[id], exclusive: design.exclusive, trigger, effects }
+  ranks = job.variable.rules.map(rule => rule.modes).sorted()
+  var conditions = job.own_conditions()
   proof starts(job, conditions)
   for at, rank in ranks {
     invariant is_on_track(job, ranks[..at], conditions)
 
     spec earlier = conditions
     proof comes_next(job, ranks, at)
-    if where_wrong(variable, design.exclusive, trigger, rank, effects, conditions) is some(common) {
+    if job.where_wrong(rank, conditions) is some(common) {
       // Without the trigger, the others that need this rule in these modes can share the block.
       modes = if rank.has(trigger) { copy common } else { common.without(trigger) }
       conditions.push(Condition { rank, modes })
@@ -101,28 +103,22 @@ fn is_own(modes: ModeSet, trigger: Size) -> Bool { modes.members.all(mode => mod
 
 // Covers the effects in which the variable has the trigger's own definition. Those that have the
 // same anchor share a condition, and one for a later anchor can't make an earlier one needless.
-fn own_conditions(
-  variable: LoadedVariable,
-  exclusive: [ModeSet],
-  trigger: Size,
-  effects: [ModeSet],
-) -> List<Condition> {
-  proved require every effect in effects { effect.has(trigger) }
-  claim are_own_conditions(variable.rules, trigger, effects, result)
+fn Job.own_conditions(self) -> List<Condition> {
+  proved require every effect in @effects { effect.has(@trigger) }
+  claim are_own_conditions(@variable.rules, @trigger, @effects, result)
 
-  own = effects
-    .filter(effect => is_own(variable.rule_in(effect).modes, trigger))
-    .sorted_by(effect => anchor(effect, trigger, exclusive))
+  own = @effects
+    .filter(effect => is_own(@variable.rule_in(effect).modes, @trigger))
+    .sorted_by(effect => @anchor(effect))
   var chosen = List<ModeSet>()
   for at, effect in own {
-    invariant every modes in chosen { has_own_rule(variable.rules, trigger, modes.members) }
+    invariant every modes in chosen { has_own_rule(@variable.rules, @trigger, modes.members) }
 
-    prove has_own_rule(variable.rules, trigger, effect.members)
+    prove has_own_rule(@variable.rules, @trigger, effect.members)
     if effect.has_any_of(chosen) { continue }
-    if chosen.last() is some(last)
-        and anchor(last, trigger, exclusive) == anchor(effect, trigger, exclusive) {
+    if chosen.last() is some(last) and @anchor(last) == @anchor(effect) {
       common = last.intersection(effect)
-      proof rule_survives(variable.rules, effect.members, common.members)
+      proof rule_survives(@variable.rules, effect.members, common.members)
       spec earlier = chosen
       chosen[chosen.size - 1] = common
       prove every done in own[..at] { includes_any(done.members, chosen) } by {
@@ -144,9 +140,9 @@ fn own_conditions(
 // The modes that an effect's condition has to keep. Without the latest of the others, the variable
 // could be in the trigger's own block, though the trigger doesn't change it alone. Without an
 // exclusive one, it could conflict with a mode that the effect never meets.
-fn anchor(effect: ModeSet, trigger: Size, exclusive: [ModeSet]) -> (ModeSet, List<Size>) {
-  grouped = effect.members.filter(mode => exclusive.any(group => group.has(mode)))
-  (ModeSet.of(grouped), effect.without(trigger).members.first_items(1))
+fn Job.anchor(self, effect: ModeSet) -> (ModeSet, List<Size>) {
+  grouped = effect.members.filter(mode => @exclusive.any(group => group.has(mode)))
+  (ModeSet.of(grouped), effect.without(@trigger).members.first_items(1))
 }
 
 // Returns the modes that are common to all the combinations in which the rule of this rank wins and
@@ -154,78 +150,67 @@ fn anchor(effect: ModeSet, trigger: Size, exclusive: [ModeSet]) -> (ModeSet, Lis
 //
 // Only a few have to be tried, since any other includes one of these that's wrong in the same way:
 // an effect, or the rule's modes with those of a condition that could hide it.
-fn where_wrong(
-  variable: LoadedVariable,
-  exclusive: [ModeSet],
-  trigger: Size,
-  rank: ModeSet,
-  effects: [ModeSet],
-  conditions: [Condition],
-) -> ModeSet? {
-  spec job = Job { rules: variable.rules, exclusive, trigger, effects }
+fn Job.where_wrong(self, rank: ModeSet, conditions: [Condition]) -> ModeSet? {
+  proved require are_ranked(@variable.rules, @trigger, conditions),
+    every effect in @effects { effect.has(@trigger) }
+  claim is_searched(self, conditions, rank, result)
 
-  proved require are_ranked(job.rules, trigger, conditions),
-    every effect in effects { effect.has(trigger) }
-  claim is_searched(job, conditions, rank, result)
-
-  fewest = rank.plus(trigger)
-  if is_own(rank, trigger) { return none }
-  if not fewest.is_declared(exclusive) or variable.rule_in(fewest).modes != rank {
-    proof never_wins(job, rank, fewest.members)
+  fewest = rank.plus(@trigger)
+  if is_own(rank, @trigger) { return none }
+  if not fewest.is_declared(@exclusive) or @variable.rule_in(fewest).modes != rank {
+    proof never_wins(self, rank, fewest.members)
     return none
   }
 
   var common: ModeSet? = none
-  for at, effect in effects {
-    invariant are_effects_tried(job, conditions, rank, common, effects[..at])
+  for at, effect in @effects {
+    invariant are_effects_tried(self, conditions, rank, common, @effects[..at])
 
-    if effect.has_all(rank) {
-      narrow(edit common, variable, exclusive, conditions, rank, effect, proof_only(job))
-    }
+    if effect.has_all(rank) { @narrow(edit common, rank, conditions, effect) }
   }
 
   for at, condition in conditions {
-    invariant can_be_declared(job, rank, common)
-    invariant are_effects_tried(job, conditions, rank, common, effects)
-    invariant every done in conditions[..at] { is_rival_tried(job, conditions, rank, common, done) }
+    invariant can_be_declared(self, rank, common)
+    invariant are_effects_tried(self, conditions, rank, common, @effects)
+    invariant every done in conditions[..at] {
+      is_rival_tried(self, conditions, rank, common, done)
+    }
 
     if common == fewest { return common }
     active = fewest.union(condition.modes)
-    narrow(edit common, variable, exclusive, conditions, rank, active, proof_only(job))
-    proof rival_is_tried(job, conditions, rank, common, condition, active)
+    @narrow(edit common, rank, conditions, active)
+    proof rival_is_tried(self, conditions, rank, common, condition, active)
   }
 
   common
 }
 
 // Keeps just the active ones of the common modes, if the rule of this rank is missed there.
-fn narrow(
+fn Job.narrow(
+  self,
   edit common: ModeSet?,
-  variable: LoadedVariable,
-  exclusive: [ModeSet],
-  conditions: [Condition],
   rank: ModeSet,
+  conditions: [Condition],
   active: ModeSet,
-  job: ProofOnly<Job>,
 ) {
-  proved require job.rules == variable.rules, job.exclusive == exclusive
-  proved require are_ranked(job.rules, job.trigger, conditions), can_be_declared(job, rank, common)
-  proved require active.has(job.trigger)
-  claim can_be_declared(job, rank, common)
+  proved require are_ranked(@variable.rules, @trigger, conditions),
+    can_be_declared(self, rank, common)
+  proved require active.has(@trigger)
+  claim can_be_declared(self, rank, common)
   claim if old common is some(earlier) { is_within(common, earlier.members) }
-  claim is_tried(job, conditions, rank, common, active.members)
+  claim is_tried(self, conditions, rank, common, active.members)
 
   if common is some(modes) and active.has_all(modes) { return }
-  if not active.is_declared(exclusive) { return }
-  rule = variable.rule_in(active)
+  if not active.is_declared(@exclusive) { return }
+  rule = @variable.rule_in(active)
   if rule.modes != rank { return }
   if conditions.last_where(condition => active.has_all(condition.modes)) is some(winner)
-      and variable.rule_in(winner.modes).value == rule.value {
-    proof last_ranks_first(job.rules, job.trigger, conditions, active)
+      and @variable.rule_in(winner.modes).value == rule.value {
+    proof last_ranks_first(@variable.rules, @trigger, conditions, active)
     return
   }
 
   fewer = if common is some(modes) { modes.intersection(active) } else { copy active }
-  proof rule_survives(variable.rules, active.members, fewer.members)
+  proof rule_survives(@variable.rules, active.members, fewer.members)
   common = fewer
 }

@@ -4,9 +4,6 @@ import ../../causes { has_value, rule_survives, some_rule_is_strongest }
 import ../../meaning { strongest }
 import ../../resolve { Rule, Value }
 
-// What stays the same while one variable is planned for one trigger.
-spec data Job { rules: List<Rule>, exclusive: List<ModeSet>, trigger: Size, effects: List<ModeSet> }
-
 spec fn value_in(rules: [Rule], active: [Size]) -> Value? { strongest(rules, active)?.value }
 
 spec fn rank_in(rules: [Rule], active: [Size]) -> ModeSet? { strongest(rules, active)?.modes }
@@ -51,7 +48,7 @@ spec fn first_is_right(rules: [Rule], conditions: [Condition], active: [Size]) -
 
 spec fn is_settled(job: Job, conditions: [Condition], active: [Size]) -> Bool {
   opaque
-  first_is_right(job.rules, conditions, active)
+  first_is_right(job.variable.rules, conditions, active)
     and (any_is_on(conditions, active) or not includes_any(active, job.effects))
 }
 
@@ -59,7 +56,7 @@ spec fn is_settled(job: Job, conditions: [Condition], active: [Size]) -> Bool {
 spec fn is_reached(job: Job, done: [ModeSet], active: [Size]) -> Bool {
   active.has(job.trigger)
     and are_compatible(active, job.exclusive)
-    and rank_in(job.rules, active) is some(rank)
+    and rank_in(job.variable.rules, active) is some(rank)
     and (is_own(rank, job.trigger) or done.has(rank))
 }
 
@@ -71,13 +68,13 @@ spec fn all_are_settled(job: Job, done: [ModeSet], conditions: [Condition]) -> B
 }
 
 spec fn is_job(job: Job) -> Bool {
-  (any rule in job.rules { rule.modes.is_empty() })
+  (any rule in job.variable.rules { rule.modes.is_empty() })
     and every effect in job.effects { effect.has(job.trigger) }
 }
 
 spec fn is_on_track(job: Job, done: [ModeSet], conditions: [Condition]) -> Bool {
   is_job(job)
-    and are_ranked(job.rules, job.trigger, conditions)
+    and are_ranked(job.variable.rules, job.trigger, conditions)
     and (every condition in conditions {
       not condition.modes.is_empty() and (condition.rank.is_empty() or done.has(condition.rank))
     })
@@ -86,11 +83,13 @@ spec fn is_on_track(job: Job, done: [ModeSet], conditions: [Condition]) -> Bool 
 
 spec fn is_next(job: Job, done: [ModeSet], rank: ModeSet) -> Bool {
   (every weaker in done { weaker <= rank })
-    and every rule in job.rules { rule.modes >= rank or done.has(rule.modes) }
+    and every rule in job.variable.rules { rule.modes >= rank or done.has(rule.modes) }
 }
 
 proof fn comes_next(job: Job, ranks: [ModeSet], at: Size) {
-  require at < ranks.size, ranks.is_sorted(), every rule in job.rules { ranks.has(rule.modes) }
+  require at < ranks.size,
+    ranks.is_sorted(),
+    every rule in job.variable.rules { ranks.has(rule.modes) }
   claim is_next(job, ranks[..at], ranks[at])
 
   prove every later in at..ranks.size { ranks[later] >= ranks[at] }
@@ -114,28 +113,32 @@ proof fn has_rule(rules: [Rule], active: [Size]) {
 }
 
 proof fn starts_in(job: Job, conditions: [Condition], active: [Size]) {
-  require are_own_conditions(job.rules, job.trigger, job.effects, conditions), is_job(job)
-  require has_own_rule(job.rules, job.trigger, active)
+  require are_own_conditions(job.variable.rules, job.trigger, job.effects, conditions), is_job(job)
+  require has_own_rule(job.variable.rules, job.trigger, active)
   claim is_settled(job, conditions, active)
 
   prove every condition in conditions {
     if is_on(condition, active) {
-      value_in(job.rules, condition.modes.members) == value_in(job.rules, active)
+      value_in(job.variable.rules, condition.modes.members) == value_in(job.variable.rules, active)
     }
   } by {
-    rule_survives(job.rules, active, condition.modes.members)
+    rule_survives(job.variable.rules, active, condition.modes.members)
   }
 }
 
 proof fn starts(job: Job, conditions: [Condition]) {
-  require are_own_conditions(job.rules, job.trigger, job.effects, conditions), is_job(job)
+  require are_own_conditions(job.variable.rules, job.trigger, job.effects, conditions), is_job(job)
   claim is_on_track(job, [], conditions)
 
   prove every condition in conditions {
-    value_in(job.rules, condition.modes.members)
-      == value_in(job.rules, condition.rank.members + [job.trigger])
+    value_in(job.variable.rules, condition.modes.members)
+      == value_in(job.variable.rules, condition.rank.members + [job.trigger])
   } by {
-    rule_survives(job.rules, condition.modes.members, condition.rank.members + [job.trigger])
+    rule_survives(
+      job.variable.rules,
+      condition.modes.members,
+      condition.rank.members + [job.trigger],
+    )
   }
 
   prove every active: AnyModes {
@@ -153,15 +156,16 @@ spec fn can_be_declared(job: Job, rank: ModeSet, common: ModeSet?) -> Bool {
   if common is some(modes) {
     modes.has(job.trigger)
       and is_subset(rank.members, modes.members)
-      and rank_in(job.rules, modes.members) == rank
+      and rank_in(job.variable.rules, modes.members) == rank
   }
 }
 
 spec fn is_missed(job: Job, conditions: [Condition], rank: ModeSet, active: [Size]) -> Bool {
   opaque
   are_compatible(active, job.exclusive)
-    and rank_in(job.rules, active) == rank
-    and not (any_is_on(conditions, active) and first_is_right(job.rules, conditions, active))
+    and rank_in(job.variable.rules, active) == rank
+    and not (any_is_on(conditions, active)
+      and first_is_right(job.variable.rules, conditions, active))
 }
 
 spec fn is_tried(
@@ -224,7 +228,7 @@ spec fn is_never_reached(job: Job, rank: ModeSet) -> Bool {
   opaque
   every active: AnyModes {
     if active.modes.has(job.trigger) and are_compatible(active.modes, job.exclusive) {
-      rank_in(job.rules, active.modes) != rank
+      rank_in(job.variable.rules, active.modes) != rank
     }
   }
 }
@@ -241,15 +245,17 @@ spec fn is_searched(job: Job, conditions: [Condition], rank: ModeSet, common: Mo
 // A rule that wins anywhere with the trigger does so where just its own modes are on too.
 proof fn never_wins(job: Job, rank: ModeSet, fewest: [Size]) {
   require every mode: Size { fewest.has(mode) == (rank.has(mode) or mode == job.trigger) }
-  require not are_compatible(fewest, job.exclusive) or rank_in(job.rules, fewest) != rank
+  require not are_compatible(fewest, job.exclusive) or rank_in(job.variable.rules, fewest) != rank
   claim is_never_reached(job, rank)
 
   prove every active: AnyModes {
     if active.modes.has(job.trigger) and are_compatible(active.modes, job.exclusive) {
-      rank_in(job.rules, active.modes) != rank
+      rank_in(job.variable.rules, active.modes) != rank
     }
   } by {
-    if rank_in(job.rules, active.modes) == rank { rule_survives(job.rules, active.modes, fewest) }
+    if rank_in(job.variable.rules, active.modes) == rank {
+      rule_survives(job.variable.rules, active.modes, fewest)
+    }
   }
 }
 
@@ -271,7 +277,7 @@ proof fn last_ranks_first(rules: [Rule], trigger: Size, conditions: [Condition],
 spec fn is_left_out(job: Job, rank: ModeSet, common: ModeSet?, active: [Size]) -> Bool {
   active.has(job.trigger)
     and are_compatible(active, job.exclusive)
-    and rank_in(job.rules, active) == rank
+    and rank_in(job.variable.rules, active) == rank
     and is_subset(rank.members, active)
     and not is_within(common, active)
 }
@@ -286,11 +292,11 @@ proof fn part_is_right(
 ) {
   require is_left_out(job, rank, common, active), is_tried(job, conditions, rank, common, fewer)
   require is_subset(rank.members, fewer), is_subset(fewer, active)
-  claim any_is_on(conditions, fewer) and first_is_right(job.rules, conditions, fewer)
-  claim value_in(job.rules, fewer) == value_in(job.rules, active)
+  claim any_is_on(conditions, fewer) and first_is_right(job.variable.rules, conditions, fewer)
+  claim value_in(job.variable.rules, fewer) == value_in(job.variable.rules, active)
 
   mode_set.subset_is_compatible(fewer, active, job.exclusive)
-  rule_survives(job.rules, active, fewer)
+  rule_survives(job.variable.rules, active, fewer)
   prove not is_within(common, fewer)
 }
 
@@ -306,12 +312,12 @@ proof fn no_rival_hides_rule(
   require is_left_out(job, rank, common, active),
     is_rival_tried(job, conditions, rank, common, winner)
   require conditions.has(winner), ranks_first(winner, conditions, active)
-  claim value_in(job.rules, winner.modes.members) == value_in(job.rules, active)
+  claim value_in(job.variable.rules, winner.modes.members) == value_in(job.variable.rules, active)
 
   prove every both: ModeSet {
     if joins(both, rank, job.trigger, winner)
         and is_tried(job, conditions, rank, common, both.members) {
-      value_in(job.rules, winner.modes.members) == value_in(job.rules, active)
+      value_in(job.variable.rules, winner.modes.members) == value_in(job.variable.rules, active)
     }
   } by {
     prove is_subset(rank.members, both.members)
@@ -346,10 +352,10 @@ proof fn effect_is_covered(
   if is_subset(rank.members, effect.members) {
     part_is_right(job, conditions, rank, common, active, effect.members)
   } else {
-    has_rule(job.rules, active)
-    has_rule(job.rules, effect.members)
+    has_rule(job.variable.rules, active)
+    has_rule(job.variable.rules, effect.members)
     mode_set.subset_is_compatible(effect.members, active, job.exclusive)
-    prove rank_in(job.rules, effect.members) is some(weaker) and weaker < rank
+    prove rank_in(job.variable.rules, effect.members) is some(weaker) and weaker < rank
     settled_anywhere(job, done, conditions, effect.members)
     prove includes_any(effect.members, job.effects)
   }
@@ -378,7 +384,7 @@ proof fn rest_is_settled(
   prove is_left_out(job, rank, common, active) and not is_own(rank, job.trigger)
   prove every winner in conditions {
     if ranks_first(winner, conditions, active) {
-      value_in(job.rules, winner.modes.members) == value_in(job.rules, active)
+      value_in(job.variable.rules, winner.modes.members) == value_in(job.variable.rules, active)
     }
   } by {
     no_rival_hides_rule(job, conditions, rank, common, active, winner)
@@ -423,20 +429,22 @@ proof fn added_is_right(
 ) {
   require is_job(job), asks_for(job, added, common), is_next(job, done, added.rank)
   require is_reached(job, done + [added.rank], active), is_subset(common.members, active)
-  claim value_in(job.rules, active) == value_in(job.rules, added.rank.members + [job.trigger])
+  claim value_in(job.variable.rules, active)
+    == value_in(job.variable.rules, added.rank.members + [job.trigger])
 
-  has_rule(job.rules, active)
-  has_rule(job.rules, common.members)
-  prove rank_in(job.rules, active) is some(rank) and rank >= added.rank
-  prove rank_in(job.rules, active) is some(rank) and rank <= added.rank
-  rule_survives(job.rules, active, added.rank.members + [job.trigger])
+  has_rule(job.variable.rules, active)
+  has_rule(job.variable.rules, common.members)
+  prove rank_in(job.variable.rules, active) is some(rank) and rank >= added.rank
+  prove rank_in(job.variable.rules, active) is some(rank) and rank <= added.rank
+  rule_survives(job.variable.rules, active, added.rank.members + [job.trigger])
 }
 
 proof fn added_settles(job: Job, conditions: [Condition], added: Condition, active: [Size]) {
-  require are_ranked(job.rules, job.trigger, conditions + [added])
+  require are_ranked(job.variable.rules, job.trigger, conditions + [added])
   require every condition in conditions { condition.rank <= added.rank }
   require if is_on(added, active) {
-    value_in(job.rules, active) == value_in(job.rules, added.rank.members + [job.trigger])
+    value_in(job.variable.rules, active)
+      == value_in(job.variable.rules, added.rank.members + [job.trigger])
   } else {
     is_settled(job, conditions, active)
   }
@@ -473,8 +481,8 @@ proof fn declares(
   require is_searched(job, conditions, added.rank, common), asks_for(job, added, common)
   claim is_on_track(job, done + [added.rank], conditions + [added])
 
-  rule_survives(job.rules, common.members, added.rank.members + [job.trigger])
-  stays_ranked(job.rules, job.trigger, conditions, added)
+  rule_survives(job.variable.rules, common.members, added.rank.members + [job.trigger])
+  stays_ranked(job.variable.rules, job.trigger, conditions, added)
   prove every active: AnyModes {
     if is_reached(job, done + [added.rank], active.modes) {
       is_settled(job, conditions + [added], active.modes)
@@ -500,12 +508,12 @@ proof fn finishes(
   conditions: [Condition],
 ) {
   require id < design.variables.size,
-    job.rules == design.variables[id].rules,
+    job.variable.rules == design.variables[id].rules,
     job.exclusive == design.exclusive
   require are_all_effects(design, id, job.trigger, job.effects)
   require is_job(job),
     all_are_settled(job, done, conditions),
-    every rule in job.rules { done.has(rule.modes) }
+    every rule in job.variable.rules { done.has(rule.modes) }
   claim serves_all(design, id, job.trigger, conditions)
 
   prove every active: AnyModes {
@@ -513,7 +521,7 @@ proof fn finishes(
       is_served(design.variables, id, job.trigger, conditions, active.modes)
     }
   } by {
-    has_rule(job.rules, active.modes)
+    has_rule(job.variable.rules, active.modes)
     settled_anywhere(job, done, conditions, active.modes)
   }
 }
