@@ -14,11 +14,11 @@ import ./src/mode_set { ModeSet, are_compatible }
 import ./src/planner/plan
 import ./src/problem
 import ./src/resolve
-import ./src/syntax
+import ./src/syntax/values
 import ./src/zeros
 
 // The cases are `color` and `size`.
-pub type Kind = syntax.Kind
+pub type Kind = values.Kind
 
 // Why a theme or a lookup was refused. It prints as a message for the designer.
 pub type Problem = problem.Problem

@@ -3,7 +3,8 @@ import ./design { Design }
 import ./mode_set { ModeSet }
 import ./planner/plan { Block, is_writable }
 import ./planner/scopes { Scope }
-import ./syntax { is_inert, is_word }
+import ./syntax/names { is_word }
+import ./syntax/safety { is_inert }
 
 pub fn write(design: Design, blocks: [Block]) -> Text {
   proved require every block in blocks { is_writable(block) }

@@ -7,17 +7,18 @@ import ./entries {
   Entry, base_entries, combined_entries, entries_of, is_read_as, mode_entries, none_is_lost,
   none_is_made_up, override_entries, positions,
 }
-import ./formula { Formula }
 import ./meaning { definition, intended, targets_of }
 import ./mode_set { ModeSet, are_compatible, subset_is_compatible }
 import ./problem { Place, Problem }
-import ./query
 import ./repeats { mean_the_same, without_repeats }
 import ./resolve {
   Cycle, LoadedVariable, Rule, Value, VariableId, are_complete, follow_aliases, is_circle,
   is_whole_chain, is_written_as, kinds_agree, resolve,
 }
-import ./syntax
+import ./syntax/formula { Formula }
+import ./syntax/names { is_name, is_word }
+import ./syntax/query
+import ./syntax/values { Kind, alias_target, literal_kind }
 import ./zeros { Zero, has_no_zero, weakest_zero }
 
 pub type Design {
@@ -33,8 +34,8 @@ pub type Design {
   entries: ProofOnly<List<Entry>> = proof_only([]),
 }
   // Every name, query and literal that can reach the sheet has been checked.
-  claim every name in @mode_names { syntax.is_word(name.bytes) }
-  claim every variable in @variables { syntax.is_word(variable.name.bytes) }
+  claim every name in @mode_names { is_word(name.bytes) }
+  claim every variable in @variables { is_word(variable.name.bytes) }
   claim every _, text in @queries { query.is_enclosed(text.bytes) }
   claim every variable in @variables {
     every rule in variable.rules { is_written_as(rule.value, variable.kind) }
@@ -187,7 +188,7 @@ fn Design.add_mode(edit self, name: Str) {
   proved require @entries.is_empty()
   claim if succeeds { @mode_names == old @mode_names + [name] }
 
-  if not syntax.is_name(name) { fail Problem.invalid_name(name) }
+  if not is_name(name) { fail Problem.invalid_name(name) }
   if @mode_names.has(name) { fail Problem.duplicate_mode(name) }
   @mode_names.push(name)
 }
@@ -210,13 +211,13 @@ fn Design.exclusive_group(self, names: [Text]) -> ModeSet {
   group
 }
 
-fn Design.add_variable(edit self, name: Str, kind: syntax.Kind) {
+fn Design.add_variable(edit self, name: Str, kind: Kind) {
   proved require @entries.is_empty()
   claim if succeeds {
     @variables == old @variables + [LoadedVariable { name, kind, rules: [] }]
   }
 
-  if not syntax.is_name(name) { fail Problem.invalid_name(name) }
+  if not is_name(name) { fail Problem.invalid_name(name) }
   if @ids.has(name) { fail Problem.duplicate_variable(name) }
   @ids[name] = @variables.size
   @variables.push(LoadedVariable { name, kind, rules: [] })
@@ -259,9 +260,9 @@ fn Design.parse_value(self, id: VariableId, modes: ModeSet, text: Str) -> Value 
   claim if succeeds { is_read_as(text, result, @ids) }
   claim if succeeds { is_written_as(result, @variables[id].kind) }
 
-  if syntax.alias_target(text) is some(name) { return :alias(@target_named(name, id, modes)) }
+  if alias_target(text) is some(name) { return :alias(@target_named(name, id, modes)) }
   kind = @variables[id].kind
-  if syntax.literal_kind(text) == kind { return :literal(text) }
+  if literal_kind(text) == kind { return :literal(text) }
   if Formula.parse(text) is some(formula) and formula.kind == kind {
     targets = formula.names.map(name => @target_named(name, id, modes))
     return :formula(Frozen.of(formula), targets)
@@ -393,7 +394,7 @@ fn Design.mode_set(self, names: [Text]) -> ModeSet {
 
 // Returns the modes' names, in the theme's order.
 pub fn Design.names_of(self, modes: ModeSet) -> List<Text> {
-  claim every name in result { syntax.is_word(name.bytes) }
+  claim every name in result { is_word(name.bytes) }
   claim modes.has_just(positions(result, @mode_names))
 
   modes.members.reversed().map(mode => @mode_names[mode])

@@ -1,7 +1,7 @@
 // What it means for variables to hold just what a theme says. Only claims use this.
 import ../themesheet { Combination, Mode, Theme, Variable }
 import ./resolve { LoadedVariable, Rule, Value, VariableId }
-import ./syntax
+import ./syntax/values { alias_target }
 
 // One value that a theme gives a variable, for when all of these modes are on.
 pub spec data Entry { modes: List<Text>, name: Text, text: Text }
@@ -39,9 +39,8 @@ pub spec fn is_read_as(text: Str, value: Value, ids: Map<Text, VariableId>) -> B
   opaque
   match value {
     :literal(literal) => literal == text
-    :alias(target) => text.size <= Size.max_items()
-      and syntax.alias_target(text) is some(name)
-      and ids.get(name) == target
+    :alias(target) =>
+      text.size <= Size.max_items() and alias_target(text) is some(name) and ids.get(name) == target
     :formula(formula, targets) => formula.written == text
       and targets.size == formula.names.size
       and every at, name in formula.names { ids.get(name) == targets[at] }

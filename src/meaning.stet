@@ -3,7 +3,7 @@ part proofs/meaning
 
 import ./mode_set { is_subset }
 import ./resolve { LoadedVariable, Rule, Value, VariableId }
-import ./syntax { hole }
+import ./syntax/values { hole }
 
 pub spec fn applies(rule: Rule, active: [Size]) -> Bool { is_subset(rule.modes.members, active) }
 

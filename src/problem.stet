@@ -1,5 +1,5 @@
 // The reasons for refusing a theme, and their messages.
-import ./syntax { Kind }
+import ./syntax/values { Kind }
 
 // Where a value was given: for this variable, in these modes. The base has no modes.
 pub data Place { variable: Text, modes: List<Text> }

@@ -2,12 +2,12 @@
 part proofs/resolve
 
 import ./causes
-import ./formula { Formula }
 import ./meaning {
   definition, intended, is_strongest, strongest, targets_in, targets_of, template_of,
 }
 import ./mode_set { ModeSet }
-import ./syntax { Kind, hole, literal_kind }
+import ./syntax/formula { Formula }
+import ./syntax/values { Kind, hole, literal_kind }
 import ./terms { holes_end_terms, is_term }
 
 // A variable's position in the theme.

@@ -6,7 +6,7 @@
 part proofs/terms
 
 import ./meaning { filled }
-import ./syntax { hole }
+import ./syntax/values { hole }
 
 pub spec fn ends_term(byte: u8) -> Bool { byte is ' ' | '\t' | '\r' | '\n' | ',' | '*' | '/' | ')' }
 

@@ -6,7 +6,7 @@ import ./causes { covers_all, has_value }
 import ./meaning { definition, intended, targets_in }
 import ./mode_set { AnyModes, ModeSet, are_compatible, is_subset }
 import ./resolve { LoadedVariable, VariableId, follow_aliases, is_whole_chain }
-import ./syntax { lacks_unit }
+import ./syntax/plain_sizes { lacks_unit }
 
 // When the active modes are on, the variable's formula refers to the first of a chain of aliases
 // that ends at a zero without a unit.

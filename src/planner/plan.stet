@@ -23,7 +23,7 @@ part proofs/plan
 import ../cascade { gives_intended_values }
 import ../design { Design }
 import ../resolve { Value, VariableId }
-import ../syntax
+import ../syntax/values { literal_kind }
 import ./scopes { Scope, scopes_are_right, scopes_of }
 
 pub data Declaration { variable_id: VariableId, value: Value }
@@ -36,7 +36,7 @@ pub spec fn is_writable(block: Block) -> Bool {
 }
 
 pub spec fn is_checked(value: Value) -> Bool {
-  if value is :literal(text) { syntax.literal_kind(text) is not none }
+  if value is :literal(text) { literal_kind(text) is not none }
 }
 
 // The declarations for each block's scope.

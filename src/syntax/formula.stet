@@ -1,6 +1,8 @@
 // Recognizes a formula, which is a call with references in it, such as `calc(var(--gap) * 2)`.
-import ./syntax { Kind, alias_target, hole, is_inert, term_ends }
-import ./terms { holes_end_terms, is_term }
+import ../terms { holes_end_terms, is_term }
+import ./safety { is_harmless, is_inert }
+import ./separators { term_ends }
+import ./values { Kind, alias_target, hole, template_kind }
 
 pub type Formula {
   pub readonly kind: Kind,
@@ -19,10 +21,10 @@ const before_hole = ascii_set(" \t\r\n,*/(")
 pub fn Formula.parse(text: Str) -> Formula? {
   claim if result is some(formula) { formula.written == text }
 
-  if not syntax.is_harmless(text) { return none }
+  if not is_harmless(text) { return none }
   (template, names) = cut_out_references(text)
   if names.is_empty() or not holes_stand_apart(template.bytes) { return none }
-  Formula { kind: try syntax.template_kind(template), written: text, template, names }
+  Formula { kind: try template_kind(template), written: text, template, names }
 }
 
 // A reference has no parenthesis inside it, so only the innermost calls are tried.

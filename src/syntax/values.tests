@@ -1,8 +1,3 @@
-test "names are what CSS allows without escapes" {
-  expect is_name(each("gap", "Gray_900", "2xl", "-x", "größe"))
-  expect not is_name(each("", "a b", "a.b", "a:b", "a;", "a\"]", "a)", "a\n"))
-}
-
 test "an alias is one var() with no fallback" {
   expect alias_target(each("var(--Ink)", "VAR( --Ink )")) == "Ink"
   expect alias_target(each("ink", "var(ink)", "var(--)", "var(--a, red)", "var(--a) var(--b)"))

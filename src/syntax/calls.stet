@@ -1,6 +1,8 @@
 // Finds a value of the wrong kind inside a call, such as the color in `env(inset, red)`, or a
 // reference where none may stand.
-import ./syntax { Kind, hole, is_length, is_plain_color }
+import ./plain_colors { is_plain_color }
+import ./plain_sizes { is_length }
+import ./values { Kind, hole }
 
 // What CSS expects at a place in a value. A mix has colors, their weights and keywords.
 type Slot = color | size | mix | calculation | channels | env_name
