@@ -2,6 +2,7 @@
 // reference where none may stand.
 import ./plain_colors { is_plain_color }
 import ./plain_sizes { is_length }
+import ./separators { after_word }
 import ./values { Kind, hole }
 
 // What CSS expects at a place in a value. A mix has colors, their weights and keywords.
@@ -10,8 +11,6 @@ type Slot = color | size | mix | calculation | channels | env_name
 // A call that's still open, and the slot that it stands in.
 type Open { function: Str, slot: Slot }
 
-const separators = ascii_set(" \t\r\n,*/()")
-
 // Whether each value in a call of this kind fits its place. The call has to be in lower case.
 pub fn values_fit(call: Str, kind: Kind) -> Bool {
   claim never panics
@@ -19,7 +18,7 @@ pub fn values_fit(call: Str, kind: Kind) -> Bool {
   var slot: Slot = if kind == :color { :color } else { :size }
   var outer = List<Open>(), start = 0
   for at, byte in call.bytes {
-    if not separators.has(byte) { continue }
+    if not after_word.has(byte) { continue }
     word = call[start..at]
     start = at + 1
     if byte == '(' {

@@ -1,7 +1,7 @@
 // Recognizes a formula, which is a call with references in it, such as `calc(var(--gap) * 2)`.
 import ../terms { holes_end_terms, is_term }
 import ./safety { is_harmless, is_inert }
-import ./separators { term_ends }
+import ./separators { after_term, before_term }
 import ./values { Kind, alias_target, hole, template_kind }
 
 pub type Formula {
@@ -15,8 +15,6 @@ pub type Formula {
   // The sheet has it as it's written.
   claim is_inert(@written.bytes) and not @written.lower_ascii().contains("url(")
   claim is_term(@template.bytes) and holes_end_terms(@template.bytes) and @template.ends_with(")")
-
-const before_hole = ascii_set(" \t\r\n,*/(")
 
 pub fn Formula.parse(text: Str) -> Formula? {
   claim if result is some(formula) { formula.written == text }
@@ -53,7 +51,7 @@ fn holes_stand_apart(template: [u8]) -> Bool {
     if byte != hole { continue }
     before = template.get(at - 1) else return false
     after = template.get(at + 1) else return false
-    if not before_hole.has(before) or not term_ends.has(after) { return false }
+    if not before_term.has(before) or not after_term.has(after) { return false }
   }
 
   true

@@ -1,6 +1,6 @@
 // Recognizes a color that a browser doesn't have to work out. Each text has to be in lower case.
 import colors
-import ./separators { term_ends }
+import ./separators { after_term }
 
 // The colors that depend on the page or on the reader's palette, which colors.parse refuses. CSS's
 // deprecated system colors are left out on purpose.
@@ -19,7 +19,7 @@ pub fn is_plain_color(text: Str) -> Bool {
 // colors.parse reads `none` as a number, and so lets it have a unit.
 fn has_unit_on_none(color: Str) -> Bool {
   for at, byte in color.bytes {
-    if color.bytes[..at].ends_with("none") and not term_ends.has(byte) { return true }
+    if color.bytes[..at].ends_with("none") and not after_term.has(byte) { return true }
   }
 
   false

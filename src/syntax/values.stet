@@ -11,6 +11,7 @@ pub type Kind = color | size
 
 // Stands for a reference in a formula's template. No value that a theme gives may have one.
 pub const hole = '$'
+const hole_text = "{Char(hole)}"
 
 // Returns the name in `var(--name)`.
 pub fn alias_target(text: Str) -> Str? {
@@ -40,7 +41,7 @@ pub fn literal_kind(text: Str) -> Kind? {
 pub fn template_kind(template: Str) -> Kind? {
   claim if result is not none { is_term(template.bytes) and template.ends_with(")") }
 
-  if not is_self_contained(template.replace("$", "0")) { return none }
+  if not is_self_contained(template.replace(hole_text, "0")) { return none }
   if is_one_term(template.bytes) { call_kind(template.lower_ascii()) } else { none }
 }
 
