@@ -1,7 +1,7 @@
 // Finds a value of the wrong kind inside a call, such as the color in `env(inset, red)`, or a
 // reference where none may stand.
 import ./plain_colors { is_plain_color }
-import ./plain_sizes { is_length }
+import ./plain_sizes { has_length, is_length, is_plain_size }
 import ./separators { after_word }
 import ./values { Kind, hole }
 
@@ -15,6 +15,15 @@ type Open { function: Str, slot: Slot }
 pub fn values_fit(call: Str, kind: Kind) -> Bool {
   claim never panics
 
+  match kind {
+    // No place in a color takes a length, not even a channel or a calculation.
+    :color => not has_length(call.bytes) and slots_fit(call, kind)
+    :size => slots_fit(call, kind)
+  }
+}
+
+// Goes through the call word by word, keeping track of the slot that each stands in.
+fn slots_fit(call: Str, kind: Kind) -> Bool {
   var slot: Slot = if kind == :color { :color } else { :size }
   var outer = List<Open>(), start = 0
   for at, byte in call.bytes {
@@ -71,9 +80,9 @@ fn can_refer(kind: Kind, outer: [Open], slot: Slot) -> Bool {
 
 fn can_hold(slot: Slot, word: Str) -> Bool {
   match slot {
-    :color => not is_length(word)
-    :size => is_length(word)
-    :mix => not is_length(word) or word.ends_with("%")
+    :color => not is_plain_size(word)
+    :size => is_plain_size(word)
+    :mix => not is_length(word)
     :calculation => not is_plain_color(word)
     :channels | :env_name => true
   }

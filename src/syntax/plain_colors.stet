@@ -12,25 +12,28 @@ const contextual_colors: List<Text> = [
 ]
 
 pub fn is_plain_color(text: Str) -> Bool {
-  if contextual_colors.has(text) { return true }
-  colors.parse(text) is not none and not lacks_percent_sign(text) and not has_unit_on_none(text)
+  contextual_colors.has(text) or (colors.parse(text) is not none and has_valid_channels(text))
 }
 
-// colors.parse reads `none` as a number, and so lets it have a unit.
-fn has_unit_on_none(color: Str) -> Bool {
-  for at, byte in color.bytes {
-    if color.bytes[..at].ends_with("none") and not after_term.has(byte) { return true }
-  }
-
-  false
+// colors.parse accepts two kinds of channel that CSS doesn't.
+fn has_valid_channels(color: Str) -> Bool {
+  not lacks_percent_sign(color) and not has_unit_on_none(color)
 }
 
 // With commas, CSS needs percentages after a hue, and in all of rgb's channels or none of them.
-// colors.parse doesn't check that.
 fn lacks_percent_sign(color: Str) -> Bool {
   (first, some(rest)) = color.cut(',') else return false
   (second, some(others)) = rest.cut(',') else return false
   third = others.cut(',').0
   needs_signs = color.starts_with("hsl") or first.has('%')
   second.has('%') != needs_signs or third.has('%') != needs_signs
+}
+
+// `none` is a keyword and not a number, so nothing may be joined to it.
+fn has_unit_on_none(color: Str) -> Bool {
+  for at, byte in color.bytes {
+    if color.bytes[..at].ends_with("none") and not after_term.has(byte) { return true }
+  }
+
+  false
 }

@@ -4,20 +4,25 @@ const letters = ascii_set_where(c => c is 'a'..='z')
 const word_bytes = ascii_set_where(c => c is 'a'..='z' | '0'..='9' | '-')
 
 const length_units: List<Text> = [
-  "%", "px", "cm", "mm", "q", "in", "pt", "pc",
+  "px", "cm", "mm", "q", "in", "pt", "pc",
   "em", "rem", "ex", "rex", "ch", "rch", "cap", "rcap", "ic", "ric", "lh", "rlh",
   "vw", "vh", "vi", "vb", "vmin", "vmax", "svw", "svh", "svi", "svb", "svmin", "svmax",
   "lvw", "lvh", "lvi", "lvb", "lvmin", "lvmax", "dvw", "dvh", "dvi", "dvb", "dvmin", "dvmax",
   "cqw", "cqh", "cqi", "cqb", "cqmin", "cqmax",
 ]
 
+pub fn is_plain_size(text: Str) -> Bool { is_percentage(text) or is_length(text) }
+
+fn is_percentage(text: Str) -> Bool { text.strip_suffix("%") is some(number) and is_number(number) }
+
+// As in CSS, a zero is a length even without a unit.
 pub fn is_length(text: Str) -> Bool {
   if is_number(text) { return text.to_float() == 0.0 }
   length_units.any(unit => text.strip_suffix(unit) is some(number) and is_number(number))
 }
 
 // Whether any number in the text has a length's unit, even with no space around it, as in `1%+4px`.
-// The digits in a name or a hex color aren't a number. The text has to be in lower case.
+// The digits in a name or a hex color aren't a number.
 pub fn has_length(text: [u8]) -> Bool {
   var at = 0
   while text.get(at) is some(byte) {

@@ -3,7 +3,7 @@ import ../terms { is_term }
 import ./calls
 import ./names { is_name }
 import ./plain_colors { is_plain_color }
-import ./plain_sizes { has_length, is_length }
+import ./plain_sizes { is_plain_size }
 import ./safety { is_balanced, is_inert, is_self_contained }
 import ./separators { is_one_term }
 
@@ -33,7 +33,7 @@ pub fn literal_kind(text: Str) -> Kind? {
   if not is_self_contained(text) or not is_one_term(text.bytes) { return none }
   lower = text.lower_ascii()
   if is_plain_color(lower) { return :color }
-  if is_length(lower) { :size } else { call_kind(lower) }
+  if is_plain_size(lower) { :size } else { call_kind(lower) }
 }
 
 // Returns the kind of a call that has a hole for each of its references. A digit takes a hole's
@@ -48,7 +48,6 @@ pub fn template_kind(template: Str) -> Kind? {
 fn call_kind(lower: Str) -> Kind? {
   (function, arguments) = try split_call(lower)
   kind = try calculated_kind(function)
-  if kind == :color and has_length(arguments.bytes) { return none }
   if not arguments.is_blank() and calls.values_fit(lower, kind) { kind } else { none }
 }
 
