@@ -1,6 +1,7 @@
 // Reads a caller's Theme into a Design, and refuses a name or a value that's wrong by itself.
 part of design
 
+import ../../themesheet { Combination }
 import ../entries { base_entries, combined_entries, is_read_as, mode_entries, override_entries }
 import ../repeats { without_repeats }
 import ../resolve { Value }
@@ -8,6 +9,8 @@ import ../syntax/formula { Formula }
 import ../syntax/names { is_name }
 import ../syntax/values { Kind, alias_target, literal_kind }
 
+// Fails with the first problem that it finds, so the order of its steps is the order in which
+// problems are reported.
 pub fn Design.load(theme: Theme) -> Design fails Problem {
   claim if succeeds { result.is_of(theme) }
   claim if succeeds { result.has_modes_of(theme) }
@@ -18,63 +21,44 @@ pub fn Design.load(theme: Theme) -> Design fails Problem {
   }
 
   var design = Design {}
-  for at, mode in theme.modes {
-    invariant design.mode_names == theme.modes[..at].map(done => done.name)
-    invariant has_queries(design.queries, theme.modes[..at])
-
-    design.add_mode(mode.name)
-    if mode.query is some(text) {
-      design.queries[at] = query.parse(text) else fail Problem.invalid_query(mode.name, text)
-    }
-  }
-
-  design.exclusive = theme.exclusive.map(group => design.exclusive_group(group))
 
   // Every name is added before any value, since a reference may come before its target.
-  for at, variable in theme.variables {
-    invariant has_variables(design.variables, theme.variables[..at])
-    invariant every added in design.variables { added.rules.is_empty() }
+  design.add_modes(theme.modes)
+  design.exclusive = theme.exclusive.map(group => design.exclusive_group(group))
+  design.add_variables(theme.variables)
+  check_leading_hyphens(theme.variables)
 
-    design.add_variable(variable.name, variable.kind)
-  }
-
-  if theme.variables.first_where(variable => variable.name.starts_with("--")) is some(prefixed) {
-    fail Problem.leading_hyphens(prefixed.name)
-  }
-
-  for at, variable in theme.variables {
-    invariant has_variables(design.variables, theme.variables)
-    invariant design.entries_are_in(design.variables)
-    invariant design.entries == base_entries(theme.variables[..at])
-
-    design.add_rule(variable.name, ModeSet.empty(), variable.value, [])
-  }
-
-  for at, mode in theme.modes {
-    invariant has_variables(design.variables, theme.variables)
-    invariant design.entries_are_in(design.variables)
-    invariant design.entries == base_entries(theme.variables) + mode_entries(theme.modes[..at])
-
-    design.add_overrides([mode.name], mode.overrides)
-  }
-
-  for at, combined in theme.combinations {
-    invariant every done in theme.combinations[..at] { design.has_modes(done.modes) }
-    invariant design.entries_are_in(design.variables)
-    invariant design.entries
-      == base_entries(theme.variables)
-        + mode_entries(theme.modes)
-        + combined_entries(theme.combinations[..at])
-
-    design.add_overrides(combined.modes, combined.overrides)
-  }
-
+  design.add_base_values(theme.variables)
+  design.add_mode_values(theme.modes)
+  design.add_combined_values(theme.combinations)
   proof bases_are_loaded(design, theme)
   design.drop_repeats()
+
+  // Finding the causes refuses circles, so that the last two checks can follow a chain to its end.
   design.causes = List.filled_by(design.variables.size, id => design.find_causes(id))
   design.check_kinds()
   design.check_zeros()
   design
+}
+
+fn Design.add_modes(edit self, modes: [Mode]) {
+  proved require @entries.is_empty(),
+    @exclusive.is_empty(),
+    @mode_names.is_empty(),
+    @queries.is_empty()
+  claim if succeeds {
+    @mode_names == modes.map(mode => mode.name) and has_queries(@queries, modes)
+  }
+
+  for at, mode in modes {
+    invariant @mode_names == modes[..at].map(done => done.name)
+    invariant has_queries(@queries, modes[..at])
+
+    @add_mode(mode.name)
+    if mode.query is some(text) {
+      @queries[at] = query.parse(text) else fail Problem.invalid_query(mode.name, text)
+    }
+  }
 }
 
 fn Design.add_mode(edit self, name: Str) {
@@ -104,6 +88,19 @@ fn Design.exclusive_group(self, names: [Text]) -> ModeSet {
   group
 }
 
+fn Design.add_variables(edit self, given: [Variable]) {
+  proved require @entries.is_empty(), @variables.is_empty()
+  claim if succeeds { has_variables(@variables, given) }
+  claim every added in @variables { added.rules.is_empty() }
+
+  for at, variable in given {
+    invariant has_variables(@variables, given[..at])
+    invariant every added in @variables { added.rules.is_empty() }
+
+    @add_variable(variable.name, variable.kind)
+  }
+}
+
 fn Design.add_variable(edit self, name: Str, kind: Kind) {
   proved require @entries.is_empty()
   claim if succeeds {
@@ -116,6 +113,59 @@ fn Design.add_variable(edit self, name: Str, kind: Kind) {
   @variables.push(LoadedVariable { name, kind, rules: [] })
 }
 
+// This is a step of its own, so that any name that's invalid or repeated is reported as that first.
+// It comes before the values, or `var(--ink)` would be blamed for missing a variable named `--ink`.
+fn check_leading_hyphens(variables: [Variable]) {
+  claim succeeds == every variable in variables { not variable.name.starts_with("--") }
+
+  if variables.first_where(variable => variable.name.starts_with("--")) is some(prefixed) {
+    fail Problem.leading_hyphens(prefixed.name)
+  }
+}
+
+fn Design.add_base_values(edit self, given: [Variable]) {
+  proved require @entries_are_in(@variables)
+  claim have_same_variables(@variables, old @variables), @entries_are_in(@variables)
+  claim if succeeds { @entries == old @entries + base_entries(given) }
+
+  for at, variable in given {
+    invariant have_same_variables(@variables, old @variables), @entries_are_in(@variables)
+    invariant @entries == old @entries + base_entries(given[..at])
+
+    @add_rule(variable.name, ModeSet.empty(), variable.value, proof_only([]))
+  }
+}
+
+fn Design.add_mode_values(edit self, modes: [Mode]) {
+  proved require @entries_are_in(@variables)
+  claim have_same_variables(@variables, old @variables), @entries_are_in(@variables)
+  claim if succeeds { @entries == old @entries + mode_entries(modes) }
+
+  for at, mode in modes {
+    invariant have_same_variables(@variables, old @variables), @entries_are_in(@variables)
+    invariant @entries == old @entries + mode_entries(modes[..at])
+
+    @add_overrides([mode.name], mode.overrides)
+  }
+}
+
+fn Design.add_combined_values(edit self, combinations: [Combination]) {
+  proved require @entries_are_in(@variables)
+  claim have_same_variables(@variables, old @variables), @entries_are_in(@variables)
+  claim if succeeds { @entries == old @entries + combined_entries(combinations) }
+  claim if succeeds {
+    every combined in combinations { @has_modes(combined.modes) }
+  }
+
+  for at, combined in combinations {
+    invariant have_same_variables(@variables, old @variables), @entries_are_in(@variables)
+    invariant @entries == old @entries + combined_entries(combinations[..at])
+    invariant every done in combinations[..at] { @has_modes(done.modes) }
+
+    @add_overrides(combined.modes, combined.overrides)
+  }
+}
+
 fn Design.add_overrides(edit self, mode_names: [Text], overrides: [(Text, Text)]) {
   proved require @entries_are_in(@variables)
   claim have_same_variables(@variables, old @variables), @entries_are_in(@variables)
@@ -125,11 +175,17 @@ fn Design.add_overrides(edit self, mode_names: [Text], overrides: [(Text, Text)]
   }
 
   modes = @combination(mode_names)
-  for (name, text) in overrides { @add_rule(name, modes, text, mode_names) }
+  for (name, text) in overrides { @add_rule(name, modes, text, proof_only(mode_names)) }
 }
 
-// The modes' names are only for the proof, which records the entry that the rule came from.
-fn Design.add_rule(edit self, name: Str, modes: ModeSet, text: Str, mode_names: [Text]) {
+// The proof records the entry that the rule came from, which has its modes by name.
+fn Design.add_rule(
+  edit self,
+  name: Str,
+  modes: ModeSet,
+  text: Str,
+  mode_names: ProofOnly<List<Text>>,
+) {
   proved require modes.has_just(positions(mode_names, @mode_names))
   proved require are_compatible(modes.members, @exclusive)
   proved require @entries_are_in(@variables)
