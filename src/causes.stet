@@ -6,7 +6,6 @@
 // two that only share their start don't multiply.
 part proofs/causes
 
-import ./agenda { Agenda }
 import ./meaning { intended, rule_of, targets_in, targets_of }
 import ./mode_set { AnyModes, ModeSet, are_compatible, is_subset, subset_is_compatible }
 import ./resolve {
@@ -190,31 +189,4 @@ fn widen(
     proof subset_is_compatible(wider.members, active.members + rule.modes.members, exclusive)
     if wider.is_declared(exclusive) and queued.add(wider) { queue.push_back(wider) }
   }
-}
-
-// Returns the fewest of the active modes that close the same circle. That can be less than its
-// cause, since a stronger rule may refer to the same variable as a weaker one.
-pub fn closing_modes(variables: [LoadedVariable], cycle: Cycle) -> ModeSet {
-  var agenda = Agenda()
-  agenda.add(ModeSet.empty())
-  while agenda.next() is some(modes) {
-    for rule in variables[first_gap(variables, cycle.chain, modes) else return modes].rules {
-      if not cycle.active.has_all(rule.modes) { continue }
-      wider = modes.union(rule.modes)
-      proof mode_set.subset_is_weaker(modes, wider)
-      agenda.add(wider)
-    }
-  }
-
-  panic("the active modes close the circle")
-}
-
-// Returns the first variable in the chain that doesn't refer to the next where these modes are on.
-fn first_gap(variables: [LoadedVariable], chain: [VariableId], active: ModeSet) -> VariableId? {
-  for at in 1..chain.size {
-    value = variables[chain[at - 1]].rule_in(active).value
-    if value.first_target(target => target == chain[at]) is none { return chain[at - 1] }
-  }
-
-  none
 }

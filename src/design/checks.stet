@@ -2,7 +2,8 @@
 // declared combination.
 part of design
 
-import ../causes { causes_of, closing_modes }
+import ../causes { causes_of }
+import ../circles { closing_modes }
 import ../meaning { targets_of }
 import ../resolve { Cycle, follow_aliases, is_circle, is_whole_chain }
 import ../zeros { Zero, weakest_zero }
