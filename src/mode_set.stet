@@ -20,7 +20,11 @@ pub fn ModeSet.of(modes: [Size]) -> ModeSet {
 
 pub fn ModeSet.empty() -> ModeSet { ModeSet { size: 0, members: [] } }
 
-pub fn ModeSet.is_empty(self) -> Bool { @members.is_empty() }
+pub fn ModeSet.is_empty(self) -> Bool {
+  claim result == (@members.size == 0)
+
+  @members.is_empty()
+}
 
 pub fn ModeSet.has(self, mode: Size) -> Bool { @members.has(mode) }
 
