@@ -14,7 +14,7 @@ None.
 8. Each of the nineteen system colors can stand wherever `red` can, and nowhere else.
 9. No name, value or query can break out of its place in the sheet.
 10. An override block holds only what it has to, and modes that don't interact keep their own blocks and get no combined selector. Two that only change different inputs of a formula don't interact. README.md gives the two exceptions under `@media`.
-11. A theme of many modes gets a small sheet in seconds, whichever pairs have values. README.md gives [the slow case](README.md#size-and-speed), in which all the pairs share just two values, and each variable takes seconds.
+11. A theme of many modes gets a small sheet in seconds, whichever pairs have values. README.md gives [the slow case](README.md#size-and-speed), in which all the pairs share just two values, and each variable can take over a second.
 
 ## Other rules
 ### Names and values

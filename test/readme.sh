@@ -15,7 +15,7 @@ stet new . tool empty
 rm -f src/main.tests
 first_block stet >src/main.stet
 stet add "$package" design/themesheet
-stet run src/main.stet >printed.css
+stet run >printed.css
 
 # The sheet ends with a line break, and Console.print adds another.
 { first_block css; echo; } | diff - printed.css
