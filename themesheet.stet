@@ -91,6 +91,8 @@ pub proof fn has_no_circle(sheet: Sheet, active: [Size], chain: [Size]) {
   if are_compatible(active, loaded.exclusive)
       and resolve.is_circle(loaded.variables, active, chain) {
     resolve.circle_has_no_value(loaded.variables, active, chain)
+
+    // But the search for causes found a value for every variable.
     has_value(loaded.variables, chain[0], loaded.exclusive, loaded.causes[chain[0]], active)
   }
 }
@@ -158,6 +160,7 @@ pub fn Sheet.changes(self, modes: [Text]) -> List<Change> fails Problem {
   active = @design.combination(modes)
   var changes = List<Change>()
   for id, variable in @design.variables {
+    // The list has the changes of the variables so far.
     invariant are_changes(changes, @design.variables, asked, id)
 
     proof same_modes_agree(@design.variables, id, active.members, asked)

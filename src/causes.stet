@@ -181,9 +181,7 @@ fn widen(
   claim is_widened(active, rules, exclusive, queued)
   claim only_queues(exclusive, old queued, (old queue).items(), queued, queue.items())
 
-  for at, rule in rules {
-    invariant is_widened(active, rules[..at], exclusive, queued)
-
+  for rule in rules {
     if active.has_all(rule.modes) { continue }
     wider = active.union(rule.modes)
     proof subset_is_compatible(wider.members, active.members + rule.modes.members, exclusive)

@@ -89,8 +89,6 @@ pub fn weakest_zero(
       are_compatible(zero.active.members, exclusive) and is_real(variables, zero)
     }
 
-    invariant none_is_weaker(variables, causes, id, weakest)
-
     if variable.kind != :size { continue }
     own = causes[id]
     for cause in own {

@@ -51,9 +51,6 @@ fn Design.add_modes(edit self, modes: [Mode]) {
   }
 
   for at, mode in modes {
-    invariant @mode_names == modes[..at].map(done => done.name)
-    invariant has_queries(@queries, modes[..at])
-
     @add_mode(mode.name)
     if mode.query is some(text) {
       @queries[at] = query.parse(text) else fail Problem.invalid_query(mode.name, text)
@@ -93,12 +90,7 @@ fn Design.add_variables(edit self, given: [Variable]) {
   claim if succeeds { has_variables(@variables, given) }
   claim every added in @variables { added.rules.is_empty() }
 
-  for at, variable in given {
-    invariant has_variables(@variables, given[..at])
-    invariant every added in @variables { added.rules.is_empty() }
-
-    @add_variable(variable.name, variable.kind)
-  }
+  for variable in given { @add_variable(variable.name, variable.kind) }
 }
 
 fn Design.add_variable(edit self, name: Str, kind: Kind) {
@@ -128,10 +120,7 @@ fn Design.add_base_values(edit self, given: [Variable]) {
   claim have_same_variables(@variables, old @variables), @entries_are_in(@variables)
   claim if succeeds { @entries == old @entries + base_entries(given) }
 
-  for at, variable in given {
-    invariant have_same_variables(@variables, old @variables), @entries_are_in(@variables)
-    invariant @entries == old @entries + base_entries(given[..at])
-
+  for variable in given {
     @add_rule(variable.name, ModeSet.empty(), variable.value, proof_only([]))
   }
 }
@@ -141,12 +130,7 @@ fn Design.add_mode_values(edit self, modes: [Mode]) {
   claim have_same_variables(@variables, old @variables), @entries_are_in(@variables)
   claim if succeeds { @entries == old @entries + mode_entries(modes) }
 
-  for at, mode in modes {
-    invariant have_same_variables(@variables, old @variables), @entries_are_in(@variables)
-    invariant @entries == old @entries + mode_entries(modes[..at])
-
-    @add_overrides([mode.name], mode.overrides)
-  }
+  for mode in modes { @add_overrides([mode.name], mode.overrides) }
 }
 
 fn Design.add_combined_values(edit self, combinations: [Combination]) {
@@ -157,13 +141,7 @@ fn Design.add_combined_values(edit self, combinations: [Combination]) {
     every combined in combinations { @has_modes(combined.modes) }
   }
 
-  for at, combined in combinations {
-    invariant have_same_variables(@variables, old @variables), @entries_are_in(@variables)
-    invariant @entries == old @entries + combined_entries(combinations[..at])
-    invariant every done in combinations[..at] { @has_modes(done.modes) }
-
-    @add_overrides(combined.modes, combined.overrides)
-  }
+  for combined in combinations { @add_overrides(combined.modes, combined.overrides) }
 }
 
 fn Design.add_overrides(edit self, mode_names: [Text], overrides: [(Text, Text)]) {

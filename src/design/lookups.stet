@@ -64,6 +64,7 @@ pub fn Design.resolve(self, id: VariableId, active: ModeSet) -> Text {
   claim never panics
   claim intended(@variables, id, active.members) == result.bytes
 
+  // The search for causes has ruled out a circle, so the lookup ends.
   proof has_value(@variables, id, @exclusive, @causes[id], active.members)
   resolve(@variables, id, active)
 }

@@ -90,8 +90,6 @@ pub fn conditions_for(design: Design, id: VariableId, trigger: Size) -> List<Con
     } else {
       proof passes_over(job, ranks[..at], conditions, rank)
     }
-
-    prove ranks[..at + 1] == ranks[..at] + [rank]
   }
 
   proof finishes(design, id, job, ranks, conditions)
@@ -124,8 +122,6 @@ fn Job.own_conditions(self) -> List<Condition> {
       prove every done in own[..at] { includes_any(done.members, chosen) } by {
         stays_included(earlier, chosen, done.members)
       }
-
-      prove is_subset(chosen[chosen.size - 1].members, effect.members)
     } else {
       chosen.push(effect)
       prove chosen.has(effect) and is_subset(effect.members, effect.members)

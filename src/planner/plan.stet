@@ -7,8 +7,8 @@
 // Each stage calls the one before it, and its claim is all that the next relies on.
 //
 //   Stage          For each               It finds
-//   1. effects     variable and trigger   the sets of modes in which the variable can't be inherited
-//   2. conditions  variable and trigger   the Conditions under which the variable is declared
+//   1. effects     variable and trigger   the sets of modes in which it can't be inherited
+//   2. conditions  variable and trigger   the Conditions under which it's declared
 //   3. merge       variable               the triggers that share each Condition
 //   4. scopes      variable               each way to meet a Condition, by attributes or queries
 //   5. plan        sheet                  a Block for each Scope, with its declarations

@@ -25,6 +25,4 @@ proof fn base_is_kept(
   require id < entries.size, id < variables.size
   require entries[id].modes.size == 0, ids.get(entries[id].name) == id
   claim any rule in variables[id].rules { rule.modes.is_empty() }
-
-  prove positions(entries[id].modes, mode_names).size == 0
 }

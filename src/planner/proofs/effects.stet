@@ -100,7 +100,6 @@ proof fn probe_agrees(
     prove every other in causes { not other.has_just(cause_at(variables, id, outer, probe)) } by {
       prove is_subset(other.members, outer)
       prove is_subset(other.members, active) and not other.has(trigger)
-      prove is_tried_with(design, id, trigger, effects, cause, other)
       prove every both: ModeSet {
         not (both.is_union_of(cause, other)
           and is_noticed(design, id, trigger, effects, both.members))

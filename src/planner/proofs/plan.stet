@@ -129,8 +129,6 @@ proof fn blocks_serve_element(
     if matches(scope, matching, path) {
       any block in blocks { block.scope == scope and sets(block, matching, path, id) }
     }
-  } by {
-    prove is_in_block(blocks, id, scope)
   }
 
   strongest_block_wins(blocks, matching, path, id)
@@ -138,7 +136,6 @@ proof fn blocks_serve_element(
     prove declared_in(winner, id)
       == definition(design.variables, id, winner.scope.condition.modes.members)
     prove plans[id].has(winner.scope)
-    prove wins_on_element(winner.scope, plans[id], matching, path)
   }
 }
 

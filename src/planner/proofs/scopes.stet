@@ -335,7 +335,6 @@ proof fn root_is_right(
     prove active.has(trigger) and is_on(scope.condition, active)
     winning_condition_is_right(design, id, merged, scope.condition, trigger, active)
   } else {
-    prove scope.condition.modes.is_empty() and scope.condition.rank.is_empty()
     inheriting_is_right(design, id, merged, [], active)
   }
 }
@@ -553,7 +552,6 @@ proof fn scopes_serve_element(
   (outer, own) = (matching + modes_on(path[..path.size - 1]), path[path.size - 1])
   active = matching + modes_on(path)
   possible_is_declared(design, matching, modes_on(path))
-  prove every condition, triggers in merged { triggers_fit(condition, triggers) }
   prove every scope in scopes {
     if wins_on_element(scope, scopes, matching, path) {
       definition(design.variables, id, scope.condition.modes.members)
@@ -568,15 +566,9 @@ proof fn scopes_serve_element(
       }
 
       scope_fires(merged, scopes, matching, path, scope, trigger)
-      prove wins_for_trigger(merged, scope.condition, trigger, active)
       winning_condition_is_right(design, id, merged, scope.condition, trigger, active)
     } else {
       prove path.size == 1 and modes_on(path) == own
-      prove every other in scopes {
-        if is_on_root(other, matching, own) { matches(other, matching, path) }
-      }
-
-      prove wins_on_root(scope, scopes, matching, own)
     }
   }
 
@@ -585,7 +577,6 @@ proof fn scopes_serve_element(
       scope.condition.modes.is_empty() and scope.queried.is_empty() and scope.triggers.is_empty()
     }
 
-    prove path.size > 1
     prove every trigger in own {
       every condition: Condition { not fires(merged, condition, trigger, active) }
     } by {
