@@ -4,7 +4,7 @@ import ./causes { cause_in, chain_survives, covers_all, has_value, is_chain_from
 import ./meaning {
   definition, ends_within, intended, targets_in, targets_of, template_of, text_within, texts_within,
 }
-import ./mode_set { ModeSet, are_compatible, is_subset, subset_is_compatible }
+import ./mode_set { ModeSet, are_compatible, is_subset }
 import ./resolve { LoadedVariable, VariableId, are_complete, has_definition }
 import ./terms { Step, are_terms, byte_at, difference, is_term, probe_in_hole }
 

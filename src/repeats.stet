@@ -2,7 +2,7 @@
 // cause, and causes multiply along a chain of aliases.
 part proofs/repeats
 
-import ./meaning { definition, intended, strongest }
+import ./meaning { intended, strongest }
 import ./mode_set { AnyModes, ModeSet, are_compatible }
 import ./resolve { LoadedVariable, Rule, VariableId }
 

@@ -2,7 +2,7 @@
 // calculation, and drops the result.
 part proofs/zeros
 
-import ./causes { covers_all, has_value }
+import ./causes { covers_all }
 import ./meaning { definition, intended, targets_in }
 import ./mode_set { AnyModes, ModeSet, are_compatible, is_subset }
 import ./resolve { LoadedVariable, VariableId, follow_aliases, is_whole_chain }

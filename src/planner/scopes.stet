@@ -12,7 +12,7 @@ import ../mode_set { AnyModes, ModeSet, are_compatible, is_subset }
 import ../resolve { VariableId }
 import ./conditions { Condition, is_on }
 import ./effects { is_alike }
-import ./merge { Merged, fires, merge_conditions, triggers_fit }
+import ./merge { Merged, fires, merge_conditions }
 
 // Where a block applies. The queries of the `queried` modes have to match, and the rest of the
 // condition's modes have to be on by attributes. Then it matches an element whose attribute has one
@@ -195,7 +195,7 @@ fn drop_needless(
 // that's for the root can be, since the strongest with a trigger is always right. And if it would
 // win anywhere, it does so where just what the two ask for is on.
 fn Scope.corrects(self, rival: Scope, scopes: [Scope], design: Design, id: VariableId) -> Bool {
-  claim result or is_harmless(design, id, scopes, self, rival)
+  claim result or is_harmless_rival(design, id, scopes, self, rival)
 
   if not rival.is_for_root() or rival.condition >= @condition { return false }
   variable = design.variables[id]

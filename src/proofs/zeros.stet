@@ -1,6 +1,6 @@
 part of zeros
 
-import ../causes { cause_in, chain_survives, is_chain_from, is_covered }
+import ../causes { cause_in, chain_survives, is_covered }
 import ../meaning { ends_within, filled, intended_texts }
 
 pub spec fn are_covered(

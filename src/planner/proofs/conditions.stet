@@ -1,6 +1,6 @@
 part of conditions
 
-import ../../causes { has_value, rule_survives, some_rule_is_strongest }
+import ../../causes { rule_survives, some_rule_is_strongest }
 import ../../meaning { strongest }
 import ../../resolve { Rule, Value }
 

@@ -6,7 +6,7 @@ import ../../cascade {
 import ../../causes { has_value }
 import ../../meaning { definition, ends_within, intended, intended_texts, targets_of }
 import ../effects { is_alike }
-import ../scopes { possible_is_declared, right_on_any_element, wins_on_element }
+import ../scopes { possible_is_declared, right_on_any_element }
 
 // Whether the declaration is one that its variable's scopes ask for.
 spec fn is_planned(

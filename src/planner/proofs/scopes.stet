@@ -1,8 +1,6 @@
 part of scopes
 
-import ../merge {
-  conditions_are_right, inheriting_is_right, winning_condition_is_right, wins_for_trigger,
-}
+import ../merge { conditions_are_right, inheriting_is_right, winning_condition_is_right }
 
 spec fn needs_listed(scope: Scope, mode: Size) -> Bool {
   scope.condition.modes.has(mode) and not scope.queried.has(mode)
@@ -369,7 +367,7 @@ proof fn all_variants_suffice(design: Design, id: VariableId, merged: Merged, sc
 }
 
 // Whether the rival doesn't become a wrong winner on the root element, once the scope is left out.
-spec fn is_harmless(
+spec fn is_harmless_rival(
   design: Design,
   id: VariableId,
   scopes: [Scope],
@@ -429,7 +427,7 @@ proof fn harmless_agrees(
   require every other in scopes { other == scope or fewer.has(other) }
   require wins_on_root(rival, fewer, matching, listed), scope.condition > rival.condition
   require has_modes_on(scope, matching, listed), are_compatible(matching + listed, design.exclusive)
-  require is_harmless(design, id, scopes, scope, rival)
+  require is_harmless_rival(design, id, scopes, scope, rival)
   claim definition(design.variables, id, rival.condition.modes.members)
     == definition(design.variables, id, scope.condition.modes.members)
 
@@ -454,7 +452,7 @@ proof fn needless_can_go_in(
   require suffice_in(design, id, merged, scopes, matching, listed)
   require scope.triggers.is_empty(),
     scope.condition.modes.members.size + scope.queried.members.size > 0
-  require every rival in scopes { is_harmless(design, id, scopes, scope, rival) }
+  require every rival in scopes { is_harmless_rival(design, id, scopes, scope, rival) }
   require every other: Scope { fewer.has(other) == (scopes.has(other) and other != scope) }
   claim suffice_in(design, id, merged, fewer, matching, listed)
 
@@ -487,7 +485,7 @@ proof fn needless_can_go(
   require suffice(design, id, merged, scopes)
   require scope.triggers.is_empty(),
     scope.condition.modes.members.size + scope.queried.members.size > 0
-  require every rival in scopes { is_harmless(design, id, scopes, scope, rival) }
+  require every rival in scopes { is_harmless_rival(design, id, scopes, scope, rival) }
   require every other: Scope { fewer.has(other) == (scopes.has(other) and other != scope) }
   claim suffice(design, id, merged, fewer)
 
